@@ -1,0 +1,13 @@
+# Notes
+
+## Open questions
+- SPEC.md names three verdicts: endless, waiting and undecided. A job can also halt or fault while it's being watched, so there's a fourth, `stopped`. Should that be "undecided" instead?
+- Is a loop that reads input "waiting" even if its controlling state never repeats, as when it polls with a countdown? Here it's undecided, since it may finish with no new input.
+
+## Rules that must always hold
+1. A job that would finish, by halting or by a fault, is never declared endless.
+2. Matching fingerprints never decide anything by themselves. The actual contents of the machine are compared first.
+3. A loop that reads outside input is reported as waiting and never as endless, and only once it has read all that it was fed.
+4. A counter is set aside only if it never affects a branch or an address within the loop, and such a counter never hides a loop.
+5. The period that's reported is the loop's true one: the fewest steps after which the state that controls it repeats.
+6. Watching a job never changes what it computes, and never runs it for more steps than the caller allowed.
