@@ -1,0 +1,129 @@
+// The invented machine. This file is its definition, written to be read and not to be fast.
+//
+// It has 16 registers and a memory of 32-bit words, which is addressed by the word. The program is
+// kept apart from memory, so it can't change. Arithmetic is unsigned, and wraps.
+
+pub const register_count = 16
+
+// The most memory that a machine can have, which is 4 GiB.
+pub const max_memory_words = 1 << 30
+
+// What `read` gives when there's no byte to read.
+pub const no_input: u32 = 0xffff_ffff
+
+pub type Register = Int where 0 <= it < register_count
+
+// A register's value, a number, or their sum.
+pub data Operand { register: Register? = none, offset: u32 = 0 }
+
+pub type Operation = add | sub | mul | div | rem | bit_and | bit_or | bit_xor | shl | shr
+pub type Comparison = equal | not_equal | less | at_least
+
+pub type Instruction =
+  // Sets the register to the operand.
+  | set(Register, Operand)
+  // Sets the first register to the operation's result on the second register and the operand.
+  | compute(Operation, Register, Register, Operand)
+  // Sets the register to the word whose address is the operand.
+  | load(Register, Operand)
+  // Writes the register to the word whose address is the operand.
+  | store(Register, Operand)
+  // Goes to the numbered instruction if the comparison of the register with the operand holds.
+  | branch(Comparison, Register, Operand, u32)
+  // Goes to the instruction whose number is the operand.
+  | jump(Operand)
+  // Sets the register to the next byte of outside input, or to `no_input`. It doesn't block.
+  | read(Register)
+  | halt
+
+// Why a machine can't take another step. A fault has the address or the number that was wrong.
+pub type Stop = halted | bad_address(u32) | no_instruction(u32)
+
+// The cells are the registers and then the memory, so that one index can name either.
+pub data State { pc: u32, cells: List<u32> }
+  where register_count <= cells.size <= register_count + max_memory_words
+
+// A machine at its first instruction, with zero in every register.
+pub fn State.new(memory: [u32]) -> State {
+  require memory.size <= max_memory_words
+
+  var cells = List.filled(register_count, u32(0))
+  cells.extend(memory)
+  State { pc: 0, cells }
+}
+
+pub fn State.value(self, operand: Operand) -> u32 {
+  if operand.register is some(base) { @cells[base] +% operand.offset } else { operand.offset }
+}
+
+// The cell that an address refers to, which may be past the end of memory.
+pub fn State.cell_at(self, address: Operand) -> Size { register_count + Int(@value(address)) }
+
+// Returns none if the machine can take another step.
+pub fn State.stop(self, program: [Instruction]) -> Stop? {
+  instruction = program.get(@pc) else return :no_instruction(@pc)
+  match instruction {
+    :halt => :halted
+    :load(_, address) | :store(_, address) if @cell_at(address) >= @cells.size =>
+      :bad_address(@value(address))
+    else => none
+  }
+}
+
+pub fn State.is_reading(self, program: [Instruction]) -> Bool { program.get(@pc) is some(:read(_)) }
+
+// Runs one instruction. If that's a `read`, it gets `input`.
+pub fn State.step(edit self, program: [Instruction], input: u32) {
+  require @stop(program) is none
+
+  instruction = program[@pc]
+  next_pc = @pc_after(instruction)
+  if @write_of(instruction, input) is some((cell, value)) { @cells[cell] = value }
+  @pc = next_pc
+}
+
+pub fn State.pc_after(self, instruction: Instruction) -> u32 {
+  match instruction {
+    :branch(test, left, right, target) if test.holds(@cells[left], @value(right)) => target
+    :jump(target) => @value(target)
+    else => @pc +% 1
+  }
+}
+
+// The cell that an instruction writes, and the value that it puts there.
+pub fn State.write_of(self, instruction: Instruction, input: u32) -> (Size, u32)? {
+  match instruction {
+    :set(to, from) => (to, @value(from))
+    :compute(operation, to, left, right) => (to, operation.apply(@cells[left], @value(right)))
+    :load(to, address) => (to, @cells[@cell_at(address)])
+    :store(from, address) => (@cell_at(address), @cells[from])
+    :read(to) => (to, input)
+    :branch(_, _, _, _) | :jump(_) | :halt => none
+  }
+}
+
+// No operation faults, or a counter could stop a job without reaching a branch or an address. So
+// dividing by zero has RISC-V's results, and a shift uses the low five bits of its count.
+pub fn Operation.apply(self, left: u32, right: u32) -> u32 {
+  match self {
+    :add => left +% right
+    :sub => left -% right
+    :mul => left *% right
+    :div => if right == 0 { u32.max_value() } else { left / right }
+    :rem => if right == 0 { left } else { left % right }
+    :bit_and => left & right
+    :bit_or => left | right
+    :bit_xor => left ^ right
+    :shl => left <<% (right & 31)
+    :shr => left >> (right & 31)
+  }
+}
+
+pub fn Comparison.holds(self, left: u32, right: u32) -> Bool {
+  match self {
+    :equal => left == right
+    :not_equal => left != right
+    :less => left < right
+    :at_least => left >= right
+  }
+}
