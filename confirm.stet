@@ -1,0 +1,147 @@
+// Decides whether a suspected repeat is real, from the actual contents of two states.
+//
+// Every cell that differs between the start of the lap and its end is set aside. The lap is then
+// replayed, following those values through each copy and calculation. If none reaches a branch or
+// an address, they can't make the next lap go another way. If they also end up only in cells that
+// are set aside, the same holds for the lap after that, and so on forever.
+
+import ./machine { Instruction, Operand, State, no_input }
+
+pub type Finding =
+  // The machine repeats this lap for as long as it gets no input.
+  | repeats(set_aside: List<Size>, reads_input: Bool)
+  // This cell changed during the lap, and its value reaches a branch or an address.
+  | steered_by(Size)
+  | out_of_allowance
+
+// For each cell, the index of a changed cell that its value depends on. It may depend on others
+// too, but one is enough to refute a repeat.
+type Origins = List<u32>
+
+// The origin of a value that's the same on every lap.
+const steady: u32 = 0xffff_ffff
+
+// What it costs to copy and compare a state, counted in steps of the machine.
+pub fn copying_cost(state: State) -> Size { state.cells.size.ceil_div(16) }
+
+// `end` has to be where `start` gets to in `period` steps with no input. The work that's done is
+// taken off the allowance, and no replay is begun once that's used up.
+pub fn confirm(
+  program: [Instruction],
+  start: State,
+  end: State,
+  period: Int,
+  edit allowance: Int,
+) -> Finding {
+  require period >= 1, start.pc == end.pc, start.cells.size == end.cells.size
+
+  var aside = changed_cells(start, end)
+  while allowance > 0 {
+    var origins = copy aside
+    match replay(program, start, end, period, edit origins) {
+      :steered(origin, steps) => {
+        allowance -= copying_cost(start) + steps
+        return :steered_by(origin)
+      }
+      :completed(reads_input) => {
+        allowance -= copying_cost(start) + period
+
+        // A cell can depend on a counter and happen not to have changed yet, as its high bits do.
+        if not widen(edit aside, origins) { return :repeats(cells_in(aside), reads_input) }
+      }
+    }
+  }
+
+  :out_of_allowance
+}
+
+fn changed_cells(start: State, end: State) -> Origins {
+  require start.cells.size == end.cells.size
+
+  List.filled_by(start.cells.size, cell => {
+    if start.cells[cell] == end.cells[cell] { steady } else { u32(cell) }
+  })
+}
+
+// Sets aside each cell that has an origin, and returns whether any was new.
+fn widen(edit aside: Origins, origins: [u32]) -> Bool {
+  require aside.size == origins.size
+
+  var grew = false
+  for cell, origin in origins {
+    if origin != steady and aside[cell] == steady {
+      aside[cell] = origin
+      grew = true
+    }
+  }
+
+  grew
+}
+
+fn cells_in(aside: [u32]) -> List<Size> {
+  var cells = List<Size>()
+  for cell, origin in aside {
+    if origin != steady { cells.push(cell) }
+  }
+
+  cells
+}
+
+type Replay = completed(reads_input: Bool) | steered(origin: u32, steps: Int)
+
+fn replay(
+  program: [Instruction],
+  start: State,
+  end: State,
+  period: Int,
+  edit origins: Origins,
+) -> Replay {
+  require origins.size == start.cells.size
+
+  var state = copy start, reads_input = false
+  for steps in 0..period {
+    if state.stop(program) is not none { panic("the job stopped in a lap that it had completed") }
+    instruction = program[state.pc]
+    origin = steering_origin(instruction, origins)
+    if origin != steady { return :steered(origin, steps) }
+
+    if state.is_reading(program) { reads_input = true }
+    if written_origin(state, instruction, origins) is some((cell, written)) {
+      origins[cell] = written
+    }
+
+    state.step(program, no_input)
+  }
+
+  if state != end { panic("the replay of a lap didn't end where the job did") }
+  :completed(reads_input)
+}
+
+// The origin of what decides an instruction's address, or where the machine goes next.
+fn steering_origin(instruction: Instruction, origins: [u32]) -> u32 {
+  match instruction {
+    :load(_, operand) | :store(_, operand) | :jump(operand) => origin_of(operand, origins)
+    :branch(_, left, right, _) => either(origins[left], origin_of(right, origins))
+    :set(_, _) | :compute(_, _, _, _) | :read(_) | :halt => steady
+  }
+}
+
+// The cell that an instruction writes, and the origin of the value that it puts there.
+fn written_origin(state: State, instruction: Instruction, origins: [u32]) -> (Size, u32)? {
+  match instruction {
+    :set(to, from) => (to, origin_of(from, origins))
+    :compute(_, to, left, right) => (to, either(origins[left], origin_of(right, origins)))
+    :load(to, address) => (to, origins[state.cell_at(address)])
+    :store(from, address) => (state.cell_at(address), origins[from])
+    :read(to) => (to, steady)
+    :branch(_, _, _, _) | :jump(_) | :halt => none
+  }
+}
+
+fn origin_of(operand: Operand, origins: [u32]) -> u32 {
+  if operand.register is some(base) { origins[base] } else { steady }
+}
+
+fn either(first: u32, second: u32) -> u32 {
+  if first != steady { first } else { second }
+}

@@ -1,0 +1,67 @@
+import ./assembly { assemble }
+
+// Confirms the first lap of a program, which ends when it's back at its first instruction. The
+// machine has four words of memory, which are the cells from 16 on.
+fn first_lap(source: Str, allowed: Int = 1000) -> Finding {
+  program = assemble(source)
+  start = State.new([0, 0, 0, 0])
+  var end = copy start, period = 0, allowance = allowed
+  while period == 0 or end.pc != 0 {
+    end.step(program, no_input)
+    period += 1
+  }
+
+  confirm(program, start, end, period, edit allowance)
+}
+
+test "a lap that changes nothing repeats" { expect first_lap("jump 0") == :repeats([], false) }
+
+test "counters are set aside, in registers and in memory" {
+  source = """
+    add r1, r1, 1
+    load r2, [3]
+    add r2, r2, r1
+    store r2, [3]
+    set r2, 0
+    beq r2, 0, 0
+    """
+
+  expect first_lap(source) == :repeats([1, 19], false)
+}
+
+test "a counter that reaches a branch or an address refutes the repeat" {
+  use = each("beq r2, 9, 99", "blt r0, r2, 99", "load r3, [r2]", "store r0, [r2]", "jump r2 + 4")
+
+  path = each(
+    "set r2, r1\nset r0, 0\nset r0, 0",
+    "mul r2, r1, 0\nset r0, 0\nset r0, 0",
+    "mul r2, r0, r1\nset r0, 0\nset r0, 0",
+    "store r1, [2]\nload r2, [2]\nstore r0, [2]",
+  )
+
+  expect first_lap("{path}\n{use}\nadd r1, r1, 1\njump 0") == :steered_by(1)
+}
+
+// The counter's high bits take three laps to get to the branch, and stay zero for 65,536 laps.
+const delay_line = """
+  set r4, r3
+  set r3, r2
+  shr r2, r1, 16
+  add r1, r1, 1
+  """
+
+test "a counter is followed through cells that haven't changed yet" {
+  expect first_lap("bne r4, 0, 99\n{delay_line}\njump 0") == :steered_by(1)
+  expect first_lap("bne r5, 0, 99\n{delay_line}\njump 0") == :repeats([1, 2, 3, 4], false)
+}
+
+test "a lap that reads input says so" {
+  expect first_lap("read r1\nbeq r1, -1, 0") == :repeats([1], true)
+}
+
+test "it gives up when the allowance runs out" {
+  // This takes four replays, each of five steps and two for copying.
+  source = "{delay_line}\njump 0"
+  expect first_lap(source, 21) == :out_of_allowance
+  expect first_lap(source, 22) is :repeats(_, _)
+}
