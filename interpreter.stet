@@ -1,0 +1,150 @@
+// The loop in which a job spends nearly all of its time. It takes the same steps as `State.step`,
+// but leaves the rare ones to its caller: a halt, a fault, or a read that would use up a byte.
+
+import ./machine { Comparison, Instruction, Operand, Operation, State, no_input, register_count }
+
+// The loop keeps one register more than the machine has, which is always zero. An operand with no
+// register uses that one, so that every operand is a sum and needs no test.
+type Slot = u8 where it <= register_count
+const zero: Slot = 16
+
+// There's a case for each operation and comparison, so that a step takes one dispatch.
+type Opcode =
+  | set
+  | add
+  | sub
+  | mul
+  | div
+  | rem
+  | bit_and
+  | bit_or
+  | bit_xor
+  | shl
+  | shr
+  | load
+  | store
+  | equal
+  | not_equal
+  | less
+  | at_least
+  | jump
+  | read
+  | halt
+
+pub type Decoded {
+  opcode: Opcode,
+  to: Slot = zero,
+  left: Slot = zero,
+  base: Slot = zero,
+  offset: u32 = 0,
+  target: u32 = 0,
+}
+
+pub fn decode(instruction: Instruction) -> Decoded {
+  match instruction {
+    :set(to, from) => Decoded { ..with_operand(:set, from), to: u8(to) }
+    :compute(operation, to, left, right) => Decoded {
+      ..with_operand(operation_code(operation), right),
+      to: u8(to),
+      left: u8(left),
+    }
+    :load(to, address) => Decoded { ..with_operand(:load, address), to: u8(to) }
+    :store(from, address) => Decoded { ..with_operand(:store, address), left: u8(from) }
+    :branch(test, left, right, target) => Decoded {
+      ..with_operand(comparison_code(test), right),
+      left: u8(left),
+      target,
+    }
+    :jump(target) => with_operand(:jump, target)
+    :read(to) => Decoded { opcode: :read, to: u8(to) }
+    :halt => Decoded { opcode: :halt }
+  }
+}
+
+fn with_operand(opcode: Opcode, operand: Operand) -> Decoded {
+  Decoded { opcode, base: u8(operand.register else zero), offset: operand.offset }
+}
+
+table operation_code(operation: Operation) -> Opcode {
+  :add     => :add
+  :sub     => :sub
+  :mul     => :mul
+  :div     => :div
+  :rem     => :rem
+  :bit_and => :bit_and
+  :bit_or  => :bit_or
+  :bit_xor => :bit_xor
+  :shl     => :shl
+  :shr     => :shr
+}
+
+table comparison_code(test: Comparison) -> Opcode {
+  :equal     => :equal
+  :not_equal => :not_equal
+  :less      => :less
+  :at_least  => :at_least
+}
+
+pub type Pause = out_of_steps | rare_step
+
+// Takes up to `limit` steps, and returns how many it took and why it took no more.
+pub fn run(code: [Decoded], edit state: State, limit: Int, has_input: Bool) -> (Int, Pause) {
+  require limit >= 0
+  claim 0 <= result.0 <= limit
+  claim if result.1 == :rare_step { result.0 < limit }
+
+  var registers = [u32(0); register_count + 1]
+  registers[..register_count].copy_from(state.cells[..register_count])
+  edit memory = state.cells[register_count..]
+
+  var pc = state.pc, steps_left = limit, pause = Pause.rare_step
+  loop {
+    if steps_left == 0 {
+      pause = :out_of_steps
+      break
+    }
+
+    op = code.get(pc) else break
+    left = registers[op.left]
+    right = registers[op.base] +% op.offset
+    var next = pc +% 1
+    match op.opcode {
+      :set => registers[op.to] = right
+      :add => registers[op.to] = Operation.add.apply(left, right)
+      :sub => registers[op.to] = Operation.sub.apply(left, right)
+      :mul => registers[op.to] = Operation.mul.apply(left, right)
+      :div => registers[op.to] = Operation.div.apply(left, right)
+      :rem => registers[op.to] = Operation.rem.apply(left, right)
+      :bit_and => registers[op.to] = Operation.bit_and.apply(left, right)
+      :bit_or => registers[op.to] = Operation.bit_or.apply(left, right)
+      :bit_xor => registers[op.to] = Operation.bit_xor.apply(left, right)
+      :shl => registers[op.to] = Operation.shl.apply(left, right)
+      :shr => registers[op.to] = Operation.shr.apply(left, right)
+      :load => {
+        if right >= memory.size { break }
+        registers[op.to] = memory[right]
+      }
+      :store => {
+        if right >= memory.size { break }
+        memory[right] = left
+      }
+      :equal => if left == right { next = op.target }
+      :not_equal => if left != right { next = op.target }
+      :less => if left < right { next = op.target }
+      :at_least => if left >= right { next = op.target }
+      :jump => next = right
+      :read => {
+        if has_input { break }
+        registers[op.to] = no_input
+      }
+      :halt => break
+    }
+
+    pc = next
+    steps_left -= 1
+  }
+
+  state.cells[..register_count].copy_from(registers[..register_count])
+  state.pc = pc
+  (limit - steps_left, pause)
+}

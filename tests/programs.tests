@@ -1,0 +1,49 @@
+// Makes up programs. They use few registers and addresses, so that their values meet often.
+
+import random { Rng }
+import witness { Comparison, Instruction, Operand, Operation, Register }
+
+pub const memory_words = 4
+
+pub fn any_memory(edit rng: Rng) -> List<u32> {
+  List.filled_by(memory_words, _ => u32(rng.below(memory_words)))
+}
+
+// The program ends by jumping back, so it runs until it's led to a halt or a fault.
+pub fn any_program(edit rng: Rng) -> List<Instruction> {
+  size = 2 + rng.below(12)
+  var program = List<Instruction>()
+  while program.size < size { program.append(any_instructions(edit rng, size)) }
+  program.push(:jump(Operand { offset: u32(rng.below(3)) }))
+  program
+}
+
+fn any_instructions(edit rng: Rng, size: Int) -> List<Instruction> {
+  a = any_register(edit rng)
+  b = any_register(edit rng)
+  operand = any_operand(edit rng)
+  address = if rng.chance(0.8) { Operand { offset: u32(rng.below(memory_words)) } } else { operand }
+  count = Instruction.compute(:add, a, a, Operand { offset: 1 })
+  match rng.below(40) {
+    0..=4 => [count]
+    5..=9 => [count, :compute(:rem, a, a, Operand { offset: u32(2 + rng.below(4)) })]
+    10..=12 => [:load(a, address), count, :store(a, address)]
+    13..=16 => [:set(a, operand)]
+    17..=22 => [:compute(Operation.all[rng.below(Operation.all.size)], a, b, operand)]
+    23..=25 => [:load(a, address)]
+    26..=28 => [:store(a, address)]
+    29..=34 => [:branch(Comparison.all[rng.below(4)], a, operand, u32(rng.below(size + 1)))]
+    // A way out that takes a counter many laps to reach.
+    35..=36 => [:branch(:equal, a, Operand { offset: u32(rng.below(200)) }, 99)]
+    37 => [:jump(operand)]
+    38 => [:read(a)]
+    else => if rng.chance(0.5) { [:halt] } else { [:read(a)] }
+  }
+}
+
+fn any_register(edit rng: Rng) -> Register { [0, 1, 2, 15][rng.below(4)] }
+
+fn any_operand(edit rng: Rng) -> Operand {
+  offset = if rng.chance(0.9) { u32(rng.below(memory_words)) } else { u32.wrap(rng.next()) }
+  Operand { register: if rng.chance(0.5) { any_register(edit rng) } else { none }, offset }
+}
