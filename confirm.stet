@@ -7,9 +7,11 @@
 
 import ./machine { Instruction, Operand, State, no_input }
 
+// Steps that the machine repeats for as long as it gets no input.
+pub data Lap { period: Int, set_aside: List<Size>, reads_input: Bool }
+
 pub type Finding =
-  // The machine repeats this lap for as long as it gets no input.
-  | repeats(set_aside: List<Size>, reads_input: Bool)
+  | repeats(Lap)
   // This cell changed during the lap, and its value reaches a branch or an address.
   | steered_by(Size)
   | out_of_allowance
@@ -47,7 +49,10 @@ pub fn confirm(
         allowance -= copying_cost(start) + period
 
         // A cell can depend on a counter and happen not to have changed yet, as its high bits do.
-        if not widen(edit aside, origins) { return :repeats(cells_in(aside), reads_input) }
+        if not widen(edit aside, origins) {
+          // This leaves out a cell that only held something stale when the lap began.
+          return :repeats(Lap { period, set_aside: cells_in(origins), reads_input })
+        }
       }
     }
   }
@@ -78,9 +83,9 @@ fn widen(edit aside: Origins, origins: [u32]) -> Bool {
   grew
 }
 
-fn cells_in(aside: [u32]) -> List<Size> {
+fn cells_in(origins: [u32]) -> List<Size> {
   var cells = List<Size>()
-  for cell, origin in aside {
+  for cell, origin in origins {
     if origin != steady { cells.push(cell) }
   }
 

@@ -14,7 +14,9 @@ fn first_lap(source: Str, allowed: Int = 1000) -> Finding {
   confirm(program, start, end, period, edit allowance)
 }
 
-test "a lap that changes nothing repeats" { expect first_lap("jump 0") == :repeats([], false) }
+test "a lap that changes nothing repeats" {
+  expect first_lap("jump 0") == :repeats(Lap { period: 1, set_aside: [], reads_input: false })
+}
 
 test "counters are set aside, in registers and in memory" {
   source = """
@@ -26,7 +28,7 @@ test "counters are set aside, in registers and in memory" {
     beq r2, 0, 0
     """
 
-  expect first_lap(source) == :repeats([1, 19], false)
+  expect first_lap(source) == :repeats(Lap { period: 6, set_aside: [1, 19], reads_input: false })
 }
 
 test "a counter that reaches a branch or an address refutes the repeat" {
@@ -52,16 +54,18 @@ const delay_line = """
 
 test "a counter is followed through cells that haven't changed yet" {
   expect first_lap("bne r4, 0, 99\n{delay_line}\njump 0") == :steered_by(1)
-  expect first_lap("bne r5, 0, 99\n{delay_line}\njump 0") == :repeats([1, 2, 3, 4], false)
+  expect first_lap("bne r5, 0, 99\n{delay_line}\njump 0")
+    == :repeats(Lap { period: 6, set_aside: [1, 2, 3, 4], reads_input: false })
 }
 
 test "a lap that reads input says so" {
-  expect first_lap("read r1\nbeq r1, -1, 0") == :repeats([1], true)
+  expect first_lap("read r1\nbeq r1, -1, 0")
+    == :repeats(Lap { period: 2, set_aside: [], reads_input: true })
 }
 
 test "it gives up when the allowance runs out" {
   // This takes four replays, each of five steps and two for copying.
   source = "{delay_line}\njump 0"
   expect first_lap(source, 21) == :out_of_allowance
-  expect first_lap(source, 22) is :repeats(_, _)
+  expect first_lap(source, 22) is :repeats(_)
 }

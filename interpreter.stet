@@ -1,6 +1,7 @@
 // The loop in which a job spends nearly all of its time. It takes the same steps as `State.step`,
 // but leaves the rare ones to its caller: a halt, a fault, or a read that would use up a byte.
 
+import ./checkpoint { Checkpoint }
 import ./machine { Comparison, Instruction, Operand, Operation, State, no_input, register_count }
 
 // The loop keeps one register more than the machine has, which is always zero. An operand with no
@@ -85,13 +86,18 @@ table comparison_code(test: Comparison) -> Opcode {
   :at_least  => :at_least
 }
 
-pub type Pause = out_of_steps | rare_step
+pub type Pause = out_of_steps | rare_step | matched_checkpoint
 
 // Takes up to `limit` steps, and returns how many it took and why it took no more.
-pub fn run(code: [Decoded], edit state: State, limit: Int, has_input: Bool) -> (Int, Pause) {
+pub fn run(
+  code: [Decoded],
+  edit state: State,
+  edit checkpoint: Checkpoint,
+  limit: Int,
+  has_input: Bool,
+) -> (Int, Pause) {
   require limit >= 0
   claim 0 <= result.0 <= limit
-  claim if result.1 == :rare_step { result.0 < limit }
 
   var registers = [u32(0); register_count + 1]
   registers[..register_count].copy_from(state.cells[..register_count])
@@ -126,6 +132,7 @@ pub fn run(code: [Decoded], edit state: State, limit: Int, has_input: Bool) -> (
       }
       :store => {
         if right >= memory.size { break }
+        checkpoint.note_store(right, memory[right], left)
         memory[right] = left
       }
       :equal => if left == right { next = op.target }
@@ -142,6 +149,10 @@ pub fn run(code: [Decoded], edit state: State, limit: Int, has_input: Bool) -> (
 
     pc = next
     steps_left -= 1
+    if checkpoint.matches(pc, registers) {
+      pause = :matched_checkpoint
+      break
+    }
   }
 
   state.cells[..register_count].copy_from(registers[..register_count])

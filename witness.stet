@@ -3,8 +3,10 @@
 pub module
 
 import ./assembly
+import ./confirm { Lap }
 import ./interpreter { Decoded }
 import ./machine { State, register_count }
+import ./search { Search }
 
 pub type Instruction = machine.Instruction
 pub type Register = machine.Register
@@ -21,7 +23,21 @@ pub const no_input: u32 = machine.no_input
 // Reads a program from text, which README.md describes.
 pub fn assemble(source: Str) -> List<Instruction> fails AssemblyError { assembly.assemble(source) }
 
+// A loop that the job is in.
+pub data Loop {
+  // The fewest steps after which the state that controls the job repeats.
+  period: Int,
+  // What may hold another value after each period, but never affects a branch or an address.
+  // These are the counters, and whatever is worked out from them. Both lists are in order.
+  registers_set_aside: List<Register>,
+  addresses_set_aside: List<u32>,
+}
+
 pub type Verdict =
+  // The job will never stop, whatever it's fed.
+  | endless(Loop)
+  // The job will never stop unless it's fed. Its loop reads input, which might release it.
+  | waiting(Loop)
   // The steps ran out first. The job may be slow, or its loop may be too long to have been seen.
   | undecided
   // The job halted or faulted.
@@ -33,6 +49,9 @@ pub type Job {
   code: List<Decoded>,
   state: State,
   inbox: Deque<u8> = Deque(),
+  search: Search,
+  // Once a lap is confirmed the job is run no further, unless it's waiting and gets input.
+  lap: Lap? = none,
   // How many instructions the job has run.
   pub readonly steps: Int = 0,
 }
@@ -41,7 +60,9 @@ pub type Job {
 pub fn Job.new(program: [Instruction], memory: [u32]) -> Job {
   require memory.size <= max_memory_words
 
-  Job { program: copy program, code: program.map(interpreter.decode), state: State.new(memory) }
+  state = State.new(memory)
+  code = program.map(interpreter.decode)
+  Job { program: copy program, code, search: Search.new(state), state }
 }
 
 // The number of the instruction that the job will run next.
@@ -66,16 +87,48 @@ pub fn Job.watch(edit self, max_steps: Int) -> Verdict {
     invariant steps_left <= max_steps
 
     if @state.stop(@program) is some(stop) { return :stopped(stop) }
-    if steps_left == 0 { return :undecided }
-
-    var steps = 1
-    if @state.is_reading(@program) and @inbox.pop_front() is some(byte) {
-      @state.step(@program, byte)
-    } else {
-      (steps, _) = interpreter.run(@code, edit @state, steps_left, not @inbox.is_empty())
+    if @lap is some(lap) {
+      if not lap.reads_input { return :endless(describe(lap)) }
+      if @inbox.is_empty() { return :waiting(describe(lap)) }
+      @lap = none
     }
 
+    if steps_left == 0 { return :undecided }
+    steps = @advance(steps_left)
     @steps += steps
     steps_left -= steps
+  }
+}
+
+// Runs the job until something needs attention, and returns how many steps it took.
+fn Job.advance(edit self, max_steps: Int) -> Int {
+  require max_steps >= 1, @state.stop(@program) is none
+  claim 0 <= result <= max_steps
+  claim @steps == old @steps
+
+  limit = min(max_steps, @search.prepare(@state))
+  if @state.is_reading(@program) and @inbox.pop_front() is some(byte) {
+    @state.step(@program, byte)
+    @search.note_steps(1)
+    @search.note_input(@inbox.is_empty())
+    return 1
+  }
+
+  has_input = not @inbox.is_empty()
+  (steps, pause) = interpreter.run(@code, edit @state, edit @search.checkpoint, limit, has_input)
+  @search.note_steps(steps)
+  if pause == :matched_checkpoint { @lap = @search.examine(@program, @state) }
+  steps
+}
+
+// The longer a job has run, the longer the loops that are looked for, and a short one that starts
+// late may take as long again to be seen. This makes the search begin again with the shortest.
+pub fn Job.restart_search(edit self) { @search.restart() }
+
+fn describe(lap: Lap) -> Loop {
+  Loop {
+    period: lap.period,
+    registers_set_aside: lap.set_aside.filter_map(cell => Register.of(cell)),
+    addresses_set_aside: lap.set_aside.filter_map(cell => u32.of(cell - register_count)),
   }
 }

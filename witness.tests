@@ -17,3 +17,149 @@ test "input is read in order, and then there's none" {
   expect job.watch(100) == :stopped(:halted)
   expect job.registers()[..4] == [255, 0, 'a', no_input]
 }
+
+fn verdict_on(source: Str) -> Verdict {
+  var job = job_of(source)
+  job.watch(100_000)
+}
+
+fn loop_of(period: Int, registers: [Register] = [], addresses: [u32] = []) -> Loop {
+  Loop { period, registers_set_aside: copy registers, addresses_set_aside: copy addresses }
+}
+
+test "the shortest loop is found, even with no memory" {
+  var job = job_of("jump 0", 0)
+  expect job.watch(2) == :endless(loop_of(1))
+}
+
+test "counters don't hide a loop" {
+  source = """
+    top: add r1, r1, 1
+         load r2, [r3 + 5]  ; The same register serves for a counter and for a flag.
+         add r2, r2, r1
+         store r2, [r3 + 5]
+         load r2, [0]
+         beq r2, 0, top
+         halt
+    """
+
+  expect verdict_on(source) is :endless(found)
+    and found.period == 6
+    and found.addresses_set_aside == [5]
+}
+
+test "a counter that will end the loop isn't set aside" {
+  source = "top: add r1, r1, 1\nbne r1, 40000, top\nhalt"
+  expect verdict_on(source) == :stopped(:halted)
+  expect verdict_on(source.replace("40000", "0")) == :undecided
+}
+
+test "a counter that will lead to a fault isn't set aside" {
+  expect verdict_on("add r1, r1, 1\nshr r2, r1, 10\nload r3, [r2]\njump 0")
+    == :stopped(:bad_address(8))
+}
+
+test "a counter is set aside although it steers the job before the loop and after it" {
+  source = """
+    warm: add r1, r1, 1
+          blt r1, 1000, warm
+    top:  add r1, r1, 1
+          beq r2, 0, top
+          bne r1, 5, warm
+          halt
+    """
+
+  expect verdict_on(source) == :endless(loop_of(2, [1]))
+}
+
+test "the period covers every cell that steers, in registers and in memory" {
+  source = """
+    top:  add r1, r1, 1
+          rem r1, r1, 7
+          load r2, [3]
+          add r2, r2, 1
+          rem r2, r2, 11
+          store r2, [3]
+          beq r1, r2 + 20, done
+          jump top
+    done: halt
+    """
+
+  expect verdict_on(source) == :endless(loop_of(7 * 11 * 8))
+}
+
+test "one subroutine can step both a counter and a word that steers" {
+  source = """
+    top:  set r1, 0
+          set r2, 0
+          set r15, next
+          jump step
+    next: set r1, 1
+          set r2, 3
+          set r15, test
+          jump step
+    test: load r3, [1]
+          blt r3, 3, top
+          halt
+    step: load r3, [r1]
+          add r3, r3, 1
+          rem r3, r3, r2
+          store r3, [r1]
+          jump r15
+    """
+
+  expect verdict_on(source) is :endless(found)
+    and found.period == 3 * 20
+    and found.addresses_set_aside == [0]
+}
+
+test "a verdict stands, and the job isn't run any further" {
+  var job = job_of("add r1, r1, 1\njump 0")
+  verdict = job.watch(100)
+  steps = job.steps
+  job.feed("ignored")
+  job.restart_search()
+  expect verdict == :endless(loop_of(2, [1]))
+  expect job.watch(0) == verdict and job.watch(100) == verdict and job.steps == steps
+}
+
+const until_quit = "top: read r1\nadd r2, r2, 1\nbne r1, 0x71, top\nhalt"
+
+test "a loop that reads input is waiting, and the right input releases it" {
+  var job = job_of(until_quit)
+  expect job.watch(100) == :waiting(loop_of(3, [2]))
+  job.feed("a".repeat(1000))
+  expect job.watch(0) == :undecided
+  expect job.watch(2000) == :undecided
+  expect job.watch(1100) == :waiting(loop_of(3, [2]))
+  job.feed("aq")
+  expect job.watch(100) == :stopped(:halted)
+}
+
+test "input that arrives partway through a lap isn't overlooked" {
+  var job = job_of(until_quit)
+  _ = job.watch(each(0..20))
+  job.feed("q")
+  expect job.watch(100) == :stopped(:halted)
+}
+
+test "a loop that reads input is waiting even if it ignores what it reads" {
+  expect verdict_on("read r1\nset r1, 0\njump 0") is :waiting(_)
+}
+
+test "input that the loop never reads doesn't hide it" {
+  var job = job_of("read r1\nread r2\njump 2")
+  for _ in 0..20 {
+    job.feed("abc")
+    _ = job.watch(1)
+  }
+
+  expect job.watch(0) == :endless(loop_of(1))
+}
+
+test "restarting the search finds a late loop sooner" {
+  var job = job_of("top: add r1, r1, 1\nblt r1, 35000, top\njump 2")
+  expect job.watch(70_100) == :undecided
+  job.restart_search()
+  expect job.watch(10) == :endless(loop_of(1))
+}

@@ -26,6 +26,8 @@ test "a watched job computes what the model does, however it's paused and fed" (
       match verdict {
         :stopped(stop) => expect model.stop() == stop
         :undecided => expect model.stop() is none and steps == max_steps
+        :endless(_) => expect model.stop() is none
+        :waiting(_) => expect model.stop() is none and model.inbox.is_empty()
       }
     }
   }

@@ -1,0 +1,72 @@
+// Brent's cycle method. The machine is compared with one checkpoint, which moves up to it at the
+// end of each window of steps. The windows double, so in the end one begins inside the loop and is
+// longer than its period.
+//
+// The search doesn't have to know in advance which cells are counters. A new checkpoint watches no
+// cell, so it matches as soon as its instruction comes round again. Each match that's refuted names
+// a cell that does steer the job, and that one is watched from then on.
+
+import ./checkpoint { Checkpoint }
+import ./confirm { Lap, copying_cost }
+import ./machine { Instruction, State }
+
+// The work of confirming matches is held to about this many times the window's own steps, so that
+// no program can keep the search busy for ever longer between one step and the next. If that isn't
+// enough, a later and longer window will have more.
+const allowance_per_step = 4
+
+type Window = Int where it >= 1
+
+pub type Search {
+  pub checkpoint: Checkpoint,
+  window: Window,
+  // The steps since the window began.
+  elapsed: Int = 0,
+  allowance: Int = 0,
+}
+
+pub fn Search.new(state: State) -> Search {
+  Search { checkpoint: Checkpoint.new(state), window: copying_cost(state) }
+}
+
+// Goes back to the shortest window. That one has no checkpoint, and is as long as placing one
+// takes, so a job that's restarted often doesn't spend its time copying memory.
+pub fn Search.restart(edit self) {
+  @checkpoint.lift()
+  @window = copying_cost(@checkpoint.saved)
+  @elapsed = 0
+}
+
+// Returns how many steps the job may take before it has to call this again.
+pub fn Search.prepare(edit self, state: State) -> Int {
+  claim result >= 1
+
+  if @elapsed >= @window {
+    @checkpoint.place(state)
+    @window *= 2
+    @elapsed = 0
+    @allowance = allowance_per_step * @window
+  }
+
+  @window - @elapsed
+}
+
+pub fn Search.note_steps(edit self, steps: Int) { @elapsed += steps }
+
+// A stretch in which a byte was used up can't repeat, so the checkpoint is no more use. Once the
+// last byte has gone, the job is likely to start waiting, and short windows notice that soonest.
+pub fn Search.note_input(edit self, was_last: Bool) {
+  if was_last { @restart() } else { @checkpoint.lift() }
+}
+
+// Looks into a match with the checkpoint, and returns the lap if it really does repeat.
+pub fn Search.examine(edit self, program: [Instruction], state: State) -> Lap? {
+  match confirm.confirm(program, @checkpoint.saved, state, @elapsed, edit @allowance) {
+    :repeats(lap) => return lap
+    :steered_by(cell) => @checkpoint.watch(cell, state)
+    // Skipping only this match could make a later one report a multiple of the period.
+    :out_of_allowance => @checkpoint.lift()
+  }
+
+  none
+}
