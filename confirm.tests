@@ -1,5 +1,7 @@
 import ./assembly { assemble }
 
+data NoLap {}
+
 // Confirms the first lap of a program, which ends when it's back at its first instruction. The
 // machine has four words of memory, which are the cells from 16 on.
 fn first_lap(source: Str, allowed: Int = 1000) -> Finding {
@@ -7,6 +9,7 @@ fn first_lap(source: Str, allowed: Int = 1000) -> Finding {
   start = State.new([0, 0, 0, 0])
   var end = copy start, period = 0, allowance = allowed
   while period == 0 or end.pc != 0 {
+    if period == 100 { fail NoLap {} }
     end.step(program, no_input)
     period += 1
   }

@@ -163,3 +163,27 @@ test "restarting the search finds a late loop sooner" {
   job.restart_search()
   expect job.watch(10) == :endless(loop_of(1))
 }
+
+test "a loop that's costly to confirm is put off, and then found with its true period" {
+  // Each lap moves a counter's high bits one word along a queue, so it takes 50 replays to follow
+  // them to the end. A lap is 203 steps.
+  source = """
+    top:  set r1, 49
+    move: load r2, [r1 - 1]
+          store r2, [r1]
+          sub r1, r1, 1
+          bne r1, 0, move
+          add r3, r3, 1
+          shr r2, r3, 20
+          store r2, [0]
+          set r2, 0
+          set r4, 0
+          jump top
+    """
+
+  var job = job_of(source, 50)
+  expect job.watch(10 * 203) == :undecided
+  expect job.watch(100 * 203) is :endless(found)
+    and found.period == 203
+    and found.addresses_set_aside.size == 50
+}

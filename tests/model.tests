@@ -81,3 +81,70 @@ pub fn Model.run(edit self, steps: Int) -> Bool {
 
   true
 }
+
+// The registers and then the memory.
+pub fn Model.cells(self) -> List<u32> { @registers + @memory }
+
+pub fn Model.is_reading(self) -> Bool { @program[@pc] is :read(_) }
+
+// The cells that a step reads to choose its way or its address, reads to make a value, and writes.
+data Flow { steering: List<Int> = [], sources: List<Int> = [], target: Int? = none }
+
+fn Model.flow(self) -> Flow {
+  match @program[@pc] {
+    :set(to, from) => Flow { sources: cells_of(from), target: to }
+    :compute(_, to, left, right) => Flow { sources: cells_of(right) + [left], target: to }
+    :load(to, at) => Flow { steering: cells_of(at), sources: [16 + Int(@value(at))], target: to }
+    :store(from, at) => Flow {
+      steering: cells_of(at),
+      sources: [from],
+      target: 16 + Int(@value(at)),
+    }
+    :branch(_, left, right, _) => Flow { steering: cells_of(right) + [left] }
+    :jump(target) => Flow { steering: cells_of(target) }
+    :read(to) => Flow { target: to }
+    :halt => Flow {}
+  }
+}
+
+fn cells_of(operand: Operand) -> List<Int> {
+  if operand.register is some(index) { [index] } else { [] }
+}
+
+// The cells whose present values reach a branch or an address within that many steps, or none if
+// the machine stops first. Unlike the package, it records every step and then works backward.
+pub fn Model.controlling_cells(self, steps: Int) -> Set<Int>? {
+  var ahead = copy self, flows = List<Flow>()
+  for _ in 0..steps {
+    if ahead.stop() is not none { return none }
+    flows.push(ahead.flow())
+    ahead.step()
+  }
+
+  var cells = Set<Int>()
+  for flow in reverse flows {
+    if flow.target is some(target) and cells.has(target) {
+      cells.retain(cell => cell != target)
+      cells.extend(flow.sources)
+    }
+
+    cells.extend(flow.steering)
+  }
+
+  cells
+}
+
+// The fewest steps, up to the limit, after which the controlling cells are as they are now.
+pub fn Model.period(self, limit: Int) -> Int? {
+  // A value that's on its way to a branch gets at least one cell further in each lap.
+  start = @cells()
+  controlling = try @controlling_cells(limit * (start.size + 1))
+  var ahead = copy self
+  for steps in 1..=limit {
+    ahead.step()
+    cells = ahead.cells()
+    if ahead.pc == @pc and controlling.all(cell => cells[cell] == start[cell]) { return steps }
+  }
+
+  none
+}

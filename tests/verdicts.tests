@@ -1,0 +1,79 @@
+// Checks the verdicts on made-up programs against what the plain model does with them.
+
+import random { Rng }
+import witness { Job, Loop }
+import ./model { Model }
+import ./programs { any_memory, any_program }
+
+fn any_model(edit rng: Rng) -> Model {
+  Model { program: any_program(edit rng), memory: any_memory(edit rng) }
+}
+
+// Checks all that a verdict says, given the model at the same step. Returns whether it reads input.
+fn check_loop(model: Model, found: Loop, edit rng: Rng) -> Bool {
+  expect model.period(found.period) == found.period
+
+  // Whatever the cells that were set aside hold, the job takes the same way to the same addresses.
+  var plain = copy model, scrambled = copy model, reads_input = false
+  for index in found.registers_set_aside { scrambled.registers[index] = u32.wrap(rng.next()) }
+  for address in found.addresses_set_aside { scrambled.memory[address] = u32.wrap(rng.next()) }
+  for _ in 0..max(3, 3000 / found.period) {
+    for _ in 0..found.period {
+      expect plain.stop() is none and scrambled.stop() is none
+      expect scrambled.pc == plain.pc and scrambled.address() == plain.address()
+      if plain.is_reading() { reads_input = true }
+      plain.step()
+      scrambled.step()
+    }
+
+    expect plain.pc == model.pc
+    for index, value in model.registers {
+      expect plain.registers[index] == value or found.registers_set_aside.has(index)
+    }
+
+    for address, value in model.memory {
+      expect plain.memory[address] == value or found.addresses_set_aside.has(u32(address))
+    }
+  }
+
+  reads_input
+}
+
+// Watches one program, checks its verdict and returns that verdict's name.
+fn check_program(edit rng: Rng) -> Text {
+  var model = any_model(edit rng)
+  model.inbox = rng.bytes(rng.below(3))
+  var job = Job.new(model.program, model.memory)
+  job.feed(model.inbox)
+  verdict = job.watch(4000)
+  match verdict {
+    :endless(found) => expect model.run(job.steps) and not check_loop(model, found, edit rng)
+    :waiting(found) => expect model.run(job.steps) and check_loop(model, found, edit rng)
+    :stopped(stop) => expect model.run(job.steps) and model.stop() == stop
+    // No loop is missed that begins and comes round well within the steps that were allowed.
+    :undecided => expect model.run(500) and model.period(100) is none
+  }
+
+  "{verdict}".cut('(').0
+}
+
+test "every verdict is true, and no short loop is missed" (seed: u64) {
+  var rng = random.new(seed)
+  for _ in 0..5 { _ = check_program(edit rng) }
+}
+
+test "the made-up programs lead to each verdict often" {
+  var rng = random.new(1), counts = Map<Text, Int>()
+  for _ in 0..400 { counts.increment(check_program(edit rng)) }
+  expect counts.size == 4 and counts.all((_, count) => count >= 20)
+}
+
+test "the verdict doesn't depend on how the steps are split between calls" (seed: u64) {
+  var rng = random.new(seed)
+  for _ in 0..10 {
+    model = any_model(edit rng)
+    var whole = Job.new(model.program, model.memory), split = copy whole
+    for _ in 0..100 { _ = split.watch(rng.below(5)) }
+    expect split.watch(500 - split.steps) == whole.watch(500) and split.steps == whole.steps
+  }
+}
