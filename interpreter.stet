@@ -1,6 +1,7 @@
 // The loop in which a job spends nearly all of its time. It takes the same steps as `State.step`,
 // but leaves the rare ones to its caller: a halt, a fault, or a read that would use up a byte.
 
+import hint
 import ./checkpoint { Checkpoint }
 import ./machine { Comparison, Instruction, Operand, Operation, State, no_input, register_count }
 
@@ -99,21 +100,54 @@ pub fn run(
   require limit >= 0
   claim 0 <= result.0 <= limit
 
+  hint.no_inline()  // Inlined into its caller, the loop runs short of the processor's registers.
   var registers = [u32(0); register_count + 1]
   registers[..register_count].copy_from(state.cells[..register_count])
   edit memory = state.cells[register_count..]
 
-  var pc = state.pc, steps_left = limit, pause = Pause.rare_step
-  loop {
-    if steps_left == 0 {
-      pause = :out_of_steps
+  var pc = state.pc, steps_left = limit, pause = Pause.out_of_steps
+  while steps_left > 0 {
+    // The limit, the checkpoint and the end of the program become one bound, so that a step has one
+    // test and not three.
+    first = Size(pc)
+    var end = first + min(steps_left, code.size - first)
+    if first < checkpoint.pc < end { end = checkpoint.pc }
+    (steps, next) =
+      run_straight(code[..end], first, edit registers, edit memory, edit checkpoint, has_input)
+
+    if steps == 0 {
+      pause = :rare_step
       break
     }
 
-    op = code.get(pc) else break
+    pc = next
+    steps_left -= steps
+    if checkpoint.matches(pc, registers) {
+      pause = :matched_checkpoint
+      break
+    }
+  }
+
+  state.cells[..register_count].copy_from(registers[..register_count])
+  state.pc = pc
+  (limit - steps_left, pause)
+}
+
+// Runs from `first` until a jump is taken, the code ends or a rare step is next. Returns how many
+// steps it took, and the next instruction's number.
+inline fn run_straight(
+  code: [Decoded],
+  first: Size,
+  edit registers: [u32; register_count + 1],
+  edit memory: [u32],
+  edit checkpoint: Checkpoint,
+  has_input: Bool,
+) -> (Int, u32) {
+  var at = first
+  while at < code.size {
+    op = code[at]
     left = registers[op.left]
     right = registers[op.base] +% op.offset
-    var next = pc +% 1
     match op.opcode {
       :set => registers[op.to] = right
       :add => registers[op.to] = Operation.add.apply(left, right)
@@ -135,11 +169,11 @@ pub fn run(
         checkpoint.note_store(right, memory[right], left)
         memory[right] = left
       }
-      :equal => if left == right { next = op.target }
-      :not_equal => if left != right { next = op.target }
-      :less => if left < right { next = op.target }
-      :at_least => if left >= right { next = op.target }
-      :jump => next = right
+      :equal => if left == right { return (at + 1 - first, op.target) }
+      :not_equal => if left != right { return (at + 1 - first, op.target) }
+      :less => if left < right { return (at + 1 - first, op.target) }
+      :at_least => if left >= right { return (at + 1 - first, op.target) }
+      :jump => return (at + 1 - first, right)
       :read => {
         if has_input { break }
         registers[op.to] = no_input
@@ -147,15 +181,8 @@ pub fn run(
       :halt => break
     }
 
-    pc = next
-    steps_left -= 1
-    if checkpoint.matches(pc, registers) {
-      pause = :matched_checkpoint
-      break
-    }
+    at += 1
   }
 
-  state.cells[..register_count].copy_from(registers[..register_count])
-  state.pc = pc
-  (limit - steps_left, pause)
+  (at - first, u32(at))
 }

@@ -58,7 +58,7 @@ pub type Job {
 
 // The machine starts at the first instruction, with zero in every register and a copy of `memory`.
 pub fn Job.new(program: [Instruction], memory: [u32]) -> Job {
-  require memory.size <= max_memory_words
+  require program.size <= u32.max_value(), memory.size <= max_memory_words
 
   state = State.new(memory)
   code = program.map(interpreter.decode)
