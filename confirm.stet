@@ -5,10 +5,40 @@
 // an address, they can't make the next lap go another way. If they also end up only in cells that
 // are set aside, the same holds for the lap after that, and so on forever.
 
-import ./machine { Instruction, Operand, State, no_input }
+part proofs/confirm
+
+import ./machine { Instruction, Operand, State, Steps, forever_in_step, in_step, no_input }
 
 // Steps that the machine repeats for as long as it gets no input.
 pub data Lap { period: Int, set_aside: List<Size>, reads_input: Bool }
+
+// All that a confirmed lap says of a machine that gets no input.
+pub spec fn Lap.is_true_of(self, program: [Instruction], state: State) -> Bool {
+  @period >= 1
+    and forever_in_step(program, state, state.after(program, @period))
+    and (every other: State {
+      if differs_only_in(@set_aside, state, other) { forever_in_step(program, state, other) }
+    })
+    and if @reads_input {
+      reads_within(program, state, @period)
+    } else {
+      never_reads(program, state)
+    }
+}
+
+pub spec fn differs_only_in(cells: [Size], a: State, b: State) -> Bool {
+  a.pc == b.pc
+    and a.cells.size == b.cells.size
+    and every cell in 0..a.cells.size { a.cells[cell] == b.cells[cell] or cells.has(cell) }
+}
+
+pub spec fn reads_within(program: [Instruction], state: State, limit: Int) -> Bool {
+  any steps in 0..limit { state.after(program, steps).is_reading(program) }
+}
+
+pub spec fn never_reads(program: [Instruction], state: State) -> Bool {
+  every steps: Steps { not state.after(program, steps.count).is_reading(program) }
+}
 
 pub type Finding =
   | repeats(Lap)
@@ -36,9 +66,12 @@ pub fn confirm(
   edit allowance: Int,
 ) -> Finding {
   require period >= 1, start.pc == end.pc, start.cells.size == end.cells.size
+  claim if result is :repeats(lap) { lap.is_true_of(program, end) }
 
   var aside = changed_cells(start, end)
   while allowance > 0 {
+    invariant agree(start, end, aside)
+
     var origins = copy aside
     match replay(program, start, end, period, edit origins) {
       :steered(origin, steps) => {
@@ -51,7 +84,9 @@ pub fn confirm(
         // A cell can depend on a counter and happen not to have changed yet, as its high bits do.
         if not widen(edit aside, origins) {
           // This leaves out a cell that only held something stale when the lap began.
-          return :repeats(Lap { period, set_aside: cells_in(origins), reads_input })
+          lap = Lap { period, set_aside: cells_in(origins), reads_input }
+          proof closed_lap_is_true(program, start, aside, lap)
+          return :repeats(lap)
         }
       }
     }
@@ -62,6 +97,7 @@ pub fn confirm(
 
 fn changed_cells(start: State, end: State) -> Origins {
   require start.cells.size == end.cells.size
+  claim if start.pc == end.pc { agree(start, end, result) }
 
   List.filled_by(start.cells.size, cell => {
     if start.cells[cell] == end.cells[cell] { steady } else { u32(cell) }
@@ -71,9 +107,16 @@ fn changed_cells(start: State, end: State) -> Origins {
 // Sets aside each cell that has an origin, and returns whether any was new.
 fn widen(edit aside: Origins, origins: [u32]) -> Bool {
   require aside.size == origins.size
+  claim covers(aside, old aside)
+  claim if not result { aside == old aside and covers(aside, origins) }
 
   var grew = false
   for cell, origin in origins {
+    invariant covers(aside, old aside)
+    invariant if not grew {
+      aside == old aside and covers(aside[..cell], origins[..cell])
+    }
+
     if origin != steady and aside[cell] == steady {
       aside[cell] = origin
       grew = true
@@ -84,6 +127,8 @@ fn widen(edit aside: Origins, origins: [u32]) -> Bool {
 }
 
 fn cells_in(origins: [u32]) -> List<Size> {
+  claim every cell in result { cell < origins.size and origins[cell] != steady }
+
   var cells = List<Size>()
   for cell, origin in origins {
     if origin != steady { cells.push(cell) }
@@ -101,10 +146,21 @@ fn replay(
   period: Int,
   edit origins: Origins,
 ) -> Replay {
-  require origins.size == start.cells.size
+  require period >= 1, origins.size == start.cells.size
+  claim if result is :completed(reads_input) {
+    end == start.after(program, period)
+      and origins == origins_after(program, start, old origins, period)
+      and is_unsteered(program, start, old origins, period)
+      and reads_input == reads_within(program, start, period)
+  }
 
   var state = copy start, reads_input = false
   for steps in 0..period {
+    invariant state == start.after(program, steps)
+    invariant origins == origins_after(program, start, old origins, steps)
+    invariant is_unsteered(program, start, old origins, steps)
+    invariant reads_input == reads_within(program, start, steps)
+
     if state.stop(program) is not none { panic("the job stopped in a lap that it had completed") }
     instruction = program[state.pc]
     origin = steering_origin(instruction, origins)

@@ -75,6 +75,7 @@ pub fn State.is_reading(self, program: [Instruction]) -> Bool { program.get(@pc)
 // Runs one instruction. If that's a `read`, it gets `input`.
 pub fn State.step(edit self, program: [Instruction], input: u32) {
   require @stop(program) is none
+  claim self == (old self).stepped(program, input)
 
   instruction = program[@pc]
   next_pc = @pc_after(instruction)
@@ -125,5 +126,51 @@ pub fn Comparison.holds(self, left: u32, right: u32) -> Bool {
     :not_equal => left != right
     :less => left < right
     :at_least => left >= right
+  }
+}
+
+// The claims are written in terms of the definitions below, which are never compiled.
+
+// A number of steps. Unlike an Int in a claim, it may be of any size.
+pub spec data Steps { count: Int }
+
+// The state after one step. A machine that has stopped stays as it is.
+pub spec fn State.stepped(self, program: [Instruction], input: u32) -> State {
+  claim result.cells.size == @cells.size
+
+  if @stop(program) is not none { return self }
+  instruction = program[@pc]
+  pc = @pc_after(instruction)
+  (cell, value) = @write_of(instruction, input) else return State { pc, cells: @cells }
+  State { pc, cells: @cells.with_item_at(cell, value) }
+}
+
+// The state after some steps with no input.
+pub spec fn State.after(self, program: [Instruction], steps: Int) -> State {
+  claim result.cells.size == @cells.size
+
+  if steps <= 0 { self } else { @after(program, steps - 1).stepped(program, no_input) }
+}
+
+// The address that the next instruction loads from or stores to.
+pub spec fn State.next_address(self, program: [Instruction]) -> u32? {
+  match program.get(@pc) {
+    some(:load(_, address)) | some(:store(_, address)) => @value(address)
+    else => none
+  }
+}
+
+// Both machines are running, and are about to use the same instruction and the same address.
+pub spec fn in_step(program: [Instruction], a: State, b: State) -> Bool {
+  a.stop(program) is none
+    and b.stop(program) is none
+    and a.pc == b.pc
+    and a.next_address(program) == b.next_address(program)
+}
+
+// With no input, the two machines never stop and never part ways.
+pub spec fn forever_in_step(program: [Instruction], a: State, b: State) -> Bool {
+  every steps: Steps {
+    in_step(program, a.after(program, steps.count), b.after(program, steps.count))
   }
 }

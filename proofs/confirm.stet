@@ -1,0 +1,181 @@
+// Why a lap whose replay met nothing but steady branches and addresses repeats forever.
+
+part of confirm
+
+// The two states are the same, apart from cells that have an origin.
+spec fn agree(a: State, b: State, origins: [u32]) -> Bool {
+  a.pc == b.pc
+    and a.cells.size == origins.size
+    and b.cells.size == origins.size
+    and every cell in 0..origins.size { origins[cell] != steady or a.cells[cell] == b.cells[cell] }
+}
+
+// Each cell that has an origin in the second list has one in the first.
+spec fn covers(wide: [u32], narrow: [u32]) -> Bool {
+  wide.size == narrow.size
+    and every cell in 0..wide.size { narrow[cell] == steady or wide[cell] != steady }
+}
+
+// The machine can take a step, and nothing that has an origin decides how.
+spec fn is_steady_step(program: [Instruction], state: State, origins: [u32]) -> Bool {
+  origins.size == state.cells.size
+    and state.stop(program) is none
+    and steering_origin(program[state.pc], origins) == steady
+}
+
+spec fn next_origins(program: [Instruction], state: State, origins: [u32]) -> [u32] {
+  claim result.size == origins.size
+
+  if not is_steady_step(program, state, origins) { return origins }
+  (cell, origin) = written_origin(state, program[state.pc], origins) else return origins
+  origins.with_item_at(cell, origin)
+}
+
+spec fn origins_after(program: [Instruction], start: State, aside: [u32], steps: Int) -> [u32] {
+  claim result.size == aside.size
+
+  if steps <= 0 { return aside }
+  before = origins_after(program, start, aside, steps - 1)
+  next_origins(program, start.after(program, steps - 1), before)
+}
+
+spec fn is_unsteered(program: [Instruction], start: State, aside: [u32], steps: Int) -> Bool {
+  every step in 0..steps {
+    is_steady_step(program, start.after(program, step), origins_after(program, start, aside, step))
+  }
+}
+
+// What `confirm` has found when it reports a repeat.
+spec fn is_closed(program: [Instruction], start: State, aside: [u32], period: Int) -> Bool {
+  period >= 1
+    and is_unsteered(program, start, aside, period)
+    and agree(start, start.after(program, period), aside)
+    and covers(aside, origins_after(program, start, aside, period))
+}
+
+// How far into its lap a machine is after that many steps.
+spec fn phase(steps: Int, period: Int) -> Int {
+  claim if period >= 1 { 0 <= result < period }
+
+  if steps < period or period < 1 { max(steps, 0) } else { phase(steps - period, period) }
+}
+
+proof fn one_step(program: [Instruction], a: State, b: State, origins: [u32]) {
+  require agree(a, b, origins), is_steady_step(program, a, origins)
+  claim in_step(program, a, b)
+  claim agree(
+    a.stepped(program, no_input),
+    b.stepped(program, no_input),
+    next_origins(program, a, origins),
+  )
+}
+
+proof fn many_steps(program: [Instruction], start: State, other: State, aside: [u32], steps: Int) {
+  require agree(start, other, aside), is_unsteered(program, start, aside, steps)
+  claim agree(
+    start.after(program, steps),
+    other.after(program, steps),
+    origins_after(program, start, aside, steps),
+  )
+
+  if steps > 0 {
+    many_steps(program, start, other, aside, steps - 1)
+    origins = origins_after(program, start, aside, steps - 1)
+    one_step(program, start.after(program, steps - 1), other.after(program, steps - 1), origins)
+  }
+}
+
+proof fn steps_add_up(program: [Instruction], state: State, first: Int, second: Int) {
+  require first >= 0, second >= 0
+  claim state.after(program, first).after(program, second) == state.after(program, first + second)
+
+  if second > 0 { steps_add_up(program, state, first, second - 1) }
+}
+
+// Any state that agrees with the start takes the same lap, and then agrees with the start again.
+proof fn every_lap(
+  program: [Instruction],
+  start: State,
+  other: State,
+  aside: [u32],
+  period: Int,
+  steps: Int,
+) {
+  require is_closed(program, start, aside, period), agree(start, other, aside)
+  claim in_step(program, start.after(program, phase(steps, period)), other.after(program, steps))
+  decreases max(steps, 0)
+
+  if steps < period {
+    done = max(steps, 0)
+    many_steps(program, start, other, aside, done)
+    origins = origins_after(program, start, aside, done)
+    one_step(program, start.after(program, done), other.after(program, done), origins)
+  } else {
+    many_steps(program, start, other, aside, period)
+    every_lap(program, start, other.after(program, period), aside, period, steps - period)
+    steps_add_up(program, other, period, steps - period)
+  }
+}
+
+proof fn never_part(
+  program: [Instruction],
+  start: State,
+  aside: [u32],
+  period: Int,
+  a: State,
+  b: State,
+) {
+  require is_closed(program, start, aside, period), agree(start, a, aside), agree(start, b, aside)
+  claim forever_in_step(program, a, b)
+
+  prove every steps: Steps {
+    in_step(program, a.after(program, steps.count), b.after(program, steps.count))
+  } by {
+    every_lap(program, start, a, aside, period, steps.count)
+    every_lap(program, start, b, aside, period, steps.count)
+  }
+}
+
+proof fn reads_alike(
+  program: [Instruction],
+  start: State,
+  other: State,
+  aside: [u32],
+  period: Int,
+) {
+  require is_closed(program, start, aside, period), agree(start, other, aside)
+  claim if reads_within(program, start, period) {
+    reads_within(program, other, period)
+  } else {
+    never_reads(program, other)
+  }
+
+  prove every steps in 0..period {
+    other.after(program, steps).pc == start.after(program, steps).pc
+  } by {
+    every_lap(program, start, other, aside, period, steps)
+  }
+
+  prove every steps: Steps {
+    other.after(program, steps.count).pc == start.after(program, phase(steps.count, period)).pc
+  } by {
+    every_lap(program, start, other, aside, period, steps.count)
+  }
+}
+
+proof fn closed_lap_is_true(program: [Instruction], start: State, aside: [u32], lap: Lap) {
+  require is_closed(program, start, aside, lap.period)
+  require every cell in lap.set_aside { cell < aside.size and aside[cell] != steady }
+  require lap.reads_input == reads_within(program, start, lap.period)
+  claim lap.is_true_of(program, start.after(program, lap.period))
+
+  end = start.after(program, lap.period)
+  many_steps(program, start, end, aside, lap.period)
+  never_part(program, start, aside, lap.period, end, end.after(program, lap.period))
+  reads_alike(program, start, end, aside, lap.period)
+  prove every other: State {
+    if differs_only_in(lap.set_aside, end, other) { forever_in_step(program, end, other) }
+  } by {
+    never_part(program, start, aside, lap.period, end, other)
+  }
+}
