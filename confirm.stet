@@ -7,7 +7,9 @@
 
 part proofs/confirm
 
-import ./machine { Instruction, Operand, State, Steps, forever_in_step, in_step, no_input }
+import ./machine {
+  Instruction, Operand, State, Steps, forever_in_step, in_step, no_input, register_count,
+}
 
 // Steps that the machine repeats for as long as it gets no input.
 pub data Lap { period: Int, set_aside: List<Size>, reads_input: Bool }
@@ -180,6 +182,9 @@ fn replay(
 
 // The origin of what decides an instruction's address, or where the machine goes next.
 fn steering_origin(instruction: Instruction, origins: [u32]) -> u32 {
+  require origins.size >= register_count
+  claim never panics
+
   match instruction {
     :load(_, operand) | :store(_, operand) | :jump(operand) => origin_of(operand, origins)
     :branch(_, left, right, _) => either(origins[left], origin_of(right, origins))
@@ -189,6 +194,10 @@ fn steering_origin(instruction: Instruction, origins: [u32]) -> u32 {
 
 // The cell that an instruction writes, and the origin of the value that it puts there.
 fn written_origin(state: State, instruction: Instruction, origins: [u32]) -> (Size, u32)? {
+  require origins.size == state.cells.size
+  require if instruction is :load(_, address) { state.cell_at(address) < origins.size }
+  claim never panics
+
   match instruction {
     :set(to, from) => (to, origin_of(from, origins))
     :compute(_, to, left, right) => (to, either(origins[left], origin_of(right, origins)))

@@ -93,6 +93,9 @@ pub fn State.pc_after(self, instruction: Instruction) -> u32 {
 
 // The cell that an instruction writes, and the value that it puts there.
 pub fn State.write_of(self, instruction: Instruction, input: u32) -> (Size, u32)? {
+  require if instruction is :load(_, address) { @cell_at(address) < @cells.size }
+  claim never panics
+
   match instruction {
     :set(to, from) => (to, @value(from))
     :compute(operation, to, left, right) => (to, operation.apply(@cells[left], @value(right)))
@@ -150,6 +153,13 @@ pub spec fn State.after(self, program: [Instruction], steps: Int) -> State {
   claim result.cells.size == @cells.size
 
   if steps <= 0 { self } else { @after(program, steps - 1).stepped(program, no_input) }
+}
+
+// The state after a step for each of the inputs. A step that's a `read` gets its input, and any
+// other ignores it.
+pub spec fn State.after_inputs(self, program: [Instruction], inputs: [u32]) -> State {
+  last = inputs.last() else return self
+  @after_inputs(program, inputs[..inputs.size - 1]).stepped(program, last)
 }
 
 // The address that the next instruction loads from or stores to.

@@ -61,6 +61,8 @@ pub fn Search.note_input(edit self, was_last: Bool) {
 
 // Looks into a match with the checkpoint, and returns the lap if it really does repeat.
 pub fn Search.examine(edit self, program: [Instruction], state: State) -> Lap? {
+  claim if result is some(lap) { lap.is_true_of(program, state) }
+
   match confirm.confirm(program, @checkpoint.saved, state, @elapsed, edit @allowance) {
     :repeats(lap) => return lap
     :steered_by(cell) => @checkpoint.watch(cell, state)

@@ -2,10 +2,12 @@
 
 pub module
 
+part proofs/witness
+
 import ./assembly
-import ./confirm { Lap }
+import ./confirm { Lap, never_reads, reads_within }
 import ./interpreter { Decoded }
-import ./machine { State, register_count }
+import ./machine { State, Steps, forever_in_step, register_count }
 import ./search { Search }
 
 pub type Instruction = machine.Instruction
@@ -55,6 +57,7 @@ pub type Job {
   // How many instructions the job has run.
   pub readonly steps: Int = 0,
 }
+  claim if @lap is some(lap) { lap.is_true_of(@program, @state) }
 
 // The machine starts at the first instruction, with zero in every register and a copy of `memory`.
 pub fn Job.new(program: [Instruction], memory: [u32]) -> Job {
@@ -80,6 +83,12 @@ pub fn Job.feed(edit self, bytes: [u8]) {
 pub fn Job.watch(edit self, max_steps: Int) -> Verdict {
   require max_steps >= 0
   claim old @steps <= @steps <= old @steps + max_steps
+  claim match result {
+    :endless(found) => @never_stops() and @is_in(found)
+    :waiting(found) => @is_in(found) and @is_starved(found.period)
+    :undecided => @steps == old @steps + max_steps and @state.stop(@program) is none
+    :stopped(stop) => @state.stop(@program) == stop
+  }
 
   var steps_left = max_steps
   loop {
@@ -88,6 +97,7 @@ pub fn Job.watch(edit self, max_steps: Int) -> Verdict {
 
     if @state.stop(@program) is some(stop) { return :stopped(stop) }
     if @lap is some(lap) {
+      proof lap_gives_verdict(self, lap)
       if not lap.reads_input { return :endless(describe(lap)) }
       if @inbox.is_empty() { return :waiting(describe(lap)) }
       @lap = none
@@ -102,7 +112,7 @@ pub fn Job.watch(edit self, max_steps: Int) -> Verdict {
 
 // Runs the job until something needs attention, and returns how many steps it took.
 fn Job.advance(edit self, max_steps: Int) -> Int {
-  require max_steps >= 1, @state.stop(@program) is none
+  require max_steps >= 1, @lap is none, @state.stop(@program) is none
   claim 0 <= result <= max_steps
   claim @steps == old @steps
 
@@ -126,9 +136,47 @@ fn Job.advance(edit self, max_steps: Int) -> Int {
 pub fn Job.restart_search(edit self) { @search.restart() }
 
 fn describe(lap: Lap) -> Loop {
+  claim result.period == lap.period
+  claim every cell: Size {
+    if result.sets_aside(cell) { lap.set_aside.has(cell) }
+  }
+
   Loop {
     period: lap.period,
     registers_set_aside: lap.set_aside.filter_map(cell => Register.of(cell)),
     addresses_set_aside: lap.set_aside.filter_map(cell => u32.of(cell - register_count)),
   }
+}
+
+// The claims above are written in terms of these definitions, which are never compiled.
+
+// It never halts or faults, whatever it's offered at each step.
+pub spec fn Job.never_stops(self) -> Bool {
+  every inputs: List<u32> { @state.after_inputs(@program, inputs).stop(@program) is none }
+}
+
+// With no more input it never stops, and it uses the same instructions and addresses in each
+// period. It would use the same ones if the cells that are set aside held anything else.
+pub spec fn Job.is_in(self, found: Loop) -> Bool {
+  found.period >= 1
+    and forever_in_step(@program, @state, @state.after(@program, found.period))
+    and every other: State {
+      if found.covers_differences(@state, other) { forever_in_step(@program, @state, other) }
+    }
+}
+
+// It has no input left, and will ask for some within that many steps.
+pub spec fn Job.is_starved(self, steps: Int) -> Bool {
+  @inbox.is_empty() and reads_within(@program, @state, steps)
+}
+
+spec fn Loop.covers_differences(self, a: State, b: State) -> Bool {
+  a.pc == b.pc
+    and a.cells.size == b.cells.size
+    and every cell in 0..a.cells.size { a.cells[cell] == b.cells[cell] or @sets_aside(cell) }
+}
+
+spec fn Loop.sets_aside(self, cell: Int) -> Bool {
+  (any register in @registers_set_aside { cell == register })
+    or any address in @addresses_set_aside { cell == register_count + address }
 }
