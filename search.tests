@@ -28,3 +28,14 @@ test "fingerprints that collide don't make a loop" {
   search.note_steps(8)
   expect search.examine(program, state) is none and search.checkpoint.pc == 0
 }
+
+test "a window's search ends when its allowance has run out" {
+  state = State.new([])
+  var search = Search.new(state)
+  search.note_steps(search.prepare(state))
+  _ = search.prepare(state)
+  search.note_steps(1)
+  search.allowance = 0
+  expect search.examine(assemble("jump 0"), state) is none
+  expect not search.checkpoint.matches(0, state.cells)
+}

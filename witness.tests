@@ -187,3 +187,23 @@ test "a loop that's costly to confirm is put off, and then found with its true p
     and found.period == 203
     and found.addresses_set_aside.size == 50
 }
+
+test "a loop is found whose controlling state is spread over memory" {
+  // Each pass of 1,505 steps moves a marker one word round a ring of 300.
+  source = """
+    pass: set r1, 0
+          load r3, [299]
+    word: load r2, [r1]
+          store r3, [r1]
+          set r3, r2
+          add r1, r1, 1
+          blt r1, 300, word
+          beq r2, 2, done
+          add r4, r4, 1
+          jump pass
+    done: halt
+    """
+
+  var job = Job.new(assemble(source), List.filled_by(300, address => u32(Int(address == 7))))
+  expect job.watch(3_000_000) == :endless(loop_of(300 * 1505, [4]))
+}

@@ -24,9 +24,10 @@ fn any_instructions(edit rng: Rng, size: Int) -> List<Instruction> {
   operand = any_operand(edit rng)
   address = if rng.chance(0.8) { Operand { offset: u32(rng.below(memory_words)) } } else { operand }
   count = Instruction.compute(:add, a, a, Operand { offset: 1 })
-  match rng.below(40) {
+  wrap = Instruction.compute(:rem, a, a, Operand { offset: u32(2 + rng.below(4)) })
+  match rng.below(46) {
     0..=4 => [count]
-    5..=9 => [count, :compute(:rem, a, a, Operand { offset: u32(2 + rng.below(4)) })]
+    5..=9 => [count, wrap]
     10..=12 => [:load(a, address), count, :store(a, address)]
     13..=16 => [:set(a, operand)]
     17..=22 => [:compute(Operation.all[rng.below(Operation.all.size)], a, b, operand)]
@@ -37,6 +38,17 @@ fn any_instructions(edit rng: Rng, size: Int) -> List<Instruction> {
     35..=36 => [:branch(:equal, a, Operand { offset: u32(rng.below(200)) }, 99)]
     37 => [:jump(operand)]
     38 => [:read(a)]
+    // A word that steers, and leaves no trace in a register.
+    39..=42 => [
+      :load(a, address),
+      :branch(:equal, a, Operand { offset: 9 }, 99),
+      count,
+      wrap,
+      :store(a, address),
+      :set(a, Operand {}),
+    ]
+    // A slow job, which may not finish in the steps that it's given.
+    43..=44 => [count, :branch(:equal, a, Operand { offset: u32(rng.below(5000)) }, 99)]
     else => if rng.chance(0.5) { [:halt] } else { [:read(a)] }
   }
 }
