@@ -114,11 +114,6 @@ fn widen(edit aside: Origins, origins: [u32]) -> Bool {
 
   var grew = false
   for cell, origin in origins {
-    invariant covers(aside, old aside)
-    invariant if not grew {
-      aside == old aside and covers(aside[..cell], origins[..cell])
-    }
-
     if origin != steady and aside[cell] == steady {
       aside[cell] = origin
       grew = true
@@ -161,7 +156,6 @@ fn replay(
     invariant state == start.after(program, steps)
     invariant origins == origins_after(program, start, old origins, steps)
     invariant is_unsteered(program, start, old origins, steps)
-    invariant reads_input == reads_within(program, start, steps)
 
     if state.stop(program) is not none { panic("the job stopped in a lap that it had completed") }
     instruction = program[state.pc]

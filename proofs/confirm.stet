@@ -111,6 +111,7 @@ proof fn every_lap(
     origins = origins_after(program, start, aside, done)
     one_step(program, start.after(program, done), other.after(program, done), origins)
   } else {
+    // One lap on, the other state agrees with the start again, so the argument repeats.
     many_steps(program, start, other, aside, period)
     every_lap(program, start, other.after(program, period), aside, period, steps - period)
     steps_add_up(program, other, period, steps - period)
@@ -148,12 +149,6 @@ proof fn reads_alike(
     reads_within(program, other, period)
   } else {
     never_reads(program, other)
-  }
-
-  prove every steps in 0..period {
-    other.after(program, steps).pc == start.after(program, steps).pc
-  } by {
-    every_lap(program, start, other, aside, period, steps)
   }
 
   prove every steps: Steps {

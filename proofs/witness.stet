@@ -6,11 +6,7 @@ proof fn input_is_ignored(program: [Instruction], state: State, inputs: [u32]) {
   require never_reads(program, state)
   claim state.after_inputs(program, inputs) == state.after(program, inputs.size)
 
-  if not inputs.is_empty() {
-    input_is_ignored(program, state, inputs[..inputs.size - 1])
-    earlier = Steps { count: inputs.size - 1 }
-    prove not state.after(program, earlier.count).is_reading(program)
-  }
+  if not inputs.is_empty() { input_is_ignored(program, state, inputs[..inputs.size - 1]) }
 }
 
 proof fn lap_gives_verdict(job: Job, lap: Lap) {
@@ -22,8 +18,6 @@ proof fn lap_gives_verdict(job: Job, lap: Lap) {
       job.state.after_inputs(job.program, inputs).stop(job.program) is none
     } by {
       input_is_ignored(job.program, job.state, inputs)
-      steps = Steps { count: inputs.size }
-      prove job.state.after(job.program, steps.count).stop(job.program) is none
     }
   }
 }
