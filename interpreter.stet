@@ -1,7 +1,6 @@
 // The loop in which a job spends nearly all of its time. It takes the same steps as `State.step`,
 // but leaves the rare ones to its caller: a halt, a fault, or a read that would use up a byte.
 
-import hint
 import ./checkpoint { Checkpoint }
 import ./machine { Comparison, Instruction, Operand, Operation, State, no_input, register_count }
 
@@ -100,7 +99,6 @@ pub fn run(
   require limit >= 0
   claim 0 <= result.0 <= limit
 
-  hint.no_inline()  // Inlined into its caller, the loop runs short of the processor's registers.
   var registers = [u32(0); register_count + 1]
   registers[..register_count].copy_from(state.cells[..register_count])
   edit memory = state.cells[register_count..]
