@@ -3,6 +3,7 @@
 ## Open questions
 - SPEC.md names three verdicts: endless, waiting and undecided. A job can also halt or fault while it's being watched, so there's a fourth, `stopped`. Should that be "undecided" instead?
 - Is a loop that reads input "waiting" even if its controlling state never repeats, as when it polls with a countdown? Here it's undecided, since it may finish with no new input.
+- Is a loop that still has input queued "waiting"? Here it's undecided until it has read it all, since that input may release it.
 
 ## Rules that must always hold
 1. A job that would finish, by halting or by a fault, is never declared endless.
@@ -11,3 +12,10 @@
 4. A counter is set aside only if it never affects a branch or an address within the loop, and such a counter never hides a loop.
 5. The period that's reported is the loop's true one: the fewest steps after which the state that controls it repeats.
 6. Watching a job never changes what it computes, and never runs it for more steps than the caller allowed.
+
+## Other rules
+- Once a job is declared endless, `watch` repeats that verdict and runs it no further. A waiting job is likewise left where it is until it's fed.
+- `halt` and an instruction that faults aren't counted as steps, and the job stays at them. Running past the last instruction is a fault.
+- A value affects a branch if it's any part of what's compared, even where the outcome can't change, as after a multiplication by zero. The target of a `jump` counts as a branch.
+- The search begins again with short loops whenever the job reads the last byte that it was fed.
+- Memory of over 2^30 words, a program of 2^32 instructions or more, and a negative `max_steps` are the caller's mistakes, and panic.

@@ -1,4 +1,5 @@
-// Tells a slow simulated job from one that will never finish.
+// Tells a slow simulated job from one that will never finish, by finding an exact repeat in the
+// state that controls it. README.md describes the machine, and how the search works.
 
 pub module
 
