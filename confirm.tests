@@ -4,10 +4,10 @@ data NoLap {}
 
 // Confirms the first lap of a program, which ends when it's back at its first instruction. The
 // machine has four words of memory, which are the cells from 16 on.
-fn first_lap(source: Str, allowed: Int = 1000) -> Finding {
+fn confirm_first_lap(source: Str, edit allowance: Int) -> Finding {
   program = assemble(source)
   start = State.new([0, 0, 0, 0])
-  var end = copy start, period = 0, allowance = allowed
+  var end = copy start, period = 0
   while period == 0 or end.pc != 0 {
     if period == 100 { fail NoLap {} }
     end.step(program, no_input)
@@ -15,6 +15,17 @@ fn first_lap(source: Str, allowed: Int = 1000) -> Finding {
   }
 
   confirm(program, start, end, period, edit allowance)
+}
+
+fn first_lap(source: Str, allowed: Int = 1000) -> Finding {
+  var allowance = allowed
+  confirm_first_lap(source, edit allowance)
+}
+
+fn cost_of_first_lap(source: Str) -> Int {
+  var allowance = 1000
+  _ = confirm_first_lap(source, edit allowance)
+  1000 - allowance
 }
 
 test "a lap that changes nothing repeats" {
@@ -71,4 +82,14 @@ test "it gives up when the allowance runs out" {
   source = "{delay_line}\njump 0"
   expect first_lap(source, 21) == :out_of_allowance
   expect first_lap(source, 22) is :repeats(_)
+}
+
+test "every replay is paid for, whether or not it refutes the repeat" {
+  // Each one costs two for copying, and one for each step that it takes.
+  expect cost_of_first_lap("add r1, r1, 1\njump 0") == 2 + 2
+  expect cost_of_first_lap("bne r1, 0, 99\nadd r1, r1, 1\njump 0") == 2
+  expect cost_of_first_lap("add r1, r1, 1\nset r2, 0\nset r3, 0\nbne r1, 0, 0") == 2 + 3
+
+  // The fourth replay is the first in which the counter gets to the branch.
+  expect cost_of_first_lap("bne r4, 0, 99\n{delay_line}\njump 0") == 3 * (2 + 6) + 2
 }

@@ -39,3 +39,47 @@ test "a window's search ends when its allowance has run out" {
   expect search.examine(assemble("jump 0"), state) is none
   expect not search.checkpoint.matches(0, state.cells)
 }
+
+// Runs out that many windows, and returns each one's length and the allowance that it began with.
+fn next_windows(edit search: Search, state: State, count: Size) -> List<(Int, Int)> {
+  List.filled_by(count, _ => {
+    steps = search.prepare(state)
+    search.note_steps(steps)
+    (steps, search.allowance)
+  })
+}
+
+test "the first window is as long as copying the machine takes, and then they double" {
+  state = State.new(List.filled(1584, u32(0)))
+  var search = Search.new(state)
+  expect next_windows(edit search, state, 4) == [(100, 0), (200, 800), (400, 1600), (800, 3200)]
+}
+
+test "a restarted search waits as long as a new one before it copies the machine again" {
+  state = State.new(List.filled(1584, u32(0)))
+  var search = Search.new(state)
+  _ = next_windows(edit search, state, each(0..4))
+  if each(true, false) { search.restart() } else { search.note_input(true) }
+
+  expect search.prepare(state) == 100
+  search.note_steps(99)
+  expect search.prepare(state) == 1 and not search.checkpoint.matches(0, state.cells)
+  search.note_steps(1)
+  expect search.prepare(state) == 200 and search.checkpoint.matches(0, state.cells)
+}
+
+test "refuted matches use up a window's allowance" {
+  program = assemble("add r1, r1, 1\nbne r1, 0, 0")
+  var state = State.new([]), search = Search.new(state)
+  _ = next_windows(edit search, state, 1)
+  expect search.prepare(state) == 2
+  for _ in 0..2 { state.step(program, machine.no_input) }
+  search.note_steps(2)
+
+  // The allowance is 8, and each replay costs one for copying and one for its step.
+  for _ in 0..4 {
+    expect search.examine(program, state) is none and search.checkpoint.pc == 0
+  }
+
+  expect search.examine(program, state) is none and search.checkpoint.pc != 0
+}

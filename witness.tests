@@ -48,6 +48,20 @@ test "counters don't hide a loop" {
     and found.addresses_set_aside == [5]
 }
 
+test "what's set aside is listed in order, whatever order it was written in" {
+  source = """
+    top: add r15, r15, 1
+         store r15, [7]
+         set r0, r15
+         store r15, [0]
+         set r9, r15
+         store r15, [3]
+         jump top
+    """
+
+  expect verdict_on(source) == :endless(loop_of(7, [0, 9, 15], [0, 3, 7]))
+}
+
 test "a counter that will end the loop isn't set aside" {
   source = "top: add r1, r1, 1\nbne r1, 40000, top\nhalt"
   expect verdict_on(source) == :stopped(:halted)
@@ -134,6 +148,16 @@ test "a loop that reads input is waiting, and the right input releases it" {
   expect job.watch(1100) == :waiting(loop_of(3, [2]))
   job.feed("aq")
   expect job.watch(100) == :stopped(:halted)
+}
+
+test "a waiting job is left where it is until it's fed" {
+  var job = job_of(until_quit)
+  verdict = job.watch(100)
+  before = copy job
+  if each(true, false) { job.restart_search() } else { job.feed("") }
+  expect verdict == :waiting(loop_of(3, [2]))
+  expect job.watch(each(0, 100)) == verdict
+  expect (job.steps, job.pc(), job.registers()) == (before.steps, before.pc(), before.registers())
 }
 
 test "input that arrives partway through a lap isn't overlooked" {
