@@ -86,6 +86,24 @@ test "a counter is set aside although it steers the job before the loop and afte
   expect verdict_on(source) == :endless(loop_of(2, [1]))
 }
 
+test "a word is set aside although it steered an earlier loop" {
+  source = """
+    warm: load r1, [999]
+          add r1, r1, 1
+          store r1, [999]
+          set r2, r1
+          set r1, 0
+          blt r2, 1000, warm
+    top:  load r1, [999]
+          add r1, r1, 1
+          store r1, [999]
+          jump top
+    """
+
+  var job = job_of(source, 1000)
+  expect job.watch(100_000) is :endless(found) and found.addresses_set_aside == [999]
+}
+
 test "the period covers every cell that steers, in registers and in memory" {
   source = """
     top:  add r1, r1, 1

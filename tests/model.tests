@@ -82,8 +82,10 @@ pub fn Model.run(edit self, steps: Int) -> Bool {
   true
 }
 
-// The registers and then the memory.
-pub fn Model.cells(self) -> List<u32> { @registers + @memory }
+// The cells are the registers and then the memory.
+fn Model.cell(self, index: Int) -> u32 {
+  if index < 16 { @registers[index] } else { @memory[index - 16] }
+}
 
 pub fn Model.is_reading(self) -> Bool { @program[@pc] is :read(_) }
 
@@ -111,9 +113,8 @@ fn cells_of(operand: Operand) -> List<Int> {
   if operand.register is some(index) { [index] } else { [] }
 }
 
-// The cells whose present values reach a branch or an address within that many steps, or none if
-// the machine stops first. Unlike the package, it records every step and then works backward.
-pub fn Model.controlling_cells(self, steps: Int) -> Set<Int>? {
+// The flow of each of the next steps, or none if the machine stops first.
+fn Model.flows(self, steps: Int) -> List<Flow>? {
   var ahead = copy self, flows = List<Flow>()
   for _ in 0..steps {
     if ahead.stop() is not none { return none }
@@ -121,10 +122,17 @@ pub fn Model.controlling_cells(self, steps: Int) -> Set<Int>? {
     ahead.step()
   }
 
+  flows
+}
+
+// The cells whose present values reach a branch or an address within that many steps, or none if
+// the machine stops first. Unlike the package, it records every step and then works backward.
+pub fn Model.controlling_cells(self, steps: Int) -> Set<Int>? {
+  flows = try @flows(steps)
   var cells = Set<Int>()
   for flow in reverse flows {
     if flow.target is some(target) and cells.has(target) {
-      cells.retain(cell => cell != target)
+      _ = cells.swap_remove(target)
       cells.extend(flow.sources)
     }
 
@@ -136,14 +144,14 @@ pub fn Model.controlling_cells(self, steps: Int) -> Set<Int>? {
 
 // The fewest steps, up to the limit, after which the controlling cells are as they are now.
 pub fn Model.period(self, limit: Int) -> Int? {
-  // A value that's on its way to a branch gets at least one cell further in each lap.
-  start = @cells()
-  controlling = try @controlling_cells(limit * (start.size + 1))
+  // A value that's on its way to a branch gets at least one cell further in each lap, and it can
+  // only pass through the cells that a lap writes.
+  written = Set.of((try @flows(limit)).filter_map(flow => flow.target))
+  controlling = try @controlling_cells(limit * (written.size + 2))
   var ahead = copy self
   for steps in 1..=limit {
     ahead.step()
-    cells = ahead.cells()
-    if ahead.pc == @pc and controlling.all(cell => cells[cell] == start[cell]) { return steps }
+    if ahead.pc == @pc and controlling.all(cell => ahead.cell(cell) == @cell(cell)) { return steps }
   }
 
   none

@@ -5,8 +5,8 @@ import witness { Comparison, Instruction, Operand, Operation, Register }
 
 pub const memory_words = 4
 
-pub fn any_memory(edit rng: Rng) -> List<u32> {
-  List.filled_by(memory_words, _ => u32(rng.below(memory_words)))
+pub fn any_memory(edit rng: Rng, words: Size = memory_words) -> List<u32> {
+  List.filled_by(words, _ => u32(rng.below(memory_words)))
 }
 
 // The program ends by jumping back, so it runs until it's led to a halt or a fault.
@@ -16,6 +16,44 @@ pub fn any_program(edit rng: Rng) -> List<Instruction> {
   while program.size < size { program.append(any_instructions(edit rng, size)) }
   program.push(:jump(Operand { offset: u32(rng.below(3)) }))
   program
+}
+
+// A program like the others, whose words are scattered over a larger memory. Each lap also turns a
+// ring of words by one place, which carries counters and steering values past each other.
+pub fn any_scattered_program(edit rng: Rng, words: Size) -> List<Instruction> {
+  ring_size = 2 + rng.below(7)
+  ring = u32(if rng.chance(0.5) { words - ring_size } else { rng.below(words - ring_size) })
+  homes = List.filled_by(memory_words, _ => {
+    u32(if rng.chance(0.4) { ring + rng.below(ring_size) } else { rng.below(words) })
+  })
+
+  var program = any_program(edit rng).map(instruction => match instruction {
+    :load(to, address) => Instruction.load(to, moved(address, homes, ring))
+    :store(from, address) => :store(from, moved(address, homes, ring))
+    else => instruction
+  })
+
+  jump_back = program.remove(program.size - 1)
+  word = Operand { register: 3, offset: ring }
+  program + [
+    :set(3, Operand {}),
+    :load(5, Operand { offset: ring + u32(ring_size - 1) }),
+    :load(4, word),
+    :store(5, word),
+    :set(5, Operand { register: 4 }),
+    :compute(:add, 3, 3, Operand { offset: 1 }),
+    :branch(:less, 3, Operand { offset: u32(ring_size) }, u32(program.size + 2)),
+    jump_back,
+  ]
+}
+
+// A fixed address gets its new home, and one that's worked out is counted from the ring's start.
+fn moved(address: Operand, homes: [u32], ring: u32) -> Operand {
+  if address.register is none and homes.get(address.offset) is some(offset) {
+    return Operand { offset }
+  }
+
+  Operand { ..address, offset: address.offset +% ring }
 }
 
 fn any_instructions(edit rng: Rng, size: Int) -> List<Instruction> {

@@ -3,21 +3,28 @@
 import random { Rng }
 import witness { Job, Loop }
 import ./model { Model }
-import ./programs { any_memory, any_program }
+import ./programs { any_memory, any_program, any_scattered_program }
 
 fn any_model(edit rng: Rng) -> Model {
   Model { program: any_program(edit rng), memory: any_memory(edit rng) }
 }
 
+fn any_large_model(edit rng: Rng, words: Size) -> Model {
+  Model { program: any_scattered_program(edit rng, words), memory: any_memory(edit rng, words) }
+}
+
 // Checks all that a verdict says, given the model at the same step. Returns whether it reads input.
 fn check_loop(model: Model, found: Loop, edit rng: Rng) -> Bool {
   expect model.period(found.period) == found.period
+  expect found.registers_set_aside.is_sorted() and found.addresses_set_aside.is_sorted()
 
   // Whatever the cells that were set aside hold, the job takes the same way to the same addresses.
   var plain = copy model, scrambled = copy model, reads_input = false
   for index in found.registers_set_aside { scrambled.registers[index] = u32.wrap(rng.next()) }
   for address in found.addresses_set_aside { scrambled.memory[address] = u32.wrap(rng.next()) }
-  for _ in 0..max(3, 3000 / found.period) {
+
+  // Each lap ends by comparing all of memory, so a large machine gets fewer.
+  for _ in 0..max(3, 3000 / max(found.period, model.memory.size / 100)) {
     for _ in 0..found.period {
       expect plain.stop() is none and scrambled.stop() is none
       expect scrambled.pc == plain.pc and scrambled.address() == plain.address()
@@ -31,27 +38,30 @@ fn check_loop(model: Model, found: Loop, edit rng: Rng) -> Bool {
       expect plain.registers[index] == value or found.registers_set_aside.has(index)
     }
 
-    for address, value in model.memory {
-      expect plain.memory[address] == value or found.addresses_set_aside.has(u32(address))
-    }
+    var expected = copy model.memory
+    for address in found.addresses_set_aside { expected[address] = plain.memory[address] }
+    expect plain.memory == expected
   }
 
   reads_input
 }
 
 // Watches one program, checks its verdict and returns that verdict's name.
-fn check_program(edit rng: Rng) -> Text {
-  var model = any_model(edit rng)
+fn check_program(take model: Model, edit rng: Rng) -> Text {
   model.inbox = rng.bytes(rng.below(3))
   var job = Job.new(model.program, model.memory)
   job.feed(model.inbox)
-  verdict = job.watch(4000)
+
+  // The search's first windows are about as long as it takes to copy the machine.
+  verdict = job.watch(4000 + model.memory.size / 16 * 8)
+  var early = copy model
+  expect model.run(job.steps) and job.memory() == model.memory
   match verdict {
-    :endless(found) => expect model.run(job.steps) and not check_loop(model, found, edit rng)
-    :waiting(found) => expect model.run(job.steps) and check_loop(model, found, edit rng)
-    :stopped(stop) => expect model.run(job.steps) and model.stop() == stop
+    :endless(found) => expect not check_loop(model, found, edit rng)
+    :waiting(found) => expect check_loop(model, found, edit rng)
+    :stopped(stop) => expect model.stop() == stop
     // No loop is missed that begins and comes round well within the steps that were allowed.
-    :undecided => expect model.run(500) and model.period(100) is none
+    :undecided => expect early.run(500) and early.period(100) is none
   }
 
   "{verdict}".cut('(').0
@@ -59,13 +69,33 @@ fn check_program(edit rng: Rng) -> Text {
 
 test "every verdict is true, and no short loop is missed" (seed: u64) {
   var rng = random.new(seed)
-  for _ in 0..5 { _ = check_program(edit rng) }
+  for _ in 0..5 { _ = check_program(any_model(edit rng), edit rng) }
 }
 
 test "the made-up programs lead to each verdict often" {
   var rng = random.new(1), counts = Map<Text, Int>()
-  for _ in 0..400 { counts.increment(check_program(edit rng)) }
+  for _ in 0..400 {
+    counts.increment(check_program(any_model(edit rng), edit rng))
+  }
+
   expect counts.size == 4 and counts.all((_, count) => count >= 20)
+}
+
+test "verdicts are true of larger memories too, and no short loop is missed" (seed: u64) {
+  var rng = random.new(seed)
+  for words in [40, 1000] {
+    _ = check_program(any_large_model(edit rng, words), edit rng)
+  }
+}
+
+test "the scattered programs lead to each verdict, at addresses of over 16 bits too" {
+  set_time_limit(120s)
+  var rng = random.new(1), counts = Map<Text, Int>()
+  for _ in 0..300 {
+    counts.increment(check_program(any_large_model(edit rng, 100_000), edit rng))
+  }
+
+  expect counts.size == 4 and counts.all((_, count) => count >= 5)
 }
 
 test "the verdict doesn't depend on how the steps are split between calls" (seed: u64) {
