@@ -1,6 +1,8 @@
 // The loop in which a job spends nearly all of its time. It takes the same steps as `State.step`,
 // but leaves the rare ones to its caller: a halt, a fault, or a read that would use up a byte.
 
+part proofs/interpreter
+
 import ./checkpoint { Checkpoint }
 import ./machine { Comparison, Instruction, Operand, Operation, State, no_input, register_count }
 
@@ -88,6 +90,26 @@ table comparison_code(test: Comparison) -> Opcode {
 
 pub type Pause = out_of_steps | rare_step | matched_checkpoint
 
+// The code is the program's, or the first part of it.
+pub spec fn is_code_of(program: [Instruction], code: [Decoded]) -> Bool {
+  code.size <= program.size <= u32.max_value()
+    and every at in 0..code.size { code[at] == decode(program[at]) }
+}
+
+// The next step is one that's left to the caller.
+pub spec fn is_rare(program: [Instruction], state: State, has_input: Bool) -> Bool {
+  state.stop(program) is not none or (has_input and state.is_reading(program))
+}
+
+pub spec fn takes_common_steps(
+  program: [Instruction],
+  state: State,
+  steps: Int,
+  has_input: Bool,
+) -> Bool {
+  every step in 0..steps { not is_rare(program, state.after(program, step), has_input) }
+}
+
 // Takes up to `limit` steps, and returns how many it took and why it took no more.
 pub fn run(
   code: [Decoded],
@@ -95,9 +117,18 @@ pub fn run(
   edit checkpoint: Checkpoint,
   limit: Int,
   has_input: Bool,
+  program: ProofOnly<List<Instruction>>,
 ) -> (Int, Pause) {
   require limit >= 0
+  proved require is_code_of(program, code) and code.size == program.size
   claim 0 <= result.0 <= limit
+
+  // They're the plain machine's steps, and it takes at least one if it can.
+  claim state == (old state).after(program, result.0)
+  claim takes_common_steps(program, old state, result.0, has_input)
+  claim if result.0 == 0 { limit == 0 or is_rare(program, state, has_input) }
+
+  spec start = state
 
   var registers = [u32(0); register_count + 1]
   registers[..register_count].copy_from(state.cells[..register_count])
@@ -105,13 +136,27 @@ pub fn run(
 
   var pc = state.pc, steps_left = limit, pause = Pause.out_of_steps
   while steps_left > 0 {
+    invariant 0 <= steps_left <= limit
+    invariant holds(start.after(program, limit - steps_left), pc, registers, memory)
+    invariant takes_common_steps(program, start, limit - steps_left, has_input)
+
     // The limit, the checkpoint and the end of the program become one bound, so that a step has one
     // test and not three.
     first = Size(pc)
     var end = first + min(steps_left, code.size - first)
     if first < checkpoint.pc < end { end = checkpoint.pc }
-    (steps, next) =
-      run_straight(code[..end], first, edit registers, edit memory, edit checkpoint, has_input)
+    spec now = start.after(program, limit - steps_left)
+    (steps, next) = run_straight(
+      code[..end],
+      first,
+      edit registers,
+      edit memory,
+      edit checkpoint,
+      has_input,
+      program,
+      proof_only(now),
+    )
+    proof runs_add_up(program, start, limit - steps_left, steps, has_input)
 
     if steps == 0 {
       pause = :rare_step
@@ -140,9 +185,21 @@ inline fn run_straight(
   edit memory: [u32],
   edit checkpoint: Checkpoint,
   has_input: Bool,
+  program: ProofOnly<List<Instruction>>,
+  start: ProofOnly<State>,
 ) -> (Int, u32) {
+  proved require is_code_of(program, code) and holds(start, first, registers, memory)
+  claim 0 <= result.0 <= max(code.size - first, 0)
+  claim holds(start.after(program, result.0), result.1, registers, memory)
+  claim takes_common_steps(program, start, result.0, has_input)
+  claim if result.0 == 0 { first >= code.size or is_rare(program, start, has_input) }
+
   var at = first
   while at < code.size {
+    invariant first <= at <= max(code.size, first)
+    invariant holds(start.after(program, at - first), at, registers, memory)
+    invariant takes_common_steps(program, start, at - first, has_input)
+
     op = code[at]
     left = registers[op.left]
     right = registers[op.base] +% op.offset

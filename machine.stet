@@ -184,3 +184,10 @@ pub spec fn forever_in_step(program: [Instruction], a: State, b: State) -> Bool 
     in_step(program, a.after(program, steps.count), b.after(program, steps.count))
   }
 }
+
+pub proof fn steps_add_up(program: [Instruction], state: State, first: Int, second: Int) {
+  require first >= 0, second >= 0
+  claim state.after(program, first).after(program, second) == state.after(program, first + second)
+
+  if second > 0 { steps_add_up(program, state, first, second - 1) }
+}

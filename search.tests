@@ -22,7 +22,7 @@ test "fingerprints that collide don't make a loop" {
   for cell in 16..18 { search.checkpoint.watch(cell, state) }
 
   code = program.map(interpreter.decode)
-  expect interpreter.run(code, edit state, edit search.checkpoint, 99, false)
+  expect interpreter.run(code, edit state, edit search.checkpoint, 99, false, proof_only(program))
     == (8, :matched_checkpoint)
 
   search.note_steps(8)

@@ -58,6 +58,7 @@ pub type Job {
   // How many instructions the job has run.
   pub readonly steps: Int = 0,
 }
+  claim interpreter.is_code_of(@program, @code) and @code.size == @program.size
   claim if @lap is some(lap) { lap.is_true_of(@program, @state) }
 
 // The machine starts at the first instruction, with zero in every register and a copy of `memory`.
@@ -126,7 +127,14 @@ fn Job.advance(edit self, max_steps: Int) -> Int {
   }
 
   has_input = not @inbox.is_empty()
-  (steps, pause) = interpreter.run(@code, edit @state, edit @search.checkpoint, limit, has_input)
+  (steps, pause) = interpreter.run(
+    @code,
+    edit @state,
+    edit @search.checkpoint,
+    limit,
+    has_input,
+    proof_only(@program),
+  )
   @search.note_steps(steps)
   if pause == :matched_checkpoint { @lap = @search.examine(@program, @state) }
   steps

@@ -85,13 +85,6 @@ proof fn many_steps(program: [Instruction], start: State, other: State, aside: [
   }
 }
 
-proof fn steps_add_up(program: [Instruction], state: State, first: Int, second: Int) {
-  require first >= 0, second >= 0
-  claim state.after(program, first).after(program, second) == state.after(program, first + second)
-
-  if second > 0 { steps_add_up(program, state, first, second - 1) }
-}
-
 // Any state that agrees with the start takes the same lap, and then agrees with the start again.
 proof fn every_lap(
   program: [Instruction],
@@ -114,7 +107,7 @@ proof fn every_lap(
     // One lap on, the other state agrees with the start again, so the argument repeats.
     many_steps(program, start, other, aside, period)
     every_lap(program, start, other.after(program, period), aside, period, steps - period)
-    steps_add_up(program, other, period, steps - period)
+    machine.steps_add_up(program, other, period, steps - period)
   }
 }
 
