@@ -3,6 +3,8 @@
 // It has 16 registers and a memory of 32-bit words, which is addressed by the word. The program is
 // kept apart from memory, so it can't change. Arithmetic is unsigned, and wraps.
 
+part proofs/machine
+
 pub const register_count = 16
 
 // The most memory that a machine can have, which is 4 GiB.
@@ -185,9 +187,40 @@ pub spec fn forever_in_step(program: [Instruction], a: State, b: State) -> Bool 
   }
 }
 
-pub proof fn steps_add_up(program: [Instruction], state: State, first: Int, second: Int) {
-  require first >= 0, second >= 0
-  claim state.after(program, first).after(program, second) == state.after(program, first + second)
+// All that decides what a job computes. It's the plain machine, which nobody watches.
+pub spec data Machine { program: List<Instruction>, state: State, inbox: List<u8> }
+  where program.size <= u32.max_value()
 
-  if second > 0 { steps_add_up(program, state, first, second - 1) }
+pub spec fn Machine.new(program: [Instruction], memory: [u32]) -> Machine {
+  require program.size <= u32.max_value(), memory.size <= max_memory_words
+
+  Machine { program, state: State { pc: 0, cells: [u32(0); register_count] + memory }, inbox: [] }
+}
+
+pub spec fn Machine.fed(self, bytes: [u8]) -> Machine { Machine { ..self, inbox: @inbox + bytes } }
+pub spec fn Machine.stop(self) -> Stop? { @state.stop(@program) }
+
+// A `read` uses up the first byte in the inbox, if there is one.
+pub spec fn Machine.stepped(self) -> Machine {
+  if @state.is_reading(@program) and @inbox.size > 0 {
+    Machine { ..self, state: @state.stepped(@program, @inbox[0]), inbox: @inbox[1..] }
+  } else {
+    Machine { ..self, state: @state.stepped(@program, no_input) }
+  }
+}
+
+pub spec fn Machine.after(self, steps: Int) -> Machine {
+  claim result.program == @program
+
+  if steps <= 0 { self } else { @after(steps - 1).stepped() }
+}
+
+// It takes exactly that many steps, none of them a halt or a fault, and is then the other machine.
+pub spec fn Machine.runs_to(self, other: Machine, steps: Int) -> Bool {
+  steps >= 0 and other == @after(steps) and every step in 0..steps { @after(step).stop() is none }
+}
+
+// Sooner or later it halts or faults, with no input but what's in its inbox.
+pub spec fn Machine.finishes(self) -> Bool {
+  any steps: Steps { @after(steps.count).stop() is not none }
 }

@@ -8,7 +8,7 @@ part proofs/witness
 import ./assembly
 import ./confirm { Lap, never_reads, reads_within }
 import ./interpreter { Decoded }
-import ./machine { State, Steps, forever_in_step, register_count }
+import ./machine { Machine, State, Steps, forever_in_step, register_count }
 import ./search { Search }
 
 pub type Instruction = machine.Instruction
@@ -60,10 +60,16 @@ pub type Job {
 }
   claim interpreter.is_code_of(@program, @code) and @code.size == @program.size
   claim if @lap is some(lap) { lap.is_true_of(@program, @state) }
+  // No call but `feed` does anything to the machine except run it, and count the steps that it
+  // takes.
+  claim every pub method except [feed] {
+    (old self).machine().runs_to(@machine(), @steps - old @steps)
+  }
 
 // The machine starts at the first instruction, with zero in every register and a copy of `memory`.
 pub fn Job.new(program: [Instruction], memory: [u32]) -> Job {
   require program.size <= u32.max_value(), memory.size <= max_memory_words
+  claim result.machine() == Machine.new(program, memory) and result.steps == 0
 
   state = State.new(memory)
   code = program.map(interpreter.decode)
@@ -78,6 +84,8 @@ pub fn Job.memory(self) -> [u32] { @state.cells[register_count..] }
 
 // Queues bytes for the job to read.
 pub fn Job.feed(edit self, bytes: [u8]) {
+  claim @machine() == (old self).machine().fed(bytes) and @steps == old @steps
+
   for byte in bytes { @inbox.push_back(byte) }
 }
 
@@ -92,21 +100,29 @@ pub fn Job.watch(edit self, max_steps: Int) -> Verdict {
     :stopped(stop) => @state.stop(@program) == stop
   }
 
+  // A job that would finish, with the input that it has, is never said to be in a loop.
+  claim if (old self).machine().finishes() { result is :undecided | :stopped(_) }
+
+  spec start = @machine()
   var steps_left = max_steps
   loop {
     invariant steps_left >= 0 and @steps + steps_left == old @steps + max_steps
     invariant steps_left <= max_steps
+    invariant start.runs_to(@machine(), max_steps - steps_left)
 
     if @state.stop(@program) is some(stop) { return :stopped(stop) }
     if @lap is some(lap) {
       proof lap_gives_verdict(self, lap)
+      proof never_finishes(start, @machine(), max_steps - steps_left, lap)
       if not lap.reads_input { return :endless(describe(lap)) }
       if @inbox.is_empty() { return :waiting(describe(lap)) }
       @lap = none
     }
 
     if steps_left == 0 { return :undecided }
+    spec before = @machine()
     steps = @advance(steps_left)
+    proof machine.runs_join(start, before, @machine(), max_steps - steps_left, steps)
     @steps += steps
     steps_left -= steps
   }
@@ -115,7 +131,8 @@ pub fn Job.watch(edit self, max_steps: Int) -> Verdict {
 // Runs the job until something needs attention, and returns how many steps it took.
 fn Job.advance(edit self, max_steps: Int) -> Int {
   require max_steps >= 1, @lap is none, @state.stop(@program) is none
-  claim 0 <= result <= max_steps
+  claim 1 <= result <= max_steps
+  claim (old self).machine().runs_to(@machine(), result)
   claim @steps == old @steps
 
   limit = min(max_steps, @search.prepare(@state))
@@ -135,6 +152,7 @@ fn Job.advance(edit self, max_steps: Int) -> Int {
     has_input,
     proof_only(@program),
   )
+  proof common_steps_are_plain((old self).machine(), steps)
   @search.note_steps(steps)
   if pause == :matched_checkpoint { @lap = @search.examine(@program, @state) }
   steps
@@ -158,6 +176,10 @@ fn describe(lap: Lap) -> Loop {
 }
 
 // The claims above are written in terms of these definitions, which are never compiled.
+
+internal spec fn Job.machine(self) -> Machine {
+  Machine { program: @program, state: @state, inbox: @inbox.items() }
+}
 
 // It never halts or faults, whatever it's offered at each step.
 pub spec fn Job.never_stops(self) -> Bool {

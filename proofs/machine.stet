@@ -1,0 +1,57 @@
+// How the plain machine's runs fit together.
+
+part of machine
+
+pub proof fn steps_add_up(program: [Instruction], state: State, first: Int, second: Int) {
+  require first >= 0, second >= 0
+  claim state.after(program, first).after(program, second) == state.after(program, first + second)
+
+  if second > 0 { steps_add_up(program, state, first, second - 1) }
+}
+
+proof fn machine_steps_add_up(start: Machine, first: Int, second: Int) {
+  require first >= 0, second >= 0
+  claim start.after(first).after(second) == start.after(first + second)
+
+  if second > 0 { machine_steps_add_up(start, first, second - 1) }
+}
+
+pub proof fn runs_join(start: Machine, middle: Machine, end: Machine, first: Int, second: Int) {
+  require start.runs_to(middle, first), middle.runs_to(end, second)
+  claim start.runs_to(end, first + second)
+
+  machine_steps_add_up(start, first, second)
+  prove every step in first..first + second { start.after(step).stop() is none } by {
+    machine_steps_add_up(start, first, step - first)
+  }
+}
+
+// Until it uses up a byte, a machine goes the way that it would with no input.
+pub proof fn inbox_is_ignored(start: Machine, steps: Int) {
+  require start.inbox.size == 0 or every step in 0..steps {
+    not start.state.after(start.program, step).is_reading(start.program)
+  }
+
+  claim start.after(steps) == Machine { ..start, state: start.state.after(start.program, steps) }
+
+  if steps > 0 { inbox_is_ignored(start, steps - 1) }
+}
+
+pub proof fn stays_stopped(start: Machine, first: Int, last: Int) {
+  require 0 <= first <= last, start.after(first).stop() is not none
+  claim start.after(last) == start.after(first)
+  decreases last - first
+
+  if last > first { stays_stopped(start, first, last - 1) }
+}
+
+pub proof fn finishes_alike(start: Machine, end: Machine, steps: Int) {
+  require start.runs_to(end, steps), not end.finishes()
+  claim not start.finishes()
+
+  prove every total: Steps { start.after(total.count).stop() is none } by {
+    rest = Steps { count: max(total.count - steps, 0) }
+    prove end.after(rest.count).stop() is none
+    machine_steps_add_up(start, steps, rest.count)
+  }
+}

@@ -1,0 +1,34 @@
+// Laws about several calls. Nothing calls these functions, but their claims are proved.
+
+import ./machine { Machine }
+import ./witness { Instruction, Job, Verdict }
+
+// The claims on `watch` begin at the job's present machine. These begin at what the caller gave.
+pub fn watch_from_the_start(
+  program: [Instruction],
+  memory: [u32],
+  input: [u8],
+  max_steps: Int,
+) -> (Job, Verdict) {
+  require program.size <= u32.max_value(), memory.size <= witness.max_memory_words, max_steps >= 0
+
+  spec plain = Machine.new(program, memory).fed(input)
+  spec job_after = result.0
+  spec expected = plain.after(job_after.steps)
+
+  // A program that would finish is never declared endless, or waiting.
+  claim if plain.finishes() { result.1 is :undecided | :stopped(_) }
+
+  // If it would finish within the steps that are allowed, that's reported.
+  claim if plain.after(max_steps).stop() is some(stop) { result.1 == :stopped(stop) }
+
+  // The caller sees what the plain machine holds after as many steps.
+  claim job_after.pc() == expected.state.pc
+    and job_after.registers() + job_after.memory() == expected.state.cells
+
+  var job = Job.new(program, memory)
+  job.feed(input)
+  verdict = job.watch(max_steps)
+  proof if job.machine().stop() is not none { machine.stays_stopped(plain, job.steps, max_steps) }
+  (job, verdict)
+}
