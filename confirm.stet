@@ -21,6 +21,10 @@ pub spec fn Lap.is_true_of(self, program: [Instruction], state: State) -> Bool {
     and (every other: State {
       if differs_only_in(@set_aside, state, other) { forever_in_step(program, state, other) }
     })
+    and (every laps: Steps {
+      differs_only_in(@set_aside, state, state.after(program, laps.count * @period))
+    })
+    and is_increasing(@set_aside)
     and if @reads_input {
       reads_within(program, state, @period)
     } else {
@@ -32,6 +36,12 @@ pub spec fn differs_only_in(cells: [Size], a: State, b: State) -> Bool {
   a.pc == b.pc
     and a.cells.size == b.cells.size
     and every cell in 0..a.cells.size { a.cells[cell] == b.cells[cell] or cells.has(cell) }
+}
+
+pub spec fn is_increasing(cells: [Size]) -> Bool {
+  every j in 0..cells.size {
+    every i in 0..j { cells[i] < cells[j] }
+  }
 }
 
 pub spec fn reads_within(program: [Instruction], state: State, limit: Int) -> Bool {
@@ -125,6 +135,8 @@ fn widen(edit aside: Origins, origins: [u32]) -> Bool {
 
 fn cells_in(origins: [u32]) -> List<Size> {
   claim every cell in result { cell < origins.size and origins[cell] != steady }
+  claim every cell, origin in origins { origin == steady or result.has(cell) }
+  claim is_increasing(result)
 
   var cells = List<Size>()
   for cell, origin in origins {

@@ -6,7 +6,7 @@ pub module
 part proofs/witness
 
 import ./assembly
-import ./confirm { Lap, never_reads, reads_within }
+import ./confirm { Lap, is_increasing, never_reads, reads_within }
 import ./interpreter { Decoded }
 import ./machine { Machine, State, Steps, forever_in_step, register_count }
 import ./search { Search }
@@ -94,7 +94,7 @@ pub fn Job.watch(edit self, max_steps: Int) -> Verdict {
   require max_steps >= 0
   claim old @steps <= @steps <= old @steps + max_steps
   claim match result {
-    :endless(found) => @never_stops() and @is_in(found)
+    :endless(found) => @never_stops() and @never_reads() and @is_in(found)
     :waiting(found) => @is_in(found) and @is_starved(found.period)
     :undecided => @steps == old @steps + max_steps and @state.stop(@program) is none
     :stopped(stop) => @state.stop(@program) == stop
@@ -164,9 +164,11 @@ pub fn Job.restart_search(edit self) { @search.restart() }
 
 fn describe(lap: Lap) -> Loop {
   claim result.period == lap.period
-  claim every cell: Size {
-    if result.sets_aside(cell) { lap.set_aside.has(cell) }
+  claim every cell in 0..register_count + max_memory_words {
+    result.sets_aside(cell) == lap.set_aside.has(cell)
   }
+
+  claim if is_increasing(lap.set_aside) { result.is_in_order() }
 
   Loop {
     period: lap.period,
@@ -186,19 +188,41 @@ pub spec fn Job.never_stops(self) -> Bool {
   every inputs: List<u32> { @state.after_inputs(@program, inputs).stop(@program) is none }
 }
 
+// It never comes to a `read`, not even one whose byte it would ignore.
+pub spec fn Job.never_reads(self) -> Bool {
+  every inputs: List<u32> {
+    not @state.after_inputs(@program, inputs).is_reading(@program)
+  }
+}
+
 // With no more input it never stops, and it uses the same instructions and addresses in each
-// period. It would use the same ones if the cells that are set aside held anything else.
+// period. It would use the same ones if the cells that are set aside held anything else. All the
+// other cells have the same values after every period.
 pub spec fn Job.is_in(self, found: Loop) -> Bool {
   found.period >= 1
     and forever_in_step(@program, @state, @state.after(@program, found.period))
-    and every other: State {
+    and (every other: State {
       if found.covers_differences(@state, other) { forever_in_step(@program, @state, other) }
-    }
+    })
+    and (every laps: Steps {
+      found.covers_differences(@state, @state.after(@program, laps.count * found.period))
+    })
+    and found.is_in_order()
 }
 
 // It has no input left, and will ask for some within that many steps.
 pub spec fn Job.is_starved(self, steps: Int) -> Bool {
   @inbox.is_empty() and reads_within(@program, @state, steps)
+}
+
+// Both lists go up, so neither has anything twice.
+spec fn Loop.is_in_order(self) -> Bool {
+  (every j in 0..@registers_set_aside.size {
+    every i in 0..j { @registers_set_aside[i] < @registers_set_aside[j] }
+  })
+    and every j in 0..@addresses_set_aside.size {
+      every i in 0..j { @addresses_set_aside[i] < @addresses_set_aside[j] }
+    }
 }
 
 spec fn Loop.covers_differences(self, a: State, b: State) -> Bool {

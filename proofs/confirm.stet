@@ -151,9 +151,28 @@ proof fn reads_alike(
   }
 }
 
+// After any number of laps, it differs from the first lap's end only where that had origins.
+proof fn whole_laps(program: [Instruction], start: State, aside: [u32], period: Int, laps: Int) {
+  require is_closed(program, start, aside, period)
+
+  spec end = start.after(program, period)
+  claim agree(end, end.after(program, laps * period), origins_after(program, start, aside, period))
+
+  if laps > 0 {
+    whole_laps(program, start, aside, period, laps - 1)
+    many_steps(program, start, end.after(program, (laps - 1) * period), aside, period)
+    machine.steps_add_up(program, end, (laps - 1) * period, period)
+  }
+}
+
 proof fn closed_lap_is_true(program: [Instruction], start: State, aside: [u32], lap: Lap) {
   require is_closed(program, start, aside, lap.period)
   require every cell in lap.set_aside { cell < aside.size and aside[cell] != steady }
+  require every cell, origin in origins_after(program, start, aside, lap.period) {
+    origin == steady or lap.set_aside.has(cell)
+  }
+
+  require is_increasing(lap.set_aside)
   require lap.reads_input == reads_within(program, start, lap.period)
   claim lap.is_true_of(program, start.after(program, lap.period))
 
@@ -161,6 +180,12 @@ proof fn closed_lap_is_true(program: [Instruction], start: State, aside: [u32], 
   many_steps(program, start, end, aside, lap.period)
   never_part(program, start, aside, lap.period, end, end.after(program, lap.period))
   reads_alike(program, start, end, aside, lap.period)
+  prove every laps: Steps {
+    differs_only_in(lap.set_aside, end, end.after(program, laps.count * lap.period))
+  } by {
+    whole_laps(program, start, aside, lap.period, laps.count)
+  }
+
   prove every other: State {
     if differs_only_in(lap.set_aside, end, other) { forever_in_step(program, end, other) }
   } by {

@@ -11,11 +11,11 @@ proof fn input_is_ignored(program: [Instruction], state: State, inputs: [u32]) {
 
 proof fn lap_gives_verdict(job: Job, lap: Lap) {
   require lap.is_true_of(job.program, job.state)
-  claim if not lap.reads_input { job.never_stops() }
+  claim if not lap.reads_input { job.never_stops() and job.never_reads() }
 
   if not lap.reads_input {
     prove every inputs: List<u32> {
-      job.state.after_inputs(job.program, inputs).stop(job.program) is none
+      job.state.after_inputs(job.program, inputs) == job.state.after(job.program, inputs.size)
     } by {
       input_is_ignored(job.program, job.state, inputs)
     }
