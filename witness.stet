@@ -65,6 +65,12 @@ pub type Job {
   claim every pub method except [feed] {
     (old self).machine().runs_to(@machine(), @steps - old @steps)
   }
+  // Nor does one take back a verdict of endless or waiting, or run such a job any further.
+  claim every pub method except [feed] {
+    if (old self).standing_verdict() is some(verdict) {
+      @standing_verdict() == verdict and @steps == old @steps
+    }
+  }
 
 // The machine starts at the first instruction, with zero in every register and a copy of `memory`.
 pub fn Job.new(program: [Instruction], memory: [u32]) -> Job {
@@ -85,6 +91,9 @@ pub fn Job.memory(self) -> [u32] { @state.cells[register_count..] }
 // Queues bytes for the job to read.
 pub fn Job.feed(edit self, bytes: [u8]) {
   claim @machine() == (old self).machine().fed(bytes) and @steps == old @steps
+  claim if bytes.is_empty() or (old self).standing_verdict() is some(:endless(_)) {
+    @standing_verdict() == (old self).standing_verdict()
+  }
 
   for byte in bytes { @inbox.push_back(byte) }
 }
@@ -103,13 +112,19 @@ pub fn Job.watch(edit self, max_steps: Int) -> Verdict {
   // A job that would finish, with the input that it has, is never said to be in a loop.
   claim if (old self).machine().finishes() { result is :undecided | :stopped(_) }
 
+  // A verdict of endless or waiting stands, and it's the one that later calls return.
+  claim @standing_verdict() == if result is :endless(_) | :waiting(_) { some(result) } else { none }
+
   spec start = @machine()
   var steps_left = max_steps
   loop {
     invariant steps_left >= 0 and @steps + steps_left == old @steps + max_steps
     invariant steps_left <= max_steps
+    invariant (old self).standing_verdict() is none or identical(self, old self)
     invariant start.runs_to(@machine(), max_steps - steps_left)
 
+    // A job that's in a lap hasn't stopped.
+    prove @lap is none or @state.after(@program, Steps { count: 0 }.count).stop(@program) is none
     if @state.stop(@program) is some(stop) { return :stopped(stop) }
     if @lap is some(lap) {
       proof lap_gives_verdict(self, lap)
@@ -181,6 +196,13 @@ fn describe(lap: Lap) -> Loop {
 
 internal spec fn Job.machine(self) -> Machine {
   Machine { program: @program, state: @state, inbox: @inbox.items() }
+}
+
+// The verdict of endless or waiting that has been given, unless input may since have released it.
+spec fn Job.standing_verdict(self) -> Verdict? {
+  lap = try @lap
+  if not lap.reads_input { return :endless(describe(lap)) }
+  if @inbox.is_empty() { :waiting(describe(lap)) } else { none }
 }
 
 // It never halts or faults, whatever it's offered at each step.
