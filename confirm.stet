@@ -7,6 +7,7 @@
 
 part proofs/confirm
 
+import ./control { controls, steers_within }
 import ./machine {
   Instruction, Operand, State, Steps, forever_in_step, in_step, no_input, register_count,
 }
@@ -25,6 +26,8 @@ pub spec fn Lap.is_true_of(self, program: [Instruction], state: State) -> Bool {
       differs_only_in(@set_aside, state, state.after(program, laps.count * @period))
     })
     and is_increasing(@set_aside)
+    and (every cell in @set_aside { not controls(program, state, cell) })
+    and control.repeats_after(program, state, @period)
     and if @reads_input {
       reads_within(program, state, @period)
     } else {

@@ -7,6 +7,7 @@ part proofs/witness
 
 import ./assembly
 import ./confirm { Lap, is_increasing, never_reads, reads_within }
+import ./control { controls, repeats_after }
 import ./interpreter { Decoded }
 import ./machine { Machine, State, Steps, forever_in_step, register_count }
 import ./search { Search }
@@ -107,6 +108,12 @@ pub fn Job.watch(edit self, max_steps: Int) -> Verdict {
     :waiting(found) => @is_in(found) and @is_starved(found.period)
     :undecided => @steps == old @steps + max_steps and @state.stop(@program) is none
     :stopped(stop) => @state.stop(@program) == stop
+  }
+
+  // Nothing that's set aside controls the job, and all that does control it repeats with the
+  // period.
+  claim if result is :endless(found) | :waiting(found) {
+    @sets_aside_no_control(found) and repeats_after(@program, @state, found.period)
   }
 
   // A job that would finish, with the input that it has, is never said to be in a loop.
@@ -230,6 +237,13 @@ pub spec fn Job.is_in(self, found: Loop) -> Bool {
       found.covers_differences(@state, @state.after(@program, laps.count * found.period))
     })
     and found.is_in_order()
+}
+
+// No value that's set aside is ever any part of a branch or an address.
+spec fn Job.sets_aside_no_control(self, found: Loop) -> Bool {
+  every cell in 0..@state.cells.size {
+    if found.sets_aside(cell) { not controls(@program, @state, cell) }
+  }
 }
 
 // It has no input left, and will ask for some within that many steps.

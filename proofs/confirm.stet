@@ -165,6 +165,95 @@ proof fn whole_laps(program: [Instruction], start: State, aside: [u32], period: 
   }
 }
 
+// At any point of any lap, a value that has an origin never reaches a branch or an address.
+proof fn never_steers(
+  program: [Instruction],
+  start: State,
+  other: State,
+  aside: [u32],
+  period: Int,
+  done: Int,
+  cell: Int,
+  steps: Int,
+) {
+  require is_closed(program, start, aside, period), agree(start, other, aside)
+  require 0 <= done <= period, 0 <= cell < aside.size
+  require origins_after(program, start, aside, done)[cell] != steady
+  claim not steers_within(program, other.after(program, done), cell, steps)
+  decreases (max(steps, 0), done)
+
+  many_steps(program, start, other, aside, done)
+  now = other.after(program, done)
+  if done == period {
+    never_steers(program, start, now, aside, period, 0, cell, steps)
+  } else {
+    origins_follow_values(
+      program,
+      start.after(program, done),
+      now,
+      origins_after(program, start, aside, done),
+      cell,
+    )
+    if steps > 0 {
+      written = control.written_cell(program, now)
+      if written != cell {
+        never_steers(program, start, other, aside, period, done + 1, cell, steps - 1)
+      }
+
+      if written is some(target) and control.is_source(program, now, cell) {
+        never_steers(program, start, other, aside, period, done + 1, target, steps - 1)
+      }
+    }
+  }
+}
+
+// Wherever a step takes a value that has an origin, there's an origin afterward.
+proof fn origins_follow_values(
+  program: [Instruction],
+  a: State,
+  b: State,
+  origins: [u32],
+  cell: Int,
+) {
+  require agree(a, b, origins), is_steady_step(program, a, origins)
+  require 0 <= cell < origins.size, origins[cell] != steady
+
+  spec next = next_origins(program, a, origins)
+  claim not control.steers_now(program, b, cell)
+  claim control.written_cell(program, b) == cell or next[cell] != steady
+  claim if control.written_cell(program, b) is some(target)
+      and control.is_source(program, b, cell) {
+    0 <= target < origins.size and next[target] != steady
+  }
+}
+
+proof fn never_controls(program: [Instruction], start: State, aside: [u32], period: Int) {
+  require is_closed(program, start, aside, period)
+  claim every cell in 0..aside.size {
+    aside[cell] == steady
+      or (not controls(program, start, cell)
+        and not controls(program, start.after(program, period), cell))
+  }
+
+  end = start.after(program, period)
+  prove every cell in 0..aside.size {
+    if aside[cell] != steady {
+      every steps: Steps {
+        not steers_within(program, start, cell, steps.count)
+          and not steers_within(program, end, cell, steps.count)
+      }
+    }
+  } by {
+    prove every steps: Steps {
+      not steers_within(program, start, cell, steps.count)
+        and not steers_within(program, end, cell, steps.count)
+    } by {
+      never_steers(program, start, start, aside, period, 0, cell, steps.count)
+      never_steers(program, start, end, aside, period, 0, cell, steps.count)
+    }
+  }
+}
+
 proof fn closed_lap_is_true(program: [Instruction], start: State, aside: [u32], lap: Lap) {
   require is_closed(program, start, aside, lap.period)
   require every cell in lap.set_aside { cell < aside.size and aside[cell] != steady }
@@ -180,6 +269,7 @@ proof fn closed_lap_is_true(program: [Instruction], start: State, aside: [u32], 
   many_steps(program, start, end, aside, lap.period)
   never_part(program, start, aside, lap.period, end, end.after(program, lap.period))
   reads_alike(program, start, end, aside, lap.period)
+  never_controls(program, start, aside, lap.period)
   prove every laps: Steps {
     differs_only_in(lap.set_aside, end, end.after(program, laps.count * lap.period))
   } by {
