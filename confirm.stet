@@ -5,7 +5,7 @@
 // an address, they can't make the next lap go another way. If they also end up only in cells that
 // are set aside, the same holds for the lap after that, and so on forever.
 
-part proofs/confirm
+part proofs/confirm, proofs/refute
 
 import ./control { controls, steers_within }
 import ./machine {
@@ -55,6 +55,10 @@ pub spec fn never_reads(program: [Instruction], state: State) -> Bool {
   every steps: Steps { not state.after(program, steps.count).is_reading(program) }
 }
 
+pub spec fn has_changed(start: State, end: State, cell: Int) -> Bool {
+  0 <= cell < start.cells.size and start.cells.get(cell) != end.cells.get(cell)
+}
+
 pub type Finding =
   | repeats(Lap)
   // This cell changed during the lap, and its value reaches a branch or an address.
@@ -82,19 +86,26 @@ pub fn confirm(
 ) -> Finding {
   require period >= 1, start.pc == end.pc, start.cells.size == end.cells.size
   claim if result is :repeats(lap) { lap.is_true_of(program, end) }
+  claim if result is :steered_by(cell) {
+    has_changed(start, end, cell) and controls(program, start, cell)
+  }
 
   var aside = changed_cells(start, end)
+  proof changed_cells_are_right(program, start, end, aside)
   while allowance > 0 {
-    invariant agree(start, end, aside)
+    invariant agree(start, end, aside) and origins_are_right(program, start, end, aside, 0)
 
     var origins = copy aside
     match replay(program, start, end, period, edit origins) {
       :steered(origin, steps) => {
         allowance -= copying_cost(start) + steps
+        proof steering_origin_controls(program, start, end, aside, steps, origin)
         return :steered_by(origin)
       }
       :completed(reads_input) => {
         allowance -= copying_cost(start) + period
+
+        spec narrower = aside
 
         // A cell can depend on a counter and happen not to have changed yet, as its high bits do.
         if not widen(edit aside, origins) {
@@ -103,6 +114,8 @@ pub fn confirm(
           proof closed_lap_is_true(program, start, aside, lap)
           return :repeats(lap)
         }
+
+        proof widened_origins_are_right(program, start, narrower, aside, period)
       }
     }
   }
@@ -113,6 +126,9 @@ pub fn confirm(
 fn changed_cells(start: State, end: State) -> Origins {
   require start.cells.size == end.cells.size
   claim if start.pc == end.pc { agree(start, end, result) }
+  claim every cell, origin in result {
+    origin == steady or (origin == cell and has_changed(start, end, cell))
+  }
 
   List.filled_by(start.cells.size, cell => {
     if start.cells[cell] == end.cells[cell] { steady } else { u32(cell) }
@@ -122,7 +138,7 @@ fn changed_cells(start: State, end: State) -> Origins {
 // Sets aside each cell that has an origin, and returns whether any was new.
 fn widen(edit aside: Origins, origins: [u32]) -> Bool {
   require aside.size == origins.size
-  claim covers(aside, old aside)
+  claim is_widened(aside, old aside, origins)
   claim if not result { aside == old aside and covers(aside, origins) }
 
   var grew = false
@@ -164,6 +180,10 @@ fn replay(
       and origins == origins_after(program, start, old origins, period)
       and is_unsteered(program, start, old origins, period)
       and reads_input == reads_within(program, start, period)
+  }
+
+  claim if result is :steered(origin, steps) {
+    is_first_steered(program, start, old origins, steps, origin)
   }
 
   var state = copy start, reads_input = false

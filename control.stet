@@ -1,6 +1,8 @@
 // Says which cells control a machine, and so what its period is. These definitions are only for
 // claims. They share nothing with confirm.stet, whose way of following values they judge.
 
+part proofs/control
+
 import ./machine { Instruction, Operand, State, Steps, no_input }
 
 // With no input, the cell's present value reaches a branch or an address sooner or later.

@@ -45,6 +45,29 @@ spec fn is_unsteered(program: [Instruction], start: State, aside: [u32], steps: 
   }
 }
 
+// That step is the first to be steered, and this is the origin of what steers it.
+spec fn is_first_steered(
+  program: [Instruction],
+  start: State,
+  aside: [u32],
+  steps: Int,
+  origin: u32,
+) -> Bool {
+  steps >= 0
+    and origin != steady
+    and aside.size == start.cells.size
+    and is_unsteered(program, start, aside, steps)
+    and program.get(start.after(program, steps).pc) is some(instruction)
+    and steering_origin(instruction, origins_after(program, start, aside, steps)) == origin
+}
+
+// A cell keeps its origin, and if it had none, it takes the one that the replay left there.
+spec fn is_widened(wider: [u32], aside: [u32], origins: [u32]) -> Bool {
+  wider.size == aside.size and origins.size == aside.size and every cell in 0..aside.size {
+    wider[cell] == if aside[cell] != steady { aside[cell] } else { origins[cell] }
+  }
+}
+
 // What `confirm` has found when it reports a repeat.
 spec fn is_closed(program: [Instruction], start: State, aside: [u32], period: Int) -> Bool {
   period >= 1
