@@ -110,6 +110,16 @@ pub spec fn takes_common_steps(
   every step in 0..steps { not is_rare(program, state.after(program, step), has_input) }
 }
 
+// After none of those steps is the machine back at the checkpoint.
+pub spec fn passes_by(
+  checkpoint: Checkpoint,
+  program: [Instruction],
+  state: State,
+  steps: Int,
+) -> Bool {
+  every step in 1..=steps { not checkpoint.is_back_at(state.after(program, step)) }
+}
+
 // Takes up to `limit` steps, and returns how many it took and why it took no more.
 pub fn run(
   code: [Decoded],
@@ -121,12 +131,23 @@ pub fn run(
 ) -> (Int, Pause) {
   require limit >= 0
   proved require is_code_of(program, code) and code.size == program.size
+  proved require checkpoint.tracks(state.memory())
   claim 0 <= result.0 <= limit
 
   // They're the plain machine's steps, and it takes at least one if it can.
   claim state == (old state).after(program, result.0)
   claim takes_common_steps(program, old state, result.0, has_input)
   claim if result.0 == 0 { limit == 0 or is_rare(program, state, has_input) }
+
+  // It pauses whenever the machine is back at the checkpoint.
+  claim checkpoint.tracks(state.memory()) and checkpoint.watches_like(old checkpoint)
+  claim passes_by(
+    old checkpoint,
+    program,
+    old state,
+    if result.1 == :matched_checkpoint { result.0 - 1 } else { result.0 },
+  )
+  claim if result.1 == :matched_checkpoint { result.0 >= 1 and state.pc == checkpoint.pc }
 
   spec start = state
 
@@ -139,6 +160,9 @@ pub fn run(
     invariant 0 <= steps_left <= limit
     invariant holds(start.after(program, limit - steps_left), pc, registers, memory)
     invariant takes_common_steps(program, start, limit - steps_left, has_input)
+    invariant checkpoint.tracks(memory) and checkpoint.watches_like(old checkpoint)
+    invariant pause == :out_of_steps
+      and passes_by(old checkpoint, program, start, limit - steps_left)
 
     // The limit, the checkpoint and the end of the program become one bound, so that a step has one
     // test and not three.
@@ -165,6 +189,9 @@ pub fn run(
 
     pc = next
     steps_left -= steps
+    proof run_passes_by(old checkpoint, program, start, limit - steps_left - steps, steps)
+    prove memory == now.after(program, steps).memory()
+    proof checkpoint.never_misses(now.after(program, steps), registers)
     if checkpoint.matches(pc, registers) {
       pause = :matched_checkpoint
       break
@@ -189,6 +216,9 @@ inline fn run_straight(
   start: ProofOnly<State>,
 ) -> (Int, u32) {
   proved require is_code_of(program, code) and holds(start, first, registers, memory)
+  proved require checkpoint.tracks(memory)
+  claim checkpoint.tracks(memory) and checkpoint.watches_like(old checkpoint)
+  claim every step in 0..result.0 { start.after(program, step).pc == first + step }
   claim 0 <= result.0 <= max(code.size - first, 0)
   claim holds(start.after(program, result.0), result.1, registers, memory)
   claim takes_common_steps(program, start, result.0, has_input)
@@ -199,6 +229,8 @@ inline fn run_straight(
     invariant first <= at <= max(code.size, first)
     invariant holds(start.after(program, at - first), at, registers, memory)
     invariant takes_common_steps(program, start, at - first, has_input)
+    invariant every step in 0..at - first { start.after(program, step).pc == first + step }
+    invariant checkpoint.tracks(memory) and checkpoint.watches_like(old checkpoint)
 
     op = code[at]
     left = registers[op.left]

@@ -139,6 +139,8 @@ pub fn Comparison.holds(self, left: u32, right: u32) -> Bool {
 // A number of steps. Unlike an Int in a claim, it may be of any size.
 pub spec data Steps { count: Int }
 
+pub spec fn State.memory(self) -> [u32] { @cells[register_count..] }
+
 // The state after one step. A machine that has stopped stays as it is.
 pub spec fn State.stepped(self, program: [Instruction], input: u32) -> State {
   claim result.cells.size == @cells.size

@@ -60,6 +60,7 @@ pub type Job {
   pub readonly steps: Int = 0,
 }
   claim interpreter.is_code_of(@program, @code) and @code.size == @program.size
+  claim @search.checkpoint.tracks(@state.memory())
   claim if @lap is some(lap) { lap.is_true_of(@program, @state) }
   // No call but `feed` does anything to the machine except run it, and count the steps that it
   // takes.

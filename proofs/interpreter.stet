@@ -32,3 +32,23 @@ proof fn runs_add_up(
     machine.steps_add_up(program, state, first, step - first)
   }
 }
+
+// A straight run can only be back at the checkpoint where it ends.
+proof fn run_passes_by(
+  checkpoint: Checkpoint,
+  program: [Instruction],
+  start: State,
+  done: Int,
+  steps: Int,
+) {
+  require done >= 0, steps >= 1, passes_by(checkpoint, program, start, done)
+  require every step in 1..steps {
+    start.after(program, done).after(program, step).pc != checkpoint.pc
+  }
+
+  claim passes_by(checkpoint, program, start, done + steps - 1)
+
+  prove every step in done + 1..done + steps { start.after(program, step).pc != checkpoint.pc } by {
+    machine.steps_add_up(program, start, done, step - done)
+  }
+}
