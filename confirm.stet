@@ -7,7 +7,7 @@
 
 part proofs/confirm, proofs/refute
 
-import ./control { controls, steers_within }
+import ./control { controls, repeats_after, steers_within }
 import ./machine {
   Instruction, Operand, State, Steps, forever_in_step, in_step, no_input, register_count,
 }
@@ -27,7 +27,6 @@ pub spec fn Lap.is_true_of(self, program: [Instruction], state: State) -> Bool {
     })
     and is_increasing(@set_aside)
     and (every cell in @set_aside { not controls(program, state, cell) })
-    and control.repeats_after(program, state, @period)
     and if @reads_input {
       reads_within(program, state, @period)
     } else {
@@ -75,8 +74,7 @@ const steady: u32 = 0xffff_ffff
 // What it costs to copy and compare a state, counted in steps of the machine.
 pub fn copying_cost(state: State) -> Size { state.cells.size.ceil_div(16) }
 
-// `end` has to be where `start` gets to in `period` steps with no input. The work that's done is
-// taken off the allowance, and no replay is begun once that's used up.
+// The work that's done is taken off the allowance, and no replay is begun once that's used up.
 pub fn confirm(
   program: [Instruction],
   start: State,
@@ -85,7 +83,11 @@ pub fn confirm(
   edit allowance: Int,
 ) -> Finding {
   require period >= 1, start.pc == end.pc, start.cells.size == end.cells.size
-  claim if result is :repeats(lap) { lap.is_true_of(program, end) }
+  proved require end == start.after(program, period) and start.keeps_running(program, period)
+  claim if result is :repeats(lap) {
+    lap.is_true_of(program, end) and lap.period == period and repeats_after(program, start, period)
+  }
+
   claim if result is :steered_by(cell) {
     has_changed(start, end, cell) and controls(program, start, cell)
   }
@@ -175,6 +177,8 @@ fn replay(
   edit origins: Origins,
 ) -> Replay {
   require period >= 1, origins.size == start.cells.size
+  proved require end == start.after(program, period) and start.keeps_running(program, period)
+  claim never panics
   claim if result is :completed(reads_input) {
     end == start.after(program, period)
       and origins == origins_after(program, start, old origins, period)

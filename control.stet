@@ -22,6 +22,12 @@ pub spec fn repeats_after(program: [Instruction], state: State, steps: Int) -> B
   same_control(program, state, state.after(program, steps))
 }
 
+// It repeats after that many steps, and after no fewer.
+pub spec fn has_period(program: [Instruction], state: State, period: Int) -> Bool {
+  repeats_after(program, state, period)
+    and every steps in 1..period { not repeats_after(program, state, steps) }
+}
+
 // A value can last by staying where it is, or by going into the one that a step writes.
 pub spec fn steers_within(program: [Instruction], state: State, cell: Int, steps: Int) -> Bool {
   decreases max(steps, 0)

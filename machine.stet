@@ -159,6 +159,11 @@ pub spec fn State.after(self, program: [Instruction], steps: Int) -> State {
   if steps <= 0 { self } else { @after(program, steps - 1).stepped(program, no_input) }
 }
 
+// With no input, it takes that many steps without coming to a halt or a fault.
+pub spec fn State.keeps_running(self, program: [Instruction], steps: Int) -> Bool {
+  every step in 0..steps { @after(program, step).stop(program) is none }
+}
+
 // The state after a step for each of the inputs. A step that's a `read` gets its input, and any
 // other ignores it.
 pub spec fn State.after_inputs(self, program: [Instruction], inputs: [u32]) -> State {

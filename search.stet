@@ -6,8 +6,12 @@
 // cell, so it matches as soon as its instruction comes round again. Each match that's refuted names
 // a cell that does steer the job, and that one is watched from then on.
 
+part proofs/search
+
 import ./checkpoint { Checkpoint }
 import ./confirm { Lap, copying_cost }
+import ./control { controls, has_period, repeats_after }
+import ./interpreter
 import ./machine { Instruction, State }
 
 // The work of confirming matches is held to about this many times the window's own steps, so that
@@ -61,14 +65,49 @@ pub fn Search.note_input(edit self, was_last: Bool) {
 
 // Looks into a match with the checkpoint, and returns the lap if it really does repeat.
 pub fn Search.examine(edit self, program: [Instruction], state: State) -> Lap? {
-  claim if result is some(lap) { lap.is_true_of(program, state) }
+  proved require @follows(program, state) and @has_ruled_out(program, 1) and @checkpoint.is_placed()
+  claim if result is some(lap) {
+    lap.is_true_of(program, state) and has_period(program, state, lap.period)
+  }
+
+  claim @follows(program, state) and @has_ruled_out(program, 0)
 
   match confirm.confirm(program, @checkpoint.saved, state, @elapsed, edit @allowance) {
-    :repeats(lap) => return lap
+    :repeats(lap) => {
+      proof control.period_carries_over(program, @checkpoint.saved, @elapsed)
+
+      // A waiting job runs on when it's fed, and a later match would be a multiple of the period.
+      @checkpoint.lift()
+      return lap
+    }
     :steered_by(cell) => @checkpoint.watch(cell, state)
     // Skipping only this match could make a later one report a multiple of the period.
     :out_of_allowance => @checkpoint.lift()
   }
 
   none
+}
+
+// The claims are written in terms of these definitions, which are never compiled.
+
+// The machine has run from the checkpoint to this state, and each watched cell controls it there.
+pub spec fn Search.follows(self, program: [Instruction], state: State) -> Bool {
+  saved = @checkpoint.saved
+  @elapsed >= 0
+    and @checkpoint.tracks(state.memory())
+    and if @checkpoint.is_placed() {
+      @checkpoint.pc == saved.pc
+        and state == saved.after(program, @elapsed)
+        and saved.keeps_running(program, @elapsed)
+        and every cell in 0..saved.cells.size {
+          if @checkpoint.is_watching(cell) { controls(program, saved, cell) }
+        }
+    }
+}
+
+// The controlling state hasn't repeated since the checkpoint, unless in the last few steps.
+pub spec fn Search.has_ruled_out(self, program: [Instruction], all_but: Int) -> Bool {
+  if @checkpoint.is_placed() {
+    every steps in 1..=@elapsed - all_but { not repeats_after(program, @checkpoint.saved, steps) }
+  }
 }

@@ -7,7 +7,7 @@ part proofs/witness
 
 import ./assembly
 import ./confirm { Lap, is_increasing, never_reads, reads_within }
-import ./control { controls, repeats_after }
+import ./control { controls, has_period }
 import ./interpreter { Decoded }
 import ./machine { Machine, State, Steps, forever_in_step, register_count }
 import ./search { Search }
@@ -60,8 +60,10 @@ pub type Job {
   pub readonly steps: Int = 0,
 }
   claim interpreter.is_code_of(@program, @code) and @code.size == @program.size
-  claim @search.checkpoint.tracks(@state.memory())
-  claim if @lap is some(lap) { lap.is_true_of(@program, @state) }
+  claim @search.follows(@program, @state) and @search.has_ruled_out(@program, 0)
+  claim if @lap is some(lap) {
+    lap.is_true_of(@program, @state) and has_period(@program, @state, lap.period)
+  }
   // No call but `feed` does anything to the machine except run it, and count the steps that it
   // takes.
   claim every pub method except [feed] {
@@ -111,10 +113,9 @@ pub fn Job.watch(edit self, max_steps: Int) -> Verdict {
     :stopped(stop) => @state.stop(@program) == stop
   }
 
-  // Nothing that's set aside controls the job, and all that does control it repeats with the
-  // period.
+  // Nothing that's set aside controls the job, and the period is the shortest for all that does.
   claim if result is :endless(found) | :waiting(found) {
-    @sets_aside_no_control(found) and repeats_after(@program, @state, found.period)
+    @sets_aside_no_control(found) and has_period(@program, @state, found.period)
   }
 
   // A job that would finish, with the input that it has, is never said to be in a loop.
@@ -166,6 +167,7 @@ fn Job.advance(edit self, max_steps: Int) -> Int {
     return 1
   }
 
+  spec prepared = @search
   has_input = not @inbox.is_empty()
   (steps, pause) = interpreter.run(
     @code,
@@ -177,6 +179,13 @@ fn Job.advance(edit self, max_steps: Int) -> Int {
   )
   proof common_steps_are_plain((old self).machine(), steps)
   @search.note_steps(steps)
+  proof @search.follows_run(
+    prepared,
+    @program,
+    old @state,
+    steps,
+    if pause == :matched_checkpoint { steps - 1 } else { steps },
+  )
   if pause == :matched_checkpoint { @lap = @search.examine(@program, @state) }
   steps
 }

@@ -287,6 +287,7 @@ proof fn closed_lap_is_true(program: [Instruction], start: State, aside: [u32], 
   require is_increasing(lap.set_aside)
   require lap.reads_input == reads_within(program, start, lap.period)
   claim lap.is_true_of(program, start.after(program, lap.period))
+  claim repeats_after(program, start, lap.period)
 
   end = start.after(program, lap.period)
   many_steps(program, start, end, aside, lap.period)
