@@ -74,6 +74,12 @@ const steady: u32 = 0xffff_ffff
 // What it costs to copy and compare a state, counted in steps of the machine.
 pub fn copying_cost(state: State) -> Size { state.cells.size.ceil_div(16) }
 
+// The plain steps that a call has taken, and 1 for every 16 cells in each replay's copy of the
+// state.
+pub spec fn replay_work(cells: Size) -> Int {
+  State.step.calls.size + replay.calls.size * cells.ceil_div(16)
+}
+
 // The work that's done is taken off the allowance, and no replay is begun once that's used up.
 pub fn confirm(
   program: [Instruction],
@@ -92,10 +98,18 @@ pub fn confirm(
     has_changed(start, end, cell) and controls(program, start, cell)
   }
 
+  claim allowance == old allowance - replay_work(start.cells.size)
+  claim if old allowance > 0 {
+    allowance > -(copying_cost(start) + period)
+  } else {
+    allowance == old allowance
+  }
+
   var aside = changed_cells(start, end)
   proof changed_cells_are_right(program, start, end, aside)
   while allowance > 0 {
     invariant agree(start, end, aside) and origins_are_right(program, start, end, aside, 0)
+    invariant allowance == old allowance - replay_work(start.cells.size)
 
     var origins = copy aside
     match replay(program, start, end, period, edit origins) {
@@ -190,9 +204,12 @@ fn replay(
     is_first_steered(program, start, old origins, steps, origin)
   }
 
+  claim State.step.calls.size == if result is :steered(_, steps) { steps } else { period }
+  claim State.step.calls.size <= period
+
   var state = copy start, reads_input = false
   for steps in 0..period {
-    invariant state == start.after(program, steps)
+    invariant state == start.after(program, steps) and State.step.calls.size == steps
     invariant origins == origins_after(program, start, old origins, steps)
     invariant is_unsteered(program, start, old origins, steps)
 

@@ -71,6 +71,7 @@ pub fn Search.examine(edit self, program: [Instruction], state: State) -> Lap? {
   }
 
   claim @follows(program, state) and @has_ruled_out(program, 0)
+  claim confirm.replay_work(state.cells.size) + @credit() <= (old self).credit()
 
   match confirm.confirm(program, @checkpoint.saved, state, @elapsed, edit @allowance) {
     :repeats(lap) => {
@@ -93,7 +94,8 @@ pub fn Search.examine(edit self, program: [Instruction], state: State) -> Lap? {
 // The machine has run from the checkpoint to this state, and each watched cell controls it there.
 pub spec fn Search.follows(self, program: [Instruction], state: State) -> Bool {
   saved = @checkpoint.saved
-  @elapsed >= 0
+  0 <= @elapsed <= @window
+    and @window >= copying_cost(saved)
     and @checkpoint.tracks(state.memory())
     and if @checkpoint.is_placed() {
       @checkpoint.pc == saved.pc
@@ -110,4 +112,11 @@ pub spec fn Search.has_ruled_out(self, program: [Instruction], all_but: Int) -> 
   if @checkpoint.is_placed() {
     every steps in 1..=@elapsed - all_but { not repeats_after(program, @checkpoint.saved, steps) }
   }
+}
+
+// The work that the job's steps have paid for, and that hasn't been done yet. A window's steps pay
+// 1 each for the next one's checkpoint, 8 for its allowance, and 4 for the last replay's overdraft.
+pub spec fn Search.credit(self) -> Int {
+  13 * @elapsed
+    + if @checkpoint.is_placed() and @allowance > 0 { @allowance + 2 * @window } else { 0 }
 }

@@ -6,6 +6,7 @@ pub module
 part proofs/witness
 
 import ./assembly
+import ./checkpoint { Checkpoint }
 import ./confirm { Lap, is_increasing, never_reads, reads_within }
 import ./control { controls, has_period }
 import ./interpreter { Decoded }
@@ -47,6 +48,9 @@ pub type Verdict =
   // The job halted or faulted.
   | stopped(Stop)
 
+// Over a job's life, replaying laps and copying the machine cost at most this many times its steps.
+const work_per_step = 14
+
 // A program running on its own machine.
 pub type Job {
   program: List<Instruction>,
@@ -75,11 +79,18 @@ pub type Job {
       @standing_verdict() == verdict and @steps == old @steps
     }
   }
+  // The search begins with no credit, earns it by the job's steps, and never does unpaid work.
+  claim @search.credit() >= 0
+  claim every pub method {
+    @search_work() + @search.credit()
+      <= (old @search).credit() + work_per_step * (@steps - old @steps)
+  }
 
 // The machine starts at the first instruction, with zero in every register and a copy of `memory`.
 pub fn Job.new(program: [Instruction], memory: [u32]) -> Job {
   require program.size <= u32.max_value(), memory.size <= max_memory_words
   claim result.machine() == Machine.new(program, memory) and result.steps == 0
+  claim result.search.credit() == 0
 
   state = State.new(memory)
   code = program.map(interpreter.decode)
@@ -130,6 +141,9 @@ pub fn Job.watch(edit self, max_steps: Int) -> Verdict {
     invariant steps_left >= 0 and @steps + steps_left == old @steps + max_steps
     invariant steps_left <= max_steps
     invariant (old self).standing_verdict() is none or identical(self, old self)
+    invariant @search_work() + @search.credit()
+      <= (old @search).credit() + work_per_step * (@steps - old @steps)
+    invariant @state.cells.size == (old @state).cells.size
     invariant start.runs_to(@machine(), max_steps - steps_left)
 
     // A job that's in a lap hasn't stopped.
@@ -157,7 +171,8 @@ fn Job.advance(edit self, max_steps: Int) -> Int {
   require max_steps >= 1, @lap is none, @state.stop(@program) is none
   claim 1 <= result <= max_steps
   claim (old self).machine().runs_to(@machine(), result)
-  claim @steps == old @steps
+  claim @steps == old @steps and @state.cells.size == (old @state).cells.size
+  claim @search_work() + @search.credit() <= (old @search).credit() + work_per_step * result
 
   limit = min(max_steps, @search.prepare(@state))
   if @state.is_reading(@program) and @inbox.pop_front() is some(byte) {
@@ -213,6 +228,12 @@ fn describe(lap: Lap) -> Loop {
 
 internal spec fn Job.machine(self) -> Machine {
   Machine { program: @program, state: @state, inbox: @inbox.items() }
+}
+
+// What a call has spent on replays and on moving the checkpoint, counted in steps of the machine.
+spec fn Job.search_work(self) -> Int {
+  confirm.replay_work(@state.cells.size)
+    + Checkpoint.place.calls.size * @state.cells.size.ceil_div(16)
 }
 
 // The verdict of endless or waiting that has been given, unless input may since have released it.

@@ -17,6 +17,7 @@ pub proof fn Search.follows_run(
   require before.follows(program, start), before.has_ruled_out(program, 0)
   require @checkpoint.watches_like(before.checkpoint), @elapsed == before.elapsed + steps
   require @checkpoint.tracks(start.after(program, steps).memory())
+  require @elapsed <= @window, @window == before.window
   require steps >= 0, start.keeps_running(program, steps)
   require 0 <= checked <= steps, interpreter.passes_by(before.checkpoint, program, start, checked)
   claim @follows(program, start.after(program, steps))
