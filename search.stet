@@ -19,7 +19,8 @@ import ./machine { Instruction, State }
 // enough, a later and longer window will have more.
 const allowance_per_step = 4
 
-type Window = Int where it >= 1
+// A window's allowance has to fit in an Int.
+type Window = Int where 1 <= it <= 1 << 60
 
 pub type Search {
   pub checkpoint: Checkpoint,
@@ -47,13 +48,16 @@ pub fn Search.prepare(edit self, state: State) -> Int {
 
   if @elapsed >= @window {
     @checkpoint.place(state)
-    @window *= 2
+    @window = Window.of(2 * @window) else too_many_steps()
     @elapsed = 0
     @allowance = allowance_per_step * @window
   }
 
   @window - @elapsed
 }
+
+// At a billion steps a second, a job would get here after decades.
+pub fn too_many_steps() -> never { panic("the job has run for too many steps to count") }
 
 pub fn Search.note_steps(edit self, steps: Int) { @elapsed += steps }
 

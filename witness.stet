@@ -116,6 +116,8 @@ pub fn Job.feed(edit self, bytes: [u8]) {
 // Runs the job until there's a verdict, for at most `max_steps`. Call it again to carry on.
 pub fn Job.watch(edit self, max_steps: Int) -> Verdict {
   require max_steps >= 0
+  claim terminates
+  claim never panics except [search.too_many_steps]
   claim old @steps <= @steps <= old @steps + max_steps
   claim match result {
     :endless(found) => @never_stops() and @never_reads() and @is_in(found)
@@ -161,7 +163,7 @@ pub fn Job.watch(edit self, max_steps: Int) -> Verdict {
     spec before = @machine()
     steps = @advance(steps_left)
     proof machine.runs_join(start, before, @machine(), max_steps - steps_left, steps)
-    @steps += steps
+    @steps = @steps.checked_add(steps) else search.too_many_steps()
     steps_left -= steps
   }
 }
