@@ -31,6 +31,45 @@ test "each operation and comparison has its name" {
   expect "beq bne blt bge".words().filter_map(comparison_named) == Comparison.all
 }
 
+fn written_operand(operand: Operand) -> Text {
+  base = operand.register else return "{operand.offset}"
+  match operand.offset {
+    0 => "r{base}"
+    1..=0x7fff_ffff => "r{base} + 0x{operand.offset.hex(1)}"
+    else => "r{base} - {(1 << 32) - Int(operand.offset)}"
+  }
+}
+
+// A branch goes to a label if its target has one.
+fn written(instruction: Instruction, program_size: Size) -> Text {
+  operations = ["add", "sub", "mul", "div", "rem", "and", "or", "xor", "shl", "shr"]
+  comparisons = ["beq", "bne", "blt", "bge"]
+  match instruction {
+    :set(to, from) => "set r{to}, {written_operand(from)}"
+    :compute(operation, to, left, right) =>
+      "{operations[Int(operation)]} r{to}, r{left}, {written_operand(right)}"
+    :load(to, address) => "load r{to}, [{written_operand(address)}]"
+    :store(from, address) => "store r{from}, [{written_operand(address)}]"
+    :branch(test, left, right, target) => {
+      label = if target < program_size { "at_{target}" } else { "{target}" }
+      "{comparisons[Int(test)]} r{left}, {written_operand(right)}, {label}"
+    }
+    :jump(target) => "jump {written_operand(target)}"
+    :read(to) => "read r{to}"
+    :halt => "halt"
+  }
+}
+
+test "any program that's written out reads back the same" (program: List<Instruction>) {
+  var source = ""
+  for at, instruction in program {
+    gap = if at % 2 == 0 { " " } else { "\n\n; The label stands alone.\n" }
+    source.add("at_{at}:{gap}{written(instruction, program.size)}\n")
+  }
+
+  expect assemble(source) == program
+}
+
 test parse_literal {
   "4294967295"  => 0xffff_ffff
   "4294967296"  => none

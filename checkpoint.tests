@@ -36,12 +36,13 @@ test "it matches exactly when each watched cell is as it was saved" (events: Lis
   }
 }
 
-test "swapping two watched words changes the fingerprint" {
-  state = State.new([1, 2])
+test "swapping two watched words changes the fingerprint, however far apart they are" {
+  far = each<u32>(1, 1 << 8, 1 << 16)
+  state = State.new(List.filled_by(Int(far) + 1, address => if address == 0 { u32(1) } else { 2 }))
   var checkpoint = Checkpoint.new(state)
   checkpoint.place(state)
-  for cell in 16..18 { checkpoint.watch(cell, state) }
+  for cell in [16, 16 + Int(far)] { checkpoint.watch(cell, state) }
   checkpoint.note_store(0, 1, 2)
-  checkpoint.note_store(1, 2, 1)
+  checkpoint.note_store(far, 2, 1)
   expect not checkpoint.matches(0, state.cells[..16])
 }

@@ -68,6 +68,15 @@ test "a restarted search waits as long as a new one before it copies the machine
   expect search.prepare(state) == 200 and search.checkpoint.matches(0, state.cells)
 }
 
+test "a byte that isn't the last lifts the checkpoint, and leaves the window as it is" {
+  state = State.new([])
+  var search = Search.new(state)
+  _ = next_windows(edit search, state, 3)
+  expect search.prepare(state) == 8
+  search.note_input(false)
+  expect search.prepare(state) == 8 and not search.checkpoint.matches(0, state.cells)
+}
+
 test "refuted matches use up a window's allowance" {
   program = assemble("add r1, r1, 1\nbne r1, 0, 0")
   var state = State.new([]), search = Search.new(state)
