@@ -25,11 +25,6 @@ pub type Checkpoint {
 pub fn Checkpoint.new(state: State) -> Checkpoint {
   claim result.tracks(state.memory()) and not result.is_placed()
 
-  proof nothing_watched(
-    List.filled(state.memory().size, false),
-    state.memory(),
-    state.memory().size,
-  )
   Checkpoint { saved: state, watched_words: List.filled(state.cells.size - register_count, false) }
 }
 
@@ -162,10 +157,6 @@ pub proof fn Checkpoint.never_misses(self, state: State, registers: [u32]) {
   claim if @is_back_at(state) { @matches(state.pc, registers) }
 
   if @is_back_at(state) {
-    prove every address in 0..@watched_words.size {
-      if @watched_words[address] { @is_watching(register_count + address) }
-    }
-
     same_words(@watched_words, state.memory(), @saved.memory(), @watched_words.size)
   }
 }

@@ -108,8 +108,8 @@ pub fn confirm(
   var aside = changed_cells(start, end)
   proof changed_cells_are_right(program, start, end, aside)
   while allowance > 0 {
+    // Each origin is still a changed cell that's to blame, however many replays have passed it on.
     invariant agree(start, end, aside) and origins_are_right(program, start, end, aside, 0)
-    invariant allowance == old allowance - replay_work(start.cells.size)
 
     var origins = copy aside
     match replay(program, start, end, period, edit origins) {
@@ -211,7 +211,6 @@ fn replay(
   for steps in 0..period {
     invariant state == start.after(program, steps) and State.step.calls.size == steps
     invariant origins == origins_after(program, start, old origins, steps)
-    invariant is_unsteered(program, start, old origins, steps)
 
     if state.stop(program) is not none { panic("the job stopped in a lap that it had completed") }
     instruction = program[state.pc]

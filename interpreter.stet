@@ -229,8 +229,6 @@ inline fn run_straight(
     invariant first <= at <= max(code.size, first)
     invariant holds(start.after(program, at - first), at, registers, memory)
     invariant takes_common_steps(program, start, at - first, has_input)
-    invariant every step in 0..at - first { start.after(program, step).pc == first + step }
-    invariant checkpoint.tracks(memory) and checkpoint.watches_like(old checkpoint)
 
     op = code[at]
     left = registers[op.left]

@@ -140,12 +140,7 @@ pub fn Job.watch(edit self, max_steps: Int) -> Verdict {
   spec start = @machine()
   var steps_left = max_steps
   loop {
-    invariant steps_left >= 0 and @steps + steps_left == old @steps + max_steps
-    invariant steps_left <= max_steps
-    invariant (old self).standing_verdict() is none or identical(self, old self)
-    invariant @search_work() + @search.credit()
-      <= (old @search).credit() + work_per_step * (@steps - old @steps)
-    invariant @state.cells.size == (old @state).cells.size
+    // The passes so far add up to one run of the plain machine.
     invariant start.runs_to(@machine(), max_steps - steps_left)
 
     // A job that's in a lap hasn't stopped.

@@ -290,8 +290,11 @@ proof fn closed_lap_is_true(program: [Instruction], start: State, aside: [u32], 
   claim repeats_after(program, start, lap.period)
 
   end = start.after(program, lap.period)
+
+  // The next lap ends in a state that agrees with the start too, so it goes the way this one does.
   many_steps(program, start, end, aside, lap.period)
   never_part(program, start, aside, lap.period, end, end.after(program, lap.period))
+
   reads_alike(program, start, end, aside, lap.period)
   never_controls(program, start, aside, lap.period)
   prove every laps: Steps {

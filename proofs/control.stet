@@ -37,8 +37,6 @@ proof fn step_alike(program: [Instruction], a: State, b: State) {
 
   prove every cell in 0..a.cells.size {
     if steers_now(program, a, cell) { a.cells[cell] == b.cells[cell] }
-  } by {
-    control_passes_back(program, a, cell, cell)
   }
 
   next = a.stepped(program, no_input)
@@ -109,9 +107,6 @@ pub proof fn period_carries_over(program: [Instruction], start: State, period: I
     repeats_after(program, start, steps) == repeats_after(program, end, steps)
   } by {
     run_alike(program, start, end, steps)
-    if repeats_after(program, start, steps) {
-      same_cells_control(program, start, start.after(program, steps))
-    }
 
     if repeats_after(program, end, steps) {
       same_cells_control(program, end, end.after(program, steps))

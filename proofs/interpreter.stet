@@ -26,11 +26,6 @@ proof fn runs_add_up(
   claim state.after(program, first).after(program, second) == state.after(program, first + second)
 
   machine.steps_add_up(program, state, first, second)
-  prove every step in first..first + second {
-    not is_rare(program, state.after(program, step), has_input)
-  } by {
-    machine.steps_add_up(program, state, first, step - first)
-  }
 }
 
 // A straight run can only be back at the checkpoint where it ends.

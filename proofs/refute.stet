@@ -43,8 +43,6 @@ proof fn changed_cells_are_right(program: [Instruction], start: State, end: Stat
   }
 
   claim origins_are_right(program, start, end, aside, 0)
-
-  prove agree(start, start, aside) and start.after(program, 0) == start
 }
 
 // The cell whose origin a step leaves in this one.
@@ -99,7 +97,6 @@ proof fn origins_stay_right(
           }
       }
     } by {
-      origin_came_from(program, now, now, before, cell)
       prove every other: State {
         if agree(start, other, aside) and always_controls(program, start, aside, steps, cell) {
           controls(program, other.after(program, steps - 1), came_from(program, now, before, cell))
@@ -172,8 +169,5 @@ proof fn steering_origin_controls(
     if agree(start, other, aside) { controls(program, other.after(program, steps), cell) }
   } by {
     many_steps(program, start, other, aside, steps)
-    control.control_passes_back(program, other.after(program, steps), cell, cell)
   }
-
-  prove always_controls(program, start, aside, steps, cell)
 }

@@ -36,11 +36,6 @@ pub proof fn Search.follows_run(
       not repeats_after(program, saved, step)
     } by {
       machine.steps_add_up(program, saved, before.elapsed, step - before.elapsed)
-      prove not before.checkpoint.is_back_at(start.after(program, step - before.elapsed))
-    }
-
-    prove every cell in 0..saved.cells.size {
-      @checkpoint.is_watching(cell) == before.checkpoint.is_watching(cell)
     }
   }
 }

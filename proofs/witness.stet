@@ -28,12 +28,6 @@ proof fn never_finishes(start: Machine, now: Machine, steps: Int, lap: Lap) {
 
   if not lap.reads_input or now.inbox.size == 0 {
     prove every more: Steps { now.after(more.count).stop() is none } by {
-      prove if not lap.reads_input {
-        every step in 0..more.count {
-          not now.state.after(now.program, Steps { count: step }.count).is_reading(now.program)
-        }
-      }
-
       machine.inbox_is_ignored(now, more.count)
     }
 
@@ -45,9 +39,4 @@ proof fn common_steps_are_plain(start: Machine, steps: Int) {
   require steps >= 0,
     interpreter.takes_common_steps(start.program, start.state, steps, start.inbox.size > 0)
   claim start.runs_to(Machine { ..start, state: start.state.after(start.program, steps) }, steps)
-
-  machine.inbox_is_ignored(start, steps)
-  prove every step in 0..steps { start.after(step).stop() is none } by {
-    machine.inbox_is_ignored(start, step)
-  }
 }
