@@ -19,3 +19,4 @@
 - A value affects a branch if it's any part of what's compared, even where the outcome can't change, as after a multiplication by zero. The target of a `jump` counts as a branch.
 - The search begins again with short loops whenever the job reads the last byte that it was fed.
 - Memory of over 2^30 words, a program of 2^32 instructions or more, and a negative `max_steps` are the caller's mistakes, and panic.
+- `watch` panics if a job runs for so long that a window of its search would pass 2^60 steps, or `job.steps` would overflow.

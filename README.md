@@ -65,20 +65,41 @@ Below, `x` is a register, a number, a label, or a register plus or minus a numbe
 A word is set aside whole or not at all. If a loop branches on even one bit of a 32-bit counter, it's undecided until that counter wraps.
 
 ## What's proved
-These are about the machine as it stands when `watch` returns, going on by the plain definition of a step in machine.stet. They rest on the replay, which is a check that runs before every such verdict, and not on the fingerprints.
-- A job that's declared endless never halts or faults, whatever input it gets.
-- A job that's declared waiting has no unread input, asks for some within one period, and never halts or faults unless it's fed.
-- In both cases, with no more input, it uses the same instructions and addresses in every period. It would use the same ones if the registers and words that were set aside held any other values.
-- A job that's declared stopped has stopped for that reason. One that's undecided hasn't stopped, and `job.steps` has grown by exactly `max_steps`. It never grows by more.
+The proofs compare a job with the *plain machine* of machine.stet, which takes one step at a time and which nobody watches. They hold for every program, memory and input, and for calls in any order. The claims are in witness.stet and proved.stet.
+
+**Watching changes nothing.**
+- A new job is the plain machine with the program and memory that you gave. `feed` only adds to the end of its input, which is read in order.
+- Any other call leaves it exactly as the plain machine would be after as many steps as `job.steps` grew by. That's never more than `max_steps`.
+
+**The verdicts are true.**
+- A job that would finish with the input that it has is never declared endless or waiting.
+- One that's declared endless never halts or faults, whatever input it gets. Nor does it ever come to a `read`, even one whose byte it would ignore.
+- One that's declared waiting has no unread input, asks for some within one period, and never halts or faults unless it's fed.
+- One that's declared stopped has stopped for that reason. One that's undecided hasn't stopped, and has taken exactly `max_steps`.
+- Once a job is endless, later calls give the same verdict and run it no further. So too for a waiting job, until it's fed a byte.
+
+**So is what they say of the loop,** if it gets no more input. A register or word *controls* the job if its value ever reaches a branch or an address, by any copies and calculations (control.stet).
+- The period is the fewest steps after which the job is at the same instruction, with the same values in all that controls it.
+- The job uses the same instructions and addresses in every period. It would use the same ones if what was set aside held any other values.
+- Nothing that's set aside controls the job. Everything else has the same value after every period.
+- Both lists of what's set aside are in order, with nothing twice.
+
+None of this supposes that fingerprints never collide. It rests on the replay, which compares the actual contents before each verdict of endless or waiting.
+
+**The work is bounded.**
+- `watch` always returns, unless memory runs out. Given a `max_steps` that isn't negative, it only panics when its counts of steps overflow, which would take decades.
+- Over a job's life, replaying laps and copying the machine cost at most 14 times its steps. That counts 1 for each step that's replayed, and 1 for every 16 registers and words each time that a replay begins or the checkpoint moves. It's a count and not a time, and it leaves out comparing the two states before a match's first replay.
+
+**Where the proofs stop.** They take machine.stet and control.stet as the definitions, so a slip in what an instruction does would be in the claims too. They begin at a list of `Instruction`s, and not at its text.
 
 ## What's only tested
-These are compared with a plain model on generated programs (tests/), and tried on examples.
-- The fast interpreter, which brings the job to that state, takes the same steps as the plain definition and counts them rightly. Each confirmed lap is also checked against it at run time, and a difference would panic.
-- Loops are found. A watcher that never noticed one would satisfy the proofs.
-- The period is the shortest, and all that isn't set aside has the same value after each period.
-- Input is read in the order that it was fed.
+These are compared with a separate model (tests/), on generated programs with 4 to 100,000 words of memory, and tried on examples.
+- Loops are found, and counters don't hide them. A watcher that never noticed a loop would satisfy the proofs.
+- machine.stet does what "The machine" says above, and the period that control.stet defines is the model's.
 
-The assembler, the search's allowance and a real collision of two fingerprints are tested only by examples.
+The assembler is tested by examples, and by reading back generated programs. Only examples test how soon a loop is found, that the lists of what's set aside have nothing needless in them, and a real collision of two fingerprints.
+
+The limits on the arguments of `Job.new` and `watch` are checked on every call, and panic. No test breaks them, or runs a machine of the largest size.
 
 ## Time and memory
 bench/main.stet times several jobs. On one core of a shared Xeon:
