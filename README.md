@@ -84,7 +84,7 @@ The proofs compare a job with the *plain machine* of machine.stet, which takes o
 - Nothing that's set aside controls the job. Everything else has the same value after every period.
 - Both lists of what's set aside are in order, with nothing twice.
 
-None of this supposes that fingerprints never collide. It rests on the replay, which compares the actual contents before each verdict of endless or waiting.
+None of this supposes that fingerprints never collide. It rests on the replay, which compares the actual contents before each verdict of endless or waiting. The replay also checks at run time that it goes the way that the job did, and that check is proved never to fail.
 
 **The work is bounded.**
 - `watch` always returns, unless memory runs out. Given a `max_steps` that isn't negative, it only panics when its counts of steps overflow, which would take decades.
@@ -97,7 +97,7 @@ These are compared with a separate model (tests/), on generated programs with 4 
 - Loops are found, and counters don't hide them. A watcher that never noticed a loop would satisfy the proofs.
 - machine.stet does what "The machine" says above, and the period that control.stet defines is the model's.
 
-The assembler is tested by examples, and by reading back generated programs. Only examples test how soon a loop is found, that the lists of what's set aside have nothing needless in them, and a real collision of two fingerprints.
+The assembler is tested by examples, and by reading back generated programs. Only examples test how soon a loop is found, that the lists of what's set aside have nothing needless in them, and a real collision of two fingerprints. test/importer.sh checks that another project can add the package, and prove and run the example above.
 
 The limits on the arguments of `Job.new` and `watch` are checked on every call, and panic. No test breaks them, or runs a machine of the largest size.
 

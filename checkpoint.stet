@@ -20,6 +20,7 @@ pub type Checkpoint {
   saved_fingerprint: u64 = 0,
   fingerprint: u64 = 0,
 }
+  claim @watched_words.size == @saved.memory().size
 
 // It matches nothing until it's placed.
 pub fn Checkpoint.new(state: State) -> Checkpoint {
@@ -32,7 +33,7 @@ pub fn Checkpoint.new(state: State) -> Checkpoint {
 // may be a mere counter in this one.
 pub fn Checkpoint.place(edit self, state: State) {
   require state.cells.size == @saved.cells.size
-  claim if (old @watched_words).size == state.memory().size { @tracks(state.memory()) }
+  claim @tracks(state.memory())
   claim @saved == state and @pc == state.pc
   claim every cell in 0..state.cells.size { not @is_watching(cell) }
 
@@ -43,9 +44,7 @@ pub fn Checkpoint.place(edit self, state: State) {
   @watched_words.fill(false)
   @saved_fingerprint = 0
   @fingerprint = 0
-  proof if @watched_words.size == state.memory().size {
-    nothing_watched(@watched_words, state.memory(), @watched_words.size)
-  }
+  proof nothing_watched(@watched_words, state.memory(), @watched_words.size)
 }
 
 // Makes it match nothing until it's placed again.

@@ -12,6 +12,9 @@ import ./machine {
   Instruction, Operand, State, Steps, forever_in_step, in_step, no_input, register_count,
 }
 
+// A few times this still fits in an Int, as an allowance has to.
+pub const max_period = 1 << 60
+
 // Steps that the machine repeats for as long as it gets no input.
 pub data Lap { period: Int, set_aside: List<Size>, reads_input: Bool }
 
@@ -54,6 +57,10 @@ pub spec fn never_reads(program: [Instruction], state: State) -> Bool {
   every steps: Steps { not state.after(program, steps.count).is_reading(program) }
 }
 
+spec fn is_lap(program: [Instruction], start: State, end: State, period: Int) -> Bool {
+  end == start.after(program, period) and start.keeps_running(program, period)
+}
+
 pub spec fn has_changed(start: State, end: State, cell: Int) -> Bool {
   0 <= cell < start.cells.size and start.cells.get(cell) != end.cells.get(cell)
 }
@@ -80,7 +87,8 @@ pub spec fn replay_work(cells: Size) -> Int {
   State.step.calls.size + replay.calls.size * cells.ceil_div(16)
 }
 
-// The work that's done is taken off the allowance, and no replay is begun once that's used up.
+// `end` has to be where `start` gets to in `period` steps with no input. The work that's done is
+// taken off the allowance, and no replay is begun once that's used up.
 pub fn confirm(
   program: [Instruction],
   start: State,
@@ -88,8 +96,9 @@ pub fn confirm(
   period: Int,
   edit allowance: Int,
 ) -> Finding {
-  require period >= 1, start.pc == end.pc, start.cells.size == end.cells.size
-  proved require end == start.after(program, period) and start.keeps_running(program, period)
+  require 1 <= period <= max_period, start.pc == end.pc, start.cells.size == end.cells.size
+  claim never panics except [lap_differs]
+  claim if is_lap(program, start, end, period) { lap_differs never called }
   claim if result is :repeats(lap) {
     lap.is_true_of(program, end) and lap.period == period and repeats_after(program, start, period)
   }
@@ -191,8 +200,7 @@ fn replay(
   edit origins: Origins,
 ) -> Replay {
   require period >= 1, origins.size == start.cells.size
-  proved require end == start.after(program, period) and start.keeps_running(program, period)
-  claim never panics
+  claim if is_lap(program, start, end, period) { lap_differs never called }
   claim if result is :completed(reads_input) {
     end == start.after(program, period)
       and origins == origins_after(program, start, old origins, period)
@@ -212,7 +220,7 @@ fn replay(
     invariant state == start.after(program, steps) and State.step.calls.size == steps
     invariant origins == origins_after(program, start, old origins, steps)
 
-    if state.stop(program) is not none { panic("the job stopped in a lap that it had completed") }
+    if state.stop(program) is not none { lap_differs() }
     instruction = program[state.pc]
     origin = steering_origin(instruction, origins)
     if origin != steady { return :steered(origin, steps) }
@@ -225,8 +233,12 @@ fn replay(
     state.step(program, no_input)
   }
 
-  if state != end { panic("the replay of a lap didn't end where the job did") }
+  if state != end { lap_differs() }
   :completed(reads_input)
+}
+
+pub fn lap_differs() -> never {
+  panic("the replay of a lap didn't go the way that the job did")
 }
 
 // The origin of what decides an instruction's address, or where the machine goes next.

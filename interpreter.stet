@@ -129,25 +129,32 @@ pub fn run(
   has_input: Bool,
   program: ProofOnly<List<Instruction>>,
 ) -> (Int, Pause) {
-  require limit >= 0
-  proved require is_code_of(program, code) and code.size == program.size
-  proved require checkpoint.tracks(state.memory())
+  require limit >= 0, code.size <= u32.max_value(), state.cells.size == checkpoint.saved.cells.size
+  claim never panics
+  spec is_ready = is_code_of(program, code)
+    and code.size == program.size
+    and (old checkpoint).tracks((old state).memory())
   claim 0 <= result.0 <= limit
 
   // They're the plain machine's steps, and it takes at least one if it can.
-  claim state == (old state).after(program, result.0)
-  claim takes_common_steps(program, old state, result.0, has_input)
-  claim if result.0 == 0 { limit == 0 or is_rare(program, state, has_input) }
+  claim if is_ready {
+    state == (old state).after(program, result.0)
+      and takes_common_steps(program, old state, result.0, has_input)
+      and if result.0 == 0 { limit == 0 or is_rare(program, state, has_input) }
+  }
 
   // It pauses whenever the machine is back at the checkpoint.
-  claim checkpoint.tracks(state.memory()) and checkpoint.watches_like(old checkpoint)
-  claim passes_by(
-    old checkpoint,
-    program,
-    old state,
-    if result.1 == :matched_checkpoint { result.0 - 1 } else { result.0 },
-  )
-  claim if result.1 == :matched_checkpoint { result.0 >= 1 and state.pc == checkpoint.pc }
+  claim if is_ready {
+    checkpoint.tracks(state.memory())
+      and checkpoint.watches_like(old checkpoint)
+      and if result.1 == :matched_checkpoint {
+        result.0 >= 1
+          and state.pc == checkpoint.pc
+          and passes_by(old checkpoint, program, old state, result.0 - 1)
+      } else {
+        passes_by(old checkpoint, program, old state, result.0)
+      }
+  }
 
   spec start = state
 
@@ -157,19 +164,29 @@ pub fn run(
 
   var pc = state.pc, steps_left = limit, pause = Pause.out_of_steps
   while steps_left > 0 {
-    invariant 0 <= steps_left <= limit
-    invariant holds(start.after(program, limit - steps_left), pc, registers, memory)
-    invariant takes_common_steps(program, start, limit - steps_left, has_input)
-    invariant checkpoint.tracks(memory) and checkpoint.watches_like(old checkpoint)
-    invariant pause == :out_of_steps
-      and passes_by(old checkpoint, program, start, limit - steps_left)
+    invariant 0 <= steps_left <= limit and pause == :out_of_steps
+    invariant if is_ready {
+      holds(start.after(program, limit - steps_left), pc, registers, memory)
+    }
+
+    invariant if is_ready {
+      takes_common_steps(program, start, limit - steps_left, has_input)
+    }
+
+    invariant if is_ready {
+      checkpoint.tracks(memory) and checkpoint.watches_like(old checkpoint)
+    }
+
+    invariant if is_ready {
+      passes_by(old checkpoint, program, start, limit - steps_left)
+    }
 
     // The limit, the checkpoint and the end of the program become one bound, so that a step has one
     // test and not three.
     first = Size(pc)
     var end = first + min(steps_left, code.size - first)
     if first < checkpoint.pc < end { end = checkpoint.pc }
-    spec now = start.after(program, limit - steps_left)
+    spec now = if is_ready { start.after(program, limit - steps_left) } else { start }
     (steps, next) = run_straight(
       code[..end],
       first,
@@ -180,7 +197,9 @@ pub fn run(
       program,
       proof_only(now),
     )
-    proof runs_add_up(program, start, limit - steps_left, steps, has_input)
+    proof if is_ready {
+      runs_add_up(program, start, limit - steps_left, steps, has_input)
+    }
 
     if steps == 0 {
       pause = :rare_step
@@ -189,9 +208,12 @@ pub fn run(
 
     pc = next
     steps_left -= steps
-    proof run_passes_by(old checkpoint, program, start, limit - steps_left - steps, steps)
-    prove memory == now.after(program, steps).memory()
-    proof checkpoint.never_misses(now.after(program, steps), registers)
+    proof if is_ready {
+      run_passes_by(old checkpoint, program, start, limit - steps_left - steps, steps)
+      prove memory == now.after(program, steps).memory()
+      checkpoint.never_misses(now.after(program, steps), registers)
+    }
+
     if checkpoint.matches(pc, registers) {
       pause = :matched_checkpoint
       break
@@ -215,20 +237,36 @@ inline fn run_straight(
   program: ProofOnly<List<Instruction>>,
   start: ProofOnly<State>,
 ) -> (Int, u32) {
-  proved require is_code_of(program, code) and holds(start, first, registers, memory)
-  proved require checkpoint.tracks(memory)
-  claim checkpoint.tracks(memory) and checkpoint.watches_like(old checkpoint)
-  claim every step in 0..result.0 { start.after(program, step).pc == first + step }
+  spec is_ready = is_code_of(program, code)
+    and holds(start, first, old registers, old memory)
+    and (old checkpoint).tracks(old memory)
   claim 0 <= result.0 <= max(code.size - first, 0)
-  claim holds(start.after(program, result.0), result.1, registers, memory)
-  claim takes_common_steps(program, start, result.0, has_input)
-  claim if result.0 == 0 { first >= code.size or is_rare(program, start, has_input) }
+  claim if is_ready {
+    holds(start.after(program, result.0), result.1, registers, memory)
+      and takes_common_steps(program, start, result.0, has_input)
+      and (every step in 0..result.0 { start.after(program, step).pc == first + step })
+      and if result.0 == 0 { first >= code.size or is_rare(program, start, has_input) }
+  }
+
+  claim if is_ready {
+    checkpoint.tracks(memory) and checkpoint.watches_like(old checkpoint)
+  }
 
   var at = first
   while at < code.size {
     invariant first <= at <= max(code.size, first)
-    invariant holds(start.after(program, at - first), at, registers, memory)
-    invariant takes_common_steps(program, start, at - first, has_input)
+    invariant if is_ready {
+      holds(start.after(program, at - first), at, registers, memory)
+    }
+
+    invariant if is_ready { takes_common_steps(program, start, at - first, has_input) }
+    invariant if is_ready {
+      every step in 0..at - first { start.after(program, step).pc == first + step }
+    }
+
+    invariant if is_ready {
+      checkpoint.tracks(memory) and checkpoint.watches_like(old checkpoint)
+    }
 
     op = code[at]
     left = registers[op.left]

@@ -9,7 +9,7 @@
 part proofs/search
 
 import ./checkpoint { Checkpoint }
-import ./confirm { Lap, copying_cost }
+import ./confirm { Lap, copying_cost, max_period }
 import ./control { controls, has_period, repeats_after }
 import ./interpreter
 import ./machine { Instruction, State }
@@ -19,8 +19,7 @@ import ./machine { Instruction, State }
 // enough, a later and longer window will have more.
 const allowance_per_step = 4
 
-// A window's allowance has to fit in an Int.
-type Window = Int where 1 <= it <= 1 << 60
+type Window = Int where 1 <= it <= max_period
 
 pub type Search {
   pub checkpoint: Checkpoint,
@@ -44,6 +43,8 @@ pub fn Search.restart(edit self) {
 
 // Returns how many steps the job may take before it has to call this again.
 pub fn Search.prepare(edit self, state: State) -> Int {
+  require @elapsed >= 0, state.cells.size == @checkpoint.saved.cells.size
+  claim never panics except [too_many_steps]
   claim result >= 1
 
   if @elapsed >= @window {
@@ -69,17 +70,26 @@ pub fn Search.note_input(edit self, was_last: Bool) {
 
 // Looks into a match with the checkpoint, and returns the lap if it really does repeat.
 pub fn Search.examine(edit self, program: [Instruction], state: State) -> Lap? {
-  proved require @follows(program, state) and @has_ruled_out(program, 1) and @checkpoint.is_placed()
-  claim if result is some(lap) {
-    lap.is_true_of(program, state) and has_period(program, state, lap.period)
+  require 1 <= @elapsed <= max_period,
+    state.pc == @checkpoint.saved.pc,
+    state.cells.size == @checkpoint.saved.cells.size
+  spec is_ready = (old self).follows(program, state)
+    and (old self).has_ruled_out(program, 1)
+    and (old @checkpoint).is_placed()
+  claim never panics except [confirm.lap_differs]
+  claim if result is some(lap) { lap.is_true_of(program, state) }
+  claim if is_ready and result is some(lap) { has_period(program, state, lap.period) }
+  claim if is_ready { confirm.lap_differs never called }
+  claim if is_ready { @follows(program, state) and @has_ruled_out(program, 0) }
+  claim if is_ready {
+    confirm.replay_work(state.cells.size) + @credit() <= (old self).credit()
   }
-
-  claim @follows(program, state) and @has_ruled_out(program, 0)
-  claim confirm.replay_work(state.cells.size) + @credit() <= (old self).credit()
 
   match confirm.confirm(program, @checkpoint.saved, state, @elapsed, edit @allowance) {
     :repeats(lap) => {
-      proof control.period_carries_over(program, @checkpoint.saved, @elapsed)
+      proof if is_ready {
+        control.period_carries_over(program, @checkpoint.saved, @elapsed)
+      }
 
       // A waiting job runs on when it's fed, and a later match would be a multiple of the period.
       @checkpoint.lift()

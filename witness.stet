@@ -117,7 +117,8 @@ pub fn Job.feed(edit self, bytes: [u8]) {
 pub fn Job.watch(edit self, max_steps: Int) -> Verdict {
   require max_steps >= 0
   claim terminates
-  claim never panics except [search.too_many_steps]
+  claim never panics except [search.too_many_steps, confirm.lap_differs]
+  claim confirm.lap_differs never called
   claim old @steps <= @steps <= old @steps + max_steps
   claim match result {
     :endless(found) => @never_stops() and @never_reads() and @is_in(found)
@@ -166,6 +167,7 @@ pub fn Job.watch(edit self, max_steps: Int) -> Verdict {
 // Runs the job until something needs attention, and returns how many steps it took.
 fn Job.advance(edit self, max_steps: Int) -> Int {
   require max_steps >= 1, @lap is none, @state.stop(@program) is none
+  claim never panics except [search.too_many_steps, confirm.lap_differs]
   claim 1 <= result <= max_steps
   claim (old self).machine().runs_to(@machine(), result)
   claim @steps == old @steps and @state.cells.size == (old @state).cells.size
