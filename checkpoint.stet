@@ -44,7 +44,6 @@ pub fn Checkpoint.place(edit self, state: State) {
   @watched_words.fill(false)
   @saved_fingerprint = 0
   @fingerprint = 0
-  proof nothing_watched(@watched_words, state.memory(), @watched_words.size)
 }
 
 // Makes it match nothing until it's placed again.

@@ -115,7 +115,6 @@ pub fn confirm(
   }
 
   var aside = changed_cells(start, end)
-  proof changed_cells_are_right(program, start, end, aside)
   while allowance > 0 {
     // Each origin is still a changed cell that's to blame, however many replays have passed it on.
     invariant agree(start, end, aside) and origins_are_right(program, start, end, aside, 0)

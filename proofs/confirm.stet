@@ -291,8 +291,10 @@ proof fn closed_lap_is_true(program: [Instruction], start: State, aside: [u32], 
 
   end = start.after(program, lap.period)
 
-  // The next lap ends in a state that agrees with the start too, so it goes the way this one does.
+  // The next lap ends in a state that agrees with the start too.
   many_steps(program, start, end, aside, lap.period)
+
+  // So the job goes the same way from there as from here.
   never_part(program, start, aside, lap.period, end, end.after(program, lap.period))
 
   reads_alike(program, start, end, aside, lap.period)

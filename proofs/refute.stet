@@ -36,15 +36,6 @@ spec fn origins_are_right(
   }
 }
 
-proof fn changed_cells_are_right(program: [Instruction], start: State, end: State, aside: [u32]) {
-  require agree(start, end, aside)
-  require every cell, origin in aside {
-    origin == steady or (origin == cell and has_changed(start, end, cell))
-  }
-
-  claim origins_are_right(program, start, end, aside, 0)
-}
-
 // The cell whose origin a step leaves in this one.
 spec fn came_from(program: [Instruction], state: State, origins: [u32], cell: Int) -> Int {
   require is_steady_step(program, state, origins)
