@@ -249,3 +249,21 @@ test "a loop is found whose controlling state is spread over memory" {
   var job = Job.new(assemble(source), List.filled_by(300, address => u32(Int(address == 7))))
   expect job.watch(3_000_000) == :endless(loop_of(300 * 1505, [4]))
 }
+
+test "a short loop isn't put off because its machine has a large memory" {
+  // It keeps a history of its last 100 attempts, counted in units of 1,024. A lap is 401 steps.
+  source = """
+    top:  set r1, 99
+    move: load r2, [r1 - 1]
+          store r2, [r1]
+          sub r1, r1, 1
+          bne r1, 0, move
+          add r3, r3, 1
+          shr r2, r3, 10
+          store r2, [0]
+          jump top
+    """
+
+  var job = job_of(source, each(100, 1 << 20))
+  expect job.watch(100 * 401) is :endless(found) and found.period == 401
+}
