@@ -51,9 +51,7 @@ fn check_program(take model: Model, edit rng: Rng) -> Text {
   model.inbox = rng.bytes(rng.below(3))
   var job = Job.new(model.program, model.memory)
   job.feed(model.inbox)
-
-  // The search's first windows are about as long as it takes to copy the machine.
-  verdict = job.watch(4000 + model.memory.size / 16 * 8)
+  verdict = job.watch(4000)
   var early = copy model
   expect model.run(job.steps) and job.memory() == model.memory
   match verdict {
@@ -105,5 +103,30 @@ test "the verdict doesn't depend on how the steps are split between calls" (seed
     var whole = Job.new(model.program, model.memory), split = copy whole
     for _ in 0..100 { _ = split.watch(rng.below(5)) }
     expect split.watch(500 - split.steps) == whole.watch(500) and split.steps == whole.steps
+  }
+}
+
+test "memory that a job never uses changes neither its verdicts nor when they come" (seed: u64) {
+  var rng = random.new(seed)
+  for _ in 0..5 {
+    model = if rng.chance(0.5) { any_model(edit rng) } else { any_large_model(edit rng, 40) }
+    var small = Job.new(model.program, model.memory)
+    var large = Job.new(model.program, model.memory + List.filled(rng.below(10_000), u32(0)))
+    for _ in 0..10 {
+      bytes = rng.bytes(rng.below(2))
+      small.feed(bytes)
+      large.feed(bytes)
+      if rng.chance(0.1) {
+        small.restart_search()
+        large.restart_search()
+      }
+
+      max_steps = rng.below(400)
+      verdict = small.watch(max_steps)
+
+      // This job does want more memory, so the large one goes another way.
+      if verdict is :stopped(:bad_address(_)) { break }
+      expect large.watch(max_steps) == verdict and large.steps == small.steps
+    }
   }
 }

@@ -1,0 +1,74 @@
+// Checks that watching a job takes no longer for the memory that it never uses.
+//
+// The claims on work only count steps and copied words, so they wouldn't notice some other pass
+// over the whole machine. Each job here needs many replays or checkpoints, and few steps.
+
+import witness { Job }
+
+const memory_words = 1 << 26
+
+// A job needs a small part of this, unless its 256 MiB are copied again and again.
+const time_limit = 2s
+
+// It takes a replay for each word that the counter's high bits are moved along.
+const history = """
+  top:  set r1, 299
+  move: load r2, [r1 - 1]
+        store r2, [r1]
+        sub r1, r1, 1
+        bne r1, 0, move
+        add r3, r3, 1
+        shr r2, r3, 20
+        store r2, [0]
+        jump top
+  """
+
+// A token goes backward round a ring, so one match after another is refuted by a new word.
+const token_ring = """
+        set r1, 1
+        store r1, [299]
+  pass: set r1, 0
+  find: load r2, [r1]
+        bne r2, 0, move
+        add r1, r1, 1
+        jump find
+  move: store r0, [r1]
+        add r1, r1, 299
+        rem r1, r1, 300
+        store r2, [r1]
+        jump pass
+  """
+
+// Each byte makes the search begin again. It uses both ends of memory.
+const typist = """
+  top: read r1
+       beq r1, -1, top
+       store r1, [0]
+       store r1, [0x3ffffff]
+       jump top
+  """
+
+data TooSlow { name: Text }
+data NoLoop { name: Text }
+
+fn check(name: Str, source: Str, bytes: Size) {
+  var job = Job.new(witness.assemble(source), List.filled(memory_words, u32(0)))
+  start = Clock.monotonic()
+  for _ in 0..bytes {
+    job.feed("a")
+    loop {
+      verdict = job.watch(100_000)
+      if Clock.monotonic() - start > time_limit { fail TooSlow { name } }
+      if verdict is :stopped(_) { fail NoLoop { name } }
+      if verdict is not :undecided { break }
+    }
+  }
+
+  Console.print("{name}: {Clock.monotonic() - start}")
+}
+
+fn main() {
+  check("history", history, 1)
+  check("token ring", token_ring, 1)
+  check("typist", typist, 300)
+}
