@@ -3,9 +3,13 @@
 // The test covers only the cells that are being watched. For memory it compares two fingerprints,
 // one of which is updated at each store. The registers are few and change at nearly every step, so
 // it's quicker to compare them directly, and only at the saved instruction.
+//
+// It also notes which words the job has stored to. The others are still as they were saved, so
+// they never have to be copied or compared, however large the memory is.
 
 part proofs/checkpoint
 
+import ./index_set { IndexSet }
 import ./machine { Register, State, register_count }
 
 // This isn't the number of any instruction.
@@ -15,36 +19,83 @@ pub type Checkpoint {
   pub readonly saved: State,
   // Where to look for a match, which is the saved state's instruction or else nowhere.
   pub readonly pc: Int = nowhere,
+  // The registers, and then the words that have been stored to since it was saved.
+  pub readonly written: IndexSet,
   watched_registers: List<Register> = [],
-  watched_words: List<Bool>,
+  watched_words: IndexSet,
   saved_fingerprint: u64 = 0,
   fingerprint: u64 = 0,
 }
-  claim @watched_words.size == @saved.memory().size
+  claim @watched_words.flags.size == @saved.memory().size
+  claim @written.flags.size == @saved.cells.size and begins_with_registers(@written)
 
 // It matches nothing until it's placed.
 pub fn Checkpoint.new(state: State) -> Checkpoint {
   claim result.tracks(state.memory()) and not result.is_placed()
+  claim result.words_written() == 0
 
-  Checkpoint { saved: state, watched_words: List.filled(state.cells.size - register_count, false) }
+  var written = IndexSet.new(state.cells.size)
+  forget_stores(edit written)
+  Checkpoint {
+    saved: state,
+    written,
+    watched_words: IndexSet.new(state.cells.size - register_count),
+  }
+}
+
+fn forget_stores(edit written: IndexSet) {
+  require written.flags.size >= register_count
+  claim written.flags.size == old written.flags.size and written.members.size == register_count
+  claim begins_with_registers(written)
+
+  written.clear()
+  for register in 0..register_count { written.add(u32(register)) }
 }
 
 // Saves the state, and stops watching every cell. A cell that steered an earlier part of the job
 // may be a mere counter in this one.
 pub fn Checkpoint.place(edit self, state: State) {
   require state.cells.size == @saved.cells.size
-  claim @tracks(state.memory())
-  claim @saved == state and @pc == state.pc
+  claim if (old self).tracks(state.memory()) { @tracks(state.memory()) and @saved == state }
+  claim @pc == state.pc and @words_written() == 0
+  claim copying_work() == copying_cost(old @written)
   claim every cell in 0..state.cells.size { not @is_watching(cell) }
 
-  @saved.cells.copy_from(state.cells)
-  @saved.pc = state.pc
+  copy_written(@written, state, edit @saved)
   @pc = state.pc
+  forget_stores(edit @written)
   @watched_registers.clear()
-  @watched_words.fill(false)
+  @watched_words.clear()
   @saved_fingerprint = 0
   @fingerprint = 0
 }
+
+// Makes the second state like the first, if they only differ in the cells that were written.
+pub fn copy_written(written: IndexSet, from: State, edit to: State) {
+  require from.cells.size == to.cells.size == written.flags.size
+  require written.members.size >= register_count
+  claim to.pc == from.pc and to.cells.size == from.cells.size
+  claim if begins_with_registers(written)
+      and match_outside(written.flags, from.cells, old to.cells) {
+    to == from
+  }
+
+  claim copy_word.calls.size == written.members.size - register_count
+
+  to.pc = from.pc
+  to.cells[..register_count].copy_from(from.cells[..register_count])
+  for cell in written.members[register_count..] { copy_word(from.cells, edit to.cells, cell) }
+}
+
+// This is a function so that the claims on work can count its calls.
+fn copy_word(from: [u32], edit to: [u32], cell: u32) {
+  require cell < from.size, cell < to.size
+
+  to[cell] = from[cell]
+}
+
+// What that costs, counted in steps of the machine: 1 for each word, and 1 for the registers.
+pub fn copying_cost(written: IndexSet) -> Int { written.members.size - register_count + 1 }
 
 // Makes it match nothing until it's placed again.
 pub fn Checkpoint.lift(edit self) { @pc = nowhere }
@@ -52,7 +103,7 @@ pub fn Checkpoint.lift(edit self) { @pc = nowhere }
 // From now on, a match needs this cell to be as it was saved. `state` is the machine's present one.
 pub fn Checkpoint.watch(edit self, cell: Size, state: State) {
   claim if (old self).tracks(state.memory()) { @tracks(state.memory()) }
-  claim @saved == old @saved and @pc == old @pc
+  claim @saved == old @saved and @pc == old @pc and @written == old @written
   claim every other in 0..@saved.cells.size {
     @is_watching(other) == (other == cell or (old self).is_watching(other))
   }
@@ -63,41 +114,33 @@ pub fn Checkpoint.watch(edit self, cell: Size, state: State) {
   }
 
   address = u32(cell - register_count)
-  proof if @tracks(state.memory()) and address < @watched_words.size {
-    one_change(
-      @watched_words,
-      state.memory(),
-      address,
-      true,
-      state.cells[cell],
-      @watched_words.size,
-    )
-    one_change(
-      @watched_words,
-      @saved.memory(),
-      address,
-      true,
-      @saved.cells[cell],
-      @watched_words.size,
-    )
+  spec watched = @watched_words.flags
+  proof if @tracks(state.memory()) and address < watched.size {
+    one_change(watched, state.memory(), address, true, state.cells[cell], watched.size)
+    one_change(watched, @saved.memory(), address, true, @saved.cells[cell], watched.size)
   }
 
-  if replace(edit @watched_words[address], true) { return }
+  if @watched_words.flags[address] { return }
+  @watched_words.add(address)
   @saved_fingerprint ^= word_hash(address, @saved.cells[cell])
   @fingerprint ^= word_hash(address, state.cells[cell])
 }
 
 pub inline fn Checkpoint.note_store(edit self, address: u32, before: u32, after: u32) {
   claim @watches_like(old self)
+  claim @written.flags == (old @written.flags).with_item_at(register_count + address, true)
+  claim (old self).words_written() <= @words_written() <= (old self).words_written() + 1
   claim every memory: List<u32> {
     if (old self).tracks(memory) and memory.get(address) == before {
       @tracks(memory.with_item_at(address, after))
     }
   } by {
-    one_change(@watched_words, memory, address, @watched_words[address], after, memory.size)
+    spec watched = @watched_words.flags
+    one_change(watched, memory, address, watched[address], after, memory.size)
   }
 
-  if @watched_words[address] {
+  @written.add(register_count + address)
+  if @watched_words.flags[address] {
     @fingerprint ^= word_hash(address, before) ^ word_hash(address, after)
   }
 }
@@ -126,19 +169,42 @@ pub spec fn Checkpoint.is_placed(self) -> Bool { @pc != nowhere }
 
 pub spec fn Checkpoint.is_watching(self, cell: Int) -> Bool {
   (any register in @watched_registers { register == cell })
-    or @watched_words.get(cell - register_count) == true
+    or @watched_words.flags.get(cell - register_count) == true
 }
 
-// Its two fingerprints are those of this memory and of the saved one.
+pub spec fn Checkpoint.words_written(self) -> Int { @written.members.size - register_count }
+
+// The copying that a call has done, counted as `copying_cost` counts it.
+pub spec fn copying_work() -> Int { copy_written.calls.size + copy_word.calls.size }
+
+pub spec fn begins_with_registers(written: IndexSet) -> Bool {
+  written.members.size >= register_count
+    and every register in 0..register_count { written.members[register] == register }
+}
+
+// The two lists are the same, apart from the items that are flagged.
+pub spec fn match_outside(flags: [Bool], a: [u32], b: [u32]) -> Bool {
+  a.size == b.size == flags.size and every at, flag in flags { flag or a[at] == b[at] }
+}
+
+// Its two fingerprints are those of this memory and of the saved one, which only differ in words
+// that it knows were written.
 pub spec fn Checkpoint.tracks(self, memory: [u32]) -> Bool {
-  memory.size == @watched_words.size == @saved.memory().size
-    and @fingerprint == fingerprint_of(@watched_words, memory, memory.size)
-    and @saved_fingerprint == fingerprint_of(@watched_words, @saved.memory(), memory.size)
+  memory.size == @watched_words.flags.size == @saved.memory().size
+    and @fingerprint == fingerprint_of(@watched_words.flags, memory, memory.size)
+    and @saved_fingerprint == fingerprint_of(@watched_words.flags, @saved.memory(), memory.size)
+    and every address, word in memory {
+      @written.flags[register_count + address] or word == @saved.cells[register_count + address]
+    }
 }
 
-// The two differ at most in the fingerprint that stores update.
+// The two differ at most in what stores update.
 pub spec fn Checkpoint.watches_like(self, other: Checkpoint) -> Bool {
-  self == Checkpoint { ..other, fingerprint: @fingerprint }
+  @saved == other.saved
+    and @pc == other.pc
+    and @watched_registers == other.watched_registers
+    and @watched_words == other.watched_words
+    and @saved_fingerprint == other.saved_fingerprint
 }
 
 // The machine is at the saved instruction, and each watched cell is as it was saved.
@@ -155,6 +221,6 @@ pub proof fn Checkpoint.never_misses(self, state: State, registers: [u32]) {
   claim if @is_back_at(state) { @matches(state.pc, registers) }
 
   if @is_back_at(state) {
-    same_words(@watched_words, state.memory(), @saved.memory(), @watched_words.size)
+    same_words(@watched_words.flags, state.memory(), @saved.memory(), @watched_words.flags.size)
   }
 }

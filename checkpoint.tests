@@ -33,6 +33,7 @@ test "it matches exactly when each watched cell is as it was saved" (events: Lis
     is_same = saved is some(cells) and watched.all(cell => cells[cell] == state.cells[cell])
     expect checkpoint.matches(0, state.cells[..16]) == is_same
     expect not checkpoint.matches(1, state.cells[..16])
+    if saved is some(cells) { expect checkpoint.saved.cells == cells }
   }
 }
 

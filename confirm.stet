@@ -4,10 +4,15 @@
 // replayed, following those values through each copy and calculation. If none reaches a branch or
 // an address, they can't make the next lap go another way. If they also end up only in cells that
 // are set aside, the same holds for the lap after that, and so on forever.
+//
+// A replay runs on the job's own machine, which is put back afterward. All of this only handles the
+// cells that the lap wrote, since it may take many replays, and most of a memory may be unused.
 
 part proofs/confirm, proofs/refute
 
+import ./checkpoint { begins_with_registers, copy_written, copying_cost, copying_work }
 import ./control { controls, repeats_after, steers_within }
+import ./index_set { IndexSet }
 import ./machine {
   Instruction, Operand, State, Steps, forever_in_step, in_step, no_input, register_count,
 }
@@ -57,8 +62,19 @@ pub spec fn never_reads(program: [Instruction], state: State) -> Bool {
   every steps: Steps { not state.after(program, steps.count).is_reading(program) }
 }
 
-spec fn is_lap(program: [Instruction], start: State, end: State, period: Int) -> Bool {
-  end == start.after(program, period) and start.keeps_running(program, period)
+// The first machine comes to the second in that many steps, and writes no other cells than those.
+pub spec fn is_lap(
+  program: [Instruction],
+  start: State,
+  end: State,
+  period: Int,
+  written: IndexSet,
+) -> Bool {
+  end == start.after(program, period)
+    and start.keeps_running(program, period)
+    and start.stores_within(program, period, written.flags)
+    and written.flags.size == start.cells.size
+    and begins_with_registers(written)
 }
 
 pub spec fn has_changed(start: State, end: State, cell: Int) -> Bool {
@@ -73,73 +89,116 @@ pub type Finding =
 
 // For each cell, the index of a changed cell that its value depends on. It may depend on others
 // too, but one is enough to refute a repeat.
-type Origins = List<u32>
+pub type Origins = List<u32>
 
 // The origin of a value that's the same on every lap.
 const steady: u32 = 0xffff_ffff
 
-// What it costs to copy and compare a state, counted in steps of the machine.
-pub fn copying_cost(state: State) -> Size { state.cells.size.ceil_div(16) }
+// The room that `confirm` works in, which it leaves as it found it.
+pub fn blank_origins(state: State) -> Origins {
+  claim result.size == state.cells.size and is_blank(result)
 
-// The plain steps that a call has taken, and 1 for every 16 cells in each replay's copy of the
-// state.
-pub spec fn replay_work(cells: Size) -> Int {
-  State.step.calls.size + replay.calls.size * cells.ceil_div(16)
+  List.filled(state.cells.size, steady)
 }
 
-// `end` has to be where `start` gets to in `period` steps with no input. The work that's done is
-// taken off the allowance, and no replay is begun once that's used up.
-pub fn confirm(
+pub spec fn is_blank(origins: [u32]) -> Bool {
+  every origin in origins { origin == steady }
+}
+
+// The plain steps that a call has taken, and the copying that it has done.
+pub spec fn work() -> Int { State.step.calls.size + copying_work() }
+
+// The finding is true of a lap from `start` to `end`.
+pub spec fn Finding.is_true_of(
+  self,
   program: [Instruction],
   start: State,
   end: State,
   period: Int,
+) -> Bool {
+  match self {
+    :repeats(lap) => lap.is_true_of(program, end)
+      and lap.period == period
+      and repeats_after(program, start, period)
+    :steered_by(cell) => has_changed(start, end, cell) and controls(program, start, cell)
+    :out_of_allowance => true
+  }
+}
+
+// `state` has to be where `start` gets to in `period` steps with no input. The work that's done is
+// taken off the allowance, and no replay is begun once that's used up.
+pub fn confirm(
+  program: [Instruction],
+  start: State,
+  edit state: State,
+  period: Int,
+  written: IndexSet,
+  edit origins: Origins,
   edit allowance: Int,
 ) -> Finding {
-  require 1 <= period <= max_period, start.pc == end.pc, start.cells.size == end.cells.size
+  require 1 <= period <= max_period, start.pc == state.pc, written.members.size >= register_count
+  require start.cells.size == state.cells.size == written.flags.size == origins.size
+  spec is_ready = is_lap(program, start, old state, period, written) and is_blank(old origins)
   claim never panics except [lap_differs]
-  claim if is_lap(program, start, end, period) { lap_differs never called }
-  claim if result is :repeats(lap) {
-    lap.is_true_of(program, end) and lap.period == period and repeats_after(program, start, period)
-  }
-
-  claim if result is :steered_by(cell) {
-    has_changed(start, end, cell) and controls(program, start, cell)
-  }
-
-  claim allowance == old allowance - replay_work(start.cells.size)
+  claim if is_ready { lap_differs never called }
+  claim state.cells.size == origins.size == start.cells.size
+  claim if is_ready { state == old state and is_blank(origins) }
+  claim if is_ready { result.is_true_of(program, start, old state, period) }
+  claim if result is :steered_by(cell) { cell < start.cells.size }
+  claim allowance == old allowance - work()
   claim if old allowance > 0 {
-    allowance > -(copying_cost(start) + period)
+    allowance > -(copying_cost(written) + period)
   } else {
     allowance == old allowance
   }
 
-  var aside = changed_cells(start, end)
-  while allowance > 0 {
-    // Each origin is still a changed cell that's to blame, however many replays have passed it on.
-    invariant agree(start, end, aside) and origins_are_right(program, start, end, aside, 0)
+  end_values = written.items_of(state.cells)
+  for cell in written.members {
+    if start.cells[cell] != state.cells[cell] { origins[cell] = cell }
+  }
 
-    var origins = copy aside
-    match replay(program, start, end, period, edit origins) {
+  finding =
+    follow_changes(program, start, edit state, period, written, edit origins, edit allowance)
+
+  state.pc = start.pc
+  for at, cell in written.members {
+    state.cells[cell] = end_values[at]
+    origins[cell] = steady
+  }
+
+  finding
+}
+
+// Replays the lap until one of the origins steers it, or they reach no new cell.
+fn follow_changes(
+  program: [Instruction],
+  start: State,
+  edit state: State,
+  period: Int,
+  written: IndexSet,
+  edit origins: Origins,
+  edit allowance: Int,
+) -> Finding {
+  require 1 <= period <= max_period, written.members.size >= register_count
+  require start.cells.size == state.cells.size == written.flags.size == origins.size
+
+  while allowance > 0 {
+    aside = written.items_of(origins)
+    copy_written(written, start, edit state)
+    match replay(program, edit state, period, edit origins) {
       :steered(origin, steps) => {
-        allowance -= copying_cost(start) + steps
-        proof steering_origin_controls(program, start, end, aside, steps, origin)
+        allowance -= copying_cost(written) + steps
         return :steered_by(origin)
       }
       :completed(reads_input) => {
-        allowance -= copying_cost(start) + period
-
-        spec narrower = aside
-
-        // A cell can depend on a counter and happen not to have changed yet, as its high bits do.
-        if not widen(edit aside, origins) {
+        allowance -= copying_cost(written) + period
+        if not has_spread(written, aside, origins) {
           // This leaves out a cell that only held something stale when the lap began.
-          lap = Lap { period, set_aside: cells_in(origins), reads_input }
-          proof closed_lap_is_true(program, start, aside, lap)
-          return :repeats(lap)
+          return :repeats(Lap { period, set_aside: cells_in(written, origins), reads_input })
         }
 
-        proof widened_origins_are_right(program, start, narrower, aside, period)
+        // A cell can depend on a counter and happen not to have changed yet, as its high bits do.
+        widen(written, aside, edit origins)
       }
     }
   }
@@ -147,63 +206,54 @@ pub fn confirm(
   :out_of_allowance
 }
 
-fn changed_cells(start: State, end: State) -> Origins {
-  require start.cells.size == end.cells.size
-  claim if start.pc == end.pc { agree(start, end, result) }
-  claim every cell, origin in result {
-    origin == steady or (origin == cell and has_changed(start, end, cell))
+// Whether a replay left an origin in a cell that had none. `aside` has those that it began with.
+fn has_spread(written: IndexSet, aside: [u32], origins: [u32]) -> Bool {
+  require aside.size == written.members.size, origins.size == written.flags.size
+
+  for at, cell in written.members {
+    if aside[at] == steady and origins[cell] != steady { return true }
   }
 
-  List.filled_by(start.cells.size, cell => {
-    if start.cells[cell] == end.cells[cell] { steady } else { u32(cell) }
-  })
+  false
 }
 
-// Sets aside each cell that has an origin, and returns whether any was new.
-fn widen(edit aside: Origins, origins: [u32]) -> Bool {
-  require aside.size == origins.size
-  claim is_widened(aside, old aside, origins)
-  claim if not result { aside == old aside and covers(aside, origins) }
+// Gives each cell that was set aside its origin back, so that those and the new ones all are.
+fn widen(written: IndexSet, aside: [u32], edit origins: Origins) {
+  require aside.size == written.members.size, origins.size == written.flags.size
 
-  var grew = false
-  for cell, origin in origins {
-    if origin != steady and aside[cell] == steady {
-      aside[cell] = origin
-      grew = true
-    }
+  for at, cell in written.members {
+    if aside[at] != steady { origins[cell] = aside[at] }
   }
-
-  grew
 }
 
-fn cells_in(origins: [u32]) -> List<Size> {
+fn cells_in(written: IndexSet, origins: [u32]) -> List<Size> {
+  require origins.size == written.flags.size
   claim every cell in result { cell < origins.size and origins[cell] != steady }
-  claim every cell, origin in origins { origin == steady or result.has(cell) }
+  claim every cell, flag in written.flags {
+    not flag or origins[cell] == steady or result.has(cell)
+  }
+
   claim is_increasing(result)
 
   var cells = List<Size>()
-  for cell, origin in origins {
-    if origin != steady { cells.push(cell) }
+  for cell in written.members {
+    if origins[cell] != steady { cells.push(cell) }
   }
 
+  cells.sort()
   cells
 }
 
 type Replay = completed(reads_input: Bool) | steered(origin: u32, steps: Int)
 
-fn replay(
-  program: [Instruction],
-  start: State,
-  end: State,
-  period: Int,
-  edit origins: Origins,
-) -> Replay {
-  require period >= 1, origins.size == start.cells.size
-  claim if is_lap(program, start, end, period) { lap_differs never called }
+fn replay(program: [Instruction], edit state: State, period: Int, edit origins: Origins) -> Replay {
+  require period >= 1, origins.size == state.cells.size
+
+  spec start = old state
+
+  claim if start.keeps_running(program, period) { lap_differs never called }
   claim if result is :completed(reads_input) {
-    end == start.after(program, period)
-      and origins == origins_after(program, start, old origins, period)
-      and is_unsteered(program, start, old origins, period)
+    is_unsteered(program, start, old origins, period)
       and reads_input == reads_within(program, start, period)
   }
 
@@ -211,10 +261,12 @@ fn replay(
     is_first_steered(program, start, old origins, steps, origin)
   }
 
-  claim State.step.calls.size == if result is :steered(_, steps) { steps } else { period }
-  claim State.step.calls.size <= period
+  spec taken = if result is :steered(_, steps) { steps } else { period }
+  claim State.step.calls.size == taken and 0 <= taken <= period
+  claim state == start.after(program, taken)
+  claim origins == origins_after(program, start, old origins, taken)
 
-  var state = copy start, reads_input = false
+  var reads_input = false
   for steps in 0..period {
     invariant state == start.after(program, steps) and State.step.calls.size == steps
     invariant origins == origins_after(program, start, old origins, steps)
@@ -232,7 +284,6 @@ fn replay(
     state.step(program, no_input)
   }
 
-  if state != end { lap_differs() }
   :completed(reads_input)
 }
 

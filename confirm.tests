@@ -3,7 +3,7 @@ import ./assembly { assemble }
 data NoLap {}
 
 // Confirms the first lap of a program, which ends when it's back at its first instruction. The
-// machine has four words of memory, which are the cells from 16 on.
+// machine has four words of memory, which are the cells from 16 on and all count as written.
 fn confirm_first_lap(source: Str, edit allowance: Int) -> Finding {
   program = assemble(source)
   start = State.new([0, 0, 0, 0])
@@ -14,7 +14,13 @@ fn confirm_first_lap(source: Str, edit allowance: Int) -> Finding {
     period += 1
   }
 
-  confirm(program, start, end, period, edit allowance)
+  var written = IndexSet.new(start.cells.size)
+  for cell in 0..start.cells.size { written.add(u32(cell)) }
+
+  var state = copy end, origins = blank_origins(start)
+  finding = confirm(program, start, edit state, period, written, edit origins, edit allowance)
+  expect state == end and origins == blank_origins(start)
+  finding
 }
 
 fn first_lap(source: Str, allowed: Int = 1000) -> Finding {
@@ -78,18 +84,18 @@ test "a lap that reads input says so" {
 }
 
 test "it gives up when the allowance runs out" {
-  // This takes four replays, each of five steps and two for copying.
+  // This takes four replays, each of five steps and five for copying.
   source = "{delay_line}\njump 0"
-  expect first_lap(source, 21) == :out_of_allowance
-  expect first_lap(source, 22) is :repeats(_)
+  expect first_lap(source, 30) == :out_of_allowance
+  expect first_lap(source, 31) is :repeats(_)
 }
 
 test "every replay is paid for, whether or not it refutes the repeat" {
-  // Each one costs two for copying, and one for each step that it takes.
-  expect cost_of_first_lap("add r1, r1, 1\njump 0") == 2 + 2
-  expect cost_of_first_lap("bne r1, 0, 99\nadd r1, r1, 1\njump 0") == 2
-  expect cost_of_first_lap("add r1, r1, 1\nset r2, 0\nset r3, 0\nbne r1, 0, 0") == 2 + 3
+  // Each one costs five for copying, and one for each step that it takes.
+  expect cost_of_first_lap("add r1, r1, 1\njump 0") == 5 + 2
+  expect cost_of_first_lap("bne r1, 0, 99\nadd r1, r1, 1\njump 0") == 5
+  expect cost_of_first_lap("add r1, r1, 1\nset r2, 0\nset r3, 0\nbne r1, 0, 0") == 5 + 3
 
   // The fourth replay is the first in which the counter gets to the branch.
-  expect cost_of_first_lap("bne r4, 0, 99\n{delay_line}\njump 0") == 3 * (2 + 6) + 2
+  expect cost_of_first_lap("bne r4, 0, 99\n{delay_line}\njump 0") == 3 * (5 + 6) + 5
 }

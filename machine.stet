@@ -179,6 +179,17 @@ pub spec fn State.next_address(self, program: [Instruction]) -> u32? {
   }
 }
 
+// With no input, that many steps store to no cell but those that are flagged.
+pub spec fn State.stores_within(self, program: [Instruction], steps: Int, flags: [Bool]) -> Bool {
+  every step in 0..steps {
+    if @after(program, step).stored_cell(program) is some(cell) { flags.get(cell) == true }
+  }
+}
+
+pub spec fn State.stored_cell(self, program: [Instruction]) -> Int? {
+  if program.get(@pc) is some(:store(_, address)) { @cell_at(address) } else { none }
+}
+
 // Both machines are running, and are about to use the same instruction and the same address.
 pub spec fn in_step(program: [Instruction], a: State, b: State) -> Bool {
   a.stop(program) is none

@@ -9,7 +9,7 @@
 part proofs/search
 
 import ./checkpoint { Checkpoint }
-import ./confirm { Lap, copying_cost, max_period }
+import ./confirm { Lap, Origins, max_period }
 import ./control { controls, has_period, repeats_after }
 import ./interpreter
 import ./machine { Instruction, State }
@@ -23,21 +23,21 @@ type Window = Int where 1 <= it <= max_period
 
 pub type Search {
   pub checkpoint: Checkpoint,
-  window: Window,
+  origins: Origins,
+  window: Window = 1,
   // The steps since the window began.
   elapsed: Int = 0,
   allowance: Int = 0,
 }
 
 pub fn Search.new(state: State) -> Search {
-  Search { checkpoint: Checkpoint.new(state), window: copying_cost(state) }
+  Search { checkpoint: Checkpoint.new(state), origins: confirm.blank_origins(state) }
 }
 
-// Goes back to the shortest window. That one has no checkpoint, and is as long as placing one
-// takes, so a job that's restarted often doesn't spend its time copying memory.
+// Goes back to the shortest window. That one has no checkpoint, and its step pays for the first.
 pub fn Search.restart(edit self) {
   @checkpoint.lift()
-  @window = copying_cost(@checkpoint.saved)
+  @window = 1
   @elapsed = 0
 }
 
@@ -69,23 +69,34 @@ pub fn Search.note_input(edit self, was_last: Bool) {
 }
 
 // Looks into a match with the checkpoint, and returns the lap if it really does repeat.
-pub fn Search.examine(edit self, program: [Instruction], state: State) -> Lap? {
+pub fn Search.examine(edit self, program: [Instruction], edit state: State) -> Lap? {
   require 1 <= @elapsed <= max_period,
     state.pc == @checkpoint.saved.pc,
-    state.cells.size == @checkpoint.saved.cells.size
-  spec is_ready = (old self).follows(program, state)
+    state.cells.size == @checkpoint.saved.cells.size == @origins.size
+  spec is_ready = (old self).follows(program, old state)
     and (old self).has_ruled_out(program, 1)
     and (old @checkpoint).is_placed()
   claim never panics except [confirm.lap_differs]
-  claim if result is some(lap) { lap.is_true_of(program, state) }
-  claim if is_ready and result is some(lap) { has_period(program, state, lap.period) }
-  claim if is_ready { confirm.lap_differs never called }
-  claim if is_ready { @follows(program, state) and @has_ruled_out(program, 0) }
-  claim if is_ready {
-    confirm.replay_work(state.cells.size) + @credit() <= (old self).credit()
+  claim if is_ready { state == old state }
+  claim if is_ready and result is some(lap) {
+    lap.is_true_of(program, state) and has_period(program, state, lap.period)
   }
 
-  match confirm.confirm(program, @checkpoint.saved, state, @elapsed, edit @allowance) {
+  claim if is_ready { confirm.lap_differs never called }
+  claim if is_ready { @follows(program, state) and @has_ruled_out(program, 0) }
+  claim if is_ready { confirm.work() + @credit() <= (old self).credit() }
+
+  finding = confirm.confirm(
+    program,
+    @checkpoint.saved,
+    edit state,
+    @elapsed,
+    @checkpoint.written,
+    edit @origins,
+    edit @allowance,
+  )
+
+  match finding {
     :repeats(lap) => {
       proof if is_ready {
         control.period_carries_over(program, @checkpoint.saved, @elapsed)
@@ -109,12 +120,15 @@ pub fn Search.examine(edit self, program: [Instruction], state: State) -> Lap? {
 pub spec fn Search.follows(self, program: [Instruction], state: State) -> Bool {
   saved = @checkpoint.saved
   0 <= @elapsed <= @window
-    and @window >= copying_cost(saved)
+    and @origins.size == saved.cells.size
+    and confirm.is_blank(@origins)
     and @checkpoint.tracks(state.memory())
     and if @checkpoint.is_placed() {
       @checkpoint.pc == saved.pc
         and state == saved.after(program, @elapsed)
         and saved.keeps_running(program, @elapsed)
+        and saved.stores_within(program, @elapsed, @checkpoint.written.flags)
+        and @checkpoint.words_written() <= @elapsed
         and every cell in 0..saved.cells.size {
           if @checkpoint.is_watching(cell) { controls(program, saved, cell) }
         }
@@ -130,7 +144,9 @@ pub spec fn Search.has_ruled_out(self, program: [Instruction], all_but: Int) -> 
 
 // The work that the job's steps have paid for, and that hasn't been done yet. A window's steps pay
 // 1 each for the next one's checkpoint, 8 for its allowance, and 4 for the last replay's overdraft.
+// A store pays 1 more, for copying its word to the checkpoint.
 pub spec fn Search.credit(self) -> Int {
   13 * @elapsed
+    + @checkpoint.words_written()
     + if @checkpoint.is_placed() and @allowance > 0 { @allowance + 2 * @window } else { 0 }
 }

@@ -26,17 +26,17 @@ test "fingerprints that collide don't make a loop" {
     == (8, :matched_checkpoint)
 
   search.note_steps(8)
-  expect search.examine(program, state) is none and search.checkpoint.pc == 0
+  expect search.examine(program, edit state) is none and search.checkpoint.pc == 0
 }
 
 test "a window's search ends when its allowance has run out" {
-  state = State.new([])
+  var state = State.new([])
   var search = Search.new(state)
   search.note_steps(search.prepare(state))
   _ = search.prepare(state)
   search.note_steps(1)
   search.allowance = 0
-  expect search.examine(assemble("jump 0"), state) is none
+  expect search.examine(assemble("jump 0"), edit state) is none
   expect not search.checkpoint.matches(0, state.cells)
 }
 
@@ -49,23 +49,21 @@ fn next_windows(edit search: Search, state: State, count: Size) -> List<(Int, In
   })
 }
 
-test "the first window is as long as copying the machine takes, and then they double" {
+test "the first window is one step, and then they double" {
   state = State.new(List.filled(1584, u32(0)))
   var search = Search.new(state)
-  expect next_windows(edit search, state, 4) == [(100, 0), (200, 800), (400, 1600), (800, 3200)]
+  expect next_windows(edit search, state, 4) == [(1, 0), (2, 8), (4, 16), (8, 32)]
 }
 
-test "a restarted search waits as long as a new one before it copies the machine again" {
+test "a restarted search takes a step, as a new one does, before it places the checkpoint" {
   state = State.new(List.filled(1584, u32(0)))
   var search = Search.new(state)
   _ = next_windows(edit search, state, each(0..4))
   if each(true, false) { search.restart() } else { search.note_input(true) }
 
-  expect search.prepare(state) == 100
-  search.note_steps(99)
   expect search.prepare(state) == 1 and not search.checkpoint.matches(0, state.cells)
   search.note_steps(1)
-  expect search.prepare(state) == 200 and search.checkpoint.matches(0, state.cells)
+  expect search.prepare(state) == 2 and search.checkpoint.matches(0, state.cells)
 }
 
 test "a byte that isn't the last lifts the checkpoint, and leaves the window as it is" {
@@ -87,8 +85,8 @@ test "refuted matches use up a window's allowance" {
 
   // The allowance is 8, and each replay costs one for copying and one for its step.
   for _ in 0..4 {
-    expect search.examine(program, state) is none and search.checkpoint.pc == 0
+    expect search.examine(program, edit state) is none and search.checkpoint.pc == 0
   }
 
-  expect search.examine(program, state) is none and search.checkpoint.pc != 0
+  expect search.examine(program, edit state) is none and search.checkpoint.pc != 0
 }

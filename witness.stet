@@ -6,7 +6,6 @@ pub module
 part proofs/witness
 
 import ./assembly
-import ./checkpoint { Checkpoint }
 import ./confirm { Lap, is_increasing, never_reads, reads_within }
 import ./control { controls, has_period }
 import ./interpreter { Decoded }
@@ -82,7 +81,7 @@ pub type Job {
   // The search begins with no credit, earns it by the job's steps, and never does unpaid work.
   claim @search.credit() >= 0
   claim every pub method {
-    @search_work() + @search.credit()
+    confirm.work() + @search.credit()
       <= (old @search).credit() + work_per_step * (@steps - old @steps)
   }
 
@@ -171,7 +170,7 @@ fn Job.advance(edit self, max_steps: Int) -> Int {
   claim 1 <= result <= max_steps
   claim (old self).machine().runs_to(@machine(), result)
   claim @steps == old @steps and @state.cells.size == (old @state).cells.size
-  claim @search_work() + @search.credit() <= (old @search).credit() + work_per_step * result
+  claim confirm.work() + @search.credit() <= (old @search).credit() + work_per_step * result
 
   limit = min(max_steps, @search.prepare(@state))
   if @state.is_reading(@program) and @inbox.pop_front() is some(byte) {
@@ -200,7 +199,7 @@ fn Job.advance(edit self, max_steps: Int) -> Int {
     steps,
     if pause == :matched_checkpoint { steps - 1 } else { steps },
   )
-  if pause == :matched_checkpoint { @lap = @search.examine(@program, @state) }
+  if pause == :matched_checkpoint { @lap = @search.examine(@program, edit @state) }
   steps
 }
 
@@ -227,12 +226,6 @@ fn describe(lap: Lap) -> Loop {
 
 internal spec fn Job.machine(self) -> Machine {
   Machine { program: @program, state: @state, inbox: @inbox.items() }
-}
-
-// What a call has spent on replays and on moving the checkpoint, counted in steps of the machine.
-spec fn Job.search_work(self) -> Int {
-  confirm.replay_work(@state.cells.size)
-    + Checkpoint.place.calls.size * @state.cells.size.ceil_div(16)
 }
 
 // The verdict of endless or waiting that has been given, unless input may since have released it.
