@@ -68,26 +68,40 @@ pub fn Checkpoint.place(edit self, state: State) {
   @watched_words.clear()
   @saved_fingerprint = 0
   @fingerprint = 0
+  proof none_watched(@watched_words.flags, @saved.memory(), @watched_words.flags.size)
 }
 
 // Makes the second state like the first, if they only differ in the cells that were written.
 pub fn copy_written(written: IndexSet, from: State, edit to: State) {
   require from.cells.size == to.cells.size == written.flags.size
   require written.members.size >= register_count
-  claim to.pc == from.pc and to.cells.size == from.cells.size
-  claim if begins_with_registers(written)
-      and match_outside(written.flags, from.cells, old to.cells) {
-    to == from
-  }
-
+  spec is_ready =
+    begins_with_registers(written) and match_outside(written.flags, from.cells, old to.cells)
+  claim to.cells.size == from.cells.size
+  claim if is_ready { to == from }
+  claim copy_registers.calls.size == 1
   claim copy_word.calls.size == written.members.size - register_count
 
   to.pc = from.pc
-  to.cells[..register_count].copy_from(from.cells[..register_count])
-  for cell in written.members[register_count..] { copy_word(from.cells, edit to.cells, cell) }
+  copy_registers(from.cells, edit to.cells)
+  for at in register_count..written.members.size {
+    invariant copy_word.calls.size == at - register_count
+    invariant if is_ready {
+      match_outside(written.flags, from.cells, to.cells)
+        and every cell in written.members[..at] { to.cells[cell] == from.cells[cell] }
+    }
+
+    copy_word(from.cells, edit to.cells, written.members[at])
+  }
 }
 
-// This is a function so that the claims on work can count its calls.
+// These two are functions so that the claims on work can count their calls.
+fn copy_registers(from: [u32], edit to: [u32]) {
+  require from.size >= register_count, to.size >= register_count
+
+  to[..register_count].copy_from(from[..register_count])
+}
+
 fn copy_word(from: [u32], edit to: [u32], cell: u32) {
   require cell < from.size, cell < to.size
 
@@ -175,7 +189,7 @@ pub spec fn Checkpoint.is_watching(self, cell: Int) -> Bool {
 pub spec fn Checkpoint.words_written(self) -> Int { @written.members.size - register_count }
 
 // The copying that a call has done, counted as `copying_cost` counts it.
-pub spec fn copying_work() -> Int { copy_written.calls.size + copy_word.calls.size }
+pub spec fn copying_work() -> Int { copy_registers.calls.size + copy_word.calls.size }
 
 pub spec fn begins_with_registers(written: IndexSet) -> Bool {
   written.members.size >= register_count

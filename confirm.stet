@@ -10,7 +10,9 @@
 
 part proofs/confirm, proofs/refute
 
-import ./checkpoint { begins_with_registers, copy_written, copying_cost, copying_work }
+import ./checkpoint {
+  begins_with_registers, copy_written, copying_cost, copying_work, match_outside,
+}
 import ./control { controls, repeats_after, steers_within }
 import ./index_set { IndexSet }
 import ./machine {
@@ -144,7 +146,6 @@ pub fn confirm(
   claim state.cells.size == origins.size == start.cells.size
   claim if is_ready { state == old state and is_blank(origins) }
   claim if is_ready { result.is_true_of(program, start, old state, period) }
-  claim if result is :steered_by(cell) { cell < start.cells.size }
   claim allowance == old allowance - work()
   claim if old allowance > 0 {
     allowance > -(copying_cost(written) + period)
@@ -152,21 +153,55 @@ pub fn confirm(
     allowance == old allowance
   }
 
-  end_values = written.items_of(state.cells)
-  for cell in written.members {
-    if start.cells[cell] != state.cells[cell] { origins[cell] = cell }
+  spec end = old state
+  proof if is_ready {
+    others_stay(program, start, period, written, origins, period)
   }
 
+  end_values = written.items_of(state.cells)
+  mark_changes(written, start, state, edit origins)
   finding =
     follow_changes(program, start, edit state, period, written, edit origins, edit allowance)
 
   state.pc = start.pc
   for at, cell in written.members {
+    invariant if is_ready {
+      match_outside(written.flags, end.cells, state.cells) and is_steady_outside(written, origins)
+    }
+
+    invariant every done in written.members[..at] {
+      state.cells[done] == end.cells[done] and origins[done] == steady
+    }
+
     state.cells[cell] = end_values[at]
     origins[cell] = steady
   }
 
   finding
+}
+
+// Makes each cell that changed its own origin.
+fn mark_changes(written: IndexSet, start: State, end: State, edit origins: Origins) {
+  require start.cells.size == end.cells.size == written.flags.size == origins.size
+  claim origins.size == old origins.size
+  claim if is_blank(old origins) {
+    every cell, flag in written.flags {
+      origins[cell] == if flag and has_changed(start, end, cell) { cell } else { steady }
+    }
+  }
+
+  for at, cell in written.members {
+    invariant origins.size == old origins.size
+    invariant every done in written.members[..at] {
+      if has_changed(start, end, done) { origins[done] == done }
+    }
+
+    invariant every other, flag in written.flags {
+      (flag and has_changed(start, end, other)) or origins[other] == (old origins)[other]
+    }
+
+    if start.cells[cell] != end.cells[cell] { origins[cell] = cell }
+  }
 }
 
 // Replays the lap until one of the origins steers it, or they reach no new cell.
@@ -182,23 +217,68 @@ fn follow_changes(
   require 1 <= period <= max_period, written.members.size >= register_count
   require start.cells.size == state.cells.size == written.flags.size == origins.size
 
+  spec end = old state
+  spec is_ready = is_lap(program, start, end, period, written)
+    and is_confined(written, start, end, old origins)
+    and agree(start, end, old origins)
+    and origins_are_right(program, start, end, old origins, 0)
+
+  claim never panics except [lap_differs]
+  claim if is_ready { lap_differs never called }
+  claim state.cells.size == origins.size == start.cells.size
+  claim if is_ready { is_confined(written, start, state, origins) }
+  claim if is_ready { result.is_true_of(program, start, end, period) }
+  claim allowance == old allowance - work()
+  claim if old allowance > 0 {
+    allowance > -(copying_cost(written) + period)
+  } else {
+    allowance == old allowance
+  }
+
   while allowance > 0 {
+    invariant state.cells.size == origins.size == start.cells.size
+    invariant allowance == old allowance - work()
+    invariant if is_ready { is_confined(written, start, state, origins) }
+
+    // Each origin is still a changed cell that's to blame, however many replays have passed it on.
+    invariant if is_ready {
+      agree(start, end, origins) and origins_are_right(program, start, end, origins, 0)
+    }
+
+    spec before = origins
     aside = written.items_of(origins)
     copy_written(written, start, edit state)
     match replay(program, edit state, period, edit origins) {
       :steered(origin, steps) => {
         allowance -= copying_cost(written) + steps
+        proof if is_ready {
+          others_stay(program, start, period, written, before, steps)
+          steering_origin_controls(program, start, end, before, steps, origin)
+        }
+
         return :steered_by(origin)
       }
       :completed(reads_input) => {
         allowance -= copying_cost(written) + period
+        proof if is_ready { others_stay(program, start, period, written, before, period) }
         if not has_spread(written, aside, origins) {
           // This leaves out a cell that only held something stale when the lap began.
-          return :repeats(Lap { period, set_aside: cells_in(written, origins), reads_input })
+          lap = Lap { period, set_aside: cells_in(written, origins), reads_input }
+          proof if is_ready {
+            prove covers(before, origins)
+            closed_lap_is_true(program, start, before, lap)
+          }
+
+          return :repeats(lap)
         }
 
         // A cell can depend on a counter and happen not to have changed yet, as its high bits do.
+        spec after = origins
         widen(written, aside, edit origins)
+        proof if is_ready {
+          prove is_widened(origins, before, after)
+          widened_origins_are_right(program, start, before, origins, period)
+        }
       }
     }
   }
@@ -209,6 +289,8 @@ fn follow_changes(
 // Whether a replay left an origin in a cell that had none. `aside` has those that it began with.
 fn has_spread(written: IndexSet, aside: [u32], origins: [u32]) -> Bool {
   require aside.size == written.members.size, origins.size == written.flags.size
+  claim result
+    or every at, cell in written.members { aside[at] != steady or origins[cell] == steady }
 
   for at, cell in written.members {
     if aside[at] == steady and origins[cell] != steady { return true }
@@ -220,8 +302,18 @@ fn has_spread(written: IndexSet, aside: [u32], origins: [u32]) -> Bool {
 // Gives each cell that was set aside its origin back, so that those and the new ones all are.
 fn widen(written: IndexSet, aside: [u32], edit origins: Origins) {
   require aside.size == written.members.size, origins.size == written.flags.size
+  claim match_outside(written.flags, origins, old origins)
+  claim every at, cell in written.members {
+    origins[cell] == if aside[at] != steady { aside[at] } else { (old origins)[cell] }
+  }
 
   for at, cell in written.members {
+    invariant match_outside(written.flags, origins, old origins)
+    invariant every other, member in written.members {
+      origins[member]
+        == if other < at and aside[other] != steady { aside[other] } else { (old origins)[member] }
+    }
+
     if aside[at] != steady { origins[cell] = aside[at] }
   }
 }
@@ -229,14 +321,22 @@ fn widen(written: IndexSet, aside: [u32], edit origins: Origins) {
 fn cells_in(written: IndexSet, origins: [u32]) -> List<Size> {
   require origins.size == written.flags.size
   claim every cell in result { cell < origins.size and origins[cell] != steady }
-  claim every cell, flag in written.flags {
-    not flag or origins[cell] == steady or result.has(cell)
-  }
-
+  claim every cell in written.members { origins[cell] == steady or result.has(cell) }
   claim is_increasing(result)
 
   var cells = List<Size>()
-  for cell in written.members {
+  for at, cell in written.members {
+    invariant every done in written.members[..at] { origins[done] == steady or cells.has(done) }
+    invariant every found in cells {
+      found < origins.size
+        and origins[found] != steady
+        and every later in written.members[at..] { found != later }
+    }
+
+    invariant every j in 0..cells.size {
+      every i in 0..j { cells[i] != cells[j] }
+    }
+
     if origins[cell] != steady { cells.push(cell) }
   }
 

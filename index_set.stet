@@ -11,6 +11,9 @@ pub type IndexSet {
       any member in @members { member == index }
     }
   }
+  claim every j in 0..@members.size {
+    every i in 0..j { @members[i] != @members[j] }
+  }
 
 // An empty set, for the indexes of a list of that size.
 pub fn IndexSet.new(size: Size) -> IndexSet { IndexSet { flags: List.filled(size, false) } }
@@ -40,4 +43,8 @@ pub fn IndexSet.items_of(self, items: [u32]) -> List<u32> {
   claim every at, index in @members { result[at] == items[index] }
 
   @members.map(index => items[index])
+}
+
+pub spec fn IndexSet.includes(self, other: IndexSet) -> Bool {
+  @flags.size == other.flags.size and every index, flag in other.flags { not flag or @flags[index] }
 }

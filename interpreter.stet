@@ -120,6 +120,19 @@ pub spec fn passes_by(
   every step in 1..=steps { not checkpoint.is_back_at(state.after(program, step)) }
 }
 
+// The checkpoint has gone on from the earlier one, and noted the stores of those steps.
+pub spec fn has_noted(
+  checkpoint: Checkpoint,
+  earlier: Checkpoint,
+  program: [Instruction],
+  state: State,
+  steps: Int,
+) -> Bool {
+  checkpoint.written.includes(earlier.written)
+    and earlier.words_written() <= checkpoint.words_written() <= earlier.words_written() + steps
+    and state.stores_within(program, steps, checkpoint.written.flags)
+}
+
 // Takes up to `limit` steps, and returns how many it took and why it took no more.
 pub fn run(
   code: [Decoded],
@@ -141,6 +154,10 @@ pub fn run(
     state == (old state).after(program, result.0)
       and takes_common_steps(program, old state, result.0, has_input)
       and if result.0 == 0 { limit == 0 or is_rare(program, state, has_input) }
+  }
+
+  claim if is_ready {
+    has_noted(checkpoint, old checkpoint, program, old state, result.0)
   }
 
   // It pauses whenever the machine is back at the checkpoint.
@@ -181,12 +198,17 @@ pub fn run(
       passes_by(old checkpoint, program, start, limit - steps_left)
     }
 
+    invariant if is_ready {
+      has_noted(checkpoint, old checkpoint, program, start, limit - steps_left)
+    }
+
     // The limit, the checkpoint and the end of the program become one bound, so that a step has one
     // test and not three.
     first = Size(pc)
     var end = first + min(steps_left, code.size - first)
     if first < checkpoint.pc < end { end = checkpoint.pc }
     spec now = if is_ready { start.after(program, limit - steps_left) } else { start }
+    spec noted = checkpoint.written
     (steps, next) = run_straight(
       code[..end],
       first,
@@ -199,6 +221,14 @@ pub fn run(
     )
     proof if is_ready {
       runs_add_up(program, start, limit - steps_left, steps, has_input)
+      machine.stores_add_up(
+        program,
+        start,
+        limit - steps_left,
+        steps,
+        noted.flags,
+        checkpoint.written.flags,
+      )
     }
 
     if steps == 0 {
@@ -252,6 +282,10 @@ inline fn run_straight(
     checkpoint.tracks(memory) and checkpoint.watches_like(old checkpoint)
   }
 
+  claim if is_ready {
+    has_noted(checkpoint, old checkpoint, program, start, result.0)
+  }
+
   var at = first
   while at < code.size {
     invariant first <= at <= max(code.size, first)
@@ -266,6 +300,10 @@ inline fn run_straight(
 
     invariant if is_ready {
       checkpoint.tracks(memory) and checkpoint.watches_like(old checkpoint)
+    }
+
+    invariant if is_ready {
+      has_noted(checkpoint, old checkpoint, program, start, at - first)
     }
 
     op = code[at]

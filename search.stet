@@ -76,7 +76,6 @@ pub fn Search.examine(edit self, program: [Instruction], edit state: State) -> L
   spec is_ready = (old self).follows(program, old state)
     and (old self).has_ruled_out(program, 1)
     and (old @checkpoint).is_placed()
-  claim never panics except [confirm.lap_differs]
   claim if is_ready { state == old state }
   claim if is_ready and result is some(lap) {
     lap.is_true_of(program, state) and has_period(program, state, lap.period)

@@ -16,6 +16,14 @@ spec fn share_of(watched: [Bool], memory: [u32], address: Int) -> u64 {
   if watched[address] { word_hash(u32(address), memory[address]) } else { 0 }
 }
 
+proof fn none_watched(watched: [Bool], memory: [u32], count: Int) {
+  require count <= watched.size, count <= memory.size, count <= machine.max_memory_words
+  require every flag in watched { not flag }
+  claim fingerprint_of(watched, memory, count) == 0
+
+  if count > 0 { none_watched(watched, memory, count - 1) }
+}
+
 proof fn same_words(watched: [Bool], a: [u32], b: [u32], count: Int) {
   require count <= watched.size, count <= a.size, count <= b.size, count <= machine.max_memory_words
   require every address in 0..count {

@@ -76,11 +76,46 @@ spec fn is_closed(program: [Instruction], start: State, aside: [u32], period: In
     and covers(aside, origins_after(program, start, aside, period))
 }
 
+spec fn is_steady_outside(written: IndexSet, origins: [u32]) -> Bool {
+  origins.size == written.flags.size
+    and every cell, flag in written.flags { flag or origins[cell] == steady }
+}
+
+// A cell that the lap doesn't write is as it was at the start, and has no origin.
+spec fn is_confined(written: IndexSet, start: State, state: State, origins: [u32]) -> Bool {
+  match_outside(written.flags, start.cells, state.cells) and is_steady_outside(written, origins)
+}
+
 // How far into its lap a machine is after that many steps.
 spec fn phase(steps: Int, period: Int) -> Int {
   claim if period >= 1 { 0 <= result < period }
 
   if steps < period or period < 1 { max(steps, 0) } else { phase(steps - period, period) }
+}
+
+proof fn others_stay(
+  program: [Instruction],
+  start: State,
+  period: Int,
+  written: IndexSet,
+  aside: [u32],
+  steps: Int,
+) {
+  require is_lap(program, start, start.after(program, period), period, written)
+  require is_steady_outside(written, aside), 0 <= steps <= period
+  claim is_confined(
+    written,
+    start,
+    start.after(program, steps),
+    origins_after(program, start, aside, steps),
+  )
+
+  if steps > 0 {
+    others_stay(program, start, period, written, aside, steps - 1)
+    prove every register in 0..register_count { written.flags[register] } by {
+      prove written.members[register] == register
+    }
+  }
 }
 
 proof fn one_step(program: [Instruction], a: State, b: State, origins: [u32]) {

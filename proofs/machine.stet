@@ -9,6 +9,26 @@ pub proof fn steps_add_up(program: [Instruction], state: State, first: Int, seco
   if second > 0 { steps_add_up(program, state, first, second - 1) }
 }
 
+pub proof fn stores_add_up(
+  program: [Instruction],
+  state: State,
+  first: Int,
+  second: Int,
+  some_flags: [Bool],
+  flags: [Bool],
+) {
+  require first >= 0, second >= 0, state.stores_within(program, first, some_flags)
+  require state.after(program, first).stores_within(program, second, flags)
+  require some_flags.size == flags.size, every cell, flag in some_flags { not flag or flags[cell] }
+  claim state.stores_within(program, first + second, flags)
+
+  prove every step in first..first + second {
+    if state.after(program, step).stored_cell(program) is some(cell) { flags.get(cell) == true }
+  } by {
+    steps_add_up(program, state, first, step - first)
+  }
+}
+
 proof fn machine_steps_add_up(start: Machine, first: Int, second: Int) {
   require first >= 0, second >= 0
   claim start.after(first).after(second) == start.after(first + second)

@@ -17,7 +17,8 @@ pub proof fn Search.follows_run(
   require before.follows(program, start), before.has_ruled_out(program, 0)
   require @checkpoint.watches_like(before.checkpoint), @elapsed == before.elapsed + steps
   require @checkpoint.tracks(start.after(program, steps).memory())
-  require @elapsed <= @window, @window == before.window
+  require @elapsed <= @window, @window == before.window, @origins == before.origins
+  require interpreter.has_noted(@checkpoint, before.checkpoint, program, start, steps)
   require steps >= 0, start.keeps_running(program, steps)
   require 0 <= checked <= steps, interpreter.passes_by(before.checkpoint, program, start, checked)
   claim @follows(program, start.after(program, steps))
@@ -26,6 +27,10 @@ pub proof fn Search.follows_run(
   if @checkpoint.is_placed() {
     saved = @checkpoint.saved
     machine.steps_add_up(program, saved, before.elapsed, steps)
+    machine.stores_add_up(
+      program, saved, before.elapsed, steps, before.checkpoint.written.flags,
+      @checkpoint.written.flags,
+    )
     prove every step in before.elapsed..@elapsed {
       saved.after(program, step).stop(program) is none
     } by {
