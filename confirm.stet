@@ -191,7 +191,6 @@ fn mark_changes(written: IndexSet, start: State, end: State, edit origins: Origi
   }
 
   for at, cell in written.members {
-    invariant origins.size == old origins.size
     invariant every done in written.members[..at] {
       if has_changed(start, end, done) { origins[done] == done }
     }
@@ -308,7 +307,6 @@ fn widen(written: IndexSet, aside: [u32], edit origins: Origins) {
   }
 
   for at, cell in written.members {
-    invariant match_outside(written.flags, origins, old origins)
     invariant every other, member in written.members {
       origins[member]
         == if other < at and aside[other] != steady { aside[other] } else { (old origins)[member] }
@@ -326,7 +324,6 @@ fn cells_in(written: IndexSet, origins: [u32]) -> List<Size> {
 
   var cells = List<Size>()
   for at, cell in written.members {
-    invariant every done in written.members[..at] { origins[done] == steady or cells.has(done) }
     invariant every found in cells {
       found < origins.size
         and origins[found] != steady
@@ -369,6 +366,8 @@ fn replay(program: [Instruction], edit state: State, period: Int, edit origins: 
   var reads_input = false
   for steps in 0..period {
     invariant state == start.after(program, steps) and State.step.calls.size == steps
+
+    // The origins keep pace with the machine.
     invariant origins == origins_after(program, start, old origins, steps)
 
     if state.stop(program) is not none { lap_differs() }

@@ -112,9 +112,6 @@ proof fn others_stay(
 
   if steps > 0 {
     others_stay(program, start, period, written, aside, steps - 1)
-    prove every register in 0..register_count { written.flags[register] } by {
-      prove written.members[register] == register
-    }
   }
 }
 

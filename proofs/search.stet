@@ -26,7 +26,6 @@ pub proof fn Search.follows_run(
 
   if @checkpoint.is_placed() {
     saved = @checkpoint.saved
-    machine.steps_add_up(program, saved, before.elapsed, steps)
     machine.stores_add_up(
       program, saved, before.elapsed, steps, before.checkpoint.written.flags,
       @checkpoint.written.flags,
