@@ -47,3 +47,12 @@ test "swapping two watched words changes the fingerprint, however far apart they
   checkpoint.note_store(far, 2, 1)
   expect not checkpoint.matches(0, state.cells[..16])
 }
+
+test "it knows which words were stored to, until it's placed again" {
+  state = State.new([0, 0, 0, 0])
+  var checkpoint = Checkpoint.new(state)
+  for address in [u32(3), 1, 3] { checkpoint.note_store(address, 0, 0) }
+  expect checkpoint.written.members[16..] == [19, 17] and copying_cost(checkpoint.written) == 3
+  checkpoint.place(state)
+  expect checkpoint.written.members[16..] == [] and copying_cost(checkpoint.written) == 1
+}
