@@ -59,8 +59,8 @@ Below, `x` is a register, a number, a label, or a register plus or minus a numbe
 
 ## How it works
 1. **Search** (search.stet). By Brent's method, the machine is compared with one checkpoint, which moves up to it after windows of steps that double.
-2. **Match** (checkpoint.stet). Only watched cells are compared: memory by a fingerprint that each store updates, and registers directly. A new checkpoint watches none.
-3. **Confirm** (confirm.stet). On a match, all of the two states' actual contents are compared. The lap is replayed, and each value that differs is followed through every copy and calculation. If none can ever reach a branch or an address, the loop is confirmed. If one does, its cell is watched from then on, and the search goes on.
+2. **Match** (checkpoint.stet). Only watched cells are compared: memory by a fingerprint that each store updates, and registers directly. A new checkpoint watches none. It also notes which words are stored to. The others are still as it saved them, so they're never copied or compared.
+3. **Confirm** (confirm.stet). On a match, the actual contents of the registers and of every word that was stored to are compared. The lap is replayed, and each value that differs is followed through every copy and calculation. If none can ever reach a branch or an address, the loop is confirmed. If one does, its cell is watched from then on, and the search goes on.
 
 A word is set aside whole or not at all. If a loop branches on even one bit of a 32-bit counter, it's undecided until that counter wraps.
 
@@ -84,20 +84,21 @@ The proofs compare a job with the *plain machine* of machine.stet, which takes o
 - Nothing that's set aside controls the job. Everything else has the same value after every period.
 - Both lists of what's set aside are in order, with nothing twice.
 
-None of this supposes that fingerprints never collide. It rests on the replay, which compares the actual contents before each verdict of endless or waiting. The replay also checks at run time that it goes the way that the job did, and that check is proved never to fail.
+None of this supposes that fingerprints never collide. Before each verdict of endless or waiting, all that the lap wrote is compared by its actual contents, and the rest of memory is proved not to have changed.
 
 **The work is bounded.**
 - `watch` always returns, unless memory runs out. Given a `max_steps` that isn't negative, it only panics when its counts of steps overflow, which would take decades.
-- Over a job's life, replaying laps and copying the machine cost at most 14 times its steps. That counts 1 for each step that's replayed, and 1 for every 16 registers and words each time that a replay begins or the checkpoint moves. It's a count and not a time, and it leaves out comparing the two states before a match's first replay.
+- Over a job's life, replaying laps and copying the machine cost at most 14 times its steps. That counts 1 for each step that's replayed. Each time that a replay begins or the checkpoint moves, it counts 1 for the registers and 1 for each word that's copied. It's a count and not a time, and it leaves out the other passes over those words, which compare them, put them back and sort those that are set aside. It doesn't bound a single call.
 
 **Where the proofs stop.** They take machine.stet and control.stet as the definitions, so a slip in what an instruction does would be in the claims too. They begin at a list of `Instruction`s, and not at its text.
 
 ## What's only tested
-These are compared with a separate model (tests/), on generated programs with 4 to 100,000 words of memory, and tried on examples.
+These are tested on generated programs with 4 to 100,000 words of memory, mostly against a separate model (tests/), and tried on examples.
 - Loops are found, and counters don't hide them. A watcher that never noticed a loop would satisfy the proofs.
+- Memory that a job never uses changes neither its verdicts nor the steps at which they come.
 - machine.stet does what "The machine" says above, and the period that control.stet defines is the model's.
 
-The assembler is tested by examples, and by reading back generated programs. Only examples test how soon a loop is found, that the lists of what's set aside have nothing needless in them, and a real collision of two fingerprints. test/importer.sh checks that another project can add the package, and prove and run the example above.
+The assembler is tested by examples, and by reading back generated programs. Only examples test how soon a loop is found, that the lists of what's set aside have nothing needless in them, and a real collision of two fingerprints. test/importer.sh checks that another project can add the package, and prove and run the example above. test/unused_memory.stet times three jobs on a 256 MiB machine, to check that unused memory doesn't slow the watching.
 
 The limits on the arguments of `Job.new` and `watch` are checked on every call, and panic. No test breaks them, or runs a machine of the largest size.
 
@@ -106,11 +107,12 @@ bench/main.stet times several jobs. On one core of a shared Xeon:
 
 | Job | Steps | Time |
 |-|-:|-:|
-| A slow one, left undecided | 2 billion | 3.1 s |
+| A slow one, left undecided | 2 billion | 3.0 s |
 | One that reads 50 MB, and then waits | 200 million | 0.8 s |
-| One that fills 256 MiB, and then gets stuck | 264 million | 2.5 s |
-| A loop with a period of 336 million steps | 872 million | 3.6 s |
+| One that fills 256 MiB, and then gets stuck | 268 million | 0.7 s |
+| A loop with a period of 336 million steps | 872 million | 3.1 s |
 
-- A loop is usually confirmed within about three times its period or the steps that led up to it, whichever is more. The search begins after one step for every 16 words of memory, since it has to copy them.
-- Replays aren't counted in `max_steps`, so a short call can take as long as a few laps of a long loop. Over a whole job their work is kept in proportion to its steps, and a loop that's costly to confirm is put off. The worst program that was tried ran about 20 times slower than usual.
-- A job takes a little over twice the size of its memory, and a little over five times while a match is being confirmed.
+- A loop is usually confirmed within about three times its period or the steps that led up to it, whichever is more.
+- Replays aren't counted in `max_steps`, so one short call can take longer than all the calls before it. Over a whole job their work is kept in proportion to its steps, and a loop that's costly to confirm is put off. The worst program that was tried ran about 25 times slower than usual.
+- A loop that passes a counter's high bits along a history of n words takes n replays. With 30,000 words, its verdict came after a billion steps and 31 s.
+- A job takes a little over three times the size of its memory. That grows to about six times if a loop writes every word, and about ten if every word is set aside.
