@@ -1,0 +1,29 @@
+// Watches jobs in short calls, which have to share out the work and come to the same end.
+
+import witness { Job, Loop, Verdict }
+
+// README.md's limit on a call's work, for each of its `max_steps`.
+const work_per_step = 15
+
+fn job_of(source: Str, memory_words: Size = 16) -> Job {
+  Job.new(witness.assemble(source), List.filled(memory_words, u32(0)))
+}
+
+const endless_passes = """
+  pass: set r1, 0
+  page: add r1, r1, 1
+        blt r1, 1000, page
+        add r2, r2, 1
+        jump pass
+  """
+
+const one_pass = Loop { period: 2003, registers_set_aside: [2], addresses_set_aside: [] }
+
+test "a short call doesn't replay the whole of a long lap" {
+  var job = job_of(endless_passes)
+  expect job.watch(4049) == :undecided
+
+  // The next step ends a lap, and these calls together haven't enough work to replay it.
+  for _ in 0..one_pass.period / work_per_step { expect job.watch(1) == :undecided }
+  expect job.watch(1000) == :endless(one_pass) and job.steps == 4050
+}
