@@ -6,6 +6,7 @@ pub module
 part proofs/witness
 
 import ./assembly
+import ./checkpoint { copying_cost }
 import ./confirm { Lap, is_increasing, never_reads, reads_within }
 import ./control { controls, has_period }
 import ./interpreter { Decoded }
@@ -49,6 +50,10 @@ pub type Verdict =
 
 // Over a job's life, replaying laps and copying the machine cost at most this many times its steps.
 const work_per_step = 14
+
+// What a call may do for each of its `max_steps`. It's enough for the step and all that it can lead
+// to, so a job's first call is never cut short.
+const budget_per_step = 1 + work_per_step
 
 // A program running on its own machine.
 pub type Job {
@@ -136,6 +141,11 @@ pub fn Job.watch(edit self, max_steps: Int) -> Verdict {
 
   // A verdict of endless or waiting stands, and it's the one that later calls return.
   claim @standing_verdict() == if result is :endless(_) | :waiting(_) { some(result) } else { none }
+
+  // However long the job has run, a call only goes over its budget to copy the registers and the
+  // written words twice. Each of its steps may add one to those words.
+  spec one_copy = copying_cost((old @search).checkpoint.written)
+  claim @work_since(old self) <= budget_per_step * max_steps + 2 * (one_copy + @steps - old @steps)
 
   spec start = @machine()
   var steps_left = max_steps
@@ -226,6 +236,12 @@ fn describe(lap: Lap) -> Loop {
 
 internal spec fn Job.machine(self) -> Machine {
   Machine { program: @program, state: @state, inbox: @inbox.items() }
+}
+
+// The steps that a call has taken or replayed, and the copying that it has done. A step that uses
+// up a byte is a plain one, so `confirm.work` has it already.
+spec fn Job.work_since(self, before: Job) -> Int {
+  confirm.work() + (@steps - before.steps) - (before.inbox.size - @inbox.size)
 }
 
 // The verdict of endless or waiting that has been given, unless input may since have released it.
