@@ -2,6 +2,7 @@
 
 import random { Rng }
 import witness { Job, Loop, Verdict }
+import ./model { Model }
 import ./programs { any_memory, any_program, any_scattered_program }
 
 // README.md's limit on a call's work, for each of its `max_steps`.
@@ -57,4 +58,111 @@ test "no loop is confirmed by calls that hadn't enough work to replay it" (seed:
       if verdict is not :undecided { break }
     }
   }
+}
+
+// Makes calls of up to that size until there's a verdict, or the job has gone past step 3,000.
+fn ending_of(take job: Job, largest_call: Int, edit rng: Rng) -> (Verdict, Int)? {
+  loop {
+    verdict = job.watch(rng.below(largest_call + 1))
+    if job.steps > 3000 { return none }
+    if verdict is not :undecided { return (verdict, job.steps) }
+  }
+}
+
+test "the size of the calls changes neither the verdict nor its step" (seed: u64) {
+  var rng = random.new(seed)
+  for _ in 0..5 {
+    job = any_job(edit rng)
+    var whole = copy job
+    verdict = whole.watch(3000)
+    expected = if verdict is :undecided { none } else { some((verdict, whole.steps)) }
+    for largest_call in [1, 7, 200] { expect ending_of(job, largest_call, edit rng) == expected }
+  }
+}
+
+// Callers rely on these steps, so a change to the search's windows or allowance should be noticed.
+test "made-up jobs get their verdicts at the recorded steps" {
+  largest_call = each(1, 30, 3000)
+  var jobs = random.new(1), calls = random.new(2), loops = 0, periods = 0, steps = 0
+  for _ in 0..1000 {
+    (verdict, at) = ending_of(any_job(edit jobs), largest_call, edit calls) else continue
+    if verdict is :endless(found) | :waiting(found) {
+      loops += 1
+      periods += found.period
+      steps += at
+    }
+  }
+
+  expect (loops, periods, steps) == (772, 42950, 103869)
+}
+
+test "a long lap gets its verdict at the same step in calls of any size" {
+  max_steps = each(1, 7, 1_000_000)
+  var job = job_of(endless_passes), verdict = Verdict.undecided
+  while verdict is :undecided {
+    verdict = job.watch(max_steps)
+    steps = job.steps
+    expect job.watch(0) == verdict and job.steps == steps
+  }
+
+  expect verdict == :endless(one_pass) and job.steps == 4050
+}
+
+test "the search can be restarted after any call" {
+  var job = job_of(endless_passes)
+  loop {
+    var restarted = copy job
+    restarted.restart_search()
+    expect restarted.watch(100_000) == :endless(one_pass)
+    if job.watch(0) is not :undecided { break }
+    _ = job.watch(1)
+  }
+}
+
+test "a job can be fed after any call" {
+  var job = job_of("""
+    pass: set r1, 0
+    page: add r1, r1, 1
+          blt r1, 100, page
+          read r3
+          beq r3, -1, pass
+          halt
+    """)
+
+  loop {
+    var fed = copy job
+    fed.feed([121])
+    expect fed.watch(100_000) == :stopped(:halted) and fed.registers()[3] == 121
+    if job.watch(0) is not :undecided { break }
+    _ = job.watch(1)
+  }
+}
+
+test "after every call, a job shows what the plain machine holds" {
+  program = witness.assemble("""
+    pass: set r1, 0
+    word: load r2, [r1]
+          add r2, r2, 1
+          store r2, [r1]
+          add r1, r1, 1
+          blt r1, 1000, word
+          jump pass
+    """)
+
+  var model = Model { program, memory: List.filled(1000, u32(0)) }
+  var job = Job.new(program, model.memory), verdict = Verdict.undecided
+  while verdict is :undecided {
+    steps_before = job.steps
+    verdict = job.watch(1)
+    expect model.run(job.steps - steps_before)
+    expect (job.pc(), job.registers(), job.memory())
+      == (model.pc, model.registers[..], model.memory[..])
+  }
+
+  expect job.steps == 13_193
+  expect verdict == :endless(Loop {
+    period: 5002,
+    registers_set_aside: [2],
+    addresses_set_aside: List.filled_by(1000, address => u32(address)),
+  })
 }
