@@ -5,7 +5,7 @@
 // an address, they can't make the next lap go another way. If they also end up only in cells that
 // are set aside, the same holds for the lap after that, and so on forever.
 //
-// A replay runs on the job's own machine, which is put back afterward. All of this only handles the
+// A replay runs on a spare machine, and leaves the job's own alone. All of this only handles the
 // cells that the lap wrote, since it may take many replays, and most of a memory may be unused.
 
 part proofs/confirm, proofs/refute
@@ -127,25 +127,35 @@ pub spec fn Finding.is_true_of(
   }
 }
 
-// `state` has to be where `start` gets to in `period` steps with no input. The work that's done is
+// `end` has to be where `start` gets to in `period` steps with no input. The work that's done is
 // taken off the allowance, and no replay is begun once that's used up.
 pub fn confirm(
   program: [Instruction],
   start: State,
-  edit state: State,
+  end: State,
   period: Int,
   written: IndexSet,
+  edit spare: State,
   edit origins: Origins,
   edit allowance: Int,
 ) -> Finding {
-  require 1 <= period <= max_period, start.pc == state.pc, written.members.size >= register_count
-  require start.cells.size == state.cells.size == written.flags.size == origins.size
-  spec is_ready = is_lap(program, start, old state, period, written) and is_blank(old origins)
+  require 1 <= period <= max_period, start.pc == end.pc, written.members.size >= register_count
+  require start.cells.size
+    == end.cells.size
+    == spare.cells.size
+    == written.flags.size
+    == origins.size
+  spec is_ready = is_lap(program, start, end, period, written)
+    and is_blank(old origins)
+    and match_outside(written.flags, start.cells, old spare.cells)
   claim never panics except [lap_differs]
   claim if is_ready { lap_differs never called }
-  claim state.cells.size == origins.size == start.cells.size
-  claim if is_ready { state == old state and is_blank(origins) }
-  claim if is_ready { result.is_true_of(program, start, old state, period) }
+  claim spare.cells.size == origins.size == start.cells.size
+  claim if is_ready {
+    match_outside(written.flags, start.cells, spare.cells) and is_blank(origins)
+  }
+
+  claim if is_ready { result.is_true_of(program, start, end, period) }
   claim allowance == old allowance - work()
   claim if old allowance > 0 {
     allowance > -(copying_cost(written) + period)
@@ -153,30 +163,14 @@ pub fn confirm(
     allowance == old allowance
   }
 
-  spec end = old state
   proof if is_ready {
     others_stay(program, start, period, written, origins, period)
   }
 
-  end_values = written.items_of(state.cells)
-  mark_changes(written, start, state, edit origins)
+  mark_changes(written, start, end, edit origins)
   finding =
-    follow_changes(program, start, edit state, period, written, edit origins, edit allowance)
-
-  state.pc = start.pc
-  for at, cell in written.members {
-    invariant if is_ready {
-      match_outside(written.flags, end.cells, state.cells) and is_steady_outside(written, origins)
-    }
-
-    invariant every done in written.members[..at] {
-      state.cells[done] == end.cells[done] and origins[done] == steady
-    }
-
-    state.cells[cell] = end_values[at]
-    origins[cell] = steady
-  }
-
+    follow_changes(program, start, edit spare, period, written, edit origins, edit allowance)
+  for cell in written.members { origins[cell] = steady }
   finding
 }
 
@@ -216,9 +210,9 @@ fn follow_changes(
   require 1 <= period <= max_period, written.members.size >= register_count
   require start.cells.size == state.cells.size == written.flags.size == origins.size
 
-  spec end = old state
+  spec end = start.after(program, period)
   spec is_ready = is_lap(program, start, end, period, written)
-    and is_confined(written, start, end, old origins)
+    and is_confined(written, start, old state, old origins)
     and agree(start, end, old origins)
     and origins_are_right(program, start, end, old origins, 0)
 

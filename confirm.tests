@@ -17,9 +17,9 @@ fn confirm_first_lap(source: Str, edit allowance: Int) -> Finding {
   var written = IndexSet.new(start.cells.size)
   for cell in 0..start.cells.size { written.add(u32(cell)) }
 
-  var state = copy end, origins = blank_origins(start)
-  finding = confirm(program, start, edit state, period, written, edit origins, edit allowance)
-  expect state == end and origins == blank_origins(start)
+  var spare = copy start, origins = blank_origins(start)
+  finding = confirm(program, start, end, period, written, edit spare, edit origins, edit allowance)
+  expect origins == blank_origins(start)
   finding
 }
 

@@ -8,7 +8,7 @@
 
 part proofs/search
 
-import ./checkpoint { Checkpoint }
+import ./checkpoint { Checkpoint, copy_written, match_outside }
 import ./confirm { Lap, Origins, max_period }
 import ./control { controls, has_period, repeats_after }
 import ./interpreter
@@ -23,6 +23,8 @@ type Window = Int where 1 <= it <= max_period
 
 pub type Search {
   pub checkpoint: Checkpoint,
+  // The machine that laps are replayed on. It only differs from the checkpoint in written cells.
+  spare: State,
   origins: Origins,
   window: Window = 1,
   // The steps since the window began.
@@ -31,7 +33,7 @@ pub type Search {
 }
 
 pub fn Search.new(state: State) -> Search {
-  Search { checkpoint: Checkpoint.new(state), origins: confirm.blank_origins(state) }
+  Search { checkpoint: Checkpoint.new(state), spare: state, origins: confirm.blank_origins(state) }
 }
 
 // Goes back to the shortest window. That one has no checkpoint, and its step pays for the first.
@@ -43,11 +45,12 @@ pub fn Search.restart(edit self) {
 
 // Returns how many steps the job may take before it has to call this again.
 pub fn Search.prepare(edit self, state: State) -> Int {
-  require @elapsed >= 0, state.cells.size == @checkpoint.saved.cells.size
+  require @elapsed >= 0, state.cells.size == @checkpoint.saved.cells.size == @spare.cells.size
   claim never panics except [too_many_steps]
   claim result >= 1
 
   if @elapsed >= @window {
+    copy_written(@checkpoint.written, state, edit @spare)
     @checkpoint.place(state)
     @window = Window.of(2 * @window) else too_many_steps()
     @elapsed = 0
@@ -69,14 +72,13 @@ pub fn Search.note_input(edit self, was_last: Bool) {
 }
 
 // Looks into a match with the checkpoint, and returns the lap if it really does repeat.
-pub fn Search.examine(edit self, program: [Instruction], edit state: State) -> Lap? {
+pub fn Search.examine(edit self, program: [Instruction], state: State) -> Lap? {
   require 1 <= @elapsed <= max_period,
     state.pc == @checkpoint.saved.pc,
     state.cells.size == @checkpoint.saved.cells.size == @origins.size
-  spec is_ready = (old self).follows(program, old state)
+  spec is_ready = (old self).follows(program, state)
     and (old self).has_ruled_out(program, 1)
     and (old @checkpoint).is_placed()
-  claim if is_ready { state == old state }
   claim if is_ready and result is some(lap) {
     lap.is_true_of(program, state) and has_period(program, state, lap.period)
   }
@@ -88,9 +90,10 @@ pub fn Search.examine(edit self, program: [Instruction], edit state: State) -> L
   finding = confirm.confirm(
     program,
     @checkpoint.saved,
-    edit state,
+    state,
     @elapsed,
     @checkpoint.written,
+    edit @spare,
     edit @origins,
     edit @allowance,
   )
@@ -121,6 +124,7 @@ pub spec fn Search.follows(self, program: [Instruction], state: State) -> Bool {
   0 <= @elapsed <= @window
     and @origins.size == saved.cells.size
     and confirm.is_blank(@origins)
+    and match_outside(@checkpoint.written.flags, saved.cells, @spare.cells)
     and @checkpoint.tracks(state.memory())
     and if @checkpoint.is_placed() {
       @checkpoint.pc == saved.pc

@@ -26,7 +26,7 @@ test "fingerprints that collide don't make a loop" {
     == (8, :matched_checkpoint)
 
   search.note_steps(8)
-  expect search.examine(program, edit state) is none and search.checkpoint.pc == 0
+  expect search.examine(program, state) is none and search.checkpoint.pc == 0
 }
 
 test "a window's search ends when its allowance has run out" {
@@ -36,7 +36,7 @@ test "a window's search ends when its allowance has run out" {
   _ = search.prepare(state)
   search.note_steps(1)
   search.allowance = 0
-  expect search.examine(assemble("jump 0"), edit state) is none
+  expect search.examine(assemble("jump 0"), state) is none
   expect not search.checkpoint.matches(0, state.cells)
 }
 
@@ -85,8 +85,8 @@ test "refuted matches use up a window's allowance" {
 
   // The allowance is 8, and each replay costs one for copying and one for its step.
   for _ in 0..4 {
-    expect search.examine(program, edit state) is none and search.checkpoint.pc == 0
+    expect search.examine(program, state) is none and search.checkpoint.pc == 0
   }
 
-  expect search.examine(program, edit state) is none and search.checkpoint.pc != 0
+  expect search.examine(program, state) is none and search.checkpoint.pc != 0
 }

@@ -209,7 +209,7 @@ fn Job.advance(edit self, max_steps: Int) -> Int {
     steps,
     if pause == :matched_checkpoint { steps - 1 } else { steps },
   )
-  if pause == :matched_checkpoint { @lap = @search.examine(@program, edit @state) }
+  if pause == :matched_checkpoint { @lap = @search.examine(@program, @state) }
   steps
 }
 
