@@ -5,8 +5,9 @@
 // an address, they can't make the next lap go another way. If they also end up only in cells that
 // are set aside, the same holds for the lap after that, and so on forever.
 //
-// A replay runs on a spare machine, and leaves the job's own alone. All of this only handles the
-// cells that the lap wrote, since it may take many replays, and most of a memory may be unused.
+// A lap may be very long, so it's replayed a few steps at a time, on a spare machine. All of this
+// only handles the cells that the lap wrote, since it may take many replays, and most of a memory
+// may be unused.
 
 part proofs/confirm, proofs/refute
 
@@ -91,19 +92,12 @@ pub type Finding =
 
 // For each cell, the index of a changed cell that its value depends on. It may depend on others
 // too, but one is enough to refute a repeat.
-pub type Origins = List<u32>
+type Origins = List<u32>
 
 // The origin of a value that's the same on every lap.
 const steady: u32 = 0xffff_ffff
 
-// The room that `confirm` works in, which it leaves as it found it.
-pub fn blank_origins(state: State) -> Origins {
-  claim result.size == state.cells.size and is_blank(result)
-
-  List.filled(state.cells.size, steady)
-}
-
-pub spec fn is_blank(origins: [u32]) -> Bool {
+spec fn is_blank(origins: [u32]) -> Bool {
   every origin in origins { origin == steady }
 }
 
@@ -127,51 +121,125 @@ pub spec fn Finding.is_true_of(
   }
 }
 
-// `end` has to be where `start` gets to in `period` steps with no input. The work that's done is
-// taken off the allowance, and no replay is begun once that's used up.
-pub fn confirm(
+// Works on one lap at a time, and keeps its place between calls.
+pub type Confirmer {
+  pub readonly is_busy: Bool = false,
+  // Only the written cells are copied for a replay, so the others are kept as the job's are.
+  pub readonly spare: State,
+  origins: Origins,
+  progress: Progress = Progress {},
+}
+
+// How far a replay has got. It has no steps if the next replay is still to begin.
+type Progress {
+  steps: Int = 0,
+  reads_input: Bool = false,
+  // The origins that the written cells began it with, and for the proofs, those of all the cells.
+  aside: List<u32> = [],
+  first_origins: ProofOnly<Origins> = proof_only([]),
+}
+
+pub fn Confirmer.new(state: State) -> Confirmer {
+  Confirmer { spare: state, origins: List.filled(state.cells.size, steady) }
+}
+
+// This has to be called before the written cells are forgotten.
+pub fn Confirmer.catch_up(edit self, state: State, written: IndexSet) {
+  copy_written(written, state, edit @spare)
+}
+
+// Takes on the lap from `start` to `end`, in which the machine got no input.
+pub fn Confirmer.begin(edit self, start: State, end: State, written: IndexSet) {
+  mark_changes(written, start, end, edit @origins)
+  @is_busy = true
+}
+
+// Drops the lap, whether or not there's been a finding.
+pub fn Confirmer.clear(edit self, written: IndexSet) {
+  claim @spare == old @spare and not @is_busy and @progress.steps == 0
+  claim @origins.size == old @origins.size
+  claim if is_steady_outside(written, old @origins) { is_blank(@origins) }
+
+  for at, cell in written.members {
+    invariant match_outside(written.flags, @origins, old @origins)
+      or written.flags.size != @origins.size
+    invariant every done in written.members[..at] { @origins.get(done) == steady }
+
+    @origins[cell] = steady
+  }
+
+  @progress = Progress {}
+  @is_busy = false
+}
+
+// Replays up to `limit` more steps, and returns none if there's no finding yet. The lap is replayed
+// until one of the origins steers it, or they reach no new cell. The work that's done is taken off
+// the allowance, and no replay is begun once that's used up.
+pub fn Confirmer.resume(
+  edit self,
   program: [Instruction],
   start: State,
-  end: State,
   period: Int,
   written: IndexSet,
-  edit spare: State,
-  edit origins: Origins,
+  limit: Int,
   edit allowance: Int,
-) -> Finding {
-  require 1 <= period <= max_period, start.pc == end.pc, written.members.size >= register_count
-  require start.cells.size
-    == end.cells.size
-    == spare.cells.size
-    == written.flags.size
-    == origins.size
-  spec is_ready = is_lap(program, start, end, period, written)
-    and is_blank(old origins)
-    and match_outside(written.flags, start.cells, old spare.cells)
-  claim never panics except [lap_differs]
+) -> Finding? {
+  require 1 <= period <= max_period, limit >= 1
+  spec is_ready = (old self).is_confirming(program, start, period, written)
+    and (old self).is_paid_from(old allowance, written)
   claim if is_ready { lap_differs never called }
-  claim spare.cells.size == origins.size == start.cells.size
+  claim if is_ready { @is_busy and @is_confined_to(start, written) }
+  claim if is_ready and result is some(finding) {
+    finding.is_true_of(program, start, start.after(program, period), period)
+  }
+
+  claim if is_ready and result is none {
+    @is_confirming(program, start, period, written)
+      and @is_paid_from(allowance, written)
+      and allowance < old allowance
+  }
+
   claim if is_ready {
-    match_outside(written.flags, start.cells, spare.cells) and is_blank(origins)
+    work() == old allowance - allowance <= copying_cost(written) + limit
   }
 
-  claim if is_ready { result.is_true_of(program, start, end, period) }
-  claim allowance == old allowance - work()
-  claim if old allowance > 0 {
-    allowance > -(copying_cost(written) + period)
-  } else {
-    allowance == old allowance
+  claim if is_ready {
+    allowance == old allowance or allowance > -(copying_cost(written) + period)
   }
 
-  proof if is_ready {
-    others_stay(program, start, period, written, origins, period)
+  if @progress.steps == 0 {
+    if allowance <= 0 { return :out_of_allowance }
+    @progress = Progress { aside: written.items_of(@origins), first_origins: proof_only(@origins) }
+    copy_written(written, start, edit @spare)
+    allowance -= copying_cost(written)
   }
 
-  mark_changes(written, start, end, edit origins)
-  finding =
-    follow_changes(program, start, edit spare, period, written, edit origins, edit allowance)
-  for cell in written.members { origins[cell] = steady }
-  finding
+  steps = min(limit, period - @progress.steps)
+  match replay(program, edit @spare, steps, edit @origins) {
+    :steered(origin, taken) => {
+      allowance -= taken
+      :steered_by(origin)
+    }
+    :completed(reads_input) => {
+      allowance -= steps
+      @progress.steps += steps
+      if reads_input { @progress.reads_input = true }
+      if @progress.steps == period { @end_replay(written) } else { none }
+    }
+  }
+}
+
+fn Confirmer.end_replay(edit self, written: IndexSet) -> Finding? {
+  done = replace(edit @progress, Progress {})
+  if has_spread(written, done.aside, @origins) {
+    // A cell can depend on a counter and happen not to have changed yet, as its high bits do.
+    widen(written, done.aside, edit @origins)
+    return none
+  }
+
+  // This leaves out a cell that only held something stale when the lap began.
+  set_aside = cells_in(written, @origins)
+  :repeats(Lap { period: done.steps, set_aside, reads_input: done.reads_input })
 }
 
 // Makes each cell that changed its own origin.
@@ -195,88 +263,6 @@ fn mark_changes(written: IndexSet, start: State, end: State, edit origins: Origi
 
     if start.cells[cell] != end.cells[cell] { origins[cell] = cell }
   }
-}
-
-// Replays the lap until one of the origins steers it, or they reach no new cell.
-fn follow_changes(
-  program: [Instruction],
-  start: State,
-  edit state: State,
-  period: Int,
-  written: IndexSet,
-  edit origins: Origins,
-  edit allowance: Int,
-) -> Finding {
-  require 1 <= period <= max_period, written.members.size >= register_count
-  require start.cells.size == state.cells.size == written.flags.size == origins.size
-
-  spec end = start.after(program, period)
-  spec is_ready = is_lap(program, start, end, period, written)
-    and is_confined(written, start, old state, old origins)
-    and agree(start, end, old origins)
-    and origins_are_right(program, start, end, old origins, 0)
-
-  claim never panics except [lap_differs]
-  claim if is_ready { lap_differs never called }
-  claim state.cells.size == origins.size == start.cells.size
-  claim if is_ready { is_confined(written, start, state, origins) }
-  claim if is_ready { result.is_true_of(program, start, end, period) }
-  claim allowance == old allowance - work()
-  claim if old allowance > 0 {
-    allowance > -(copying_cost(written) + period)
-  } else {
-    allowance == old allowance
-  }
-
-  while allowance > 0 {
-    invariant state.cells.size == origins.size == start.cells.size
-    invariant allowance == old allowance - work()
-    invariant if is_ready { is_confined(written, start, state, origins) }
-
-    // Each origin is still a changed cell that's to blame, however many replays have passed it on.
-    invariant if is_ready {
-      agree(start, end, origins) and origins_are_right(program, start, end, origins, 0)
-    }
-
-    spec before = origins
-    aside = written.items_of(origins)
-    copy_written(written, start, edit state)
-    match replay(program, edit state, period, edit origins) {
-      :steered(origin, steps) => {
-        allowance -= copying_cost(written) + steps
-        proof if is_ready {
-          others_stay(program, start, period, written, before, steps)
-          steering_origin_controls(program, start, end, before, steps, origin)
-        }
-
-        return :steered_by(origin)
-      }
-      :completed(reads_input) => {
-        allowance -= copying_cost(written) + period
-        proof if is_ready { others_stay(program, start, period, written, before, period) }
-        if not has_spread(written, aside, origins) {
-          // This leaves out a cell that only held something stale when the lap began.
-          lap = Lap { period, set_aside: cells_in(written, origins), reads_input }
-          proof if is_ready {
-            prove covers(before, origins)
-            closed_lap_is_true(program, start, before, lap)
-          }
-
-          return :repeats(lap)
-        }
-
-        // A cell can depend on a counter and happen not to have changed yet, as its high bits do.
-        spec after = origins
-        widen(written, aside, edit origins)
-        proof if is_ready {
-          prove is_widened(origins, before, after)
-          widened_origins_are_right(program, start, before, origins, period)
-        }
-      }
-    }
-  }
-
-  :out_of_allowance
 }
 
 // Whether a replay left an origin in a cell that had none. `aside` has those that it began with.
@@ -418,4 +404,37 @@ fn origin_of(operand: Operand, origins: [u32]) -> u32 {
 
 fn either(first: u32, second: u32) -> u32 {
   if first != steady { first } else { second }
+}
+
+// The claims are written in terms of these definitions, which are never compiled.
+
+// Outside the written cells, the spare machine is like `start`, and nothing has an origin.
+pub spec fn Confirmer.is_confined_to(self, start: State, written: IndexSet) -> Bool {
+  is_confined(written, start, @spare, @origins)
+}
+
+pub spec fn Confirmer.is_clear(self) -> Bool { is_blank(@origins) and @progress.steps == 0 }
+
+// It's working on that lap, and is either between replays or partway through one.
+pub spec fn Confirmer.is_confirming(
+  self,
+  program: [Instruction],
+  start: State,
+  period: Int,
+  written: IndexSet,
+) -> Bool {
+  @is_busy
+    and is_lap(program, start, start.after(program, period), period, written)
+    and @is_confined_to(start, written)
+    and 0 <= @progress.steps < period
+    and if @progress.steps == 0 {
+      can_begin_replay(program, start, period, written, @origins)
+    } else {
+      @is_replaying(program, start, period, written)
+    }
+}
+
+// A replay that's under way began while there was some allowance left.
+pub spec fn Confirmer.is_paid_from(self, allowance: Int, written: IndexSet) -> Bool {
+  @progress.steps == 0 or allowance + copying_cost(written) + @progress.steps > 0
 }

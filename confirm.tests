@@ -4,7 +4,8 @@ data NoLap {}
 
 // Confirms the first lap of a program, which ends when it's back at its first instruction. The
 // machine has four words of memory, which are the cells from 16 on and all count as written.
-fn confirm_first_lap(source: Str, edit allowance: Int) -> Finding {
+// Returns the finding, and what's left of the allowance.
+fn confirm_in_parts(source: Str, take allowance: Int, limit: Int) -> (Finding, Int) {
   program = assemble(source)
   start = State.new([0, 0, 0, 0])
   var end = copy start, period = 0
@@ -17,9 +18,27 @@ fn confirm_first_lap(source: Str, edit allowance: Int) -> Finding {
   var written = IndexSet.new(start.cells.size)
   for cell in 0..start.cells.size { written.add(u32(cell)) }
 
-  var spare = copy start, origins = blank_origins(start)
-  finding = confirm(program, start, end, period, written, edit spare, edit origins, edit allowance)
-  expect origins == blank_origins(start)
+  var confirmer = Confirmer.new(start)
+  confirmer.begin(start, end, written)
+  loop {
+    allowed = allowance
+    outcome = confirmer.resume(program, start, period, written, limit, edit allowance)
+    expect allowed - allowance <= copying_cost(written) + limit
+    finding = outcome else continue
+    confirmer.clear(written)
+    expect confirmer.origins == Confirmer.new(start).origins
+    return (finding, allowance)
+  }
+}
+
+// Neither the finding nor its cost depends on where the replays pause.
+fn confirm_first_lap(source: Str, edit allowance: Int) -> Finding {
+  (finding, left) = confirm_in_parts(source, allowance, 100)
+  for limit in 1..=7 {
+    expect confirm_in_parts(source, allowance, limit) == (finding, left)
+  }
+
+  allowance = left
   finding
 }
 

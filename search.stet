@@ -8,8 +8,8 @@
 
 part proofs/search
 
-import ./checkpoint { Checkpoint, copy_written, match_outside }
-import ./confirm { Lap, Origins, max_period }
+import ./checkpoint { Checkpoint, copying_cost }
+import ./confirm { Confirmer, Lap, max_period }
 import ./control { controls, has_period, repeats_after }
 import ./interpreter
 import ./machine { Instruction, State }
@@ -23,9 +23,7 @@ type Window = Int where 1 <= it <= max_period
 
 pub type Search {
   pub checkpoint: Checkpoint,
-  // The machine that laps are replayed on. It only differs from the checkpoint in written cells.
-  spare: State,
-  origins: Origins,
+  confirmer: Confirmer,
   window: Window = 1,
   // The steps since the window began.
   elapsed: Int = 0,
@@ -33,11 +31,12 @@ pub type Search {
 }
 
 pub fn Search.new(state: State) -> Search {
-  Search { checkpoint: Checkpoint.new(state), spare: state, origins: confirm.blank_origins(state) }
+  Search { checkpoint: Checkpoint.new(state), confirmer: Confirmer.new(state) }
 }
 
 // Goes back to the shortest window. That one has no checkpoint, and its step pays for the first.
 pub fn Search.restart(edit self) {
+  if @is_examining() { @confirmer.clear(@checkpoint.written) }
   @checkpoint.lift()
   @window = 1
   @elapsed = 0
@@ -45,12 +44,14 @@ pub fn Search.restart(edit self) {
 
 // Returns how many steps the job may take before it has to call this again.
 pub fn Search.prepare(edit self, state: State) -> Int {
-  require @elapsed >= 0, state.cells.size == @checkpoint.saved.cells.size == @spare.cells.size
+  require @elapsed >= 0,
+    state.cells.size == @checkpoint.saved.cells.size == @confirmer.spare.cells.size
   claim never panics except [too_many_steps]
+  claim confirm.work() == (old self).preparing_cost()
   claim result >= 1
 
   if @elapsed >= @window {
-    copy_written(@checkpoint.written, state, edit @spare)
+    @confirmer.catch_up(state, @checkpoint.written)
     @checkpoint.place(state)
     @window = Window.of(2 * @window) else too_many_steps()
     @elapsed = 0
@@ -58,6 +59,11 @@ pub fn Search.prepare(edit self, state: State) -> Int {
   }
 
   @window - @elapsed
+}
+
+// The work that `prepare` would do. It copies to both the checkpoint and the spare machine.
+pub fn Search.preparing_cost(self) -> Int {
+  if @elapsed >= @window { 2 * copying_cost(@checkpoint.written) } else { 0 }
 }
 
 // At a billion steps a second, a job would get here after decades.
@@ -71,33 +77,47 @@ pub fn Search.note_input(edit self, was_last: Bool) {
   if was_last { @restart() } else { @checkpoint.lift() }
 }
 
-// Looks into a match with the checkpoint, and returns the lap if it really does repeat.
-pub fn Search.examine(edit self, program: [Instruction], state: State) -> Lap? {
-  require 1 <= @elapsed <= max_period,
-    state.pc == @checkpoint.saved.pc,
-    state.cells.size == @checkpoint.saved.cells.size == @origins.size
-  spec is_ready = (old self).follows(program, state)
-    and (old self).has_ruled_out(program, 1)
-    and (old @checkpoint).is_placed()
-  claim if is_ready and result is some(lap) {
+// The job mustn't take another step until `examine` has finished with the match.
+pub fn Search.note_match(edit self, state: State) {
+  @confirmer.begin(@checkpoint.saved, state, @checkpoint.written)
+}
+
+pub fn Search.is_examining(self) -> Bool { @confirmer.is_busy }
+
+// Looks further into a match, by replaying up to `limit` steps. Returns the work that it did, and
+// the lap if it has found that it really does repeat.
+pub fn Search.examine(edit self, program: [Instruction], state: State, limit: Int) -> (Int, Lap?) {
+  require @is_examining(), limit >= 1
+  spec is_ready = (old self).follows(program, state) and (old self).has_ruled_out(program, 1)
+  claim if is_ready and result.1 is some(lap) {
     lap.is_true_of(program, state) and has_period(program, state, lap.period)
   }
 
   claim if is_ready { confirm.lap_differs never called }
-  claim if is_ready { @follows(program, state) and @has_ruled_out(program, 0) }
-  claim if is_ready { confirm.work() + @credit() <= (old self).credit() }
+  claim if is_ready {
+    @follows(program, state) and @has_ruled_out(program, Int(@is_examining()))
+  }
 
-  finding = confirm.confirm(
+  claim if is_ready { confirm.work() + @credit() <= (old self).credit() }
+  claim if is_ready {
+    confirm.work() == result.0 <= limit + copying_cost((old @checkpoint).written)
+  }
+
+  claim if is_ready { result.0 >= 1 or not @is_examining() }
+
+  allowed = @allowance
+  outcome = @confirmer.resume(
     program,
     @checkpoint.saved,
-    state,
     @elapsed,
     @checkpoint.written,
-    edit @spare,
-    edit @origins,
+    limit,
     edit @allowance,
   )
+  work = allowed - @allowance
+  finding = outcome else return (work, none)
 
+  @confirmer.clear(@checkpoint.written)
   match finding {
     :repeats(lap) => {
       proof if is_ready {
@@ -106,14 +126,14 @@ pub fn Search.examine(edit self, program: [Instruction], state: State) -> Lap? {
 
       // A waiting job runs on when it's fed, and a later match would be a multiple of the period.
       @checkpoint.lift()
-      return lap
+      return (work, lap)
     }
     :steered_by(cell) => @checkpoint.watch(cell, state)
     // Skipping only this match could make a later one report a multiple of the period.
     :out_of_allowance => @checkpoint.lift()
   }
 
-  none
+  (work, none)
 }
 
 // The claims are written in terms of these definitions, which are never compiled.
@@ -122,9 +142,14 @@ pub fn Search.examine(edit self, program: [Instruction], state: State) -> Lap? {
 pub spec fn Search.follows(self, program: [Instruction], state: State) -> Bool {
   saved = @checkpoint.saved
   0 <= @elapsed <= @window
-    and @origins.size == saved.cells.size
-    and confirm.is_blank(@origins)
-    and match_outside(@checkpoint.written.flags, saved.cells, @spare.cells)
+    and @confirmer.is_confined_to(saved, @checkpoint.written)
+    and (if @is_examining() {
+      @checkpoint.is_placed()
+        and @confirmer.is_confirming(program, saved, @elapsed, @checkpoint.written)
+        and @confirmer.is_paid_from(@allowance, @checkpoint.written)
+    } else {
+      @confirmer.is_clear()
+    })
     and @checkpoint.tracks(state.memory())
     and if @checkpoint.is_placed() {
       @checkpoint.pc == saved.pc
@@ -145,11 +170,13 @@ pub spec fn Search.has_ruled_out(self, program: [Instruction], all_but: Int) -> 
   }
 }
 
-// The work that the job's steps have paid for, and that hasn't been done yet. A window's steps pay
-// 1 each for the next one's checkpoint, 8 for its allowance, and 4 for the last replay's overdraft.
-// A store pays 1 more, for copying its word to the checkpoint.
+// The work that the job's steps have paid for, and that hasn't been done yet. A step pays 2 for
+// copying the registers when the next window begins, and 8 for that window's allowance. A store
+// pays 2 more for copying its word. Each also pays 1 toward the overdraft of this window's last
+// replay.
 pub spec fn Search.credit(self) -> Int {
-  13 * @elapsed
-    + @checkpoint.words_written()
-    + if @checkpoint.is_placed() and @allowance > 0 { @allowance + 2 * @window } else { 0 }
+  words = @checkpoint.words_written()
+  10 * @elapsed
+    + 2 * words
+    + if @checkpoint.is_placed() { max(@allowance + @elapsed + words, 0) } else { 0 }
 }

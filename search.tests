@@ -1,6 +1,14 @@
 import ./assembly { assemble }
 import ./interpreter
 
+fn Search.examine_match(edit self, program: [Instruction], state: State) -> Lap? {
+  @note_match(state)
+  loop {
+    (_, lap) = @examine(program, state, 1)
+    if not @is_examining() { return lap }
+  }
+}
+
 test "fingerprints that collide don't make a loop" {
   // A search found these two pairs of words, which have the same fingerprint.
   var state = State.new([22_125, 914_685])
@@ -26,7 +34,7 @@ test "fingerprints that collide don't make a loop" {
     == (8, :matched_checkpoint)
 
   search.note_steps(8)
-  expect search.examine(program, state) is none and search.checkpoint.pc == 0
+  expect search.examine_match(program, state) is none and search.checkpoint.pc == 0
 }
 
 test "a window's search ends when its allowance has run out" {
@@ -36,7 +44,7 @@ test "a window's search ends when its allowance has run out" {
   _ = search.prepare(state)
   search.note_steps(1)
   search.allowance = 0
-  expect search.examine(assemble("jump 0"), state) is none
+  expect search.examine_match(assemble("jump 0"), state) is none
   expect not search.checkpoint.matches(0, state.cells)
 }
 
@@ -85,8 +93,8 @@ test "refuted matches use up a window's allowance" {
 
   // The allowance is 8, and each replay costs one for copying and one for its step.
   for _ in 0..4 {
-    expect search.examine(program, state) is none and search.checkpoint.pc == 0
+    expect search.examine_match(program, state) is none and search.checkpoint.pc == 0
   }
 
-  expect search.examine(program, state) is none and search.checkpoint.pc != 0
+  expect search.examine_match(program, state) is none and search.checkpoint.pc != 0
 }

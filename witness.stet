@@ -209,7 +209,8 @@ fn Job.advance(edit self, max_steps: Int) -> Int {
     steps,
     if pause == :matched_checkpoint { steps - 1 } else { steps },
   )
-  if pause == :matched_checkpoint { @lap = @search.examine(@program, @state) }
+  if pause == :matched_checkpoint { @search.note_match(@state) }
+  while @search.is_examining() { @lap = @search.examine(@program, @state, max_steps).1 }
   steps
 }
 

@@ -68,7 +68,7 @@ spec fn is_widened(wider: [u32], aside: [u32], origins: [u32]) -> Bool {
   }
 }
 
-// What `confirm` has found when it reports a repeat.
+// What a Confirmer has found when it reports a repeat.
 spec fn is_closed(program: [Instruction], start: State, aside: [u32], period: Int) -> Bool {
   period >= 1
     and is_unsteered(program, start, aside, period)
@@ -84,6 +84,39 @@ spec fn is_steady_outside(written: IndexSet, origins: [u32]) -> Bool {
 // A cell that the lap doesn't write is as it was at the start, and has no origin.
 spec fn is_confined(written: IndexSet, start: State, state: State, origins: [u32]) -> Bool {
   match_outside(written.flags, start.cells, state.cells) and is_steady_outside(written, origins)
+}
+
+// Every changed cell has an origin, and each origin is a changed cell that's to blame, however many
+// replays have passed it on.
+spec fn can_begin_replay(
+  program: [Instruction],
+  start: State,
+  period: Int,
+  written: IndexSet,
+  aside: [u32],
+) -> Bool {
+  end = start.after(program, period)
+  is_steady_outside(written, aside)
+    and agree(start, end, aside)
+    and origins_are_right(program, start, end, aside, 0)
+}
+
+// The spare machine and its origins are as they'd be if the replay had never paused.
+spec fn Confirmer.is_replaying(
+  self,
+  program: [Instruction],
+  start: State,
+  period: Int,
+  written: IndexSet,
+) -> Bool {
+  first = @progress.first_origins
+  can_begin_replay(program, start, period, written, first)
+    and @progress.aside.size == written.members.size
+    and (every at, cell in written.members { first.get(cell) == @progress.aside[at] })
+    and is_unsteered(program, start, first, @progress.steps)
+    and @spare == start.after(program, @progress.steps)
+    and @origins == origins_after(program, start, first, @progress.steps)
+    and @progress.reads_input == reads_within(program, start, @progress.steps)
 }
 
 // How far into its lap a machine is after that many steps.

@@ -14,10 +14,12 @@ pub proof fn Search.follows_run(
   steps: Int,
   checked: Int,
 ) {
-  require before.follows(program, start), before.has_ruled_out(program, 0)
+  require not before.is_examining(),
+    before.follows(program, start),
+    before.has_ruled_out(program, 0)
   require @checkpoint.watches_like(before.checkpoint), @elapsed == before.elapsed + steps
   require @checkpoint.tracks(start.after(program, steps).memory())
-  require @elapsed <= @window, @window == before.window, @origins == before.origins
+  require @elapsed <= @window, @window == before.window, identical(@confirmer, before.confirmer)
   require interpreter.has_noted(@checkpoint, before.checkpoint, program, start, steps)
   require steps >= 0, start.keeps_running(program, steps)
   require 0 <= checked <= steps, interpreter.passes_by(before.checkpoint, program, start, checked)
