@@ -43,7 +43,8 @@ pub type Verdict =
   | endless(Loop)
   // The job will never stop unless it's fed. Its loop reads input, which might release it.
   | waiting(Loop)
-  // The steps ran out first. The job may be slow, or its loop may be too long to have been seen.
+  // The steps or the work ran out first. The job may be slow, or its loop may be too long to have
+  // been seen and confirmed.
   | undecided
   // The job halted or faulted.
   | stopped(Stop)
@@ -68,7 +69,8 @@ pub type Job {
   pub readonly steps: Int = 0,
 }
   claim interpreter.is_code_of(@program, @code) and @code.size == @program.size
-  claim @search.follows(@program, @state) and @search.has_ruled_out(@program, 0)
+  claim @search.follows(@program, @state)
+    and @search.has_ruled_out(@program, Int(@search.is_examining()))
   claim if @lap is some(lap) {
     lap.is_true_of(@program, @state) and has_period(@program, @state, lap.period)
   }
@@ -118,6 +120,8 @@ pub fn Job.feed(edit self, bytes: [u8]) {
 }
 
 // Runs the job until there's a verdict, for at most `max_steps`. Call it again to carry on.
+// `max_steps` bounds the search's work too, so the job may take fewer steps, or none, while a long
+// lap is being replayed.
 pub fn Job.watch(edit self, max_steps: Int) -> Verdict {
   require max_steps >= 0
   claim terminates
@@ -127,7 +131,7 @@ pub fn Job.watch(edit self, max_steps: Int) -> Verdict {
   claim match result {
     :endless(found) => @never_stops() and @never_reads() and @is_in(found)
     :waiting(found) => @is_in(found) and @is_starved(found.period)
-    :undecided => @steps == old @steps + max_steps and @state.stop(@program) is none
+    :undecided => @state.stop(@program) is none
     :stopped(stop) => @state.stop(@program) == stop
   }
 
@@ -147,8 +151,13 @@ pub fn Job.watch(edit self, max_steps: Int) -> Verdict {
   spec one_copy = copying_cost((old @search).checkpoint.written)
   claim @work_since(old self) <= budget_per_step * max_steps + 2 * (one_copy + @steps - old @steps)
 
+  // An undecided call only takes fewer steps than it may if it has used up its budget.
+  claim if result is :undecided {
+    @steps == old @steps + max_steps or @work_since(old self) >= budget_per_step * max_steps
+  }
+
   spec start = @machine()
-  var steps_left = max_steps
+  var steps_left = max_steps, work_left = i128(max_steps) * budget_per_step
   loop {
     // The passes so far add up to one run of the plain machine.
     invariant start.runs_to(@machine(), max_steps - steps_left)
@@ -164,19 +173,41 @@ pub fn Job.watch(edit self, max_steps: Int) -> Verdict {
       @lap = none
     }
 
-    if steps_left == 0 { return :undecided }
+    // A match on the job's last step is still examined, for as long as the budget lasts.
+    limit = Int(min(work_left, if @search.is_examining() { max_steps } else { steps_left }))
+    if limit <= 0 { return :undecided }
     spec before = @machine()
-    steps = @advance(steps_left)
+    (steps, work) = @advance(limit)
     proof machine.runs_join(start, before, @machine(), max_steps - steps_left, steps)
     @steps = @steps.checked_add(steps) else search.too_many_steps()
     steps_left -= steps
+    work_left -= work
   }
 }
 
-// Runs the job until something needs attention, and returns how many steps it took.
-fn Job.advance(edit self, max_steps: Int) -> Int {
-  require max_steps >= 1, @lap is none, @state.stop(@program) is none
+// Takes or replays up to `limit` steps. Returns how many the job took, and all the work it did.
+fn Job.advance(edit self, limit: Int) -> (Int, Int) {
+  require limit >= 1, @lap is none, @state.stop(@program) is none
   claim never panics except [search.too_many_steps, confirm.lap_differs]
+  claim 0 <= result.0 <= limit
+  claim (old self).machine().runs_to(@machine(), result.0)
+  claim @steps == old @steps and @state.cells.size == (old @state).cells.size
+  claim confirm.work() + @search.credit() <= (old @search).credit() + work_per_step * result.0
+
+  if @search.is_examining() {
+    (work, lap) = @search.examine(@program, @state, limit)
+    @lap = lap
+    return (0, work)
+  }
+
+  copying = @search.preparing_cost()
+  steps = @run(limit)
+  (steps, copying + steps)
+}
+
+// Runs the job until something needs attention, and returns how many steps it took.
+fn Job.run(edit self, max_steps: Int) -> Int {
+  require max_steps >= 1, @lap is none, @state.stop(@program) is none, not @search.is_examining()
   claim 1 <= result <= max_steps
   claim (old self).machine().runs_to(@machine(), result)
   claim @steps == old @steps and @state.cells.size == (old @state).cells.size
@@ -210,7 +241,6 @@ fn Job.advance(edit self, max_steps: Int) -> Int {
     if pause == :matched_checkpoint { steps - 1 } else { steps },
   )
   if pause == :matched_checkpoint { @search.note_match(@state) }
-  while @search.is_examining() { @lap = @search.examine(@program, @state, max_steps).1 }
   steps
 }
 

@@ -67,6 +67,21 @@ const loads = [
     memory_words: 1 << 26,
     max_steps: 2 * billion,
   },
+  // A loop that writes every word of 64 MB, all of which are set aside.
+  Load {
+    name: "counters",
+    source: """
+      pass: set r1, 0
+      word: load r2, [r1]
+            add r2, r2, 1
+            store r2, [r1]
+            add r1, r1, 1
+            blt r1, 16000000, word
+            jump pass
+      """,
+    memory_words: 16_000_000,
+    max_steps: 2 * billion,
+  },
   // A job that adds up its input, and then waits for more.
   Load {
     name: "input",

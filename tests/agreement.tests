@@ -9,7 +9,7 @@ test "a watched job computes what the model does, however it's paused and fed" (
   var rng = random.new(seed)
   for _ in 0..20 {
     var model = Model { program: any_program(edit rng), memory: any_memory(edit rng) }
-    var job = Job.new(model.program, model.memory)
+    var job = Job.new(model.program, model.memory), search_work = 0
     for _ in 0..10 {
       bytes = if rng.chance(0.3) { rng.bytes(rng.below(4)) } else { List<u8>() }
       job.feed(bytes)
@@ -25,7 +25,12 @@ test "a watched job computes what the model does, however it's paused and fed" (
 
       match verdict {
         :stopped(stop) => expect model.stop() == stop
-        :undecided => expect model.stop() is none and steps == max_steps
+        :undecided => {
+          // A call that falls short has spent the rest of its budget on the search, which never
+          // does more than 14 for each step of the job's life.
+          if steps < max_steps { search_work += 15 * max_steps - steps }
+          expect model.stop() is none and search_work <= 14 * job.steps
+        }
         :endless(_) => expect model.stop() is none
         :waiting(_) => expect model.stop() is none and model.inbox.is_empty()
       }

@@ -31,6 +31,16 @@ test "a short call doesn't replay the whole of a long lap" {
   expect job.watch(1000) == :endless(one_pass) and job.steps == 4050
 }
 
+test "a call that takes no steps does all the work that it may" {
+  max_steps = each(1, 7, 50)
+  var job = job_of(endless_passes), calls = 1
+  expect job.watch(4049) == :undecided
+  while job.watch(max_steps) is :undecided { calls += 1 }
+
+  // That was the lap's last step, a copy of the registers and one replay.
+  expect calls == (1 + 1 + one_pass.period).ceil_div(work_per_step * max_steps)
+}
+
 fn any_job(edit rng: Rng) -> Job {
   program = if rng.chance(0.5) {
     any_program(edit rng)
@@ -80,6 +90,15 @@ test "the size of the calls changes neither the verdict nor its step" (seed: u64
   }
 }
 
+test "a first call needs no more than the job's own steps to get its verdict" (seed: u64) {
+  var rng = random.new(seed)
+  for _ in 0..10 {
+    var job = any_job(edit rng)
+    (verdict, steps) = ending_of(job, 1, edit rng) else continue
+    expect job.watch(steps) == verdict
+  }
+}
+
 // Callers rely on these steps, so a change to the search's windows or allowance should be noticed.
 test "made-up jobs get their verdicts at the recorded steps" {
   largest_call = each(1, 30, 3000)
@@ -116,6 +135,24 @@ test "the search can be restarted after any call" {
     expect restarted.watch(100_000) == :endless(one_pass)
     if job.watch(0) is not :undecided { break }
     _ = job.watch(1)
+  }
+}
+
+test "a restart leaves nothing of an unfinished replay behind" (seed: u64) {
+  var rng = random.new(seed)
+  for _ in 0..5 {
+    var paused = any_job(edit rng), whole = copy paused
+    for _ in 0..300 {
+      steps_before = paused.steps
+      _ = paused.watch(1)
+      if paused.steps == steps_before and rng.chance(0.3) { break }
+    }
+
+    // A first call finishes each replay, so this one is restarted with none under way.
+    if whole.watch(paused.steps) is not :undecided { continue }
+    paused.restart_search()
+    whole.restart_search()
+    expect ending_of(paused, 5, edit rng) == ending_of(whole, 3000, edit rng)
   }
 }
 
