@@ -129,6 +129,7 @@ pub type Confirmer {
   origins: Origins,
   progress: Progress = Progress {},
 }
+  claim @origins.size == @spare.cells.size
 
 // How far a replay has got. It has no steps if the next replay is still to begin.
 type Progress {
@@ -150,20 +151,32 @@ pub fn Confirmer.catch_up(edit self, state: State, written: IndexSet) {
 
 // Takes on the lap from `start` to `end`, in which the machine got no input.
 pub fn Confirmer.begin(edit self, start: State, end: State, written: IndexSet) {
+  claim @is_busy and @spare == old @spare and @progress.steps == old @progress.steps
+  claim every program: List<Instruction>, period: Int {
+    if (old self).is_clear()
+        and (old self).is_confined_to(start, written)
+        and period >= 1
+        and start.pc == end.pc
+        and is_lap(program, start, end, period, written) {
+      @is_confirming(program, start, period, written)
+    }
+  } by {
+    others_stay(program, start, period, written, old @origins, period)
+  }
+
   mark_changes(written, start, end, edit @origins)
   @is_busy = true
 }
 
 // Drops the lap, whether or not there's been a finding.
 pub fn Confirmer.clear(edit self, written: IndexSet) {
+  require written.flags.size == @spare.cells.size
   claim @spare == old @spare and not @is_busy and @progress.steps == 0
-  claim @origins.size == old @origins.size
   claim if is_steady_outside(written, old @origins) { is_blank(@origins) }
 
   for at, cell in written.members {
     invariant match_outside(written.flags, @origins, old @origins)
-      or written.flags.size != @origins.size
-    invariant every done in written.members[..at] { @origins.get(done) == steady }
+    invariant every done in written.members[..at] { @origins[done] == steady }
 
     @origins[cell] = steady
   }
@@ -184,7 +197,8 @@ pub fn Confirmer.resume(
   limit: Int,
   edit allowance: Int,
 ) -> Finding? {
-  require 1 <= period <= max_period, limit >= 1
+  require 1 <= period <= max_period, limit >= 1, written.members.size >= register_count
+  require start.cells.size == @spare.cells.size == written.flags.size
   spec is_ready = (old self).is_confirming(program, start, period, written)
     and (old self).is_paid_from(old allowance, written)
   claim if is_ready { lap_differs never called }
@@ -199,10 +213,8 @@ pub fn Confirmer.resume(
       and allowance < old allowance
   }
 
-  claim if is_ready {
-    work() == old allowance - allowance <= copying_cost(written) + limit
-  }
-
+  claim work() == old allowance - allowance
+  claim 0 <= old allowance - allowance <= copying_cost(written) + limit
   claim if is_ready {
     allowance == old allowance or allowance > -(copying_cost(written) + period)
   }
@@ -214,32 +226,117 @@ pub fn Confirmer.resume(
     allowance -= copying_cost(written)
   }
 
-  steps = min(limit, period - @progress.steps)
-  match replay(program, edit @spare, steps, edit @origins) {
-    :steered(origin, taken) => {
-      allowance -= taken
-      :steered_by(origin)
+  prove if is_ready { @is_replaying(program, start, period, written) }
+  done = @progress.steps
+  steerer = @replay_more(program, start, period, written, min(limit, period - done))
+  allowance -= @progress.steps - done
+  if steerer is some(origin) { return :steered_by(origin) }
+  if @progress.steps < period { return none }
+  @end_replay(program, start, period, written)
+}
+
+// Replays that many steps, unless it comes to one that's steered. Then it returns that origin.
+fn Confirmer.replay_more(
+  edit self,
+  program: [Instruction],
+  start: State,
+  period: Int,
+  written: IndexSet,
+  steps: Int,
+) -> u32? {
+  require 1 <= steps <= period, 0 <= @progress.steps <= period - steps
+  spec is_ready = (old self).is_replaying(program, start, period, written)
+  spec done = (old @progress).steps
+  claim never panics except [lap_differs]
+  claim if is_ready { lap_differs never called }
+  claim if is_ready and result is none { @is_replaying(program, start, period, written) }
+  claim if is_ready { @is_confined_to(start, written) }
+  claim if is_ready and result is some(origin) {
+    has_changed(start, start.after(program, period), origin) and controls(program, start, origin)
+  }
+
+  claim @is_busy == old @is_busy and @progress.aside == (old @progress).aside
+  claim work() == @progress.steps - done
+  claim done <= @progress.steps <= done + steps
+  claim if result is none { @progress.steps == done + steps }
+
+  spec first = @progress.first_origins
+  proof if is_ready { replays_add_up(program, start, first, done, steps) }
+  outcome = replay(program, edit @spare, steps, edit @origins)
+  taken = if outcome is :steered(_, before) { before } else { steps }
+  @progress.steps += taken
+  proof if is_ready {
+    origins_add_up(program, start, first, done, taken)
+    replays_add_up(program, start, first, done, taken)
+    others_stay(program, start, period, written, first, done + taken)
+  }
+
+  match outcome {
+    :steered(origin, _) => {
+      proof if is_ready {
+        steering_origin_controls(
+          program,
+          start,
+          start.after(program, period),
+          first,
+          done + taken,
+          origin,
+        )
+      }
+
+      origin
     }
     :completed(reads_input) => {
-      allowance -= steps
-      @progress.steps += steps
       if reads_input { @progress.reads_input = true }
-      if @progress.steps == period { @end_replay(written) } else { none }
+      none
     }
   }
 }
 
-fn Confirmer.end_replay(edit self, written: IndexSet) -> Finding? {
+// Returns none if the lap has to be replayed again.
+fn Confirmer.end_replay(
+  edit self,
+  program: [Instruction],
+  start: State,
+  period: Int,
+  written: IndexSet,
+) -> Finding? {
+  require @progress.steps == period >= 1
+  require @progress.aside.size == written.members.size, @origins.size == written.flags.size
+  spec is_ready = (old self).is_replaying(program, start, period, written)
+    and (old self).is_confined_to(start, written)
+  claim @is_busy == old @is_busy and @progress.steps == 0
+  claim if is_ready { @is_confined_to(start, written) }
+  claim if is_ready and result is some(finding) {
+    finding.is_true_of(program, start, start.after(program, period), period)
+  }
+
+  claim if is_ready and result is none {
+    can_begin_replay(program, start, period, written, @origins)
+  }
+
+  spec before = @progress.first_origins
+  spec after = @origins
   done = replace(edit @progress, Progress {})
   if has_spread(written, done.aside, @origins) {
     // A cell can depend on a counter and happen not to have changed yet, as its high bits do.
     widen(written, done.aside, edit @origins)
+    proof if is_ready {
+      prove is_widened(@origins, before, after)
+      widened_origins_are_right(program, start, before, @origins, period)
+    }
+
     return none
   }
 
   // This leaves out a cell that only held something stale when the lap began.
-  set_aside = cells_in(written, @origins)
-  :repeats(Lap { period: done.steps, set_aside, reads_input: done.reads_input })
+  lap = Lap { period, set_aside: cells_in(written, @origins), reads_input: done.reads_input }
+  proof if is_ready {
+    prove covers(before, after)
+    closed_lap_is_true(program, start, before, lap)
+  }
+
+  :repeats(lap)
 }
 
 // Makes each cell that changed its own origin.
@@ -424,7 +521,6 @@ pub spec fn Confirmer.is_confirming(
   written: IndexSet,
 ) -> Bool {
   @is_busy
-    and is_lap(program, start, start.after(program, period), period, written)
     and @is_confined_to(start, written)
     and 0 <= @progress.steps < period
     and if @progress.steps == 0 {

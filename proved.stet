@@ -32,3 +32,18 @@ pub fn watch_from_the_start(
   proof if job.machine().stop() is not none { machine.stays_stopped(plain, job.steps, max_steps) }
   (job, verdict)
 }
+
+// However short the calls are, in the end they come to the job's next step, or to a verdict.
+pub fn watch_for_a_step(edit job: Job) -> Verdict {
+  claim terminates
+  claim result is not :undecided or job.steps == old job.steps + 1
+
+  steps_before = job.steps
+  loop {
+    invariant job.steps == steps_before
+    decreases job.credit()
+
+    verdict = job.watch(1)
+    if verdict is not :undecided or job.steps > steps_before { return verdict }
+  }
+}

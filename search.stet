@@ -79,6 +79,16 @@ pub fn Search.note_input(edit self, was_last: Bool) {
 
 // The job mustn't take another step until `examine` has finished with the match.
 pub fn Search.note_match(edit self, state: State) {
+  claim @is_examining()
+  claim every program: List<Instruction> {
+    if (old self).follows(program, state)
+        and not (old self).is_examining()
+        and @elapsed >= 1
+        and state.pc == @checkpoint.pc {
+      @follows(program, state)
+    }
+  }
+
   @confirmer.begin(@checkpoint.saved, state, @checkpoint.written)
 }
 
@@ -98,11 +108,9 @@ pub fn Search.examine(edit self, program: [Instruction], state: State, limit: In
     @follows(program, state) and @has_ruled_out(program, Int(@is_examining()))
   }
 
-  claim if is_ready { confirm.work() + @credit() <= (old self).credit() }
-  claim if is_ready {
-    confirm.work() == result.0 <= limit + copying_cost((old @checkpoint).written)
-  }
-
+  claim if is_ready { result.0 + @credit() <= (old self).credit() }
+  claim confirm.work() == result.0
+  claim 0 <= result.0 <= limit + copying_cost((old @checkpoint).written)
   claim if is_ready { result.0 >= 1 or not @is_examining() }
 
   allowed = @allowance

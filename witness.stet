@@ -91,6 +91,8 @@ pub type Job {
     confirm.work() + @search.credit()
       <= (old @search).credit() + work_per_step * (@steps - old @steps)
   }
+  // Only `watch` runs, replays or copies the machine.
+  claim every pub method except [watch] { confirm.work() == 0 and @steps == old @steps }
 
 // The machine starts at the first instruction, with zero in every register and a copy of `memory`.
 pub fn Job.new(program: [Instruction], memory: [u32]) -> Job {
@@ -156,32 +158,73 @@ pub fn Job.watch(edit self, max_steps: Int) -> Verdict {
     @steps == old @steps + max_steps or @work_since(old self) >= budget_per_step * max_steps
   }
 
-  spec start = @machine()
-  var steps_left = max_steps, work_left = i128(max_steps) * budget_per_step
-  loop {
-    // The passes so far add up to one run of the plain machine.
-    invariant start.runs_to(@machine(), max_steps - steps_left)
+  // That can only be on work that earlier calls left, so it doesn't happen to a new job.
+  claim if result is :undecided and @steps < old @steps + max_steps {
+    @credit() < (old self).credit()
+  }
 
-    // A job that's in a lap hasn't stopped.
-    prove @lap is none or @state.after(@program, Steps { count: 0 }.count).stop(@program) is none
-    if @state.stop(@program) is some(stop) { return :stopped(stop) }
-    if @lap is some(lap) {
-      proof lap_gives_verdict(self, lap)
-      proof never_finishes(start, @machine(), max_steps - steps_left, lap)
-      if not lap.reads_input { return :endless(describe(lap)) }
-      if @inbox.is_empty() { return :waiting(describe(lap)) }
-      @lap = none
-    }
+  @spend_budget(max_steps)
+
+  // A job that's in a lap hasn't stopped.
+  prove @lap is none or @state.after(@program, Steps { count: 0 }.count).stop(@program) is none
+  if @state.stop(@program) is some(stop) { return :stopped(stop) }
+  lap = @lap else return :undecided
+  proof lap_gives_verdict(self, lap)
+  proof never_finishes((old self).machine(), @machine(), @steps - old @steps, lap)
+  if lap.reads_input { :waiting(describe(lap)) } else { :endless(describe(lap)) }
+}
+
+// A lap that reads is no verdict while there's input, which might release it.
+fn Job.is_decided(self) -> Bool {
+  @state.stop(@program) is not none
+    or (@lap is some(lap) and (not lap.reads_input or @inbox.is_empty()))
+}
+
+// Works until the job is decided, or the call's steps or its budget run out.
+fn Job.spend_budget(edit self, max_steps: Int) {
+  require max_steps >= 0
+  spec one_copy = copying_cost((old @search).checkpoint.written)
+  claim terminates
+  claim never panics except [search.too_many_steps, confirm.lap_differs]
+  claim confirm.lap_differs never called
+  claim (old self).machine().runs_to(@machine(), @steps - old @steps)
+  claim old @steps <= @steps <= old @steps + max_steps
+  claim confirm.work() + @credit() <= (old self).credit() + work_per_step * (@steps - old @steps)
+  claim @work_since(old self) <= budget_per_step * max_steps + 2 * (one_copy + @steps - old @steps)
+  claim if (old self).is_decided() { identical(self, old self) }
+  claim if not @is_decided() {
+    @lap is none and (@steps == old @steps + max_steps or @credit() < (old self).credit())
+  }
+
+  claim if not @is_decided() {
+    @steps == old @steps + max_steps or @work_since(old self) >= budget_per_step * max_steps
+  }
+
+  budget = i128(max_steps) * budget_per_step
+  var steps_left = max_steps, spent = i128(0)
+  while not @is_decided() {
+    // The passes so far add up to one run of the plain machine.
+    invariant (old self).machine().runs_to(@machine(), @steps - old @steps)
+    invariant @steps == old @steps + max_steps - steps_left and 0 <= steps_left <= max_steps
+    invariant confirm.work() + @credit()
+      <= (old self).credit() + work_per_step * (@steps - old @steps)
+    invariant spent == @work_since(old self)
+    invariant 0 <= spent <= budget + 2 * (one_copy + @steps - old @steps)
+    invariant spent + @credit() <= (old self).credit() + budget_per_step * (@steps - old @steps)
+    invariant @search.checkpoint.words_written() < one_copy + @steps - old @steps
+    invariant if (old self).is_decided() { identical(self, old self) }
+    decreases (max(budget - spent, 0), Int(@search.is_examining()))
+
+    @lap = none
 
     // A match on the job's last step is still examined, for as long as the budget lasts.
-    limit = Int(min(work_left, if @search.is_examining() { max_steps } else { steps_left }))
-    if limit <= 0 { return :undecided }
+    limit = min(budget - spent, if @search.is_examining() { max_steps } else { steps_left })
+    if limit <= 0 { return }
     spec before = @machine()
-    (steps, work) = @advance(limit)
-    proof machine.runs_join(start, before, @machine(), max_steps - steps_left, steps)
-    @steps = @steps.checked_add(steps) else search.too_many_steps()
+    (steps, work) = @advance(Int(limit))
+    proof machine.runs_join((old self).machine(), before, @machine(), max_steps - steps_left, steps)
     steps_left -= steps
-    work_left -= work
+    spent += work
   }
 }
 
@@ -189,10 +232,16 @@ pub fn Job.watch(edit self, max_steps: Int) -> Verdict {
 fn Job.advance(edit self, limit: Int) -> (Int, Int) {
   require limit >= 1, @lap is none, @state.stop(@program) is none
   claim never panics except [search.too_many_steps, confirm.lap_differs]
-  claim 0 <= result.0 <= limit
+  claim 0 <= result.0 <= min(limit, result.1)
+  claim if (old @search).is_examining() { result.0 == 0 }
   claim (old self).machine().runs_to(@machine(), result.0)
-  claim @steps == old @steps and @state.cells.size == (old @state).cells.size
-  claim confirm.work() + @search.credit() <= (old @search).credit() + work_per_step * result.0
+  claim @steps == old @steps + result.0 and @state.cells.size == (old @state).cells.size
+  claim result.1 + @credit() <= (old self).credit() + budget_per_step * result.0
+  claim confirm.work() + @credit() <= (old self).credit() + work_per_step * result.0
+  claim result.1 == @work_since(old self)
+  claim result.1 <= limit + 2 * copying_cost((old @search).checkpoint.written)
+  claim @search.checkpoint.words_written() <= (old @search).checkpoint.words_written() + result.0
+  claim result.1 >= 1 or ((old @search).is_examining() and not @search.is_examining())
 
   if @search.is_examining() {
     (work, lap) = @search.examine(@program, @state, limit)
@@ -202,16 +251,21 @@ fn Job.advance(edit self, limit: Int) -> (Int, Int) {
 
   copying = @search.preparing_cost()
   steps = @run(limit)
+  @steps = @steps.checked_add(steps) else search.too_many_steps()
   (steps, copying + steps)
 }
 
 // Runs the job until something needs attention, and returns how many steps it took.
 fn Job.run(edit self, max_steps: Int) -> Int {
   require max_steps >= 1, @lap is none, @state.stop(@program) is none, not @search.is_examining()
+  claim never panics except [search.too_many_steps]
   claim 1 <= result <= max_steps
   claim (old self).machine().runs_to(@machine(), result)
   claim @steps == old @steps and @state.cells.size == (old @state).cells.size
-  claim confirm.work() + @search.credit() <= (old @search).credit() + work_per_step * result
+  claim (old @search).preparing_cost() + @credit() <= (old self).credit() + work_per_step * result
+  claim confirm.work() + @credit() <= (old self).credit() + work_per_step * result
+  claim @work_since(old self) == (old @search).preparing_cost()
+  claim @search.checkpoint.words_written() <= (old @search).checkpoint.words_written() + result
 
   limit = min(max_steps, @search.prepare(@state))
   if @state.is_reading(@program) and @inbox.pop_front() is some(byte) {
@@ -268,6 +322,8 @@ fn describe(lap: Lap) -> Loop {
 internal spec fn Job.machine(self) -> Machine {
   Machine { program: @program, state: @state, inbox: @inbox.items() }
 }
+
+internal spec fn Job.credit(self) -> Int { @search.credit() }
 
 // The steps that a call has taken or replayed, and the copying that it has done. A step that uses
 // up a byte is a plain one, so `confirm.work` has it already.

@@ -96,7 +96,8 @@ spec fn can_begin_replay(
   aside: [u32],
 ) -> Bool {
   end = start.after(program, period)
-  is_steady_outside(written, aside)
+  is_lap(program, start, end, period, written)
+    and is_steady_outside(written, aside)
     and agree(start, end, aside)
     and origins_are_right(program, start, end, aside, 0)
 }
@@ -124,6 +125,46 @@ spec fn phase(steps: Int, period: Int) -> Int {
   claim if period >= 1 { 0 <= result < period }
 
   if steps < period or period < 1 { max(steps, 0) } else { phase(steps - period, period) }
+}
+
+proof fn origins_add_up(program: [Instruction], start: State, aside: [u32], done: Int, steps: Int) {
+  require done >= 0, steps >= 0
+
+  spec paused = start.after(program, done)
+  claim paused.after(program, steps) == start.after(program, done + steps)
+  claim origins_after(program, paused, origins_after(program, start, aside, done), steps)
+    == origins_after(program, start, aside, done + steps)
+
+  if steps > 0 { origins_add_up(program, start, aside, done, steps - 1) }
+}
+
+// A replay that pauses after `done` steps meets the same things as one that doesn't.
+proof fn replays_add_up(program: [Instruction], start: State, aside: [u32], done: Int, steps: Int) {
+  require done >= 0, steps >= 0, is_unsteered(program, start, aside, done)
+
+  spec paused = start.after(program, done)
+  claim if start.keeps_running(program, done + steps) { paused.keeps_running(program, steps) }
+  claim if is_unsteered(program, paused, origins_after(program, start, aside, done), steps) {
+    is_unsteered(program, start, aside, done + steps)
+  }
+
+  claim reads_within(program, start, done + steps)
+    == (reads_within(program, start, done) or reads_within(program, paused, steps))
+
+  origins = origins_after(program, start, aside, done)
+  prove every step in 0..steps {
+    paused.after(program, step) == start.after(program, done + step)
+  } by {
+    origins_add_up(program, start, aside, done, step)
+  }
+
+  prove every step in done..done + steps {
+    start.after(program, step) == paused.after(program, step - done)
+      and origins_after(program, start, aside, step)
+        == origins_after(program, paused, origins, step - done)
+  } by {
+    origins_add_up(program, start, aside, done, step - done)
+  }
 }
 
 proof fn others_stay(
