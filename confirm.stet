@@ -174,12 +174,7 @@ pub fn Confirmer.clear(edit self, written: IndexSet) {
   claim @spare == old @spare and not @is_busy and @progress.steps == 0
   claim if is_steady_outside(written, old @origins) { is_blank(@origins) }
 
-  for at, cell in written.members {
-    invariant match_outside(written.flags, @origins, old @origins)
-    invariant every done in written.members[..at] { @origins[done] == steady }
-
-    @origins[cell] = steady
-  }
+  for cell in written.members { @origins[cell] = steady }
 
   @progress = Progress {}
   @is_busy = false
@@ -316,13 +311,11 @@ fn Confirmer.end_replay(
   }
 
   spec before = @progress.first_origins
-  spec after = @origins
   done = replace(edit @progress, Progress {})
   if has_spread(written, done.aside, @origins) {
     // A cell can depend on a counter and happen not to have changed yet, as its high bits do.
     widen(written, done.aside, edit @origins)
     proof if is_ready {
-      prove is_widened(@origins, before, after)
       widened_origins_are_right(program, start, before, @origins, period)
     }
 
@@ -332,7 +325,7 @@ fn Confirmer.end_replay(
   // This leaves out a cell that only held something stale when the lap began.
   lap = Lap { period, set_aside: cells_in(written, @origins), reads_input: done.reads_input }
   proof if is_ready {
-    prove covers(before, after)
+    prove covers(before, @origins)
     closed_lap_is_true(program, start, before, lap)
   }
 

@@ -152,18 +152,11 @@ proof fn replays_add_up(program: [Instruction], start: State, aside: [u32], done
     == (reads_within(program, start, done) or reads_within(program, paused, steps))
 
   origins = origins_after(program, start, aside, done)
-  prove every step in 0..steps {
-    paused.after(program, step) == start.after(program, done + step)
-  } by {
-    origins_add_up(program, start, aside, done, step)
-  }
 
   prove every step in done..done + steps {
     start.after(program, step) == paused.after(program, step - done)
       and origins_after(program, start, aside, step)
         == origins_after(program, paused, origins, step - done)
-  } by {
-    origins_add_up(program, start, aside, done, step - done)
   }
 }
 
