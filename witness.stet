@@ -200,8 +200,9 @@ fn Job.spend_budget(edit self, max_steps: Int) {
     @steps == old @steps + max_steps or @work_since(old self) >= budget_per_step * max_steps
   }
 
-  budget = i128(max_steps) * budget_per_step
-  var steps_left = max_steps, spent = i128(0)
+  // A budget that's too large to count can't be used up.
+  budget = max_steps.checked_mul(budget_per_step)
+  var steps_left = max_steps, spent = 0
   while not @is_decided() {
     // The passes so far add up to one run of the plain machine.
     invariant (old self).machine().runs_to(@machine(), @steps - old @steps)
@@ -209,27 +210,28 @@ fn Job.spend_budget(edit self, max_steps: Int) {
     invariant confirm.work() + @credit()
       <= (old self).credit() + work_per_step * (@steps - old @steps)
     invariant spent == @work_since(old self)
-    invariant 0 <= spent <= budget + 2 * (one_copy + @steps - old @steps)
+    invariant 0 <= spent <= budget_per_step * max_steps + 2 * (one_copy + @steps - old @steps)
     invariant spent + @credit() <= (old self).credit() + budget_per_step * (@steps - old @steps)
     invariant @search.checkpoint.words_written() < one_copy + @steps - old @steps
     invariant if (old self).is_decided() { identical(self, old self) }
-    decreases (max(budget - spent, 0), Int(@search.is_examining()))
+    decreases (max(budget_per_step * max_steps - spent, 0), Int(@search.is_examining()))
 
     @lap = none
 
     // A match on the job's last step is still examined, for as long as the budget lasts.
-    limit = min(budget - spent, if @search.is_examining() { max_steps } else { steps_left })
+    var limit = if @search.is_examining() { max_steps } else { steps_left }
+    if budget is some(most) { limit = min(limit, most - spent) }
     if limit <= 0 { return }
     spec before = @machine()
-    (steps, work) = @advance(Int(limit))
+    (steps, work) = @advance(limit)
     proof machine.runs_join((old self).machine(), before, @machine(), max_steps - steps_left, steps)
     steps_left -= steps
-    spent += work
+    spent = spent.checked_add(work) else search.too_many_steps()
   }
 }
 
 // Takes or replays up to `limit` steps. Returns how many the job took, and all the work it did.
-fn Job.advance(edit self, limit: Int) -> (Int, Int) {
+inline fn Job.advance(edit self, limit: Int) -> (Int, Int) {
   require limit >= 1, @lap is none, @state.stop(@program) is none
   claim never panics except [search.too_many_steps, confirm.lap_differs]
   claim 0 <= result.0 <= min(limit, result.1)
@@ -243,11 +245,7 @@ fn Job.advance(edit self, limit: Int) -> (Int, Int) {
   claim @search.checkpoint.words_written() <= (old @search).checkpoint.words_written() + result.0
   claim result.1 >= 1 or ((old @search).is_examining() and not @search.is_examining())
 
-  if @search.is_examining() {
-    (work, lap) = @search.examine(@program, @state, limit)
-    @lap = lap
-    return (0, work)
-  }
+  if @search.is_examining() { return (0, @examine(limit)) }
 
   copying = @search.preparing_cost()
   steps = @run(limit)
@@ -255,8 +253,18 @@ fn Job.advance(edit self, limit: Int) -> (Int, Int) {
   (steps, copying + steps)
 }
 
+// Replays up to `limit` steps of the lap that's suspected, and returns the work that it did.
+fn Job.examine(edit self, limit: Int) -> Int {
+  require limit >= 1, @search.is_examining()
+  claim never panics except [confirm.lap_differs]
+
+  (work, lap) = @search.examine(@program, @state, limit)
+  @lap = lap
+  work
+}
+
 // Runs the job until something needs attention, and returns how many steps it took.
-fn Job.run(edit self, max_steps: Int) -> Int {
+inline fn Job.run(edit self, max_steps: Int) -> Int {
   require max_steps >= 1, @lap is none, @state.stop(@program) is none, not @search.is_examining()
   claim never panics except [search.too_many_steps]
   claim 1 <= result <= max_steps
