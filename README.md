@@ -30,7 +30,7 @@ That prints `endless, with a period of 3 steps`. demo/main.stet has three publis
 |-|-|
 | `assemble(source)` | Reads a program, or fails with the line and the problem. You can also build a list of `Instruction`s yourself. |
 | `Job.new(program, memory)` | Makes a machine at instruction 0, with zero in every register and a copy of `memory`. |
-| `job.watch(max_steps)` | Runs the job until there's a verdict or the steps run out. Call it again to carry on. |
+| `job.watch(max_steps)` | Runs the job until there's a verdict, or the steps or the call's budget run out. Call it again to carry on. |
 | `job.feed(bytes)` | Queues input for the job to read. |
 | `job.restart_search()` | Looks for short loops again. Use it on a job that has run for hours and may only just have got stuck. |
 | `job.steps`, `job.pc()`, `job.registers()`, `job.memory()` | Show how far the job has got. |
@@ -39,8 +39,13 @@ That prints `endless, with a period of 3 steps`. demo/main.stet has three publis
 |-|-|
 | `:endless(found)` | The job will never stop, whatever it's fed. `found` has the period in steps, and the registers and addresses that were set aside. |
 | `:waiting(found)` | The job will never stop unless it's fed. Its loop reads input, which might release it. |
-| `:undecided` | No repeat was confirmed in those steps. The job may or may not finish. |
+| `:undecided` | No repeat has been confirmed yet. The job may or may not finish. |
 | `:stopped(reason)` | The job halted, or used an address or an instruction that doesn't exist. |
+
+## Short calls
+A short call comes back soon, however long the job has run and however long its loop is. A call's *budget* is **15 times its `max_steps`**, counting 1 for each step that the job takes, each step that's replayed, each word that's copied and each copy of the registers. There's one exception: a call may also make a fixed number of passes over the registers and the words that the job has written, and sort those that are set aside.
+
+A call that has used up its budget returns undecided, even if the job has taken fewer than `max_steps`, or none. Later calls carry the work on, and `feed` and `restart_search` may come between any two of them. If the job gets all of its input at the start and the search isn't restarted, the sizes of the calls change neither its verdict nor the `job.steps` at which that comes.
 
 ## The machine
 It has 16 registers, r0 to r15, and up to 2^30 words of memory, addressed by the word. Words have 32 bits, and arithmetic is unsigned and wraps. The program is kept apart from memory.
@@ -60,7 +65,7 @@ Below, `x` is a register, a number, a label, or a register plus or minus a numbe
 ## How it works
 1. **Search** (search.stet). By Brent's method, the machine is compared with one checkpoint, which moves up to it after windows of steps that double.
 2. **Match** (checkpoint.stet). Only watched cells are compared: memory by a fingerprint that each store updates, and registers directly. A new checkpoint watches none. It also notes which words are stored to. The others are still as it saved them, so they're never copied or compared.
-3. **Confirm** (confirm.stet). On a match, the actual contents of the registers and of every word that was stored to are compared. The lap is replayed, and each value that differs is followed through every copy and calculation. If none can ever reach a branch or an address, the loop is confirmed. If one does, its cell is watched from then on, and the search goes on.
+3. **Confirm** (confirm.stet). On a match, the actual contents of the registers and of every word that was stored to are compared. The lap is replayed on a spare machine, over as many calls as it takes, while the job stays where it is. Each value that differs is followed through every copy and calculation. If none can ever reach a branch or an address, the loop is confirmed. If one does, its cell is watched from then on, and the search goes on.
 
 A word is set aside whole or not at all. If a loop branches on even one bit of a 32-bit counter, it's undecided until that counter wraps.
 
@@ -75,7 +80,8 @@ The proofs compare a job with the *plain machine* of machine.stet, which takes o
 - A job that would finish with the input that it has is never declared endless or waiting.
 - One that's declared endless never halts or faults, whatever input it gets. Nor does it ever come to a `read`, even one whose byte it would ignore.
 - One that's declared waiting has no unread input, asks for some within one period, and never halts or faults unless it's fed.
-- One that's declared stopped has stopped for that reason. One that's undecided hasn't stopped, and has taken exactly `max_steps`.
+- One that's declared stopped has stopped for that reason. One that's undecided hasn't stopped. It has taken exactly `max_steps`, unless the call used up its budget.
+- A new job that would finish within its first call's `max_steps` is declared stopped by that call.
 - Once a job is endless, later calls give the same verdict and run it no further. So too for a waiting job, until it's fed a byte.
 
 **So is what they say of the loop,** if it gets no more input. A register or word *controls* the job if its value ever reaches a branch or an address, by any copies and calculations (control.stet).
@@ -87,18 +93,24 @@ The proofs compare a job with the *plain machine* of machine.stet, which takes o
 None of this supposes that fingerprints never collide. Before each verdict of endless or waiting, all that the lap wrote is compared by its actual contents, and the rest of memory is proved not to have changed.
 
 **The work is bounded.**
-- `watch` always returns, unless memory runs out. Given a `max_steps` that isn't negative, it only panics when its counts of steps overflow, which would take decades.
-- Over a job's life, replaying laps and copying the machine cost at most 14 times its steps. That counts 1 for each step that's replayed. Each time that a replay begins or the checkpoint moves, it counts 1 for the registers and 1 for each word that's copied. It's a count and not a time, and it leaves out the other passes over those words, which compare them, put them back and sort those that are set aside. It doesn't bound a single call.
+- `watch` always returns, unless memory runs out. Given a `max_steps` that isn't negative, it only panics when its counts of steps or work overflow, which would take decades.
+- A call's work is at most its budget, and two more copies of the registers and the written words. Those words are counted as the ones written since the checkpoint when the call began, and one more for each step that it took.
+- Calls of `watch(1)` always come to the job's next step or to a verdict in the end.
+- `feed` and `restart_search` neither run, replay nor copy the machine.
+- Over a job's life, replaying laps and copying the machine cost at most 14 times its steps.
+
+That work is counted as "Short calls" says, and isn't a time. It leaves out the other passes over the written words, which compare them, clear their marks and sort those that are set aside. That a call only makes a few of those for each copy, and a few more, is only tested, by timing.
 
 **Where the proofs stop.** They take machine.stet and control.stet as the definitions, so a slip in what an instruction does would be in the claims too. They begin at a list of `Instruction`s, and not at its text.
 
 ## What's only tested
 These are tested on generated programs with 4 to 100,000 words of memory, mostly against a separate model (tests/), and tried on examples.
 - Loops are found, and counters don't hide them. A watcher that never noticed a loop would satisfy the proofs.
+- The sizes of the calls change neither the verdict nor its step.
 - Memory that a job never uses changes neither its verdicts nor the steps at which they come.
 - machine.stet does what "The machine" says above, and the period that control.stet defines is the model's.
 
-The assembler is tested by examples, and by reading back generated programs. Only examples test how soon a loop is found, that the lists of what's set aside have nothing needless in them, and a real collision of two fingerprints. test/importer.sh checks that another project can add the package, and prove and run the example above. test/unused_memory.stet times three jobs on a 256 MiB machine, to check that unused memory doesn't slow the watching.
+The assembler is tested by examples, and by reading back generated programs. Only examples test how soon a loop is found, that the lists of what's set aside have nothing needless in them, and a real collision of two fingerprints. test/importer.sh checks that another project can add the package, and prove and run the example above. test/unused_memory.stet times three jobs on a 256 MiB machine, to check that unused memory doesn't slow the watching. test/short_calls.sh times three jobs in calls of 1,000: two for their longest call, and one with 16 million written words for its total.
 
 The limits on the arguments of `Job.new` and `watch` are checked on every call, and panic. No test breaks them, or runs a machine of the largest size.
 
@@ -107,12 +119,14 @@ bench/main.stet times several jobs. On one core of a shared Xeon:
 
 | Job | Steps | Time |
 |-|-:|-:|
-| A slow one, left undecided | 2 billion | 3.0 s |
-| One that reads 50 MB, and then waits | 200 million | 0.8 s |
-| One that fills 256 MiB, and then gets stuck | 268 million | 0.7 s |
-| A loop with a period of 336 million steps | 872 million | 3.1 s |
+| A slow one, left undecided | 2 billion | 3.4 s |
+| One that reads 50 MB, and then waits | 200 million | 1.1 s |
+| One that fills 256 MiB, and then gets stuck | 268 million | 0.9 s |
+| A loop with a period of 336 million steps | 872 million | 3.8 s |
+| A loop with 16 million words to set aside | 214 million | 2.0 s |
 
 - A loop is usually confirmed within about three times its period or the steps that led up to it, whichever is more.
-- Replays aren't counted in `max_steps`, so one short call can take longer than all the calls before it. Over a whole job their work is kept in proportion to its steps, and a loop that's costly to confirm is put off. The worst program that was tried ran about 25 times slower than usual.
-- A loop that passes a counter's high bits along a history of n words takes n replays. With 30,000 words, its verdict came after a billion steps and 31 s.
-- A job takes a little over three times the size of its memory. That grows to about six times if a loop writes every word, and about ten if every word is set aside.
+- Calls of 1,000 take about as long in all as one long call. With a lap of 200 million steps, the longest of them took 0.3 ms. With 16 million words to set aside, the one that lists and sorts them took 0.6 s.
+- Over a whole job, the work of replays is kept in proportion to its steps, and a loop that's costly to confirm is put off. The worst program that was tried ran about 25 times slower than usual.
+- A loop that passes a counter's high bits along a history of n words takes n replays, so its time grows as the square of n. With 30,000 words, its verdict came after two billion steps and 88 s, though no call of 1,000 took over 1 ms.
+- A job takes a little over four times the size of its memory. That grows to about six times if a loop writes every word, and about ten if every word is set aside.

@@ -144,7 +144,8 @@ pub fn Confirmer.new(state: State) -> Confirmer {
   Confirmer { spare: state, origins: List.filled(state.cells.size, steady) }
 }
 
-// This has to be called before the written cells are forgotten.
+// Makes the spare machine like the job's. That has to be done before the written cells are
+// forgotten.
 pub fn Confirmer.catch_up(edit self, state: State, written: IndexSet) {
   copy_written(written, state, edit @spare)
 }
