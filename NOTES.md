@@ -7,17 +7,21 @@ None.
 1. A job that would finish, by halting or by a fault, is never declared endless. Nor is it declared waiting, if it would finish with the input that it has.
 2. Matching fingerprints never decide anything by themselves. The actual contents of all that may have changed are compared first.
 3. A loop that reads outside input is reported as waiting and never as endless, and only once it has read all that it was fed.
-4. A counter is set aside only if it never affects a branch or an address within the loop, and such a counter never hides a loop.
-5. The period that's reported is the loop's true one: the fewest steps after which the state that controls it repeats.
+4. A bit is set aside only if it doesn't control the job, and such bits never hide a loop. The job would use the same instructions and addresses whatever they held.
+5. The period that's reported is the loop's true one: the fewest steps after which the job is at the same instruction, with the same values in all the bits that control it.
 6. Watching a job never changes what it computes, whatever is called and in whatever order, and never runs it for more steps than the caller allowed.
 7. Memory that a job never uses changes neither its verdicts, nor the steps at which they come, nor the work of watching it.
 8. A short call comes back soon, however long the job has been running. `max_steps` bounds all of its work, apart from the few passes that README.md allows.
 9. How the calls are sliced never changes the verdict that comes in the end, or the step at which it comes, given the same input at the start and no later `feed` or `restart_search`.
+10. Kept bits are the same after every period, and include all the bits of their register or word that control the job. Whatever isn't listed is the same after every period, and nothing is listed twice.
+11. If all that changes over a period could be set aside whole, it is, and nothing is set aside in part.
 
 ## Other rules
 - Once a job is declared endless, `watch` repeats that verdict and runs it no further. A waiting job is likewise left where it is until it's fed.
 - `halt` and an instruction that faults aren't counted as steps, and the job stays at them. Running past the last instruction is a fault.
-- A value affects a branch if it's any part of what's compared, even where the outcome can't change, as after a multiplication by zero. The target of a `jump` counts as a branch.
+- Bits control a job by README.md's table alone, even where the outcome can't change, as after a multiplication by zero.
+- A register or word counts as changing if it's worked out from bits that change, even if its own value hasn't changed yet, and never will. If its low bits control the job, it's set aside in part.
+- A register or word may keep more bits than control the job, if those are the same after every period too.
 - A loop that polls for input with a countdown is undecided, and not waiting, since it may finish with no new input.
 - A loop that reads input is undecided for as long as it has some queued.
 - A job takes no steps while a lap is being replayed, even if it's fed meanwhile. `restart_search` drops that replay.
