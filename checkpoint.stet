@@ -1,19 +1,22 @@
 // A saved state, and a cheap test of whether the machine has come back to it.
 //
-// The test covers only the cells that are being watched. For memory it compares two fingerprints,
-// one of which is updated at each store. The registers are few and change at nearly every step, so
-// it's quicker to compare them directly, and only at the saved instruction.
+// The test covers only the low bits that are being watched in each cell. For memory it compares two
+// fingerprints, one of which is updated at each store. The registers are few and change at nearly
+// every step, so it's quicker to compare them directly, and only at the saved instruction.
 //
 // It also notes which words the job has stored to. The others are still as they were saved, so
 // they never have to be copied or compared, however large the memory is.
 
 part proofs/checkpoint
 
+import ./bits { Bits, low_mask, same_low_bits }
 import ./index_set { IndexSet }
 import ./machine { Register, State, register_count }
 
 // This isn't the number of any instruction.
 const nowhere = -1
+
+data WatchedRegister { register: Register, bits: Bits }
 
 pub type Checkpoint {
   pub readonly saved: State,
@@ -21,12 +24,18 @@ pub type Checkpoint {
   pub readonly pc: Int = nowhere,
   // The registers, and then the words that have been stored to since it was saved.
   pub readonly written: IndexSet,
-  watched_registers: List<Register> = [],
-  watched_words: IndexSet,
+  watched_registers: List<WatchedRegister> = [],
+  // How many bits are watched at each address, and the addresses at which any are.
+  watched_bits: List<Bits>,
+  watched_addresses: List<u32> = [],
   saved_fingerprint: u64 = 0,
   fingerprint: u64 = 0,
 }
-  claim @watched_words.flags.size == @saved.memory().size
+  claim @watched_bits.size == @saved.memory().size
+  claim every address in @watched_addresses { address < @watched_bits.size }
+  claim every address, bits in @watched_bits {
+    bits == 0 or any listed in @watched_addresses { listed == address }
+  }
   claim @written.flags.size == @saved.cells.size and begins_with_registers(@written)
 
 // It matches nothing until it's placed.
@@ -39,7 +48,7 @@ pub fn Checkpoint.new(state: State) -> Checkpoint {
   Checkpoint {
     saved: state,
     written,
-    watched_words: IndexSet.new(state.cells.size - register_count),
+    watched_bits: List<Bits>.filled(state.cells.size - register_count, 0),
   }
 }
 
@@ -59,16 +68,17 @@ pub fn Checkpoint.place(edit self, state: State) {
   claim if (old self).tracks(state.memory()) { @tracks(state.memory()) and @saved == state }
   claim @pc == state.pc and @words_written() == 0
   claim copying_work() == copying_cost(old @written)
-  claim every cell in 0..state.cells.size { not @is_watching(cell) }
+  claim every cell in 0..state.cells.size, bits: Bits { not @is_watching(cell, bits) }
 
   copy_written(@written, state, edit @saved)
   @pc = state.pc
   forget_stores(edit @written)
   @watched_registers.clear()
-  @watched_words.clear()
+  for address in @watched_addresses { @watched_bits[address] = 0 }
+  @watched_addresses.clear()
   @saved_fingerprint = 0
   @fingerprint = 0
-  proof none_watched(@watched_words.flags, @saved.memory(), @watched_words.flags.size)
+  proof none_watched(@watched_bits, @saved.memory(), @watched_bits.size)
 }
 
 // Makes the second state like the first, if they only differ in the cells that were written.
@@ -114,30 +124,36 @@ pub fn copying_cost(written: IndexSet) -> Int { written.members.size - register_
 // Makes it match nothing until it's placed again.
 pub fn Checkpoint.lift(edit self) { @pc = nowhere }
 
-// From now on, a match needs this cell to be as it was saved. `state` is the machine's present one.
-pub fn Checkpoint.watch(edit self, cell: Size, state: State) {
+// From now on, a match needs at least that many of the cell's low bits to be as they were saved.
+// `state` is the machine's present one.
+pub fn Checkpoint.watch(edit self, cell: Size, bits: Bits, state: State) {
   claim if (old self).tracks(state.memory()) { @tracks(state.memory()) }
   claim @saved == old @saved and @pc == old @pc and @written == old @written
-  claim every other in 0..@saved.cells.size {
-    @is_watching(other) == (other == cell or (old self).is_watching(other))
+  claim every other in 0..@saved.cells.size, other_bits: Bits {
+    @is_watching(other, other_bits)
+      == ((other == cell and 1 <= other_bits <= bits) or (old self).is_watching(other, other_bits))
   }
 
   if Register.of(cell) is some(register) {
-    @watched_registers.push_unique(register)
+    @watched_registers.retain(watched => watched.register != register or watched.bits > bits)
+    @watched_registers.push(WatchedRegister { register, bits })
     return
   }
 
   address = u32(cell - register_count)
-  spec watched = @watched_words.flags
+  spec watched = @watched_bits
   proof if @tracks(state.memory()) and address < watched.size {
-    one_change(watched, state.memory(), address, true, state.cells[cell], watched.size)
-    one_change(watched, @saved.memory(), address, true, @saved.cells[cell], watched.size)
+    one_change(watched, state.memory(), address, bits, state.cells[cell], watched.size)
+    one_change(watched, @saved.memory(), address, bits, @saved.cells[cell], watched.size)
   }
 
-  if @watched_words.flags[address] { return }
-  @watched_words.add(address)
-  @saved_fingerprint ^= word_hash(address, @saved.cells[cell])
-  @fingerprint ^= word_hash(address, state.cells[cell])
+  before = @watched_bits[address]
+  if bits <= before { return }
+  if before == 0 { @watched_addresses.push(address) }
+  @watched_bits[address] = bits
+  (saved, present) = (@saved.cells[cell], state.cells[cell])
+  @saved_fingerprint ^= share(address, saved, before) ^ share(address, saved, bits)
+  @fingerprint ^= share(address, present, before) ^ share(address, present, bits)
 }
 
 pub inline fn Checkpoint.note_store(edit self, address: u32, before: u32, after: u32) {
@@ -149,13 +165,14 @@ pub inline fn Checkpoint.note_store(edit self, address: u32, before: u32, after:
       @tracks(memory.with_item_at(address, after))
     }
   } by {
-    spec watched = @watched_words.flags
+    spec watched = @watched_bits
     one_change(watched, memory, address, watched[address], after, memory.size)
   }
 
   @written.add(register_count + address)
-  if @watched_words.flags[address] {
-    @fingerprint ^= word_hash(address, before) ^ word_hash(address, after)
+  bits = @watched_bits[address]
+  if bits > 0 {
+    @fingerprint ^= share(address, before, bits) ^ share(address, after, bits)
   }
 }
 
@@ -163,13 +180,18 @@ pub inline fn Checkpoint.note_store(edit self, address: u32, before: u32, after:
 pub inline fn Checkpoint.matches(self, pc: u32, registers: [u32]) -> Bool {
   require registers.size >= register_count
 
-  pc == @pc
-    and @fingerprint == @saved_fingerprint
-    and @watched_registers.all(register => registers[register] == @saved.cells[register])
+  pc == @pc and @fingerprint == @saved_fingerprint and @watched_registers.all(watched => {
+    same_low_bits(registers[watched.register], @saved.cells[watched.register], watched.bits)
+  })
 }
 
-// A fingerprint is the XOR of this over the watched words. It's SplitMix64's mixing function, which
-// is one-to-one, so two states that differ in a single watched word never collide.
+// A fingerprint is the XOR of this over all the words.
+inline fn share(address: u32, value: u32, bits: Bits) -> u64 {
+  if bits == 0 { 0 } else { word_hash(address, value & low_mask(bits)) }
+}
+
+// This is SplitMix64's mixing function, which is one-to-one, so two states that differ in a single
+// watched word never collide.
 inline fn word_hash(address: u32, value: u32) -> u64 {
   var bits = (u64(address) << 32) | u64(value)
   bits = (bits ^ (bits >> 30)) *% 0xbf58_476d_1ce4_e5b9
@@ -181,9 +203,10 @@ inline fn word_hash(address: u32, value: u32) -> u64 {
 
 pub spec fn Checkpoint.is_placed(self) -> Bool { @pc != nowhere }
 
-pub spec fn Checkpoint.is_watching(self, cell: Int) -> Bool {
-  (any register in @watched_registers { register == cell })
-    or @watched_words.flags.get(cell - register_count) == true
+// It's watching at least that many of the cell's low bits.
+pub spec fn Checkpoint.is_watching(self, cell: Int, bits: Bits) -> Bool {
+  (any watched in @watched_registers { watched.register == cell and 1 <= bits <= watched.bits })
+    or (@watched_bits.get(cell - register_count) is some(watched) and 1 <= bits <= watched)
 }
 
 pub spec fn Checkpoint.words_written(self) -> Int { @written.members.size - register_count }
@@ -204,9 +227,9 @@ pub spec fn match_outside(flags: [Bool], a: [u32], b: [u32]) -> Bool {
 // Its two fingerprints are those of this memory and of the saved one, which only differ in words
 // that it knows were written.
 pub spec fn Checkpoint.tracks(self, memory: [u32]) -> Bool {
-  memory.size == @watched_words.flags.size == @saved.memory().size
-    and @fingerprint == fingerprint_of(@watched_words.flags, memory, memory.size)
-    and @saved_fingerprint == fingerprint_of(@watched_words.flags, @saved.memory(), memory.size)
+  memory.size == @watched_bits.size == @saved.memory().size
+    and @fingerprint == fingerprint_of(@watched_bits, memory, memory.size)
+    and @saved_fingerprint == fingerprint_of(@watched_bits, @saved.memory(), memory.size)
     and every address, word in memory {
       @written.flags[register_count + address] or word == @saved.cells[register_count + address]
     }
@@ -217,14 +240,16 @@ pub spec fn Checkpoint.watches_like(self, other: Checkpoint) -> Bool {
   @saved == other.saved
     and @pc == other.pc
     and @watched_registers == other.watched_registers
-    and @watched_words == other.watched_words
+    and @watched_bits == other.watched_bits
     and @saved_fingerprint == other.saved_fingerprint
 }
 
-// The machine is at the saved instruction, and each watched cell is as it was saved.
+// The machine is at the saved instruction, and each watched bit is as it was saved.
 pub spec fn Checkpoint.is_back_at(self, state: State) -> Bool {
   state.pc == @pc and state.cells.size == @saved.cells.size and every cell in 0..state.cells.size {
-    if @is_watching(cell) { state.cells[cell] == @saved.cells[cell] }
+    every bits: Bits {
+      if @is_watching(cell, bits) { same_low_bits(state.cells[cell], @saved.cells[cell], bits) }
+    }
   }
 }
 
@@ -235,6 +260,6 @@ pub proof fn Checkpoint.never_misses(self, state: State, registers: [u32]) {
   claim if @is_back_at(state) { @matches(state.pc, registers) }
 
   if @is_back_at(state) {
-    same_words(@watched_words.flags, state.memory(), @saved.memory(), @watched_words.flags.size)
+    same_words(@watched_bits, state.memory(), @saved.memory(), @watched_bits.size)
   }
 }

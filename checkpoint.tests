@@ -1,11 +1,12 @@
-// With two registers, two words and three values, a state often comes back to the saved one.
+// With two registers, two words and four values, a state often comes back to the saved one.
 type Cell = Int where 14 <= it < 18
-type Value = u32 where it < 3
-type Event = write(Cell, Value) | watch(Cell) | place | lift
+type Value = u32 where it < 4
+type Watched = Bits where 1 <= it <= 2
+type Event = write(Cell, Value) | watch(Cell, Watched) | place | lift
 
-test "it matches exactly when each watched cell is as it was saved" (events: List<Event>) {
+test "it matches exactly when each watched bit is as it was saved" (events: List<Event>) {
   var state = State.new([0, 0]), checkpoint = Checkpoint.new(state)
-  var saved: List<u32>? = none, watched = List<Cell>()
+  var saved: List<u32>? = none, watched = List<(Cell, Watched)>()
   for event in [Event.place] + events {
     match event {
       :write(cell, value) => {
@@ -15,9 +16,9 @@ test "it matches exactly when each watched cell is as it was saved" (events: Lis
 
         state.cells[cell] = value
       }
-      :watch(cell) => {
-        checkpoint.watch(cell, state)
-        watched.push(cell)
+      :watch(cell, bits) => {
+        checkpoint.watch(cell, bits, state)
+        watched.push((cell, bits))
       }
       :place => {
         checkpoint.place(state)
@@ -30,10 +31,27 @@ test "it matches exactly when each watched cell is as it was saved" (events: Lis
       }
     }
 
-    is_same = saved is some(cells) and watched.all(cell => cells[cell] == state.cells[cell])
+    is_same = saved is some(cells)
+      and watched.all(
+        ((cell, bits)) => cells[cell] % (1 << bits) == state.cells[cell] % (1 << bits)
+      )
     expect checkpoint.matches(0, state.cells[..16]) == is_same
     expect not checkpoint.matches(1, state.cells[..16])
     if saved is some(cells) { expect checkpoint.saved.cells == cells }
+  }
+}
+
+test "a change matters only if it's to one of the low bits that are watched" {
+  cell = each(3, 16)
+  bits = u8(each(1..=32))
+  var state = State.new([0]), checkpoint = Checkpoint.new(state)
+  checkpoint.place(state)
+  checkpoint.watch(cell, bits, state)
+  for bit in 0..32 {
+    value = u32(1) << bit
+    if cell == 16 { checkpoint.note_store(0, state.cells[cell], value) }
+    state.cells[cell] = value
+    expect checkpoint.matches(0, state.cells[..16]) == (bit >= bits)
   }
 }
 
@@ -42,7 +60,7 @@ test "swapping two watched words changes the fingerprint, however far apart they
   state = State.new(List.filled_by(Int(far) + 1, address => if address == 0 { u32(1) } else { 2 }))
   var checkpoint = Checkpoint.new(state)
   checkpoint.place(state)
-  for cell in [16, 16 + Int(far)] { checkpoint.watch(cell, state) }
+  for cell in [16, 16 + Int(far)] { checkpoint.watch(cell, 32, state) }
   checkpoint.note_store(0, 1, 2)
   checkpoint.note_store(far, 2, 1)
   expect not checkpoint.matches(0, state.cells[..16])

@@ -8,6 +8,7 @@
 
 part proofs/search
 
+import ./bits { Bits, all_bits }
 import ./checkpoint { Checkpoint, copying_cost }
 import ./confirm { Confirmer, Lap, max_period }
 import ./control { controls, has_period, repeats_after }
@@ -136,7 +137,7 @@ pub fn Search.examine(edit self, program: [Instruction], state: State, limit: In
       @checkpoint.lift()
       return (work, lap)
     }
-    :steered_by(cell) => @checkpoint.watch(cell, state)
+    :steered_by(cell) => @checkpoint.watch(cell, all_bits, state)
     // Skipping only this match could make a later one report a multiple of the period.
     :out_of_allowance => @checkpoint.lift()
   }
@@ -165,8 +166,8 @@ pub spec fn Search.follows(self, program: [Instruction], state: State) -> Bool {
         and saved.keeps_running(program, @elapsed)
         and saved.stores_within(program, @elapsed, @checkpoint.written.flags)
         and @checkpoint.words_written() <= @elapsed
-        and every cell in 0..saved.cells.size {
-          if @checkpoint.is_watching(cell) { controls(program, saved, cell) }
+        and every cell in 0..saved.cells.size, bits: Bits {
+          if @checkpoint.is_watching(cell, bits) { controls(program, saved, cell) }
         }
     }
 }

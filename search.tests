@@ -27,7 +27,7 @@ test "fingerprints that collide don't make a loop" {
   var search = Search.new(state)
   search.note_steps(search.prepare(state))
   _ = search.prepare(state)
-  for cell in 16..18 { search.checkpoint.watch(cell, state) }
+  for cell in 16..18 { search.checkpoint.watch(cell, 32, state) }
 
   code = program.map(interpreter.decode)
   expect interpreter.run(code, edit state, edit search.checkpoint, 99, false, proof_only(program))

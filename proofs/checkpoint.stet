@@ -3,44 +3,41 @@
 part of checkpoint
 
 // The fingerprint of the first words, worked out afresh.
-spec fn fingerprint_of(watched: [Bool], memory: [u32], count: Int) -> u64 {
+spec fn fingerprint_of(watched: [Bits], memory: [u32], count: Int) -> u64 {
   require count <= watched.size, count <= memory.size, count <= machine.max_memory_words
 
   if count <= 0 { return 0 }
   fingerprint_of(watched, memory, count - 1) ^ share_of(watched, memory, count - 1)
 }
 
-spec fn share_of(watched: [Bool], memory: [u32], address: Int) -> u64 {
+spec fn share_of(watched: [Bits], memory: [u32], address: Int) -> u64 {
   require 0 <= address < watched.size, address < memory.size, address < machine.max_memory_words
 
-  if watched[address] { word_hash(u32(address), memory[address]) } else { 0 }
+  share(u32(address), memory[address], watched[address])
 }
 
-proof fn none_watched(watched: [Bool], memory: [u32], count: Int) {
+proof fn none_watched(watched: [Bits], memory: [u32], count: Int) {
   require count <= watched.size, count <= memory.size, count <= machine.max_memory_words
-  require every flag in watched { not flag }
+  require every bits in watched { bits == 0 }
   claim fingerprint_of(watched, memory, count) == 0
 
   if count > 0 { none_watched(watched, memory, count - 1) }
 }
 
-proof fn same_words(watched: [Bool], a: [u32], b: [u32], count: Int) {
+proof fn same_words(watched: [Bits], a: [u32], b: [u32], count: Int) {
   require count <= watched.size, count <= a.size, count <= b.size, count <= machine.max_memory_words
-  require every address in 0..count {
-    if watched[address] { a[address] == b[address] }
-  }
-
+  require every address in 0..count { same_low_bits(a[address], b[address], watched[address]) }
   claim fingerprint_of(watched, a, count) == fingerprint_of(watched, b, count)
 
   if count > 0 { same_words(watched, a, b, count - 1) }
 }
 
-// Changing one word, or whether it's watched, swaps its old share for its new one.
+// Changing one word, or how much of it is watched, swaps its old share for its new one.
 proof fn one_change(
-  watched: [Bool],
+  watched: [Bits],
   memory: [u32],
   address: Int,
-  is_watched: Bool,
+  bits: Bits,
   value: u32,
   count: Int,
 ) {
@@ -48,14 +45,14 @@ proof fn one_change(
     count <= memory.size,
     watched.size == memory.size <= machine.max_memory_words
 
-  spec new_watched = watched.with_item_at(address, is_watched)
+  spec new_watched = watched.with_item_at(address, bits)
   spec new_memory = memory.with_item_at(address, value)
   spec change = share_of(watched, memory, address) ^ share_of(new_watched, new_memory, address)
   claim fingerprint_of(new_watched, new_memory, count)
     == fingerprint_of(watched, memory, count) ^ if address < count { change } else { 0 }
 
   if count > 0 {
-    one_change(watched, memory, address, is_watched, value, count - 1)
+    one_change(watched, memory, address, bits, value, count - 1)
     rest = fingerprint_of(watched, memory, count - 1)
     last = share_of(watched, memory, count - 1)
     xor_laws(rest, last, change)
