@@ -11,6 +11,7 @@
 
 part proofs/confirm, proofs/refute
 
+import ./bits { Bits, all_bits, same_low_bits }
 import ./checkpoint {
   begins_with_registers, copy_written, copying_cost, copying_work, match_outside,
 }
@@ -23,8 +24,11 @@ import ./machine {
 // A few times this still fits in an Int, as an allowance has to.
 pub const max_period = 1 << 60
 
+// A cell that's set aside, apart from its low bits. If it keeps none, it's set aside whole.
+pub data Aside { cell: u32, kept: Bits } where kept < all_bits
+
 // Steps that the machine repeats for as long as it gets no input.
-pub data Lap { period: Int, set_aside: List<Size>, reads_input: Bool }
+pub data Lap { period: Int, set_aside: List<Aside>, reads_input: Bool }
 
 // All that a confirmed lap says of a machine that gets no input.
 pub spec fn Lap.is_true_of(self, program: [Instruction], state: State) -> Bool {
@@ -37,7 +41,7 @@ pub spec fn Lap.is_true_of(self, program: [Instruction], state: State) -> Bool {
       differs_only_in(@set_aside, state, state.after(program, laps.count * @period))
     })
     and is_increasing(@set_aside)
-    and (every cell in @set_aside { not controls(program, state, cell) })
+    and (every aside in @set_aside { not controls(program, state, aside.cell) })
     and if @reads_input {
       reads_within(program, state, @period)
     } else {
@@ -45,15 +49,17 @@ pub spec fn Lap.is_true_of(self, program: [Instruction], state: State) -> Bool {
     }
 }
 
-pub spec fn differs_only_in(cells: [Size], a: State, b: State) -> Bool {
-  a.pc == b.pc
-    and a.cells.size == b.cells.size
-    and every cell in 0..a.cells.size { a.cells[cell] == b.cells[cell] or cells.has(cell) }
+pub spec fn differs_only_in(set_aside: [Aside], a: State, b: State) -> Bool {
+  a.pc == b.pc and a.cells.size == b.cells.size and every cell in 0..a.cells.size {
+    a.cells[cell] == b.cells[cell] or any aside in set_aside {
+      aside.cell == cell and same_low_bits(a.cells[cell], b.cells[cell], aside.kept)
+    }
+  }
 }
 
-pub spec fn is_increasing(cells: [Size]) -> Bool {
-  every j in 0..cells.size {
-    every i in 0..j { cells[i] < cells[j] }
+pub spec fn is_increasing(set_aside: [Aside]) -> Bool {
+  every j in 0..set_aside.size {
+    every i in 0..j { set_aside[i].cell < set_aside[j].cell }
   }
 }
 
@@ -324,7 +330,8 @@ fn Confirmer.end_replay(
   }
 
   // This leaves out a cell that only held something stale when the lap began.
-  lap = Lap { period, set_aside: cells_in(written, @origins), reads_input: done.reads_input }
+  set_aside = cells_in(written, @origins).map(cell => Aside { cell, kept: 0 })
+  lap = Lap { period, set_aside, reads_input: done.reads_input }
   proof if is_ready {
     prove covers(before, @origins)
     closed_lap_is_true(program, start, before, lap)
@@ -387,13 +394,15 @@ fn widen(written: IndexSet, aside: [u32], edit origins: Origins) {
   }
 }
 
-fn cells_in(written: IndexSet, origins: [u32]) -> List<Size> {
+fn cells_in(written: IndexSet, origins: [u32]) -> List<u32> {
   require origins.size == written.flags.size
   claim every cell in result { cell < origins.size and origins[cell] != steady }
   claim every cell in written.members { origins[cell] == steady or result.has(cell) }
-  claim is_increasing(result)
+  claim every j in 0..result.size {
+    every i in 0..j { result[i] < result[j] }
+  }
 
-  var cells = List<Size>()
+  var cells = List<u32>()
   for at, cell in written.members {
     invariant every found in cells {
       found < origins.size

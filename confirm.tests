@@ -53,6 +53,8 @@ fn cost_of_first_lap(source: Str) -> Int {
   1000 - allowance
 }
 
+fn whole(cells: [u32]) -> List<Aside> { cells.map(cell => Aside { cell, kept: 0 }) }
+
 test "a lap that changes nothing repeats" {
   expect first_lap("jump 0") == :repeats(Lap { period: 1, set_aside: [], reads_input: false })
 }
@@ -67,7 +69,8 @@ test "counters are set aside, in registers and in memory" {
     beq r2, 0, 0
     """
 
-  expect first_lap(source) == :repeats(Lap { period: 6, set_aside: [1, 19], reads_input: false })
+  expect first_lap(source)
+    == :repeats(Lap { period: 6, set_aside: whole([1, 19]), reads_input: false })
 }
 
 test "a counter that reaches a branch or an address refutes the repeat" {
@@ -94,7 +97,7 @@ const delay_line = """
 test "a counter is followed through cells that haven't changed yet" {
   expect first_lap("bne r4, 0, 99\n{delay_line}\njump 0") == :steered_by(1)
   expect first_lap("bne r5, 0, 99\n{delay_line}\njump 0")
-    == :repeats(Lap { period: 6, set_aside: [1, 2, 3, 4], reads_input: false })
+    == :repeats(Lap { period: 6, set_aside: whole([1, 2, 3, 4]), reads_input: false })
 }
 
 test "a lap that reads input says so" {

@@ -6,8 +6,9 @@ pub module
 part proofs/witness
 
 import ./assembly
+import ./bits { Bits, same_low_bits }
 import ./checkpoint { copying_cost }
-import ./confirm { Lap, is_increasing, never_reads, reads_within }
+import ./confirm { Aside, Lap, is_increasing, never_reads, reads_within }
 import ./control { controls, has_period }
 import ./interpreter { Decoded }
 import ./machine { Machine, State, Steps, forever_in_step, register_count }
@@ -28,6 +29,13 @@ pub const no_input: u32 = machine.no_input
 // Reads a program from text, which README.md describes.
 pub fn assemble(source: Str) -> List<Instruction> fails AssemblyError { assembly.assemble(source) }
 
+pub type Place = register(Register) | address(u32)
+pub type KeptBits = u8 where 1 <= it <= 31
+
+// A register or word whose low bits are the same after every period, and whose others are set
+// aside.
+pub data PartlySetAside { place: Place, kept_bits: KeptBits }
+
 // A loop that the job is in.
 pub data Loop {
   // The fewest steps after which the state that controls the job repeats.
@@ -36,6 +44,9 @@ pub data Loop {
   // These are the counters, and whatever is worked out from them. Both lists are in order.
   registers_set_aside: List<Register>,
   addresses_set_aside: List<u32>,
+  // The same for those whose low bits may control the job. The registers come first, and then the
+  // addresses, each in order. It's empty if all that changes can be set aside whole.
+  set_aside_in_part: List<PartlySetAside> = [],
 }
 
 pub type Verdict =
@@ -312,17 +323,28 @@ pub fn Job.restart_search(edit self) { @search.restart() }
 
 fn describe(lap: Lap) -> Loop {
   claim result.period == lap.period
-  claim every cell in 0..register_count + max_memory_words {
-    result.sets_aside(cell) == lap.set_aside.has(cell)
+  claim every cell in 0..register_count + max_memory_words, kept: Bits {
+    result.sets_aside(cell, kept)
+      == any aside in lap.set_aside { aside.cell == cell and aside.kept == kept }
   }
 
   claim if is_increasing(lap.set_aside) { result.is_in_order() }
 
-  Loop {
-    period: lap.period,
-    registers_set_aside: lap.set_aside.filter_map(cell => Register.of(cell)),
-    addresses_set_aside: lap.set_aside.filter_map(cell => u32.of(cell - register_count)),
+  var found = Loop { period: lap.period, registers_set_aside: [], addresses_set_aside: [] }
+  for aside in lap.set_aside {
+    match place_of(aside.cell) {
+      place if aside.kept > 0 =>
+        found.set_aside_in_part.push(PartlySetAside { place, kept_bits: aside.kept })
+      :register(register) => found.registers_set_aside.push(register)
+      :address(address) => found.addresses_set_aside.push(address)
+    }
   }
+
+  found
+}
+
+fn place_of(cell: u32) -> Place {
+  if cell < register_count { :register(cell) } else { :address(cell - register_count) }
 }
 
 // The claims above are written in terms of these definitions, which are never compiled.
@@ -359,8 +381,8 @@ pub spec fn Job.never_reads(self) -> Bool {
 }
 
 // With no more input it never stops, and it uses the same instructions and addresses in each
-// period. It would use the same ones if the cells that are set aside held anything else. All the
-// other cells have the same values after every period.
+// period. It would use the same ones if the bits that are set aside held anything else. All the
+// other bits have the same values after every period.
 pub spec fn Job.is_in(self, found: Loop) -> Bool {
   found.period >= 1
     and forever_in_step(@program, @state, @state.after(@program, found.period))
@@ -376,7 +398,9 @@ pub spec fn Job.is_in(self, found: Loop) -> Bool {
 // No value that's set aside is ever any part of a branch or an address.
 spec fn Job.sets_aside_no_control(self, found: Loop) -> Bool {
   every cell in 0..@state.cells.size {
-    if found.sets_aside(cell) { not controls(@program, @state, cell) }
+    every kept: Bits {
+      if found.sets_aside(cell, kept) { not controls(@program, @state, cell) }
+    }
   }
 }
 
@@ -385,23 +409,44 @@ pub spec fn Job.is_starved(self, steps: Int) -> Bool {
   @inbox.is_empty() and reads_within(@program, @state, steps)
 }
 
-// Both lists go up, so neither has anything twice.
+// The lists go up, and nothing is in two of them.
 spec fn Loop.is_in_order(self) -> Bool {
   (every j in 0..@registers_set_aside.size {
     every i in 0..j { @registers_set_aside[i] < @registers_set_aside[j] }
   })
-    and every j in 0..@addresses_set_aside.size {
+    and (every j in 0..@addresses_set_aside.size {
       every i in 0..j { @addresses_set_aside[i] < @addresses_set_aside[j] }
-    }
+    })
+    and (every j in 0..@set_aside_in_part.size {
+      every i in 0..j {
+        @set_aside_in_part[i].place.cell() < @set_aside_in_part[j].place.cell()
+      }
+    })
+    and every partly in @set_aside_in_part { not @sets_aside_whole(partly.place.cell()) }
 }
 
 spec fn Loop.covers_differences(self, a: State, b: State) -> Bool {
-  a.pc == b.pc
-    and a.cells.size == b.cells.size
-    and every cell in 0..a.cells.size { a.cells[cell] == b.cells[cell] or @sets_aside(cell) }
+  a.pc == b.pc and a.cells.size == b.cells.size and every cell in 0..a.cells.size {
+    a.cells[cell] == b.cells[cell] or any kept: Bits {
+      @sets_aside(cell, kept) and same_low_bits(a.cells[cell], b.cells[cell], kept)
+    }
+  }
 }
 
-spec fn Loop.sets_aside(self, cell: Int) -> Bool {
+// It sets the cell aside, apart from that many low bits.
+spec fn Loop.sets_aside(self, cell: Int, kept: Bits) -> Bool {
+  (kept == 0 and @sets_aside_whole(cell))
+    or any partly in @set_aside_in_part { partly.place.cell() == cell and partly.kept_bits == kept }
+}
+
+spec fn Loop.sets_aside_whole(self, cell: Int) -> Bool {
   (any register in @registers_set_aside { cell == register })
     or any address in @addresses_set_aside { cell == register_count + address }
+}
+
+spec fn Place.cell(self) -> Int {
+  match self {
+    :register(register) => register
+    :address(address) => register_count + address
+  }
 }

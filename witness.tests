@@ -62,6 +62,19 @@ test "what's set aside is listed in order, whatever order it was written in" {
   expect verdict_on(source) == :endless(loop_of(7, [0, 9, 15], [0, 3, 7]))
 }
 
+test "a cell that keeps some bits goes in the third list, and in no other" {
+  cells: List<(u32, Bits)> = [(1, 10), (2, 0), (15, 31), (16, 1), (17, 0)]
+  set_aside = cells.map(((cell, kept)) => Aside { cell, kept })
+  expect describe(Lap { period: 5, set_aside, reads_input: false }) == Loop {
+    ..loop_of(5, [2], [1]),
+    set_aside_in_part: [
+      PartlySetAside { place: :register(1), kept_bits: 10 },
+      PartlySetAside { place: :register(15), kept_bits: 31 },
+      PartlySetAside { place: :address(0), kept_bits: 1 },
+    ],
+  }
+}
+
 test "a counter that will end the loop isn't set aside" {
   source = "top: add r1, r1, 1\nbne r1, 40000, top\nhalt"
   expect verdict_on(source) == :stopped(:halted)

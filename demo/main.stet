@@ -36,7 +36,12 @@ const newsletter = """
 fn set_aside(found: Loop) -> Text {
   registers = found.registers_set_aside.map(register => "r{register}")
   words = found.addresses_set_aside.map(address => "[{address}]")
-  (registers + words).join(", ")
+  high_bits = found.set_aside_in_part.map(partly => match partly.place {
+    :register(register) => "the high bits of r{register}"
+    :address(address) => "the high bits of [{address}]"
+  })
+
+  (registers + words + high_bits).join(", ")
 }
 
 fn advice(verdict: Verdict) -> Text {

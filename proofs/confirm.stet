@@ -378,9 +378,12 @@ proof fn never_controls(program: [Instruction], start: State, aside: [u32], peri
 
 proof fn closed_lap_is_true(program: [Instruction], start: State, aside: [u32], lap: Lap) {
   require is_closed(program, start, aside, lap.period)
-  require every cell in lap.set_aside { cell < aside.size and aside[cell] != steady }
+  require every listed in lap.set_aside {
+    listed.cell < aside.size and aside[listed.cell] != steady
+  }
+
   require every cell, origin in origins_after(program, start, aside, lap.period) {
-    origin == steady or lap.set_aside.has(cell)
+    origin == steady or any listed in lap.set_aside { listed.cell == cell and listed.kept == 0 }
   }
 
   require is_increasing(lap.set_aside)
