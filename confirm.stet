@@ -20,6 +20,7 @@ import ./index_set { IndexSet }
 import ./machine {
   Instruction, Operand, State, Steps, forever_in_step, in_step, no_input, register_count,
 }
+import ./mark { Mark, lower, steady }
 
 // A few times this still fits in an Int, as an allowance has to.
 pub const max_period = 1 << 60
@@ -96,15 +97,8 @@ pub type Finding =
   | steered_by(Size)
   | out_of_allowance
 
-// For each cell, the index of a changed cell that its value depends on. It may depend on others
-// too, but one is enough to refute a repeat.
-type Origins = List<u32>
-
-// The origin of a value that's the same on every lap.
-const steady: u32 = 0xffff_ffff
-
-spec fn is_blank(origins: [u32]) -> Bool {
-  every origin in origins { origin == steady }
+spec fn is_blank(marks: [Mark]) -> Bool {
+  every mark in marks { mark == steady }
 }
 
 // The plain steps that a call has taken, and the copying that it has done.
@@ -132,22 +126,22 @@ pub type Confirmer {
   pub readonly is_busy: Bool = false,
   // Only the written cells are copied for a replay, so the others are kept as the job's are.
   pub readonly spare: State,
-  origins: Origins,
+  marks: List<Mark>,
   progress: Progress = Progress {},
 }
-  claim @origins.size == @spare.cells.size
+  claim @marks.size == @spare.cells.size
 
 // How far a replay has got. It has no steps if the next replay is still to begin.
 type Progress {
   steps: Int = 0,
   reads_input: Bool = false,
-  // The origins that the written cells began it with, and for the proofs, those of all the cells.
-  aside: List<u32> = [],
-  first_origins: ProofOnly<Origins> = proof_only([]),
+  // The marks that the written cells began it with, and for the proofs, those of all the cells.
+  aside: List<Mark> = [],
+  first_marks: ProofOnly<List<Mark>> = proof_only([]),
 }
 
 pub fn Confirmer.new(state: State) -> Confirmer {
-  Confirmer { spare: state, origins: List.filled(state.cells.size, steady) }
+  Confirmer { spare: state, marks: List.filled(state.cells.size, steady) }
 }
 
 // Makes the spare machine like the job's. That has to be done before the written cells are
@@ -168,10 +162,10 @@ pub fn Confirmer.begin(edit self, start: State, end: State, written: IndexSet) {
       @is_confirming(program, start, period, written)
     }
   } by {
-    others_stay(program, start, period, written, old @origins, period)
+    others_stay(program, start, period, written, old @marks, period)
   }
 
-  mark_changes(written, start, end, edit @origins)
+  mark_changes(written, start, end, edit @marks)
   @is_busy = true
 }
 
@@ -179,17 +173,17 @@ pub fn Confirmer.begin(edit self, start: State, end: State, written: IndexSet) {
 pub fn Confirmer.clear(edit self, written: IndexSet) {
   require written.flags.size == @spare.cells.size
   claim @spare == old @spare and not @is_busy and @progress.steps == 0
-  claim if is_steady_outside(written, old @origins) { is_blank(@origins) }
+  claim if is_steady_outside(written, old @marks) { is_blank(@marks) }
 
-  for cell in written.members { @origins[cell] = steady }
+  for cell in written.members { @marks[cell] = steady }
 
   @progress = Progress {}
   @is_busy = false
 }
 
 // Replays up to `limit` more steps, and returns none if there's no finding yet. The lap is replayed
-// until one of the origins steers it, or they reach no new cell. The work that's done is taken off
-// the allowance, and no replay is begun once that's used up.
+// until a value that varies steers it, or the marks spread no further. The work that's done is
+// taken off the allowance, and no replay is begun once that's used up.
 pub fn Confirmer.resume(
   edit self,
   program: [Instruction],
@@ -223,7 +217,7 @@ pub fn Confirmer.resume(
 
   if @progress.steps == 0 {
     if allowance <= 0 { return :out_of_allowance }
-    @progress = Progress { aside: written.items_of(@origins), first_origins: proof_only(@origins) }
+    @progress = Progress { aside: written.items_of(@marks), first_marks: proof_only(@marks) }
     copy_written(written, start, edit @spare)
     allowance -= copying_cost(written)
   }
@@ -232,12 +226,13 @@ pub fn Confirmer.resume(
   done = @progress.steps
   steerer = @replay_more(program, start, period, written, min(limit, period - done))
   allowance -= @progress.steps - done
-  if steerer is some(origin) { return :steered_by(origin) }
+  if steerer is some(mark) { return :steered_by(mark.origin) }
   if @progress.steps < period { return none }
   @end_replay(program, start, period, written)
 }
 
-// Replays that many steps, unless it comes to one that's steered. Then it returns that origin.
+// Replays that many steps, unless it comes to one that's steered. Then it returns that value's
+// mark.
 fn Confirmer.replay_more(
   edit self,
   program: [Instruction],
@@ -245,7 +240,7 @@ fn Confirmer.replay_more(
   period: Int,
   written: IndexSet,
   steps: Int,
-) -> u32? {
+) -> Mark? {
   require 1 <= steps <= period, 0 <= @progress.steps <= period - steps
   spec is_ready = (old self).is_replaying(program, start, period, written)
   spec done = (old @progress).steps
@@ -253,8 +248,9 @@ fn Confirmer.replay_more(
   claim if is_ready { lap_differs never called }
   claim if is_ready and result is none { @is_replaying(program, start, period, written) }
   claim if is_ready { @is_confined_to(start, written) }
-  claim if is_ready and result is some(origin) {
-    has_changed(start, start.after(program, period), origin) and controls(program, start, origin)
+  claim if is_ready and result is some(mark) {
+    has_changed(start, start.after(program, period), mark.origin)
+      and controls(program, start, mark.origin)
   }
 
   claim @is_busy == old @is_busy and @progress.aside == (old @progress).aside
@@ -262,19 +258,19 @@ fn Confirmer.replay_more(
   claim done <= @progress.steps <= done + steps
   claim if result is none { @progress.steps == done + steps }
 
-  spec first = @progress.first_origins
+  spec first = @progress.first_marks
   proof if is_ready { replays_add_up(program, start, first, done, steps) }
-  outcome = replay(program, edit @spare, steps, edit @origins)
+  outcome = replay(program, edit @spare, steps, edit @marks)
   taken = if outcome is :steered(_, before) { before } else { steps }
   @progress.steps += taken
   proof if is_ready {
-    origins_add_up(program, start, first, done, taken)
+    marks_add_up(program, start, first, done, taken)
     replays_add_up(program, start, first, done, taken)
     others_stay(program, start, period, written, first, done + taken)
   }
 
   match outcome {
-    :steered(origin, _) => {
+    :steered(mark, _) => {
       proof if is_ready {
         steering_origin_controls(
           program,
@@ -282,11 +278,11 @@ fn Confirmer.replay_more(
           start.after(program, period),
           first,
           done + taken,
-          origin,
+          mark,
         )
       }
 
-      origin
+      mark
     }
     :completed(reads_input) => {
       if reads_input { @progress.reads_input = true }
@@ -304,7 +300,7 @@ fn Confirmer.end_replay(
   written: IndexSet,
 ) -> Finding? {
   require @progress.steps == period >= 1
-  require @progress.aside.size == written.members.size, @origins.size == written.flags.size
+  require @progress.aside.size == written.members.size, @marks.size == written.flags.size
   spec is_ready = (old self).is_replaying(program, start, period, written)
     and (old self).is_confined_to(start, written)
   claim @is_busy == old @is_busy and @progress.steps == 0
@@ -313,27 +309,25 @@ fn Confirmer.end_replay(
     finding.is_true_of(program, start, start.after(program, period), period)
   }
 
-  claim if is_ready and result is none {
-    can_begin_replay(program, start, period, written, @origins)
-  }
+  claim if is_ready and result is none { can_begin_replay(program, start, period, written, @marks) }
 
-  spec before = @progress.first_origins
+  spec before = @progress.first_marks
   done = replace(edit @progress, Progress {})
-  if has_spread(written, done.aside, @origins) {
+  if has_spread(written, done.aside, @marks) {
     // A cell can depend on a counter and happen not to have changed yet, as its high bits do.
-    widen(written, done.aside, edit @origins)
+    widen(written, done.aside, edit @marks)
     proof if is_ready {
-      widened_origins_are_right(program, start, before, @origins, period)
+      widened_origins_are_right(program, start, before, @marks, period)
     }
 
     return none
   }
 
   // This leaves out a cell that only held something stale when the lap began.
-  set_aside = cells_in(written, @origins).map(cell => Aside { cell, kept: 0 })
+  set_aside = cells_in(written, @marks).map(cell => Aside { cell, kept: 0 })
   lap = Lap { period, set_aside, reads_input: done.reads_input }
   proof if is_ready {
-    prove covers(before, @origins)
+    prove covers(before, @marks)
     closed_lap_is_true(program, start, before, lap)
   }
 
@@ -341,63 +335,64 @@ fn Confirmer.end_replay(
 }
 
 // Makes each cell that changed its own origin.
-fn mark_changes(written: IndexSet, start: State, end: State, edit origins: Origins) {
-  require start.cells.size == end.cells.size == written.flags.size == origins.size
-  claim origins.size == old origins.size
-  claim if is_blank(old origins) {
+fn mark_changes(written: IndexSet, start: State, end: State, edit marks: List<Mark>) {
+  require start.cells.size == end.cells.size == written.flags.size == marks.size
+  claim marks.size == old marks.size
+  claim if is_blank(old marks) {
     every cell, flag in written.flags {
-      origins[cell] == if flag and has_changed(start, end, cell) { cell } else { steady }
+      marks[cell]
+        == if flag and has_changed(start, end, cell) { Mark.keeping(0, u32(cell)) } else { steady }
     }
   }
 
   for at, cell in written.members {
     invariant every done in written.members[..at] {
-      if has_changed(start, end, done) { origins[done] == done }
+      if has_changed(start, end, done) { marks[done] == Mark.keeping(0, done) }
     }
 
     invariant every other, flag in written.flags {
-      (flag and has_changed(start, end, other)) or origins[other] == (old origins)[other]
+      (flag and has_changed(start, end, other)) or marks[other] == (old marks)[other]
     }
 
-    if start.cells[cell] != end.cells[cell] { origins[cell] = cell }
+    if start.cells[cell] != end.cells[cell] { marks[cell] = Mark.keeping(0, cell) }
   }
 }
 
 // Whether a replay left an origin in a cell that had none. `aside` has those that it began with.
-fn has_spread(written: IndexSet, aside: [u32], origins: [u32]) -> Bool {
-  require aside.size == written.members.size, origins.size == written.flags.size
-  claim result
-    or every at, cell in written.members { aside[at] != steady or origins[cell] == steady }
+fn has_spread(written: IndexSet, aside: [Mark], marks: [Mark]) -> Bool {
+  require aside.size == written.members.size, marks.size == written.flags.size
+  claim result or every at, cell in written.members { aside[at].varies() or marks[cell] == steady }
 
   for at, cell in written.members {
-    if aside[at] == steady and origins[cell] != steady { return true }
+    if aside[at] == steady and marks[cell].varies() { return true }
   }
 
   false
 }
 
 // Gives each cell that was set aside its origin back, so that those and the new ones all are.
-fn widen(written: IndexSet, aside: [u32], edit origins: Origins) {
-  require aside.size == written.members.size, origins.size == written.flags.size
-  claim match_outside(written.flags, origins, old origins)
+fn widen(written: IndexSet, aside: [Mark], edit marks: List<Mark>) {
+  require aside.size == written.members.size, marks.size == written.flags.size
+  claim marks.size == old marks.size
+  claim every cell, flag in written.flags { flag or marks[cell] == (old marks)[cell] }
   claim every at, cell in written.members {
-    origins[cell] == if aside[at] != steady { aside[at] } else { (old origins)[cell] }
+    marks[cell] == if aside[at].varies() { aside[at] } else { (old marks)[cell] }
   }
 
   for at, cell in written.members {
     invariant every other, member in written.members {
-      origins[member]
-        == if other < at and aside[other] != steady { aside[other] } else { (old origins)[member] }
+      marks[member]
+        == if other < at and aside[other].varies() { aside[other] } else { (old marks)[member] }
     }
 
-    if aside[at] != steady { origins[cell] = aside[at] }
+    if aside[at].varies() { marks[cell] = aside[at] }
   }
 }
 
-fn cells_in(written: IndexSet, origins: [u32]) -> List<u32> {
-  require origins.size == written.flags.size
-  claim every cell in result { cell < origins.size and origins[cell] != steady }
-  claim every cell in written.members { origins[cell] == steady or result.has(cell) }
+fn cells_in(written: IndexSet, marks: [Mark]) -> List<u32> {
+  require marks.size == written.flags.size
+  claim every cell in result { cell < marks.size and marks[cell].varies() }
+  claim every cell in written.members { marks[cell] == steady or result.has(cell) }
   claim every j in 0..result.size {
     every i in 0..j { result[i] < result[j] }
   }
@@ -405,8 +400,8 @@ fn cells_in(written: IndexSet, origins: [u32]) -> List<u32> {
   var cells = List<u32>()
   for at, cell in written.members {
     invariant every found in cells {
-      found < origins.size
-        and origins[found] != steady
+      found < marks.size
+        and marks[found].varies()
         and every later in written.members[at..] { found != later }
     }
 
@@ -414,51 +409,54 @@ fn cells_in(written: IndexSet, origins: [u32]) -> List<u32> {
       every i in 0..j { cells[i] != cells[j] }
     }
 
-    if origins[cell] != steady { cells.push(cell) }
+    if marks[cell].varies() { cells.push(cell) }
   }
 
   cells.sort()
   cells
 }
 
-type Replay = completed(reads_input: Bool) | steered(origin: u32, steps: Int)
+type Replay = completed(reads_input: Bool) | steered(mark: Mark, steps: Int)
 
-fn replay(program: [Instruction], edit state: State, period: Int, edit origins: Origins) -> Replay {
-  require period >= 1, origins.size == state.cells.size
+fn replay(
+  program: [Instruction],
+  edit state: State,
+  period: Int,
+  edit marks: List<Mark>,
+) -> Replay {
+  require period >= 1, marks.size == state.cells.size
 
   spec start = old state
 
   claim if start.keeps_running(program, period) { lap_differs never called }
   claim if result is :completed(reads_input) {
-    is_unsteered(program, start, old origins, period)
+    is_unsteered(program, start, old marks, period)
       and reads_input == reads_within(program, start, period)
   }
 
-  claim if result is :steered(origin, steps) {
-    is_first_steered(program, start, old origins, steps, origin)
+  claim if result is :steered(mark, steps) {
+    is_first_steered(program, start, old marks, steps, mark)
   }
 
   spec taken = if result is :steered(_, steps) { steps } else { period }
   claim State.step.calls.size == taken and 0 <= taken <= period
   claim state == start.after(program, taken)
-  claim origins == origins_after(program, start, old origins, taken)
+  claim marks == marks_after(program, start, old marks, taken)
 
   var reads_input = false
   for steps in 0..period {
     invariant state == start.after(program, steps) and State.step.calls.size == steps
 
-    // The origins keep pace with the machine.
-    invariant origins == origins_after(program, start, old origins, steps)
+    // The marks keep pace with the machine.
+    invariant marks == marks_after(program, start, old marks, steps)
 
     if state.stop(program) is not none { lap_differs() }
     instruction = program[state.pc]
-    origin = steering_origin(instruction, origins)
-    if origin != steady { return :steered(origin, steps) }
+    mark = steering_mark(instruction, marks)
+    if mark.varies() { return :steered(mark, steps) }
 
     if state.is_reading(program) { reads_input = true }
-    if written_origin(state, instruction, origins) is some((cell, written)) {
-      origins[cell] = written
-    }
+    if written_mark(state, instruction, marks) is some((cell, written)) { marks[cell] = written }
 
     state.step(program, no_input)
   }
@@ -470,50 +468,46 @@ pub fn lap_differs() -> never {
   panic("the replay of a lap didn't go the way that the job did")
 }
 
-// The origin of what decides an instruction's address, or where the machine goes next.
-fn steering_origin(instruction: Instruction, origins: [u32]) -> u32 {
-  require origins.size >= register_count
+// The mark of what decides an instruction's address, or where the machine goes next.
+fn steering_mark(instruction: Instruction, marks: [Mark]) -> Mark {
+  require marks.size >= register_count
   claim never panics
 
   match instruction {
-    :load(_, operand) | :store(_, operand) | :jump(operand) => origin_of(operand, origins)
-    :branch(_, left, right, _) => either(origins[left], origin_of(right, origins))
+    :load(_, operand) | :store(_, operand) | :jump(operand) => mark_of(operand, marks)
+    :branch(_, left, right, _) => lower(marks[left], mark_of(right, marks))
     :set(_, _) | :compute(_, _, _, _) | :read(_) | :halt => steady
   }
 }
 
-// The cell that an instruction writes, and the origin of the value that it puts there.
-fn written_origin(state: State, instruction: Instruction, origins: [u32]) -> (Size, u32)? {
-  require origins.size == state.cells.size
-  require if instruction is :load(_, address) { state.cell_at(address) < origins.size }
+// The cell that an instruction writes, and the mark of the value that it puts there.
+fn written_mark(state: State, instruction: Instruction, marks: [Mark]) -> (Size, Mark)? {
+  require marks.size == state.cells.size
+  require if instruction is :load(_, address) { state.cell_at(address) < marks.size }
   claim never panics
 
   match instruction {
-    :set(to, from) => (to, origin_of(from, origins))
-    :compute(_, to, left, right) => (to, either(origins[left], origin_of(right, origins)))
-    :load(to, address) => (to, origins[state.cell_at(address)])
-    :store(from, address) => (state.cell_at(address), origins[from])
+    :set(to, from) => (to, mark_of(from, marks))
+    :compute(_, to, left, right) => (to, lower(marks[left], mark_of(right, marks)))
+    :load(to, address) => (to, marks[state.cell_at(address)])
+    :store(from, address) => (state.cell_at(address), marks[from])
     :read(to) => (to, steady)
     :branch(_, _, _, _) | :jump(_) | :halt => none
   }
 }
 
-fn origin_of(operand: Operand, origins: [u32]) -> u32 {
-  if operand.register is some(base) { origins[base] } else { steady }
-}
-
-fn either(first: u32, second: u32) -> u32 {
-  if first != steady { first } else { second }
+fn mark_of(operand: Operand, marks: [Mark]) -> Mark {
+  if operand.register is some(base) { marks[base] } else { steady }
 }
 
 // The claims are written in terms of these definitions, which are never compiled.
 
-// Outside the written cells, the spare machine is like `start`, and nothing has an origin.
+// Outside the written cells, the spare machine is like `start`, and every mark is steady.
 pub spec fn Confirmer.is_confined_to(self, start: State, written: IndexSet) -> Bool {
-  is_confined(written, start, @spare, @origins)
+  is_confined(written, start, @spare, @marks)
 }
 
-pub spec fn Confirmer.is_clear(self) -> Bool { is_blank(@origins) and @progress.steps == 0 }
+pub spec fn Confirmer.is_clear(self) -> Bool { is_blank(@marks) and @progress.steps == 0 }
 
 // It's working on that lap, and is either between replays or partway through one.
 pub spec fn Confirmer.is_confirming(
@@ -527,7 +521,7 @@ pub spec fn Confirmer.is_confirming(
     and @is_confined_to(start, written)
     and 0 <= @progress.steps < period
     and if @progress.steps == 0 {
-      can_begin_replay(program, start, period, written, @origins)
+      can_begin_replay(program, start, period, written, @marks)
     } else {
       @is_replaying(program, start, period, written)
     }

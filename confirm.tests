@@ -26,7 +26,7 @@ fn confirm_in_parts(source: Str, take allowance: Int, limit: Int) -> (Finding, I
     expect allowed - allowance <= copying_cost(written) + limit
     finding = outcome else continue
     confirmer.clear(written)
-    expect confirmer.origins == Confirmer.new(start).origins
+    expect confirmer.marks == Confirmer.new(start).marks
     return (finding, allowance)
   }
 }

@@ -37,7 +37,7 @@ pub fn IndexSet.clear(edit self) {
 }
 
 // The items at its indexes, in the order of `members`.
-pub fn IndexSet.items_of(self, items: [u32]) -> List<u32> {
+pub fn IndexSet.items_of<T: Plain + Equal>(self, items: [T]) -> List<T> {
   require items.size == @flags.size
   claim result.size == @members.size
   claim every at, index in @members { result[at] == items[index] }

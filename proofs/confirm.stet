@@ -3,45 +3,45 @@
 part of confirm
 
 // The two states are the same, apart from cells that have an origin.
-spec fn agree(a: State, b: State, origins: [u32]) -> Bool {
+spec fn agree(a: State, b: State, marks: [Mark]) -> Bool {
   a.pc == b.pc
-    and a.cells.size == origins.size
-    and b.cells.size == origins.size
-    and every cell in 0..origins.size { origins[cell] != steady or a.cells[cell] == b.cells[cell] }
+    and a.cells.size == marks.size
+    and b.cells.size == marks.size
+    and every cell in 0..marks.size { marks[cell].varies() or a.cells[cell] == b.cells[cell] }
 }
 
 // Each cell that has an origin in the second list has one in the first.
-spec fn covers(wide: [u32], narrow: [u32]) -> Bool {
+spec fn covers(wide: [Mark], narrow: [Mark]) -> Bool {
   wide.size == narrow.size
-    and every cell in 0..wide.size { narrow[cell] == steady or wide[cell] != steady }
+    and every cell in 0..wide.size { narrow[cell] == steady or wide[cell].varies() }
 }
 
 // The machine can take a step, and nothing that has an origin decides how.
-spec fn is_steady_step(program: [Instruction], state: State, origins: [u32]) -> Bool {
-  origins.size == state.cells.size
+spec fn is_steady_step(program: [Instruction], state: State, marks: [Mark]) -> Bool {
+  marks.size == state.cells.size
     and state.stop(program) is none
-    and steering_origin(program[state.pc], origins) == steady
+    and steering_mark(program[state.pc], marks) == steady
 }
 
-spec fn next_origins(program: [Instruction], state: State, origins: [u32]) -> [u32] {
-  claim result.size == origins.size
+spec fn next_marks(program: [Instruction], state: State, marks: [Mark]) -> [Mark] {
+  claim result.size == marks.size
 
-  if not is_steady_step(program, state, origins) { return origins }
-  (cell, origin) = written_origin(state, program[state.pc], origins) else return origins
-  origins.with_item_at(cell, origin)
+  if not is_steady_step(program, state, marks) { return marks }
+  (cell, mark) = written_mark(state, program[state.pc], marks) else return marks
+  marks.with_item_at(cell, mark)
 }
 
-spec fn origins_after(program: [Instruction], start: State, aside: [u32], steps: Int) -> [u32] {
+spec fn marks_after(program: [Instruction], start: State, aside: [Mark], steps: Int) -> [Mark] {
   claim result.size == aside.size
 
   if steps <= 0 { return aside }
-  before = origins_after(program, start, aside, steps - 1)
-  next_origins(program, start.after(program, steps - 1), before)
+  before = marks_after(program, start, aside, steps - 1)
+  next_marks(program, start.after(program, steps - 1), before)
 }
 
-spec fn is_unsteered(program: [Instruction], start: State, aside: [u32], steps: Int) -> Bool {
+spec fn is_unsteered(program: [Instruction], start: State, aside: [Mark], steps: Int) -> Bool {
   every step in 0..steps {
-    is_steady_step(program, start.after(program, step), origins_after(program, start, aside, step))
+    is_steady_step(program, start.after(program, step), marks_after(program, start, aside, step))
   }
 }
 
@@ -49,41 +49,41 @@ spec fn is_unsteered(program: [Instruction], start: State, aside: [u32], steps: 
 spec fn is_first_steered(
   program: [Instruction],
   start: State,
-  aside: [u32],
+  aside: [Mark],
   steps: Int,
-  origin: u32,
+  mark: Mark,
 ) -> Bool {
   steps >= 0
-    and origin != steady
+    and mark.varies()
     and aside.size == start.cells.size
     and is_unsteered(program, start, aside, steps)
     and program.get(start.after(program, steps).pc) is some(instruction)
-    and steering_origin(instruction, origins_after(program, start, aside, steps)) == origin
+    and steering_mark(instruction, marks_after(program, start, aside, steps)) == mark
 }
 
 // A cell keeps its origin, and if it had none, it takes the one that the replay left there.
-spec fn is_widened(wider: [u32], aside: [u32], origins: [u32]) -> Bool {
-  wider.size == aside.size and origins.size == aside.size and every cell in 0..aside.size {
-    wider[cell] == if aside[cell] != steady { aside[cell] } else { origins[cell] }
+spec fn is_widened(wider: [Mark], aside: [Mark], marks: [Mark]) -> Bool {
+  wider.size == aside.size and marks.size == aside.size and every cell in 0..aside.size {
+    wider[cell] == if aside[cell].varies() { aside[cell] } else { marks[cell] }
   }
 }
 
 // What a Confirmer has found when it reports a repeat.
-spec fn is_closed(program: [Instruction], start: State, aside: [u32], period: Int) -> Bool {
+spec fn is_closed(program: [Instruction], start: State, aside: [Mark], period: Int) -> Bool {
   period >= 1
     and is_unsteered(program, start, aside, period)
     and agree(start, start.after(program, period), aside)
-    and covers(aside, origins_after(program, start, aside, period))
+    and covers(aside, marks_after(program, start, aside, period))
 }
 
-spec fn is_steady_outside(written: IndexSet, origins: [u32]) -> Bool {
-  origins.size == written.flags.size
-    and every cell, flag in written.flags { flag or origins[cell] == steady }
+spec fn is_steady_outside(written: IndexSet, marks: [Mark]) -> Bool {
+  marks.size == written.flags.size
+    and every cell, flag in written.flags { flag or marks[cell] == steady }
 }
 
 // A cell that the lap doesn't write is as it was at the start, and has no origin.
-spec fn is_confined(written: IndexSet, start: State, state: State, origins: [u32]) -> Bool {
-  match_outside(written.flags, start.cells, state.cells) and is_steady_outside(written, origins)
+spec fn is_confined(written: IndexSet, start: State, state: State, marks: [Mark]) -> Bool {
+  match_outside(written.flags, start.cells, state.cells) and is_steady_outside(written, marks)
 }
 
 // Every changed cell has an origin, and each origin is a changed cell that's to blame, however many
@@ -93,7 +93,7 @@ spec fn can_begin_replay(
   start: State,
   period: Int,
   written: IndexSet,
-  aside: [u32],
+  aside: [Mark],
 ) -> Bool {
   end = start.after(program, period)
   is_lap(program, start, end, period, written)
@@ -110,13 +110,13 @@ spec fn Confirmer.is_replaying(
   period: Int,
   written: IndexSet,
 ) -> Bool {
-  first = @progress.first_origins
+  first = @progress.first_marks
   can_begin_replay(program, start, period, written, first)
     and @progress.aside.size == written.members.size
     and (every at, cell in written.members { first.get(cell) == @progress.aside[at] })
     and is_unsteered(program, start, first, @progress.steps)
     and @spare == start.after(program, @progress.steps)
-    and @origins == origins_after(program, start, first, @progress.steps)
+    and @marks == marks_after(program, start, first, @progress.steps)
     and @progress.reads_input == reads_within(program, start, @progress.steps)
 }
 
@@ -127,36 +127,42 @@ spec fn phase(steps: Int, period: Int) -> Int {
   if steps < period or period < 1 { max(steps, 0) } else { phase(steps - period, period) }
 }
 
-proof fn origins_add_up(program: [Instruction], start: State, aside: [u32], done: Int, steps: Int) {
+proof fn marks_add_up(program: [Instruction], start: State, aside: [Mark], done: Int, steps: Int) {
   require done >= 0, steps >= 0
 
   spec paused = start.after(program, done)
   claim paused.after(program, steps) == start.after(program, done + steps)
-  claim origins_after(program, paused, origins_after(program, start, aside, done), steps)
-    == origins_after(program, start, aside, done + steps)
+  claim marks_after(program, paused, marks_after(program, start, aside, done), steps)
+    == marks_after(program, start, aside, done + steps)
 
-  if steps > 0 { origins_add_up(program, start, aside, done, steps - 1) }
+  if steps > 0 { marks_add_up(program, start, aside, done, steps - 1) }
 }
 
 // A replay that pauses after `done` steps meets the same things as one that doesn't.
-proof fn replays_add_up(program: [Instruction], start: State, aside: [u32], done: Int, steps: Int) {
+proof fn replays_add_up(
+  program: [Instruction],
+  start: State,
+  aside: [Mark],
+  done: Int,
+  steps: Int,
+) {
   require done >= 0, steps >= 0, is_unsteered(program, start, aside, done)
 
   spec paused = start.after(program, done)
   claim if start.keeps_running(program, done + steps) { paused.keeps_running(program, steps) }
-  claim if is_unsteered(program, paused, origins_after(program, start, aside, done), steps) {
+  claim if is_unsteered(program, paused, marks_after(program, start, aside, done), steps) {
     is_unsteered(program, start, aside, done + steps)
   }
 
   claim reads_within(program, start, done + steps)
     == (reads_within(program, start, done) or reads_within(program, paused, steps))
 
-  origins = origins_after(program, start, aside, done)
+  marks = marks_after(program, start, aside, done)
 
   prove every step in done..done + steps {
     start.after(program, step) == paused.after(program, step - done)
-      and origins_after(program, start, aside, step)
-        == origins_after(program, paused, origins, step - done)
+      and marks_after(program, start, aside, step)
+        == marks_after(program, paused, marks, step - done)
   }
 }
 
@@ -165,7 +171,7 @@ proof fn others_stay(
   start: State,
   period: Int,
   written: IndexSet,
-  aside: [u32],
+  aside: [Mark],
   steps: Int,
 ) {
   require is_lap(program, start, start.after(program, period), period, written)
@@ -174,7 +180,7 @@ proof fn others_stay(
     written,
     start,
     start.after(program, steps),
-    origins_after(program, start, aside, steps),
+    marks_after(program, start, aside, steps),
   )
 
   if steps > 0 {
@@ -182,28 +188,28 @@ proof fn others_stay(
   }
 }
 
-proof fn one_step(program: [Instruction], a: State, b: State, origins: [u32]) {
-  require agree(a, b, origins), is_steady_step(program, a, origins)
+proof fn one_step(program: [Instruction], a: State, b: State, marks: [Mark]) {
+  require agree(a, b, marks), is_steady_step(program, a, marks)
   claim in_step(program, a, b)
   claim agree(
     a.stepped(program, no_input),
     b.stepped(program, no_input),
-    next_origins(program, a, origins),
+    next_marks(program, a, marks),
   )
 }
 
-proof fn many_steps(program: [Instruction], start: State, other: State, aside: [u32], steps: Int) {
+proof fn many_steps(program: [Instruction], start: State, other: State, aside: [Mark], steps: Int) {
   require agree(start, other, aside), is_unsteered(program, start, aside, steps)
   claim agree(
     start.after(program, steps),
     other.after(program, steps),
-    origins_after(program, start, aside, steps),
+    marks_after(program, start, aside, steps),
   )
 
   if steps > 0 {
     many_steps(program, start, other, aside, steps - 1)
-    origins = origins_after(program, start, aside, steps - 1)
-    one_step(program, start.after(program, steps - 1), other.after(program, steps - 1), origins)
+    marks = marks_after(program, start, aside, steps - 1)
+    one_step(program, start.after(program, steps - 1), other.after(program, steps - 1), marks)
   }
 }
 
@@ -212,7 +218,7 @@ proof fn every_lap(
   program: [Instruction],
   start: State,
   other: State,
-  aside: [u32],
+  aside: [Mark],
   period: Int,
   steps: Int,
 ) {
@@ -223,8 +229,8 @@ proof fn every_lap(
   if steps < period {
     done = max(steps, 0)
     many_steps(program, start, other, aside, done)
-    origins = origins_after(program, start, aside, done)
-    one_step(program, start.after(program, done), other.after(program, done), origins)
+    marks = marks_after(program, start, aside, done)
+    one_step(program, start.after(program, done), other.after(program, done), marks)
   } else {
     // One lap on, the other state agrees with the start again, so the argument repeats.
     many_steps(program, start, other, aside, period)
@@ -236,7 +242,7 @@ proof fn every_lap(
 proof fn never_part(
   program: [Instruction],
   start: State,
-  aside: [u32],
+  aside: [Mark],
   period: Int,
   a: State,
   b: State,
@@ -256,7 +262,7 @@ proof fn reads_alike(
   program: [Instruction],
   start: State,
   other: State,
-  aside: [u32],
+  aside: [Mark],
   period: Int,
 ) {
   require is_closed(program, start, aside, period), agree(start, other, aside)
@@ -274,11 +280,11 @@ proof fn reads_alike(
 }
 
 // After any number of laps, it differs from the first lap's end only where that had origins.
-proof fn whole_laps(program: [Instruction], start: State, aside: [u32], period: Int, laps: Int) {
+proof fn whole_laps(program: [Instruction], start: State, aside: [Mark], period: Int, laps: Int) {
   require is_closed(program, start, aside, period)
 
   spec end = start.after(program, period)
-  claim agree(end, end.after(program, laps * period), origins_after(program, start, aside, period))
+  claim agree(end, end.after(program, laps * period), marks_after(program, start, aside, period))
 
   if laps > 0 {
     whole_laps(program, start, aside, period, laps - 1)
@@ -292,7 +298,7 @@ proof fn never_steers(
   program: [Instruction],
   start: State,
   other: State,
-  aside: [u32],
+  aside: [Mark],
   period: Int,
   done: Int,
   cell: Int,
@@ -300,7 +306,7 @@ proof fn never_steers(
 ) {
   require is_closed(program, start, aside, period), agree(start, other, aside)
   require 0 <= done <= period, 0 <= cell < aside.size
-  require origins_after(program, start, aside, done)[cell] != steady
+  require marks_after(program, start, aside, done)[cell].varies()
   claim not steers_within(program, other.after(program, done), cell, steps)
   decreases (max(steps, 0), done)
 
@@ -309,11 +315,11 @@ proof fn never_steers(
   if done == period {
     never_steers(program, start, now, aside, period, 0, cell, steps)
   } else {
-    origins_follow_values(
+    marks_follow_values(
       program,
       start.after(program, done),
       now,
-      origins_after(program, start, aside, done),
+      marks_after(program, start, aside, done),
       cell,
     )
     if steps > 0 {
@@ -330,26 +336,20 @@ proof fn never_steers(
 }
 
 // Wherever a step takes a value that has an origin, there's an origin afterward.
-proof fn origins_follow_values(
-  program: [Instruction],
-  a: State,
-  b: State,
-  origins: [u32],
-  cell: Int,
-) {
-  require agree(a, b, origins), is_steady_step(program, a, origins)
-  require 0 <= cell < origins.size, origins[cell] != steady
+proof fn marks_follow_values(program: [Instruction], a: State, b: State, marks: [Mark], cell: Int) {
+  require agree(a, b, marks), is_steady_step(program, a, marks)
+  require 0 <= cell < marks.size, marks[cell].varies()
 
-  spec next = next_origins(program, a, origins)
+  spec next = next_marks(program, a, marks)
   claim not control.steers_now(program, b, cell)
-  claim control.written_cell(program, b) == cell or next[cell] != steady
+  claim control.written_cell(program, b) == cell or next[cell].varies()
   claim if control.written_cell(program, b) is some(target)
       and control.is_source(program, b, cell) {
-    0 <= target < origins.size and next[target] != steady
+    0 <= target < marks.size and next[target].varies()
   }
 }
 
-proof fn never_controls(program: [Instruction], start: State, aside: [u32], period: Int) {
+proof fn never_controls(program: [Instruction], start: State, aside: [Mark], period: Int) {
   require is_closed(program, start, aside, period)
   claim every cell in 0..aside.size {
     aside[cell] == steady
@@ -359,7 +359,7 @@ proof fn never_controls(program: [Instruction], start: State, aside: [u32], peri
 
   end = start.after(program, period)
   prove every cell in 0..aside.size {
-    if aside[cell] != steady {
+    if aside[cell].varies() {
       every steps: Steps {
         not steers_within(program, start, cell, steps.count)
           and not steers_within(program, end, cell, steps.count)
@@ -376,14 +376,12 @@ proof fn never_controls(program: [Instruction], start: State, aside: [u32], peri
   }
 }
 
-proof fn closed_lap_is_true(program: [Instruction], start: State, aside: [u32], lap: Lap) {
+proof fn closed_lap_is_true(program: [Instruction], start: State, aside: [Mark], lap: Lap) {
   require is_closed(program, start, aside, lap.period)
-  require every listed in lap.set_aside {
-    listed.cell < aside.size and aside[listed.cell] != steady
-  }
+  require every listed in lap.set_aside { listed.cell < aside.size and aside[listed.cell].varies() }
 
-  require every cell, origin in origins_after(program, start, aside, lap.period) {
-    origin == steady or any listed in lap.set_aside { listed.cell == cell and listed.kept == 0 }
+  require every cell, mark in marks_after(program, start, aside, lap.period) {
+    mark == steady or any listed in lap.set_aside { listed.cell == cell and listed.kept == 0 }
   }
 
   require is_increasing(lap.set_aside)

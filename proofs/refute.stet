@@ -9,7 +9,7 @@ part of confirm
 spec fn always_controls(
   program: [Instruction],
   start: State,
-  aside: [u32],
+  aside: [Mark],
   steps: Int,
   cell: Int,
 ) -> Bool {
@@ -23,27 +23,27 @@ spec fn origins_are_right(
   program: [Instruction],
   start: State,
   end: State,
-  aside: [u32],
+  aside: [Mark],
   steps: Int,
 ) -> Bool {
-  origins = origins_after(program, start, aside, steps)
-  every cell, origin in origins {
-    origin == steady
-      or (has_changed(start, end, origin)
+  marks = marks_after(program, start, aside, steps)
+  every cell, mark in marks {
+    mark == steady
+      or (has_changed(start, end, mark.origin)
         and if always_controls(program, start, aside, steps, cell) {
-          controls(program, start, origin)
+          controls(program, start, mark.origin)
         })
   }
 }
 
 // The cell whose origin a step leaves in this one.
-spec fn came_from(program: [Instruction], state: State, origins: [u32], cell: Int) -> Int {
-  require is_steady_step(program, state, origins)
+spec fn came_from(program: [Instruction], state: State, marks: [Mark], cell: Int) -> Int {
+  require is_steady_step(program, state, marks)
 
   if control.written_cell(program, state) != cell { return cell }
   match program[state.pc] {
     :set(_, from) => from.register else cell
-    :compute(_, _, left, right) => if origins[left] != steady {
+    :compute(_, _, left, right) => if marks[left].varies() {
       left
     } else {
       right.register else cell
@@ -54,12 +54,12 @@ spec fn came_from(program: [Instruction], state: State, origins: [u32], cell: In
   }
 }
 
-proof fn origin_came_from(program: [Instruction], a: State, b: State, origins: [u32], cell: Int) {
-  require agree(a, b, origins), is_steady_step(program, a, origins)
-  require 0 <= cell < origins.size, next_origins(program, a, origins)[cell] != steady
+proof fn origin_came_from(program: [Instruction], a: State, b: State, marks: [Mark], cell: Int) {
+  require agree(a, b, marks), is_steady_step(program, a, marks)
+  require 0 <= cell < marks.size, next_marks(program, a, marks)[cell].varies()
 
-  spec from = came_from(program, a, origins, cell)
-  claim origins.get(from) == next_origins(program, a, origins)[cell]
+  spec from = came_from(program, a, marks, cell)
+  claim marks.get(from) == next_marks(program, a, marks)[cell]
   claim if controls(program, b.stepped(program, no_input), cell) { controls(program, b, from) }
 
   control.control_passes_back(program, b, from, cell)
@@ -69,7 +69,7 @@ proof fn origins_stay_right(
   program: [Instruction],
   start: State,
   end: State,
-  aside: [u32],
+  aside: [Mark],
   steps: Int,
 ) {
   require agree(start, end, aside), origins_are_right(program, start, end, aside, 0)
@@ -79,10 +79,10 @@ proof fn origins_stay_right(
   if steps > 0 {
     origins_stay_right(program, start, end, aside, steps - 1)
     now = start.after(program, steps - 1)
-    before = origins_after(program, start, aside, steps - 1)
-    prove every cell, origin in origins_after(program, start, aside, steps) {
-      if origin != steady {
-        before.get(came_from(program, now, before, cell)) == origin
+    before = marks_after(program, start, aside, steps - 1)
+    prove every cell, mark in marks_after(program, start, aside, steps) {
+      if mark.varies() {
+        before.get(came_from(program, now, before, cell)) == mark
           and if always_controls(program, start, aside, steps, cell) {
             always_controls(program, start, aside, steps - 1, came_from(program, now, before, cell))
           }
@@ -104,15 +104,15 @@ proof fn origins_stay_right(
 proof fn widened_origins_are_right(
   program: [Instruction],
   start: State,
-  aside: [u32],
-  wider: [u32],
+  aside: [Mark],
+  wider: [Mark],
   period: Int,
 ) {
   spec end = start.after(program, period)
 
   require agree(start, end, aside), origins_are_right(program, start, end, aside, 0)
   require period >= 1, is_unsteered(program, start, aside, period)
-  require is_widened(wider, aside, origins_after(program, start, aside, period))
+  require is_widened(wider, aside, marks_after(program, start, aside, period))
 
   claim origins_are_right(program, start, end, wider, 0)
 
@@ -139,23 +139,23 @@ proof fn steering_origin_controls(
   program: [Instruction],
   start: State,
   end: State,
-  aside: [u32],
+  aside: [Mark],
   steps: Int,
-  origin: u32,
+  mark: Mark,
 ) {
   require agree(start, end, aside), origins_are_right(program, start, end, aside, 0)
-  require is_first_steered(program, start, aside, steps, origin)
-  claim has_changed(start, end, origin) and controls(program, start, origin)
+  require is_first_steered(program, start, aside, steps, mark)
+  claim has_changed(start, end, mark.origin) and controls(program, start, mark.origin)
 
   origins_stay_right(program, start, end, aside, steps)
-  origins = origins_after(program, start, aside, steps)
+  marks = marks_after(program, start, aside, steps)
   cell = match program[start.after(program, steps).pc] {
     :load(_, operand) | :store(_, operand) | :jump(operand) => operand.register else 0
-    :branch(_, left, right, _) => if origins[left] != steady { left } else { right.register else 0 }
+    :branch(_, left, right, _) => if marks[left].varies() { left } else { right.register else 0 }
     else => 0
   }
 
-  prove origins[cell] == origin
+  prove marks[cell] == mark
   prove every other: State {
     if agree(start, other, aside) { controls(program, other.after(program, steps), cell) }
   } by {
