@@ -15,3 +15,8 @@ pub inline fn common_bits(a: u32, b: u32) -> Bits {
 
   u8((a ^ b).trailing_zeros())
 }
+
+// The claims on verdicts use `same_low_bits` too, so this says what it means in other terms.
+pub proof fn low_bits_are_remainders(a: u32, b: u32, bits: Bits) {
+  claim same_low_bits(a, b, bits) == (Int(a) % (1 << bits) == Int(b) % (1 << bits))
+}

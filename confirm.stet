@@ -1,9 +1,10 @@
 // Decides whether a suspected repeat is real, from the actual contents of two states.
 //
-// Every cell that differs between the start of the lap and its end is set aside. The lap is then
-// replayed, following those values through each copy and calculation. If none reaches a branch or
-// an address, they can't make the next lap go another way. If they also end up only in cells that
-// are set aside, the same holds for the lap after that, and so on forever.
+// Every cell that differs between the start of the lap and its end is set aside, from its lowest
+// changed bit up. The lap is then replayed, following those bits through each copy and calculation
+// (mark.stet). If none reaches a branch or an address, they can't make the next lap go another way.
+// If they also end up only in bits that are set aside, the same holds for the lap after that, and
+// so on forever. If the cells' other bits aren't used either, they're set aside whole.
 //
 // A lap may be very long, so it's replayed a few steps at a time, on a spare machine. All of this
 // only handles the cells that the lap wrote, since it may take many replays, and most of a memory
@@ -11,16 +12,16 @@
 
 part proofs/confirm, proofs/refute
 
-import ./bits { Bits, all_bits, same_low_bits }
+import ./bits { Bits, all_bits, common_bits, low_mask, same_low_bits }
 import ./checkpoint {
   begins_with_registers, copy_written, copying_cost, copying_work, match_outside,
 }
-import ./control { controls, repeats_after, steers_within }
+import ./control { controls, counted_within, repeats_after }
 import ./index_set { IndexSet }
 import ./machine {
-  Instruction, Operand, State, Steps, forever_in_step, in_step, no_input, register_count,
+  Instruction, Operand, Operation, State, Steps, forever_in_step, in_step, no_input, register_count,
 }
-import ./mark { Mark, lower, steady }
+import ./mark { Mark, lower, result_mark, steady }
 
 // A few times this still fits in an Int, as an allowance has to.
 pub const max_period = 1 << 60
@@ -42,7 +43,7 @@ pub spec fn Lap.is_true_of(self, program: [Instruction], state: State) -> Bool {
       differs_only_in(@set_aside, state, state.after(program, laps.count * @period))
     })
     and is_increasing(@set_aside)
-    and (every aside in @set_aside { not controls(program, state, aside.cell) })
+    and (every aside in @set_aside { not controls(program, state, aside.cell, aside.kept + 1) })
     and if @reads_input {
       reads_within(program, state, @period)
     } else {
@@ -93,8 +94,8 @@ pub spec fn has_changed(start: State, end: State, cell: Int) -> Bool {
 
 pub type Finding =
   | repeats(Lap)
-  // This cell changed during the lap, and its value reaches a branch or an address.
-  | steered_by(Size)
+  // That many of this cell's low bits control the job, and some of them changed during the lap.
+  | steered_by(Size, Bits)
   | out_of_allowance
 
 spec fn is_blank(marks: [Mark]) -> Bool {
@@ -116,7 +117,9 @@ pub spec fn Finding.is_true_of(
     :repeats(lap) => lap.is_true_of(program, end)
       and lap.period == period
       and repeats_after(program, start, period)
-    :steered_by(cell) => has_changed(start, end, cell) and controls(program, start, cell)
+    :steered_by(cell, bits) => has_changed(start, end, cell)
+      and not same_low_bits(start.cells[cell], end.cells[cell], bits)
+      and controls(program, start, cell, bits)
     :out_of_allowance => true
   }
 }
@@ -134,10 +137,17 @@ pub type Confirmer {
 // How far a replay has got. It has no steps if the next replay is still to begin.
 type Progress {
   steps: Int = 0,
-  reads_input: Bool = false,
+  seen: Seen = Seen {},
   // The marks that the written cells began it with, and for the proofs, those of all the cells.
   aside: List<Mark> = [],
   first_marks: ProofOnly<List<Mark>> = proof_only([]),
+}
+
+// What a replay has met so far.
+data Seen {
+  reads_input: Bool = false,
+  // A branch or an address was made from the kept bits of something that changes.
+  uses_kept_bits: Bool = false,
 }
 
 pub fn Confirmer.new(state: State) -> Confirmer {
@@ -188,6 +198,7 @@ pub fn Confirmer.resume(
   edit self,
   program: [Instruction],
   start: State,
+  end: State,
   period: Int,
   written: IndexSet,
   limit: Int,
@@ -197,11 +208,10 @@ pub fn Confirmer.resume(
   require start.cells.size == @spare.cells.size == written.flags.size
   spec is_ready = (old self).is_confirming(program, start, period, written)
     and (old self).is_paid_from(old allowance, written)
+    and end == start.after(program, period)
   claim if is_ready { lap_differs never called }
   claim if is_ready { @is_busy and @is_confined_to(start, written) }
-  claim if is_ready and result is some(finding) {
-    finding.is_true_of(program, start, start.after(program, period), period)
-  }
+  claim if is_ready and result is some(finding) { finding.is_true_of(program, start, end, period) }
 
   claim if is_ready and result is none {
     @is_confirming(program, start, period, written)
@@ -226,7 +236,11 @@ pub fn Confirmer.resume(
   done = @progress.steps
   steerer = @replay_more(program, start, period, written, min(limit, period - done))
   allowance -= @progress.steps - done
-  if steerer is some(mark) { return :steered_by(mark.origin) }
+  if steerer is some(mark) {
+    unchanged = common_bits(start.cells[mark.origin], end.cells[mark.origin])
+    return :steered_by(mark.origin, unchanged + mark.span)
+  }
+
   if @progress.steps < period { return none }
   @end_replay(program, start, period, written)
 }
@@ -249,8 +263,8 @@ fn Confirmer.replay_more(
   claim if is_ready and result is none { @is_replaying(program, start, period, written) }
   claim if is_ready { @is_confined_to(start, written) }
   claim if is_ready and result is some(mark) {
-    has_changed(start, start.after(program, period), mark.origin)
-      and controls(program, start, mark.origin)
+    mark.varies()
+      and is_to_blame(program, start, start.after(program, period), mark.origin, mark.span)
   }
 
   claim @is_busy == old @is_busy and @progress.aside == (old @progress).aside
@@ -284,8 +298,9 @@ fn Confirmer.replay_more(
 
       mark
     }
-    :completed(reads_input) => {
-      if reads_input { @progress.reads_input = true }
+    :completed(seen) => {
+      if seen.reads_input { @progress.seen.reads_input = true }
+      if seen.uses_kept_bits { @progress.seen.uses_kept_bits = true }
       none
     }
   }
@@ -313,7 +328,8 @@ fn Confirmer.end_replay(
 
   spec before = @progress.first_marks
   done = replace(edit @progress, Progress {})
-  if has_spread(written, done.aside, @marks) {
+  is_whole = not done.seen.uses_kept_bits
+  if has_spread(written, done.aside, @marks, is_whole) {
     // A cell can depend on a counter and happen not to have changed yet, as its high bits do.
     widen(written, done.aside, edit @marks)
     proof if is_ready {
@@ -324,12 +340,10 @@ fn Confirmer.end_replay(
   }
 
   // This leaves out a cell that only held something stale when the lap began.
-  set_aside = cells_in(written, @marks).map(cell => Aside { cell, kept: 0 })
-  lap = Lap { period, set_aside, reads_input: done.reads_input }
-  proof if is_ready {
-    prove covers(before, @marks)
-    closed_lap_is_true(program, start, before, lap)
-  }
+  set_aside = cells_in(written, @marks, is_whole)
+    .map(cell => Aside { cell, kept: kept_by(@marks[cell], is_whole) })
+  lap = Lap { period, set_aside, reads_input: done.seen.reads_input }
+  proof if is_ready { closed_lap_is_true(program, start, before, lap) }
 
   :repeats(lap)
 }
@@ -341,58 +355,71 @@ fn mark_changes(written: IndexSet, start: State, end: State, edit marks: List<Ma
   claim if is_blank(old marks) {
     every cell, flag in written.flags {
       marks[cell]
-        == if flag and has_changed(start, end, cell) { Mark.keeping(0, u32(cell)) } else { steady }
+        == if flag {
+          Mark.of_change(u32(cell), start.cells[cell], end.cells[cell])
+        } else {
+          steady
+        }
     }
   }
 
   for at, cell in written.members {
     invariant every done in written.members[..at] {
-      if has_changed(start, end, done) { marks[done] == Mark.keeping(0, done) }
+      marks[done] == Mark.of_change(done, start.cells[done], end.cells[done])
     }
 
-    invariant every other, flag in written.flags {
-      (flag and has_changed(start, end, other)) or marks[other] == (old marks)[other]
-    }
+    invariant every other, flag in written.flags { flag or marks[other] == (old marks)[other] }
 
-    if start.cells[cell] != end.cells[cell] { marks[cell] = Mark.keeping(0, cell) }
+    marks[cell] = Mark.of_change(cell, start.cells[cell], end.cells[cell])
   }
 }
 
-// Whether a replay left an origin in a cell that had none. `aside` has those that it began with.
-fn has_spread(written: IndexSet, aside: [Mark], marks: [Mark]) -> Bool {
+// How many bits a cell with that mark keeps, if cells are or aren't set aside whole.
+fn kept_by(mark: Mark, is_whole: Bool) -> Bits {
+  if is_whole and not mark.is_steady() { 0 } else { mark.kept() }
+}
+
+// Whether a replay left a cell keeping fewer bits. `aside` has the marks that it began with.
+fn has_spread(written: IndexSet, aside: [Mark], marks: [Mark], is_whole: Bool) -> Bool {
   require aside.size == written.members.size, marks.size == written.flags.size
-  claim result or every at, cell in written.members { aside[at].varies() or marks[cell] == steady }
+  claim result or every at, cell in written.members {
+    kept_by(aside[at], is_whole) <= kept_by(marks[cell], is_whole)
+  }
 
   for at, cell in written.members {
-    if aside[at] == steady and marks[cell].varies() { return true }
+    if kept_by(marks[cell], is_whole) < kept_by(aside[at], is_whole) { return true }
   }
 
   false
 }
 
-// Gives each cell that was set aside its origin back, so that those and the new ones all are.
+// Sets aside what was set aside before the replay, as well as what's been added.
 fn widen(written: IndexSet, aside: [Mark], edit marks: List<Mark>) {
   require aside.size == written.members.size, marks.size == written.flags.size
   claim marks.size == old marks.size
   claim every cell, flag in written.flags { flag or marks[cell] == (old marks)[cell] }
-  claim every at, cell in written.members {
-    marks[cell] == if aside[at].varies() { aside[at] } else { (old marks)[cell] }
-  }
+  claim every at, cell in written.members { marks[cell] == lower(aside[at], (old marks)[cell]) }
 
   for at, cell in written.members {
     invariant every other, member in written.members {
       marks[member]
-        == if other < at and aside[other].varies() { aside[other] } else { (old marks)[member] }
+        == if other < at { lower(aside[other], (old marks)[member]) } else { (old marks)[member] }
     }
 
-    if aside[at].varies() { marks[cell] = aside[at] }
+    marks[cell] = lower(aside[at], marks[cell])
   }
 }
 
-fn cells_in(written: IndexSet, marks: [Mark]) -> List<u32> {
+fn cells_in(written: IndexSet, marks: [Mark], is_whole: Bool) -> List<u32> {
   require marks.size == written.flags.size
-  claim every cell in result { cell < marks.size and marks[cell].varies() }
-  claim every cell in written.members { marks[cell] == steady or result.has(cell) }
+  claim every cell in result {
+    cell < marks.size and kept_by(marks[cell], is_whole) < all_bits
+  }
+
+  claim every cell in written.members {
+    kept_by(marks[cell], is_whole) == all_bits or result.has(cell)
+  }
+
   claim every j in 0..result.size {
     every i in 0..j { result[i] < result[j] }
   }
@@ -401,7 +428,7 @@ fn cells_in(written: IndexSet, marks: [Mark]) -> List<u32> {
   for at, cell in written.members {
     invariant every found in cells {
       found < marks.size
-        and marks[found].varies()
+        and kept_by(marks[found], is_whole) < all_bits
         and every later in written.members[at..] { found != later }
     }
 
@@ -409,14 +436,14 @@ fn cells_in(written: IndexSet, marks: [Mark]) -> List<u32> {
       every i in 0..j { cells[i] != cells[j] }
     }
 
-    if marks[cell].varies() { cells.push(cell) }
+    if kept_by(marks[cell], is_whole) < all_bits { cells.push(cell) }
   }
 
   cells.sort()
   cells
 }
 
-type Replay = completed(reads_input: Bool) | steered(mark: Mark, steps: Int)
+type Replay = completed(Seen) | steered(mark: Mark, steps: Int)
 
 fn replay(
   program: [Instruction],
@@ -429,9 +456,9 @@ fn replay(
   spec start = old state
 
   claim if start.keeps_running(program, period) { lap_differs never called }
-  claim if result is :completed(reads_input) {
+  claim if result is :completed(seen) {
     is_unsteered(program, start, old marks, period)
-      and reads_input == reads_within(program, start, period)
+      and seen.is_true_of(program, start, old marks, period)
   }
 
   claim if result is :steered(mark, steps) {
@@ -443,7 +470,7 @@ fn replay(
   claim state == start.after(program, taken)
   claim marks == marks_after(program, start, old marks, taken)
 
-  var reads_input = false
+  var seen = Seen {}
   for steps in 0..period {
     invariant state == start.after(program, steps) and State.step.calls.size == steps
 
@@ -455,13 +482,14 @@ fn replay(
     mark = steering_mark(instruction, marks)
     if mark.varies() { return :steered(mark, steps) }
 
-    if state.is_reading(program) { reads_input = true }
+    if not mark.is_steady() { seen.uses_kept_bits = true }
+    if state.is_reading(program) { seen.reads_input = true }
     if written_mark(state, instruction, marks) is some((cell, written)) { marks[cell] = written }
 
     state.step(program, no_input)
   }
 
-  :completed(reads_input)
+  :completed(seen)
 }
 
 pub fn lap_differs() -> never {
@@ -488,7 +516,8 @@ fn written_mark(state: State, instruction: Instruction, marks: [Mark]) -> (Size,
 
   match instruction {
     :set(to, from) => (to, mark_of(from, marks))
-    :compute(_, to, left, right) => (to, lower(marks[left], mark_of(right, marks)))
+    :compute(operation, to, left, right) =>
+      (to, result_mark(operation, marks[left], mark_of(right, marks), state.value(right)))
     :load(to, address) => (to, marks[state.cell_at(address)])
     :store(from, address) => (state.cell_at(address), marks[from])
     :read(to) => (to, steady)

@@ -22,7 +22,7 @@ fn confirm_in_parts(source: Str, take allowance: Int, limit: Int) -> (Finding, I
   confirmer.begin(start, end, written)
   loop {
     allowed = allowance
-    outcome = confirmer.resume(program, start, period, written, limit, edit allowance)
+    outcome = confirmer.resume(program, start, end, period, written, limit, edit allowance)
     expect allowed - allowance <= copying_cost(written) + limit
     finding = outcome else continue
     confirmer.clear(written)
@@ -83,7 +83,7 @@ test "a counter that reaches a branch or an address refutes the repeat" {
     "store r1, [2]\nload r2, [2]\nstore r0, [2]",
   )
 
-  expect first_lap("{path}\n{use}\nadd r1, r1, 1\njump 0") == :steered_by(1)
+  expect first_lap("{path}\n{use}\nadd r1, r1, 1\njump 0") == :steered_by(1, 32)
 }
 
 // The counter's high bits take three laps to get to the branch, and stay zero for 65,536 laps.
@@ -95,9 +95,32 @@ const delay_line = """
   """
 
 test "a counter is followed through cells that haven't changed yet" {
-  expect first_lap("bne r4, 0, 99\n{delay_line}\njump 0") == :steered_by(1)
+  expect first_lap("bne r4, 0, 99\n{delay_line}\njump 0") == :steered_by(1, 32)
   expect first_lap("bne r5, 0, 99\n{delay_line}\njump 0")
     == :repeats(Lap { period: 6, set_aside: whole([1, 2, 3, 4]), reads_input: false })
+}
+
+test "a counter keeps its low bits if only those reach a branch" {
+  expect first_lap("add r1, r1, 16\nand r2, r1, 15\nbeq r2, 0, 0")
+    == :repeats(Lap { period: 3, set_aside: [Aside { cell: 1, kept: 4 }], reads_input: false })
+}
+
+test "a refutation names all the bits that a mask lets through" {
+  use = each("and r2, r1, 1023", "rem r2, r1, 1024", "shl r2, r1, 22")
+  expect first_lap("add r1, r1, 16\n{use}\nbne r2, 9, 0") == :steered_by(1, 10)
+}
+
+test "a bit is followed for as many laps as it takes to shift it down to a branch" {
+  source = """
+    and r3, r2, 1
+    bne r3, 0, 99
+    shr r2, r2, 1
+    or r2, r2, r1
+    add r1, r1, 0x80000000
+    jump 0
+    """
+
+  expect first_lap(source) == :steered_by(1, 32)
 }
 
 test "a lap that reads input says so" {

@@ -1,19 +1,22 @@
-// Says which cells control a machine, and so what its period is. These definitions are only for
-// claims. They share nothing with confirm.stet, whose way of following values they judge.
+// Says which bits control a machine, and so what its period is. These definitions are only for
+// claims. They share nothing with mark.stet and confirm.stet, whose way of following bits they
+// judge.
 
 part proofs/control
 
-import ./machine { Instruction, Operand, State, Steps, no_input }
+import ./bits { Bits, low_mask, same_low_bits }
+import ./machine { Instruction, Operand, Operation, State, Steps, no_input, register_count }
 
-// With no input, the cell's present value reaches a branch or an address sooner or later.
-pub spec fn controls(program: [Instruction], state: State, cell: Int) -> Bool {
-  any steps: Steps { steers_within(program, state, cell, steps.count) }
+// With no input, that many low bits of the cell's present value reach a branch or an address sooner
+// or later.
+pub spec fn controls(program: [Instruction], state: State, cell: Int, bits: Int) -> Bool {
+  any steps: Steps { bits <= counted_within(program, state, cell, steps.count) }
 }
 
-// The second machine is at the same instruction, and has the same values in the controlling cells.
+// The second machine is at the same instruction, and has the same values in the controlling bits.
 pub spec fn same_control(program: [Instruction], a: State, b: State) -> Bool {
-  a.pc == b.pc and a.cells.size == b.cells.size and every cell in 0..a.cells.size {
-    if controls(program, a, cell) { a.cells[cell] == b.cells[cell] }
+  a.pc == b.pc and a.cells.size == b.cells.size and every cell in 0..a.cells.size, bits: Bits {
+    if controls(program, a, cell, bits) { same_low_bits(a.cells[cell], b.cells[cell], bits) }
   }
 }
 
@@ -28,19 +31,22 @@ pub spec fn has_period(program: [Instruction], state: State, period: Int) -> Boo
     and every steps in 1..period { not repeats_after(program, state, steps) }
 }
 
-// A value can last by staying where it is, or by going into the one that a step writes.
-pub spec fn steers_within(program: [Instruction], state: State, cell: Int, steps: Int) -> Bool {
+// How many of the cell's low bits count within that many steps. A value can last by staying where
+// it is, or by going into the one that a step writes.
+pub spec fn counted_within(program: [Instruction], state: State, cell: Int, steps: Int) -> Bits {
   decreases max(steps, 0)
 
-  if steers_now(program, state, cell) { return true }
-  if steps <= 0 { return false }
+  if steers_now(program, state, cell) { return 32 }
+  if steps <= 0 { return 0 }
 
   next = state.stepped(program, no_input)
   written = written_cell(program, state)
-  (written != cell and steers_within(program, next, cell, steps - 1))
-    or (written is some(target)
-      and is_source(program, state, cell)
-      and steers_within(program, next, target, steps - 1))
+  staying = if written == cell { 0 } else { counted_within(program, next, cell, steps - 1) }
+  target = written else return staying
+  max(
+    staying,
+    counted_in_source(program, state, cell, counted_within(program, next, target, steps - 1)),
+  )
 }
 
 // The next instruction compares the cell, or uses it for an address or the target of a jump.
@@ -59,14 +65,39 @@ pub spec fn written_cell(program: [Instruction], state: State) -> Int? {
   cell
 }
 
-// The next instruction copies the cell, or calculates with it.
-pub spec fn is_source(program: [Instruction], state: State, cell: Int) -> Bool {
+// How many of the cell's low bits count, if the low k bits do of what the next instruction writes.
+pub spec fn counted_in_source(program: [Instruction], state: State, cell: Int, k: Bits) -> Bits {
+  if k == 0 { return 0 }
   match program.get(state.pc) {
-    some(:set(_, from)) => is_base(from, cell)
-    some(:compute(_, _, left, right)) => cell == left or is_base(right, cell)
-    some(:load(_, address)) => cell == state.cell_at(address)
-    some(:store(from, _)) => cell == from
-    else => false
+    some(:set(_, from)) if is_base(from, cell) => k
+    some(:compute(operation, _, left, right)) => max(
+      if cell == left { counted_in_left(operation, state.value(right), k) } else { 0 },
+      if is_base(right, cell) { counted_in_right(operation, k) } else { 0 },
+    )
+    some(:load(_, address)) if cell == state.cell_at(address) => k
+    some(:store(from, _)) if cell == from => k
+    else => 0
+  }
+}
+
+// These two are the columns of README.md's table.
+pub spec fn counted_in_left(operation: Operation, x: u32, k: Bits) -> Bits {
+  u8(match operation {
+    :add | :sub | :mul | :bit_or | :bit_xor => Int(k)
+    :bit_and => (x & low_mask(k)).bit_width()
+    :shl => max(k - Int(x & 31), 0)
+    :shr => min(k + Int(x & 31), 32)
+    :rem if x.is_power_of_two() => min(k, x.trailing_zeros())
+    :div if x.is_power_of_two() => min(k + x.trailing_zeros(), 32)
+    :div | :rem => 32
+  })
+}
+
+pub spec fn counted_in_right(operation: Operation, k: Bits) -> Bits {
+  match operation {
+    :add | :sub | :mul | :bit_or | :bit_xor | :bit_and => k
+    :shl | :shr => 5
+    :div | :rem => 32
   }
 }
 

@@ -4,11 +4,11 @@
 //
 // The search doesn't have to know in advance which cells are counters. A new checkpoint watches no
 // cell, so it matches as soon as its instruction comes round again. Each match that's refuted names
-// a cell that does steer the job, and that one is watched from then on.
+// some low bits of a cell that do steer the job, and those are watched from then on.
 
 part proofs/search
 
-import ./bits { Bits, all_bits }
+import ./bits { Bits }
 import ./checkpoint { Checkpoint, copying_cost }
 import ./confirm { Confirmer, Lap, max_period }
 import ./control { controls, has_period, repeats_after }
@@ -118,6 +118,7 @@ pub fn Search.examine(edit self, program: [Instruction], state: State, limit: In
   outcome = @confirmer.resume(
     program,
     @checkpoint.saved,
+    state,
     @elapsed,
     @checkpoint.written,
     limit,
@@ -137,7 +138,7 @@ pub fn Search.examine(edit self, program: [Instruction], state: State, limit: In
       @checkpoint.lift()
       return (work, lap)
     }
-    :steered_by(cell) => @checkpoint.watch(cell, all_bits, state)
+    :steered_by(cell, bits) => @checkpoint.watch(cell, bits, state)
     // Skipping only this match could make a later one report a multiple of the period.
     :out_of_allowance => @checkpoint.lift()
   }
@@ -147,7 +148,7 @@ pub fn Search.examine(edit self, program: [Instruction], state: State, limit: In
 
 // The claims are written in terms of these definitions, which are never compiled.
 
-// The machine has run from the checkpoint to this state, and each watched cell controls it there.
+// The machine has run from the checkpoint to this state, and each watched bit controls it there.
 pub spec fn Search.follows(self, program: [Instruction], state: State) -> Bool {
   saved = @checkpoint.saved
   0 <= @elapsed <= @window
@@ -167,7 +168,7 @@ pub spec fn Search.follows(self, program: [Instruction], state: State) -> Bool {
         and saved.stores_within(program, @elapsed, @checkpoint.written.flags)
         and @checkpoint.words_written() <= @elapsed
         and every cell in 0..saved.cells.size, bits: Bits {
-          if @checkpoint.is_watching(cell, bits) { controls(program, saved, cell) }
+          if @checkpoint.is_watching(cell, bits) { controls(program, saved, cell, bits) }
         }
     }
 }

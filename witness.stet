@@ -395,11 +395,11 @@ pub spec fn Job.is_in(self, found: Loop) -> Bool {
     and found.is_in_order()
 }
 
-// No value that's set aside is ever any part of a branch or an address.
+// No bit that's set aside is ever any part of a branch or an address.
 spec fn Job.sets_aside_no_control(self, found: Loop) -> Bool {
   every cell in 0..@state.cells.size {
     every kept: Bits {
-      if found.sets_aside(cell, kept) { not controls(@program, @state, cell) }
+      if found.sets_aside(cell, kept) { not controls(@program, @state, cell, kept + 1) }
     }
   }
 }

@@ -2,25 +2,27 @@
 
 part of confirm
 
-// The two states are the same, apart from cells that have an origin.
+// The two states are the same, apart from the bits that the marks don't keep.
 spec fn agree(a: State, b: State, marks: [Mark]) -> Bool {
   a.pc == b.pc
     and a.cells.size == marks.size
     and b.cells.size == marks.size
-    and every cell in 0..marks.size { marks[cell].varies() or a.cells[cell] == b.cells[cell] }
+    and every cell in 0..marks.size {
+      same_low_bits(a.cells[cell], b.cells[cell], marks[cell].kept())
+    }
 }
 
-// Each cell that has an origin in the second list has one in the first.
+// No cell keeps more bits in the first list than in the second.
 spec fn covers(wide: [Mark], narrow: [Mark]) -> Bool {
   wide.size == narrow.size
-    and every cell in 0..wide.size { narrow[cell] == steady or wide[cell].varies() }
+    and every cell in 0..wide.size { wide[cell].kept() <= narrow[cell].kept() }
 }
 
-// The machine can take a step, and nothing that has an origin decides how.
+// The machine can take a step, and nothing that varies decides how.
 spec fn is_steady_step(program: [Instruction], state: State, marks: [Mark]) -> Bool {
   marks.size == state.cells.size
     and state.stop(program) is none
-    and steering_mark(program[state.pc], marks) == steady
+    and not steering_mark(program[state.pc], marks).varies()
 }
 
 spec fn next_marks(program: [Instruction], state: State, marks: [Mark]) -> [Mark] {
@@ -45,7 +47,27 @@ spec fn is_unsteered(program: [Instruction], start: State, aside: [Mark], steps:
   }
 }
 
-// That step is the first to be steered, and this is the origin of what steers it.
+// Not even the kept bits of anything that changes have steered those steps.
+spec fn is_untouched(program: [Instruction], start: State, aside: [Mark], steps: Int) -> Bool {
+  every step in 0..steps {
+    program.get(start.after(program, step).pc) is some(instruction)
+      and aside.size >= register_count
+      and steering_mark(instruction, marks_after(program, start, aside, step)).is_steady()
+  }
+}
+
+spec fn Seen.is_true_of(
+  self,
+  program: [Instruction],
+  start: State,
+  aside: [Mark],
+  steps: Int,
+) -> Bool {
+  @reads_input == reads_within(program, start, steps)
+    and (@uses_kept_bits or is_untouched(program, start, aside, steps))
+}
+
+// That step is the first to be steered, and this is the mark of what steers it.
 spec fn is_first_steered(
   program: [Instruction],
   start: State,
@@ -61,11 +83,11 @@ spec fn is_first_steered(
     and steering_mark(instruction, marks_after(program, start, aside, steps)) == mark
 }
 
-// A cell keeps its origin, and if it had none, it takes the one that the replay left there.
+// Each cell has its first mark, or the one that the replay left there if that's lower.
 spec fn is_widened(wider: [Mark], aside: [Mark], marks: [Mark]) -> Bool {
-  wider.size == aside.size and marks.size == aside.size and every cell in 0..aside.size {
-    wider[cell] == if aside[cell].varies() { aside[cell] } else { marks[cell] }
-  }
+  wider.size == aside.size
+    and marks.size == aside.size
+    and every cell in 0..aside.size { wider[cell] == lower(aside[cell], marks[cell]) }
 }
 
 // What a Confirmer has found when it reports a repeat.
@@ -81,12 +103,12 @@ spec fn is_steady_outside(written: IndexSet, marks: [Mark]) -> Bool {
     and every cell, flag in written.flags { flag or marks[cell] == steady }
 }
 
-// A cell that the lap doesn't write is as it was at the start, and has no origin.
+// A cell that the lap doesn't write is as it was at the start, and is steady.
 spec fn is_confined(written: IndexSet, start: State, state: State, marks: [Mark]) -> Bool {
   match_outside(written.flags, start.cells, state.cells) and is_steady_outside(written, marks)
 }
 
-// Every changed cell has an origin, and each origin is a changed cell that's to blame, however many
+// Every changed bit is set aside, and each origin is a changed cell that's to blame, however many
 // replays have passed it on.
 spec fn can_begin_replay(
   program: [Instruction],
@@ -102,7 +124,7 @@ spec fn can_begin_replay(
     and origins_are_right(program, start, end, aside, 0)
 }
 
-// The spare machine and its origins are as they'd be if the replay had never paused.
+// The spare machine and its marks are as they'd be if the replay had never paused.
 spec fn Confirmer.is_replaying(
   self,
   program: [Instruction],
@@ -117,7 +139,7 @@ spec fn Confirmer.is_replaying(
     and is_unsteered(program, start, first, @progress.steps)
     and @spare == start.after(program, @progress.steps)
     and @marks == marks_after(program, start, first, @progress.steps)
-    and @progress.reads_input == reads_within(program, start, @progress.steps)
+    and @progress.seen.is_true_of(program, start, first, @progress.steps)
 }
 
 // How far into its lap a machine is after that many steps.
@@ -279,7 +301,8 @@ proof fn reads_alike(
   }
 }
 
-// After any number of laps, it differs from the first lap's end only where that had origins.
+// After any number of laps, it differs from the first lap's end only in bits that weren't kept
+// there.
 proof fn whole_laps(program: [Instruction], start: State, aside: [Mark], period: Int, laps: Int) {
   require is_closed(program, start, aside, period)
 
@@ -293,7 +316,7 @@ proof fn whole_laps(program: [Instruction], start: State, aside: [Mark], period:
   }
 }
 
-// At any point of any lap, a value that has an origin never reaches a branch or an address.
+// At any point of any lap, a bit that isn't kept never reaches a branch or an address.
 proof fn never_steers(
   program: [Instruction],
   start: State,
@@ -306,8 +329,8 @@ proof fn never_steers(
 ) {
   require is_closed(program, start, aside, period), agree(start, other, aside)
   require 0 <= done <= period, 0 <= cell < aside.size
-  require marks_after(program, start, aside, done)[cell].varies()
-  claim not steers_within(program, other.after(program, done), cell, steps)
+  claim counted_within(program, other.after(program, done), cell, steps)
+    <= marks_after(program, start, aside, done)[cell].kept()
   decreases (max(steps, 0), done)
 
   many_steps(program, start, other, aside, done)
@@ -328,60 +351,52 @@ proof fn never_steers(
         never_steers(program, start, other, aside, period, done + 1, cell, steps - 1)
       }
 
-      if written is some(target) and control.is_source(program, now, cell) {
+      if written is some(target) {
         never_steers(program, start, other, aside, period, done + 1, target, steps - 1)
       }
     }
   }
 }
 
-// Wherever a step takes a value that has an origin, there's an origin afterward.
+// The bits that are kept after a step are made from bits that were kept before it.
 proof fn marks_follow_values(program: [Instruction], a: State, b: State, marks: [Mark], cell: Int) {
-  require agree(a, b, marks), is_steady_step(program, a, marks)
-  require 0 <= cell < marks.size, marks[cell].varies()
+  require agree(a, b, marks), is_steady_step(program, a, marks), 0 <= cell < marks.size
 
   spec next = next_marks(program, a, marks)
-  claim not control.steers_now(program, b, cell)
-  claim control.written_cell(program, b) == cell or next[cell].varies()
-  claim if control.written_cell(program, b) is some(target)
-      and control.is_source(program, b, cell) {
-    0 <= target < marks.size and next[target].varies()
+  claim not (marks[cell].varies() and control.steers_now(program, b, cell))
+  claim control.written_cell(program, b) == cell or next[cell] == marks[cell]
+  claim if control.written_cell(program, b) is some(target) {
+    0 <= target < marks.size
+      and control.counted_in_source(program, b, cell, next[target].kept()) <= marks[cell].kept()
   }
 }
 
-proof fn never_controls(program: [Instruction], start: State, aside: [Mark], period: Int) {
-  require is_closed(program, start, aside, period)
-  claim every cell in 0..aside.size {
-    aside[cell] == steady
-      or (not controls(program, start, cell)
-        and not controls(program, start.after(program, period), cell))
-  }
+proof fn never_controls(
+  program: [Instruction],
+  start: State,
+  other: State,
+  aside: [Mark],
+  period: Int,
+) {
+  require is_closed(program, start, aside, period), agree(start, other, aside)
+  claim every cell, mark in aside { not controls(program, other, cell, mark.kept() + 1) }
 
-  end = start.after(program, period)
-  prove every cell in 0..aside.size {
-    if aside[cell].varies() {
-      every steps: Steps {
-        not steers_within(program, start, cell, steps.count)
-          and not steers_within(program, end, cell, steps.count)
-      }
-    }
+  prove every cell in 0..aside.size, steps: Steps {
+    counted_within(program, other, cell, steps.count) <= aside[cell].kept()
   } by {
-    prove every steps: Steps {
-      not steers_within(program, start, cell, steps.count)
-        and not steers_within(program, end, cell, steps.count)
-    } by {
-      never_steers(program, start, start, aside, period, 0, cell, steps.count)
-      never_steers(program, start, end, aside, period, 0, cell, steps.count)
-    }
+    never_steers(program, start, other, aside, period, 0, cell, steps.count)
   }
 }
 
 proof fn closed_lap_is_true(program: [Instruction], start: State, aside: [Mark], lap: Lap) {
   require is_closed(program, start, aside, lap.period)
-  require every listed in lap.set_aside { listed.cell < aside.size and aside[listed.cell].varies() }
+  require every listed in lap.set_aside {
+    listed.cell < aside.size and aside[listed.cell].kept() <= listed.kept
+  }
 
   require every cell, mark in marks_after(program, start, aside, lap.period) {
-    mark == steady or any listed in lap.set_aside { listed.cell == cell and listed.kept == 0 }
+    not mark.varies()
+      or any listed in lap.set_aside { listed.cell == cell and listed.kept <= mark.kept() }
   }
 
   require is_increasing(lap.set_aside)
@@ -398,7 +413,8 @@ proof fn closed_lap_is_true(program: [Instruction], start: State, aside: [Mark],
   never_part(program, start, aside, lap.period, end, end.after(program, lap.period))
 
   reads_alike(program, start, end, aside, lap.period)
-  never_controls(program, start, aside, lap.period)
+  never_controls(program, start, start, aside, lap.period)
+  never_controls(program, start, end, aside, lap.period)
   prove every laps: Steps {
     differs_only_in(lap.set_aside, end, end.after(program, laps.count * lap.period))
   } by {

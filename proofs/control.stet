@@ -1,31 +1,155 @@
-// What follows from the definition of the controlling cells.
+// What follows from the definition of the controlling bits.
 
 part of control
 
-// A cell controls the machine if it steers the next step, or passes its value to one that controls
-// the machine afterward.
-pub proof fn control_passes_back(program: [Instruction], state: State, from: Int, to: Int) {
+proof fn products_alike(a: u32, b: u32, x: u32, y: u32, k: Bits) {
+  require same_low_bits(a, b, k), same_low_bits(x, y, k)
+  claim same_low_bits(a *% x, b *% y, k)
+
+  bits.low_bits_are_remainders(a, b, k)
+  bits.low_bits_are_remainders(x, y, k)
+  bits.low_bits_are_remainders(a *% x, b *% y, k)
+  remainders_multiply(a, b, x, y, 1 << k)
+  wrapping_keeps_remainder(Int(a) * Int(x), k)
+  wrapping_keeps_remainder(Int(b) * Int(y), k)
+}
+
+proof fn remainders_multiply(a: Int, b: Int, x: Int, y: Int, m: Int) {
+  require m > 0, a >= 0, b >= 0, x >= 0, y >= 0, a % m == b % m, x % m == y % m
+  claim (a * x) % m == (b * y) % m
+}
+
+proof fn wrapping_keeps_remainder(n: Int, k: Bits) {
+  require n >= 0
+  claim (n % (1 << 32)) % (1 << k) == n % (1 << k) by { cases k }
+}
+
+// The table leaves out no bit that matters, either to a result or to the table's own answer.
+proof fn table_is_enough(operation: Operation, a: u32, b: u32, x: u32, y: u32, k: Bits) {
+  require k >= 1, same_low_bits(x, y, counted_in_right(operation, k))
+  claim counted_in_left(operation, x, k) == counted_in_left(operation, y, k)
+  claim if same_low_bits(a, b, counted_in_left(operation, x, k)) {
+    same_low_bits(operation.apply(a, x), operation.apply(b, y), k)
+  } by {
+    if operation == :mul { products_alike(a, b, x, y, k) }
+    cases operation
+  }
+}
+
+pub proof fn more_bits_need_more(
+  program: [Instruction],
+  state: State,
+  cell: Int,
+  k: Bits,
+  more: Bits,
+) {
+  require k <= more
+  claim counted_in_source(program, state, cell, k) <= counted_in_source(program, state, cell, more)
+}
+
+// The machines are at the same instruction, and have the same values in the cells that steer it.
+pub spec fn is_steered_alike(program: [Instruction], a: State, b: State) -> Bool {
+  a.pc == b.pc and a.cells.size == b.cells.size and every cell in 0..register_count {
+    if steers_now(program, a, cell) { a.cells[cell] == b.cells[cell] }
+  }
+}
+
+// If two machines agree on what the low k bits of a result are made from, they agree on those too.
+pub proof fn write_alike(program: [Instruction], a: State, b: State, k: Bits) {
+  require is_steered_alike(program, a, b)
+  require every cell in 0..a.cells.size {
+    same_low_bits(a.cells[cell], b.cells[cell], counted_in_source(program, a, cell, k))
+  }
+
+  claim every cell: Int {
+    counted_in_source(program, a, cell, k) == counted_in_source(program, b, cell, k)
+  }
+
+  claim if written_cell(program, a) is some(cell) {
+    same_low_bits(
+      a.stepped(program, no_input).cells[cell],
+      b.stepped(program, no_input).cells[cell],
+      k,
+    )
+  }
+
+  if k >= 1 and program.get(a.pc) is some(:compute(operation, _, left, right)) {
+    table_is_enough(operation, a.cells[left], b.cells[left], a.value(right), b.value(right), k)
+  }
+}
+
+// How many bits of one cell a step passes to the low k bits of another, or leaves there.
+pub spec fn passed_bits(program: [Instruction], state: State, from: Int, to: Int, k: Bits) -> Bits {
+  if written_cell(program, state) == to { return counted_in_source(program, state, from, k) }
+  if from == to { k } else { 0 }
+}
+
+pub proof fn steering_controls(program: [Instruction], state: State, cell: Int) {
+  claim if steers_now(program, state, cell) { controls(program, state, cell, 32) }
+
+  prove if steers_now(program, state, cell) {
+    counted_within(program, state, cell, Steps { count: 0 }.count) == 32
+  }
+}
+
+// Bits control the machine if they're passed to bits that control it afterward.
+pub proof fn control_passes_back(
+  program: [Instruction],
+  state: State,
+  from: Int,
+  to: Int,
+  k: Bits,
+) {
   spec next = state.stepped(program, no_input)
-  spec passes = if written_cell(program, state) == to {
-    is_source(program, state, from)
-  } else {
-    from == to
-  }
-
-  claim if steers_now(program, state, from) or (passes and controls(program, next, to)) {
-    controls(program, state, from)
-  }
-
-  prove if steers_now(program, state, from) {
-    steers_within(program, state, from, Steps { count: 0 }.count)
+  claim if controls(program, next, to, k) {
+    controls(program, state, from, passed_bits(program, state, from, to, k))
   }
 
   prove every steps: Steps {
-    if passes and steers_within(program, next, to, steps.count) { controls(program, state, from) }
+    if k <= counted_within(program, next, to, steps.count) {
+      controls(program, state, from, passed_bits(program, state, from, to, k))
+    }
   } by {
     more = Steps { count: max(steps.count, 0) + 1 }
-    prove steers_within(program, state, from, more.count)
+    more_bits_need_more(program, state, from, k, counted_within(program, next, to, steps.count))
+    prove passed_bits(program, state, from, to, k)
+      <= counted_within(program, state, from, more.count)
   }
+}
+
+proof fn control_steers_alike(program: [Instruction], a: State, b: State) {
+  require same_control(program, a, b)
+  claim is_steered_alike(program, a, b)
+
+  prove every cell in 0..register_count {
+    if steers_now(program, a, cell) { a.cells[cell] == b.cells[cell] }
+  } by {
+    steering_controls(program, a, cell)
+    prove same_low_bits(a.cells[cell], b.cells[cell], 32)
+  }
+}
+
+proof fn controlling_write_alike(program: [Instruction], a: State, b: State, to: Int, k: Bits) {
+  require same_control(program, a, b), written_cell(program, a) == to
+  require controls(program, a.stepped(program, no_input), to, k)
+  claim every cell: Int {
+    counted_in_source(program, a, cell, k) == counted_in_source(program, b, cell, k)
+  }
+
+  claim same_low_bits(
+    a.stepped(program, no_input).cells[to],
+    b.stepped(program, no_input).cells[to],
+    k,
+  )
+
+  control_steers_alike(program, a, b)
+  prove every from in 0..a.cells.size {
+    same_low_bits(a.cells[from], b.cells[from], counted_in_source(program, a, from, k))
+  } by {
+    control_passes_back(program, a, from, to, k)
+  }
+
+  write_alike(program, a, b, k)
 }
 
 // Two machines with the same controlling state take the same step, and then still have the same.
@@ -35,23 +159,17 @@ proof fn step_alike(program: [Instruction], a: State, b: State) {
   claim a.next_address(program) == b.next_address(program)
   claim same_control(program, a.stepped(program, no_input), b.stepped(program, no_input))
 
-  prove every cell in 0..a.cells.size {
-    if steers_now(program, a, cell) { a.cells[cell] == b.cells[cell] }
-  }
-
+  control_steers_alike(program, a, b)
   next = a.stepped(program, no_input)
-  prove every cell in 0..a.cells.size {
-    if controls(program, next, cell) {
-      next.cells[cell] == b.stepped(program, no_input).cells[cell]
+  prove every cell in 0..a.cells.size, k: Bits {
+    if controls(program, next, cell, k) {
+      same_low_bits(next.cells[cell], b.stepped(program, no_input).cells[cell], k)
     }
   } by {
-    control_passes_back(program, a, cell, cell)
-    prove every from in 0..a.cells.size {
-      if written_cell(program, a) == cell and is_source(program, a, from) {
-        a.cells[from] == b.cells[from]
-      }
-    } by {
-      control_passes_back(program, a, from, cell)
+    if written_cell(program, a) == cell {
+      controlling_write_alike(program, a, b, cell, k)
+    } else {
+      control_passes_back(program, a, cell, cell, k)
     }
   }
 }
@@ -68,7 +186,7 @@ proof fn run_alike(program: [Instruction], a: State, b: State, steps: Int) {
 
 proof fn steer_alike(program: [Instruction], a: State, b: State, cell: Int, steps: Int) {
   require same_control(program, a, b)
-  claim steers_within(program, a, cell, steps) == steers_within(program, b, cell, steps)
+  claim counted_within(program, a, cell, steps) == counted_within(program, b, cell, steps)
   decreases max(steps, 0)
 
   if steps > 0 {
@@ -77,19 +195,23 @@ proof fn steer_alike(program: [Instruction], a: State, b: State, cell: Int, step
     steer_alike(program, next_a, next_b, cell, steps - 1)
     if written_cell(program, a) is some(target) {
       steer_alike(program, next_a, next_b, target, steps - 1)
+      k = counted_within(program, next_a, target, Steps { count: steps - 1 }.count)
+      controlling_write_alike(program, a, b, target, k)
     }
   }
 }
 
 proof fn same_cells_control(program: [Instruction], a: State, b: State) {
   require same_control(program, a, b)
-  claim every cell in 0..a.cells.size { controls(program, a, cell) == controls(program, b, cell) }
+  claim every cell in 0..a.cells.size, k: Bits {
+    controls(program, a, cell, k) == controls(program, b, cell, k)
+  }
 
-  prove every cell in 0..a.cells.size {
-    controls(program, a, cell) == controls(program, b, cell)
+  prove every cell in 0..a.cells.size, k: Bits {
+    controls(program, a, cell, k) == controls(program, b, cell, k)
   } by {
     prove every steps: Steps {
-      steers_within(program, a, cell, steps.count) == steers_within(program, b, cell, steps.count)
+      counted_within(program, a, cell, steps.count) == counted_within(program, b, cell, steps.count)
     } by {
       steer_alike(program, a, b, cell, steps.count)
     }

@@ -1,24 +1,38 @@
-// Why the cell that a refuted repeat names really does control the job.
+// Why the bits that a refuted repeat names really do control the job.
 //
-// A replay follows values for one lap, but an origin may have come from an earlier replay. So these
-// facts are about every lap that could begin, whatever the cells that are set aside then hold.
+// A replay follows values for one lap, but a mark may have come from an earlier replay. So these
+// facts are about every lap that could begin, whatever the bits that are set aside then hold.
 
 part of confirm
 
-// The cell controls the machine that many steps into any such lap.
+// That many of the cell's bits control the machine, that many steps into any such lap.
 spec fn always_controls(
   program: [Instruction],
   start: State,
   aside: [Mark],
   steps: Int,
   cell: Int,
+  bits: Int,
 ) -> Bool {
   every other: State {
-    if agree(start, other, aside) { controls(program, other.after(program, steps), cell) }
+    if agree(start, other, aside) { controls(program, other.after(program, steps), cell, bits) }
   }
 }
 
-// Each origin is a cell that changed, and it controls the job if the value that came from it does.
+// The cell changed, and that many of its bits control the job, from the lowest that changed.
+spec fn is_to_blame(
+  program: [Instruction],
+  start: State,
+  end: State,
+  cell: Int,
+  bits: Int,
+) -> Bool {
+  has_changed(start, end, cell)
+    and cell < end.cells.size
+    and controls(program, start, cell, common_bits(start.cells[cell], end.cells[cell]) + bits)
+}
+
+// Each origin is to blame for as many bits as the value that came from it controls the job with.
 spec fn origins_are_right(
   program: [Instruction],
   start: State,
@@ -28,11 +42,21 @@ spec fn origins_are_right(
 ) -> Bool {
   marks = marks_after(program, start, aside, steps)
   every cell, mark in marks {
-    mark == steady
-      or (has_changed(start, end, mark.origin)
-        and if always_controls(program, start, aside, steps, cell) {
-          controls(program, start, mark.origin)
-        })
+    every bits in 1..=mark.span {
+      if mark.varies() and always_controls(program, start, aside, steps, cell, mark.kept() + bits) {
+        is_to_blame(program, start, end, mark.origin, bits)
+      }
+    }
+  }
+}
+
+// Whether a result that varies has its right operand's origin.
+spec fn blames_right(operation: Operation, left: Mark, right: Mark, x: u32) -> Bool {
+  match operation {
+    :add | :sub | :mul | :bit_or | :bit_xor => right.rank < left.rank
+    :bit_and => x & low_mask(right.kept()) & ~low_mask(left.kept()) == 0
+    :shl | :shr => right.rank < 5
+    :div | :rem => right.varies()
   }
 }
 
@@ -43,10 +67,15 @@ spec fn came_from(program: [Instruction], state: State, marks: [Mark], cell: Int
   if control.written_cell(program, state) != cell { return cell }
   match program[state.pc] {
     :set(_, from) => from.register else cell
-    :compute(_, _, left, right) => if marks[left].varies() {
-      left
-    } else {
+    :compute(operation, _, left, right) => if blames_right(
+      operation,
+      marks[left],
+      mark_of(right, marks),
+      state.value(right),
+    ) {
       right.register else cell
+    } else {
+      left
     }
     :load(_, address) => state.cell_at(address)
     :store(from, _) => from
@@ -54,15 +83,28 @@ spec fn came_from(program: [Instruction], state: State, marks: [Mark], cell: Int
   }
 }
 
-proof fn origin_came_from(program: [Instruction], a: State, b: State, marks: [Mark], cell: Int) {
-  require agree(a, b, marks), is_steady_step(program, a, marks)
-  require 0 <= cell < marks.size, next_marks(program, a, marks)[cell].varies()
+proof fn origin_came_from(
+  program: [Instruction],
+  a: State,
+  b: State,
+  marks: [Mark],
+  cell: Int,
+  bits: Int,
+) {
+  require agree(a, b, marks), is_steady_step(program, a, marks), 0 <= cell < marks.size
 
+  spec mark = next_marks(program, a, marks)[cell]
   spec from = came_from(program, a, marks, cell)
-  claim marks.get(from) == next_marks(program, a, marks)[cell]
-  claim if controls(program, b.stepped(program, no_input), cell) { controls(program, b, from) }
 
-  control.control_passes_back(program, b, from, cell)
+  require mark.varies(), 1 <= bits <= mark.span
+
+  claim 0 <= from < marks.size and marks[from].varies()
+  claim marks[from].origin == mark.origin and bits <= marks[from].span
+  claim if controls(program, b.stepped(program, no_input), cell, mark.kept() + bits) {
+    controls(program, b, from, marks[from].kept() + bits)
+  }
+
+  control.control_passes_back(program, b, from, cell, u8(mark.kept() + bits))
 }
 
 proof fn origins_stay_right(
@@ -81,21 +123,25 @@ proof fn origins_stay_right(
     now = start.after(program, steps - 1)
     before = marks_after(program, start, aside, steps - 1)
     prove every cell, mark in marks_after(program, start, aside, steps) {
-      if mark.varies() {
-        before.get(came_from(program, now, before, cell)) == mark
-          and if always_controls(program, start, aside, steps, cell) {
-            always_controls(program, start, aside, steps - 1, came_from(program, now, before, cell))
-          }
+      every bits in 1..=mark.span {
+        if mark.varies()
+            and always_controls(program, start, aside, steps, cell, mark.kept() + bits) {
+          is_to_blame(program, start, end, mark.origin, bits)
+        }
       }
     } by {
+      from = came_from(program, now, before, cell)
+      origin_came_from(program, now, now, before, cell, bits)
       prove every other: State {
-        if agree(start, other, aside) and always_controls(program, start, aside, steps, cell) {
-          controls(program, other.after(program, steps - 1), came_from(program, now, before, cell))
+        if agree(start, other, aside) {
+          controls(program, other.after(program, steps - 1), from, before[from].kept() + bits)
         }
       } by {
         many_steps(program, start, other, aside, steps - 1)
-        origin_came_from(program, now, other.after(program, steps - 1), before, cell)
+        origin_came_from(program, now, other.after(program, steps - 1), before, cell, bits)
       }
+
+      prove always_controls(program, start, aside, steps - 1, from, before[from].kept() + bits)
     }
   }
 }
@@ -117,16 +163,16 @@ proof fn widened_origins_are_right(
   claim origins_are_right(program, start, end, wider, 0)
 
   origins_stay_right(program, start, end, aside, period)
-  prove every cell in 0..wider.size {
-    if always_controls(program, start, wider, 0, cell) {
-      always_controls(program, start, aside, 0, cell)
-        and always_controls(program, start, aside, period, cell)
+  prove every cell in 0..wider.size, bits in 1..=32 {
+    if always_controls(program, start, wider, 0, cell, bits) {
+      always_controls(program, start, aside, 0, cell, bits)
+        and always_controls(program, start, aside, period, cell, bits)
     }
   } by {
     prove every other: State {
       if agree(start, other, aside) {
-        controls(program, other.after(program, 0), cell)
-          and controls(program, other.after(program, period), cell)
+        controls(program, other.after(program, 0), cell, bits)
+          and controls(program, other.after(program, period), cell, bits)
       }
     } by {
       many_steps(program, start, other, aside, period)
@@ -145,20 +191,25 @@ proof fn steering_origin_controls(
 ) {
   require agree(start, end, aside), origins_are_right(program, start, end, aside, 0)
   require is_first_steered(program, start, aside, steps, mark)
-  claim has_changed(start, end, mark.origin) and controls(program, start, mark.origin)
+  claim is_to_blame(program, start, end, mark.origin, mark.span)
 
   origins_stay_right(program, start, end, aside, steps)
   marks = marks_after(program, start, aside, steps)
   cell = match program[start.after(program, steps).pc] {
     :load(_, operand) | :store(_, operand) | :jump(operand) => operand.register else 0
-    :branch(_, left, right, _) => if marks[left].varies() { left } else { right.register else 0 }
+    :branch(_, left, right, _) => if marks[left] == mark { left } else { right.register else 0 }
     else => 0
   }
 
   prove marks[cell] == mark
   prove every other: State {
-    if agree(start, other, aside) { controls(program, other.after(program, steps), cell) }
+    if agree(start, other, aside) {
+      controls(program, other.after(program, steps), cell, mark.kept() + mark.span)
+    }
   } by {
     many_steps(program, start, other, aside, steps)
+    control.steering_controls(program, other.after(program, steps), cell)
   }
+
+  prove always_controls(program, start, aside, steps, cell, mark.kept() + mark.span)
 }

@@ -1,7 +1,7 @@
 // A slow, plain version of the machine, written from README.md. It calls none of the package's
 // code.
 
-import witness { Instruction, Operand, Stop }
+import witness { Instruction, Operand, Operation, Stop }
 
 pub data Model {
   program: List<Instruction>,
@@ -83,19 +83,53 @@ pub fn Model.run(edit self, steps: Int) -> Bool {
 }
 
 // The cells are the registers and then the memory.
-fn Model.cell(self, index: Int) -> u32 {
+pub fn Model.cell(self, index: Int) -> u32 {
   if index < 16 { @registers[index] } else { @memory[index - 16] }
+}
+
+pub fn Model.set_cell(edit self, index: Int, value: u32) {
+  if index < 16 { @registers[index] = value } else { @memory[index - 16] = value }
 }
 
 pub fn Model.is_reading(self) -> Bool { @program[@pc] is :read(_) }
 
 // The cells that a step reads to choose its way or its address, reads to make a value, and writes.
-data Flow { steering: List<Int> = [], sources: List<Int> = [], target: Int? = none }
+// A calculation's sources are those of its x, and its other operand is kept apart.
+data Flow {
+  steering: List<Int> = [],
+  sources: List<Int> = [],
+  calculation: Calculation? = none,
+  target: Int? = none,
+}
+
+data Calculation { operation: Operation, left: Int, x: Int }
+
+// README.md's table: the bits that count in the left operand and in x, if the result's low k do.
+fn Calculation.counted_bits(self, k: Int) -> (Int, Int) {
+  power = if @x.count_ones() == 1 { some(digits(@x) - 1) } else { none }
+  match @operation {
+    :add | :sub | :mul | :bit_or | :bit_xor => (k, k)
+    :bit_and => (digits(@x % 2.pow(k)), k)
+    :shl => (max(k - @x % 32, 0), 5)
+    :shr => (min(k + @x % 32, 32), 5)
+    :rem => (if power is some(n) { min(k, n) } else { 32 }, 32)
+    :div => (if power is some(n) { min(k + n, 32) } else { 32 }, 32)
+  }
+}
+
+// How many binary digits a number has, up to its highest 1.
+fn digits(number: Int) -> Int {
+  if number == 0 { 0 } else { 1 + digits(number / 2) }
+}
 
 fn Model.flow(self) -> Flow {
   match @program[@pc] {
     :set(to, from) => Flow { sources: cells_of(from), target: to }
-    :compute(_, to, left, right) => Flow { sources: cells_of(right) + [left], target: to }
+    :compute(operation, to, left, right) => Flow {
+      sources: cells_of(right),
+      calculation: Calculation { operation, left, x: @value(right) },
+      target: to,
+    }
     :load(to, at) => Flow { steering: cells_of(at), sources: [16 + Int(@value(at))], target: to }
     :store(from, at) => Flow {
       steering: cells_of(at),
@@ -125,33 +159,57 @@ fn Model.flows(self, steps: Int) -> List<Flow>? {
   flows
 }
 
-// The cells whose present values reach a branch or an address within that many steps, or none if
+// How many low bits of each cell reach a branch or an address within that many steps, or none if
 // the machine stops first. Unlike the package, it records every step and then works backward.
-pub fn Model.controlling_cells(self, steps: Int) -> Set<Int>? {
+fn Model.counted_bits(self, steps: Int) -> Map<Int, Int>? {
   flows = try @flows(steps)
-  var cells = Set<Int>()
+  var counted = Map<Int, Int>()
   for flow in reverse flows {
-    if flow.target is some(target) and cells.has(target) {
-      _ = cells.swap_remove(target)
-      cells.extend(flow.sources)
+    if flow.target is some(target) and counted.swap_remove(target) is some(k) {
+      var in_sources = k
+      if flow.calculation is some(calculation) {
+        (in_left, in_x) = calculation.counted_bits(k)
+        count_at_least(edit counted, calculation.left, in_left)
+        in_sources = in_x
+      }
+
+      for cell in flow.sources { count_at_least(edit counted, cell, in_sources) }
     }
 
-    cells.extend(flow.steering)
+    for cell in flow.steering { counted[cell] = 32 }
   }
 
-  cells
+  counted
 }
 
-// The fewest steps, up to the limit, after which the controlling cells are as they are now.
-pub fn Model.period(self, limit: Int) -> Int? {
-  // A value that's on its way to a branch gets at least one cell further in each lap, and it can
-  // only pass through the cells that a lap writes.
-  written = Set.of((try @flows(limit)).filter_map(flow => flow.target))
-  controlling = try @controlling_cells(limit * (written.size + 2))
+fn count_at_least(edit counted: Map<Int, Int>, cell: Int, bits: Int) {
+  if bits > (counted.get(cell) else 0) { counted[cell] = bits }
+}
+
+// A loop's period, and how many low bits control it in each cell that has any.
+pub data Control { period: Int, bits: Map<Int, Int> }
+
+// Returns none unless the controlling bits are as they are now after some steps, up to the limit.
+pub fn Model.control(self, limit: Int) -> Control? {
+  // A bit may take many laps to get to a branch. Once another lap adds none, no later one will.
+  var steps = 2 * limit, bits = try @counted_bits(steps)
+  loop {
+    period = try @first_repeat(bits, limit)
+    steps *= 2
+    more = try @counted_bits(steps)
+    if more == bits { return Control { period, bits } }
+    bits = more
+  }
+}
+
+fn Model.first_repeat(self, counted: Map<Int, Int>, limit: Int) -> Int? {
   var ahead = copy self
   for steps in 1..=limit {
     ahead.step()
-    if ahead.pc == @pc and controlling.all(cell => ahead.cell(cell) == @cell(cell)) { return steps }
+    if ahead.pc == @pc
+        and counted.all((cell, bits) => (Int(ahead.cell(cell)) - @cell(cell)) % 2.pow(bits) == 0) {
+      return steps
+    }
   }
 
   none

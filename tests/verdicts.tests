@@ -13,15 +13,39 @@ fn any_large_model(edit rng: Rng, words: Size) -> Model {
   Model { program: any_scattered_program(edit rng, words), memory: any_memory(edit rng, words) }
 }
 
+// Each cell that's set aside, and the number of bits that it keeps.
+fn kept_bits(found: Loop) -> Map<Int, Int> {
+  in_part = found.set_aside_in_part.map(partly => match partly.place {
+    :register(index) => (Int(index), Int(partly.kept_bits))
+    :address(address) => (16 + Int(address), Int(partly.kept_bits))
+  })
+
+  all = found.registers_set_aside.map(index => (Int(index), 0))
+    + found.addresses_set_aside.map(address => (16 + Int(address), 0))
+    + in_part
+  kept = Map.of_pairs(all)
+  expect found.registers_set_aside.is_sorted() and found.addresses_set_aside.is_sorted()
+  expect in_part.is_sorted() and kept.size == all.size
+  kept
+}
+
+// Takes the low bits from the first value, and the rest from the second.
+fn spliced(low: u32, high: u32, bits: Int) -> u32 {
+  u32(Int(low) % 2.pow(bits) + Int(high) / 2.pow(bits) * 2.pow(bits))
+}
+
 // Checks all that a verdict says, given the model at the same step. Returns whether it reads input.
 fn check_loop(model: Model, found: Loop, edit rng: Rng) -> Bool {
-  expect model.period(found.period) == found.period
-  expect found.registers_set_aside.is_sorted() and found.addresses_set_aside.is_sorted()
+  kept = kept_bits(found)
+  expect model.control(found.period) is some(control)
+    and control.period == found.period
+    and kept.all((cell, bits) => (control.bits.get(cell) else 0) <= bits)
 
-  // Whatever the cells that were set aside hold, the job takes the same way to the same addresses.
+  // Whatever the bits that were set aside hold, the job takes the same way to the same addresses.
   var plain = copy model, scrambled = copy model, reads_input = false
-  for index in found.registers_set_aside { scrambled.registers[index] = u32.wrap(rng.next()) }
-  for address in found.addresses_set_aside { scrambled.memory[address] = u32.wrap(rng.next()) }
+  for cell, bits in kept {
+    scrambled.set_cell(cell, spliced(model.cell(cell), u32.wrap(rng.next()), bits))
+  }
 
   // Each lap ends by comparing all of memory, so a large machine gets fewer.
   for _ in 0..max(3, 3000 / max(found.period, model.memory.size / 100)) {
@@ -33,14 +57,13 @@ fn check_loop(model: Model, found: Loop, edit rng: Rng) -> Bool {
       scrambled.step()
     }
 
-    expect plain.pc == model.pc
-    for index, value in model.registers {
-      expect plain.registers[index] == value or found.registers_set_aside.has(index)
+    var expected = copy model
+    for cell, bits in kept {
+      expected.set_cell(cell, spliced(model.cell(cell), plain.cell(cell), bits))
     }
 
-    var expected = copy model.memory
-    for address in found.addresses_set_aside { expected[address] = plain.memory[address] }
-    expect plain.memory == expected
+    expect plain.pc == model.pc and plain.registers == expected.registers
+    expect plain.memory == expected.memory
   }
 
   reads_input
@@ -59,7 +82,7 @@ fn check_program(take model: Model, edit rng: Rng) -> Text {
     :waiting(found) => expect check_loop(model, found, edit rng)
     :stopped(stop) => expect model.stop() == stop
     // No loop is missed that begins and comes round well within the steps that were allowed.
-    :undecided => expect early.run(500) and early.period(100) is none
+    :undecided => expect early.run(500) and early.control(100) is none
   }
 
   "{verdict}".cut('(').0
