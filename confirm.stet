@@ -4,7 +4,8 @@
 // changed bit up. The lap is then replayed, following those bits through each copy and calculation
 // (mark.stet). If none reaches a branch or an address, they can't make the next lap go another way.
 // If they also end up only in bits that are set aside, the same holds for the lap after that, and
-// so on forever. If the cells' other bits aren't used either, they're set aside whole.
+// so on forever. If nothing is made from the kept bits of those cells either, they're set aside
+// whole. Otherwise the lap is replayed without those bits, to see whether it really needs them.
 //
 // A lap may be very long, so it's replayed a few steps at a time, on a spare machine. All of this
 // only handles the cells that the lap wrote, since it may take many replays, and most of a memory
@@ -131,6 +132,8 @@ pub type Confirmer {
   pub readonly spare: State,
   marks: List<Mark>,
   progress: Progress = Progress {},
+  // The lap, once it's known to repeat, while it's tried with its cells set aside whole.
+  in_part: Lap? = none,
 }
   claim @marks.size == @spare.cells.size
 
@@ -182,12 +185,13 @@ pub fn Confirmer.begin(edit self, start: State, end: State, written: IndexSet) {
 // Drops the lap, whether or not there's been a finding.
 pub fn Confirmer.clear(edit self, written: IndexSet) {
   require written.flags.size == @spare.cells.size
-  claim @spare == old @spare and not @is_busy and @progress.steps == 0
+  claim @spare == old @spare and not @is_busy and @progress.steps == 0 and @in_part is none
   claim if is_steady_outside(written, old @marks) { is_blank(@marks) }
 
   for cell in written.members { @marks[cell] = steady }
 
   @progress = Progress {}
+  @in_part = none
   @is_busy = false
 }
 
@@ -237,6 +241,7 @@ pub fn Confirmer.resume(
   steerer = @replay_more(program, start, period, written, min(limit, period - done))
   allowance -= @progress.steps - done
   if steerer is some(mark) {
+    if @in_part.take() is some(lap) { return :repeats(lap) }
     unchanged = common_bits(start.cells[mark.origin], end.cells[mark.origin])
     return :steered_by(mark.origin, unchanged + mark.span)
   }
@@ -262,12 +267,13 @@ fn Confirmer.replay_more(
   claim if is_ready { lap_differs never called }
   claim if is_ready and result is none { @is_replaying(program, start, period, written) }
   claim if is_ready { @is_confined_to(start, written) }
-  claim if is_ready and result is some(mark) {
+  claim if is_ready and @in_part is none and result is some(mark) {
     mark.varies()
       and is_to_blame(program, start, start.after(program, period), mark.origin, mark.span)
   }
 
   claim @is_busy == old @is_busy and @progress.aside == (old @progress).aside
+  claim @in_part == old @in_part
   claim work() == @progress.steps - done
   claim done <= @progress.steps <= done + steps
   claim if result is none { @progress.steps == done + steps }
@@ -285,7 +291,7 @@ fn Confirmer.replay_more(
 
   match outcome {
     :steered(mark, _) => {
-      proof if is_ready {
+      proof if is_ready and @in_part is none {
         steering_origin_controls(
           program,
           start,
@@ -324,19 +330,27 @@ fn Confirmer.end_replay(
     finding.is_true_of(program, start, start.after(program, period), period)
   }
 
-  claim if is_ready and result is none { can_begin_replay(program, start, period, written, @marks) }
+  claim if is_ready and result is none {
+    can_begin_replay(program, start, period, written, @marks, @in_part)
+  }
 
   spec before = @progress.first_marks
   done = replace(edit @progress, Progress {})
-  is_whole = not done.seen.uses_kept_bits
+  is_whole = @in_part is none and not done.seen.uses_kept_bits
   if has_spread(written, done.aside, @marks, is_whole) {
     // A cell can depend on a counter and happen not to have changed yet, as its high bits do.
     widen(written, done.aside, edit @marks)
-    proof if is_ready {
+    proof if is_ready and @in_part is none {
       widened_origins_are_right(program, start, before, @marks, period)
     }
 
     return none
+  }
+
+  if @in_part.take() is some(lap) {
+    whole = Lap { ..lap, set_aside: lap.set_aside.map(aside => Aside { ..aside, kept: 0 }) }
+    proof if is_ready { whole_lap_is_true(program, start, before, lap, whole) }
+    return :repeats(whole)
   }
 
   // This leaves out a cell that only held something stale when the lap began.
@@ -344,8 +358,13 @@ fn Confirmer.end_replay(
     .map(cell => Aside { cell, kept: kept_by(@marks[cell], is_whole) })
   lap = Lap { period, set_aside, reads_input: done.seen.reads_input }
   proof if is_ready { closed_lap_is_true(program, start, before, lap) }
+  if lap.set_aside.all(aside => aside.kept == 0) { return :repeats(lap) }
 
-  :repeats(lap)
+  // The bits that were used may not be these cells' own, as when a shift has brought in zeros.
+  widen(written, done.aside, edit @marks)
+  for aside in lap.set_aside { @marks[aside.cell] = Mark.keeping(0, aside.cell) }
+  @in_part = lap
+  none
 }
 
 // Makes each cell that changed its own origin.
@@ -536,7 +555,9 @@ pub spec fn Confirmer.is_confined_to(self, start: State, written: IndexSet) -> B
   is_confined(written, start, @spare, @marks)
 }
 
-pub spec fn Confirmer.is_clear(self) -> Bool { is_blank(@marks) and @progress.steps == 0 }
+pub spec fn Confirmer.is_clear(self) -> Bool {
+  is_blank(@marks) and @progress.steps == 0 and @in_part is none
+}
 
 // It's working on that lap, and is either between replays or partway through one.
 pub spec fn Confirmer.is_confirming(
@@ -550,7 +571,7 @@ pub spec fn Confirmer.is_confirming(
     and @is_confined_to(start, written)
     and 0 <= @progress.steps < period
     and if @progress.steps == 0 {
-      can_begin_replay(program, start, period, written, @marks)
+      can_begin_replay(program, start, period, written, @marks, @in_part)
     } else {
       @is_replaying(program, start, period, written)
     }

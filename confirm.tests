@@ -105,6 +105,27 @@ test "a counter keeps its low bits if only those reach a branch" {
     == :repeats(Lap { period: 3, set_aside: [Aside { cell: 1, kept: 4 }], reads_input: false })
 }
 
+test "a counter is set aside whole if the bits that reach a branch aren't its own" {
+  use = each("and r2, r1, 0\nset r3, 0", "shl r2, r1, 8\nand r2, r2, 255")
+  expect first_lap("add r1, r1, 16\n{use}\nbeq r2, 0, 0")
+    == :repeats(Lap { period: 4, set_aside: whole([1]), reads_input: false })
+}
+
+test "that holds if they pass through a cell that controls the job and never changes" {
+  expect first_lap("and r3, r2, 1\nadd r1, r1, 16\nshl r2, r1, 28\nbeq r3, 0, 0")
+    == :repeats(Lap { period: 4, set_aside: whole([1]), reads_input: false })
+}
+
+test "a cell that controls the job is set aside in part if it will change in a later lap" {
+  source = "and r3, r2, 1\nadd r1, r1, 1\nand r2, r1, 0xff00\nbeq r3, 0, 0"
+  expect first_lap(source) is :repeats(lap)
+    and lap.set_aside == [Aside { cell: 1, kept: 0 }, Aside { cell: 2, kept: 8 }]
+}
+
+test "a counter whose kept bits reach no branch takes one replay, though each lap would lose one" {
+  expect cost_of_first_lap("add r1, r1, 256\nshr r1, r1, 1\njump 0") == 5 + 3
+}
+
 test "a refutation names all the bits that a mask lets through" {
   use = each("and r2, r1, 1023", "rem r2, r1, 1024", "shl r2, r1, 22")
   expect first_lap("add r1, r1, 16\n{use}\nbne r2, 9, 0") == :steered_by(1, 10)

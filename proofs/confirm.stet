@@ -109,19 +109,27 @@ spec fn is_confined(written: IndexSet, start: State, state: State, marks: [Mark]
 }
 
 // Every changed bit is set aside, and each origin is a changed cell that's to blame, however many
-// replays have passed it on.
+// replays have passed it on. Once the lap is known to repeat, nothing has to be blamed.
 spec fn can_begin_replay(
   program: [Instruction],
   start: State,
   period: Int,
   written: IndexSet,
   aside: [Mark],
+  in_part: Lap?,
 ) -> Bool {
   end = start.after(program, period)
   is_lap(program, start, end, period, written)
     and is_steady_outside(written, aside)
     and agree(start, end, aside)
-    and origins_are_right(program, start, end, aside, 0)
+    and if in_part is some(lap) {
+      Finding.repeats(lap).is_true_of(program, start, end, period)
+        and every listed in lap.set_aside {
+          listed.cell < aside.size and aside[listed.cell].kept() == 0
+        }
+    } else {
+      origins_are_right(program, start, end, aside, 0)
+    }
 }
 
 // The spare machine and its marks are as they'd be if the replay had never paused.
@@ -133,7 +141,7 @@ spec fn Confirmer.is_replaying(
   written: IndexSet,
 ) -> Bool {
   first = @progress.first_marks
-  can_begin_replay(program, start, period, written, first)
+  can_begin_replay(program, start, period, written, first, @in_part)
     and @progress.aside.size == written.members.size
     and (every at, cell in written.members { first.get(cell) == @progress.aside[at] })
     and is_unsteered(program, start, first, @progress.steps)
@@ -423,6 +431,37 @@ proof fn closed_lap_is_true(program: [Instruction], start: State, aside: [Mark],
 
   prove every other: State {
     if differs_only_in(lap.set_aside, end, other) { forever_in_step(program, end, other) }
+  } by {
+    never_part(program, start, aside, lap.period, end, other)
+  }
+}
+
+// The first lap says which cells may change, and the marks show that none of their bits matter.
+proof fn whole_lap_is_true(
+  program: [Instruction],
+  start: State,
+  aside: [Mark],
+  lap: Lap,
+  whole: Lap,
+) {
+  spec end = start.after(program, lap.period)
+
+  require is_closed(program, start, aside, lap.period), lap.is_true_of(program, end)
+  require every listed in lap.set_aside {
+    listed.cell < aside.size and aside[listed.cell].kept() == 0
+  }
+
+  require whole.period == lap.period, whole.reads_input == lap.reads_input
+  require whole.set_aside.size == lap.set_aside.size
+  require every at, listed in whole.set_aside {
+    listed.cell == lap.set_aside[at].cell and listed.kept == 0
+  }
+
+  claim whole.is_true_of(program, end)
+
+  never_controls(program, start, end, aside, lap.period)
+  prove every other: State {
+    if differs_only_in(whole.set_aside, end, other) { forever_in_step(program, end, other) }
   } by {
     never_part(program, start, aside, lap.period, end, other)
   }
