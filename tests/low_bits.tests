@@ -1,0 +1,213 @@
+// Jobs that look at the low bits of a counter.
+
+import witness { Job, Loop, PartlySetAside, Place, Verdict }
+
+// Watches a new job until it has a verdict or has taken that many steps. It has to get the same
+// answer at the same step in calls of each size.
+fn watched(source: Str, max_steps: Int = 100_000, memory_words: Size = 1024) -> (Job, Verdict) {
+  new_job = Job.new(witness.assemble(source), List.filled(memory_words, u32(0)))
+  var job = copy new_job
+  verdict = watch_in_calls(edit job, 1_000_000, max_steps)
+  for call in [1, 7] {
+    var sliced = copy new_job
+    expect watch_in_calls(edit sliced, call, max_steps) == verdict and sliced.steps == job.steps
+  }
+
+  (job, verdict)
+}
+
+fn watch_in_calls(edit job: Job, call: Int, max_steps: Int) -> Verdict {
+  loop {
+    verdict = job.watch(min(call, max_steps - job.steps))
+    if verdict is not :undecided or job.steps == max_steps { return verdict }
+  }
+}
+
+// How many bits it keeps, which is 0 if it's set aside whole, or none if it isn't listed.
+fn kept_bits(found: Loop, place: Place) -> Int? {
+  if found.set_aside_in_part.first_where(partly => partly.place == place) is some(partly) {
+    return Int(partly.kept_bits)
+  }
+
+  is_whole = match place {
+    :register(register) => found.registers_set_aside.has(register)
+    :address(address) => found.addresses_set_aside.has(address)
+  }
+
+  if is_whole { 0 } else { none }
+}
+
+const mask = "and r2, r1, 1023"
+
+// It logs every 1,024th try.
+const logger = """
+  try:  add r1, r1, 1
+        and r2, r1, 1023
+        bne r2, 0, look
+        store r1, [1]
+  look: load r3, [0]
+        beq r3, 0, try
+  done: halt
+  """
+
+test "a job that logs every 1,024th try is endless, however it picks out the low bits" {
+  (source, period) = each(
+    (logger.replace(mask, mask), 5121),
+    (logger.replace(mask, "rem r2, r1, 1024"), 5121),
+    (logger.replace(mask, "shl r2, r1, 22"), 5121),
+    ("set r4, 1023\n" + logger.replace(mask, "and r2, r1, r4"), 5121),
+    (logger.replace(mask, "shr r2, r1, 4\nand r2, r2, 63"), 6160),
+    (logger.replace(mask, "div r2, r1, 16\nand r2, r2, 63"), 6160),
+  )
+
+  expect watched(source).1 is :endless(found)
+    and found.period == period
+    and kept_bits(found, :register(1)) == 10
+    and kept_bits(found, :address(1)) is not none
+}
+
+test "a counter that's tested by `rem` 1000 controls with all its bits" {
+  set_time_limit(120s)
+  expect watched(logger.replace(mask, "rem r2, r1, 1000"), 10_000_000).1 == :undecided
+}
+
+test "so does one that's tested by its high bits, or as the last argument of `and`" {
+  use = each("shr r2, r1, 22", "set r4, 1023\nand r2, r4, r1")
+  expect watched(logger.replace(mask, use)).1 == :undecided
+}
+
+test "a job that logs its polls is waiting, and input releases it" {
+  source = logger.replace("load r3, [0]", "read r3").replace("beq r3, 0", "beq r3, -1")
+  (waiting, verdict) = watched(source)
+  expect verdict is :waiting(found)
+    and found.period == 5121
+    and kept_bits(found, :register(1)) == 10
+
+  var job = copy waiting
+  job.feed([121])
+  expect watch_in_calls(edit job, each(1, 7, 1_000_000), 100_000) == :stopped(:halted)
+  expect job.registers()[3] == 121
+}
+
+test "a job that writes to a ring is endless" {
+  source = """
+    log: add r1, r1, 1
+         and r2, r1, 255
+         store r1, [r2 + 16]
+         jump log
+    """
+
+  expect watched(source).1 is :endless(found)
+    and found.period == 1024
+    and kept_bits(found, :register(1)) == 8
+    and every address in 16..=271 { kept_bits(found, :address(u32(address))) is not none }
+}
+
+test "a job that swaps two buffers is endless" {
+  source = """
+    pass: load r3, [0]
+          add r3, r3, 1
+          store r3, [0]
+          and r3, r3, 1
+          mul r3, r3, 500
+          set r1, 0
+    page: add r2, r3, r1
+          store r1, [r2 + 16]
+          add r1, r1, 1
+          blt r1, 500, page
+          jump pass
+    """
+
+  expect watched(source).1 is :endless(found)
+    and found.period == 4014
+    and kept_bits(found, :address(0)) == 1
+    and every address in 1..1024 { kept_bits(found, :address(u32(address))) is none }
+}
+
+test "each of 100,000 counters keeps its one bit" {
+  set_time_limit(120s)
+  source = """
+    pass: set r1, 0
+    word: load r2, [r1]
+          add r2, r2, 1
+          store r2, [r1]
+          and r2, r2, 1
+          beq r2, 2, done
+          add r1, r1, 1
+          blt r1, 100000, word
+          jump pass
+    done: halt
+    """
+
+  words = List.filled_by(100_000, at => PartlySetAside { place: :address(u32(at)), kept_bits: 1 })
+  expect watched(source, 20_000_000, 100_000).1 is :endless(found)
+    and found.period == 1_400_004
+    and found.set_aside_in_part.filter(partly => partly.place is :address(_)) == words
+}
+
+test "a job that looks at the whole counter now and then is undecided until it gives up" {
+  set_time_limit(120s)
+  (job, verdict) = watched(logger.replace("store r1, [1]", "bge r1, 1000000, done"), 10_000_000)
+  expect verdict == :stopped(:halted) and job.steps == 5_003_215
+}
+
+test "a job is undecided while a shift brings a bit to its branch" {
+  (job, verdict) = watched("""
+          set r1, 0x80000000
+    down: shr r1, r1, 1
+          and r2, r1, 1
+          beq r2, 0, down
+          halt
+    """)
+
+  expect verdict == :stopped(:halted) and job.steps == 94
+}
+
+test "a job is undecided until its counter's wrapping changes a remainder" {
+  source = """
+          set r1, -1000000
+    next: add r1, r1, 3
+          rem r2, r1, 3
+          beq r2, 0, next
+          halt
+    """
+
+  (job, verdict) = watched(source, 2_000_000)
+  expect verdict == :stopped(:halted) and job.steps == 1_000_003
+}
+
+test "counters that control nothing are set aside whole, though their low bits never change" {
+  expect watched("retry: add r1, r1, 2\nand r2, r1, 255\njump retry").1
+    == :endless(Loop { period: 3, registers_set_aside: [1, 2], addresses_set_aside: [] })
+}
+
+test "the period is that of the low bits, even if the whole counter repeats later" {
+  source = "top: add r1, r1, 1\nand r1, r1, 255\nand r2, r1, 3\nbne r2, 9, top"
+  expect watched(source).1 is :endless(found)
+    and found.period == 4 * 4
+    and kept_bits(found, :register(1)) == 2
+}
+
+test "a counter can keep all but its top bit" {
+  source = "top: add r1, r1, 0x20000000\nshl r2, r1, 1\nbne r2, 9, top"
+  expect watched(source).1 is :endless(found)
+    and found.period == 4 * 3
+    and kept_bits(found, :register(1)) == 31
+}
+
+test "the search can be restarted, or the job fed, after any call" {
+  source = "top: add r1, r1, 1\nread r3\nbne r3, -1, 99\nand r2, r1, 31\nbne r2, 99, top"
+  var job = Job.new(witness.assemble(source), [])
+  loop {
+    var restarted = copy job, fed = copy job
+    restarted.restart_search()
+    expect restarted.watch(1000) is :waiting(found)
+      and found.period == 32 * 5
+      and kept_bits(found, :register(1)) == 5
+
+    fed.feed([121])
+    expect fed.watch(1000) == :stopped(:no_instruction(99))
+    if job.watch(0) is not :undecided { break }
+    _ = job.watch(1)
+  }
+}
