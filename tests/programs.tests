@@ -18,6 +18,65 @@ pub fn any_program(edit rng: Rng) -> List<Instruction> {
   program
 }
 
+// A program that counts, and picks some bits out of its counters for branches and addresses.
+pub fn any_masking_program(edit rng: Rng) -> List<Instruction> {
+  size = 4 + rng.below(12)
+  var program = List<Instruction>()
+  while program.size < size {
+    if rng.chance(0.15) {
+      program.append(any_instructions(edit rng, size))
+    } else {
+      program.append(any_masking_instructions(edit rng, program.size))
+    }
+  }
+
+  program.push(:jump(Operand {}))
+  program
+}
+
+// These go at that place in the program. They count in r0 and r1, and work in r2, r3 and r15.
+fn any_masking_instructions(edit rng: Rng, at: Int) -> List<Instruction> {
+  counter: Register = rng.below(2)
+  to: Register = [2, 3, 15][rng.below(3)]
+  from: Register = [counter, counter, to, 2][rng.below(4)]
+  word = Operand { offset: u32(rng.below(memory_words)) }
+  step = Operand { offset: [u32(1), 1, 2, 3, 4, 8, 1 << 29, 0xffff_ffff][rng.below(8)] }
+  (operation, x) = any_mask(edit rng)
+  mask = Instruction.compute(operation, to, from, Operand { offset: x })
+  match rng.below(20) {
+    0..=3 => [:compute(:add, counter, counter, step)]
+    4 => [:load(to, word), :compute(:add, to, to, step), :store(to, word)]
+    5..=6 => [mask]
+    7 => [:set(4, Operand { offset: x }), :compute(operation, to, from, Operand { register: 4 })]
+    8 => [:compute(Operation.all[rng.below(10)], to, from, Operand { register: rng.below(4) })]
+    9 => [:compute(operation, counter, counter, Operand { offset: x })]
+    10 => [:store(from, word)]
+    11 => [:load(to, word)]
+    12..=13 => [
+      :compute(:bit_and, to, from, Operand { offset: u32(rng.below(memory_words)) }),
+      if rng.chance(0.5) {
+        :store(counter, Operand { register: to })
+      } else {
+        :load(to, Operand { register: to })
+      },
+    ]
+    14..=18 => [mask, :branch(:not_equal, to, word, u32(at + 3)), :store(counter, word)]
+    else => [mask, :branch(:equal, to, Operand { offset: u32(rng.below(16)) }, 99)]
+  }
+}
+
+fn any_mask(edit rng: Rng) -> (Operation, u32) {
+  match rng.below(10) {
+    0..=3 => (:bit_and, u32(rng.below(16)))
+    4 => (:rem, u32(1) << rng.below(4))
+    5 => (:shl, u32(28 + rng.below(4)))
+    6 => (:shl, u32(rng.below(4)))
+    7 => (:shr, u32(rng.below(3)))
+    8 => (:div, u32(rng.below(5)))
+    else => (:bit_and, ~u32(0) <<% rng.below(32))
+  }
+}
+
 // A program like the others, whose words are scattered over a larger memory. Each lap also turns a
 // ring of words by one place, which carries counters and steering values past each other.
 pub fn any_scattered_program(edit rng: Rng, words: Size) -> List<Instruction> {

@@ -1,9 +1,9 @@
 // Watches jobs in short calls, which have to share out the work and come to the same end.
 
 import random { Rng }
-import witness { Job, Loop, Verdict }
+import witness { Instruction, Job, Loop, Verdict }
 import ./model { Model }
-import ./programs { any_memory, any_program, any_scattered_program }
+import ./programs { any_masking_program, any_memory, any_program, any_scattered_program }
 
 // README.md's limit on a call's work, for each of its `max_steps`.
 const work_per_step = 15
@@ -42,12 +42,22 @@ test "a call that takes no steps does all the work that it may" {
 }
 
 fn any_job(edit rng: Rng) -> Job {
+  if rng.chance(0.6) { any_plain_job(edit rng) } else { any_masking_job(edit rng) }
+}
+
+fn any_plain_job(edit rng: Rng) -> Job {
   program = if rng.chance(0.5) {
     any_program(edit rng)
   } else {
     any_scattered_program(edit rng, 40)
   }
 
+  any_job_of(program, edit rng)
+}
+
+fn any_masking_job(edit rng: Rng) -> Job { any_job_of(any_masking_program(edit rng), edit rng) }
+
+fn any_job_of(program: [Instruction], edit rng: Rng) -> Job {
   var job = Job.new(program, any_memory(edit rng, 40))
   job.feed(rng.bytes(rng.below(3)))
   job
@@ -55,7 +65,7 @@ fn any_job(edit rng: Rng) -> Job {
 
 test "no loop is confirmed by calls that hadn't enough work to replay it" (seed: u64) {
   var rng = random.new(seed)
-  for _ in 0..10 {
+  for _ in 0..17 {
     // The work that's been allowed since the job's last step, counting the call that took it.
     var job = any_job(edit rng), allowed = 0
     for _ in 0..1000 {
@@ -81,7 +91,7 @@ fn ending_of(take job: Job, largest_call: Int, edit rng: Rng) -> (Verdict, Int)?
 
 test "the size of the calls changes neither the verdict nor its step" (seed: u64) {
   var rng = random.new(seed)
-  for _ in 0..5 {
+  for _ in 0..9 {
     job = any_job(edit rng)
     var whole = copy job
     verdict = whole.watch(3000)
@@ -92,7 +102,7 @@ test "the size of the calls changes neither the verdict nor its step" (seed: u64
 
 test "a first call needs no more than the job's own steps to get its verdict" (seed: u64) {
   var rng = random.new(seed)
-  for _ in 0..10 {
+  for _ in 0..17 {
     var job = any_job(edit rng)
     (verdict, steps) = ending_of(job, 1, edit rng) else continue
     expect job.watch(steps) == verdict
@@ -104,7 +114,7 @@ test "made-up jobs get their verdicts at the recorded steps" {
   largest_call = each(1, 30, 3000)
   var jobs = random.new(1), calls = random.new(2), loops = 0, periods = 0, steps = 0
   for _ in 0..1000 {
-    (verdict, at) = ending_of(any_job(edit jobs), largest_call, edit calls) else continue
+    (verdict, at) = ending_of(any_plain_job(edit jobs), largest_call, edit calls) else continue
     if verdict is :endless(found) | :waiting(found) {
       loops += 1
       periods += found.period
@@ -140,7 +150,7 @@ test "the search can be restarted after any call" {
 
 test "a restart leaves nothing of an unfinished replay behind" (seed: u64) {
   var rng = random.new(seed)
-  for _ in 0..5 {
+  for _ in 0..9 {
     var paused = any_job(edit rng), whole = copy paused
     for _ in 0..300 {
       steps_before = paused.steps

@@ -3,10 +3,14 @@
 import random { Rng }
 import witness { Job, Loop }
 import ./model { Model }
-import ./programs { any_memory, any_program, any_scattered_program }
+import ./programs { any_masking_program, any_memory, any_program, any_scattered_program }
 
 fn any_model(edit rng: Rng) -> Model {
   Model { program: any_program(edit rng), memory: any_memory(edit rng) }
+}
+
+fn any_masking_model(edit rng: Rng) -> Model {
+  Model { program: any_masking_program(edit rng), memory: any_memory(edit rng) }
 }
 
 fn any_large_model(edit rng: Rng, words: Size) -> Model {
@@ -40,6 +44,8 @@ fn check_loop(model: Model, found: Loop, edit rng: Rng) -> Bool {
   expect model.control(found.period) is some(control)
     and control.period == found.period
     and kept.all((cell, bits) => (control.bits.get(cell) else 0) <= bits)
+    // Nothing is set aside in part unless it has to be.
+    and (found.set_aside_in_part.is_empty() or kept.any((cell, _) => control.bits.has(cell)))
 
   // Whatever the bits that were set aside hold, the job takes the same way to the same addresses.
   var plain = copy model, scrambled = copy model, reads_input = false
@@ -102,6 +108,24 @@ test "the made-up programs lead to each verdict often" {
   expect counts.size == 4 and counts.all((_, count) => count >= 20)
 }
 
+test "so too for programs that pick bits out of their counters" (seed: u64) {
+  var rng = random.new(seed)
+  for _ in 0..5 { _ = check_program(any_masking_model(edit rng), edit rng) }
+}
+
+test "those programs often have something set aside in part, and often don't" {
+  var rng = random.new(1), in_part = 0, whole = 0
+  for _ in 0..400 {
+    model = any_masking_model(edit rng)
+    _ = check_program(model, edit rng)
+    var job = Job.new(model.program, model.memory)
+    :endless(found) = job.watch(4000) else continue
+    if found.set_aside_in_part.is_empty() { whole += 1 } else { in_part += 1 }
+  }
+
+  expect in_part >= 50 and whole >= 50
+}
+
 test "verdicts are true of larger memories too, and no short loop is missed" (seed: u64) {
   var rng = random.new(seed)
   for words in [40, 1000] {
@@ -131,8 +155,13 @@ test "the verdict doesn't depend on how the steps are split between calls" (seed
 
 test "memory that a job never uses changes neither its verdicts nor when they come" (seed: u64) {
   var rng = random.new(seed)
-  for _ in 0..5 {
-    model = if rng.chance(0.5) { any_model(edit rng) } else { any_large_model(edit rng, 40) }
+  for _ in 0..8 {
+    model = match rng.below(3) {
+      0 => any_model(edit rng)
+      1 => any_masking_model(edit rng)
+      else => any_large_model(edit rng, 40)
+    }
+
     var small = Job.new(model.program, model.memory)
     var large = Job.new(model.program, model.memory + List.filled(rng.below(10_000), u32(0)))
     for _ in 0..10 {
