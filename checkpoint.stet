@@ -16,7 +16,9 @@ import ./machine { Register, State, register_count }
 // This isn't the number of any instruction.
 const nowhere = -1
 
-data WatchedRegister { register: Register, bits: Bits }
+// The mask is kept ready, since a short loop may be compared with the checkpoint every few steps.
+type WatchedRegister { register: Register, bits: Bits, mask: u32 }
+  claim @mask == low_mask(@bits)
 
 pub type Checkpoint {
   pub readonly saved: State,
@@ -136,7 +138,7 @@ pub fn Checkpoint.watch(edit self, cell: Size, bits: Bits, state: State) {
 
   if Register.of(cell) is some(register) {
     @watched_registers.retain(watched => watched.register != register or watched.bits > bits)
-    @watched_registers.push(WatchedRegister { register, bits })
+    @watched_registers.push(WatchedRegister { register, bits, mask: low_mask(bits) })
     return
   }
 
@@ -181,7 +183,7 @@ pub inline fn Checkpoint.matches(self, pc: u32, registers: [u32]) -> Bool {
   require registers.size >= register_count
 
   pc == @pc and @fingerprint == @saved_fingerprint and @watched_registers.all(watched => {
-    same_low_bits(registers[watched.register], @saved.cells[watched.register], watched.bits)
+    (registers[watched.register] ^ @saved.cells[watched.register]) & watched.mask == 0
   })
 }
 

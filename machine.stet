@@ -75,7 +75,7 @@ pub fn State.stop(self, program: [Instruction]) -> Stop? {
 pub fn State.is_reading(self, program: [Instruction]) -> Bool { program.get(@pc) is some(:read(_)) }
 
 // Runs one instruction. If that's a `read`, it gets `input`.
-pub fn State.step(edit self, program: [Instruction], input: u32) {
+pub inline fn State.step(edit self, program: [Instruction], input: u32) {
   require @stop(program) is none
   claim self == (old self).stepped(program, input)
 
