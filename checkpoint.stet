@@ -263,5 +263,15 @@ pub proof fn Checkpoint.never_misses(self, state: State, registers: [u32]) {
 
   if @is_back_at(state) {
     same_words(@watched_bits, state.memory(), @saved.memory(), @watched_bits.size)
+    prove every watched in @watched_registers {
+      (registers[watched.register] ^ @saved.cells[watched.register]) & watched.mask == 0
+    } by {
+      prove watched.bits == 0 or @is_watching(watched.register, watched.bits)
+      bits.low_bits_are_masked(
+        registers[watched.register],
+        @saved.cells[watched.register],
+        watched.bits,
+      )
+    }
   }
 }

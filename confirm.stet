@@ -13,16 +13,16 @@
 
 part proofs/confirm, proofs/refute
 
-import ./bits { Bits, all_bits, common_bits, low_mask, same_low_bits }
+import ./bits { Bits, agreement, all_bits, common_bits, low_bits_are_masked, same_low_bits }
 import ./checkpoint {
   begins_with_registers, copy_written, copying_cost, copying_work, match_outside,
 }
 import ./control { controls, counted_within, repeats_after }
 import ./index_set { IndexSet }
 import ./machine {
-  Instruction, Operand, Operation, State, Steps, forever_in_step, in_step, no_input, register_count,
+  Instruction, Operand, State, Steps, forever_in_step, in_step, no_input, register_count,
 }
-import ./mark { Mark, lower, result_mark, steady }
+import ./mark { Mark, blame_is_fair, blames_right, keeps_no_more, lower, result_mark, steady }
 
 // A few times this still fits in an Int, as an allowance has to.
 pub const max_period = 1 << 60
@@ -357,12 +357,20 @@ fn Confirmer.end_replay(
   set_aside = cells_in(written, @marks, is_whole)
     .map(cell => Aside { cell, kept: kept_by(@marks[cell], is_whole) })
   lap = Lap { period, set_aside, reads_input: done.seen.reads_input }
-  proof if is_ready { closed_lap_is_true(program, start, before, lap) }
+  proof if is_ready {
+    if is_whole {
+      untouched_lap_is_true(program, start, before, lap)
+    } else {
+      prove covers(before, @marks)
+      closed_lap_is_true(program, start, before, lap)
+    }
+  }
+
   if lap.set_aside.all(aside => aside.kept == 0) { return :repeats(lap) }
 
   // The bits that were used may not be these cells' own, as when a shift has brought in zeros.
   widen(written, done.aside, edit @marks)
-  for aside in lap.set_aside { @marks[aside.cell] = Mark.keeping(0, aside.cell) }
+  keep_nothing(lap.set_aside, edit @marks)
   @in_part = lap
   none
 }
@@ -427,6 +435,17 @@ fn widen(written: IndexSet, aside: [Mark], edit marks: List<Mark>) {
 
     marks[cell] = lower(aside[at], marks[cell])
   }
+}
+
+fn keep_nothing(set_aside: [Aside], edit marks: List<Mark>) {
+  require every aside in set_aside { aside.cell < marks.size }
+  claim marks.size == old marks.size and every aside in set_aside { marks[aside.cell].kept() == 0 }
+  claim every cell, mark in marks {
+    mark == (old marks)[cell]
+      or (mark.kept() == 0 and any aside in set_aside { aside.cell == cell })
+  }
+
+  for aside in set_aside { marks[aside.cell] = Mark.keeping(0, aside.cell) }
 }
 
 fn cells_in(written: IndexSet, marks: [Mark], is_whole: Bool) -> List<u32> {

@@ -82,6 +82,8 @@ pub spec fn counted_in_source(program: [Instruction], state: State, cell: Int, k
 
 // These two are the columns of README.md's table.
 pub spec fn counted_in_left(operation: Operation, x: u32, k: Bits) -> Bits {
+  opaque
+
   u8(match operation {
     :add | :sub | :mul | :bit_or | :bit_xor => Int(k)
     :bit_and => (x & low_mask(k)).bit_width()

@@ -4,7 +4,10 @@
 // README.md's table goes backward, from the bits of a result to the bits that they were made from.
 // This goes forward, so that a replay needs no record of its steps.
 
+part proofs/mark
+
 import ./bits { Bits, all_bits, common_bits, low_mask }
+import ./control { counted_in_left, counted_in_right }
 import ./machine { Operation }
 
 // A shift uses this many bits of its count.
@@ -51,6 +54,9 @@ pub inline fn lower(first: Mark, second: Mark) -> Mark {
 
 // The mark of an operation's result, given those of its operands. `x` is the right one's value.
 pub inline fn result_mark(operation: Operation, left: Mark, right: Mark, x: u32) -> Mark {
+  claim never panics
+  claim result.is_steady() == (left.is_steady() and right.is_steady())
+
   lowest = lower(left, right)
   if not lowest.varies() { return lowest }
 
@@ -68,12 +74,15 @@ pub inline fn result_mark(operation: Operation, left: Mark, right: Mark, x: u32)
 }
 
 fn after_and(left: Mark, right: Mark, x: u32) -> Mark {
+  claim never panics
+
   // These are the ones that x has on every lap, and that let a varying bit through.
   ones = x & low_mask(right.kept()) & ~low_mask(left.kept())
   if ones == 0 { return lower(right, masked) }
 
+  // The span ends with the lowest run of them, which is where this sum carries to.
   first = ones.trailing_zeros()
-  left.moved_to(first, first + (~(ones >> first)).trailing_zeros())
+  left.moved_to(first, (ones +% (u32(1) << first)).trailing_zeros())
 }
 
 fn Mark.shifted_down(self, places: Int) -> Mark {

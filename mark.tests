@@ -1,5 +1,3 @@
-import ./bits { same_low_bits }
-
 // A counter in r1 that keeps 8 bits.
 const counter = Mark.keeping(8, 1)
 
@@ -67,6 +65,6 @@ test "the bits that a result keeps don't depend on those that vary" (
     )
 
     mark = result_mark(operation, keeping(left_kept), keeping(right_kept), x)
-    expect same_low_bits(operation.apply(left, x), other, mark.kept())
+    expect common_bits(operation.apply(left, x), other) >= mark.kept()
   }
 }

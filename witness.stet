@@ -182,7 +182,9 @@ pub fn Job.watch(edit self, max_steps: Int) -> Verdict {
   lap = @lap else return :undecided
   proof lap_gives_verdict(self, lap)
   proof never_finishes((old self).machine(), @machine(), @steps - old @steps, lap)
-  if lap.reads_input { :waiting(describe(lap)) } else { :endless(describe(lap)) }
+  found = describe(lap)
+  proof lap_gives_loop(self, lap, found)
+  if lap.reads_input { :waiting(found) } else { :endless(found) }
 }
 
 // A lap that reads is no verdict while there's input, which might release it.
@@ -323,11 +325,7 @@ pub fn Job.restart_search(edit self) { @search.restart() }
 
 fn describe(lap: Lap) -> Loop {
   claim result.period == lap.period
-  claim every cell in 0..register_count + max_memory_words, kept: Bits {
-    result.sets_aside(cell, kept)
-      == any aside in lap.set_aside { aside.cell == cell and aside.kept == kept }
-  }
-
+  claim result.lists(lap)
   claim if is_increasing(lap.set_aside) { result.is_in_order() }
 
   var found = Loop { period: lap.period, registers_set_aside: [], addresses_set_aside: [] }
@@ -430,6 +428,14 @@ spec fn Loop.covers_differences(self, a: State, b: State) -> Bool {
     a.cells[cell] == b.cells[cell] or any kept: Bits {
       @sets_aside(cell, kept) and same_low_bits(a.cells[cell], b.cells[cell], kept)
     }
+  }
+}
+
+// Its three lists have just what the lap sets aside.
+spec fn Loop.lists(self, lap: Lap) -> Bool {
+  every cell in 0..register_count + max_memory_words, kept: Bits {
+    @sets_aside(cell, kept)
+      == any aside in lap.set_aside { aside.cell == cell and aside.kept == kept }
   }
 }
 

@@ -29,7 +29,10 @@ proof fn same_words(watched: [Bits], a: [u32], b: [u32], count: Int) {
   require every address in 0..count { same_low_bits(a[address], b[address], watched[address]) }
   claim fingerprint_of(watched, a, count) == fingerprint_of(watched, b, count)
 
-  if count > 0 { same_words(watched, a, b, count - 1) }
+  if count > 0 {
+    same_words(watched, a, b, count - 1)
+    bits.low_bits_are_masked(a[count - 1], b[count - 1], watched[count - 1])
+  }
 }
 
 // Changing one word, or how much of it is watched, swaps its old share for its new one.

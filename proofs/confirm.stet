@@ -26,6 +26,8 @@ spec fn is_steady_step(program: [Instruction], state: State, marks: [Mark]) -> B
 }
 
 spec fn next_marks(program: [Instruction], state: State, marks: [Mark]) -> [Mark] {
+  opaque
+
   claim result.size == marks.size
 
   if not is_steady_step(program, state, marks) { return marks }
@@ -184,6 +186,11 @@ proof fn replays_add_up(
     is_unsteered(program, start, aside, done + steps)
   }
 
+  claim if is_untouched(program, start, aside, done)
+      and is_untouched(program, paused, marks_after(program, start, aside, done), steps) {
+    is_untouched(program, start, aside, done + steps)
+  }
+
   claim reads_within(program, start, done + steps)
     == (reads_within(program, start, done) or reads_within(program, paused, steps))
 
@@ -218,6 +225,27 @@ proof fn others_stay(
   }
 }
 
+// The bits that are kept after a step are made from bits that were kept before it.
+proof fn kept_from_kept(program: [Instruction], state: State, marks: [Mark]) {
+  require is_steady_step(program, state, marks)
+
+  spec next = next_marks(program, state, marks)
+  claim every cell in 0..marks.size {
+    control.written_cell(program, state) == cell or next[cell] == marks[cell]
+  }
+
+  claim if control.written_cell(program, state) is some(target) {
+    0 <= target < marks.size and every cell in 0..marks.size {
+      control.counted_in_source(program, state, cell, next[target].kept()) <= marks[cell].kept()
+    }
+  }
+
+  unfold next_marks(program, state, marks)
+  if program[state.pc] is :compute(operation, _, left, right) {
+    keeps_no_more(operation, marks[left], mark_of(right, marks), state.value(right))
+  }
+}
+
 proof fn one_step(program: [Instruction], a: State, b: State, marks: [Mark]) {
   require agree(a, b, marks), is_steady_step(program, a, marks)
   claim in_step(program, a, b)
@@ -226,6 +254,20 @@ proof fn one_step(program: [Instruction], a: State, b: State, marks: [Mark]) {
     b.stepped(program, no_input),
     next_marks(program, a, marks),
   )
+  claim control.written_cell(program, a) == control.written_cell(program, b)
+  claim if control.written_cell(program, a) is some(target) {
+    0 <= target < marks.size and every cell in 0..marks.size {
+      control.counted_in_source(program, b, cell, next_marks(program, a, marks)[target].kept())
+        <= marks[cell].kept()
+    }
+  }
+
+  prove control.is_steered_alike(program, a, b)
+
+  kept_from_kept(program, a, marks)
+  if control.written_cell(program, a) is some(target) {
+    control.write_alike(program, a, b, next_marks(program, a, marks)[target].kept())
+  }
 }
 
 proof fn many_steps(program: [Instruction], start: State, other: State, aside: [Mark], steps: Int) {
@@ -346,13 +388,10 @@ proof fn never_steers(
   if done == period {
     never_steers(program, start, now, aside, period, 0, cell, steps)
   } else {
-    marks_follow_values(
-      program,
-      start.after(program, done),
-      now,
-      marks_after(program, start, aside, done),
-      cell,
-    )
+    marks = marks_after(program, start, aside, done)
+    kept_from_kept(program, start.after(program, done), marks)
+    one_step(program, start.after(program, done), now, marks)
+    prove not (marks[cell].varies() and control.steers_now(program, now, cell))
     if steps > 0 {
       written = control.written_cell(program, now)
       if written != cell {
@@ -361,21 +400,15 @@ proof fn never_steers(
 
       if written is some(target) {
         never_steers(program, start, other, aside, period, done + 1, target, steps - 1)
+        control.more_bits_need_more(
+          program,
+          now,
+          cell,
+          counted_within(program, other.after(program, done + 1), target, steps - 1),
+          marks_after(program, start, aside, done + 1)[target].kept(),
+        )
       }
     }
-  }
-}
-
-// The bits that are kept after a step are made from bits that were kept before it.
-proof fn marks_follow_values(program: [Instruction], a: State, b: State, marks: [Mark], cell: Int) {
-  require agree(a, b, marks), is_steady_step(program, a, marks), 0 <= cell < marks.size
-
-  spec next = next_marks(program, a, marks)
-  claim not (marks[cell].varies() and control.steers_now(program, b, cell))
-  claim control.written_cell(program, b) == cell or next[cell] == marks[cell]
-  claim if control.written_cell(program, b) is some(target) {
-    0 <= target < marks.size
-      and control.counted_in_source(program, b, cell, next[target].kept()) <= marks[cell].kept()
   }
 }
 
@@ -434,6 +467,82 @@ proof fn closed_lap_is_true(program: [Instruction], start: State, aside: [Mark],
   } by {
     never_part(program, start, aside, lap.period, end, other)
   }
+}
+
+// The same marks, with every cell that isn't steady set aside whole.
+spec fn made_whole(marks: [Mark]) -> [Mark] {
+  claim result.size == marks.size
+  claim every cell, mark in marks {
+    result[cell].kept() == kept_by(mark, true) and result[cell].is_steady() == mark.is_steady()
+  }
+
+  marks.map(mark => if mark.is_steady() { mark } else { Mark.keeping(0, mark.origin) })
+}
+
+spec fn is_steady_alike(a: [Mark], b: [Mark]) -> Bool {
+  a.size == b.size and every cell in 0..a.size { a[cell].is_steady() == b[cell].is_steady() }
+}
+
+proof fn step_is_steady_alike(program: [Instruction], state: State, a: [Mark], b: [Mark]) {
+  require is_steady_alike(a, b), is_steady_step(program, state, a)
+  require steering_mark(program[state.pc], a).is_steady()
+  claim is_steady_step(program, state, b)
+  claim is_steady_alike(next_marks(program, state, a), next_marks(program, state, b))
+
+  unfold next_marks(program, state, a)
+  unfold next_marks(program, state, b)
+}
+
+// Which values are steady doesn't depend on how many bits the others keep.
+proof fn stays_untouched(
+  program: [Instruction],
+  start: State,
+  aside: [Mark],
+  other: [Mark],
+  steps: Int,
+) {
+  require is_steady_alike(aside, other), steps >= 0
+  require is_unsteered(program, start, aside, steps), is_untouched(program, start, aside, steps)
+  claim is_unsteered(program, start, other, steps)
+  claim is_steady_alike(
+    marks_after(program, start, aside, steps),
+    marks_after(program, start, other, steps),
+  )
+
+  if steps > 0 {
+    stays_untouched(program, start, aside, other, steps - 1)
+    step_is_steady_alike(
+      program,
+      start.after(program, steps - 1),
+      marks_after(program, start, aside, steps - 1),
+      marks_after(program, start, other, steps - 1),
+    )
+  }
+}
+
+// A replay that used no kept bits would have gone the same way if there had been none.
+proof fn untouched_lap_is_true(program: [Instruction], start: State, aside: [Mark], lap: Lap) {
+  spec end = start.after(program, lap.period)
+  spec marks = marks_after(program, start, aside, lap.period)
+
+  require lap.period >= 1, agree(start, end, aside)
+  require is_unsteered(program, start, aside, lap.period),
+    is_untouched(program, start, aside, lap.period)
+  require every cell, mark in marks { mark.is_steady() or not aside[cell].is_steady() }
+  require every listed in lap.set_aside {
+    listed.cell < aside.size and not aside[listed.cell].is_steady()
+  }
+
+  require every cell, mark in marks {
+    mark.is_steady() or any listed in lap.set_aside { listed.cell == cell and listed.kept == 0 }
+  }
+
+  require is_increasing(lap.set_aside), lap.reads_input == reads_within(program, start, lap.period)
+
+  claim lap.is_true_of(program, end) and repeats_after(program, start, lap.period)
+
+  stays_untouched(program, start, aside, made_whole(aside), lap.period)
+  closed_lap_is_true(program, start, made_whole(aside), lap)
 }
 
 // The first lap says which cells may change, and the marks show that none of their bits matter.

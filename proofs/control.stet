@@ -2,37 +2,60 @@
 
 part of control
 
-proof fn products_alike(a: u32, b: u32, x: u32, y: u32, k: Bits) {
-  require same_low_bits(a, b, k), same_low_bits(x, y, k)
-  claim same_low_bits(a *% x, b *% y, k)
-
-  bits.low_bits_are_remainders(a, b, k)
-  bits.low_bits_are_remainders(x, y, k)
-  bits.low_bits_are_remainders(a *% x, b *% y, k)
-  remainders_multiply(a, b, x, y, 1 << k)
-  wrapping_keeps_remainder(Int(a) * Int(x), k)
-  wrapping_keeps_remainder(Int(b) * Int(y), k)
-}
-
-proof fn remainders_multiply(a: Int, b: Int, x: Int, y: Int, m: Int) {
-  require m > 0, a >= 0, b >= 0, x >= 0, y >= 0, a % m == b % m, x % m == y % m
-  claim (a * x) % m == (b * y) % m
-}
-
-proof fn wrapping_keeps_remainder(n: Int, k: Bits) {
-  require n >= 0
-  claim (n % (1 << 32)) % (1 << k) == n % (1 << k) by { cases k }
-}
-
 // The table leaves out no bit that matters, either to a result or to the table's own answer.
 proof fn table_is_enough(operation: Operation, a: u32, b: u32, x: u32, y: u32, k: Bits) {
   require k >= 1, same_low_bits(x, y, counted_in_right(operation, k))
+  require same_low_bits(a, b, counted_in_left(operation, x, k))
   claim counted_in_left(operation, x, k) == counted_in_left(operation, y, k)
-  claim if same_low_bits(a, b, counted_in_left(operation, x, k)) {
-    same_low_bits(operation.apply(a, x), operation.apply(b, y), k)
-  } by {
-    if operation == :mul { products_alike(a, b, x, y, k) }
-    cases operation
+  claim same_low_bits(operation.apply(a, x), operation.apply(b, y), k)
+
+  if operation == :mul {
+    bits.products_alike(a, b, x, y, k)
+  } else if operation is :div | :rem and not x.is_power_of_two() {
+    prove a == b and x == y
+  } else {
+    bits.low_bits_are_masked(x, y, counted_in_right(operation, k))
+    bits.low_bits_are_masked(a, b, counted_in_left(operation, x, k))
+    bits.low_bits_are_masked(operation.apply(a, x), operation.apply(b, y), k)
+    masked_results_alike(operation, a, b, x, y, k)
+  }
+}
+
+proof fn masked_results_alike(operation: Operation, a: u32, b: u32, x: u32, y: u32, k: Bits) {
+  require k >= 1, (x ^ y) & low_mask(counted_in_right(operation, k)) == 0
+  require (a ^ b) & low_mask(counted_in_left(operation, x, k)) == 0
+  require operation != :mul, operation is not :div | :rem or x.is_power_of_two()
+  claim counted_in_left(operation, x, k) == counted_in_left(operation, y, k) by { cases operation }
+  claim (operation.apply(a, x) ^ operation.apply(b, y)) & low_mask(k) == 0
+
+  unfold counted_in_left(operation, x, k)
+  match operation {
+    :bit_and => bits.masks_alike(a, b, x, y, k)
+    :shl | :shr => bits.shifts_alike(a, b, Int(x & 31), k)
+    :div => {
+      bits.division_is_shift(a, x)
+      bits.division_is_shift(b, x)
+      bits.shifts_alike(a, b, x.trailing_zeros(), k)
+    }
+    :rem => {
+      bits.division_is_shift(a, x)
+      bits.division_is_shift(b, x)
+      bits.remainders_alike(a, b, x, k)
+    }
+    else => bits.carries_alike(a, b, x, y, k)
+  }
+
+  prove operation is not :div | :rem or x == y
+  prove operation is not :shl | :shr or x & 31 == y & 31
+}
+
+// An operand passes on the low bits of its register.
+pub proof fn values_alike(a: State, b: State, operand: Operand, k: Bits) {
+  require if operand.register is some(base) { same_low_bits(a.cells[base], b.cells[base], k) }
+  claim same_low_bits(a.value(operand), b.value(operand), k)
+
+  if operand.register is some(base) {
+    bits.sums_alike(a.cells[base], b.cells[base], operand.offset, operand.offset, k)
   }
 }
 
@@ -73,7 +96,9 @@ pub proof fn write_alike(program: [Instruction], a: State, b: State, k: Bits) {
     )
   }
 
+  if k >= 1 and program.get(a.pc) is some(:set(_, from)) { values_alike(a, b, from, k) }
   if k >= 1 and program.get(a.pc) is some(:compute(operation, _, left, right)) {
+    values_alike(a, b, right, counted_in_right(operation, k))
     table_is_enough(operation, a.cells[left], b.cells[left], a.value(right), b.value(right), k)
   }
 }
@@ -218,22 +243,41 @@ proof fn same_cells_control(program: [Instruction], a: State, b: State) {
   }
 }
 
+proof fn same_control_is_mutual(program: [Instruction], a: State, b: State) {
+  require same_control(program, a, b)
+  claim same_control(program, b, a)
+
+  same_cells_control(program, a, b)
+}
+
+proof fn same_control_carries_over(program: [Instruction], a: State, b: State, c: State) {
+  require same_control(program, a, b), same_control(program, b, c)
+  claim same_control(program, a, c)
+
+  same_cells_control(program, a, b)
+}
+
 // The period is the same at the end of a lap as it was at the start.
 pub proof fn period_carries_over(program: [Instruction], start: State, period: Int) {
   require has_period(program, start, period)
   claim has_period(program, start.after(program, period), period)
 
   end = start.after(program, period)
-  same_cells_control(program, start, end)
+  same_control_is_mutual(program, start, end)
   prove every steps in 0..=max(period, 0) {
     repeats_after(program, start, steps) == repeats_after(program, end, steps)
   } by {
+    (early, late) = (start.after(program, steps), end.after(program, steps))
     run_alike(program, start, end, steps)
-
-    if repeats_after(program, end, steps) {
-      same_cells_control(program, end, end.after(program, steps))
+    if repeats_after(program, start, steps) {
+      same_control_carries_over(program, end, start, early)
+      same_control_carries_over(program, end, early, late)
     }
 
-    same_cells_control(program, start.after(program, steps), end.after(program, steps))
+    if repeats_after(program, end, steps) {
+      same_control_is_mutual(program, early, late)
+      same_control_carries_over(program, start, end, late)
+      same_control_carries_over(program, start, late, early)
+    }
   }
 }

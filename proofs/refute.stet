@@ -29,7 +29,7 @@ spec fn is_to_blame(
 ) -> Bool {
   has_changed(start, end, cell)
     and cell < end.cells.size
-    and controls(program, start, cell, common_bits(start.cells[cell], end.cells[cell]) + bits)
+    and controls(program, start, cell, agreement(start.cells[cell], end.cells[cell]) + bits)
 }
 
 // Each origin is to blame for as many bits as the value that came from it controls the job with.
@@ -47,16 +47,6 @@ spec fn origins_are_right(
         is_to_blame(program, start, end, mark.origin, bits)
       }
     }
-  }
-}
-
-// Whether a result that varies has its right operand's origin.
-spec fn blames_right(operation: Operation, left: Mark, right: Mark, x: u32) -> Bool {
-  match operation {
-    :add | :sub | :mul | :bit_or | :bit_xor => right.rank < left.rank
-    :bit_and => x & low_mask(right.kept()) & ~low_mask(left.kept()) == 0
-    :shl | :shr => right.rank < 5
-    :div | :rem => right.varies()
   }
 }
 
@@ -104,6 +94,17 @@ proof fn origin_came_from(
     controls(program, b, from, marks[from].kept() + bits)
   }
 
+  one_step(program, a, b, marks)
+  unfold next_marks(program, a, marks)
+  if program[a.pc] is :compute(operation, to, left, right) and to == cell {
+    right_mark = mark_of(right, marks)
+    control.values_alike(a, b, right, right_mark.kept())
+    low_bits_are_masked(a.value(right), b.value(right), right_mark.kept())
+    blame_is_fair(operation, marks[left], right_mark, a.value(right), b.value(right), bits)
+  }
+
+  prove marks[from].kept() + bits
+    <= control.passed_bits(program, b, from, cell, u8(mark.kept() + bits))
   control.control_passes_back(program, b, from, cell, u8(mark.kept() + bits))
 }
 

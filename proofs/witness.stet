@@ -22,6 +22,34 @@ proof fn lap_gives_verdict(job: Job, lap: Lap) {
   }
 }
 
+proof fn lists_cover_alike(found: Loop, lap: Lap, a: State, b: State) {
+  require found.lists(lap)
+  claim found.covers_differences(a, b) == confirm.differs_only_in(lap.set_aside, a, b)
+}
+
+proof fn lap_gives_loop(job: Job, lap: Lap, found: Loop) {
+  require lap.is_true_of(job.program, job.state), found.period == lap.period
+  require found.lists(lap), found.is_in_order()
+  claim job.is_in(found)
+
+  prove every other: State {
+    if found.covers_differences(job.state, other) { forever_in_step(job.program, job.state, other) }
+  } by {
+    lists_cover_alike(found, lap, job.state, other)
+  }
+
+  prove every laps: Steps {
+    found.covers_differences(job.state, job.state.after(job.program, laps.count * found.period))
+  } by {
+    lists_cover_alike(
+      found,
+      lap,
+      job.state,
+      job.state.after(job.program, laps.count * found.period),
+    )
+  }
+}
+
 proof fn never_finishes(start: Machine, now: Machine, steps: Int, lap: Lap) {
   require start.runs_to(now, steps), lap.is_true_of(now.program, now.state)
   claim if not lap.reads_input or now.inbox.size == 0 { not start.finishes() }
