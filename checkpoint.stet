@@ -266,7 +266,6 @@ pub proof fn Checkpoint.never_misses(self, state: State, registers: [u32]) {
     prove every watched in @watched_registers {
       (registers[watched.register] ^ @saved.cells[watched.register]) & watched.mask == 0
     } by {
-      prove watched.bits == 0 or @is_watching(watched.register, watched.bits)
       bits.low_bits_are_masked(
         registers[watched.register],
         @saved.cells[watched.register],

@@ -3,15 +3,12 @@
 part of bits
 
 pub proof fn low_bits_are_masked(a: u32, b: u32, bits: Bits) {
-  claim same_low_bits(a, b, bits) == ((a ^ b) & low_mask(bits) == 0) by { unfold agreement(a, b) }
+  claim same_low_bits(a, b, bits) == ((a ^ b) & low_mask(bits) == 0)
 }
 
 pub proof fn agreement_is_mutual(a: u32, b: u32) {
   about agreement(a, b)
-  claim agreement(a, b) == agreement(b, a) by {
-    unfold agreement(a, b)
-    unfold agreement(b, a)
-  }
+  claim agreement(a, b) == agreement(b, a)
 }
 
 pub proof fn agreement_carries_over(a: u32, b: u32, c: u32) {
@@ -24,15 +21,6 @@ pub proof fn agreement_carries_over(a: u32, b: u32, c: u32) {
   low_bits_are_masked(a, c, bits)
 }
 
-pub proof fn sums_alike(a: u32, b: u32, x: u32, y: u32, k: Bits) {
-  require same_low_bits(a, b, k), same_low_bits(x, y, k)
-  claim same_low_bits(a +% x, b +% y, k)
-
-  low_bits_are_masked(a, b, k)
-  low_bits_are_masked(x, y, k)
-  low_bits_are_masked(a +% x, b +% y, k)
-}
-
 pub proof fn products_alike(a: u32, b: u32, x: u32, y: u32, k: Bits) {
   require same_low_bits(a, b, k), same_low_bits(x, y, k)
   claim same_low_bits(a *% x, b *% y, k)
@@ -41,6 +29,8 @@ pub proof fn products_alike(a: u32, b: u32, x: u32, y: u32, k: Bits) {
   low_bits_are_remainders(x, y, k)
   low_bits_are_remainders(a *% x, b *% y, k)
   remainders_multiply(a, b, x, y, 1 << k)
+
+  // Both products have wrapped.
   wrapping_keeps_remainder(Int(a) * Int(x), k)
   wrapping_keeps_remainder(Int(b) * Int(y), k)
 }
@@ -52,7 +42,7 @@ proof fn remainders_multiply(a: Int, b: Int, x: Int, y: Int, m: Int) {
 
 proof fn wrapping_keeps_remainder(n: Int, k: Bits) {
   require n >= 0
-  claim (n % (1 << 32)) % (1 << k) == n % (1 << k) by { cases k }
+  claim (n % (1 << 32)) % (1 << k) == n % (1 << k)
 }
 
 pub proof fn division_is_shift(a: u32, x: u32) {
@@ -73,17 +63,8 @@ pub proof fn masks_alike(a: u32, b: u32, x: u32, y: u32, k: Bits) {
 
 pub proof fn shifts_alike(a: u32, b: u32, n: Int, k: Bits) {
   require 0 <= n < 32
-  claim if (a ^ b) & low_mask(u8(max(k - n, 0))) == 0 {
-    ((a <<% n) ^ (b <<% n)) & low_mask(k) == 0
-  } by {
-    cases n
-  }
-
-  claim if (a ^ b) & low_mask(u8(min(k + n, 32))) == 0 {
-    ((a >> n) ^ (b >> n)) & low_mask(k) == 0
-  } by {
-    cases n
-  }
+  claim if (a ^ b) & low_mask(u8(max(k - n, 0))) == 0 { ((a <<% n) ^ (b <<% n)) & low_mask(k) == 0 }
+  claim if (a ^ b) & low_mask(u8(min(k + n, 32))) == 0 { ((a >> n) ^ (b >> n)) & low_mask(k) == 0 }
 }
 
 pub proof fn remainders_alike(a: u32, b: u32, x: u32, k: Bits) {

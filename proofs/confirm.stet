@@ -240,7 +240,6 @@ proof fn kept_from_kept(program: [Instruction], state: State, marks: [Mark]) {
     }
   }
 
-  unfold next_marks(program, state, marks)
   if program[state.pc] is :compute(operation, _, left, right) {
     keeps_no_more(operation, marks[left], mark_of(right, marks), state.value(right))
   }
@@ -261,8 +260,6 @@ proof fn one_step(program: [Instruction], a: State, b: State, marks: [Mark]) {
         <= marks[cell].kept()
     }
   }
-
-  prove control.is_steered_alike(program, a, b)
 
   kept_from_kept(program, a, marks)
   if control.written_cell(program, a) is some(target) {
@@ -488,9 +485,6 @@ proof fn step_is_steady_alike(program: [Instruction], state: State, a: [Mark], b
   require steering_mark(program[state.pc], a).is_steady()
   claim is_steady_step(program, state, b)
   claim is_steady_alike(next_marks(program, state, a), next_marks(program, state, b))
-
-  unfold next_marks(program, state, a)
-  unfold next_marks(program, state, b)
 }
 
 // Which values are steady doesn't depend on how many bits the others keep.

@@ -11,12 +11,9 @@ proof fn table_is_enough(operation: Operation, a: u32, b: u32, x: u32, y: u32, k
 
   if operation == :mul {
     bits.products_alike(a, b, x, y, k)
-  } else if operation is :div | :rem and not x.is_power_of_two() {
-    prove a == b and x == y
-  } else {
+  } else if operation is not :div | :rem or x.is_power_of_two() {
     bits.low_bits_are_masked(x, y, counted_in_right(operation, k))
     bits.low_bits_are_masked(a, b, counted_in_left(operation, x, k))
-    bits.low_bits_are_masked(operation.apply(a, x), operation.apply(b, y), k)
     masked_results_alike(operation, a, b, x, y, k)
   }
 }
@@ -25,10 +22,9 @@ proof fn masked_results_alike(operation: Operation, a: u32, b: u32, x: u32, y: u
   require k >= 1, (x ^ y) & low_mask(counted_in_right(operation, k)) == 0
   require (a ^ b) & low_mask(counted_in_left(operation, x, k)) == 0
   require operation != :mul, operation is not :div | :rem or x.is_power_of_two()
-  claim counted_in_left(operation, x, k) == counted_in_left(operation, y, k) by { cases operation }
+  claim counted_in_left(operation, x, k) == counted_in_left(operation, y, k)
   claim (operation.apply(a, x) ^ operation.apply(b, y)) & low_mask(k) == 0
 
-  unfold counted_in_left(operation, x, k)
   match operation {
     :bit_and => bits.masks_alike(a, b, x, y, k)
     :shl | :shr => bits.shifts_alike(a, b, Int(x & 31), k)
@@ -37,11 +33,7 @@ proof fn masked_results_alike(operation: Operation, a: u32, b: u32, x: u32, y: u
       bits.division_is_shift(b, x)
       bits.shifts_alike(a, b, x.trailing_zeros(), k)
     }
-    :rem => {
-      bits.division_is_shift(a, x)
-      bits.division_is_shift(b, x)
-      bits.remainders_alike(a, b, x, k)
-    }
+    :rem => bits.remainders_alike(a, b, x, k)
     else => bits.carries_alike(a, b, x, y, k)
   }
 
@@ -53,10 +45,6 @@ proof fn masked_results_alike(operation: Operation, a: u32, b: u32, x: u32, y: u
 pub proof fn values_alike(a: State, b: State, operand: Operand, k: Bits) {
   require if operand.register is some(base) { same_low_bits(a.cells[base], b.cells[base], k) }
   claim same_low_bits(a.value(operand), b.value(operand), k)
-
-  if operand.register is some(base) {
-    bits.sums_alike(a.cells[base], b.cells[base], operand.offset, operand.offset, k)
-  }
 }
 
 pub proof fn more_bits_need_more(
@@ -98,7 +86,6 @@ pub proof fn write_alike(program: [Instruction], a: State, b: State, k: Bits) {
 
   if k >= 1 and program.get(a.pc) is some(:set(_, from)) { values_alike(a, b, from, k) }
   if k >= 1 and program.get(a.pc) is some(:compute(operation, _, left, right)) {
-    values_alike(a, b, right, counted_in_right(operation, k))
     table_is_enough(operation, a.cells[left], b.cells[left], a.value(right), b.value(right), k)
   }
 }
@@ -111,10 +98,6 @@ pub spec fn passed_bits(program: [Instruction], state: State, from: Int, to: Int
 
 pub proof fn steering_controls(program: [Instruction], state: State, cell: Int) {
   claim if steers_now(program, state, cell) { controls(program, state, cell, 32) }
-
-  prove if steers_now(program, state, cell) {
-    counted_within(program, state, cell, Steps { count: 0 }.count) == 32
-  }
 }
 
 // Bits control the machine if they're passed to bits that control it afterward.
@@ -150,7 +133,6 @@ proof fn control_steers_alike(program: [Instruction], a: State, b: State) {
     if steers_now(program, a, cell) { a.cells[cell] == b.cells[cell] }
   } by {
     steering_controls(program, a, cell)
-    prove same_low_bits(a.cells[cell], b.cells[cell], 32)
   }
 }
 
@@ -269,6 +251,8 @@ pub proof fn period_carries_over(program: [Instruction], start: State, period: I
   } by {
     (early, late) = (start.after(program, steps), end.after(program, steps))
     run_alike(program, start, end, steps)
+
+    // Each way round, the other three sides of the square give the fourth.
     if repeats_after(program, start, steps) {
       same_control_carries_over(program, end, start, early)
       same_control_carries_over(program, end, early, late)

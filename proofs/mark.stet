@@ -8,11 +8,7 @@ pub proof fn keeps_no_more(operation: Operation, left: Mark, right: Mark, x: u32
   claim kept == 0 or counted_in_left(operation, x, kept) <= left.kept()
   claim kept == 0 or counted_in_right(operation, kept) <= right.kept()
 
-  unfold counted_in_left(operation, x, kept)
-  if operation == :bit_and and lower(left, right).varies() {
-    and_keeps_no_more(left, right, x)
-    prove kept == after_and(left, right, x).kept()
-  }
+  if operation == :bit_and and lower(left, right).varies() { and_keeps_no_more(left, right, x) }
 }
 
 proof fn and_keeps_no_more(left: Mark, right: Mark, x: u32) {
@@ -49,7 +45,6 @@ proof fn run_of_ones(x: u32, y: u32, left: Bits, right: Bits, k: Bits) {
 
   ones_below(x, left, right, k)
   run_has_bit(ones, k)
-  ones_are_shared(x, y, low_mask(right), ~low_mask(left))
   top_bit_gives_width(ones, y, k)
 }
 
@@ -57,11 +52,6 @@ proof fn run_has_bit(ones: u32, k: Bits) {
   require ones != 0
   require ones.trailing_zeros() < k <= (ones +% (u32(1) << ones.trailing_zeros())).trailing_zeros()
   claim (ones >> (k - 1)) & 1 == 1
-}
-
-proof fn ones_are_shared(x: u32, y: u32, shared: u32, wanted: u32) {
-  require (x ^ y) & shared == 0
-  claim (x & shared & wanted) & ~y == 0
 }
 
 proof fn top_bit_gives_width(ones: u32, y: u32, k: Bits) {
@@ -102,8 +92,6 @@ pub proof fn blame_is_fair(
   claim source.kept() + bits
     <= if is_right { counted_in_right(operation, k) } else { counted_in_left(operation, y, k) }
 
-  unfold blames_right(operation, left, right, x)
-  unfold counted_in_left(operation, y, k)
   match operation {
     :bit_and => if not is_right { run_of_ones(x, y, left.kept(), right.kept(), k) }
     :shl | :shr => prove is_right or x & 31 == y & 31

@@ -141,8 +141,6 @@ proof fn origins_stay_right(
         many_steps(program, start, other, aside, steps - 1)
         origin_came_from(program, now, other.after(program, steps - 1), before, cell, bits)
       }
-
-      prove always_controls(program, start, aside, steps - 1, from, before[from].kept() + bits)
     }
   }
 }
@@ -202,7 +200,6 @@ proof fn steering_origin_controls(
     else => 0
   }
 
-  prove marks[cell] == mark
   prove every other: State {
     if agree(start, other, aside) {
       controls(program, other.after(program, steps), cell, mark.kept() + mark.span)
@@ -211,6 +208,4 @@ proof fn steering_origin_controls(
     many_steps(program, start, other, aside, steps)
     control.steering_controls(program, other.after(program, steps), cell)
   }
-
-  prove always_controls(program, start, aside, steps, cell, mark.kept() + mark.span)
 }

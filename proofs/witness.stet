@@ -37,17 +37,6 @@ proof fn lap_gives_loop(job: Job, lap: Lap, found: Loop) {
   } by {
     lists_cover_alike(found, lap, job.state, other)
   }
-
-  prove every laps: Steps {
-    found.covers_differences(job.state, job.state.after(job.program, laps.count * found.period))
-  } by {
-    lists_cover_alike(
-      found,
-      lap,
-      job.state,
-      job.state.after(job.program, laps.count * found.period),
-    )
-  }
 }
 
 proof fn never_finishes(start: Machine, now: Machine, steps: Int, lap: Lap) {
