@@ -82,6 +82,23 @@ const loads = [
     memory_words: 16_000_000,
     max_steps: 2 * billion,
   },
+  // The same, but the low bit of each word reaches a branch.
+  Load {
+    name: "parities",
+    source: """
+      pass: set r1, 0
+      word: load r2, [r1]
+            add r2, r2, 1
+            store r2, [r1]
+            and r2, r2, 1
+            beq r2, 2, 99
+            add r1, r1, 1
+            blt r1, 16000000, word
+            jump pass
+      """,
+    memory_words: 16_000_000,
+    max_steps: 2 * billion,
+  },
   // A job that adds up its input, and then waits for more.
   Load {
     name: "input",

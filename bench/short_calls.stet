@@ -29,6 +29,18 @@ const counters = """
         jump pass
   """
 
+const parities = """
+  pass: set r1, 0
+  word: load r2, [r1]
+        add r2, r2, 1
+        store r2, [r1]
+        and r2, r2, 1
+        beq r2, 2, 99
+        add r1, r1, 1
+        blt r1, 4000000, word
+        jump pass
+  """
+
 data TooSlow { name: Text }
 data WrongEnd { name: Text, ending: Text }
 
@@ -37,6 +49,10 @@ data Timing { total: Duration, longest: Duration }
 
 fn summary(verdict: Verdict) -> Text {
   :endless(found) = verdict else return "{verdict}"
+  if not found.set_aside_in_part.is_empty() {
+    return "period {found.period}, {found.set_aside_in_part.size} in part"
+  }
+
   "period {found.period}, {found.registers_set_aside} and {found.addresses_set_aside.size} words"
 }
 
@@ -92,5 +108,12 @@ fn main() {
     source: counters,
     memory_words: 16_000_000,
     ending: "period 80000002, [2] and 16000000 words at step 214217729",
+  }.check_total()
+
+  Case {
+    name: "parities",
+    source: parities,
+    memory_words: 4_000_000,
+    ending: "period 56000004, 4000000 in part at step 123108867",
   }.check_total()
 }

@@ -39,6 +39,16 @@ const token_ring = """
         jump pass
   """
 
+// Each byte starts a search that takes many refutations, and ends with bits set aside.
+const logger = """
+  top:  add r1, r1, 1
+        and r2, r1, 64
+        bne r2, 0, look
+        store r1, [0x3ffffff]
+  look: read r3
+        jump top
+  """
+
 // Each byte makes the search begin again. It uses both ends of memory.
 const typist = """
   top: read r1
@@ -70,5 +80,6 @@ fn check(name: Str, source: Str, bytes: Size) {
 fn main() {
   check("history", history, 1)
   check("token ring", token_ring, 1)
+  check("logger", logger, 300)
   check("typist", typist, 300)
 }
