@@ -1,5 +1,5 @@
 # witness
-Tells a slow simulated job from one that will never finish. It runs the job on a small invented machine, and looks for an exact repeat in the state that controls it. Counters that never affect a branch or an address within the loop are set aside, so a job that counts its own retries is still caught.
+Tells a slow simulated job from one that will never finish. It runs the job on a small invented machine, and looks for an exact repeat in the state that controls it. Counters that never affect a branch or an address within the loop are set aside, so a job that counts its own retries is still caught. So are the high bits of a counter whose low bits do, as in a job that logs every 1,024th try.
 
 Add this folder to your project with `stet add FOLDER local/witness`, and then:
 
@@ -37,10 +37,12 @@ That prints `endless, with a period of 3 steps`. demo/main.stet has three publis
 
 | Verdict | What it means |
 |-|-|
-| `:endless(found)` | The job will never stop, whatever it's fed. `found` has the period in steps, and the registers and addresses that were set aside. |
+| `:endless(found)` | The job will never stop, whatever it's fed. `found` has the period in steps, and what was set aside, whole or in part. |
 | `:waiting(found)` | The job will never stop unless it's fed. Its loop reads input, which might release it. |
 | `:undecided` | No repeat has been confirmed yet. The job may or may not finish. |
 | `:stopped(reason)` | The job halted, or used an address or an instruction that doesn't exist. |
+
+A loop has three lists. `registers_set_aside` and `addresses_set_aside` are set aside whole. Each item of `set_aside_in_part` has a `place`, such as `:register(1)` or `:address(16)`, and the number of low bits that it keeps, `kept_bits`, from 1 to 31. Registers come first, and then addresses, each in order. If all that changes can be set aside whole, it is, and the third list is empty. Otherwise a counter that controls nothing may be listed in either way.
 
 ## Short calls
 A short call comes back soon, however long the job has run and however long its loop is. A call's *budget* is **15 times its `max_steps`**, counting 1 for each step that the job takes, each step that's replayed, each word that's copied and each copy of the registers. There's one exception: a call may also make a fixed number of passes over the registers and the words that the job has written, and sort those that are set aside.
@@ -62,12 +64,27 @@ Below, `x` is a register, a number, a label, or a register plus or minus a numbe
 | `read r1` | r1 = the next byte of input, or -1 if there's none. It doesn't block. |
 | `halt` | Finishes the job. |
 
+## Which bits control a job
+All 32 bits count in what's compared, in an address and in the target of a jump. If the low k bits of a result count (k ≥ 1), so do these bits of what it was made from:
+
+| Instruction | Of r2 | Of x |
+|-|-|-|
+| `add`, `sub`, `mul`, `or` or `xor r1, r2, x` | the low k | the low k |
+| `and` | up to the highest 1 among the low k bits of x, or none if they're all 0 | the low k |
+| `shl` by n | the low k − n, if any | the low 5 |
+| `shr` by n | the low k + n, at most 32 | the low 5 |
+| `rem` by 2ⁿ | the low k or n, whichever is fewer | all |
+| `div` by 2ⁿ | the low k + n, at most 32 | all |
+| any other `div` or `rem` | all | all |
+
+`set`, `load`, `store` and an x such as `r1 + 4` pass on the low k bits. The table goes by x's value at that step, so a mask may come from a register. Nothing else is excused, not even by a multiplication by zero.
+
+So a counter that's tested by `rem` 1000, by its high bits, or as the last argument of `and` controls with all its bits. Such a job is undecided until the counter wraps.
+
 ## How it works
 1. **Search** (search.stet). By Brent's method, the machine is compared with one checkpoint, which moves up to it after windows of steps that double.
-2. **Match** (checkpoint.stet). Only watched cells are compared: memory by a fingerprint that each store updates, and registers directly. A new checkpoint watches none. It also notes which words are stored to. The others are still as it saved them, so they're never copied or compared.
-3. **Confirm** (confirm.stet). On a match, the actual contents of the registers and of every word that was stored to are compared. The lap is replayed on a spare machine, over as many calls as it takes, while the job stays where it is. Each value that differs is followed through every copy and calculation. If none can ever reach a branch or an address, the loop is confirmed. If one does, its cell is watched from then on, and the search goes on.
-
-A word is set aside whole or not at all. If a loop branches on even one bit of a 32-bit counter, it's undecided until that counter wraps.
+2. **Match** (checkpoint.stet). Only the low bits that are watched in each cell are compared: memory by a fingerprint that each store updates, and registers directly. A new checkpoint watches none. It also notes which words are stored to. The others are still as it saved them, so they're never copied or compared.
+3. **Confirm** (confirm.stet). On a match, the actual contents of the registers and of every word that was stored to are compared. The lap is replayed on a spare machine, over as many calls as it takes, while the job stays where it is. Each value that differs is followed, from its lowest changed bit up, through every copy and calculation (mark.stet). If such a bit reaches a branch or an address, the bits that it came from are watched from then on, and the search goes on. If none ever can, the loop is confirmed. If its branches or addresses were made from the bits that are kept, it's replayed without them, to see whether it needs them.
 
 ## What's proved
 The proofs compare a job with the *plain machine* of machine.stet, which takes one step at a time and which nobody watches. They hold for every program, memory and input, and for calls in any order. The claims are in witness.stet and proved.stet.
@@ -84,11 +101,11 @@ The proofs compare a job with the *plain machine* of machine.stet, which takes o
 - A new job that would finish within its first call's `max_steps` is declared stopped by that call.
 - Once a job is endless, later calls give the same verdict and run it no further. So too for a waiting job, until it's fed a byte.
 
-**So is what they say of the loop,** if it gets no more input. A register or word *controls* the job if its value ever reaches a branch or an address, by any copies and calculations (control.stet).
-- The period is the fewest steps after which the job is at the same instruction, with the same values in all that controls it.
-- The job uses the same instructions and addresses in every period. It would use the same ones if what was set aside held any other values.
-- Nothing that's set aside controls the job. Everything else has the same value after every period.
-- Both lists of what's set aside are in order, with nothing twice.
+**So is what they say of the loop,** if it gets no more input. A bit *controls* the job if it ever counts, by the table above (control.stet).
+- The period is the fewest steps after which the job is at the same instruction, with the same values in all the bits that control it.
+- The job uses the same instructions and addresses in every period. It would use the same ones if the bits that were set aside held any other values.
+- No bit that's set aside controls the job. The kept bits, and whatever isn't listed, are the same after every period.
+- The three lists are in order, and nothing is listed twice.
 
 None of this supposes that fingerprints never collide. Before each verdict of endless or waiting, all that the lap wrote is compared by its actual contents, and the rest of memory is proved not to have changed.
 
@@ -101,16 +118,17 @@ None of this supposes that fingerprints never collide. Before each verdict of en
 
 That work is counted as "Short calls" says, and isn't a time. It leaves out the other passes over the written words, which compare them, clear their marks and sort those that are set aside. That a call only makes a few of those for each copy, and a few more, is only tested, by timing.
 
-**Where the proofs stop.** They take machine.stet and control.stet as the definitions, so a slip in what an instruction does would be in the claims too. They begin at a list of `Instruction`s, and not at its text.
+**Where the proofs stop.** They take machine.stet and control.stet as the definitions, so a slip in what an instruction does, or in the table, would be in the claims too. They begin at a list of `Instruction`s, and not at its text.
 
 ## What's only tested
 These are tested on generated programs with 4 to 100,000 words of memory, mostly against a separate model (tests/), and tried on examples.
 - Loops are found, and counters don't hide them. A watcher that never noticed a loop would satisfy the proofs.
+- Nothing is set aside in part unless something that's listed controls the job.
 - The sizes of the calls change neither the verdict nor its step.
 - Memory that a job never uses changes neither its verdicts nor the steps at which they come.
 - machine.stet does what "The machine" says above, and the period that control.stet defines is the model's.
 
-The assembler is tested by examples, and by reading back generated programs. Only examples test how soon a loop is found, that the lists of what's set aside have nothing needless in them, and a real collision of two fingerprints. test/importer.sh checks that another project can add the package, and prove and run the example above. test/unused_memory.stet times three jobs on a 256 MiB machine, to check that unused memory doesn't slow the watching. test/short_calls.sh times three jobs in calls of 1,000: two for their longest call, and one with 16 million written words for its total.
+The assembler is tested by examples, and by reading back generated programs. Only examples test how soon a loop is found, that the lists have nothing needless in them and keep as many bits as they should, and a real collision of two fingerprints. test/importer.sh checks that another project can add the package, and prove and run the example above. test/unused_memory.stet times four jobs on a 256 MiB machine, to check that unused memory doesn't slow the watching. test/short_calls.sh times four jobs in calls of 1,000: two for their longest call, and two with millions of written words for their total.
 
 The limits on the arguments of `Job.new` and `watch` are checked on every call, and panic. No test breaks them, or runs a machine of the largest size.
 
@@ -124,9 +142,10 @@ bench/main.stet times several jobs. On one core of a shared Xeon:
 | One that fills 256 MiB, and then gets stuck | 268 million | 0.9 s |
 | A loop with a period of 336 million steps | 872 million | 3.8 s |
 | A loop with 16 million words to set aside | 214 million | 2.0 s |
+| A loop with 16 million words that each keep one bit | 492 million | 3.2 s |
 
 - A loop is usually confirmed within about three times its period or the steps that led up to it, whichever is more.
 - Calls of 1,000 take about as long in all as one long call. With a lap of 200 million steps, the longest of them took 0.3 ms. With 16 million words to set aside, the one that lists and sorts them took 0.6 s.
 - Over a whole job, the work of replays is kept in proportion to its steps, and a loop that's costly to confirm is put off. The worst program that was tried ran about 25 times slower than usual.
 - A loop that passes a counter's high bits along a history of n words takes n replays, so its time grows as the square of n. With 30,000 words, its verdict came after two billion steps and 88 s, though no call of 1,000 took over 1 ms.
-- A job takes a little over four times the size of its memory. That grows to about six times if a loop writes every word, and about ten if every word is set aside.
+- A job takes five times the size of its memory. That grows to about seven times if a loop writes every word, and about ten if every word is set aside.

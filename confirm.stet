@@ -4,7 +4,9 @@
 // changed bit up. The lap is then replayed, following those bits through each copy and calculation
 // (mark.stet). If none reaches a branch or an address, they can't make the next lap go another way.
 // If they also end up only in bits that are set aside, the same holds for the lap after that, and
-// so on forever. If nothing is made from the kept bits of those cells either, they're set aside
+// so on forever.
+//
+// If no branch or address is made from the kept bits of those cells either, they're set aside
 // whole. Otherwise the lap is replayed without those bits, to see whether it really needs them.
 //
 // A lap may be very long, so it's replayed a few steps at a time, on a spare machine. All of this
