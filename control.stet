@@ -1,6 +1,6 @@
 // Says which bits control a machine, and so what its period is. These definitions are only for
-// claims. They share nothing with mark.stet and confirm.stet, whose way of following bits they
-// judge.
+// claims. They judge the way that mark.stet and confirm.stet follow bits, and share nothing with
+// those but bits.stet, whose meaning is proved there.
 
 part proofs/control
 
