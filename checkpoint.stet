@@ -5,12 +5,14 @@
 // every step, so it's quicker to compare them directly, and only at the saved instruction.
 //
 // It also notes which words the job has stored to. The others are still as they were saved, so
-// they never have to be copied or compared, however large the memory is.
+// they never have to be copied or compared, however large the memory is. And it notes which words
+// the job has loaded, so that it can tell whether a caller's write cuts across those steps.
 
 part proofs/checkpoint
 
 import ./bits { Bits, low_mask, same_low_bits }
 import ./index_set { IndexSet }
+import ./loads { Loads }
 import ./machine { Register, State, register_count }
 
 // This isn't the number of any instruction.
@@ -26,6 +28,7 @@ pub type Checkpoint {
   pub readonly pc: Int = nowhere,
   // The registers, and then the words that have been stored to since it was saved.
   pub readonly written: IndexSet,
+  loaded: Loads,
   watched_registers: List<WatchedRegister> = [],
   // How many bits are watched at each address, and the addresses at which any are.
   watched_bits: List<Bits>,
@@ -50,6 +53,7 @@ pub fn Checkpoint.new(state: State) -> Checkpoint {
   Checkpoint {
     saved: state,
     written,
+    loaded: Loads.new(state.cells.size - register_count),
     watched_bits: List<Bits>.filled(state.cells.size - register_count, 0),
   }
 }
@@ -75,6 +79,7 @@ pub fn Checkpoint.place(edit self, state: State) {
   copy_written(@written, state, edit @saved)
   @pc = state.pc
   forget_stores(edit @written)
+  @loaded.clear()
   @watched_registers.clear()
   for address in @watched_addresses { @watched_bits[address] = 0 }
   @watched_addresses.clear()
@@ -176,6 +181,13 @@ pub inline fn Checkpoint.note_store(edit self, address: u32, before: u32, after:
   if bits > 0 {
     @fingerprint ^= share(address, before, bits) ^ share(address, after, bits)
   }
+}
+
+pub inline fn Checkpoint.note_load(edit self, address: u32) { @loaded.add(address) }
+
+// Whether the job has loaded or stored that word since the state was saved.
+pub fn Checkpoint.has_used(self, address: u32) -> Bool {
+  @written.flags[register_count + address] or @loaded.has(address)
 }
 
 // A match is only a suspicion, since fingerprints can collide and most cells aren't watched.

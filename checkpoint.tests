@@ -74,3 +74,16 @@ test "it knows which words were stored to, until it's placed again" {
   checkpoint.place(state)
   expect checkpoint.written.members[16..] == [] and copying_cost(checkpoint.written) == 1
 }
+
+test "it knows which words were loaded or stored, until it's placed again" {
+  state = State.new([0, 0, 0, 0])
+  addresses = [u32(0), 1, 2, 3]
+  var checkpoint = Checkpoint.new(state)
+  checkpoint.note_load(1)
+  checkpoint.note_store(3, 0, 0)
+  checkpoint.lift()
+  expect addresses.filter(address => checkpoint.has_used(address)) == [1, 3]
+  expect copying_cost(checkpoint.written) == 2
+  checkpoint.place(state)
+  expect not addresses.any(address => checkpoint.has_used(address))
+}

@@ -323,6 +323,7 @@ inline fn run_straight(
       :shr => registers[op.to] = Operation.shr.apply(left, right)
       :load => {
         if right >= memory.size { break }
+        checkpoint.note_load(right)
         registers[op.to] = memory[right]
       }
       :store => {

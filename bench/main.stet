@@ -40,6 +40,35 @@ const loads = [
     memory_words: 1,
     max_steps: 2 * billion,
   },
+  // A slow job that does little but load.
+  Load {
+    name: "scan",
+    source: """
+      pass: set r1, 0
+      word: load r2, [r1]
+            load r4, [r1 + 1]
+            add r1, r1, 2
+            blt r1, 4096, word
+            add r3, r3, 1
+            bne r3, 0, pass
+            halt
+      """,
+    memory_words: 4096,
+    max_steps: 2 * billion,
+  },
+  // A slow job whose loads are scattered over 256 MiB.
+  Load {
+    name: "lookups",
+    source: """
+      top: add r1, r1, 0x9e3779b9
+           shr r2, r1, 6
+           load r3, [r2]
+           bne r1, 0, top
+           halt
+      """,
+    memory_words: 1 << 26,
+    max_steps: billion / 10,
+  },
   // A loop whose period is 335,544,320 steps, with a counter to set aside.
   Load {
     name: "long",

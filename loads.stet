@@ -1,0 +1,35 @@
+// The addresses that a job has loaded from.
+//
+// Unlike an IndexSet, it has no list of its members, which could be as large as the memory. It's
+// also cleared in one step, since a short call may not pass over the words that were only loaded.
+
+import ./search { too_many_steps }
+
+const block_size = 64
+
+// A bit for each of that many addresses. They only count if they're of the present generation.
+type Block { generation: Int = 0, bits: u64 = 0 }
+
+pub type Loads { blocks: List<Block>, generation: Int = 0 }
+
+// An empty set, for a memory of that many words.
+pub fn Loads.new(words: Size) -> Loads {
+  Loads { blocks: List.filled(words.ceil_div(block_size), Block {}) }
+}
+
+pub fn Loads.has(self, address: u32) -> Bool {
+  block = @blocks[address / block_size]
+  block.generation == @generation and block.bits & bit_of(address) != 0
+}
+
+pub inline fn Loads.add(edit self, address: u32) {
+  edit block = @blocks[address / block_size]
+  if block.generation != @generation { block = Block { generation: @generation } }
+  block.bits |= bit_of(address)
+}
+
+pub fn Loads.clear(edit self) {
+  @generation = @generation.checked_add(1) else too_many_steps()
+}
+
+inline fn bit_of(address: u32) -> u64 { u64(1) << (address % block_size) }
