@@ -185,6 +185,15 @@ pub inline fn Checkpoint.note_store(edit self, address: u32, before: u32, after:
 
 pub inline fn Checkpoint.note_load(edit self, address: u32) { @loaded.add(address) }
 
+// The caller has changed a word. The saved state gets the same value, so that the word doesn't have
+// to be copied or compared later.
+pub fn Checkpoint.note_write(edit self, address: u32, before: u32, after: u32) {
+  saved = replace(edit @saved.cells[register_count + address], after)
+  bits = @watched_bits[address]
+  @saved_fingerprint ^= share(address, saved, bits) ^ share(address, after, bits)
+  @fingerprint ^= share(address, before, bits) ^ share(address, after, bits)
+}
+
 // Whether the job has loaded or stored that word since the state was saved.
 pub fn Checkpoint.has_used(self, address: u32) -> Bool {
   @written.flags[register_count + address] or @loaded.has(address)

@@ -165,6 +165,9 @@ pub fn Confirmer.catch_up(edit self, state: State, written: IndexSet) {
   copy_written(written, state, edit @spare)
 }
 
+// The caller has changed a cell. If a lap is being worked on, it mustn't use that one.
+pub fn Confirmer.note_write(edit self, cell: Size, value: u32) { @spare.cells[cell] = value }
+
 // Takes on the lap from `start` to `end`, in which the machine got no input.
 pub fn Confirmer.begin(edit self, start: State, end: State, written: IndexSet) {
   claim @is_busy and @spare == old @spare and @progress.steps == old @progress.steps

@@ -5,6 +5,10 @@
 // The search doesn't have to know in advance which cells are counters. A new checkpoint watches no
 // cell, so it matches as soon as its instruction comes round again. Each match that's refuted names
 // some low bits of a cell that do steer the job, and those are watched from then on.
+//
+// The caller may change a word at any time. If the job hasn't used it since the checkpoint, it
+// might as well have held the new value all along, and all that the search has learned still holds.
+// Otherwise those steps can't be part of a lap, and the checkpoint moves up within its window.
 
 part proofs/search
 
@@ -13,7 +17,7 @@ import ./checkpoint { Checkpoint, copying_cost }
 import ./confirm { Confirmer, Lap, max_period }
 import ./control { controls, has_period, repeats_after }
 import ./interpreter
-import ./machine { Instruction, State }
+import ./machine { Instruction, State, register_count }
 
 // The work of confirming matches is held to about this many times the window's own steps, so that
 // no program can keep the search busy for ever longer between one step and the next. If that isn't
@@ -26,9 +30,12 @@ pub type Search {
   pub checkpoint: Checkpoint,
   confirmer: Confirmer,
   window: Window = 1,
-  // The steps since the window began.
+  // The window's steps before the checkpoint, and since.
+  earlier: Int = 0,
   elapsed: Int = 0,
   allowance: Int = 0,
+  // The caller has changed a word that the steps since the checkpoint used.
+  is_disturbed: Bool = false,
 }
 
 pub fn Search.new(state: State) -> Search {
@@ -37,34 +44,52 @@ pub fn Search.new(state: State) -> Search {
 
 // Goes back to the shortest window. That one has no checkpoint, and its step pays for the first.
 pub fn Search.restart(edit self) {
+  @drop_checkpoint()
+  @window = 1
+  @earlier = 0
+  @elapsed = 0
+  @is_disturbed = false
+}
+
+fn Search.drop_checkpoint(edit self) {
   if @is_examining() { @confirmer.clear(@checkpoint.written) }
   @checkpoint.lift()
-  @window = 1
-  @elapsed = 0
 }
 
 // Returns how many steps the job may take before it has to call this again.
 pub fn Search.prepare(edit self, state: State) -> Int {
-  require @elapsed >= 0,
-    state.cells.size == @checkpoint.saved.cells.size == @confirmer.spare.cells.size
+  require @earlier >= 0, 0 <= @elapsed <= @window - @earlier
+  require state.cells.size == @checkpoint.saved.cells.size == @confirmer.spare.cells.size
   claim never panics except [too_many_steps]
   claim confirm.work() == (old self).preparing_cost()
   claim result >= 1
 
-  if @elapsed >= @window {
+  if @is_checkpoint_due() {
     @confirmer.catch_up(state, @checkpoint.written)
     @checkpoint.place(state)
-    @window = Window.of(2 * @window) else too_many_steps()
+    if @steps_left() > 0 {
+      @earlier += @elapsed
+    } else {
+      @window = Window.of(2 * @window) else too_many_steps()
+      @earlier = 0
+    }
+
+    // The steps since the last checkpoint pay for this, and with no writes they're half a window.
+    // Nothing is carried over, since what a dropped replay left depends on the sizes of the calls.
+    @allowance = allowance_per_step * 2 * @elapsed
     @elapsed = 0
-    @allowance = allowance_per_step * @window
+    @is_disturbed = false
   }
 
-  @window - @elapsed
+  @steps_left()
 }
+
+fn Search.steps_left(self) -> Int { @window - @earlier - @elapsed }
+fn Search.is_checkpoint_due(self) -> Bool { @is_disturbed or @steps_left() <= 0 }
 
 // The work that `prepare` would do. It copies to both the checkpoint and the spare machine.
 pub fn Search.preparing_cost(self) -> Int {
-  if @elapsed >= @window { 2 * copying_cost(@checkpoint.written) } else { 0 }
+  if @is_checkpoint_due() { 2 * copying_cost(@checkpoint.written) } else { 0 }
 }
 
 // At a billion steps a second, a job would get here after decades.
@@ -76,6 +101,19 @@ pub fn Search.note_steps(edit self, steps: Int) { @elapsed += steps }
 // last byte has gone, the job is likely to start waiting, and short windows notice that soonest.
 pub fn Search.note_input(edit self, was_last: Bool) {
   if was_last { @restart() } else { @checkpoint.lift() }
+}
+
+// The caller has changed a word of the job's memory.
+pub fn Search.note_write(edit self, address: u32, before: u32, after: u32) {
+  if @checkpoint.has_used(address) {
+    @drop_checkpoint()
+
+    // A restarted search has no steps yet to pay for a checkpoint.
+    @is_disturbed = @elapsed > 0
+  }
+
+  @checkpoint.note_write(address, before, after)
+  @confirmer.note_write(register_count + address, after)
 }
 
 // The job mustn't take another step until `examine` has finished with the match.

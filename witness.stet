@@ -49,6 +49,7 @@ pub data Loop {
   set_aside_in_part: List<PartlySetAside> = [],
 }
 
+// A verdict goes by the memory as it is. A later write may release a job from its loop.
 pub type Verdict =
   // The job will never stop, whatever it's fed.
   | endless(Loop)
@@ -59,6 +60,13 @@ pub type Verdict =
   | undecided
   // The job halted or faulted.
   | stopped(Stop)
+
+// A write was refused, since the job's memory has no such word.
+pub data BadAddress { address: u32 }
+
+pub BadAddress is Shown {
+  fn text(self) -> Text { "address {@address} is outside the job's memory" }
+}
 
 // Over a job's life, replaying laps and copying the machine cost at most this many times its steps.
 const work_per_step = 14
@@ -74,7 +82,8 @@ pub type Job {
   state: State,
   inbox: Deque<u8> = Deque(),
   search: Search,
-  // Once a lap is confirmed the job is run no further, unless it's waiting and gets input.
+  // Once a lap is confirmed the job is run no further, unless it's waiting and gets input, or
+  // the caller changes a word that the lap uses.
   lap: Lap? = none,
   // How many instructions the job has run.
   pub readonly steps: Int = 0,
@@ -130,6 +139,17 @@ pub fn Job.feed(edit self, bytes: [u8]) {
   }
 
   for byte in bytes { @inbox.push_back(byte) }
+}
+
+// Puts a value in a word of the job's memory. If that changes a word which the job's loop loads or
+// stores, a verdict of endless or waiting no longer stands, and `watch` runs the job on.
+pub fn Job.write(edit self, address: u32, value: u32) fails BadAddress {
+  before = @memory().get(address) else fail BadAddress { address }
+  if value == before { return }
+
+  if @search.checkpoint.has_used(address) { @lap = none }
+  @search.note_write(address, before, value)
+  @state.cells[register_count + address] = value
 }
 
 // Runs the job until there's a verdict, for at most `max_steps`. Call it again to carry on.

@@ -1,0 +1,157 @@
+// Jobs whose caller writes to their memory.
+
+import witness { BadAddress, Job, Loop, Verdict }
+
+fn job_of(source: Str) -> Job { Job.new(witness.assemble(source), List.filled(1024, u32(0))) }
+
+// Watches until there's a verdict, and before each call writes a value made from that call's
+// number.
+fn watch_writing(edit job: Job, max_steps: Int, address: u32, value: fn(u32) -> u32) -> Verdict {
+  var verdict = Verdict.undecided, call = u32(0)
+  while verdict is :undecided and job.steps < 1_000_000 {
+    call += 1
+    job.write(address, value(call))
+    verdict = job.watch(max_steps)
+  }
+
+  verdict
+}
+
+const retries = """
+  retry: add r1, r1, 1
+         load r2, [0]
+         beq r2, 0, retry
+         halt
+  """
+
+const passes = """
+  pass: set r1, 0
+  page: add r1, r1, 1
+        blt r1, 10000, page
+        add r2, r2, 1
+        load r3, [0]
+        beq r3, 0, pass
+        halt
+  """
+
+const one_pass = Loop { period: 20_004, registers_set_aside: [2], addresses_set_aside: [] }
+
+test "a word can be written before the first call, and after the job has halted" {
+  var job = job_of(retries)
+  job.write(0, 1)
+  expect job.watch(100) == :stopped(:halted) and job.steps == 3 and job.registers()[1..3] == [1, 1]
+  job.write(0, 9)
+  expect job.memory()[0] == 9
+  expect job.watch(100) == :stopped(:halted) and job.steps == 3 and job.registers()[2] == 1
+}
+
+test "a write shows at once, isn't a step, and is what the job later loads" {
+  var job = job_of("page: add r1, r1, 1\nblt r1, 100000, page\nload r2, [5]\nhalt")
+  expect job.watch(1000) == :undecided
+  job.write(5, 7)
+  job.write(5, 0xffff_ffff)
+  expect job.memory()[5] == 0xffff_ffff
+  expect job.steps == 1000 and job.pc() == 0 and job.registers()[1] == 500
+  expect job.watch(1_000_000) == :stopped(:halted)
+  expect job.steps == 200_001 and job.registers()[2] == 0xffff_ffff
+}
+
+test "a stamp in a spare word changes neither the verdict nor its step" {
+  max_steps = each(1, 7, 1000)
+  var job = job_of(passes)
+  expect watch_writing(edit job, max_steps, 1000, call => call) == :endless(one_pass)
+  expect job.steps == 52_771
+  job.write(1000, job.memory()[1000] + 1)
+  expect job.watch(max_steps) == :endless(one_pass) and job.steps == 52_771
+}
+
+test "nor does writing the value that a word already holds" {
+  var job = job_of(passes)
+  expect watch_writing(edit job, each(1, 7, 1000), 0, _ => 0) == :endless(one_pass)
+  job.write(0, 0)
+  expect job.watch(1) == :endless(one_pass) and job.steps == 52_771
+}
+
+test "a job that's stamped is still found waiting, and released by its input" {
+  var job = job_of(passes.replace("load r3, [0]", "read r3").replace("r3, 0,", "r3, -1,"))
+  expect watch_writing(edit job, each(1, 7, 1000), 1000, call => call) == :waiting(one_pass)
+  expect job.steps == 52_771
+  job.feed([121])
+  job.write(1000, 0)
+  expect job.watch(100_000) == :stopped(:halted)
+  expect job.steps == 60_012 and job.registers()[3] == 121
+}
+
+test "an address outside the memory is refused, and nothing changes" {
+  var job = job_of(passes)
+  expect job.watch(1000) == :undecided
+  expect job.write(1024, 1) fails BadAddress { address: 1024 }
+  expect job.write(0xffff_ffff, 1) fails BadAddress { address: 0xffff_ffff }
+  job.write(1023, 5)
+  expect job.watch(100_000) == :endless(one_pass) and job.steps == 52_771
+  expect job.memory() == List.filled(1023, u32(0)) + [5]
+}
+
+expect "{BadAddress { address: 1024 }}" == "address 1024 is outside the job's memory"
+
+test "a write releases a job after any call, even during a replay or once it's endless" {
+  var job = job_of(passes.replace("10000", "50"))
+  loop {
+    var released = copy job
+    released.write(0, 1)
+    expect released.watch(1000) == :stopped(:halted)
+    if job.watch(0) is :endless(_) { break }
+    _ = job.watch(1)
+  }
+}
+
+test "a write releases a waiting job, even if its search has been restarted" {
+  var job = job_of(retries.replace("add r1, r1, 1", "read r1"))
+  expect job.watch(100) is :waiting(_)
+  if each(true, false) { job.restart_search() }
+  job.write(0, 1)
+  expect job.watch(0) == :undecided
+  expect job.watch(100) == :stopped(:halted)
+}
+
+test "a word that the job only used before its loop is as good as a spare one" {
+  source = "{each("load", "store")} r4, [1000]\n{passes}"
+  var job = job_of(source), left_alone = copy job
+  expect watch_writing(edit job, each(1, 1000), 1000, call => call) == :endless(one_pass)
+  expect left_alone.watch(100_000) == :endless(one_pass) and job.steps == left_alone.steps
+}
+
+test "a setting that doesn't release a job takes its verdict back until a lap is confirmed again" {
+  var job = job_of(passes.replace("beq r3, 0,", "blt r3, 9,"))
+  expect job.watch(100_000) == :endless(one_pass)
+  job.write(0, 1)
+  expect job.watch(0) == :undecided
+
+  // The search's window ends at step 65,535, too soon for a lap. The next one has room for several.
+  expect job.watch(100_000) == :endless(one_pass) and job.steps == 65_535 + one_pass.period
+  job.write(0, 2)
+  expect job.watch(100_000) == :endless(one_pass) and job.steps == 65_535 + 2 * one_pass.period
+}
+
+test "a loop that fits between two writes is found, although it uses their word" {
+  var job = job_of("warm: add r1, r1, 1\nblt r1, 5000, warm\ntop: store r0, [0]\njump top")
+  expect watch_writing(edit job, each(7, 1024), 0, call => call)
+    == :endless(Loop { period: 2, registers_set_aside: [], addresses_set_aside: [] })
+}
+
+test "a job that only goes round because of its caller's writes isn't endless" {
+  var job = job_of("""
+    top: load r1, [0]
+         sub r1, r1, 1
+         store r1, [0]
+         bne r1, 0, top
+         halt
+    """)
+
+  for _ in 0..1000 {
+    job.write(0, 5)
+    expect job.watch(4) == :undecided
+  }
+
+  expect job.watch(100) == :stopped(:halted)
+}
