@@ -17,6 +17,14 @@ fn any_large_model(edit rng: Rng, words: Size) -> Model {
   Model { program: any_scattered_program(edit rng, words), memory: any_memory(edit rng, words) }
 }
 
+pub fn any_kind_of_model(edit rng: Rng) -> Model {
+  match rng.below(3) {
+    0 => any_model(edit rng)
+    1 => any_masking_model(edit rng)
+    else => any_large_model(edit rng, 40)
+  }
+}
+
 // Each cell that's set aside, and the number of bits that it keeps.
 fn kept_bits(found: Loop) -> Map<Int, Int> {
   in_part = found.set_aside_in_part.map(partly => match partly.place {
@@ -39,7 +47,7 @@ fn spliced(low: u32, high: u32, bits: Int) -> u32 {
 }
 
 // Checks all that a verdict says, given the model at the same step. Returns whether it reads input.
-fn check_loop(model: Model, found: Loop, edit rng: Rng) -> Bool {
+pub fn check_loop(model: Model, found: Loop, edit rng: Rng) -> Bool {
   kept = kept_bits(found)
   expect model.control(found.period) is some(control)
     and control.period == found.period
@@ -156,12 +164,7 @@ test "the verdict doesn't depend on how the steps are split between calls" (seed
 test "memory that a job never uses changes neither its verdicts nor when they come" (seed: u64) {
   var rng = random.new(seed)
   for _ in 0..8 {
-    model = match rng.below(3) {
-      0 => any_model(edit rng)
-      1 => any_masking_model(edit rng)
-      else => any_large_model(edit rng, 40)
-    }
-
+    model = any_kind_of_model(edit rng)
     var small = Job.new(model.program, model.memory)
     var large = Job.new(model.program, model.memory + List.filled(rng.below(10_000), u32(0)))
     for _ in 0..10 {

@@ -155,3 +155,34 @@ test "a job that only goes round because of its caller's writes isn't endless" {
 
   expect job.watch(100) == :stopped(:halted)
 }
+
+test "a word that's written before the job first uses it might as well have been so all along" {
+  var job = job_of(passes.replace("beq r3, 0,", "beq r3, 1,"))
+  expect job.watch(each(0, 1000, 20_002)) == :undecided
+  job.write(0, 1)
+  expect job.watch(100_000) == :endless(one_pass) and job.steps == 52_771
+}
+
+test "how far a replay had got makes no difference to what follows a write" {
+  // It takes a replay for each word that the counter's high bits are moved along.
+  var job = job_of("""
+    top:  set r1, 11
+    move: load r2, [r1 - 1]
+          store r2, [r1]
+          sub r1, r1, 1
+          bne r1, 0, move
+          add r3, r3, 1
+          shr r2, r3, 20
+          store r2, [0]
+          jump top
+    """)
+
+  var endings = Map<Int, Int>()
+  while job.watch(0) is :undecided {
+    _ = job.watch(1)
+    var written = copy job
+    written.write(11, 1)
+    expect written.watch(100_000) is :endless(found) and found.period == 49
+    expect endings.get_or_insert(job.steps, written.steps) == written.steps
+  }
+}
