@@ -1,9 +1,10 @@
-// Checks that watching a job takes no longer for the memory that it never uses.
+// Checks that watching a job takes no longer for the memory that it never uses, and nor does
+// writing to it.
 //
 // The claims on work only count steps and copied words, so they wouldn't notice some other pass
 // over the whole machine. Each job here needs many replays or checkpoints, and few steps.
 
-import witness { Job }
+import witness { Job, Loop }
 
 const memory_words = 1 << 26
 
@@ -58,6 +59,16 @@ const typist = """
        jump top
   """
 
+const passes = """
+  pass: set r1, 0
+  page: add r1, r1, 1
+        blt r1, 10000, page
+        add r2, r2, 1
+        load r3, [0]
+        beq r3, 0, pass
+        halt
+  """
+
 data TooSlow { name: Text }
 data NoLoop { name: Text }
 
@@ -77,9 +88,24 @@ fn check(name: Str, source: Str, bytes: Size) {
   Console.print("{name}: {Clock.monotonic() - start}")
 }
 
+fn check_writes() {
+  name = "a million writes"
+  var job = Job.new(witness.assemble(passes), List.filled(memory_words, u32(0)))
+  _ = job.watch(1000)
+  start = Clock.monotonic()
+  for address in 1000..1_001_000 { job.write(u32(address), u32(address)) }
+  took = Clock.monotonic() - start
+  if took >= 1s { fail TooSlow { name } }
+
+  one_pass = Loop { period: 20_004, registers_set_aside: [2], addresses_set_aside: [] }
+  if job.watch(100_000) != :endless(one_pass) or job.steps != 52_771 { fail NoLoop { name } }
+  Console.print("{name}: {took}")
+}
+
 fn main() {
   check("history", history, 1)
   check("token ring", token_ring, 1)
   check("logger", logger, 300)
   check("typist", typist, 300)
+  check_writes()
 }
