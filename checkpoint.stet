@@ -42,6 +42,7 @@ pub type Checkpoint {
     bits == 0 or any listed in @watched_addresses { listed == address }
   }
   claim @written.flags.size == @saved.cells.size and begins_with_registers(@written)
+  claim @loaded.capacity() >= @watched_bits.size
 
 // It matches nothing until it's placed.
 pub fn Checkpoint.new(state: State) -> Checkpoint {
@@ -75,6 +76,7 @@ pub fn Checkpoint.place(edit self, state: State) {
   claim @pc == state.pc and @words_written() == 0
   claim copying_work() == copying_cost(old @written)
   claim every cell in 0..state.cells.size, bits: Bits { not @is_watching(cell, bits) }
+  claim every cell: Int { not @counts_as_used(cell) }
 
   copy_written(@written, state, edit @saved)
   @pc = state.pc
@@ -167,6 +169,7 @@ pub inline fn Checkpoint.note_store(edit self, address: u32, before: u32, after:
   claim @watches_like(old self)
   claim @written.flags == (old @written.flags).with_item_at(register_count + address, true)
   claim (old self).words_written() <= @words_written() <= (old self).words_written() + 1
+  claim @adds_use(old self, register_count + address)
   claim every memory: List<u32> {
     if (old self).tracks(memory) and memory.get(address) == before {
       @tracks(memory.with_item_at(address, after))
@@ -183,11 +186,29 @@ pub inline fn Checkpoint.note_store(edit self, address: u32, before: u32, after:
   }
 }
 
-pub inline fn Checkpoint.note_load(edit self, address: u32) { @loaded.add(address) }
+pub inline fn Checkpoint.note_load(edit self, address: u32) {
+  require address < @watched_bits.size
+  claim @adds_use(old self, register_count + address)
+
+  @loaded.add(address)
+}
 
 // The caller has changed a word. The saved state gets the same value, so that the word doesn't have
 // to be copied or compared later.
 pub fn Checkpoint.note_write(edit self, address: u32, before: u32, after: u32) {
+  require address < @watched_bits.size
+  claim @is_after_write(old self, register_count + address, after)
+  claim every memory: List<u32> {
+    if (old self).tracks(memory) and memory.get(address) == before {
+      @tracks(memory.with_item_at(address, after))
+    }
+  } by {
+    spec watched = @watched_bits
+    one_change(watched, memory, address, watched[address], after, memory.size)
+    one_change(watched, (old @saved).memory(), address, watched[address], after, memory.size)
+    prove @saved.memory() == (old @saved).memory().with_item_at(address, after)
+  }
+
   saved = replace(edit @saved.cells[register_count + address], after)
   bits = @watched_bits[address]
   @saved_fingerprint ^= share(address, saved, bits) ^ share(address, after, bits)
@@ -196,6 +217,9 @@ pub fn Checkpoint.note_write(edit self, address: u32, before: u32, after: u32) {
 
 // Whether the job has loaded or stored that word since the state was saved.
 pub fn Checkpoint.has_used(self, address: u32) -> Bool {
+  require address < @watched_bits.size
+  claim result == @counts_as_used(register_count + address)
+
   @written.flags[register_count + address] or @loaded.has(address)
 }
 
@@ -232,6 +256,18 @@ pub spec fn Checkpoint.is_watching(self, cell: Int, bits: Bits) -> Bool {
     or (@watched_bits.get(cell - register_count) is some(watched) and 1 <= bits <= watched)
 }
 
+// The cell is a word that it has noted a load or a store of.
+pub spec fn Checkpoint.counts_as_used(self, cell: Int) -> Bool {
+  register_count <= cell < @saved.cells.size
+    and (@written.flags[cell] or @loaded.has(u32(cell - register_count)))
+}
+
+pub spec fn Checkpoint.adds_use(self, earlier: Checkpoint, used: Int) -> Bool {
+  every cell: Int {
+    @counts_as_used(cell) == (cell == used or earlier.counts_as_used(cell))
+  }
+}
+
 pub spec fn Checkpoint.words_written(self) -> Int { @written.members.size - register_count }
 
 // The copying that a call has done, counted as `copying_cost` counts it.
@@ -258,13 +294,23 @@ pub spec fn Checkpoint.tracks(self, memory: [u32]) -> Bool {
     }
 }
 
-// The two differ at most in what stores update.
+// The two differ at most in what loads and stores update.
 pub spec fn Checkpoint.watches_like(self, other: Checkpoint) -> Bool {
   @saved == other.saved
     and @pc == other.pc
     and @watched_registers == other.watched_registers
     and @watched_bits == other.watched_bits
     and @saved_fingerprint == other.saved_fingerprint
+}
+
+// It's like the earlier one, but for that cell of its saved state, and its fingerprints.
+pub spec fn Checkpoint.is_after_write(self, before: Checkpoint, cell: Int, value: u32) -> Bool {
+  0 <= cell < before.saved.cells.size and identical(self, Checkpoint {
+    ..before,
+    saved: before.saved.with_cell(cell, value),
+    saved_fingerprint: @saved_fingerprint,
+    fingerprint: @fingerprint,
+  })
 }
 
 // The machine is at the saved instruction, and each watched bit is as it was saved.

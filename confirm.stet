@@ -13,7 +13,7 @@
 // only handles the cells that the lap wrote, since it may take many replays, and most of a memory
 // may be unused.
 
-part proofs/confirm, proofs/refute
+part proofs/confirm, proofs/refute, proofs/twins
 
 import ./bits { Bits, agreement, all_bits, common_bits, low_bits_are_masked, same_low_bits }
 import ./checkpoint {
@@ -25,6 +25,7 @@ import ./machine {
   Instruction, Operand, State, Steps, forever_in_step, in_step, no_input, register_count,
 }
 import ./mark { Mark, blame_is_fair, blames_right, keeps_no_more, lower, result_mark, steady }
+import ./unused { controls_twins, is_twin }
 
 // A few times this still fits in an Int, as an allowance has to.
 pub const max_period = 1 << 60
@@ -122,7 +123,7 @@ pub spec fn Finding.is_true_of(
       and repeats_after(program, start, period)
     :steered_by(cell, bits) => has_changed(start, end, cell)
       and not same_low_bits(start.cells[cell], end.cells[cell], bits)
-      and controls(program, start, cell, bits)
+      and controls_twins(program, start, period, cell, bits)
     :out_of_allowance => true
   }
 }
@@ -166,7 +167,12 @@ pub fn Confirmer.catch_up(edit self, state: State, written: IndexSet) {
 }
 
 // The caller has changed a cell. If a lap is being worked on, it mustn't use that one.
-pub fn Confirmer.note_write(edit self, cell: Size, value: u32) { @spare.cells[cell] = value }
+pub fn Confirmer.note_write(edit self, cell: Size, value: u32) {
+  require cell < @spare.cells.size
+  claim @is_after_write(old self, cell, value)
+
+  @spare.cells[cell] = value
+}
 
 // Takes on the lap from `start` to `end`, in which the machine got no input.
 pub fn Confirmer.begin(edit self, start: State, end: State, written: IndexSet) {
@@ -181,6 +187,7 @@ pub fn Confirmer.begin(edit self, start: State, end: State, written: IndexSet) {
     }
   } by {
     others_stay(program, start, period, written, old @marks, period)
+    changes_suit_twins(program, start, period, @marks)
   }
 
   mark_changes(written, start, end, edit @marks)
@@ -273,8 +280,7 @@ fn Confirmer.replay_more(
   claim if is_ready and result is none { @is_replaying(program, start, period, written) }
   claim if is_ready { @is_confined_to(start, written) }
   claim if is_ready and @in_part is none and result is some(mark) {
-    mark.varies()
-      and is_to_blame(program, start, start.after(program, period), mark.origin, mark.span)
+    mark.varies() and refutes(program, start, period, mark)
   }
 
   claim @is_busy == old @is_busy and @progress.aside == (old @progress).aside
@@ -297,14 +303,7 @@ fn Confirmer.replay_more(
   match outcome {
     :steered(mark, _) => {
       proof if is_ready and @in_part is none {
-        steering_origin_controls(
-          program,
-          start,
-          start.after(program, period),
-          first,
-          done + taken,
-          mark,
-        )
+        steering_origin_controls_twins(program, start, period, first, done + taken, mark)
       }
 
       mark
@@ -346,7 +345,7 @@ fn Confirmer.end_replay(
     // A cell can depend on a counter and happen not to have changed yet, as its high bits do.
     widen(written, done.aside, edit @marks)
     proof if is_ready and @in_part is none {
-      widened_origins_are_right(program, start, before, @marks, period)
+      widened_origins_suit_twins(program, start, before, @marks, period)
     }
 
     return none
@@ -577,6 +576,12 @@ fn mark_of(operand: Operand, marks: [Mark]) -> Mark {
 // Outside the written cells, the spare machine is like `start`, and every mark is steady.
 pub spec fn Confirmer.is_confined_to(self, start: State, written: IndexSet) -> Bool {
   is_confined(written, start, @spare, @marks)
+}
+
+// It's like the earlier one, but for that cell of its spare machine.
+pub spec fn Confirmer.is_after_write(self, before: Confirmer, cell: Int, value: u32) -> Bool {
+  0 <= cell < before.spare.cells.size
+    and identical(self, Confirmer { ..before, spare: before.spare.with_cell(cell, value) })
 }
 
 pub spec fn Confirmer.is_clear(self) -> Bool {

@@ -120,7 +120,7 @@ pub spec fn passes_by(
   every step in 1..=steps { not checkpoint.is_back_at(state.after(program, step)) }
 }
 
-// The checkpoint has gone on from the earlier one, and noted the stores of those steps.
+// The checkpoint has gone on from the earlier one, and noted the loads and stores of those steps.
 pub spec fn has_noted(
   checkpoint: Checkpoint,
   earlier: Checkpoint,
@@ -131,6 +131,10 @@ pub spec fn has_noted(
   checkpoint.written.includes(earlier.written)
     and earlier.words_written() <= checkpoint.words_written() <= earlier.words_written() + steps
     and state.stores_within(program, steps, checkpoint.written.flags)
+    and every cell: Int {
+      checkpoint.counts_as_used(cell)
+        == (earlier.counts_as_used(cell) or state.uses_within(program, steps, cell))
+    }
 }
 
 // Takes up to `limit` steps, and returns how many it took and why it took no more.
@@ -221,6 +225,7 @@ pub fn run(
     )
     proof if is_ready {
       runs_add_up(program, start, limit - steps_left, steps, has_input)
+      machine.uses_add_up(program, start, limit - steps_left, steps)
       machine.stores_add_up(
         program,
         start,

@@ -141,6 +141,12 @@ pub spec data Steps { count: Int }
 
 pub spec fn State.memory(self) -> [u32] { @cells[register_count..] }
 
+pub spec fn State.with_cell(self, cell: Int, value: u32) -> State {
+  require 0 <= cell < @cells.size
+
+  State { pc: @pc, cells: @cells.with_item_at(cell, value) }
+}
+
 // The state after one step. A machine that has stopped stays as it is.
 pub spec fn State.stepped(self, program: [Instruction], input: u32) -> State {
   claim result.cells.size == @cells.size
@@ -177,6 +183,19 @@ pub spec fn State.next_address(self, program: [Instruction]) -> u32? {
     some(:load(_, address)) | some(:store(_, address)) => @value(address)
     else => none
   }
+}
+
+pub spec fn State.used_cell(self, program: [Instruction]) -> Int? {
+  register_count + (try @next_address(program))
+}
+
+// With no input, one of that many steps loads or stores the cell.
+pub spec fn State.uses_within(self, program: [Instruction], steps: Int, cell: Int) -> Bool {
+  any step in 0..steps { @after(program, step).used_cell(program) == cell }
+}
+
+pub spec fn State.ever_uses(self, program: [Instruction], cell: Int) -> Bool {
+  any steps: Steps { @after(program, steps.count).used_cell(program) == cell }
 }
 
 // With no input, that many steps store to no cell but those that are flagged.
@@ -217,6 +236,12 @@ pub spec fn Machine.new(program: [Instruction], memory: [u32]) -> Machine {
 
 pub spec fn Machine.fed(self, bytes: [u8]) -> Machine { Machine { ..self, inbox: @inbox + bytes } }
 pub spec fn Machine.stop(self) -> Stop? { @state.stop(@program) }
+
+pub spec fn Machine.with_word(self, address: u32, value: u32) -> Machine {
+  require address < @state.memory().size
+
+  Machine { ..self, state: @state.with_cell(register_count + address, value) }
+}
 
 // A `read` uses up the first byte in the inbox, if there is one.
 pub spec fn Machine.stepped(self) -> Machine {

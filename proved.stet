@@ -1,7 +1,7 @@
 // Laws about several calls. Nothing calls these functions, but their claims are proved.
 
 import ./machine { Machine }
-import ./witness { Instruction, Job, Verdict }
+import ./witness { BadAddress, Instruction, Job, Verdict }
 
 // The claims on `watch` begin at the job's present machine. These begin at what the caller gave.
 pub fn watch_from_the_start(
@@ -46,4 +46,18 @@ pub fn watch_for_a_step(edit job: Job) -> Verdict {
     verdict = job.watch(1)
     if verdict is not :undecided or job.steps > steps_before { return verdict }
   }
+}
+
+// Whatever a job was declared before, a write that would let it finish is never overlooked.
+pub fn write_and_watch(edit job: Job, address: u32, value: u32, max_steps: Int) -> Verdict
+    fails BadAddress {
+  require address < job.memory().size, max_steps >= 0
+
+  claim succeeds
+  claim if succeeds and (old job).machine().with_word(address, value).finishes() {
+    result is :undecided | :stopped(_)
+  }
+
+  job.write(address, value)
+  job.watch(max_steps)
 }

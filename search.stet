@@ -15,9 +15,10 @@ part proofs/search
 import ./bits { Bits }
 import ./checkpoint { Checkpoint, copying_cost }
 import ./confirm { Confirmer, Lap, max_period }
-import ./control { controls, has_period, repeats_after }
+import ./control { has_period, repeats_after }
 import ./interpreter
 import ./machine { Instruction, State, register_count }
+import ./unused { controls_twins }
 
 // The work of confirming matches is held to about this many times the window's own steps, so that
 // no program can keep the search busy for ever longer between one step and the next. If that isn't
@@ -30,8 +31,8 @@ pub type Search {
   pub checkpoint: Checkpoint,
   confirmer: Confirmer,
   window: Window = 1,
-  // The window's steps before the checkpoint, and since.
-  earlier: Int = 0,
+  // The steps from the checkpoint to the window's end, and how many of them have been taken.
+  stretch: Window = 1,
   elapsed: Int = 0,
   allowance: Int = 0,
   // The caller has changed a word that the steps since the checkpoint used.
@@ -46,7 +47,7 @@ pub fn Search.new(state: State) -> Search {
 pub fn Search.restart(edit self) {
   @drop_checkpoint()
   @window = 1
-  @earlier = 0
+  @stretch = 1
   @elapsed = 0
   @is_disturbed = false
 }
@@ -58,8 +59,8 @@ fn Search.drop_checkpoint(edit self) {
 
 // Returns how many steps the job may take before it has to call this again.
 pub fn Search.prepare(edit self, state: State) -> Int {
-  require @earlier >= 0, 0 <= @elapsed <= @window - @earlier
-  require state.cells.size == @checkpoint.saved.cells.size == @confirmer.spare.cells.size
+  require 0 <= @elapsed <= @stretch <= @window,
+    state.cells.size == @checkpoint.saved.cells.size == @confirmer.spare.cells.size
   claim never panics except [too_many_steps]
   claim confirm.work() == (old self).preparing_cost()
   claim result >= 1
@@ -67,11 +68,11 @@ pub fn Search.prepare(edit self, state: State) -> Int {
   if @is_checkpoint_due() {
     @confirmer.catch_up(state, @checkpoint.written)
     @checkpoint.place(state)
-    if @steps_left() > 0 {
-      @earlier += @elapsed
+    if @elapsed < @stretch {
+      @stretch -= @elapsed
     } else {
       @window = Window.of(2 * @window) else too_many_steps()
-      @earlier = 0
+      @stretch = @window
     }
 
     // The steps since the last checkpoint pay for this, and with no writes they're half a window.
@@ -81,11 +82,10 @@ pub fn Search.prepare(edit self, state: State) -> Int {
     @is_disturbed = false
   }
 
-  @steps_left()
+  @stretch - @elapsed
 }
 
-fn Search.steps_left(self) -> Int { @window - @earlier - @elapsed }
-fn Search.is_checkpoint_due(self) -> Bool { @is_disturbed or @steps_left() <= 0 }
+fn Search.is_checkpoint_due(self) -> Bool { @is_disturbed or @elapsed >= @stretch }
 
 // The work that `prepare` would do. It copies to both the checkpoint and the spare machine.
 pub fn Search.preparing_cost(self) -> Int {
@@ -105,6 +105,27 @@ pub fn Search.note_input(edit self, was_last: Bool) {
 
 // The caller has changed a word of the job's memory.
 pub fn Search.note_write(edit self, address: u32, before: u32, after: u32) {
+  require register_count + address < @checkpoint.saved.cells.size
+  require @checkpoint.saved.cells.size == @confirmer.spare.cells.size
+  spec cell = register_count + address
+  claim every program: List<Instruction>, state: State {
+    if (old self).follows(program, state)
+        and (old self).has_ruled_out(program, Int((old self).is_examining()))
+        and state.cells.get(cell) == before {
+      @follows(program, state.with_cell(cell, after))
+        and @has_ruled_out(program, Int(@is_examining()))
+    }
+  } by {
+    prove state.with_cell(cell, after).memory() == state.memory().with_item_at(address, after)
+    if @checkpoint.is_placed() { @follows_write(old self, program, state, cell, after) }
+  }
+
+  claim every other: Int {
+    @checkpoint.counts_as_used(other) == (old @checkpoint).counts_as_used(other)
+  }
+
+  claim @credit() <= (old self).credit()
+
   if @checkpoint.has_used(address) {
     @drop_checkpoint()
 
@@ -139,7 +160,9 @@ pub fn Search.examine(edit self, program: [Instruction], state: State, limit: In
   require @is_examining(), limit >= 1
   spec is_ready = (old self).follows(program, state) and (old self).has_ruled_out(program, 1)
   claim if is_ready and result.1 is some(lap) {
-    lap.is_true_of(program, state) and has_period(program, state, lap.period)
+    lap.is_true_of(program, state)
+      and has_period(program, state, lap.period)
+      and @knows_uses(program, state)
   }
 
   claim if is_ready { confirm.lap_differs never called }
@@ -169,7 +192,13 @@ pub fn Search.examine(edit self, program: [Instruction], state: State, limit: In
   match finding {
     :repeats(lap) => {
       proof if is_ready {
-        control.period_carries_over(program, @checkpoint.saved, @elapsed)
+        prove has_period(program, @checkpoint.saved, @elapsed)
+        control.period_carries_over(program, @checkpoint.saved, state, @elapsed)
+        prove every cell: Int {
+          @checkpoint.counts_as_used(cell) == state.ever_uses(program, cell)
+        } by {
+          unused.laps_use_alike(program, @checkpoint.saved, @elapsed, cell)
+        }
       }
 
       // A waiting job runs on when it's fed, and a later match would be a multiple of the period.
@@ -189,7 +218,7 @@ pub fn Search.examine(edit self, program: [Instruction], state: State, limit: In
 // The machine has run from the checkpoint to this state, and each watched bit controls it there.
 pub spec fn Search.follows(self, program: [Instruction], state: State) -> Bool {
   saved = @checkpoint.saved
-  0 <= @elapsed <= @window
+  Int(@is_disturbed) <= @elapsed <= @stretch <= @window
     and @confirmer.is_confined_to(saved, @checkpoint.written)
     and (if @is_examining() {
       @checkpoint.is_placed()
@@ -205,16 +234,30 @@ pub spec fn Search.follows(self, program: [Instruction], state: State) -> Bool {
         and saved.keeps_running(program, @elapsed)
         and saved.stores_within(program, @elapsed, @checkpoint.written.flags)
         and @checkpoint.words_written() <= @elapsed
+        and (every cell: Int {
+          @checkpoint.counts_as_used(cell) == saved.uses_within(program, @elapsed, cell)
+        })
         and every cell in 0..saved.cells.size, bits: Bits {
-          if @checkpoint.is_watching(cell, bits) { controls(program, saved, cell, bits) }
+          if @checkpoint.is_watching(cell, bits) {
+            controls_twins(program, saved, @elapsed, cell, bits)
+          }
         }
     }
 }
 
-// The controlling state hasn't repeated since the checkpoint, unless in the last few steps.
+// The words that it has noted are just those that the machine will go on using, with no input.
+pub spec fn Search.knows_uses(self, program: [Instruction], state: State) -> Bool {
+  every cell: Int {
+    @checkpoint.counts_as_used(cell) == state.ever_uses(program, cell)
+  }
+}
+
+// Not even the watched bits have repeated since the checkpoint, unless in the last few steps.
 pub spec fn Search.has_ruled_out(self, program: [Instruction], all_but: Int) -> Bool {
   if @checkpoint.is_placed() {
-    every steps in 1..=@elapsed - all_but { not repeats_after(program, @checkpoint.saved, steps) }
+    every steps in 1..=@elapsed - all_but {
+      not @checkpoint.is_back_at(@checkpoint.saved.after(program, steps))
+    }
   }
 }
 

@@ -13,6 +13,7 @@ import ./control { controls, has_period }
 import ./interpreter { Decoded }
 import ./machine { Machine, State, Steps, forever_in_step, register_count }
 import ./search { Search }
+import ./unused
 
 pub type Instruction = machine.Instruction
 pub type Register = machine.Register
@@ -92,15 +93,17 @@ pub type Job {
   claim @search.follows(@program, @state)
     and @search.has_ruled_out(@program, Int(@search.is_examining()))
   claim if @lap is some(lap) {
-    lap.is_true_of(@program, @state) and has_period(@program, @state, lap.period)
+    lap.is_true_of(@program, @state)
+      and has_period(@program, @state, lap.period)
+      and @search.knows_uses(@program, @state)
   }
-  // No call but `feed` does anything to the machine except run it, and count the steps that it
-  // takes.
-  claim every pub method except [feed] {
+  // No call but `feed` and `write` does anything to the machine except run it, and count the steps
+  // that it takes.
+  claim every pub method except [feed, write] {
     (old self).machine().runs_to(@machine(), @steps - old @steps)
   }
   // Nor does one take back a verdict of endless or waiting, or run such a job any further.
-  claim every pub method except [feed] {
+  claim every pub method except [feed, write] {
     if (old self).standing_verdict() is some(verdict) {
       @standing_verdict() == verdict and @steps == old @steps
     }
@@ -144,10 +147,34 @@ pub fn Job.feed(edit self, bytes: [u8]) {
 // Puts a value in a word of the job's memory. If that changes a word which the job's loop loads or
 // stores, a verdict of endless or waiting no longer stands, and `watch` runs the job on.
 pub fn Job.write(edit self, address: u32, value: u32) fails BadAddress {
+  spec cell = register_count + address
+  claim terminates
+  claim never panics
+  claim fails == (address >= (old self).memory().size)
+  claim if fails refused { refused.address == address }
+  claim if fails or (old self).memory().get(address) == value { identical(self, old self) }
+
+  // It changes that word of the plain machine, and nothing else.
+  claim if succeeds {
+    @machine() == (old self).machine().with_word(address, value)
+      and @memory() == (old self).memory().with_item_at(address, value)
+  }
+
+  // A verdict stands if its loop doesn't use the word.
+  claim if not (old @state).ever_uses(@program, cell) {
+    @standing_verdict() == (old self).standing_verdict()
+  }
+
   before = @memory().get(address) else fail BadAddress { address }
   if value == before { return }
 
   if @search.checkpoint.has_used(address) { @lap = none }
+  proof if @lap is some(lap) {
+    lap.survives(@program, @state, cell, value)
+    unused.future_survives(@program, @state, cell, value)
+    control.period_carries_over(@program, @state, @state.with_cell(cell, value), lap.period)
+  }
+
   @search.note_write(address, before, value)
   @state.cells[register_count + address] = value
 }

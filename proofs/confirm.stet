@@ -130,7 +130,7 @@ spec fn can_begin_replay(
           listed.cell < aside.size and aside[listed.cell].kept() == 0
         }
     } else {
-      origins_are_right(program, start, end, aside, 0)
+      origins_suit_twins(program, start, period, aside)
     }
 }
 

@@ -191,7 +191,15 @@ proof fn run_alike(program: [Instruction], a: State, b: State, steps: Int) {
   }
 }
 
-proof fn steer_alike(program: [Instruction], a: State, b: State, cell: Int, steps: Int) {
+pub proof fn use_alike(program: [Instruction], a: State, b: State, steps: Int) {
+  require same_control(program, a, b)
+  claim a.after(program, steps).used_cell(program) == b.after(program, steps).used_cell(program)
+
+  run_alike(program, a, b, steps)
+  step_alike(program, a.after(program, steps), b.after(program, steps))
+}
+
+pub proof fn steer_alike(program: [Instruction], a: State, b: State, cell: Int, steps: Int) {
   require same_control(program, a, b)
   claim counted_within(program, a, cell, steps) == counted_within(program, b, cell, steps)
   decreases max(steps, 0)
@@ -239,29 +247,34 @@ proof fn same_control_carries_over(program: [Instruction], a: State, b: State, c
   same_cells_control(program, a, b)
 }
 
-// The period is the same at the end of a lap as it was at the start.
-pub proof fn period_carries_over(program: [Instruction], start: State, period: Int) {
-  require has_period(program, start, period)
-  claim has_period(program, start.after(program, period), period)
+// Two machines with the same controlling state come back to it after the same steps.
+pub proof fn repeat_alike(program: [Instruction], a: State, b: State, steps: Int) {
+  require same_control(program, a, b)
+  claim repeats_after(program, a, steps) == repeats_after(program, b, steps)
 
-  end = start.after(program, period)
-  same_control_is_mutual(program, start, end)
-  prove every steps in 0..=max(period, 0) {
-    repeats_after(program, start, steps) == repeats_after(program, end, steps)
-  } by {
-    (early, late) = (start.after(program, steps), end.after(program, steps))
-    run_alike(program, start, end, steps)
+  (later_a, later_b) = (a.after(program, steps), b.after(program, steps))
+  same_control_is_mutual(program, a, b)
+  run_alike(program, a, b, steps)
 
-    // Each way round, the other three sides of the square give the fourth.
-    if repeats_after(program, start, steps) {
-      same_control_carries_over(program, end, start, early)
-      same_control_carries_over(program, end, early, late)
-    }
+  // Each way round, the other three sides of the square give the fourth.
+  if repeats_after(program, a, steps) {
+    same_control_carries_over(program, b, a, later_a)
+    same_control_carries_over(program, b, later_a, later_b)
+  }
 
-    if repeats_after(program, end, steps) {
-      same_control_is_mutual(program, early, late)
-      same_control_carries_over(program, start, end, late)
-      same_control_carries_over(program, start, late, early)
-    }
+  if repeats_after(program, b, steps) {
+    same_control_is_mutual(program, later_a, later_b)
+    same_control_carries_over(program, a, b, later_b)
+    same_control_carries_over(program, a, later_b, later_a)
+  }
+}
+
+pub proof fn period_carries_over(program: [Instruction], a: State, b: State, period: Int) {
+  require has_period(program, a, period), same_control(program, a, b)
+  claim has_period(program, b, period)
+
+  repeat_alike(program, a, b, period)
+  prove every steps in 1..period { not repeats_after(program, b, steps) } by {
+    repeat_alike(program, a, b, steps)
   }
 }

@@ -29,6 +29,28 @@ pub proof fn stores_add_up(
   }
 }
 
+pub proof fn uses_add_up(program: [Instruction], state: State, first: Int, second: Int) {
+  require first >= 0, second >= 0
+
+  spec middle = state.after(program, first)
+  claim every cell: Int {
+    state.uses_within(program, first + second, cell)
+      == (state.uses_within(program, first, cell) or middle.uses_within(program, second, cell))
+  }
+
+  prove every step in 0..second {
+    state.after(program, first + step) == middle.after(program, step)
+  } by {
+    steps_add_up(program, state, first, step)
+  }
+
+  prove every step in first..first + second {
+    state.after(program, step) == middle.after(program, step - first)
+  } by {
+    steps_add_up(program, state, first, step - first)
+  }
+}
+
 proof fn machine_steps_add_up(start: Machine, first: Int, second: Int) {
   require first >= 0, second >= 0
   claim start.after(first).after(second) == start.after(first + second)

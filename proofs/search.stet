@@ -19,7 +19,8 @@ pub proof fn Search.follows_run(
     before.has_ruled_out(program, 0)
   require @checkpoint.watches_like(before.checkpoint), @elapsed == before.elapsed + steps
   require @checkpoint.tracks(start.after(program, steps).memory())
-  require @elapsed <= @window, @window == before.window, identical(@confirmer, before.confirmer)
+  require @elapsed <= @stretch
+  require identical(self, Search { ..before, checkpoint: @checkpoint, elapsed: @elapsed })
   require interpreter.has_noted(@checkpoint, before.checkpoint, program, start, steps)
   require steps >= 0, start.keeps_running(program, steps)
   require 0 <= checked <= steps, interpreter.passes_by(before.checkpoint, program, start, checked)
@@ -28,6 +29,13 @@ pub proof fn Search.follows_run(
 
   if @checkpoint.is_placed() {
     saved = @checkpoint.saved
+    machine.uses_add_up(program, saved, before.elapsed, steps)
+    prove every twin: State {
+      if unused.is_twin(program, saved, twin, @elapsed) {
+        unused.is_twin(program, saved, twin, before.elapsed)
+      }
+    }
+
     machine.stores_add_up(
       program, saved, before.elapsed, steps, before.checkpoint.written.flags,
       @checkpoint.written.flags,
@@ -39,9 +47,38 @@ pub proof fn Search.follows_run(
     }
 
     prove every step in before.elapsed + 1..=before.elapsed + checked {
-      not repeats_after(program, saved, step)
+      not @checkpoint.is_back_at(saved.after(program, step))
     } by {
       machine.steps_add_up(program, saved, before.elapsed, step - before.elapsed)
     }
+  }
+}
+
+// A word that hasn't been used since the checkpoint has been changed in each copy of the machine.
+proof fn Search.follows_write(
+  self,
+  before: Search,
+  program: [Instruction],
+  state: State,
+  cell: Int,
+  value: u32,
+) {
+  spec saved = before.checkpoint.saved
+
+  require before.follows(program, state), before.has_ruled_out(program, Int(before.is_examining()))
+  require register_count <= cell < saved.cells.size, not before.checkpoint.counts_as_used(cell)
+  require identical(self, Search { ..before, checkpoint: @checkpoint, confirmer: @confirmer })
+  require @confirmer.is_after_write(before.confirmer, cell, value)
+  require @checkpoint.is_after_write(before.checkpoint, cell, value), @checkpoint.is_placed()
+  require @checkpoint.tracks(state.with_cell(cell, value).memory())
+
+  claim @follows(program, state.with_cell(cell, value))
+  claim @has_ruled_out(program, Int(@is_examining()))
+
+  unused.steps_survive(program, saved, cell, value, @elapsed)
+  if @is_examining() {
+    @confirmer.survives(
+      before.confirmer, program, saved, @elapsed, @checkpoint.written, cell, value,
+    )
   }
 }

@@ -1,0 +1,240 @@
+// Why all that's been learned of a lap still holds after a write to a word that it doesn't use.
+//
+// Whether a bit controls the job may depend on such a word, which a later lap might use. But a
+// replay only blames bits for what it saw, and it would have seen the same in each twin.
+
+part of confirm
+
+// The origins are right for each machine that such writes could make of this one.
+spec fn origins_suit_twins(
+  program: [Instruction],
+  start: State,
+  period: Int,
+  aside: [Mark],
+) -> Bool {
+  opaque
+
+  every twin: State {
+    if is_twin(program, start, twin, period) {
+      origins_are_right(program, twin, twin.after(program, period), aside, 0)
+    }
+  }
+}
+
+proof fn step_marks_alike(program: [Instruction], a: State, b: State, marks: [Mark]) {
+  require a.pc == b.pc, a.cells.size == b.cells.size
+  require every register in 0..register_count { a.cells[register] == b.cells[register] }
+  claim is_steady_step(program, a, marks) == is_steady_step(program, b, marks)
+  claim next_marks(program, a, marks) == next_marks(program, b, marks)
+}
+
+proof fn twins_replay_alike(
+  program: [Instruction],
+  start: State,
+  twin: State,
+  period: Int,
+  aside: [Mark],
+  steps: Int,
+) {
+  require is_twin(program, start, twin, period), 0 <= steps <= period
+  require is_unsteered(program, start, aside, steps)
+  claim is_unsteered(program, twin, aside, steps)
+  claim every step in 0..=steps {
+    twin.after(program, step).pc == start.after(program, step).pc
+      and marks_after(program, twin, aside, step) == marks_after(program, start, aside, step)
+  }
+
+  unused.twins_run_alike(program, start, twin, period, steps)
+  if steps > 0 {
+    twins_replay_alike(program, start, twin, period, aside, steps - 1)
+    unused.twins_run_alike(program, start, twin, period, steps - 1)
+    marks = marks_after(program, start, aside, steps - 1)
+    step_marks_alike(
+      program,
+      start.after(program, steps - 1),
+      twin.after(program, steps - 1),
+      marks,
+    )
+  }
+}
+
+proof fn changes_suit_twins(program: [Instruction], start: State, period: Int, aside: [Mark]) {
+  spec end = start.after(program, period)
+
+  require aside.size == start.cells.size
+  require every cell, mark in aside {
+    mark == steady or mark == Mark.of_change(u32(cell), start.cells[cell], end.cells[cell])
+  }
+
+  claim origins_suit_twins(program, start, period, aside)
+
+  prove every twin: State {
+    if is_twin(program, start, twin, period) {
+      origins_are_right(program, twin, twin.after(program, period), aside, 0)
+    }
+  } by {
+    unused.twins_run_alike(program, start, twin, period, period)
+    prove agree(twin, twin, aside)
+  }
+}
+
+proof fn widened_origins_suit_twins(
+  program: [Instruction],
+  start: State,
+  aside: [Mark],
+  wider: [Mark],
+  period: Int,
+) {
+  require agree(start, start.after(program, period), aside)
+  require origins_suit_twins(program, start, period, aside)
+  require period >= 1, is_unsteered(program, start, aside, period)
+  require is_widened(wider, aside, marks_after(program, start, aside, period))
+  claim origins_suit_twins(program, start, period, wider)
+
+  prove every twin: State {
+    if is_twin(program, start, twin, period) {
+      origins_are_right(program, twin, twin.after(program, period), wider, 0)
+    }
+  } by {
+    unused.twins_run_alike(program, start, twin, period, period)
+    twins_replay_alike(program, start, twin, period, aside, period)
+    widened_origins_are_right(program, twin, aside, wider, period)
+  }
+}
+
+proof fn steering_origin_controls_twins(
+  program: [Instruction],
+  start: State,
+  period: Int,
+  aside: [Mark],
+  steps: Int,
+  mark: Mark,
+) {
+  spec end = start.after(program, period)
+
+  require agree(start, end, aside), origins_suit_twins(program, start, period, aside)
+  require steps <= period, is_first_steered(program, start, aside, steps, mark)
+
+  claim refutes(program, start, period, mark)
+
+  prove is_twin(program, start, start, period)
+  steering_origin_controls(program, start, end, aside, steps, mark)
+  bits = agreement(start.cells[mark.origin], end.cells[mark.origin]) + mark.span
+  prove every twin: State {
+    if is_twin(program, start, twin, period) { controls(program, twin, mark.origin, bits) }
+  } by {
+    unused.twins_run_alike(program, start, twin, period, period)
+    twins_replay_alike(program, start, twin, period, aside, steps)
+    steering_origin_controls(program, twin, twin.after(program, period), aside, steps, mark)
+  }
+}
+
+// The mark's origin changed in the lap, and as many bits as its span control each twin.
+spec fn refutes(program: [Instruction], start: State, period: Int, mark: Mark) -> Bool {
+  end = start.after(program, period)
+  if not has_changed(start, end, mark.origin) { return false }
+  bits = agreement(start.cells[mark.origin], end.cells[mark.origin]) + mark.span
+  controls_twins(program, start, period, mark.origin, bits)
+}
+
+// Two machines that never part ways still don't, whatever each has in a word that they never use.
+proof fn stay_in_step(program: [Instruction], a: State, b: State, cell: Int, in_a: u32, in_b: u32) {
+  require register_count <= cell < a.cells.size, a.cells.size == b.cells.size
+  require forever_in_step(program, a, b), not a.ever_uses(program, cell)
+  claim forever_in_step(program, a.with_cell(cell, in_a), b.with_cell(cell, in_b))
+
+  unused.future_survives(program, a, cell, in_a)
+  unused.future_survives(program, b, cell, in_b)
+}
+
+pub proof fn Lap.survives(self, program: [Instruction], state: State, cell: Int, value: u32) {
+  require register_count <= cell < state.cells.size, not state.ever_uses(program, cell)
+  require @is_true_of(program, state)
+
+  spec changed = state.with_cell(cell, value)
+  claim @is_true_of(program, changed)
+
+  unused.future_survives(program, state, cell, value)
+  end = state.after(program, Steps { count: @period }.count)
+  stay_in_step(program, state, end, cell, value, value)
+  prove forever_in_step(program, changed, changed.after(program, @period))
+  prove every other: State {
+    if differs_only_in(@set_aside, changed, other) { forever_in_step(program, changed, other) }
+  } by {
+    undone = other.with_cell(cell, state.cells[cell])
+    prove differs_only_in(@set_aside, state, undone)
+    stay_in_step(program, state, undone, cell, value, other.cells[cell])
+    prove undone.with_cell(cell, other.cells[cell]) == other
+  }
+
+  prove every laps: Steps {
+    differs_only_in(@set_aside, changed, changed.after(program, laps.count * @period))
+  } by {
+    steps = Steps { count: laps.count * @period }
+    prove changed.after(program, steps.count)
+      == state.after(program, steps.count).with_cell(cell, value)
+  }
+
+  prove every aside in @set_aside, steps: Steps {
+    counted_within(program, changed, aside.cell, steps.count) <= aside.kept
+  } by {
+    control.steer_alike(program, state, changed, aside.cell, steps.count)
+  }
+
+  prove every step in 0..@period {
+    changed.after(program, Steps { count: step }.count).pc == state.after(program, step).pc
+  }
+}
+
+proof fn beginning_survives(
+  program: [Instruction],
+  start: State,
+  period: Int,
+  written: IndexSet,
+  aside: [Mark],
+  in_part: Lap?,
+  cell: Int,
+  value: u32,
+) {
+  require register_count <= cell < start.cells.size, not start.uses_within(program, period, cell)
+  require period >= 1, can_begin_replay(program, start, period, written, aside, in_part)
+
+  spec changed = start.with_cell(cell, value)
+  claim can_begin_replay(program, changed, period, written, aside, in_part)
+
+  unused.steps_survive(program, start, cell, value, period)
+  prove changed.after(program, period) == start.after(program, period).with_cell(cell, value)
+  if in_part is some(lap) {
+    unused.laps_use_alike(program, start, period, cell)
+    unused.future_survives(program, start, cell, value)
+    control.repeat_alike(program, start, changed, period)
+    lap.survives(program, start.after(program, period), cell, value)
+  } else {
+    prove origins_suit_twins(program, changed, period, aside)
+  }
+}
+
+pub proof fn Confirmer.survives(
+  self,
+  before: Confirmer,
+  program: [Instruction],
+  start: State,
+  period: Int,
+  written: IndexSet,
+  cell: Int,
+  value: u32,
+) {
+  require register_count <= cell < start.cells.size, not start.uses_within(program, period, cell)
+  require before.is_confirming(program, start, period, written)
+  require @is_after_write(before, cell, value)
+
+  spec changed = start.with_cell(cell, value)
+  claim @is_confirming(program, changed, period, written)
+
+  first = if @progress.steps == 0 { @marks } else { @progress.first_marks }
+  beginning_survives(program, start, period, written, first, @in_part, cell, value)
+  if @progress.steps > 0 {
+    unused.steps_survive(program, start, cell, value, period)
+    twins_replay_alike(program, start, changed, period, first, @progress.steps)
+  }
+}
