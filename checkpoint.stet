@@ -206,7 +206,6 @@ pub fn Checkpoint.note_write(edit self, address: u32, before: u32, after: u32) {
     spec watched = @watched_bits
     one_change(watched, memory, address, watched[address], after, memory.size)
     one_change(watched, (old @saved).memory(), address, watched[address], after, memory.size)
-    prove @saved.memory() == (old @saved).memory().with_item_at(address, after)
   }
 
   saved = replace(edit @saved.cells[register_count + address], after)

@@ -116,7 +116,6 @@ pub fn Search.note_write(edit self, address: u32, before: u32, after: u32) {
         and @has_ruled_out(program, Int(@is_examining()))
     }
   } by {
-    prove state.with_cell(cell, after).memory() == state.memory().with_item_at(address, after)
     if @checkpoint.is_placed() { @follows_write(old self, program, state, cell, after) }
   }
 

@@ -83,18 +83,12 @@ pub proof fn steps_survive(
   } by {
     write_commutes(program, state, cell, value, step)
   }
-
-  prove every step in 0..steps {
-    changed.after(program, step).used_cell(program) == state.after(program, step).used_cell(program)
-  }
 }
 
 proof fn never_counts(program: [Instruction], state: State, cell: Int, done: Int, steps: Int) {
   require cell >= register_count, done >= 0, not state.ever_uses(program, cell)
   claim counted_within(program, state.after(program, done), cell, steps) == 0
   decreases max(steps, 0)
-
-  prove state.after(program, Steps { count: done }.count).used_cell(program) != cell
 
   if steps > 0 { never_counts(program, state, cell, done + 1, steps - 1) }
 }
@@ -107,10 +101,6 @@ pub proof fn future_survives(program: [Instruction], state: State, cell: Int, va
   claim every steps: Steps {
     changed.after(program, steps.count) == state.after(program, steps.count).with_cell(cell, value)
   } by {
-    prove every step in 0..steps.count {
-      state.after(program, Steps { count: step }.count).used_cell(program) != cell
-    }
-
     write_commutes(program, state, cell, value, steps.count)
   }
 
@@ -153,11 +143,5 @@ pub proof fn laps_use_alike(program: [Instruction], start: State, period: Int, c
   } by {
     use_is_in_first_lap(program, start, period, steps.count)
     control.use_alike(program, start, end, steps.count)
-  }
-
-  prove every step in 0..period {
-    if start.after(program, Steps { count: step }.count).used_cell(program) == cell {
-      start.ever_uses(program, cell)
-    }
   }
 }

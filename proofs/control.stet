@@ -256,12 +256,13 @@ pub proof fn repeat_alike(program: [Instruction], a: State, b: State, steps: Int
   same_control_is_mutual(program, a, b)
   run_alike(program, a, b, steps)
 
-  // Each way round, the other three sides of the square give the fourth.
+  // The other three sides of the square give the fourth.
   if repeats_after(program, a, steps) {
     same_control_carries_over(program, b, a, later_a)
     same_control_carries_over(program, b, later_a, later_b)
   }
 
+  // And so from the second machine back to the first.
   if repeats_after(program, b, steps) {
     same_control_is_mutual(program, later_a, later_b)
     same_control_carries_over(program, a, b, later_b)
@@ -274,6 +275,8 @@ pub proof fn period_carries_over(program: [Instruction], a: State, b: State, per
   claim has_period(program, b, period)
 
   repeat_alike(program, a, b, period)
+
+  // Nor can it repeat any sooner.
   prove every steps in 1..period { not repeats_after(program, b, steps) } by {
     repeat_alike(program, a, b, steps)
   }

@@ -40,14 +40,6 @@ pub proof fn uses_add_up(program: [Instruction], state: State, first: Int, secon
 
   prove every step in 0..second {
     state.after(program, first + step) == middle.after(program, step)
-  } by {
-    steps_add_up(program, state, first, step)
-  }
-
-  prove every step in first..first + second {
-    state.after(program, step) == middle.after(program, step - first)
-  } by {
-    steps_add_up(program, state, first, step - first)
   }
 }
 

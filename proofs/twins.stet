@@ -47,7 +47,6 @@ proof fn twins_replay_alike(
   unused.twins_run_alike(program, start, twin, period, steps)
   if steps > 0 {
     twins_replay_alike(program, start, twin, period, aside, steps - 1)
-    unused.twins_run_alike(program, start, twin, period, steps - 1)
     marks = marks_after(program, start, aside, steps - 1)
     step_marks_alike(
       program,
@@ -74,7 +73,6 @@ proof fn changes_suit_twins(program: [Instruction], start: State, period: Int, a
     }
   } by {
     unused.twins_run_alike(program, start, twin, period, period)
-    prove agree(twin, twin, aside)
   }
 }
 
@@ -117,7 +115,6 @@ proof fn steering_origin_controls_twins(
 
   claim refutes(program, start, period, mark)
 
-  prove is_twin(program, start, start, period)
   steering_origin_controls(program, start, end, aside, steps, mark)
   bits = agreement(start.cells[mark.origin], end.cells[mark.origin]) + mark.span
   prove every twin: State {
@@ -162,9 +159,7 @@ pub proof fn Lap.survives(self, program: [Instruction], state: State, cell: Int,
     if differs_only_in(@set_aside, changed, other) { forever_in_step(program, changed, other) }
   } by {
     undone = other.with_cell(cell, state.cells[cell])
-    prove differs_only_in(@set_aside, state, undone)
     stay_in_step(program, state, undone, cell, value, other.cells[cell])
-    prove undone.with_cell(cell, other.cells[cell]) == other
   }
 
   prove every laps: Steps {
@@ -209,8 +204,6 @@ proof fn beginning_survives(
     unused.future_survives(program, start, cell, value)
     control.repeat_alike(program, start, changed, period)
     lap.survives(program, start.after(program, period), cell, value)
-  } else {
-    prove origins_suit_twins(program, changed, period, aside)
   }
 }
 
