@@ -187,8 +187,7 @@ pub inline fn Checkpoint.note_store(edit self, address: u32, before: u32, after:
 }
 
 pub inline fn Checkpoint.note_load(edit self, address: u32) {
-  require address < @watched_bits.size
-  claim @adds_use(old self, register_count + address)
+  claim if address < @watched_bits.size { @adds_use(old self, register_count + address) }
 
   @loaded.add(address)
 }

@@ -328,8 +328,8 @@ inline fn run_straight(
       :shr => registers[op.to] = Operation.shr.apply(left, right)
       :load => {
         if right >= memory.size { break }
-        checkpoint.note_load(right)
         registers[op.to] = memory[right]
+        checkpoint.note_load(right)
       }
       :store => {
         if right >= memory.size { break }

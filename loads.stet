@@ -30,9 +30,13 @@ pub inline fn Loads.add(edit self, address: u32) {
   claim @capacity() == (old self).capacity()
   claim every other: u32 { @has(other) == (other == address or (old self).has(other)) }
 
+  // This is in the interpreter's loop, where it's quicker to test a bit than to set it again.
   edit block = @blocks[address / block_size]
-  if block.generation != @generation { block = Block { generation: @generation } }
-  block.bits |= bit_of(address)
+  if block.generation != @generation {
+    block = Block { generation: @generation, bits: bit_of(address) }
+  } else if (block.bits >> (address % block_size)) & 1 == 0 {
+    block.bits |= bit_of(address)
+  }
 }
 
 pub fn Loads.clear(edit self) {
