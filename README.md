@@ -32,6 +32,7 @@ That prints `endless, with a period of 3 steps`. demo/main.stet has three publis
 | `Job.new(program, memory)` | Makes a machine at instruction 0, with zero in every register and a copy of `memory`. |
 | `job.watch(max_steps)` | Runs the job until there's a verdict, or the steps or the call's budget run out. Call it again to carry on. |
 | `job.feed(bytes)` | Queues input for the job to read. |
+| `job.write(address, value)` | Puts a value in a word of the job's memory, or fails with `BadAddress { address }` if there's no such word. |
 | `job.restart_search()` | Looks for short loops again. Use it on a job that has run for hours and may only just have got stuck. |
 | `job.steps`, `job.pc()`, `job.registers()`, `job.memory()` | Show how far the job has got. |
 
@@ -44,10 +45,19 @@ That prints `endless, with a period of 3 steps`. demo/main.stet has three publis
 
 A loop has three lists. `registers_set_aside` and `addresses_set_aside` are set aside whole. Each item of `set_aside_in_part` has a `place`, such as `:register(1)` or `:address(16)`, and the number of low bits that it keeps, `kept_bits`, from 1 to 31. Registers come first, and then addresses, each in order. If all that changes can be set aside whole, it is, and the third list is empty. Otherwise a counter that controls nothing may be listed in either way.
 
+## Writing to a job's memory
+`job.write` may come before the first call of `watch` or between any two, whatever the last one returned. The memory shows the value at once. A write isn't a step, and doesn't restart the search. One that's refused, or whose value the word already holds, changes nothing at all.
+
+- **A word that the job never loads or stores** can be written as often as you like, say with the time of your last look. That changes neither the verdicts nor their steps.
+- **A verdict goes by the memory as it is.** If you change a word that the loop loads or stores, a verdict of endless or waiting is taken back, and `watch` runs the job on. It may now finish. If it's still stuck, that's found afresh, which can take as long as for any loop that begins so late. Call `restart_search` to look for short loops at once.
+- **A loop is only confirmed from a lap that was left alone.** From the lap's first use of a word to the end of its replay, you mustn't change that word. So if you change a word that a long loop uses before every short call, the job stays undecided, even if that word controls nothing.
+
+A write takes a few nanoseconds, however large the memory is. One that drops a replay makes one pass over the words that the job has written, as a short call may.
+
 ## Short calls
 A short call comes back soon, however long the job has run and however long its loop is. A call's *budget* is **15 times its `max_steps`**, counting 1 for each step that the job takes, each step that's replayed, each word that's copied and each copy of the registers. There's one exception: a call may also make a fixed number of passes over the registers and the words that the job has written, and sort those that are set aside.
 
-A call that has used up its budget returns undecided, even if the job has taken fewer than `max_steps`, or none. Later calls carry the work on, and `feed` and `restart_search` may come between any two of them. If the job gets all of its input at the start and the search isn't restarted, the sizes of the calls change neither its verdict nor the `job.steps` at which that comes.
+A call that has used up its budget returns undecided, even if the job has taken fewer than `max_steps`, or none. Later calls carry the work on, and `feed`, `write` and `restart_search` may come between any two of them. If the job gets all of its input at the start and the same writes at the same steps, and the search isn't restarted, the sizes of the calls change neither its verdict nor the `job.steps` at which that comes.
 
 ## The machine
 It has 16 registers, r0 to r15, and up to 2^30 words of memory, addressed by the word. Words have 32 bits, and arithmetic is unsigned and wraps. The program is kept apart from memory.
@@ -86,20 +96,23 @@ So a counter that's tested by `rem` 1000, by its high bits, or as the last argum
 2. **Match** (checkpoint.stet). Only the low bits that are watched in each cell are compared: memory by a fingerprint that each store updates, and registers directly. A new checkpoint watches none. It also notes which words are stored to. The others are still as it saved them, so they're never copied or compared.
 3. **Confirm** (confirm.stet). On a match, the actual contents of the registers and of every word that was stored to are compared. The lap is replayed on a spare machine, over as many calls as it takes, while the job stays where it is. Each value that differs is followed, from its lowest changed bit up, through every copy and calculation (mark.stet). If such a bit reaches a branch or an address, the bits that it came from are watched from then on, and the search goes on. If none ever can, the loop is confirmed. If its branches or addresses were made from the bits that are kept, it's replayed without them, to see whether it needs them.
 
+The checkpoint also notes which words are loaded (loads.stet). If the caller changes a word that hasn't been loaded or stored since then, it's changed in the checkpoint and the spare machine too, as if it had held that value all along. Otherwise the checkpoint moves up to the job, and its window goes on.
+
 ## What's proved
 The proofs compare a job with the *plain machine* of machine.stet, which takes one step at a time and which nobody watches. They hold for every program, memory and input, and for calls in any order. The claims are in witness.stet and proved.stet.
 
 **Watching changes nothing.**
 - A new job is the plain machine with the program and memory that you gave. `feed` only adds to the end of its input, which is read in order.
+- `write` changes just that word, and takes no step. It's refused, with the address, exactly when that's outside the memory. Then nothing at all changes, and so too if the word already holds the value. It never panics.
 - Any other call leaves it exactly as the plain machine would be after as many steps as `job.steps` grew by. That's never more than `max_steps`.
 
-**The verdicts are true.**
+**The verdicts are true,** of the memory as it is after all the writes so far, and supposing that there are no more.
 - A job that would finish with the input that it has is never declared endless or waiting.
 - One that's declared endless never halts or faults, whatever input it gets. Nor does it ever come to a `read`, even one whose byte it would ignore.
 - One that's declared waiting has no unread input, asks for some within one period, and never halts or faults unless it's fed.
 - One that's declared stopped has stopped for that reason. One that's undecided hasn't stopped. It has taken exactly `max_steps`, unless the call used up its budget.
 - A new job that would finish within its first call's `max_steps` is declared stopped by that call.
-- Once a job is endless, later calls give the same verdict and run it no further. So too for a waiting job, until it's fed a byte.
+- Once a job is endless, later calls give the same verdict and run it no further. So too for a waiting job, until it's fed a byte. The one exception is a write that changes a word which its loop loads or stores.
 
 **So is what they say of the loop,** if it gets no more input. A bit *controls* the job if it ever counts, by the table above (control.stet).
 - The period is the fewest steps after which the job is at the same instruction, with the same values in all the bits that control it.
@@ -113,7 +126,7 @@ None of this supposes that fingerprints never collide. Before each verdict of en
 - `watch` always returns, unless memory runs out. Given a `max_steps` that isn't negative, it only panics when its counts of steps or work overflow, which would take decades.
 - A call's work is at most its budget, and two more copies of the registers and the written words. Those words are counted as the ones written since the checkpoint when the call began, and one more for each step that it took.
 - Calls of `watch(1)` always come to the job's next step or to a verdict in the end.
-- `feed` and `restart_search` neither run, replay nor copy the machine.
+- `feed`, `write` and `restart_search` neither run, replay nor copy the machine.
 - Over a job's life, replaying laps and copying the machine cost at most 14 times its steps.
 
 That work is counted as "Short calls" says, and isn't a time. It leaves out the other passes over the written words, which compare them, clear their marks and sort those that are set aside. That a call only makes a few of those for each copy, and a few more, is only tested, by timing.
@@ -124,11 +137,11 @@ That work is counted as "Short calls" says, and isn't a time. It leaves out the 
 These are tested on generated programs with 4 to 100,000 words of memory, mostly against a separate model (tests/), and tried on examples.
 - Loops are found, and counters don't hide them. A watcher that never noticed a loop would satisfy the proofs.
 - Nothing is set aside in part unless something that's listed controls the job.
-- The sizes of the calls change neither the verdict nor its step.
-- Memory that a job never uses changes neither its verdicts nor the steps at which they come.
+- The sizes of the calls change neither the verdict nor its step, with writes or without.
+- Memory that a job never uses changes neither its verdicts nor the steps at which they come, and nor does writing to it.
 - machine.stet does what "The machine" says above, and the period that control.stet defines is the model's.
 
-The assembler is tested by examples, and by reading back generated programs. Only examples test how soon a loop is found, that the lists have nothing needless in them and keep as many bits as they should, and a real collision of two fingerprints. test/importer.sh checks that another project can add the package, and prove and run the example above. test/unused_memory.stet times four jobs on a 256 MiB machine, to check that unused memory doesn't slow the watching. test/short_calls.sh times four jobs in calls of 1,000: two for their longest call, and two with millions of written words for their total.
+The assembler is tested by examples, and by reading back generated programs. Only examples test how soon a loop is found, that it's found again after a write, that the lists have nothing needless in them and keep as many bits as they should, and a real collision of two fingerprints. test/importer.sh checks that another project can add the package, and prove and run the example above. test/unused_memory.stet times four jobs on a 256 MiB machine, to check that unused memory doesn't slow the watching, and it times a million writes there. test/short_calls.sh times four jobs in calls of 1,000: two for their longest call, and two with millions of written words for their total.
 
 The limits on the arguments of `Job.new` and `watch` are checked on every call, and panic. No test breaks them, or runs a machine of the largest size.
 
@@ -148,4 +161,5 @@ bench/main.stet times several jobs. On one core of a shared Xeon:
 - Calls of 1,000 take about as long in all as one long call. With a lap of 200 million steps, the longest of them took 0.3 ms. With 16 million words to set aside, the one that lists and sorts them took 0.6 s.
 - Over a whole job, the work of replays is kept in proportion to its steps, and a loop that's costly to confirm is put off. The worst program that was tried ran about 25 times slower than usual.
 - A loop that passes a counter's high bits along a history of n words takes n replays, so its time grows as the square of n. With 30,000 words, its verdict came after two billion steps and 88 s, though no call of 1,000 took over 1 ms.
+- Noting the loads takes two bits for each word. It costs most jobs about 5% of their time, and one that does little but load about 18%.
 - A job takes five times the size of its memory. That grows to about seven times if a loop writes every word, and about ten if every word is set aside.
