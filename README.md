@@ -103,10 +103,10 @@ The proofs compare a job with the *plain machine* of machine.stet, which takes o
 
 **Watching changes nothing.**
 - A new job is the plain machine with the program and memory that you gave. `feed` only adds to the end of its input, which is read in order.
-- `write` changes just that word, and takes no step. It's refused, with the address, exactly when that's outside the memory. Then nothing at all changes, and so too if the word already holds the value. It never panics.
+- `write` changes just that word, and takes no step. It never panics, and it's refused exactly when the address is outside the memory, with an error that gives that address. A refused write changes nothing at all, and nor does writing the value that a word already holds.
 - Any other call leaves it exactly as the plain machine would be after as many steps as `job.steps` grew by. That's never more than `max_steps`.
 
-**The verdicts are true,** of the memory as it is after all the writes so far, and supposing that there are no more.
+**The verdicts are true.** Each allows for all the writes so far, but a later write may release the job.
 - A job that would finish with the input that it has is never declared endless or waiting.
 - One that's declared endless never halts or faults, whatever input it gets. Nor does it ever come to a `read`, even one whose byte it would ignore.
 - One that's declared waiting has no unread input, asks for some within one period, and never halts or faults unless it's fed.
@@ -114,7 +114,7 @@ The proofs compare a job with the *plain machine* of machine.stet, which takes o
 - A new job that would finish within its first call's `max_steps` is declared stopped by that call.
 - Once a job is endless, later calls give the same verdict and run it no further. So too for a waiting job, until it's fed a byte. The one exception is a write that changes a word which its loop loads or stores.
 
-**So is what they say of the loop,** if it gets no more input. A bit *controls* the job if it ever counts, by the table above (control.stet).
+**The period and the lists are true,** if the job gets no more input or writes. A bit *controls* the job if it ever counts, by the table above (control.stet).
 - The period is the fewest steps after which the job is at the same instruction, with the same values in all the bits that control it.
 - The job uses the same instructions and addresses in every period. It would use the same ones if the bits that were set aside held any other values.
 - No bit that's set aside controls the job. The kept bits, and whatever isn't listed, are the same after every period.
@@ -123,13 +123,13 @@ The proofs compare a job with the *plain machine* of machine.stet, which takes o
 None of this supposes that fingerprints never collide. Before each verdict of endless or waiting, all that the lap wrote is compared by its actual contents, and the rest of memory is proved not to have changed.
 
 **The work is bounded.**
-- `watch` always returns, unless memory runs out. Given a `max_steps` that isn't negative, it only panics when its counts of steps or work overflow, which would take decades.
+- `watch` always returns, unless memory runs out. Given a `max_steps` that isn't negative, its only panic is the one for a job that has run too long to count. That this takes decades isn't proved.
 - A call's work is at most its budget, and two more copies of the registers and the written words. Those words are counted as the ones written since the checkpoint when the call began, and one more for each step that it took.
 - Calls of `watch(1)` always come to the job's next step or to a verdict in the end.
-- `feed`, `write` and `restart_search` neither run, replay nor copy the machine.
+- `feed`, `write` and `restart_search` take no steps, and replay none.
 - Over a job's life, replaying laps and copying the machine cost at most 14 times its steps.
 
-That work is counted as "Short calls" says, and isn't a time. It leaves out the other passes over the written words, which compare them, clear their marks and sort those that are set aside. That a call only makes a few of those for each copy, and a few more, is only tested, by timing.
+These bounds are on a count, and not on time. They count steps, replayed steps, and the search's copies of the registers and the written words. They leave out all other work, such as comparing and sorting those words, and wouldn't notice a pass over the whole memory. So it's only tested, by timing, that a short call or a write comes back soon.
 
 **Where the proofs stop.** They take machine.stet and control.stet as the definitions, so a slip in what an instruction does, or in the table, would be in the claims too. They begin at a list of `Instruction`s, and not at its text.
 
