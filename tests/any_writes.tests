@@ -1,7 +1,8 @@
 // Writes to the memory of made-up jobs, at any point of the watching.
 
 import random { Rng }
-import witness { Job, Verdict }
+import witness { Job }
+import ./jobs { watch_until }
 import ./verdicts { any_kind_of_model, check_loop }
 
 // Small values are the ones that the programs compare with, and use as addresses.
@@ -64,14 +65,6 @@ test "writing to words that a job never uses changes nothing that any call does"
       max_steps = rng.below(3)
       expect job.watch(max_steps) == left_alone.watch(max_steps) and job.steps == left_alone.steps
     }
-  }
-}
-
-// Makes calls of up to that size, until there's a verdict or the job is at that step.
-fn watch_until(edit job: Job, step: Int, largest_call: Int) -> Verdict {
-  loop {
-    verdict = job.watch(min(largest_call, step - job.steps))
-    if verdict is not :undecided or job.steps == step { return verdict }
   }
 }
 
