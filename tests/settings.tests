@@ -1,5 +1,6 @@
 // How soon a loop is found while its caller changes a setting that doesn't alter it.
 
+import random { Rng }
 import witness { Job, Loop, Verdict }
 import ./jobs { history, job_of, watch_until }
 
@@ -51,4 +52,66 @@ test "so is a shorter one, at the same step in calls of any size" {
   }
 
   expect steps.size == 1
+}
+
+// The last two hold the setting for most of a lap before they test it.
+const uses: List<Text> = [
+  "load r4, [1023]\nbeq r4, -1, 99",
+  "store r1, [1023]",
+  "beq r4, -1, 99\nload r4, [1023]",
+  "load r4, [1022]\nbeq r4, -1, 99\nload r4, [1023]\nstore r4, [1022]",
+]
+
+// Its loop may begin late, be cheap or costly to confirm, and use the setting once a lap or often.
+fn any_stuck_job(edit rng: Rng) -> Job {
+  size = 2 + rng.below(40)
+  use = uses[rng.below(uses.size)]
+  work = match rng.below(4) {
+    0 => history(size)
+    1 => history(size).replace("sub r2", "{use}\nsub r2")
+    2 => "set r2, {size}\npage: sub r2, r2, 1\nbne r2, 0, page"
+    else => "add r1, r1, 1\nand r2, r1, {size}\nbne r2, 0, try"
+  }
+
+  pages = if rng.chance(0.3) { rng.below(2000) } else { 0 }
+  job_of("warm: add r9, r9, 1\nblt r9, {pages}, warm\ntry: {work}\n{use}\njump try")
+}
+
+// It leaves at least two laps between writes, which may keep time with the laps or the windows.
+fn any_supervisor(edit rng: Rng, period: Int) -> Supervisor {
+  gaps: List<Int> = match rng.below(5) {
+    0 => [2 * period]
+    1 => [2 * period + rng.below(10 * period)]
+    2 => [1 << ((2 * period).bit_width() + rng.below(3))]
+    3 => List.filled_by(2 + rng.below(3), _ => period * (2 + rng.below(4)))
+    else => List.filled_by(100, _ => 2 * period + rng.below(2 * period))
+  }
+
+  Supervisor { gaps, largest_call: [1, 7, 1000][rng.below(3)] }
+}
+
+// The job's period, and how many more steps it takes to be found endless with no writes.
+fn left_alone(take job: Job) -> (Int, Int) {
+  steps_before = job.steps
+  :endless(found) = job.watch(1_000_000) else panic("the job should be stuck")
+  (found.period, job.steps - steps_before)
+}
+
+test "writes that are two laps apart never make a verdict take ten times as long" {
+  set_time_limit(120s)
+  var rng = random.new(1)
+  for _ in 0..2000 {
+    var job = any_stuck_job(edit rng)
+    (period, steps) = left_alone(job)
+    var supervisor = any_supervisor(edit rng, period)
+    _ = job.watch(rng.below(period))
+    expect supervisor.watch(edit job, 10 * steps) is :endless(found) and found.period == period
+  }
+}
+
+test "one lap between writes is enough, if the job keeps no copy of the setting" {
+  var job = history_job(16, "store r1, [1023]\njump try")
+  (period, steps) = left_alone(job)
+  var supervisor = Supervisor { gaps: [period + each(1..70)] }
+  expect supervisor.watch(edit job, 10 * steps) is :endless(found) and found.period == period
 }
