@@ -115,3 +115,12 @@ test "one lap between writes is enough, if the job keeps no copy of the setting"
   var supervisor = Supervisor { gaps: [period + each(1..70)] }
   expect supervisor.watch(edit job, 10 * steps) is :endless(found) and found.period == period
 }
+
+test "a thousand new settings each get their verdict as soon as the first" {
+  var job = history_job(16)
+  expect job.watch(6000) is :endless(_)
+  for value in 1..=1000 {
+    job.write(setting, u32(value))
+    expect watch_until(edit job, job.steps + 6000, 1000) is :endless(found) and found.period == 70
+  }
+}
