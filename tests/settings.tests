@@ -124,3 +124,36 @@ test "a thousand new settings each get their verdict as soon as the first" {
     expect watch_until(edit job, job.steps + 6000, 1000) is :endless(found) and found.period == 70
   }
 }
+
+fn restarted(take job: Job) -> Job {
+  job.restart_search()
+  job
+}
+
+test "a verdict that's taken back never takes ten times as long as it would after a restart" {
+  set_time_limit(120s)
+  var rng = random.new(2)
+  for _ in 0..200 {
+    var job = any_stuck_job(edit rng)
+    expect job.watch(1_000_000) is :endless(_)
+    for value in 1..=10 {
+      job.write(setting, u32(value))
+      (period, steps) = left_alone(restarted(job))
+      expect watch_until(edit job, job.steps + 10 * steps, 1000) is :endless(found)
+        and found.period == period
+    }
+  }
+}
+
+// Some of these gaps bring a write to the very step of a match.
+test "nor does it if the writes go on meanwhile, whatever their gap" {
+  set_time_limit(120s)
+  var job = job_of("try: {history(16).replace("sub r2", "{uses[0]}\nsub r2")}\njump try")
+  (period, steps) = left_alone(job)
+  var supervisor = Supervisor { gaps: [2 * period + each(0..400)], largest_call: 7 }
+  for _ in 0..10 {
+    expect supervisor.watch(edit job, job.steps + 10 * steps) is :endless(found)
+      and found.period == period
+    supervisor.change_setting(edit job)
+  }
+}
