@@ -8,35 +8,35 @@
 //
 // The caller may change a word at any time. If the job hasn't used it since the checkpoint, it
 // might as well have held the new value all along, and all that the search has learned still holds.
-// Otherwise those steps can't be part of a lap, and the checkpoint moves up within its window.
+// Otherwise those steps can't be part of a lap, and the checkpoint moves up (windows.stet).
 
 part proofs/search
 
 import ./bits { Bits }
 import ./checkpoint { Checkpoint, copying_cost }
-import ./confirm { Confirmer, Lap, max_period }
+import ./confirm { Confirmer, Lap }
 import ./control { has_period, repeats_after }
 import ./interpreter
 import ./machine { Instruction, State, register_count }
 import ./unused { controls_twins }
+import ./windows { Cause, Windows }
 
 // The work of confirming matches is held to about this many times the window's own steps, so that
 // no program can keep the search busy for ever longer between one step and the next. If that isn't
 // enough, a later and longer window will have more.
 const allowance_per_step = 4
 
-type Window = Int where 1 <= it <= max_period
-
 pub type Search {
   pub checkpoint: Checkpoint,
   confirmer: Confirmer,
-  window: Window = 1,
-  // The steps from the checkpoint to the window's end, and how many of them have been taken.
-  stretch: Window = 1,
+  windows: Windows = Windows.new(),
+  // The steps since the checkpoint, and why it will next move.
   elapsed: Int = 0,
+  cause: Cause = :end_of_stretch,
+  // The work that's left for this window's matches, whichever of its checkpoints they're with.
   allowance: Int = 0,
-  // The caller has changed a word that the steps since the checkpoint used.
-  is_disturbed: Bool = false,
+  // What `elapsed` was at the last match that had any allowance.
+  matched_at: Int = 0,
 }
 
 pub fn Search.new(state: State) -> Search {
@@ -46,10 +46,15 @@ pub fn Search.new(state: State) -> Search {
 // Goes back to the shortest window. That one has no checkpoint, and its step pays for the first.
 pub fn Search.restart(edit self) {
   @drop_checkpoint()
-  @window = 1
-  @stretch = 1
+  @windows = Windows.new()
+  @allowance = 0
+  @begin_stretch()
+}
+
+fn Search.begin_stretch(edit self) {
   @elapsed = 0
-  @is_disturbed = false
+  @cause = :end_of_stretch
+  @matched_at = 0
 }
 
 fn Search.drop_checkpoint(edit self) {
@@ -59,7 +64,7 @@ fn Search.drop_checkpoint(edit self) {
 
 // Returns how many steps the job may take before it has to call this again.
 pub fn Search.prepare(edit self, state: State) -> Int {
-  require 0 <= @elapsed <= @stretch <= @window,
+  require Int(@cause != :end_of_stretch) <= @elapsed <= @windows.stretch,
     state.cells.size == @checkpoint.saved.cells.size == @confirmer.spare.cells.size
   claim never panics except [too_many_steps]
   claim confirm.work() == (old self).preparing_cost()
@@ -68,24 +73,21 @@ pub fn Search.prepare(edit self, state: State) -> Int {
   if @is_checkpoint_due() {
     @confirmer.catch_up(state, @checkpoint.written)
     @checkpoint.place(state)
-    if @elapsed < @stretch {
-      @stretch -= @elapsed
-    } else {
-      @window = Window.of(2 * @window) else too_many_steps()
-      @stretch = @window
+
+    // A window's allowance is paid for by the one before, which is usually half as long.
+    if @windows.advance(@elapsed, @cause) is some(steps) {
+      @allowance = allowance_per_step * 2 * steps
     }
 
-    // The steps since the last checkpoint pay for this, and with no writes they're half a window.
-    // Nothing is carried over, since what a dropped replay left depends on the sizes of the calls.
-    @allowance = allowance_per_step * 2 * @elapsed
-    @elapsed = 0
-    @is_disturbed = false
+    @begin_stretch()
   }
 
-  @stretch - @elapsed
+  @windows.stretch - @elapsed
 }
 
-fn Search.is_checkpoint_due(self) -> Bool { @is_disturbed or @elapsed >= @stretch }
+fn Search.is_checkpoint_due(self) -> Bool {
+  @cause != :end_of_stretch or @elapsed >= @windows.stretch
+}
 
 // The work that `prepare` would do. It copies to both the checkpoint and the spare machine.
 pub fn Search.preparing_cost(self) -> Int {
@@ -129,7 +131,9 @@ pub fn Search.note_write(edit self, address: u32, before: u32, after: u32) {
     @drop_checkpoint()
 
     // A restarted search has no steps yet to pay for a checkpoint.
-    @is_disturbed = @elapsed > 0
+    if @elapsed > 0 {
+      @cause = if @matched_at == @elapsed { :write_at_match } else { :write }
+    }
   }
 
   @checkpoint.note_write(address, before, after)
@@ -148,6 +152,7 @@ pub fn Search.note_match(edit self, state: State) {
     }
   }
 
+  if @allowance > 0 { @matched_at = @elapsed }
   @confirmer.begin(@checkpoint.saved, state, @checkpoint.written)
 }
 
@@ -217,7 +222,7 @@ pub fn Search.examine(edit self, program: [Instruction], state: State, limit: In
 // The machine has run from the checkpoint to this state, and each watched bit controls it there.
 pub spec fn Search.follows(self, program: [Instruction], state: State) -> Bool {
   saved = @checkpoint.saved
-  Int(@is_disturbed) <= @elapsed <= @stretch <= @window
+  Int(@cause != :end_of_stretch) <= @elapsed <= @windows.stretch
     and @confirmer.is_confined_to(saved, @checkpoint.written)
     and (if @is_examining() {
       @checkpoint.is_placed()
@@ -261,12 +266,14 @@ pub spec fn Search.has_ruled_out(self, program: [Instruction], all_but: Int) -> 
 }
 
 // The work that the job's steps have paid for, and that hasn't been done yet. A step pays 2 for
-// copying the registers when the next window begins, and 8 for that window's allowance. A store
+// copying the registers when the checkpoint moves, and 8 for the next window's allowance. A store
 // pays 2 more for copying its word. Each also pays 1 toward the overdraft of this window's last
 // replay.
 pub spec fn Search.credit(self) -> Int {
   words = @checkpoint.words_written()
-  10 * @elapsed
+  8 * @windows.passed
+    + 10 * @elapsed
     + 2 * words
-    + if @checkpoint.is_placed() { max(@allowance + @elapsed + words, 0) } else { 0 }
+    + max(@allowance, 0)
+    + if @checkpoint.is_placed() { max(min(@allowance, 0) + @elapsed + words, 0) } else { 0 }
 }

@@ -99,7 +99,7 @@ test "refuted matches use up a window's allowance" {
   expect search.examine_match(program, state) is none and search.checkpoint.pc != 0
 }
 
-test "a write to a word that was used moves the checkpoint up, and leaves the window as it is" {
+test "a write to a word that was used moves the checkpoint up, and keeps the allowance" {
   var state = State.new([0]), search = Search.new(state)
   _ = next_windows(edit search, state, 3)
   expect search.prepare(state) == 8
@@ -107,6 +107,6 @@ test "a write to a word that was used moves the checkpoint up, and leaves the wi
   search.note_steps(3)
   search.note_write(0, 0, 1)
   (state.pc, state.cells[16]) = (3, 1)
-  expect next_windows(edit search, state, 1) == [(5, 24)] and search.checkpoint.saved == state
-  expect next_windows(edit search, state, 2) == [(16, 40), (32, 128)]
+  expect next_windows(edit search, state, 1) == [(8, 32)] and search.checkpoint.saved == state
+  expect next_windows(edit search, state, 2) == [(22, 88), (44, 176)]
 }

@@ -19,7 +19,7 @@ pub proof fn Search.follows_run(
     before.has_ruled_out(program, 0)
   require @checkpoint.watches_like(before.checkpoint), @elapsed == before.elapsed + steps
   require @checkpoint.tracks(start.after(program, steps).memory())
-  require @elapsed <= @stretch
+  require @elapsed <= @windows.stretch
   require identical(self, Search { ..before, checkpoint: @checkpoint, elapsed: @elapsed })
   require interpreter.has_noted(@checkpoint, before.checkpoint, program, start, steps)
   require steps >= 0, start.keeps_running(program, steps)

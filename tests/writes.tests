@@ -126,11 +126,9 @@ test "a setting that doesn't release a job takes its verdict back until a lap is
   expect job.watch(100_000) == :endless(one_pass)
   job.write(0, 1)
   expect job.watch(0) == :undecided
-
-  // The search's window ends at step 65,535, too soon for a lap. The next one has room for several.
-  expect job.watch(100_000) == :endless(one_pass) and job.steps == 65_535 + one_pass.period
+  expect job.watch(100_000) == :endless(one_pass) and job.steps == 52_771 + one_pass.period
   job.write(0, 2)
-  expect job.watch(100_000) == :endless(one_pass) and job.steps == 65_535 + 2 * one_pass.period
+  expect job.watch(100_000) == :endless(one_pass) and job.steps == 52_771 + 2 * one_pass.period
 }
 
 test "a loop that fits between two writes is found, although it uses their word" {
