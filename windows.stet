@@ -22,10 +22,14 @@ pub type Windows {
   // The window's steps before the checkpoint, and those from there until it's due to move.
   pub readonly passed: Int = 0,
   pub readonly stretch: Length = 1,
-  // This count wraps. It only varies what's done, so that no rhythm of writes always defeats it.
+  // The steps from the last write to the checkpoint, and those between the last two writes.
+  since_write: Int = 0,
+  last_gap: Int = max_period,
+  // These counts wrap. They only vary what's done, so that no rhythm of writes always defeats it.
+  writes: u8 = 0,
   writes_at_matches: u8 = 0,
 }
-  claim 0 <= @passed < @length
+  claim 0 <= @passed < @length and @since_write >= 0 and @last_gap >= 1
 
 pub fn Windows.new() -> Windows { Windows {} }
 
@@ -50,6 +54,9 @@ pub fn Windows.advance(edit self, steps: Int, cause: Cause) -> Int? {
   }
 
   @stretch = @length
+  @since_write = @since_write.checked_add(steps) else too_many_steps()
+  if cause == :write { @allow_for_settling() }
+  if cause != :end_of_stretch { @since_write = 0 }
   if @passed == 0 { passed } else { none }
 }
 
@@ -58,4 +65,20 @@ fn length_of(steps: Int) -> Length { Length.of(steps) else too_many_steps() }
 fn Windows.begin(edit self, length: Length) {
   @passed = 0
   @length = length
+}
+
+// Just after a write, the job may still hold the word's old value, in a state that never comes
+// back. So the checkpoint moves again, just short of halfway to where the next write is expected.
+// If they're two laps apart, that gives the job one lap to settle and one to repeat.
+fn Windows.allow_for_settling(edit self) {
+  require @since_write >= 1
+
+  // One gap may really be two, since a write isn't noticed if it comes before the word's first use.
+  halfway = (min(@since_write, @last_gap) - 1) / 2
+  @last_gap = @since_write
+
+  // A longer lap needs the whole gap. It gets the first, and one in three, in no regular order.
+  is_left_whole = @writes == 0 or @writes.trailing_zeros() % 2 == 1
+  if halfway >= 1 and not is_left_whole { @stretch = min(@stretch, halfway) }
+  @writes +%= 1
 }

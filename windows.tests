@@ -17,3 +17,13 @@ test "a write at a match begins a window of two or three laps, and not always th
     expect windows.advance(3, :write_at_match) == 3 and windows.stretch == length
   }
 }
+
+test "after most writes, the checkpoint moves again halfway through the shorter of two gaps" {
+  var windows = grown()
+
+  // The first gap goes back to the beginning of the search.
+  for (gap, stretch) in [(100, 1024), (200, 99), (60, 1024), (80, 29), (40, 19)] {
+    expect windows.advance(1, :end_of_stretch) is none
+    expect windows.advance(gap - 1, :write) is none and windows.stretch == stretch
+  }
+}
