@@ -27,3 +27,16 @@ pub fn history(length: Int) -> Text {
           store r3, [0]
     """
 }
+
+// Takes the first of that many slots into r1, moves the others up and puts that one last.
+pub fn rotation(slots: Int) -> Text {
+  """
+          load r1, [0]
+          set r2, 1
+    move: load r3, [r2]
+          store r3, [r2 - 1]
+          add r2, r2, 1
+          blt r2, {slots}, move
+          store r1, [r2 - 1]
+    """
+}
