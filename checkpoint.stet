@@ -165,6 +165,12 @@ pub fn Checkpoint.watch(edit self, cell: Size, bits: Bits, state: State) {
   @fingerprint ^= share(address, present, before) ^ share(address, present, bits)
 }
 
+// Whether it's watching at least that many of the cell's low bits.
+pub fn Checkpoint.is_watching(self, cell: Size, bits: Bits) -> Bool {
+  @watched_registers.any(watched => watched.register == cell and 1 <= bits <= watched.bits)
+    or (@watched_bits.get(cell - register_count) is some(watched) and 1 <= bits <= watched)
+}
+
 pub inline fn Checkpoint.note_store(edit self, address: u32, before: u32, after: u32) {
   claim @watches_like(old self)
   claim @written.flags == (old @written.flags).with_item_at(register_count + address, true)
@@ -248,12 +254,6 @@ inline fn word_hash(address: u32, value: u32) -> u64 {
 
 pub spec fn Checkpoint.is_placed(self) -> Bool { @pc != nowhere }
 
-// It's watching at least that many of the cell's low bits.
-pub spec fn Checkpoint.is_watching(self, cell: Int, bits: Bits) -> Bool {
-  (any watched in @watched_registers { watched.register == cell and 1 <= bits <= watched.bits })
-    or (@watched_bits.get(cell - register_count) is some(watched) and 1 <= bits <= watched)
-}
-
 // The cell is a word that it has noted a load or a store of.
 pub spec fn Checkpoint.counts_as_used(self, cell: Int) -> Bool {
   register_count <= cell < @saved.cells.size
@@ -299,6 +299,17 @@ pub spec fn Checkpoint.watches_like(self, other: Checkpoint) -> Bool {
     and @watched_registers == other.watched_registers
     and @watched_bits == other.watched_bits
     and @saved_fingerprint == other.saved_fingerprint
+}
+
+// It's like the earlier one, but may watch more bits.
+pub spec fn Checkpoint.only_watches_more(self, before: Checkpoint) -> Bool {
+  @saved == before.saved
+    and @pc == before.pc
+    and @written == before.written
+    and identical(@loaded, before.loaded)
+    and every cell in 0..@saved.cells.size, bits: Bits {
+      if before.is_watching(cell, bits) { @is_watching(cell, bits) }
+    }
 }
 
 // It's like the earlier one, but for that cell of its saved state, and its fingerprints.

@@ -13,16 +13,16 @@
 // only handles the cells that the lap wrote, since it may take many replays, and most of a memory
 // may be unused.
 
-part proofs/confirm, proofs/refute, proofs/twins
+part survey, proofs/confirm, proofs/refute, proofs/survey, proofs/twins
 
 import ./bits { Bits, agreement, all_bits, common_bits, low_bits_are_masked, same_low_bits }
 import ./checkpoint {
-  begins_with_registers, copy_written, copying_cost, copying_work, match_outside,
+  Checkpoint, begins_with_registers, copy_written, copying_cost, copying_work, match_outside,
 }
 import ./control { controls, counted_within, repeats_after }
 import ./index_set { IndexSet }
 import ./machine {
-  Instruction, Operand, State, Steps, forever_in_step, in_step, no_input, register_count,
+  Instruction, Operand, Register, State, Steps, forever_in_step, in_step, no_input, register_count,
 }
 import ./mark { Mark, blame_is_fair, blames_right, keeps_no_more, lower, result_mark, steady }
 import ./unused { controls_twins, is_twin }
@@ -534,6 +534,7 @@ fn replay(
   :completed(seen)
 }
 
+// A replay or a survey has gone astray, which is proved never to happen.
 pub fn lap_differs() -> never {
   panic("the replay of a lap didn't go the way that the job did")
 }
@@ -551,7 +552,7 @@ fn steering_mark(instruction: Instruction, marks: [Mark]) -> Mark {
 }
 
 // The cell that an instruction writes, and the mark of the value that it puts there.
-fn written_mark(state: State, instruction: Instruction, marks: [Mark]) -> (Size, Mark)? {
+inline fn written_mark(state: State, instruction: Instruction, marks: [Mark]) -> (Size, Mark)? {
   require marks.size == state.cells.size
   require if instruction is :load(_, address) { state.cell_at(address) < marks.size }
   claim never panics

@@ -1,0 +1,248 @@
+// Finds many of the cells that control the job in one run, where a refuted match only names one.
+//
+// A job that rotates a table may match at every tick, and each refutation may have to follow an
+// entry all the way round. A survey marks every written cell, runs the spare machine on from the
+// checkpoint, past the job if need be, and watches each cell whose mark gets to a branch or an
+// address. It decides nothing, and only spares the search some matches that would be refuted.
+
+part of confirm
+
+pub type Survey {
+  // It asks which cells control the job with more than this many bits.
+  pub readonly kept: Bits,
+  pub readonly steps: Int = 0,
+  pub readonly length: Int,
+}
+  claim @kept < all_bits and 0 <= @steps <= @length
+
+pub fn Survey.is_over(self) -> Bool { @steps == @length }
+
+// The bits that a cell's first mark keeps. If lower ones have changed, it asks about those too, and
+// so that cell's mark wins where two of them meet.
+fn kept_in(kept: Bits, start: State, end: State, cell: u32) -> Bits {
+  require cell < start.cells.size == end.cells.size
+
+  min(kept, common_bits(start.cells[cell], end.cells[cell]))
+}
+
+// Turns from the lap between `start` and `end`, which that many bits of some cell have refuted, to
+// a survey of up to `length` steps. A table's other entries are likely to be tested alike.
+pub fn Confirmer.begin_survey(
+  edit self,
+  start: State,
+  end: State,
+  written: IndexSet,
+  bits: Bits,
+  length: Int,
+) -> Survey {
+  require bits >= 1, length >= 1, written.members.size >= register_count
+  require start.cells.size == end.cells.size == written.flags.size == @spare.cells.size
+  claim result.steps == 0 and result.length == length and @is_busy == old @is_busy
+  claim work() == copying_cost(written)
+  claim every program: List<Instruction>, period: Int {
+    if (old self).is_confined_to(start, written) and is_lap(program, start, end, period, written) {
+      @is_confined_to(start, written) and @is_surveying(result.kept, 0, program, start, period)
+    }
+  }
+
+  survey = Survey { kept: bits - 1, length }
+  copy_written(written, start, edit @spare)
+  mark_all(survey.kept, written, start, end, edit @marks)
+  survey
+}
+
+fn mark_all(kept: Bits, written: IndexSet, start: State, end: State, edit marks: List<Mark>) {
+  require start.cells.size == end.cells.size == written.flags.size == marks.size
+  claim marks.size == old marks.size
+  claim every cell, flag in written.flags { flag or marks[cell] == (old marks)[cell] }
+  claim every cell in written.members {
+    marks[cell] == Mark.keeping(kept_in(kept, start, end, cell), cell)
+  }
+
+  for cell in written.members {
+    marks[cell] = Mark.keeping(kept_in(kept, start, end, cell), cell)
+  }
+}
+
+// Takes up to `limit` more of the survey's steps, and returns how many. The job is at `end`.
+pub fn Confirmer.survey_more(
+  edit self,
+  edit survey: Survey,
+  program: [Instruction],
+  edit checkpoint: Checkpoint,
+  end: State,
+  period: ProofOnly<Int>,
+  limit: Int,
+) -> Int {
+  require limit >= 1, @spare.cells.size == end.cells.size == checkpoint.saved.cells.size
+  spec is_ready = (old self).can_survey(old survey, program, old checkpoint, end, period)
+  claim never panics except [lap_differs]
+  claim if is_ready { lap_differs never called }
+  claim if is_ready { @can_survey(survey, program, checkpoint, end, period) }
+  claim checkpoint.only_watches_more(old checkpoint) and @is_busy == old @is_busy
+  claim work() == result == survey.steps - old survey.steps and survey.length <= old survey.length
+  claim 0 <= result <= limit and (result >= 1 or survey.is_over())
+
+  var taken = 0
+  while taken < limit and not survey.is_over() {
+    invariant if is_ready { @can_survey(survey, program, checkpoint, end, period) }
+    invariant checkpoint.only_watches_more(old checkpoint) and @spare.cells.size == end.cells.size
+    invariant work() == taken == survey.steps - old survey.steps and 0 <= taken <= limit
+    decreases limit - taken
+
+    if @survey_step(survey, program, edit checkpoint, end, period) {
+      survey.steps += 1
+      taken += 1
+    } else {
+      survey.length = survey.steps
+      break
+    }
+  }
+
+  taken
+}
+
+// Returns false if the survey can't take another step.
+inline fn Confirmer.survey_step(
+  edit self,
+  survey: Survey,
+  program: [Instruction],
+  edit checkpoint: Checkpoint,
+  end: State,
+  period: ProofOnly<Int>,
+) -> Bool {
+  require @spare.cells.size == end.cells.size == checkpoint.saved.cells.size
+  spec start = (old checkpoint).saved
+  spec is_ready = (old self).can_survey(survey, program, old checkpoint, end, period)
+  claim never panics except [lap_differs]
+  claim if is_ready { lap_differs never called }
+  claim if is_ready {
+    watches_rightly(checkpoint, program, end, period)
+      and @is_confined_to(start, checkpoint.written)
+      and @is_surveying(survey.kept, survey.steps + Int(result), program, start, period)
+  }
+
+  claim checkpoint.only_watches_more(old checkpoint) and @is_busy == old @is_busy
+  claim work() == Int(result) and @spare.cells.size == end.cells.size
+
+  if @spare.stop(program) is not none { return false }
+  instruction = program[@spare.pc]
+  spec before = @marks
+  proof if is_ready {
+    steering_origins_control(program, start, period, survey.kept, survey.steps, @marks)
+  }
+
+  learn(survey.kept, instruction, edit @marks, edit checkpoint, end)
+  proof if is_ready {
+    forgetting_is_right(program, start, period, survey.kept, survey.steps, before, @marks)
+  }
+
+  if not stays_within(checkpoint, @spare, instruction) { return false }
+
+  spec next = next_marks(program, @spare, @marks)
+  proof if is_ready {
+    survey_stays_right(program, start, period, survey.kept, survey.steps, @marks)
+  }
+
+  if written_mark(@spare, instruction, @marks) is some((cell, mark)) { @marks[cell] = mark }
+  prove @marks == next
+  @spare.step(program, no_input)
+  true
+}
+
+// Watches the origins of what steers an instruction, and drops marks that are no more use.
+inline fn learn(
+  kept: Bits,
+  instruction: Instruction,
+  edit marks: List<Mark>,
+  edit checkpoint: Checkpoint,
+  end: State,
+) {
+  require marks.size == end.cells.size == checkpoint.saved.cells.size
+  claim if every register in 0..register_count {
+    fits((old marks)[register], kept, (old checkpoint).saved, end)
+  } {
+    lap_differs never called
+  }
+
+  claim only_forgets(marks, old marks) and not steering_mark(instruction, marks).varies()
+  claim checkpoint.only_watches_more(old checkpoint)
+  claim if (old checkpoint).tracks(end.memory()) { checkpoint.tracks(end.memory()) }
+  claim every cell in 0..marks.size, bits: Bits {
+    if checkpoint.is_watching(cell, bits) and not (old checkpoint).is_watching(cell, bits) {
+      any register in 0..register_count {
+        is_steered_by(instruction, register)
+          and blames((old marks)[register], kept, checkpoint.saved, end, cell, bits)
+      }
+    }
+  }
+
+  match instruction {
+    :load(_, x) | :store(_, x) | :jump(x) => if x.register is some(base) {
+      blame(kept, base, edit marks, edit checkpoint, end)
+    }
+    :branch(_, left, x, _) => {
+      blame(kept, left, edit marks, edit checkpoint, end)
+      if x.register is some(right) { blame(kept, right, edit marks, edit checkpoint, end) }
+    }
+    // A result has just one origin, which shouldn't be one that's been found already.
+    :compute(_, _, left, x) => if x.register is some(right)
+        and marks[left].varies()
+        and marks[right].varies() {
+      if is_found(kept, marks[left], checkpoint, end) {
+        marks[left] = steady
+      } else if is_found(kept, marks[right], checkpoint, end) {
+        marks[right] = steady
+      }
+    }
+    :set(_, _) | :read(_) | :halt => {}
+  }
+}
+
+inline fn blame(
+  kept: Bits,
+  register: Register,
+  edit marks: List<Mark>,
+  edit checkpoint: Checkpoint,
+  end: State,
+) {
+  if not marks[register].varies() { return }
+  mark = replace(edit marks[register], steady)
+  bits = Bits.of(kept_by_origin(kept, mark, checkpoint.saved, end) + mark.span) else lap_differs()
+  checkpoint.watch(mark.origin, bits, end)
+}
+
+fn is_found(kept: Bits, mark: Mark, checkpoint: Checkpoint, end: State) -> Bool {
+  checkpoint.is_watching(mark.origin, kept_by_origin(kept, mark, checkpoint.saved, end) + 1)
+}
+
+fn kept_by_origin(kept: Bits, mark: Mark, start: State, end: State) -> Bits {
+  if mark.origin >= start.cells.size { lap_differs() }
+  kept_in(kept, start, end, mark.origin)
+}
+
+// Only the written words of the spare machine are ever put back. And the caller may change a word
+// that the job hasn't used, so nothing that's learned may depend on one.
+inline fn stays_within(checkpoint: Checkpoint, state: State, instruction: Instruction) -> Bool {
+  match instruction {
+    :load(_, address) => checkpoint.has_used(state.value(address))
+    :store(_, address) => checkpoint.written.flags[state.cell_at(address)]
+    else => true
+  }
+}
+
+// The claims are written in terms of this definition, which is never compiled.
+
+// The spare machine has taken that many steps, in the lap's own words, and its marks are right.
+pub spec fn Confirmer.is_surveying(
+  self,
+  kept: Bits,
+  steps: Int,
+  program: [Instruction],
+  start: State,
+  period: Int,
+) -> Bool {
+  @spare == start.after(program, steps)
+    and uses_no_more(program, start, period, steps)
+    and survey_is_right(program, start, period, kept, steps, @marks)
+}
