@@ -4,7 +4,8 @@
 //
 // The search doesn't have to know in advance which cells are counters. A new checkpoint watches no
 // cell, so it matches as soon as its instruction comes round again. Each match that's refuted names
-// some low bits of a cell that do steer the job, and those are watched from then on.
+// some low bits of a cell that do steer the job, and those are watched from then on. If that
+// gets costly, a survey looks for many such cells at once (survey.stet).
 //
 // The caller may change a word at any time. If the job hasn't used it since the checkpoint, it
 // might as well have held the new value all along, and all that the search has learned still holds.
@@ -14,7 +15,7 @@ part proofs/search
 
 import ./bits { Bits }
 import ./checkpoint { Checkpoint, copying_cost }
-import ./confirm { Confirmer, Lap }
+import ./confirm { Confirmer, Lap, Survey, max_period }
 import ./control { has_period, repeats_after }
 import ./interpreter
 import ./machine { Instruction, State, register_count }
@@ -33,10 +34,13 @@ pub type Search {
   // The steps since the checkpoint, and why it will next move.
   elapsed: Int = 0,
   cause: Cause = :end_of_stretch,
-  // The work that's left for this window's matches, whichever of its checkpoints they're with.
-  allowance: Int = 0,
   // What `elapsed` was at the last match that had any allowance.
   matched_at: Int = 0,
+  // The work that's left for this window's matches, whichever of its checkpoints they're with.
+  allowance: Int = 0,
+  // The work of the replays since the checkpoint, or since its last survey.
+  replayed: Int = 0,
+  survey: Survey? = none,
 }
 
 pub fn Search.new(state: State) -> Search {
@@ -55,10 +59,12 @@ fn Search.begin_stretch(edit self) {
   @elapsed = 0
   @cause = :end_of_stretch
   @matched_at = 0
+  @replayed = 0
 }
 
 fn Search.drop_checkpoint(edit self) {
   if @is_examining() { @confirmer.clear(@checkpoint.written) }
+  @survey = none
   @checkpoint.lift()
 }
 
@@ -176,8 +182,10 @@ pub fn Search.examine(edit self, program: [Instruction], state: State, limit: In
 
   claim if is_ready { result.0 + @credit() <= (old self).credit() }
   claim confirm.work() == result.0
-  claim 0 <= result.0 <= limit + copying_cost((old @checkpoint).written)
+  claim 0 <= result.0 <= limit + 2 * copying_cost((old @checkpoint).written)
   claim if is_ready { result.0 >= 1 or not @is_examining() }
+
+  if @survey is not none { return (@survey_more(program, state, limit), none) }
 
   allowed = @allowance
   outcome = @confirmer.resume(
@@ -190,7 +198,12 @@ pub fn Search.examine(edit self, program: [Instruction], state: State, limit: In
     edit @allowance,
   )
   work = allowed - @allowance
+  @replayed += work
   finding = outcome else return (work, none)
+  if finding is :steered_by(cell, bits) and @is_survey_due(cell) {
+    @checkpoint.watch(cell, bits, state)
+    return (work + @begin_survey(state, bits), none)
+  }
 
   @confirmer.clear(@checkpoint.written)
   match finding {
@@ -217,19 +230,63 @@ pub fn Search.examine(edit self, program: [Instruction], state: State, limit: In
   (work, none)
 }
 
+// A few refutations cost less than a survey would, and only memory has room for many.
+fn Search.is_survey_due(self, refuted_by: Size) -> Bool {
+  refuted_by >= register_count
+    and @replayed > 2 * @elapsed
+    and @allowance > copying_cost(@checkpoint.written)
+}
+
+// A survey gets twice the work of the replays that led to it, so each reaches further than the
+// last. Returns the work of beginning it.
+fn Search.begin_survey(edit self, state: State, bits: Bits) -> Int {
+  work = copying_cost(@checkpoint.written)
+  @allowance -= work
+  length = if @replayed <= @allowance / 2 { 2 * @replayed } else { @allowance }
+  @survey = @confirmer.begin_survey(@checkpoint.saved, state, @checkpoint.written, bits, length)
+  @replayed = 0
+  work
+}
+
+// Takes up to `limit` of the survey's steps, and returns how many.
+fn Search.survey_more(edit self, program: [Instruction], state: State, limit: Int) -> Int {
+  require @survey is not none
+
+  var survey = @survey.take() else never
+  steps = @confirmer.survey_more(
+    edit survey,
+    program,
+    edit @checkpoint,
+    state,
+    proof_only(@elapsed),
+    limit,
+  )
+  @allowance -= steps
+  if survey.is_over() { @confirmer.clear(@checkpoint.written) } else { @survey = survey }
+  steps
+}
+
 // The claims are written in terms of these definitions, which are never compiled.
 
 // The machine has run from the checkpoint to this state, and each watched bit controls it there.
 pub spec fn Search.follows(self, program: [Instruction], state: State) -> Bool {
   saved = @checkpoint.saved
   Int(@cause != :end_of_stretch) <= @elapsed <= @windows.stretch
+    and 0 <= @replayed <= 6 * max_period
+    and @replayed + @allowance <= 4 * max_period
     and @confirmer.is_confined_to(saved, @checkpoint.written)
     and (if @is_examining() {
       @checkpoint.is_placed()
-        and @confirmer.is_confirming(program, saved, @elapsed, @checkpoint.written)
-        and @confirmer.is_paid_from(@allowance, @checkpoint.written)
+        and if @survey is some(survey) {
+          @confirmer.is_surveying(survey.kept, survey.steps, program, saved, @elapsed)
+            and survey.length - survey.steps <= @allowance
+            and not @checkpoint.is_back_at(state)
+        } else {
+          @confirmer.is_confirming(program, saved, @elapsed, @checkpoint.written)
+            and @confirmer.is_paid_from(@allowance, @checkpoint.written)
+        }
     } else {
-      @confirmer.is_clear()
+      @confirmer.is_clear() and @survey is none
     })
     and @checkpoint.tracks(state.memory())
     and if @checkpoint.is_placed() {

@@ -76,7 +76,9 @@ proof fn Search.follows_write(
   claim @has_ruled_out(program, Int(@is_examining()))
 
   unused.steps_survive(program, saved, cell, value, @elapsed)
-  if @is_examining() {
+  if @survey is some(survey) {
+    @confirmer.survey_survives(before.confirmer, survey, program, saved, @elapsed, cell, value)
+  } else if @is_examining() {
     @confirmer.survives(
       before.confirmer, program, saved, @elapsed, @checkpoint.written, cell, value,
     )

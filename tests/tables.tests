@@ -6,7 +6,7 @@ import ./jobs { rotation, watch_until }
 import ./model { Model }
 import ./verdicts { check_loop }
 
-// Each tests the entry in r1, and may keep a count or a log in words 200 and 201.
+// Each tests the entry in r1, and may keep a count or a log in the two words after the table.
 const entry_tests: List<Text> = [
   "beq r1, -1, 99",
   "and r4, r1, 0xf00\nbeq r4, 1, 99",
@@ -14,7 +14,7 @@ const entry_tests: List<Text> = [
   "shr r4, r1, 11\nand r4, r4, 1\nbeq r4, 2, 99",
   "xor r6, r6, r1\nbeq r6, -1, 99",
   "load r4, [1]\nadd r4, r4, r1\nbeq r4, -1, 99",
-  "beq r1, 0, tick\nload r6, [200]\nadd r6, r6, 1\nstore r6, [200]\nstore r5, [201]",
+  "beq r1, 0, tick\nload r6, [end]\nadd r6, r6, 1\nstore r6, [end]\nstore r5, [log]",
 ]
 
 fn backward_rotation(slots: Int) -> Text {
@@ -50,13 +50,14 @@ fn any_table(edit rng: Rng, slots: Size) -> List<u32> {
   })
 }
 
-fn any_rotating_model(edit rng: Rng, most_slots: Int) -> Model {
+pub fn any_rotating_model(edit rng: Rng, most_slots: Int) -> Model {
   slots = 2 + rng.below(most_slots - 1)
   count = if rng.chance(0.5) { "add r5, r5, 1" } else { "" }
   turn = if rng.chance(0.5) { rotation(slots) } else { backward_rotation(slots) }
-  entry_test = entry_tests[rng.below(entry_tests.size)]
+  entry_test =
+    entry_tests[rng.below(entry_tests.size)].replace("end", "{slots}").replace("log", "{slots + 1}")
   var memory = any_table(edit rng, slots)
-  memory.grow_to(202, 0)
+  memory.grow_by(2, 0)
   Model { program: witness.assemble("tick: {turn}\n{count}\n{entry_test}\njump tick"), memory }
 }
 
