@@ -1,0 +1,44 @@
+// Checks that the time of a feed goes by the bytes that it's given, however many are queued.
+
+import witness { Job }
+
+const mib = 1 << 20
+
+// No piece that's timed has over 64 KiB, and so it needs a small part of this.
+const time_limit = 50ms
+
+// The machine may hold up any one call, so a feed is only too slow if it's so in each of these.
+const attempts = 3
+
+data TooSlow { name: Text, took: Duration }
+
+// The job is fed `queued` bytes at once, and then pieces of these sizes.
+data Case { name: Str, queued: Size = 0, pieces: List<Size> }
+
+fn Case.time_each_piece(self) -> List<Duration> {
+  bytes = List.filled(max(@queued, mib), u8(1))
+  var job = Job.new(witness.assemble("read r1\njump 0"), [])
+  job.feed(bytes[..@queued])
+  @pieces.map(size => {
+    start = Clock.monotonic()
+    job.feed(bytes[..size])
+    Clock.monotonic() - start
+  })
+}
+
+fn Case.check(self) {
+  var best = @time_each_piece()
+  for _ in 1..attempts {
+    if best.all(took => took < time_limit) { break }
+    for at, took in @time_each_piece() { best[at] = min(best[at], took) }
+  }
+
+  took = best.max() else panic("a case needs a piece")
+  if took >= time_limit { fail TooSlow { name: @name, took } }
+  Console.print("{@name}: {took} at most")
+}
+
+fn main() {
+  Case { name: "one more byte", queued: 512 * mib, pieces: [1] }.check()
+  Case { name: "pieces of 64 KiB", pieces: List<Size>.filled(8193, 1 << 16) }.check()
+}
