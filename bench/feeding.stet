@@ -1,5 +1,6 @@
 // Checks that the time of a feed goes by the bytes that it's given, however many are queued.
 
+import random
 import witness { Job }
 
 const mib = 1 << 20
@@ -12,14 +13,16 @@ const attempts = 3
 
 data TooSlow { name: Text, took: Duration }
 
-// The job is fed `queued` bytes at once, and then pieces of these sizes.
-data Case { name: Str, queued: Size = 0, pieces: List<Size> }
+// The job is fed `queued` bytes at once, and then pieces of these sizes. It takes some steps
+// before each.
+data Case { name: Str, queued: Size = 0, pieces: List<Size>, steps: Int = 0 }
 
 fn Case.time_each_piece(self) -> List<Duration> {
   bytes = List.filled(max(@queued, mib), u8(1))
   var job = Job.new(witness.assemble("read r1\njump 0"), [])
   job.feed(bytes[..@queued])
   @pieces.map(size => {
+    _ = job.watch(@steps)
     start = Clock.monotonic()
     job.feed(bytes[..size])
     Clock.monotonic() - start
@@ -39,6 +42,10 @@ fn Case.check(self) {
 }
 
 fn main() {
+  // The queue goes through every size up to about 400 MiB, while the job reads from its front.
+  var rng = random.new(1)
+  pieces = List<Size>.filled_by(100_000, _ => rng.below(2 << rng.below(16)))
+  Case { name: "pieces of any size", pieces, steps: 10 }.check()
   Case { name: "one more byte", queued: 512 * mib, pieces: [1] }.check()
   Case { name: "pieces of 64 KiB", pieces: List<Size>.filled(8193, 1 << 16) }.check()
 }
