@@ -10,6 +10,7 @@ import ./bits { Bits, same_low_bits }
 import ./checkpoint { copying_cost }
 import ./confirm { Aside, Lap, is_increasing, never_reads, reads_within }
 import ./control { controls, has_period }
+import ./inbox { Inbox }
 import ./interpreter { Decoded }
 import ./machine { Machine, State, Steps, forever_in_step, register_count }
 import ./search { Search }
@@ -81,7 +82,7 @@ pub type Job {
   program: List<Instruction>,
   code: List<Decoded>,
   state: State,
-  inbox: Deque<u8> = Deque(),
+  inbox: Inbox = Inbox.new(),
   search: Search,
   // Once a lap is confirmed the job is run no further, unless it's waiting and gets input, or
   // the caller changes a word that the lap uses.
@@ -141,7 +142,7 @@ pub fn Job.feed(edit self, bytes: [u8]) {
     @standing_verdict() == (old self).standing_verdict()
   }
 
-  for byte in bytes { @inbox.push_back(byte) }
+  for byte in bytes { @inbox.push(byte) }
 }
 
 // Puts a value in a word of the job's memory. If that changes a word which the job's loop loads or
@@ -336,7 +337,7 @@ inline fn Job.run(edit self, max_steps: Int) -> Int {
   claim @search.checkpoint.words_written() <= (old @search).checkpoint.words_written() + result
 
   limit = min(max_steps, @search.prepare(@state))
-  if @state.is_reading(@program) and @inbox.pop_front() is some(byte) {
+  if @state.is_reading(@program) and @inbox.pop() is some(byte) {
     @state.step(@program, byte)
     @search.note_steps(1)
     @search.note_input(@inbox.is_empty())
@@ -403,7 +404,7 @@ internal spec fn Job.credit(self) -> Int { @search.credit() }
 // The steps that a call has taken or replayed, and the copying that it has done. A step that uses
 // up a byte is a plain one, so `confirm.work` has it already.
 spec fn Job.work_since(self, before: Job) -> Int {
-  confirm.work() + (@steps - before.steps) - (before.inbox.size - @inbox.size)
+  confirm.work() + (@steps - before.steps) - (before.inbox.items().size - @inbox.items().size)
 }
 
 // The verdict of endless or waiting that has been given, unless input may since have released it.
