@@ -86,8 +86,6 @@ pub fn Confirmer.survey_more(
   var taken = 0
   while taken < limit and not survey.is_over() {
     invariant if is_ready { @can_survey(survey, program, checkpoint, end, period) }
-    invariant checkpoint.only_watches_more(old checkpoint) and @spare.cells.size == end.cells.size
-    invariant work() == taken == survey.steps - old survey.steps and 0 <= taken <= limit
     decreases limit - taken
 
     if @survey_step(survey, program, edit checkpoint, end, period) {

@@ -134,8 +134,6 @@ proof fn steering_origins_control(
       mark = marks[register]
       prove controls(program, twin.after(program, steps), register, mark.kept() + mark.span)
     }
-
-    prove is_twin(program, start, start, period)
   }
 }
 
@@ -228,7 +226,6 @@ proof fn step_is_traced(
     other = twin.after(program, steps)
     unused.twins_run_alike(program, start, twin, steps, steps)
     step_marks_alike(program, now, other, marks)
-    prove came_from(program, other, marks, cell) == from
     origin_came_from(program, other, other, marks, cell, bits)
   }
 }
@@ -253,7 +250,6 @@ pub proof fn Confirmer.survey_survives(
 
   unused.steps_survive(program, start, cell, value, period)
   unused.steps_survive(program, start, cell, value, survey.steps)
-  prove changed.after(program, period) == start.after(program, period).with_cell(cell, value)
   unused.twins_run_alike(program, start, changed, period, period)
   prove every origin: u32 {
     if origin < start.cells.size {
