@@ -1,8 +1,5 @@
 # Notes
 
-## Open questions
-- Should a loop be found if, in every lap, the caller changes a word that the loop itself loads or stores? Today it stays undecided until a lap and its replay are left alone, since a lap that such a write cut across says nothing sure of the job (rules 1, 5 and 10). Where that word controls nothing, a verdict would be possible, but it would have to set aside words and registers that the job itself never changes.
-
 ## Rules that must always hold
 1. A job that would finish, by halting or by a fault, is never declared endless. Nor is it declared waiting, if it would finish with the input that it has. That goes by its memory as it is now, with all the caller's writes.
 2. Matching fingerprints never decide anything by themselves. The actual contents of all that may have changed are compared first.
@@ -18,14 +15,15 @@
 
 ## Other rules
 - Once a job is declared endless, `watch` repeats that verdict and runs it no further. A waiting job is likewise left where it is until it's fed. But a write that changes a word which the loop loads or stores takes either verdict back, even if that word was set aside, and the job then runs on.
-- A write that changes a word which the job has loaded or stored since the search's checkpoint drops any replay, and the checkpoint moves up to the job. The search's windows still end at the same steps. Any other write leaves the search as it is.
+- A write that changes a word which the job has loaded or stored since the search's checkpoint drops any replay, and the checkpoint moves up to the job. Any other write leaves the search as it is.
+- Such a write at the very step of a replay counts as coming during it, even if the replay has ended, with a verdict or without. With shorter calls it wouldn't have ended (rule 9). The search then begins again with loops of about that lap's length.
 - `halt` and an instruction that faults aren't counted as steps, and the job stays at them. Running past the last instruction is a fault.
 - Bits control a job by README.md's table alone, even where the outcome can't change, as after a multiplication by zero.
 - A register or word counts as changing if it's worked out from bits that change, even if its own value hasn't changed yet, and never will. If its low bits control the job, it's set aside in part.
 - A register or word may keep more bits than control the job, if those are the same after every period too.
 - A loop that polls for input with a countdown is undecided, and not waiting, since it may finish with no new input.
 - A loop that reads input is undecided for as long as it has some queued.
-- A job takes no steps while a lap is being replayed, even if it's fed meanwhile. `restart_search` drops that replay too.
+- A job takes no steps while a lap is being replayed or the job surveyed, even if it's fed meanwhile. `restart_search` drops that work too.
 - A call that has taken its `max_steps` goes on with a replay, for as long as its budget lasts.
 - The search begins again with short loops whenever the job reads the last byte that it was fed.
 - Memory of over 2^30 words, a program of 2^32 instructions or more, and a negative `max_steps` are the caller's mistakes, and panic.

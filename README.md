@@ -33,7 +33,7 @@ That prints `endless, with a period of 3 steps`. demo/main.stet has three publis
 | `job.watch(max_steps)` | Runs the job until there's a verdict, or the steps or the call's budget run out. Call it again to carry on. |
 | `job.feed(bytes)` | Queues input for the job to read. |
 | `job.write(address, value)` | Puts a value in a word of the job's memory, or fails with `BadAddress { address }` if there's no such word. |
-| `job.restart_search()` | Looks for short loops again. Use it on a job that has run for hours and may only just have got stuck. |
+| `job.restart_search()` | Looks for short loops again. Use it on a job that has run for hours and may only just have got stuck. It loses the progress on long loops. |
 | `job.steps`, `job.pc()`, `job.registers()`, `job.memory()` | Show how far the job has got. |
 
 | Verdict | What it means |
@@ -46,16 +46,23 @@ That prints `endless, with a period of 3 steps`. demo/main.stet has three publis
 A loop has three lists. `registers_set_aside` and `addresses_set_aside` are set aside whole. Each item of `set_aside_in_part` has a `place`, such as `:register(1)` or `:address(16)`, and the number of low bits that it keeps, `kept_bits`, from 1 to 31. Registers come first, and then addresses, each in order. If all that changes can be set aside whole, it is, and the third list is empty. Otherwise a counter that controls nothing may be listed in either way.
 
 ## Writing to a job's memory
-`job.write` may come before the first call of `watch` or between any two, whatever the last one returned. The memory shows the value at once. A write isn't a step, and doesn't restart the search. One that's refused, or whose value the word already holds, changes nothing at all.
+`job.write` may come before the first call of `watch` or between any two, whatever the last one returned. The memory shows the value at once. A write isn't a step. One that's refused, or whose value the word already holds, changes nothing at all.
 
 - **A word that the job never loads or stores** can be written as often as you like, say with the time of your last look. That changes neither the verdicts nor their steps.
-- **A verdict goes by the memory as it is.** If you change a word that the loop loads or stores, a verdict of endless or waiting is taken back, and `watch` runs the job on. It may now finish. If it's still stuck, that's found afresh, which can take as long as for any loop that begins so late. Call `restart_search` to look for short loops at once.
-- **A loop is only confirmed from a lap that was left alone.** From the lap's first use of a word to the end of its replay, you mustn't change that word. So if you change a word that a long loop uses before every short call, the job stays undecided, even if that word controls nothing.
+- **A verdict goes by the memory as it is.** If you change a word that the loop loads or stores, a verdict of endless or waiting is taken back, and `watch` runs the job on. It may now finish. If it stays in the same loop, that's found again within about ten times the steps that it would take after `restart_search`, however many verdicts came before.
+- **Occasional writes don't hide a loop that they don't alter.** It's found within about ten times the steps that it takes with none, so long as at least two whole laps pass between them, and none comes at the step of a replay. If the job tests a copy of the word, it has to have replaced the old value before it's halfway to the next write.
 
 A write takes a few nanoseconds, however large the memory is. One that drops a replay makes one pass over the words that the job has written, as a short call may.
 
+## Limits
+- **A heartbeat can hide a loop.** A job stays undecided while you change a word that its loop uses during every lap, or during every replay, even if that word controls nothing.
+- **Any shifted history may take time as the square of its length,** with a counter in it or not. That includes a rotating table whose entries differ in bits that don't control the job.
+- **Regular restarts hide a long loop,** since `restart_search` loses the progress on it.
+- **The lists go by the lap that was confirmed.** A flag that was set once, in that lap, may be listed, whole or in part, though it never changes again.
+- **A counter that's tested by `rem` 1000 controls with all its bits,** so the job is undecided until it wraps. See "Which bits control a job".
+
 ## Short calls
-A short call comes back soon, however long the job has run and however long its loop is. A call's *budget* is **15 times its `max_steps`**, counting 1 for each step that the job takes, each step that's replayed, each word that's copied and each copy of the registers. There's one exception: a call may also make a fixed number of passes over the registers and the words that the job has written, and sort those that are set aside.
+A short call comes back soon, however long the job has run and however long its loop is. A call's *budget* is **15 times its `max_steps`**, counting 1 for each step that the job takes, each step that's replayed or surveyed, each word that's copied and each copy of the registers. There's one exception: a call may also make a fixed number of passes over the registers and the words that the job has written, and sort those that are set aside.
 
 A call that has used up its budget returns undecided, even if the job has taken fewer than `max_steps`, or none. Later calls carry the work on, and `feed`, `write` and `restart_search` may come between any two of them. If the job gets all of its input at the start and the same writes at the same steps, and the search isn't restarted, the sizes of the calls change neither its verdict nor the `job.steps` at which that comes.
 
@@ -92,11 +99,12 @@ All 32 bits count in what's compared, in an address and in the target of a jump.
 So a counter that's tested by `rem` 1000, by its high bits, or as the last argument of `and` controls with all its bits. Such a job is undecided until the counter wraps.
 
 ## How it works
-1. **Search** (search.stet). By Brent's method, the machine is compared with one checkpoint, which moves up to it after windows of steps that double.
+1. **Search** (search.stet, windows.stet). By Brent's method, the machine is compared with one checkpoint, which moves up to it after windows of steps that double.
 2. **Match** (checkpoint.stet). Only the low bits that are watched in each cell are compared: memory by a fingerprint that each store updates, and registers directly. A new checkpoint watches none. It also notes which words are stored to. The others are still as it saved them, so they're never copied or compared.
 3. **Confirm** (confirm.stet). On a match, the actual contents of the registers and of every word that was stored to are compared. The lap is replayed on a spare machine, over as many calls as it takes, while the job stays where it is. Each value that differs is followed, from its lowest changed bit up, through every copy and calculation (mark.stet). If such a bit reaches a branch or an address, the bits that it came from are watched from then on, and the search goes on. If none ever can, the loop is confirmed. If its branches or addresses were made from the bits that are kept, it's replayed without them, to see whether it needs them.
+4. **Survey** (survey.stet). If refuting matches gets costly, as when a table rotates, the spare machine runs on from the checkpoint with every written cell marked. Each cell whose mark reaches a branch or an address is watched, so one run does the work of many refutations.
 
-The checkpoint also notes which words are loaded (loads.stet). If the caller changes a word that hasn't been loaded or stored since then, it's changed in the checkpoint and the spare machine too, as if it had held that value all along. Otherwise the checkpoint moves up to the job, and its window goes on.
+The checkpoint also notes which words are loaded (loads.stet). If the caller changes a word that hasn't been loaded or stored since then, it's changed in the checkpoint and the spare machine too, as if it had held that value all along. Otherwise the checkpoint moves up to the job, and keeps what's left of its window's allowance for replays. After most such writes it moves again halfway to the next, by when the job should have taken up the new value. A write at the step of a replay or a verdict begins a new window, of two or three laps.
 
 ## What's proved
 The proofs compare a job with the *plain machine* of machine.stet, which takes one step at a time and which nobody watches. They hold for every program, memory and input, and for calls in any order. The claims are in witness.stet and proved.stet.
@@ -127,9 +135,9 @@ None of this supposes that fingerprints never collide. Before each verdict of en
 - A call's work is at most its budget, and two more copies of the registers and the written words. Those words are counted as the ones written since the checkpoint when the call began, and one more for each step that it took.
 - Calls of `watch(1)` always come to the job's next step or to a verdict in the end.
 - `feed`, `write` and `restart_search` take no steps, and replay none.
-- Over a job's life, replaying laps and copying the machine cost at most 14 times its steps.
+- Over a job's life, replays, surveys and copying the machine cost at most 14 times its steps.
 
-These bounds are on a count, and not on time. They count steps, replayed steps, and the search's copies of the registers and the written words. They leave out all other work, such as comparing and sorting those words, and wouldn't notice a pass over the whole memory. So it's only tested, by timing, that a short call or a write comes back soon.
+These bounds are on a count, and not on time. They count steps, replayed and surveyed steps, and the search's copies of the registers and the written words. They leave out all other work, such as comparing and sorting those words, and wouldn't notice a pass over the whole memory. So it's only tested, by timing, that a short call, a write or a feed comes back soon.
 
 **Where the proofs stop.** They take machine.stet and control.stet as the definitions, so a slip in what an instruction does, or in the table, would be in the claims too. They begin at a list of `Instruction`s, and not at its text.
 
@@ -141,7 +149,7 @@ These are tested on generated programs with 4 to 100,000 words of memory, mostly
 - Memory that a job never uses changes neither its verdicts nor the steps at which they come, and nor does writing to it.
 - machine.stet does what "The machine" says above, and the period that control.stet defines is the model's.
 
-The assembler is tested by examples, and by reading back generated programs. Only examples test how soon a loop is found, that it's found again after a write, that the lists have nothing needless in them and keep as many bits as they should, and a real collision of two fingerprints. test/importer.sh checks that another project can add the package, and prove and run the example above. test/unused_memory.stet times four jobs on a 256 MiB machine, to check that unused memory doesn't slow the watching, and it times a million writes there. test/short_calls.sh times four jobs in calls of 1,000: two for their longest call, and two with millions of written words for their total.
+The assembler is tested by examples, and by reading back generated programs. How soon a loop is found is tested on fixed draws of stuck jobs with writes (tests/settings.tests) and of rotating tables (tests/tables.tests), and otherwise by examples. Only examples test that the lists have nothing needless in them and keep as many bits as they should, and a real collision of two fingerprints. test/importer.sh checks that another project can add the package, and prove and run the example above. test/unused_memory.stet times four jobs on a 256 MiB machine, to check that unused memory doesn't slow the watching, and it times a million writes there. test/short_calls.sh times four jobs in calls of 1,000: two for their longest call, and two with millions of written words for their total. test/schedules.sh runs rotating schedules of up to 3,600 slots, and test/feeding.sh times feeds with up to 512 MiB queued.
 
 The limits on the arguments of `Job.new` and `watch` are checked on every call, and panic. No test breaks them, or runs a machine of the largest size.
 
@@ -158,8 +166,10 @@ bench/main.stet times several jobs. On one core of a shared Xeon:
 | A loop with 16 million words that each keep one bit | 492 million | 3.2 s |
 
 - A loop is usually confirmed within about three times its period or the steps that led up to it, whichever is more.
+- A job that rotates a table and tests its entries is found within ten periods. A schedule of 3,600 slots with one entry took 2.3 periods and 4 s, and one of 10,000 slots took 34 s.
+- A feed takes time by the bytes that it's given, and never moves those that are queued, apart from the last 64 KiB. Now and then it moves a list with an entry for each 64 KiB.
 - Calls of 1,000 take about as long in all as one long call. With a lap of 200 million steps, the longest of them took 0.3 ms. With 16 million words to set aside, the one that lists and sorts them took 0.6 s.
 - Over a whole job, the work of replays is kept in proportion to its steps, and a loop that's costly to confirm is put off. The worst program that was tried ran about 25 times slower than usual.
-- A loop that passes a counter's high bits along a history of n words takes n replays, so its time grows as the square of n. With 30,000 words, its verdict came after two billion steps and 88 s, though no call of 1,000 took over 1 ms.
+- A loop that passes a counter's high bits along a history of n words takes n replays. With 30,000 words, its verdict came after two billion steps and 88 s, though no call of 1,000 took over 1 ms.
 - Noting the loads takes two bits for each word. It costs most jobs about 5% of their time, and one that does little but load about 18%.
 - A job takes five times the size of its memory. That grows to about seven times if a loop writes every word, and about ten if every word is set aside.
