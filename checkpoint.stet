@@ -165,10 +165,16 @@ pub fn Checkpoint.watch(edit self, cell: Size, bits: Bits, state: State) {
   @fingerprint ^= share(address, present, before) ^ share(address, present, bits)
 }
 
-// Whether it's watching at least that many of the cell's low bits.
-pub fn Checkpoint.is_watching(self, cell: Size, bits: Bits) -> Bool {
-  @watched_registers.any(watched => watched.register == cell and 1 <= bits <= watched.bits)
-    or (@watched_bits.get(cell - register_count) is some(watched) and 1 <= bits <= watched)
+// How many of the cell's low bits it's watching.
+pub fn Checkpoint.bits_watched_in(self, cell: Size) -> Bits {
+  if cell >= register_count { return @watched_bits[cell - register_count] }
+
+  var most: Bits = 0
+  for watched in @watched_registers {
+    if watched.register == cell { most = max(most, watched.bits) }
+  }
+
+  most
 }
 
 pub inline fn Checkpoint.note_store(edit self, address: u32, before: u32, after: u32) {
@@ -253,6 +259,12 @@ inline fn word_hash(address: u32, value: u32) -> u64 {
 // The claims are written in terms of these definitions, which are never compiled.
 
 pub spec fn Checkpoint.is_placed(self) -> Bool { @pc != nowhere }
+
+// It's watching at least that many of the cell's low bits.
+pub spec fn Checkpoint.is_watching(self, cell: Int, bits: Bits) -> Bool {
+  (any watched in @watched_registers { watched.register == cell and 1 <= bits <= watched.bits })
+    or (@watched_bits.get(cell - register_count) is some(watched) and 1 <= bits <= watched)
+}
 
 // The cell is a word that it has noted a load or a store of.
 pub spec fn Checkpoint.counts_as_used(self, cell: Int) -> Bool {

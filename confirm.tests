@@ -182,10 +182,7 @@ fn surveyed(source: Str, bits: Bits = 32) -> (Int, List<Int>) {
       <= 3
   }
 
-  widths = List.filled_by(32, width => u8(width + 1))
-  watched =
-    List.filled_by(5, word => widths.count(width => checkpoint.is_watching(16 + word, width)))
-  (survey.steps, watched)
+  (survey.steps, List.filled_by(5, word => Int(checkpoint.bits_watched_in(16 + word))))
 }
 
 test "a survey watches the written words that reach a branch or an address" {

@@ -211,7 +211,7 @@ inline fn blame(
 }
 
 fn is_found(kept: Bits, mark: Mark, checkpoint: Checkpoint, end: State) -> Bool {
-  checkpoint.is_watching(mark.origin, kept_by_origin(kept, mark, checkpoint.saved, end) + 1)
+  kept_by_origin(kept, mark, checkpoint.saved, end) < checkpoint.bits_watched_in(mark.origin)
 }
 
 fn kept_by_origin(kept: Bits, mark: Mark, start: State, end: State) -> Bits {
