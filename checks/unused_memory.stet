@@ -9,7 +9,7 @@ import witness { Job, Loop }
 const memory_words = 1 << 26
 
 // A job needs a small part of this, unless its 256 MiB are copied again and again.
-const time_limit = 2s
+const time_limit = 700ms
 
 // It takes a replay for each word that the counter's high bits are moved along.
 const history = """
@@ -95,7 +95,7 @@ fn check_writes() {
   start = Clock.monotonic()
   for address in 1000..1_001_000 { job.write(u32(address), u32(address)) }
   took = Clock.monotonic() - start
-  if took >= 1s { fail TooSlow { name } }
+  if took >= time_limit / 2 { fail TooSlow { name } }
 
   one_pass = Loop { period: 20_004, registers_set_aside: [2], addresses_set_aside: [] }
   if job.watch(100_000) != :endless(one_pass) or job.steps != 52_771 { fail NoLoop { name } }
