@@ -1,6 +1,4 @@
-fn job_of(source: Str, memory_words: Size = 8) -> Job {
-  Job.new(assemble(source), List.filled(memory_words, u32(0)))
-}
+import ./samples/jobs { history, job_of }
 
 test "a job that halts on its last allowed step is reported as stopped" {
   var job = job_of("set r1, 7\nstore r1, [2]\nhalt", 3)
@@ -19,7 +17,7 @@ test "input is read in order, and then there's none" {
 }
 
 fn verdict_on(source: Str) -> Verdict {
-  var job = job_of(source)
+  var job = job_of(source, 8)
   job.watch(100_000)
 }
 
@@ -222,21 +220,7 @@ test "restarting the search finds a late loop sooner" {
 test "a loop that's costly to confirm is put off, and then found with its true period" {
   // Each lap moves a counter's high bits one word along a queue, so it takes 50 replays to follow
   // them to the end. A lap is 203 steps.
-  source = """
-    top:  set r1, 49
-    move: load r2, [r1 - 1]
-          store r2, [r1]
-          sub r1, r1, 1
-          bne r1, 0, move
-          add r3, r3, 1
-          shr r2, r3, 20
-          store r2, [0]
-          set r2, 0
-          set r4, 0
-          jump top
-    """
-
-  var job = job_of(source, 50)
+  var job = job_of("{history(49, 1 << 20)}\nset r3, 0\nset r4, 0\njump try", 50)
   expect job.watch(10 * 203) == :undecided
   expect job.watch(100 * 203) is :endless(found)
     and found.period == 203
@@ -265,18 +249,6 @@ test "a loop is found whose controlling state is spread over memory" {
 
 test "a short loop isn't put off because its machine has a large memory" {
   // It keeps a history of its last 100 attempts, counted in units of 1,024. A lap is 401 steps.
-  source = """
-    top:  set r1, 99
-    move: load r2, [r1 - 1]
-          store r2, [r1]
-          sub r1, r1, 1
-          bne r1, 0, move
-          add r3, r3, 1
-          shr r2, r3, 10
-          store r2, [0]
-          jump top
-    """
-
-  var job = job_of(source, each(100, 1 << 20))
+  var job = job_of("{history(99, 1024)}\njump try", each(100, 1 << 20))
   expect job.watch(100 * 401) is :endless(found) and found.period == 401
 }

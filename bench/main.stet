@@ -1,8 +1,9 @@
 // Times the watcher on jobs that load it in different ways. Give it a job's name to run just that.
 
-import witness { Job, Verdict }
+import witness { Verdict }
+import /samples/jobs { counters, job_of, parities }
 
-data Load { name: Str, source: Str, memory_words: Size, input_bytes: Size = 0, max_steps: Int }
+data Load { name: Str, source: Text, memory_words: Size, input_bytes: Size = 0, max_steps: Int }
 
 const billion = 1_000_000_000
 
@@ -99,32 +100,14 @@ const loads = [
   // A loop that writes every word of 64 MB, all of which are set aside.
   Load {
     name: "counters",
-    source: """
-      pass: set r1, 0
-      word: load r2, [r1]
-            add r2, r2, 1
-            store r2, [r1]
-            add r1, r1, 1
-            blt r1, 16000000, word
-            jump pass
-      """,
+    source: counters(16_000_000),
     memory_words: 16_000_000,
     max_steps: 2 * billion,
   },
   // The same, but the low bit of each word reaches a branch.
   Load {
     name: "parities",
-    source: """
-      pass: set r1, 0
-      word: load r2, [r1]
-            add r2, r2, 1
-            store r2, [r1]
-            and r2, r2, 1
-            beq r2, 2, 99
-            add r1, r1, 1
-            blt r1, 16000000, word
-            jump pass
-      """,
+    source: parities(16_000_000),
     memory_words: 16_000_000,
     max_steps: 2 * billion,
   },
@@ -152,7 +135,7 @@ fn main() {
   for load in loads {
     if not names.is_empty() and not names.any(name => name == load.name) { continue }
 
-    var job = Job.new(witness.assemble(load.source), List.filled(load.memory_words, u32(0)))
+    var job = job_of(load.source, load.memory_words)
     job.feed(List.filled(load.input_bytes, u8(1)))
     start = Clock.monotonic()
     verdict = job.watch(load.max_steps)

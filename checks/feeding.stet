@@ -1,7 +1,7 @@
 // Checks that the time of a feed goes by the bytes that it's given, however many are queued.
 
 import random
-import witness { Job }
+import /samples/jobs { job_of }
 
 const mib = 1 << 20
 
@@ -19,7 +19,7 @@ data Case { name: Str, queued: Size = 0, pieces: List<Size>, steps: Int = 0 }
 
 fn Case.time_each_piece(self) -> List<Duration> {
   bytes = List.filled(max(@queued, mib), u8(1))
-  var job = Job.new(witness.assemble("read r1\njump 0"), [])
+  var job = job_of("read r1\njump 0", 0)
   job.feed(bytes[..@queued])
   @pieces.map(size => {
     _ = job.watch(@steps)

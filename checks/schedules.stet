@@ -2,6 +2,7 @@
 // too long in a test.
 
 import witness { Job, Loop, Register, Verdict }
+import /samples/jobs { rotation }
 
 data WrongEnd { slots: Int, verdict: Verdict, steps: Int }
 
@@ -9,20 +10,8 @@ data Schedule { slots: Size, entries: List<(Size, u32)> = [], counts_ticks: Bool
 
 fn Schedule.job(self) -> Job {
   count = if @counts_ticks { "add r5, r5, 1" } else { "" }
-  program = witness.assemble("""
-          set r1, 1
-          store r1, [0]
-    tick: load r1, [0]
-          {count}
-          set r2, 1
-    move: load r3, [r2]
-          store r3, [r2 - 1]
-          add r2, r2, 1
-          blt r2, {@slots}, move
-          store r1, [r2 - 1]
-          bne r1, 2, tick
-          halt
-    """)
+  tick = rotation(@slots).replace("set r2", "{count}\nset r2")
+  program = witness.assemble("set r1, 1\nstore r1, [0]\n{tick}\nbne r1, 2, tick\nhalt")
 
   var memory = List.filled(@slots, u32(0))
   for (address, entry) in @entries { memory[address] = entry }

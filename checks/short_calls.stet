@@ -4,42 +4,14 @@
 // The claims on work only count steps and copied words, so they wouldn't notice some other work
 // that grows with a lap, or a pass over the written words that's made in every call.
 
-import witness { Job, Verdict }
+import witness { Verdict }
+import /samples/jobs { counters, job_of, pages, parities }
 
 // A call needs a small part of this, unless it replays a lap or passes over many words many times.
 const time_limit = 100ms
 
 // The machine may hold up any one call, so a job is only too slow if it's so in each of these.
 const attempts = 3
-
-const pages = """
-  pass: set r1, 0
-  page: add r1, r1, 1
-        blt r1, 100000000, page
-        add r2, r2, 1
-  """
-
-const counters = """
-  pass: set r1, 0
-  word: load r2, [r1]
-        add r2, r2, 1
-        store r2, [r1]
-        add r1, r1, 1
-        blt r1, 16000000, word
-        jump pass
-  """
-
-const parities = """
-  pass: set r1, 0
-  word: load r2, [r1]
-        add r2, r2, 1
-        store r2, [r1]
-        and r2, r2, 1
-        beq r2, 2, 99
-        add r1, r1, 1
-        blt r1, 4000000, word
-        jump pass
-  """
 
 data TooSlow { name: Text }
 data WrongEnd { name: Text, ending: Text }
@@ -57,7 +29,7 @@ fn summary(verdict: Verdict) -> Text {
 }
 
 fn Case.time(self, max_steps: Int) -> Timing {
-  var job = Job.new(witness.assemble(@source), List.filled(@memory_words, u32(0)))
+  var job = job_of(@source, @memory_words)
   var timing = Timing { total: 0s, longest: 0s }, verdict = Verdict.undecided
   while verdict is :undecided {
     start = Clock.monotonic()
@@ -89,14 +61,14 @@ fn Case.check_total(self) {
 }
 
 fn main() {
-  slow = "{pages}\nblt r2, 6, pass\nhalt"
+  slow = "{pages(100_000_000)}\nblt r2, 6, pass\nhalt"
   Case {
     name: "slow",
     source: slow,
     ending: "stopped(halted) at step 1200000018",
   }.check_each_call()
 
-  stuck = "{pages}\njump pass"
+  stuck = "{pages(100_000_000)}\njump pass"
   Case {
     name: "stuck",
     source: stuck,
@@ -105,14 +77,14 @@ fn main() {
 
   Case {
     name: "counters",
-    source: counters,
+    source: counters(16_000_000),
     memory_words: 16_000_000,
     ending: "period 80000002, [2] and 16000000 words at step 214217729",
   }.check_total()
 
   Case {
     name: "parities",
-    source: parities,
+    source: parities(4_000_000),
     memory_words: 4_000_000,
     ending: "period 56000004, 4000000 in part at step 123108867",
   }.check_total()

@@ -4,25 +4,13 @@
 // The claims on work only count steps and copied words, so they wouldn't notice some other pass
 // over the whole machine. Each job here needs many replays or checkpoints, and few steps.
 
-import witness { Job, Loop }
+import witness { Loop }
+import /samples/jobs { history, job_of, passes_until_flag }
 
 const memory_words = 1 << 26
 
 // A job needs a small part of this, unless its 256 MiB are copied again and again.
 const time_limit = 700ms
-
-// It takes a replay for each word that the counter's high bits are moved along.
-const history = """
-  top:  set r1, 299
-  move: load r2, [r1 - 1]
-        store r2, [r1]
-        sub r1, r1, 1
-        bne r1, 0, move
-        add r3, r3, 1
-        shr r2, r3, 20
-        store r2, [0]
-        jump top
-  """
 
 // A token goes backward round a ring, so one match after another is refuted by a new word.
 const token_ring = """
@@ -59,21 +47,11 @@ const typist = """
        jump top
   """
 
-const passes = """
-  pass: set r1, 0
-  page: add r1, r1, 1
-        blt r1, 10000, page
-        add r2, r2, 1
-        load r3, [0]
-        beq r3, 0, pass
-        halt
-  """
-
 data TooSlow { name: Text }
 data NoLoop { name: Text }
 
 fn check(name: Str, source: Str, bytes: Size) {
-  var job = Job.new(witness.assemble(source), List.filled(memory_words, u32(0)))
+  var job = job_of(source, memory_words)
   start = Clock.monotonic()
   for _ in 0..bytes {
     job.feed("a")
@@ -90,7 +68,7 @@ fn check(name: Str, source: Str, bytes: Size) {
 
 fn check_writes() {
   name = "a million writes"
-  var job = Job.new(witness.assemble(passes), List.filled(memory_words, u32(0)))
+  var job = job_of(passes_until_flag(10_000), memory_words)
   _ = job.watch(1000)
   start = Clock.monotonic()
   for address in 1000..1_001_000 { job.write(u32(address), u32(address)) }
@@ -103,7 +81,7 @@ fn check_writes() {
 }
 
 fn main() {
-  check("history", history, 1)
+  check("history", "{history(299, 1 << 20)}\njump try", 1)
   check("token ring", token_ring, 1)
   check("logger", logger, 300)
   check("typist", typist, 300)

@@ -2,7 +2,7 @@
 
 import random { Rng }
 import witness { Job }
-import ./jobs { watch_until }
+import ./watching { watch_until }
 import ./model { Model }
 import ./tables { any_rotating_model }
 import ./verdicts { any_kind_of_model, check_loop }

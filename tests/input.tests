@@ -1,7 +1,8 @@
 // Feeds a job pieces of any size, at any point of its reading.
 
 import random
-import ./jobs { job_of, watch_until }
+import /samples/jobs { job_of }
+import ./watching { watch_until }
 
 test "a job reads just the bytes that it was fed, in order" {
   set_time_limit(120s)

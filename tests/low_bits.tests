@@ -1,11 +1,12 @@
 // Jobs that look at the low bits of a counter.
 
 import witness { Job, Loop, PartlySetAside, Place, Verdict }
+import /samples/jobs { job_of, parities }
 
 // Watches a new job until it has a verdict or has taken that many steps. It has to get the same
 // answer at the same step in calls of each size.
 fn watched(source: Str, max_steps: Int = 100_000, memory_words: Size = 1024) -> (Job, Verdict) {
-  new_job = Job.new(witness.assemble(source), List.filled(memory_words, u32(0)))
+  new_job = job_of(source, memory_words)
   var job = copy new_job
   verdict = watch_in_calls(edit job, 1_000_000, max_steps)
   for call in [1, 7] {
@@ -126,21 +127,8 @@ test "a job that swaps two buffers is endless" {
 
 test "each of 100,000 counters keeps its one bit" {
   set_time_limit(120s)
-  source = """
-    pass: set r1, 0
-    word: load r2, [r1]
-          add r2, r2, 1
-          store r2, [r1]
-          and r2, r2, 1
-          beq r2, 2, done
-          add r1, r1, 1
-          blt r1, 100000, word
-          jump pass
-    done: halt
-    """
-
   words = List.filled_by(100_000, at => PartlySetAside { place: :address(u32(at)), kept_bits: 1 })
-  expect watched(source, 20_000_000, 100_000).1 is :endless(found)
+  expect watched(parities(100_000), 20_000_000, 100_000).1 is :endless(found)
     and found.period == 1_400_004
     and found.set_aside_in_part.filter(partly => partly.place is :address(_)) == words
 }
@@ -197,7 +185,7 @@ test "a counter can keep all but its top bit" {
 
 test "the search can be restarted, or the job fed, after any call" {
   source = "top: add r1, r1, 1\nread r3\nbne r3, -1, 99\nand r2, r1, 31\nbne r2, 99, top"
-  var job = Job.new(witness.assemble(source), [])
+  var job = job_of(source, 0)
   loop {
     var restarted = copy job, fed = copy job
     restarted.restart_search()

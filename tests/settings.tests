@@ -2,13 +2,14 @@
 
 import random { Rng }
 import witness { Job, Loop, Verdict }
-import ./jobs { history, job_of, watch_until }
+import /samples/jobs { history, job_of }
+import ./watching { watch_until }
 
 const setting: u32 = 1023
 const looks_at_setting = "load r4, [1023]\nbne r4, -1, try\nhalt"
 
 fn history_job(length: Int, ending: Str = looks_at_setting) -> Job {
-  job_of("try: {history(length)}\n{ending}")
+  job_of("{history(length)}\n{ending}")
 }
 
 // It changes the setting to 1, 2, 3 and so on, after each of its gaps in turn.
@@ -69,12 +70,12 @@ fn any_stuck_job(edit rng: Rng) -> Job {
   work = match rng.below(4) {
     0 => history(size)
     1 => history(size).replace("sub r2", "{use}\nsub r2")
-    2 => "set r2, {size}\npage: sub r2, r2, 1\nbne r2, 0, page"
-    else => "add r1, r1, 1\nand r2, r1, {size}\nbne r2, 0, try"
+    2 => "try: set r2, {size}\npage: sub r2, r2, 1\nbne r2, 0, page"
+    else => "try: add r1, r1, 1\nand r2, r1, {size}\nbne r2, 0, try"
   }
 
   pages = if rng.chance(0.3) { rng.below(2000) } else { 0 }
-  job_of("warm: add r9, r9, 1\nblt r9, {pages}, warm\ntry: {work}\n{use}\njump try")
+  job_of("warm: add r9, r9, 1\nblt r9, {pages}, warm\n{work}\n{use}\njump try")
 }
 
 // It leaves at least two laps between writes, which may keep time with the laps or the windows.
@@ -148,7 +149,7 @@ test "a verdict that's taken back never takes ten times as long as it would afte
 // Some of these gaps bring a write to the very step of a match.
 test "nor does it if the writes go on meanwhile, whatever their gap" {
   set_time_limit(120s)
-  var job = job_of("try: {history(16).replace("sub r2", "{uses[0]}\nsub r2")}\njump try")
+  var job = job_of("{history(16).replace("sub r2", "{uses[0]}\nsub r2")}\njump try")
   (period, steps) = left_alone(job)
   var supervisor = Supervisor { gaps: [2 * period + each(0..400)], largest_call: 7 }
   for _ in 0..10 {

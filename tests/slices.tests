@@ -2,23 +2,14 @@
 
 import random { Rng }
 import witness { Instruction, Job, Loop, Verdict }
+import /samples/jobs { counters, job_of, pages, passes_until_input }
 import ./model { Model }
 import ./programs { any_masking_program, any_memory, any_program, any_scattered_program }
 
 // README.md's limit on a call's work, for each of its `max_steps`.
 const work_per_step = 15
 
-fn job_of(source: Str, memory_words: Size = 16) -> Job {
-  Job.new(witness.assemble(source), List.filled(memory_words, u32(0)))
-}
-
-const endless_passes = """
-  pass: set r1, 0
-  page: add r1, r1, 1
-        blt r1, 1000, page
-        add r2, r2, 1
-        jump pass
-  """
+const endless_passes = "{pages(1000)}\njump pass"
 
 const one_pass = Loop { period: 2003, registers_set_aside: [2], addresses_set_aside: [] }
 
@@ -167,15 +158,7 @@ test "a restart leaves nothing of an unfinished replay behind" (seed: u64) {
 }
 
 test "a job can be fed after any call" {
-  var job = job_of("""
-    pass: set r1, 0
-    page: add r1, r1, 1
-          blt r1, 100, page
-          read r3
-          beq r3, -1, pass
-          halt
-    """)
-
+  var job = job_of(passes_until_input(100))
   loop {
     var fed = copy job
     fed.feed([121])
@@ -186,16 +169,7 @@ test "a job can be fed after any call" {
 }
 
 test "after every call, a job shows what the plain machine holds" {
-  program = witness.assemble("""
-    pass: set r1, 0
-    word: load r2, [r1]
-          add r2, r2, 1
-          store r2, [r1]
-          add r1, r1, 1
-          blt r1, 1000, word
-          jump pass
-    """)
-
+  program = witness.assemble(counters(1000))
   var model = Model { program, memory: List.filled(1000, u32(0)) }
   var job = Job.new(program, model.memory), verdict = Verdict.undecided
   while verdict is :undecided {

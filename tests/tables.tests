@@ -2,7 +2,8 @@
 
 import random { Rng }
 import witness { Job }
-import ./jobs { rotation, watch_until }
+import /samples/jobs { rotation }
+import ./watching { watch_until }
 import ./model { Model }
 import ./verdicts { check_loop }
 
@@ -19,7 +20,7 @@ const entry_tests: List<Text> = [
 
 fn backward_rotation(slots: Int) -> Text {
   """
-          load r1, [{slots - 1}]
+    tick: load r1, [{slots - 1}]
           set r2, {slots - 1}
     move: load r3, [r2 - 1]
           store r3, [r2]
@@ -58,7 +59,7 @@ pub fn any_rotating_model(edit rng: Rng, most_slots: Int) -> Model {
     entry_tests[rng.below(entry_tests.size)].replace("end", "{slots}").replace("log", "{slots + 1}")
   var memory = any_table(edit rng, slots)
   memory.grow_by(2, 0)
-  Model { program: witness.assemble("tick: {turn}\n{count}\n{entry_test}\njump tick"), memory }
+  Model { program: witness.assemble("{turn}\n{count}\n{entry_test}\njump tick"), memory }
 }
 
 test "a rotating table is found within ten periods, whatever it holds and however it's tested" {

@@ -1,8 +1,7 @@
 // Jobs whose caller writes to their memory.
 
 import witness { BadAddress, Job, Loop, Verdict }
-
-fn job_of(source: Str) -> Job { Job.new(witness.assemble(source), List.filled(1024, u32(0))) }
+import /samples/jobs { history, job_of, passes_until_flag, passes_until_input }
 
 // Watches until there's a verdict, and before each call writes a value made from that call's
 // number.
@@ -24,15 +23,7 @@ const retries = """
          halt
   """
 
-const passes = """
-  pass: set r1, 0
-  page: add r1, r1, 1
-        blt r1, 10000, page
-        add r2, r2, 1
-        load r3, [0]
-        beq r3, 0, pass
-        halt
-  """
+const passes = passes_until_flag(10_000)
 
 const one_pass = Loop { period: 20_004, registers_set_aside: [2], addresses_set_aside: [] }
 
@@ -73,7 +64,7 @@ test "nor does writing the value that a word already holds" {
 }
 
 test "a job that's stamped is still found waiting, and released by its input" {
-  var job = job_of(passes.replace("load r3, [0]", "read r3").replace("r3, 0,", "r3, -1,"))
+  var job = job_of(passes_until_input(10_000))
   expect watch_writing(edit job, each(1, 7, 1000), 1000, call => call) == :waiting(one_pass)
   expect job.steps == 52_771
   job.feed([121])
@@ -95,7 +86,7 @@ test "an address outside the memory is refused, and nothing changes" {
 expect "{BadAddress { address: 1024 }}" == "address 1024 is outside the job's memory"
 
 test "a write releases a job after any call, even during a replay or once it's endless" {
-  var job = job_of(passes.replace("10000", "50"))
+  var job = job_of(passes_until_flag(50))
   loop {
     var released = copy job
     released.write(0, 1)
@@ -162,19 +153,7 @@ test "a word that's written before the job first uses it might as well have been
 }
 
 test "how far a replay had got makes no difference to what follows a write" {
-  // It takes a replay for each word that the counter's high bits are moved along.
-  var job = job_of("""
-    top:  set r1, 11
-    move: load r2, [r1 - 1]
-          store r2, [r1]
-          sub r1, r1, 1
-          bne r1, 0, move
-          add r3, r3, 1
-          shr r2, r3, 20
-          store r2, [0]
-          jump top
-    """)
-
+  var job = job_of("{history(11, 1 << 20)}\njump try")
   var endings = Map<Int, Int>()
   while job.watch(0) is :undecided {
     _ = job.watch(1)
