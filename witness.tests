@@ -1,4 +1,5 @@
 import ./samples/jobs { history, job_of }
+import ./tests/helpers/loops { loop_of }
 
 test "a job that halts on its last allowed step is reported as stopped" {
   var job = job_of("set r1, 7\nstore r1, [2]\nhalt", 3)
@@ -19,10 +20,6 @@ test "input is read in order, and then there's none" {
 fn verdict_on(source: Str) -> Verdict {
   var job = job_of(source, 8)
   job.watch(100_000)
-}
-
-fn loop_of(period: Int, registers: [Register] = [], addresses: [u32] = []) -> Loop {
-  Loop { period, registers_set_aside: copy registers, addresses_set_aside: copy addresses }
 }
 
 test "the shortest loop is found, even with no memory" {

@@ -1,28 +1,22 @@
 // Compares the package with the plain model, on programs that are made up.
 
 import random
-import witness { Job }
-import ./model { Model }
-import ./programs { any_memory, any_program }
+import ./helpers/judging { feed_both, job_like, watch_both }
+import ./helpers/programs { any_model }
 
 test "a watched job computes what the model does, however it's paused and fed" (seed: u64) {
   var rng = random.new(seed)
   for _ in 0..20 {
-    var model = Model { program: any_program(edit rng), memory: any_memory(edit rng) }
-    var job = Job.new(model.program, model.memory), search_work = 0
+    var model = any_model(:plain, edit rng)
+    var job = job_like(model), search_work = 0
     for _ in 0..10 {
       bytes = if rng.chance(0.3) { rng.bytes(rng.below(4)) } else { List<u8>() }
-      job.feed(bytes)
-      model.inbox.extend(bytes)
+      feed_both(edit job, edit model, bytes)
 
       steps_before = job.steps
       max_steps = rng.below(40)
-      verdict = job.watch(max_steps)
+      verdict = watch_both(edit job, edit model, max_steps)
       steps = job.steps - steps_before
-      expect steps <= max_steps and model.run(steps)
-      expect (job.pc(), job.registers(), job.memory())
-        == (model.pc, model.registers[..], model.memory[..])
-
       match verdict {
         :stopped(stop) => expect model.stop() == stop
         :undecided => {

@@ -1,24 +1,16 @@
 // Writes to the memory of made-up jobs, at any point of the watching.
 
 import random { Rng }
-import witness { Job }
-import ./watching { watch_until }
-import ./model { Model }
-import ./tables { any_rotating_model }
-import ./verdicts { any_kind_of_model, check_loop }
-
-// Small values are the ones that the programs compare with, and use as addresses.
-fn any_value(edit rng: Rng) -> u32 {
-  if rng.chance(0.8) { u32(rng.below(10)) } else { u32.wrap(rng.next()) }
-}
+import ./helpers/judging { check_verdict, feed_both, job_like, watch_both }
+import ./helpers/model { Model }
+import ./helpers/programs { any_kind_of_model, any_value, with_any_input }
+import ./helpers/tables { any_rotating_model }
+import ./helpers/watching { watch_until }
 
 fn check_any_writes(take model: Model, edit rng: Rng) {
-  var job = Job.new(model.program, model.memory)
+  var job = job_like(model)
   for _ in 0..12 {
-    bytes = rng.bytes(Int(rng.chance(0.1)))
-    job.feed(bytes)
-    model.inbox.extend(bytes)
-
+    feed_both(edit job, edit model, rng.bytes(Int(rng.chance(0.1))))
     (address, value) = (u32(rng.below(model.memory.size)), any_value(edit rng))
     job.write(address, value)
     model.memory[address] = value
@@ -26,19 +18,12 @@ fn check_any_writes(take model: Model, edit rng: Rng) {
     // The next write often comes in the middle of a replay.
     for _ in 0..rng.below(200) {
       steps_before = job.steps
-      _ = job.watch(1)
-      expect model.run(job.steps - steps_before)
+      _ = watch_both(edit job, edit model, 1)
       if job.steps == steps_before and rng.chance(0.3) { break }
     }
 
-    expect (job.pc(), job.registers(), job.memory())
-      == (model.pc, model.registers[..], model.memory[..])
-    match job.watch(0) {
-      :endless(found) => expect not check_loop(model, found, edit rng)
-      :waiting(found) => expect model.inbox.is_empty() and check_loop(model, found, edit rng)
-      :stopped(stop) => expect model.stop() == stop
-      :undecided => expect model.stop() is none
-    }
+    verdict = watch_both(edit job, edit model, 0)
+    check_verdict(model, verdict, edit rng)
   }
 }
 
@@ -55,11 +40,9 @@ test "so too for jobs that rotate a table, which need surveys" (seed: u64) {
 test "writing to words that a job never uses changes nothing that any call does" (seed: u64) {
   var rng = random.new(seed)
   for _ in 0..8 {
-    var model = any_kind_of_model(edit rng)
+    var model = with_any_input(any_kind_of_model(edit rng), edit rng)
     model.memory.grow_by(10, 0)
-    model.inbox = rng.bytes(rng.below(3))
-    var job = Job.new(model.program, model.memory)
-    job.feed(model.inbox)
+    var job = job_like(model)
 
     var unused = List.filled_by(model.memory.size, address => u32(address))
     for _ in 0..1000 {
@@ -79,7 +62,7 @@ test "writing to words that a job never uses changes nothing that any call does"
 
 // A write may find one job partway through a replay that the other has finished.
 fn check_slicing(model: Model, edit rng: Rng) {
-  var sliced = Job.new(model.program, model.memory), whole = copy sliced
+  var sliced = job_like(model), whole = copy sliced
   for _ in 0..=rng.below(6) {
     for _ in 0..rng.below(300) {
       steps_before = sliced.steps

@@ -2,7 +2,7 @@
 
 import random
 import /samples/jobs { job_of }
-import ./watching { watch_until }
+import ./helpers/watching { watch_until }
 
 test "a job reads just the bytes that it was fed, in order" {
   set_time_limit(120s)

@@ -1,7 +1,8 @@
 // Jobs that look at the low bits of a counter.
 
-import witness { Job, Loop, PartlySetAside, Place, Verdict }
+import witness { Job, Loop, PartlySetAside, Verdict }
 import /samples/jobs { job_of, parities }
+import ./helpers/loops { kept_bits }
 
 // Watches a new job until it has a verdict or has taken that many steps. It has to get the same
 // answer at the same step in calls of each size.
@@ -22,20 +23,6 @@ fn watch_in_calls(edit job: Job, call: Int, max_steps: Int) -> Verdict {
     verdict = job.watch(min(call, max_steps - job.steps))
     if verdict is not :undecided or job.steps == max_steps { return verdict }
   }
-}
-
-// How many bits it keeps, which is 0 if it's set aside whole, or none if it isn't listed.
-fn kept_bits(found: Loop, place: Place) -> Int? {
-  if found.set_aside_in_part.first_where(partly => partly.place == place) is some(partly) {
-    return Int(partly.kept_bits)
-  }
-
-  is_whole = match place {
-    :register(register) => found.registers_set_aside.has(register)
-    :address(address) => found.addresses_set_aside.has(address)
-  }
-
-  if is_whole { 0 } else { none }
 }
 
 const mask = "and r2, r1, 1023"
@@ -63,8 +50,8 @@ test "a job that logs every 1,024th try is endless, however it picks out the low
 
   expect watched(source).1 is :endless(found)
     and found.period == period
-    and kept_bits(found, :register(1)) == 10
-    and kept_bits(found, :address(1)) is not none
+    and kept_bits(found).get(:register(1)) == 10
+    and kept_bits(found).get(:address(1)) is not none
 }
 
 test "a counter that's tested by `rem` 1000 controls with all its bits" {
@@ -82,7 +69,7 @@ test "a job that logs its polls is waiting, and input releases it" {
   (waiting, verdict) = watched(source)
   expect verdict is :waiting(found)
     and found.period == 5121
-    and kept_bits(found, :register(1)) == 10
+    and kept_bits(found).get(:register(1)) == 10
 
   var job = copy waiting
   job.feed([121])
@@ -100,8 +87,8 @@ test "a job that writes to a ring is endless" {
 
   expect watched(source).1 is :endless(found)
     and found.period == 1024
-    and kept_bits(found, :register(1)) == 8
-    and every address in 16..=271 { kept_bits(found, :address(u32(address))) is not none }
+    and kept_bits(found).get(:register(1)) == 8
+    and every address in 16..=271 { kept_bits(found).get(:address(u32(address))) is not none }
 }
 
 test "a job that swaps two buffers is endless" {
@@ -121,8 +108,8 @@ test "a job that swaps two buffers is endless" {
 
   expect watched(source).1 is :endless(found)
     and found.period == 4014
-    and kept_bits(found, :address(0)) == 1
-    and every address in 1..1024 { kept_bits(found, :address(u32(address))) is none }
+    and kept_bits(found).get(:address(0)) == 1
+    and every address in 1..1024 { kept_bits(found).get(:address(u32(address))) is none }
 }
 
 test "each of 100,000 counters keeps its one bit" {
@@ -173,14 +160,14 @@ test "the period is that of the low bits, even if the whole counter repeats late
   source = "top: add r1, r1, 1\nand r1, r1, 255\nand r2, r1, 3\nbne r2, 9, top"
   expect watched(source).1 is :endless(found)
     and found.period == 4 * 4
-    and kept_bits(found, :register(1)) == 2
+    and kept_bits(found).get(:register(1)) == 2
 }
 
 test "a counter can keep all but its top bit" {
   source = "top: add r1, r1, 0x20000000\nshl r2, r1, 1\nbne r2, 9, top"
   expect watched(source).1 is :endless(found)
     and found.period == 4 * 3
-    and kept_bits(found, :register(1)) == 31
+    and kept_bits(found).get(:register(1)) == 31
 }
 
 test "the search can be restarted, or the job fed, after any call" {
@@ -191,7 +178,7 @@ test "the search can be restarted, or the job fed, after any call" {
     restarted.restart_search()
     expect restarted.watch(1000) is :waiting(found)
       and found.period == 32 * 5
-      and kept_bits(found, :register(1)) == 5
+      and kept_bits(found).get(:register(1)) == 5
 
     fed.feed([121])
     expect fed.watch(1000) == :stopped(:no_instruction(99))

@@ -3,7 +3,7 @@
 import random { Rng }
 import witness { Job, Loop, Verdict }
 import /samples/jobs { history, job_of }
-import ./watching { watch_until }
+import ./helpers/watching { watch_until }
 
 const setting: u32 = 1023
 const looks_at_setting = "load r4, [1023]\nbne r4, -1, try\nhalt"

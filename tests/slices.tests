@@ -1,10 +1,11 @@
 // Watches jobs in short calls, which have to share out the work and come to the same end.
 
 import random { Rng }
-import witness { Instruction, Job, Loop, Verdict }
+import witness { Job, Loop, Verdict }
 import /samples/jobs { counters, job_of, pages, passes_until_input }
-import ./model { Model }
-import ./programs { any_masking_program, any_memory, any_program, any_scattered_program }
+import ./helpers/judging { job_like, watch_both }
+import ./helpers/model { Model }
+import ./helpers/programs { Kind, any_job, any_model, with_any_input }
 
 // README.md's limit on a call's work, for each of its `max_steps`.
 const work_per_step = 15
@@ -32,31 +33,9 @@ test "a call that takes no steps does all the work that it may" {
   expect calls == (1 + 1 + one_pass.period).ceil_div(work_per_step * max_steps)
 }
 
-fn any_job(edit rng: Rng) -> Job {
-  if rng.chance(0.6) { any_plain_job(edit rng) } else { any_masking_job(edit rng) }
-}
-
-fn any_plain_job(edit rng: Rng) -> Job {
-  program = if rng.chance(0.5) {
-    any_program(edit rng)
-  } else {
-    any_scattered_program(edit rng, 40)
-  }
-
-  any_job_of(program, edit rng)
-}
-
-fn any_masking_job(edit rng: Rng) -> Job { any_job_of(any_masking_program(edit rng), edit rng) }
-
-fn any_job_of(program: [Instruction], edit rng: Rng) -> Job {
-  var job = Job.new(program, any_memory(edit rng, 40))
-  job.feed(rng.bytes(rng.below(3)))
-  job
-}
-
 test "no loop is confirmed by calls that hadn't enough work to replay it" (seed: u64) {
   var rng = random.new(seed)
-  for _ in 0..17 {
+  for _ in 0..21 {
     // The work that's been allowed since the job's last step, counting the call that took it.
     var job = any_job(edit rng), allowed = 0
     for _ in 0..1000 {
@@ -82,7 +61,7 @@ fn ending_of(take job: Job, largest_call: Int, edit rng: Rng) -> (Verdict, Int)?
 
 test "the size of the calls changes neither the verdict nor its step" (seed: u64) {
   var rng = random.new(seed)
-  for _ in 0..9 {
+  for _ in 0..11 {
     job = any_job(edit rng)
     var whole = copy job
     verdict = whole.watch(3000)
@@ -93,7 +72,7 @@ test "the size of the calls changes neither the verdict nor its step" (seed: u64
 
 test "a first call needs no more than the job's own steps to get its verdict" (seed: u64) {
   var rng = random.new(seed)
-  for _ in 0..17 {
+  for _ in 0..21 {
     var job = any_job(edit rng)
     (verdict, steps) = ending_of(job, 1, edit rng) else continue
     expect job.watch(steps) == verdict
@@ -105,7 +84,9 @@ test "made-up jobs get their verdicts at the recorded steps" {
   largest_call = each(1, 30, 3000)
   var jobs = random.new(1), calls = random.new(2), loops = 0, periods = 0, steps = 0
   for _ in 0..1000 {
-    (verdict, at) = ending_of(any_plain_job(edit jobs), largest_call, edit calls) else continue
+    kind = if jobs.chance(0.5) { Kind.plain } else { :scattered }
+    job = job_like(with_any_input(any_model(kind, edit jobs, 40), edit jobs))
+    (verdict, at) = ending_of(job, largest_call, edit calls) else continue
     if verdict is :endless(found) | :waiting(found) {
       loops += 1
       periods += found.period
@@ -141,7 +122,7 @@ test "the search can be restarted after any call" {
 
 test "a restart leaves nothing of an unfinished replay behind" (seed: u64) {
   var rng = random.new(seed)
-  for _ in 0..9 {
+  for _ in 0..11 {
     var paused = any_job(edit rng), whole = copy paused
     for _ in 0..300 {
       steps_before = paused.steps
@@ -169,16 +150,9 @@ test "a job can be fed after any call" {
 }
 
 test "after every call, a job shows what the plain machine holds" {
-  program = witness.assemble(counters(1000))
-  var model = Model { program, memory: List.filled(1000, u32(0)) }
-  var job = Job.new(program, model.memory), verdict = Verdict.undecided
-  while verdict is :undecided {
-    steps_before = job.steps
-    verdict = job.watch(1)
-    expect model.run(job.steps - steps_before)
-    expect (job.pc(), job.registers(), job.memory())
-      == (model.pc, model.registers[..], model.memory[..])
-  }
+  var model = Model { program: witness.assemble(counters(1000)), memory: List.filled(1000, u32(0)) }
+  var job = job_like(model), verdict = Verdict.undecided
+  while verdict is :undecided { verdict = watch_both(edit job, edit model, 1) }
 
   expect job.steps == 13_193
   expect verdict == :endless(Loop {

@@ -1,16 +1,54 @@
-// Makes up programs. They use few registers and addresses, so that their values meet often.
+// Makes up jobs. Their programs use few registers and addresses, so that their values meet often.
 
 import random { Rng }
-import witness { Comparison, Instruction, Operand, Operation, Register }
+import witness { Comparison, Instruction, Job, Operand, Operation, Register }
+import ./judging { job_like }
+import ./model { Model }
 
-pub const memory_words = 4
+const memory_words = 4
 
-pub fn any_memory(edit rng: Rng, words: Size = memory_words) -> List<u32> {
+// A scattered program needs room for its ring.
+const scattered_words = 40
+
+// A plain program does a bit of everything, a masking one picks bits out of its counters, and a
+// scattered one uses words from all over its memory.
+pub type Kind = plain | masking | scattered
+
+pub fn any_model(kind: Kind, edit rng: Rng, words: Size = memory_words) -> Model {
+  size = if kind == :scattered { max(words, scattered_words) } else { words }
+  program = match kind {
+    :plain => any_program(edit rng)
+    :masking => any_masking_program(edit rng)
+    :scattered => any_scattered_program(edit rng, size)
+  }
+
+  Model { program, memory: any_memory(edit rng, size) }
+}
+
+pub fn any_kind_of_model(edit rng: Rng, words: Size = memory_words) -> Model {
+  any_model(Kind.all[rng.below(Kind.all.size)], edit rng, words)
+}
+
+// A new job of any kind, which may have been fed.
+pub fn any_job(edit rng: Rng) -> Job {
+  job_like(with_any_input(any_kind_of_model(edit rng, scattered_words), edit rng))
+}
+
+pub fn with_any_input(take model: Model, edit rng: Rng) -> Model {
+  Model { ..model, inbox: rng.bytes(rng.below(3)) }
+}
+
+// Small values are the ones that the programs compare with, and use as addresses.
+pub fn any_value(edit rng: Rng) -> u32 {
+  if rng.chance(0.8) { u32(rng.below(10)) } else { u32.wrap(rng.next()) }
+}
+
+fn any_memory(edit rng: Rng, words: Size) -> List<u32> {
   List.filled_by(words, _ => u32(rng.below(memory_words)))
 }
 
 // The program ends by jumping back, so it runs until it's led to a halt or a fault.
-pub fn any_program(edit rng: Rng) -> List<Instruction> {
+fn any_program(edit rng: Rng) -> List<Instruction> {
   size = 2 + rng.below(12)
   var program = List<Instruction>()
   while program.size < size { program.append(any_instructions(edit rng, size)) }
@@ -19,7 +57,7 @@ pub fn any_program(edit rng: Rng) -> List<Instruction> {
 }
 
 // A program that counts, and picks some bits out of its counters for branches and addresses.
-pub fn any_masking_program(edit rng: Rng) -> List<Instruction> {
+fn any_masking_program(edit rng: Rng) -> List<Instruction> {
   size = 4 + rng.below(12)
   var program = List<Instruction>()
   while program.size < size {
@@ -79,7 +117,7 @@ fn any_mask(edit rng: Rng) -> (Operation, u32) {
 
 // A program like the others, whose words are scattered over a larger memory. Each lap also turns a
 // ring of words by one place, which carries counters and steering values past each other.
-pub fn any_scattered_program(edit rng: Rng, words: Size) -> List<Instruction> {
+fn any_scattered_program(edit rng: Rng, words: Size) -> List<Instruction> {
   ring_size = 2 + rng.below(7)
   ring = u32(if rng.chance(0.5) { words - ring_size } else { rng.below(words - ring_size) })
   homes = List.filled_by(memory_words, _ => {
