@@ -18,6 +18,6 @@ test "a job reads just the bytes that it was fed, in order" {
     _ = job.watch(rng.below(1 << rng.below(21)))
   }
 
-  expect watch_until(edit job, 10_000_000, 100_000) is :waiting(_)
+  expect watch_until(edit job, 10_000_000, [100_000]) is :waiting(_)
   expect job.memory()[..job.registers()[2]] == fed.map(byte => u32(byte))
 }

@@ -1,28 +1,12 @@
 // Jobs that look at the low bits of a counter.
 
-import witness { Job, Loop, PartlySetAside, Verdict }
+import witness { Loop, PartlySetAside }
 import /samples/jobs { job_of, parities }
 import ./helpers/loops { kept_bits }
+import ./helpers/watching { Ending, after_each_call, ending_however_sliced, restarted, watch_until }
 
-// Watches a new job until it has a verdict or has taken that many steps. It has to get the same
-// answer at the same step in calls of each size.
-fn watched(source: Str, max_steps: Int = 100_000, memory_words: Size = 1024) -> (Job, Verdict) {
-  new_job = job_of(source, memory_words)
-  var job = copy new_job
-  verdict = watch_in_calls(edit job, 1_000_000, max_steps)
-  for call in [1, 7] {
-    var sliced = copy new_job
-    expect watch_in_calls(edit sliced, call, max_steps) == verdict and sliced.steps == job.steps
-  }
-
-  (job, verdict)
-}
-
-fn watch_in_calls(edit job: Job, call: Int, max_steps: Int) -> Verdict {
-  loop {
-    verdict = job.watch(min(call, max_steps - job.steps))
-    if verdict is not :undecided or job.steps == max_steps { return verdict }
-  }
+fn watched(source: Str, last_step: Int = 100_000, memory_words: Size = 1024) -> Ending {
+  ending_however_sliced(job_of(source, memory_words), last_step)
 }
 
 const mask = "and r2, r1, 1023"
@@ -48,7 +32,7 @@ test "a job that logs every 1,024th try is endless, however it picks out the low
     (logger.replace(mask, "div r2, r1, 16\nand r2, r2, 63"), 6160),
   )
 
-  expect watched(source).1 is :endless(found)
+  expect watched(source).verdict is :endless(found)
     and found.period == period
     and kept_bits(found).get(:register(1)) == 10
     and kept_bits(found).get(:address(1)) is not none
@@ -56,24 +40,24 @@ test "a job that logs every 1,024th try is endless, however it picks out the low
 
 test "a counter that's tested by `rem` 1000 controls with all its bits" {
   set_time_limit(120s)
-  expect watched(logger.replace(mask, "rem r2, r1, 1000"), 10_000_000).1 == :undecided
+  expect watched(logger.replace(mask, "rem r2, r1, 1000"), 10_000_000).verdict == :undecided
 }
 
 test "so does one that's tested by its high bits, or as the last argument of `and`" {
   use = each("shr r2, r1, 22", "set r4, 1023\nand r2, r4, r1")
-  expect watched(logger.replace(mask, use)).1 == :undecided
+  expect watched(logger.replace(mask, use)).verdict == :undecided
 }
 
 test "a job that logs its polls is waiting, and input releases it" {
   source = logger.replace("load r3, [0]", "read r3").replace("beq r3, 0", "beq r3, -1")
-  (waiting, verdict) = watched(source)
-  expect verdict is :waiting(found)
+  expect watched(source).verdict is :waiting(found)
     and found.period == 5121
     and kept_bits(found).get(:register(1)) == 10
 
-  var job = copy waiting
+  var job = job_of(source)
+  expect job.watch(100_000) is :waiting(_)
   job.feed([121])
-  expect watch_in_calls(edit job, each(1, 7, 1_000_000), 100_000) == :stopped(:halted)
+  expect watch_until(edit job, 100_000, [each(1, 7, 1_000_000)]) == :stopped(:halted)
   expect job.registers()[3] == 121
 }
 
@@ -85,7 +69,7 @@ test "a job that writes to a ring is endless" {
          jump log
     """
 
-  expect watched(source).1 is :endless(found)
+  expect watched(source).verdict is :endless(found)
     and found.period == 1024
     and kept_bits(found).get(:register(1)) == 8
     and every address in 16..=271 { kept_bits(found).get(:address(u32(address))) is not none }
@@ -106,7 +90,7 @@ test "a job that swaps two buffers is endless" {
           jump pass
     """
 
-  expect watched(source).1 is :endless(found)
+  expect watched(source).verdict is :endless(found)
     and found.period == 4014
     and kept_bits(found).get(:address(0)) == 1
     and every address in 1..1024 { kept_bits(found).get(:address(u32(address))) is none }
@@ -115,19 +99,19 @@ test "a job that swaps two buffers is endless" {
 test "each of 100,000 counters keeps its one bit" {
   set_time_limit(120s)
   words = List.filled_by(100_000, at => PartlySetAside { place: :address(u32(at)), kept_bits: 1 })
-  expect watched(parities(100_000), 20_000_000, 100_000).1 is :endless(found)
+  expect watched(parities(100_000), 20_000_000, 100_000).verdict is :endless(found)
     and found.period == 1_400_004
     and found.set_aside_in_part.filter(partly => partly.place is :address(_)) == words
 }
 
 test "a job that looks at the whole counter now and then is undecided until it gives up" {
   set_time_limit(120s)
-  (job, verdict) = watched(logger.replace("store r1, [1]", "bge r1, 1000000, done"), 10_000_000)
-  expect verdict == :stopped(:halted) and job.steps == 5_003_215
+  ending = watched(logger.replace("store r1, [1]", "bge r1, 1000000, done"), 10_000_000)
+  expect ending.verdict == :stopped(:halted) and ending.step == 5_003_215
 }
 
 test "a job is undecided while a shift brings a bit to its branch" {
-  (job, verdict) = watched("""
+  ending = watched("""
           set r1, 0x80000000
     down: shr r1, r1, 1
           and r2, r1, 1
@@ -135,7 +119,7 @@ test "a job is undecided while a shift brings a bit to its branch" {
           halt
     """)
 
-  expect verdict == :stopped(:halted) and job.steps == 94
+  expect ending.verdict == :stopped(:halted) and ending.step == 94
 }
 
 test "a job is undecided until its counter's wrapping changes a remainder" {
@@ -147,42 +131,38 @@ test "a job is undecided until its counter's wrapping changes a remainder" {
           halt
     """
 
-  (job, verdict) = watched(source, 2_000_000)
-  expect verdict == :stopped(:halted) and job.steps == 1_000_003
+  ending = watched(source, 2_000_000)
+  expect ending.verdict == :stopped(:halted) and ending.step == 1_000_003
 }
 
 test "counters that control nothing are set aside whole, though their low bits never change" {
-  expect watched("retry: add r1, r1, 2\nand r2, r1, 255\njump retry").1
+  expect watched("retry: add r1, r1, 2\nand r2, r1, 255\njump retry").verdict
     == :endless(Loop { period: 3, registers_set_aside: [1, 2], addresses_set_aside: [] })
 }
 
 test "the period is that of the low bits, even if the whole counter repeats later" {
   source = "top: add r1, r1, 1\nand r1, r1, 255\nand r2, r1, 3\nbne r2, 9, top"
-  expect watched(source).1 is :endless(found)
+  expect watched(source).verdict is :endless(found)
     and found.period == 4 * 4
     and kept_bits(found).get(:register(1)) == 2
 }
 
 test "a counter can keep all but its top bit" {
   source = "top: add r1, r1, 0x20000000\nshl r2, r1, 1\nbne r2, 9, top"
-  expect watched(source).1 is :endless(found)
+  expect watched(source).verdict is :endless(found)
     and found.period == 4 * 3
     and kept_bits(found).get(:register(1)) == 31
 }
 
-test "the search can be restarted, or the job fed, after any call" {
+test "a job that tests a counter's low bits can be restarted or fed after any call" {
   source = "top: add r1, r1, 1\nread r3\nbne r3, -1, 99\nand r2, r1, 31\nbne r2, 99, top"
-  var job = job_of(source, 0)
-  loop {
-    var restarted = copy job, fed = copy job
-    restarted.restart_search()
-    expect restarted.watch(1000) is :waiting(found)
+  _ = after_each_call(job_of(source, 0), paused => {
+    var job = restarted(paused), fed = copy paused
+    expect job.watch(1000) is :waiting(found)
       and found.period == 32 * 5
       and kept_bits(found).get(:register(1)) == 5
 
     fed.feed([121])
     expect fed.watch(1000) == :stopped(:no_instruction(99))
-    if job.watch(0) is not :undecided { break }
-    _ = job.watch(1)
-  }
+  })
 }

@@ -3,7 +3,7 @@
 import random { Rng }
 import witness { Job, Loop, Verdict }
 import /samples/jobs { history, job_of }
-import ./helpers/watching { watch_until }
+import ./helpers/watching { restarted, watch_until }
 
 const setting: u32 = 1023
 const looks_at_setting = "load r4, [1023]\nbne r4, -1, try\nhalt"
@@ -24,7 +24,7 @@ fn Supervisor.change_setting(edit self, edit job: Job) {
 fn Supervisor.watch(edit self, edit job: Job, last_step: Int) -> Verdict {
   loop {
     next = min(job.steps + @gaps[@changes % @gaps.size], last_step)
-    verdict = watch_until(edit job, next, @largest_call)
+    verdict = watch_until(edit job, next, [@largest_call])
     if verdict is not :undecided or next == last_step { return verdict }
     @change_setting(edit job)
   }
@@ -41,18 +41,6 @@ test "a long history is found while its setting is changed, and a setting then r
 
   job.write(setting, 0xffff_ffff)
   expect job.watch(2 * 4006) == :stopped(:halted)
-}
-
-test "so is a shorter one, at the same step in calls of any size" {
-  ending = each(looks_at_setting, "store r1, [1023]\njump try")
-  var steps = Set<Int>()
-  for largest_call in [1, 7, 1000] {
-    var job = history_job(64, ending), supervisor = Supervisor { gaps: [1000], largest_call }
-    expect supervisor.watch(edit job, 85_000) is :endless(found) and found.period == 262
-    steps.add(job.steps)
-  }
-
-  expect steps.size == 1
 }
 
 // The last two hold the setting for most of a lap before they test it.
@@ -122,13 +110,8 @@ test "a thousand new settings each get their verdict as soon as the first" {
   expect job.watch(6000) is :endless(_)
   for value in 1..=1000 {
     job.write(setting, u32(value))
-    expect watch_until(edit job, job.steps + 6000, 1000) is :endless(found) and found.period == 70
+    expect watch_until(edit job, job.steps + 6000, [1000]) is :endless(found) and found.period == 70
   }
-}
-
-fn restarted(take job: Job) -> Job {
-  job.restart_search()
-  job
 }
 
 test "a verdict that's taken back never takes ten times as long as it would after a restart" {
@@ -140,7 +123,7 @@ test "a verdict that's taken back never takes ten times as long as it would afte
     for value in 1..=10 {
       job.write(setting, u32(value))
       (period, steps) = left_alone(restarted(job))
-      expect watch_until(edit job, job.steps + 10 * steps, 1000) is :endless(found)
+      expect watch_until(edit job, job.steps + 10 * steps, [1000]) is :endless(found)
         and found.period == period
     }
   }

@@ -1,11 +1,13 @@
 // Watches jobs in short calls, which have to share out the work and come to the same end.
 
-import random { Rng }
-import witness { Job, Loop, Verdict }
+import random
+import witness { Loop, Verdict }
 import /samples/jobs { counters, job_of, pages, passes_until_input }
 import ./helpers/judging { job_like, watch_both }
+import ./helpers/loops { loop_of }
 import ./helpers/model { Model }
 import ./helpers/programs { Kind, any_job, any_model, with_any_input }
+import ./helpers/watching { after_each_call, any_calls, ending_of, restarted }
 
 // README.md's limit on a call's work, for each of its `max_steps`.
 const work_per_step = 15
@@ -50,32 +52,12 @@ test "no loop is confirmed by calls that hadn't enough work to replay it" (seed:
   }
 }
 
-// Makes calls of up to that size until there's a verdict, or the job has gone past step 3,000.
-fn ending_of(take job: Job, largest_call: Int, edit rng: Rng) -> (Verdict, Int)? {
-  loop {
-    verdict = job.watch(rng.below(largest_call + 1))
-    if job.steps > 3000 { return none }
-    if verdict is not :undecided { return (verdict, job.steps) }
-  }
-}
-
-test "the size of the calls changes neither the verdict nor its step" (seed: u64) {
-  var rng = random.new(seed)
-  for _ in 0..11 {
-    job = any_job(edit rng)
-    var whole = copy job
-    verdict = whole.watch(3000)
-    expected = if verdict is :undecided { none } else { some((verdict, whole.steps)) }
-    for largest_call in [1, 7, 200] { expect ending_of(job, largest_call, edit rng) == expected }
-  }
-}
-
 test "a first call needs no more than the job's own steps to get its verdict" (seed: u64) {
   var rng = random.new(seed)
   for _ in 0..21 {
     var job = any_job(edit rng)
-    (verdict, steps) = ending_of(job, 1, edit rng) else continue
-    expect job.watch(steps) == verdict
+    ending = ending_of(job, 3000, any_calls(edit rng, 1))
+    if ending.verdict is not :undecided { expect job.watch(ending.step) == ending.verdict }
   }
 }
 
@@ -86,38 +68,22 @@ test "made-up jobs get their verdicts at the recorded steps" {
   for _ in 0..1000 {
     kind = if jobs.chance(0.5) { Kind.plain } else { :scattered }
     job = job_like(with_any_input(any_model(kind, edit jobs, 40), edit jobs))
-    (verdict, at) = ending_of(job, largest_call, edit calls) else continue
-    if verdict is :endless(found) | :waiting(found) {
+    ending = ending_of(job, 3000, any_calls(edit calls, largest_call))
+    if ending.verdict is :endless(found) | :waiting(found) {
       loops += 1
       periods += found.period
-      steps += at
+      steps += ending.step
     }
   }
 
   expect (loops, periods, steps) == (772, 42950, 103869)
 }
 
-test "a long lap gets its verdict at the same step in calls of any size" {
-  max_steps = each(1, 7, 1_000_000)
-  var job = job_of(endless_passes), verdict = Verdict.undecided
-  while verdict is :undecided {
-    verdict = job.watch(max_steps)
-    steps = job.steps
-    expect job.watch(0) == verdict and job.steps == steps
-  }
-
-  expect verdict == :endless(one_pass) and job.steps == 4050
-}
-
 test "the search can be restarted after any call" {
-  var job = job_of(endless_passes)
-  loop {
-    var restarted = copy job
-    restarted.restart_search()
-    expect restarted.watch(100_000) == :endless(one_pass)
-    if job.watch(0) is not :undecided { break }
-    _ = job.watch(1)
-  }
+  _ = after_each_call(job_of("{pages(1000)}\njump pass"), paused => {
+    var job = restarted(paused)
+    expect job.watch(100_000) == :endless(loop_of(2003, [2]))
+  })
 }
 
 test "a restart leaves nothing of an unfinished replay behind" (seed: u64) {
@@ -132,21 +98,17 @@ test "a restart leaves nothing of an unfinished replay behind" (seed: u64) {
 
     // A first call finishes each replay, so this one is restarted with none under way.
     if whole.watch(paused.steps) is not :undecided { continue }
-    paused.restart_search()
-    whole.restart_search()
-    expect ending_of(paused, 5, edit rng) == ending_of(whole, 3000, edit rng)
+    expect ending_of(restarted(paused), 3000, any_calls(edit rng, 5))
+      == ending_of(restarted(whole), 3000, any_calls(edit rng, 3000))
   }
 }
 
 test "a job can be fed after any call" {
-  var job = job_of(passes_until_input(100))
-  loop {
-    var fed = copy job
-    fed.feed([121])
-    expect fed.watch(100_000) == :stopped(:halted) and fed.registers()[3] == 121
-    if job.watch(0) is not :undecided { break }
-    _ = job.watch(1)
-  }
+  _ = after_each_call(job_of(passes_until_input(100)), paused => {
+    var job = copy paused
+    job.feed([121])
+    expect job.watch(100_000) == :stopped(:halted) and job.registers()[3] == 121
+  })
 }
 
 test "after every call, a job shows what the plain machine holds" {

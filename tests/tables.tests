@@ -1,9 +1,8 @@
 // How soon a job is found that rotates a table and tests its entries.
 
 import random
-import ./helpers/judging { check_verdict, job_like }
+import ./helpers/judging { check_verdict, job_like, watch_both }
 import ./helpers/tables { any_rotating_model }
-import ./helpers/watching { watch_until }
 
 test "a rotating table is found within ten periods, whatever it holds and however it's tested" {
   set_time_limit(120s)
@@ -15,15 +14,12 @@ test "a rotating table is found within ten periods, whatever it holds and howeve
   }
 }
 
-test "its verdict is the model's, and comes at the same step in calls of any size" {
+test "a job that rotates a table is endless, and its verdict is true" {
   set_time_limit(120s)
   var rng = random.new(2)
   for _ in 0..200 {
-    var model = any_rotating_model(edit rng, 24)
-    var job = job_like(model), sliced = copy job
-    verdict = job.watch(100_000)
-    expect watch_until(edit sliced, 100_000, 1 + rng.below(7)) == verdict
-    expect sliced.steps == job.steps and model.run(job.steps)
+    var model = any_rotating_model(edit rng, 24), job = job_like(model)
+    verdict = watch_both(edit job, edit model, 100_000)
     expect verdict is :endless(_)
     check_verdict(model, verdict, edit rng)
   }

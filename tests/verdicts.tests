@@ -66,16 +66,6 @@ test "the scattered programs lead to each verdict, at addresses of over 16 bits 
   expect counts.size == 4 and counts.all((_, count) => count >= 5)
 }
 
-test "the verdict doesn't depend on how the steps are split between calls" (seed: u64) {
-  var rng = random.new(seed)
-  for _ in 0..10 {
-    model = any_model(:plain, edit rng)
-    var whole = job_like(model), split = copy whole
-    for _ in 0..100 { _ = split.watch(rng.below(5)) }
-    expect split.watch(500 - split.steps) == whole.watch(500) and split.steps == whole.steps
-  }
-}
-
 test "memory that a job never uses changes neither its verdicts nor when they come" (seed: u64) {
   var rng = random.new(seed)
   for _ in 0..8 {

@@ -1,20 +1,8 @@
 // Jobs whose caller writes to their memory.
 
-import witness { BadAddress, Job, Loop, Verdict }
-import /samples/jobs { history, job_of, passes_until_flag, passes_until_input }
-
-// Watches until there's a verdict, and before each call writes a value made from that call's
-// number.
-fn watch_writing(edit job: Job, max_steps: Int, address: u32, value: fn(u32) -> u32) -> Verdict {
-  var verdict = Verdict.undecided, call = u32(0)
-  while verdict is :undecided and job.steps < 1_000_000 {
-    call += 1
-    job.write(address, value(call))
-    verdict = job.watch(max_steps)
-  }
-
-  verdict
-}
+import witness { BadAddress, Loop }
+import /samples/jobs { job_of, passes_until_flag, passes_until_input }
+import ./helpers/watching { after_each_call, watch_writing }
 
 const retries = """
   retry: add r1, r1, 1
@@ -86,14 +74,13 @@ test "an address outside the memory is refused, and nothing changes" {
 expect "{BadAddress { address: 1024 }}" == "address 1024 is outside the job's memory"
 
 test "a write releases a job after any call, even during a replay or once it's endless" {
-  var job = job_of(passes_until_flag(50))
-  loop {
-    var released = copy job
-    released.write(0, 1)
-    expect released.watch(1000) == :stopped(:halted)
-    if job.watch(0) is :endless(_) { break }
-    _ = job.watch(1)
-  }
+  verdict = after_each_call(job_of(passes_until_flag(50)), paused => {
+    var job = copy paused
+    job.write(0, 1)
+    expect job.watch(1000) == :stopped(:halted)
+  })
+
+  expect verdict is :endless(_)
 }
 
 test "a write releases a waiting job, even if its search has been restarted" {
@@ -150,16 +137,4 @@ test "a word that's written before the job first uses it might as well have been
   expect job.watch(each(0, 1000, 20_002)) == :undecided
   job.write(0, 1)
   expect job.watch(100_000) == :endless(one_pass) and job.steps == 52_771
-}
-
-test "how far a replay had got makes no difference to what follows a write" {
-  var job = job_of("{history(11, 1 << 20)}\njump try")
-  var endings = Map<Int, Int>()
-  while job.watch(0) is :undecided {
-    _ = job.watch(1)
-    var written = copy job
-    written.write(11, 1)
-    expect written.watch(100_000) is :endless(found) and found.period == 49
-    expect endings.get_or_insert(job.steps, written.steps) == written.steps
-  }
 }
