@@ -4,7 +4,7 @@ type Value = u32 where it < 4
 type Watched = Bits where 1 <= it <= 2
 type Event = write(Cell, Value) | watch(Cell, Watched) | place | lift
 
-test "it matches exactly when each watched bit is as it was saved" (events: List<Event>) {
+test "a checkpoint matches exactly when each watched bit is as it was saved" (events: List<Event>) {
   var state = State.new([0, 0]), checkpoint = Checkpoint.new(state)
   var saved: List<u32>? = none, watched = List<(Cell, Watched)>()
   for event in [Event.place] + events {
@@ -66,7 +66,7 @@ test "swapping two watched words changes the fingerprint, however far apart they
   expect not checkpoint.matches(0, state.cells[..16])
 }
 
-test "it knows which words were stored to, until it's placed again" {
+test "a checkpoint knows which words were stored to, until it's placed again" {
   state = State.new([0, 0, 0, 0])
   var checkpoint = Checkpoint.new(state)
   for address in [u32(3), 1, 3] { checkpoint.note_store(address, 0, 0) }
@@ -75,7 +75,7 @@ test "it knows which words were stored to, until it's placed again" {
   expect checkpoint.written.members[16..] == [] and copying_cost(checkpoint.written) == 1
 }
 
-test "it knows which words were loaded or stored, until it's placed again" {
+test "a checkpoint knows which words were loaded or stored, until it's placed again" {
   state = State.new([0, 0, 0, 0])
   addresses = [u32(0), 1, 2, 3]
   var checkpoint = Checkpoint.new(state)

@@ -111,7 +111,7 @@ test "a counter is set aside whole if the bits that reach a branch aren't its ow
     == :repeats(Lap { period: 4, set_aside: whole([1]), reads_input: false })
 }
 
-test "that holds if they pass through a cell that controls the job and never changes" {
+test "a counter is set aside whole if it only gives zeros to the bits of a cell that control" {
   expect first_lap("and r3, r2, 1\nadd r1, r1, 16\nshl r2, r1, 28\nbeq r3, 0, 0")
     == :repeats(Lap { period: 4, set_aside: whole([1]), reads_input: false })
 }
@@ -149,7 +149,7 @@ test "a lap that reads input says so" {
     == :repeats(Lap { period: 2, set_aside: [], reads_input: true })
 }
 
-test "it gives up when the allowance runs out" {
+test "a confirmer gives up when the allowance runs out" {
   // This takes four replays, each of five steps and five for copying.
   source = "{delay_line}\njump 0"
   expect first_lap(source, 30) == :out_of_allowance
@@ -190,18 +190,18 @@ test "a survey watches the written words that reach a branch or an address" {
   expect surveyed("load r1, [1]\nload r2, [2]\n{use}\njump 0") == (20, [0, 32, 0, 0, 0])
 }
 
-test "it watches the bits up to a mask's highest, if those are the ones that it asks about" {
+test "a survey watches the bits up to a mask's highest, if those are the ones that it asks about" {
   source = "load r1, [1]\nand r1, r1, 0x100\nbeq r1, 0, 0"
   expect surveyed(source, 9).1 == [0, 9, 0, 0, 0] and surveyed(source, 10).1 == [0, 0, 0, 0, 0]
 }
 
-test "a word that it has found doesn't hide the next one that goes into the same sum" {
+test "a word that a survey has found doesn't hide the next one that goes into the same sum" {
   sum = each("add r3, r3, r1", "add r3, r1, r3")
   expect surveyed("load r1, [r2]\n{sum}\nadd r2, r2, 1\nand r2, r2, 3\nbeq r3, 0, 0").1[1..3]
     == [32, 32]
 }
 
-test "it ends where the machine stops, or would go beyond the words that the job has used" {
+test "a survey ends where the machine stops, or would go beyond the words that the job has used" {
   last = each("halt", "load r2, [5]", "load r2, [4]", "store r2, [3]")
   expect surveyed("load r1, [3]\nload r1, [0]\nbne r1, 0, 99\n{last}\njump 0")
     == (3, [32, 0, 0, 0, 0])

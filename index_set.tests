@@ -1,7 +1,7 @@
 type Index = u32 where it < 6
 type Change = add(Index) | clear
 
-test "it holds what has been added since it was cleared, once each" (changes: List<Change>) {
+test "an index set holds what was added since it was cleared, once each" (changes: List<Change>) {
   var set = IndexSet.new(6), expected = List<u32>()
   for change in changes {
     match change {
@@ -20,7 +20,7 @@ test "it holds what has been added since it was cleared, once each" (changes: Li
   }
 }
 
-test "it reads the items at its indexes, in the order that they were added" {
+test "an index set reads the items at its indexes, in the order that they were added" {
   var set = IndexSet.new(4)
   set.add(3)
   set.add(1)

@@ -4,7 +4,7 @@ const words = 130
 type Address = u32 where it < words
 type Change = add(Address) | clear
 
-test "it holds just what has been added since it was cleared" (changes: List<Change>) {
+test "a set of loads holds just what was added since it was cleared" (changes: List<Change>) {
   var loads = Loads.new(words), expected = List<u32>()
   for change in changes {
     match change {

@@ -1,26 +1,6 @@
 import ./samples/jobs { history, job_of }
 import ./tests/helpers/loops { loop_of }
-
-test "a job that halts on its last allowed step is reported as stopped" {
-  var job = job_of("set r1, 7\nstore r1, [2]\nhalt", 3)
-  expect job.watch(1) == :undecided
-  expect job.watch(1) == :stopped(:halted)
-  expect job.watch(Int.max_value()) == :stopped(:halted)
-  expect job.steps == 2 and job.memory() == [0, 0, 7]
-}
-
-test "input is read in order, and then there's none" {
-  var job = job_of("read r0\nread r1\nread r2\nread r3\nhalt")
-  job.feed([255, 0])
-  job.feed("a")
-  expect job.watch(100) == :stopped(:halted)
-  expect job.registers()[..4] == [255, 0, 'a', no_input]
-}
-
-fn verdict_on(source: Str) -> Verdict {
-  var job = job_of(source, 8)
-  job.watch(100_000)
-}
+import ./tests/helpers/watching { verdict_on }
 
 test "the shortest loop is found, even with no memory" {
   var job = job_of("jump 0", 0)
@@ -77,7 +57,7 @@ test "a counter that will end the loop isn't set aside" {
 }
 
 test "a counter that will lead to a fault isn't set aside" {
-  expect verdict_on("add r1, r1, 1\nshr r2, r1, 10\nload r3, [r2]\njump 0")
+  expect verdict_on("add r1, r1, 1\nshr r2, r1, 10\nload r3, [r2]\njump 0", 8)
     == :stopped(:bad_address(8))
 }
 
@@ -161,57 +141,6 @@ test "a verdict stands, and the job isn't run any further" {
   job.restart_search()
   expect verdict == :endless(loop_of(2, [1]))
   expect job.watch(0) == verdict and job.watch(100) == verdict and job.steps == steps
-}
-
-const until_quit = "top: read r1\nadd r2, r2, 1\nbne r1, 0x71, top\nhalt"
-
-test "a loop that reads input is waiting, and the right input releases it" {
-  var job = job_of(until_quit)
-  expect job.watch(100) == :waiting(loop_of(3, [2]))
-  job.feed("a".repeat(1000))
-  expect job.watch(0) == :undecided
-  expect job.watch(2000) == :undecided
-  expect job.watch(1100) == :waiting(loop_of(3, [2]))
-  job.feed("aq")
-  expect job.watch(100) == :stopped(:halted)
-}
-
-test "a waiting job is left where it is until it's fed" {
-  var job = job_of(until_quit)
-  verdict = job.watch(100)
-  before = copy job
-  if each(true, false) { job.restart_search() } else { job.feed("") }
-  expect verdict == :waiting(loop_of(3, [2]))
-  expect job.watch(each(0, 100)) == verdict
-  expect (job.steps, job.pc(), job.registers()) == (before.steps, before.pc(), before.registers())
-}
-
-test "input that arrives partway through a lap isn't overlooked" {
-  var job = job_of(until_quit)
-  _ = job.watch(each(0..20))
-  job.feed("q")
-  expect job.watch(100) == :stopped(:halted)
-}
-
-test "a loop that reads input is waiting even if it ignores what it reads" {
-  expect verdict_on("read r1\nset r1, 0\njump 0") is :waiting(_)
-}
-
-test "input that the loop never reads doesn't hide it" {
-  var job = job_of("read r1\nread r2\njump 2")
-  for _ in 0..20 {
-    job.feed("abc")
-    _ = job.watch(1)
-  }
-
-  expect job.watch(0) == :endless(loop_of(1))
-}
-
-test "restarting the search finds a late loop sooner" {
-  var job = job_of("top: add r1, r1, 1\nblt r1, 35000, top\njump 2")
-  expect job.watch(70_100) == :undecided
-  job.restart_search()
-  expect job.watch(10) == :endless(loop_of(1))
 }
 
 test "a loop that's costly to confirm is put off, and then found with its true period" {

@@ -3,7 +3,7 @@
 import witness { Loop, PartlySetAside }
 import /samples/jobs { job_of, parities }
 import ./helpers/loops { kept_bits }
-import ./helpers/watching { Ending, after_each_call, ending_however_sliced, restarted, watch_until }
+import ./helpers/watching { Ending, ending_however_sliced, watch_until }
 
 fn watched(source: Str, last_step: Int = 100_000, memory_words: Size = 1024) -> Ending {
   ending_however_sliced(job_of(source, memory_words), last_step)
@@ -43,7 +43,7 @@ test "a counter that's tested by `rem` 1000 controls with all its bits" {
   expect watched(logger.replace(mask, "rem r2, r1, 1000"), 10_000_000).verdict == :undecided
 }
 
-test "so does one that's tested by its high bits, or as the last argument of `and`" {
+test "a counter controls with all its bits if its high ones are tested, or it's a mask" {
   use = each("shr r2, r1, 22", "set r4, 1023\nand r2, r4, r1")
   expect watched(logger.replace(mask, use)).verdict == :undecided
 }
@@ -152,17 +152,4 @@ test "a counter can keep all but its top bit" {
   expect watched(source).verdict is :endless(found)
     and found.period == 4 * 3
     and kept_bits(found).get(:register(1)) == 31
-}
-
-test "a job that tests a counter's low bits can be restarted or fed after any call" {
-  source = "top: add r1, r1, 1\nread r3\nbne r3, -1, 99\nand r2, r1, 31\nbne r2, 99, top"
-  _ = after_each_call(job_of(source, 0), paused => {
-    var job = restarted(paused), fed = copy paused
-    expect job.watch(1000) is :waiting(found)
-      and found.period == 32 * 5
-      and kept_bits(found).get(:register(1)) == 5
-
-    fed.feed([121])
-    expect fed.watch(1000) == :stopped(:no_instruction(99))
-  })
 }

@@ -130,7 +130,7 @@ test "a verdict that's taken back never takes ten times as long as it would afte
 }
 
 // Some of these gaps bring a write to the very step of a match.
-test "nor does it if the writes go on meanwhile, whatever their gap" {
+test "a verdict that's taken back returns soon while the writes go on, whatever their gap" {
   set_time_limit(120s)
   var job = job_of("{history(16).replace("sub r2", "{uses[0]}\nsub r2")}\njump try")
   (period, steps) = left_alone(job)

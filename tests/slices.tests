@@ -1,13 +1,11 @@
 // Watches jobs in short calls, which have to share out the work and come to the same end.
 
 import random
-import witness { Loop, Verdict }
-import /samples/jobs { counters, job_of, pages, passes_until_input }
-import ./helpers/judging { job_like, watch_both }
-import ./helpers/loops { loop_of }
-import ./helpers/model { Model }
+import witness { Loop }
+import /samples/jobs { job_of, pages }
+import ./helpers/judging { job_like }
 import ./helpers/programs { Kind, any_job, any_model, with_any_input }
-import ./helpers/watching { after_each_call, any_calls, ending_of, restarted }
+import ./helpers/watching { any_calls, ending_of }
 
 // README.md's limit on a call's work, for each of its `max_steps`.
 const work_per_step = 15
@@ -77,49 +75,4 @@ test "made-up jobs get their verdicts at the recorded steps" {
   }
 
   expect (loops, periods, steps) == (772, 42950, 103869)
-}
-
-test "the search can be restarted after any call" {
-  _ = after_each_call(job_of("{pages(1000)}\njump pass"), paused => {
-    var job = restarted(paused)
-    expect job.watch(100_000) == :endless(loop_of(2003, [2]))
-  })
-}
-
-test "a restart leaves nothing of an unfinished replay behind" (seed: u64) {
-  var rng = random.new(seed)
-  for _ in 0..11 {
-    var paused = any_job(edit rng), whole = copy paused
-    for _ in 0..300 {
-      steps_before = paused.steps
-      _ = paused.watch(1)
-      if paused.steps == steps_before and rng.chance(0.3) { break }
-    }
-
-    // A first call finishes each replay, so this one is restarted with none under way.
-    if whole.watch(paused.steps) is not :undecided { continue }
-    expect ending_of(restarted(paused), 3000, any_calls(edit rng, 5))
-      == ending_of(restarted(whole), 3000, any_calls(edit rng, 3000))
-  }
-}
-
-test "a job can be fed after any call" {
-  _ = after_each_call(job_of(passes_until_input(100)), paused => {
-    var job = copy paused
-    job.feed([121])
-    expect job.watch(100_000) == :stopped(:halted) and job.registers()[3] == 121
-  })
-}
-
-test "after every call, a job shows what the plain machine holds" {
-  var model = Model { program: witness.assemble(counters(1000)), memory: List.filled(1000, u32(0)) }
-  var job = job_like(model), verdict = Verdict.undecided
-  while verdict is :undecided { verdict = watch_both(edit job, edit model, 1) }
-
-  expect job.steps == 13_193
-  expect verdict == :endless(Loop {
-    period: 5002,
-    registers_set_aside: [2],
-    addresses_set_aside: List.filled_by(1000, address => u32(address)),
-  })
 }

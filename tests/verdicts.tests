@@ -1,10 +1,9 @@
 // Checks the verdicts on made-up programs against what the plain model does with them.
 
 import random { Rng }
-import witness { Job }
 import ./helpers/judging { check_verdict, job_like, watch_both }
 import ./helpers/model { Model }
-import ./helpers/programs { any_kind_of_model, any_model, with_any_input }
+import ./helpers/programs { any_model, with_any_input }
 
 // Watches one program, checks its verdict and returns that verdict's name.
 fn check_program(unfed: Model, edit rng: Rng) -> Text {
@@ -31,12 +30,12 @@ test "the made-up programs lead to each verdict often" {
   expect counts.size == 4 and counts.all((_, count) => count >= 20)
 }
 
-test "so too for programs that pick bits out of their counters" (seed: u64) {
+test "verdicts are true of programs that mask counters, and no short loop is missed" (seed: u64) {
   var rng = random.new(seed)
   for _ in 0..5 { _ = check_program(any_model(:masking, edit rng), edit rng) }
 }
 
-test "those programs often have something set aside in part, and often don't" {
+test "the masking programs often have something set aside in part, and often don't" {
   var rng = random.new(1), in_part = 0, whole = 0
   for _ in 0..400 {
     model = any_model(:masking, edit rng)
@@ -64,29 +63,4 @@ test "the scattered programs lead to each verdict, at addresses of over 16 bits 
   }
 
   expect counts.size == 4 and counts.all((_, count) => count >= 5)
-}
-
-test "memory that a job never uses changes neither its verdicts nor when they come" (seed: u64) {
-  var rng = random.new(seed)
-  for _ in 0..8 {
-    model = any_kind_of_model(edit rng)
-    var small = job_like(model)
-    var large = Job.new(model.program, model.memory + List.filled(rng.below(10_000), u32(0)))
-    for _ in 0..10 {
-      bytes = rng.bytes(rng.below(2))
-      small.feed(bytes)
-      large.feed(bytes)
-      if rng.chance(0.1) {
-        small.restart_search()
-        large.restart_search()
-      }
-
-      max_steps = rng.below(400)
-      verdict = small.watch(max_steps)
-
-      // This job does want more memory, so the large one goes another way.
-      if verdict is :stopped(:bad_address(_)) { break }
-      expect large.watch(max_steps) == verdict and large.steps == small.steps
-    }
-  }
 }

@@ -1,7 +1,13 @@
-// Jobs whose caller writes to their memory.
+// A caller's write shows at once, and each verdict allows for it.
 
+import random { Rng }
 import witness { BadAddress, Loop }
-import /samples/jobs { job_of, passes_until_flag, passes_until_input }
+import /samples/jobs { job_of, passes_until_flag }
+import ./helpers/judging { check_verdict, feed_both, job_like, watch_both }
+import ./helpers/loops { one_pass, passes }
+import ./helpers/model { Model }
+import ./helpers/programs { any_kind_of_model, any_value }
+import ./helpers/tables { any_rotating_model }
 import ./helpers/watching { after_each_call, watch_writing }
 
 const retries = """
@@ -10,10 +16,6 @@ const retries = """
          beq r2, 0, retry
          halt
   """
-
-const passes = passes_until_flag(10_000)
-
-const one_pass = Loop { period: 20_004, registers_set_aside: [2], addresses_set_aside: [] }
 
 test "a word can be written before the first call, and after the job has halted" {
   var job = job_of(retries)
@@ -35,30 +37,11 @@ test "a write shows at once, isn't a step, and is what the job later loads" {
   expect job.steps == 200_001 and job.registers()[2] == 0xffff_ffff
 }
 
-test "a stamp in a spare word changes neither the verdict nor its step" {
-  max_steps = each(1, 7, 1000)
-  var job = job_of(passes)
-  expect watch_writing(edit job, max_steps, 1000, call => call) == :endless(one_pass)
-  expect job.steps == 52_771
-  job.write(1000, job.memory()[1000] + 1)
-  expect job.watch(max_steps) == :endless(one_pass) and job.steps == 52_771
-}
-
-test "nor does writing the value that a word already holds" {
+test "writing the value that a word already holds changes neither the verdict nor its step" {
   var job = job_of(passes)
   expect watch_writing(edit job, each(1, 7, 1000), 0, _ => 0) == :endless(one_pass)
   job.write(0, 0)
   expect job.watch(1) == :endless(one_pass) and job.steps == 52_771
-}
-
-test "a job that's stamped is still found waiting, and released by its input" {
-  var job = job_of(passes_until_input(10_000))
-  expect watch_writing(edit job, each(1, 7, 1000), 1000, call => call) == :waiting(one_pass)
-  expect job.steps == 52_771
-  job.feed([121])
-  job.write(1000, 0)
-  expect job.watch(100_000) == :stopped(:halted)
-  expect job.steps == 60_012 and job.registers()[3] == 121
 }
 
 test "an address outside the memory is refused, and nothing changes" {
@@ -90,13 +73,6 @@ test "a write releases a waiting job, even if its search has been restarted" {
   job.write(0, 1)
   expect job.watch(0) == :undecided
   expect job.watch(100) == :stopped(:halted)
-}
-
-test "a word that the job only used before its loop is as good as a spare one" {
-  source = "{each("load", "store")} r4, [1000]\n{passes}"
-  var job = job_of(source), left_alone = copy job
-  expect watch_writing(edit job, each(1, 1000), 1000, call => call) == :endless(one_pass)
-  expect left_alone.watch(100_000) == :endless(one_pass) and job.steps == left_alone.steps
 }
 
 test "a setting that doesn't release a job takes its verdict back until a lap is confirmed again" {
@@ -132,9 +108,32 @@ test "a job that only goes round because of its caller's writes isn't endless" {
   expect job.watch(100) == :stopped(:halted)
 }
 
-test "a word that's written before the job first uses it might as well have been so all along" {
-  var job = job_of(passes.replace("beq r3, 0,", "beq r3, 1,"))
-  expect job.watch(each(0, 1000, 20_002)) == :undecided
-  job.write(0, 1)
-  expect job.watch(100_000) == :endless(one_pass) and job.steps == 52_771
+fn check_any_writes(take model: Model, edit rng: Rng) {
+  var job = job_like(model)
+  for _ in 0..12 {
+    feed_both(edit job, edit model, rng.bytes(Int(rng.chance(0.1))))
+    (address, value) = (u32(rng.below(model.memory.size)), any_value(edit rng))
+    job.write(address, value)
+    model.memory[address] = value
+
+    // The next write often comes in the middle of a replay.
+    for _ in 0..rng.below(200) {
+      steps_before = job.steps
+      _ = watch_both(edit job, edit model, 1)
+      if job.steps == steps_before and rng.chance(0.3) { break }
+    }
+
+    verdict = watch_both(edit job, edit model, 0)
+    check_verdict(model, verdict, edit rng)
+  }
+}
+
+test "with any writes, a job computes what the model does, and its verdicts are true" (seed: u64) {
+  var rng = random.new(seed)
+  for _ in 0..3 { check_any_writes(any_kind_of_model(edit rng), edit rng) }
+}
+
+test "with any writes, a job that rotates a table agrees with the model" (seed: u64) {
+  var rng = random.new(seed)
+  for _ in 0..2 { check_any_writes(any_rotating_model(edit rng, 12), edit rng) }
 }

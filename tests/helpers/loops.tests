@@ -1,6 +1,7 @@
 // Builds and reads the `Loop` of a verdict.
 
 import witness { Loop, Place, Register }
+import /samples/jobs { passes_until_flag }
 
 pub fn loop_of(period: Int, registers: [Register] = [], addresses: [u32] = []) -> Loop {
   Loop { period, registers_set_aside: copy registers, addresses_set_aside: copy addresses }
@@ -26,3 +27,7 @@ pub fn cell_of(place: Place) -> Int {
     :address(address) => 16 + Int(address)
   }
 }
+
+// A job that the tests of writes share, and its loop, which is found at step 52,771.
+pub const passes = passes_until_flag(10_000)
+pub const one_pass = loop_of(20_004, [2])

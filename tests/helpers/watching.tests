@@ -2,6 +2,7 @@
 
 import random { Rng }
 import witness { BadAddress, Job, Verdict }
+import /samples/jobs { job_of }
 
 // Makes calls of each size in turn, until there's a verdict or the job is at that step.
 pub fn watch_until(edit job: Job, last_step: Int, calls: [Int]) -> Verdict {
@@ -87,4 +88,10 @@ pub fn ending_however_sliced(
   whole = ending_of(job, last_step, [Int.max_value()], writes)
   for calls in slicings { expect ending_of(job, last_step, calls, writes) == whole }
   whole
+}
+
+// What a new job's first call says.
+pub fn verdict_on(source: Str, memory_words: Size = 1024) -> Verdict {
+  var job = job_of(source, memory_words)
+  job.watch(100_000)
 }

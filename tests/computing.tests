@@ -1,7 +1,10 @@
-// Compares the package with the plain model, on programs that are made up.
+// Watching a job never changes what it computes.
 
 import random
+import witness { Loop, Verdict }
+import /samples/jobs { counters, job_of }
 import ./helpers/judging { feed_both, job_like, watch_both }
+import ./helpers/model { Model }
 import ./helpers/programs { any_model }
 
 test "a watched job computes what the model does, however it's paused and fed" (seed: u64) {
@@ -30,4 +33,25 @@ test "a watched job computes what the model does, however it's paused and fed" (
       }
     }
   }
+}
+
+test "after every call, a job shows what the plain machine holds" {
+  var model = Model { program: witness.assemble(counters(1000)), memory: List.filled(1000, u32(0)) }
+  var job = job_like(model), verdict = Verdict.undecided
+  while verdict is :undecided { verdict = watch_both(edit job, edit model, 1) }
+
+  expect job.steps == 13_193
+  expect verdict == :endless(Loop {
+    period: 5002,
+    registers_set_aside: [2],
+    addresses_set_aside: List.filled_by(1000, address => u32(address)),
+  })
+}
+
+test "a job that halts on its last allowed step is reported as stopped" {
+  var job = job_of("set r1, 7\nstore r1, [2]\nhalt", 3)
+  expect job.watch(1) == :undecided
+  expect job.watch(1) == :stopped(:halted)
+  expect job.watch(Int.max_value()) == :stopped(:halted)
+  expect job.steps == 2 and job.memory() == [0, 0, 7]
 }
