@@ -1,4 +1,4 @@
-// Jobs that look at the low bits of a counter.
+// A counter whose low bits control the job is set aside in part.
 
 import witness { Loop, PartlySetAside }
 import /samples/jobs { job_of, parities }

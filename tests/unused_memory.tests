@@ -3,7 +3,7 @@
 
 import random
 import witness { Job }
-import /samples/jobs { job_of, passes_until_input }
+import /samples/jobs { history, job_of, passes_until_input }
 import ./helpers/judging { job_like }
 import ./helpers/loops { one_pass, passes }
 import ./helpers/programs { any_kind_of_model, any_value, with_any_input }
@@ -88,4 +88,10 @@ test "a word that's written before the job first uses it might as well have been
   expect job.watch(each(0, 1000, 20_002)) == :undecided
   job.write(0, 1)
   expect job.watch(100_000) == :endless(one_pass) and job.steps == 52_771
+}
+
+test "a short loop isn't put off because its machine has a large memory" {
+  // It keeps a history of its last 100 attempts, counted in units of 1,024. A lap is 401 steps.
+  var job = job_of("{history(99, 1024)}\njump try", each(100, 1 << 20))
+  expect job.watch(100 * 401) is :endless(found) and found.period == 401
 }

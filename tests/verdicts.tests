@@ -1,9 +1,12 @@
 // Checks the verdicts on made-up programs against what the plain model does with them.
 
 import random { Rng }
+import /samples/jobs { job_of }
 import ./helpers/judging { check_verdict, job_like, watch_both }
+import ./helpers/loops { loop_of }
 import ./helpers/model { Model }
 import ./helpers/programs { any_model, with_any_input }
+import ./helpers/tables { any_rotating_model }
 
 // Watches one program, checks its verdict and returns that verdict's name.
 fn check_program(unfed: Model, edit rng: Rng) -> Text {
@@ -63,4 +66,25 @@ test "the scattered programs lead to each verdict, at addresses of over 16 bits 
   }
 
   expect counts.size == 4 and counts.all((_, count) => count >= 5)
+}
+
+test "a job that rotates a table is endless, and its verdict is true" {
+  set_time_limit(120s)
+  var rng = random.new(2)
+  for _ in 0..200 {
+    var model = any_rotating_model(edit rng, 24), job = job_like(model)
+    verdict = watch_both(edit job, edit model, 100_000)
+    expect verdict is :endless(_)
+    check_verdict(model, verdict, edit rng)
+  }
+}
+
+test "a verdict stands, and the job isn't run any further" {
+  var job = job_of("add r1, r1, 1\njump 0")
+  verdict = job.watch(100)
+  steps = job.steps
+  job.feed("ignored")
+  job.restart_search()
+  expect verdict == :endless(loop_of(2, [1]))
+  expect job.watch(0) == verdict and job.watch(100) == verdict and job.steps == steps
 }
