@@ -90,6 +90,8 @@ fn message_for(source: Str) -> Text {
 test message_for {
   ""                 => "accepted"
   "halt\n\nfly r1"   => "line 3: there's no instruction called 'fly'"
+  "HALT"             => "line 1: there's no instruction called 'HALT'"
+  "set r1, -0x1"     => "line 1: '-0x1' isn't a 32-bit number or a label"
   "read"             => "line 1: expected 1 argument, but found 0"
   "halt r1"          => "line 1: expected 0 arguments, but found 1"
   "add r1, r1, 1,"   => "line 1: expected 3 arguments, but found 4"

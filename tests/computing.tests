@@ -55,3 +55,12 @@ test "a job that halts on its last allowed step is reported as stopped" {
   expect job.watch(Int.max_value()) == :stopped(:halted)
   expect job.steps == 2 and job.memory() == [0, 0, 7]
 }
+
+test "a text may have CR LF, take away a negative number, and end in a label" {
+  source = "top: set r1, r2 - -1\r\njump end\r\nend:"
+  expect witness.assemble(source).size == 2
+  var job = job_of(source, 4)
+  expect job.watch(100) == :stopped(:no_instruction(2))
+    and job.steps == 2
+    and job.registers()[1] == 1
+}

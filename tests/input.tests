@@ -83,3 +83,17 @@ test "a job can be fed after any call" {
     expect job.watch(100_000) == :stopped(:halted) and job.registers()[3] == 121
   })
 }
+
+test "a job that polls with a countdown is undecided, and never waiting, until it halts" {
+  source = """
+          set r2, 1000
+    poll: read r1
+          bne r1, -1, done
+          sub r2, r2, 1
+          bne r2, 0, poll
+    done: halt
+    """
+
+  var job = job_of(source, 4)
+  expect watch_until(edit job, 10_000, [1]) == :stopped(:halted) and job.steps == 4001
+}

@@ -2,7 +2,7 @@
 
 import witness { Loop, PartlySetAside }
 import /samples/jobs { job_of, parities }
-import ./helpers/loops { kept_bits }
+import ./helpers/loops { kept_bits, loop_of }
 import ./helpers/watching { Ending, ending_however_sliced, watch_until }
 
 fn watched(source: Str, last_step: Int = 100_000, memory_words: Size = 1024) -> Ending {
@@ -152,4 +152,13 @@ test "a counter can keep all but its top bit" {
   expect watched(source).verdict is :endless(found)
     and found.period == 4 * 3
     and kept_bits(found).get(:register(1)) == 31
+}
+
+test "a flag that's set once is listed only if that happens in the lap that's confirmed" {
+  source = "top: or r1, r1, 256\nand r2, r1, 1\nbeq r2, 0, top"
+  expect watched(source, 100, 4) == Ending { verdict: :endless(loop_of(3)), step: 6 }
+
+  flag = PartlySetAside { place: :register(1), kept_bits: 8 }
+  expect watched("set r5, 1\nset r6, 1\nset r7, 1\n{source}", 100, 4)
+    == Ending { verdict: :endless(Loop { ..loop_of(3), set_aside_in_part: [flag] }), step: 6 }
 }

@@ -1,10 +1,12 @@
 // The search can be restarted at any time, and then looks for short loops again.
 
 import random
-import /samples/jobs { job_of, pages }
+import /samples/jobs { job_of, pages, rotation }
 import ./helpers/loops { kept_bits, loop_of }
 import ./helpers/programs { any_job }
-import ./helpers/watching { after_each_call, any_calls, ending_of, restarted }
+import ./helpers/watching {
+  Ending, after_each_call, any_calls, ending_however_sliced, ending_of, restarted,
+}
 
 test "restarting the search finds a late loop sooner" {
   var job = job_of("top: add r1, r1, 1\nblt r1, 35000, top\njump 2")
@@ -47,5 +49,18 @@ test "a job that tests a counter's low bits can be restarted or fed after any ca
 
     fed.feed([121])
     expect fed.watch(1000) == :stopped(:no_instruction(99))
+  })
+}
+
+test "a job that needs a survey can be restarted or fed after any call" {
+  polls = "beq r1, 2, done\nread r4\nbeq r4, -1, tick\ndone: halt"
+  polling = job_of("set r1, 1\nstore r1, [0]\n{rotation(12)}\n{polls}", 12)
+  expect ending_however_sliced(polling, 10_000)
+    == Ending { verdict: :waiting(loop_of(600)), step: 1623 }
+  _ = after_each_call(polling, paused => {
+    var job = restarted(paused), fed = copy paused
+    expect job.watch(100_000) == :waiting(loop_of(600))
+    fed.feed([121])
+    expect fed.watch(100_000) == :stopped(:halted) and fed.registers()[4] == 121
   })
 }

@@ -1,10 +1,10 @@
 // A caller's write shows at once, and each verdict allows for it.
 
 import random { Rng }
-import witness { BadAddress, Loop }
+import witness { BadAddress, Loop, Stop }
 import /samples/jobs { job_of, passes_until_flag }
 import ./helpers/judging { check_verdict, feed_both, job_like, watch_both }
-import ./helpers/loops { one_pass, passes }
+import ./helpers/loops { loop_of, one_pass, passes }
 import ./helpers/model { Model }
 import ./helpers/programs { any_kind_of_model, any_value }
 import ./helpers/tables { any_rotating_model }
@@ -136,4 +136,32 @@ test "with any writes, a job computes what the model does, and its verdicts are 
 test "with any writes, a job that rotates a table agrees with the model" (seed: u64) {
   var rng = random.new(seed)
   for _ in 0..2 { check_any_writes(any_rotating_model(edit rng, 12), edit rng) }
+}
+
+test "a job that has faulted stays at its fault, whatever is written, fed or restarted" {
+  var job = job_of("load r1, [0]\nload r2, [r1]\nhalt", 4)
+  job.write(0, 9)
+  expect job.watch(100) == :stopped(:bad_address(9)) and job.steps == 1 and job.pc() == 1
+  job.write(0, 2)
+  job.feed([1])
+  job.restart_search()
+  expect job.watch(100) == :stopped(:bad_address(9)) and job.steps == 1 and job.pc() == 1
+}
+
+test "a write to the target of a jump leads an endless job to a halt or a fault" {
+  (target, stop) = each<(u32, Stop)>((2, :halted), (7, :no_instruction(7)))
+  var job = job_of("load r1, [0]\njump r1\nhalt", 4)
+  expect job.watch(100) == :endless(loop_of(2)) and job.steps == 3
+  job.write(0, target)
+  expect job.watch(100) == :stopped(stop) and job.steps == 6
+}
+
+test "a waiting job is found waiting again after one write, and is released by another" {
+  var job = job_of("ask: load r2, [0]\nbeq r2, 9, done\nread r1\nbeq r1, -1, ask\ndone: halt", 4)
+  expect job.watch(100) == :waiting(loop_of(4)) and job.steps == 7
+  job.write(0, 1)
+  expect job.watch(0) == :undecided
+  expect job.watch(100) == :waiting(loop_of(4)) and job.steps == 11
+  job.write(0, 9)
+  expect job.watch(100) == :stopped(:halted) and job.steps == 14
 }
