@@ -13,7 +13,7 @@
 // only handles the cells that the lap wrote, since it may take many replays, and most of a memory
 // may be unused.
 
-part survey, proofs/confirm, proofs/refute, proofs/survey, proofs/twins
+part survey, proofs/confirm, proofs/refute, proofs/survey, proofs/writes
 
 import ./bits { Bits, agreement, all_bits, common_bits, low_bits_are_masked, same_low_bits }
 import ./checkpoint {
@@ -25,7 +25,7 @@ import ./machine {
   Instruction, Operand, Register, State, Steps, forever_in_step, in_step, no_input, register_count,
 }
 import ./mark { Mark, blame_is_fair, blames_right, keeps_no_more, lower, result_mark, steady }
-import ./unused { controls_twins, is_twin }
+import ./twins { controls_twins, is_twin }
 
 // A few times this still fits in an Int, as an allowance has to.
 pub const max_period = 1 << 60

@@ -19,7 +19,7 @@ import ./confirm { Confirmer, Lap, Survey, max_period }
 import ./control { has_period, repeats_after }
 import ./interpreter
 import ./machine { Instruction, State, register_count }
-import ./unused { controls_twins }
+import ./twins { controls_twins }
 import ./windows { Cause, Windows }
 
 // The work of confirming matches is held to about this many times the window's own steps, so that
@@ -214,7 +214,7 @@ pub fn Search.examine(edit self, program: [Instruction], state: State, limit: In
         prove every cell: Int {
           @checkpoint.counts_as_used(cell) == state.ever_uses(program, cell)
         } by {
-          unused.laps_use_alike(program, @checkpoint.saved, @elapsed, cell)
+          twins.laps_use_alike(program, @checkpoint.saved, @elapsed, cell)
         }
       }
 

@@ -14,7 +14,7 @@ import ./inbox { Inbox }
 import ./interpreter { Decoded }
 import ./machine { Machine, State, Steps, forever_in_step, register_count }
 import ./search { Search }
-import ./unused
+import ./twins
 
 pub type Instruction = machine.Instruction
 pub type Register = machine.Register
@@ -172,7 +172,7 @@ pub fn Job.write(edit self, address: u32, value: u32) fails BadAddress {
   if @search.checkpoint.has_used(address) { @lap = none }
   proof if @lap is some(lap) {
     lap.survives(@program, @state, cell, value)
-    unused.future_survives(@program, @state, cell, value)
+    twins.future_survives(@program, @state, cell, value)
     control.period_carries_over(@program, @state, @state.with_cell(cell, value), lap.period)
   }
 

@@ -31,8 +31,8 @@ pub proof fn Search.follows_run(
     saved = @checkpoint.saved
     machine.uses_add_up(program, saved, before.elapsed, steps)
     prove every twin: State {
-      if unused.is_twin(program, saved, twin, @elapsed) {
-        unused.is_twin(program, saved, twin, before.elapsed)
+      if twins.is_twin(program, saved, twin, @elapsed) {
+        twins.is_twin(program, saved, twin, before.elapsed)
       }
     }
 
@@ -75,7 +75,7 @@ proof fn Search.follows_write(
   claim @follows(program, state.with_cell(cell, value))
   claim @has_ruled_out(program, Int(@is_examining()))
 
-  unused.steps_survive(program, saved, cell, value, @elapsed)
+  twins.steps_survive(program, saved, cell, value, @elapsed)
   if @survey is some(survey) {
     @confirmer.survey_survives(before.confirmer, survey, program, saved, @elapsed, cell, value)
   } else if @is_examining() {

@@ -129,7 +129,7 @@ proof fn steering_origins_control(
     prove every twin: State {
       if is_twin(program, start, twin, period) { controls(program, twin, cell, bits) }
     } by {
-      unused.twins_run_alike(program, start, twin, steps, steps)
+      twins.twins_run_alike(program, start, twin, steps, steps)
       control.steering_controls(program, twin.after(program, steps), register)
       mark = marks[register]
       prove controls(program, twin.after(program, steps), register, mark.kept() + mark.span)
@@ -224,7 +224,7 @@ proof fn step_is_traced(
     }
   } by {
     other = twin.after(program, steps)
-    unused.twins_run_alike(program, start, twin, steps, steps)
+    twins.twins_run_alike(program, start, twin, steps, steps)
     step_marks_alike(program, now, other, marks)
     origin_came_from(program, other, other, marks, cell, bits)
   }
@@ -248,9 +248,9 @@ pub proof fn Confirmer.survey_survives(
   spec changed = start.with_cell(cell, value)
   claim @is_surveying(survey.kept, survey.steps, program, changed, period)
 
-  unused.steps_survive(program, start, cell, value, period)
-  unused.steps_survive(program, start, cell, value, survey.steps)
-  unused.twins_run_alike(program, start, changed, period, period)
+  twins.steps_survive(program, start, cell, value, period)
+  twins.steps_survive(program, start, cell, value, survey.steps)
+  twins.twins_run_alike(program, start, changed, period, period)
   prove every origin: u32 {
     if origin < start.cells.size {
       kept_in(survey.kept, changed, changed.after(program, period), origin)

@@ -44,7 +44,7 @@ proof fn twins_replay_alike(
       and marks_after(program, twin, aside, step) == marks_after(program, start, aside, step)
   }
 
-  unused.twins_run_alike(program, start, twin, period, steps)
+  twins.twins_run_alike(program, start, twin, period, steps)
   if steps > 0 {
     twins_replay_alike(program, start, twin, period, aside, steps - 1)
     marks = marks_after(program, start, aside, steps - 1)
@@ -72,7 +72,7 @@ proof fn changes_suit_twins(program: [Instruction], start: State, period: Int, a
       origins_are_right(program, twin, twin.after(program, period), aside, 0)
     }
   } by {
-    unused.twins_run_alike(program, start, twin, period, period)
+    twins.twins_run_alike(program, start, twin, period, period)
   }
 }
 
@@ -94,7 +94,7 @@ proof fn widened_origins_suit_twins(
       origins_are_right(program, twin, twin.after(program, period), wider, 0)
     }
   } by {
-    unused.twins_run_alike(program, start, twin, period, period)
+    twins.twins_run_alike(program, start, twin, period, period)
     twins_replay_alike(program, start, twin, period, aside, period)
     widened_origins_are_right(program, twin, aside, wider, period)
   }
@@ -120,7 +120,7 @@ proof fn steering_origin_controls_twins(
   prove every twin: State {
     if is_twin(program, start, twin, period) { controls(program, twin, mark.origin, bits) }
   } by {
-    unused.twins_run_alike(program, start, twin, period, period)
+    twins.twins_run_alike(program, start, twin, period, period)
     twins_replay_alike(program, start, twin, period, aside, steps)
     steering_origin_controls(program, twin, twin.after(program, period), aside, steps, mark)
   }
@@ -140,8 +140,8 @@ proof fn stay_in_step(program: [Instruction], a: State, b: State, cell: Int, in_
   require forever_in_step(program, a, b), not a.ever_uses(program, cell)
   claim forever_in_step(program, a.with_cell(cell, in_a), b.with_cell(cell, in_b))
 
-  unused.future_survives(program, a, cell, in_a)
-  unused.future_survives(program, b, cell, in_b)
+  twins.future_survives(program, a, cell, in_a)
+  twins.future_survives(program, b, cell, in_b)
 }
 
 pub proof fn Lap.survives(self, program: [Instruction], state: State, cell: Int, value: u32) {
@@ -151,7 +151,7 @@ pub proof fn Lap.survives(self, program: [Instruction], state: State, cell: Int,
   spec changed = state.with_cell(cell, value)
   claim @is_true_of(program, changed)
 
-  unused.future_survives(program, state, cell, value)
+  twins.future_survives(program, state, cell, value)
   end = state.after(program, Steps { count: @period }.count)
   stay_in_step(program, state, end, cell, value, value)
   prove forever_in_step(program, changed, changed.after(program, @period))
@@ -197,11 +197,11 @@ proof fn beginning_survives(
   spec changed = start.with_cell(cell, value)
   claim can_begin_replay(program, changed, period, written, aside, in_part)
 
-  unused.steps_survive(program, start, cell, value, period)
+  twins.steps_survive(program, start, cell, value, period)
   prove changed.after(program, period) == start.after(program, period).with_cell(cell, value)
   if in_part is some(lap) {
-    unused.laps_use_alike(program, start, period, cell)
-    unused.future_survives(program, start, cell, value)
+    twins.laps_use_alike(program, start, period, cell)
+    twins.future_survives(program, start, cell, value)
     control.repeat_alike(program, start, changed, period)
     lap.survives(program, start.after(program, period), cell, value)
   }
@@ -227,7 +227,7 @@ pub proof fn Confirmer.survives(
   first = if @progress.steps == 0 { @marks } else { @progress.first_marks }
   beginning_survives(program, start, period, written, first, @in_part, cell, value)
   if @progress.steps > 0 {
-    unused.steps_survive(program, start, cell, value, period)
+    twins.steps_survive(program, start, cell, value, period)
     twins_replay_alike(program, start, changed, period, first, @progress.steps)
   }
 }

@@ -1,4 +1,5 @@
-// Why a word that a machine doesn't use makes no difference to it. This is only for claims.
+// Twins are two machines that only differ in words which they don't use. These lemmas say why that
+// makes no difference to them, so that a caller may write to such a word. They're only for claims.
 
 import ./control { controls, counted_within, has_period, repeats_after, same_control }
 import ./machine { Instruction, State, Steps, forever_in_step, register_count }
