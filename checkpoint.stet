@@ -4,9 +4,10 @@
 // fingerprints, one of which is updated at each store. The registers are few and change at nearly
 // every step, so it's quicker to compare them directly, and only at the saved instruction.
 //
-// It also notes which words the job has stored to. The others are still as they were saved, so
-// they never have to be copied or compared, however large the memory is. And it notes which words
-// the job has loaded, so that it can tell whether a caller's write cuts across those steps.
+// It also notes which words the job has stored to. Those and the registers are the dirty cells. The
+// others are still as they were saved, so they never have to be copied or compared, however large
+// the memory is. And it notes which words the job has loaded, so that it can tell whether a
+// caller's write cuts across those steps.
 
 part proofs/checkpoint
 
@@ -27,7 +28,7 @@ pub type Checkpoint {
   // Where to look for a match, which is the saved state's instruction or else nowhere.
   pub readonly pc: Int = nowhere,
   // The registers, and then the words that have been stored to since it was saved.
-  pub readonly written: IndexSet,
+  pub readonly dirty: IndexSet,
   loaded: Loads,
   watched_registers: List<WatchedRegister> = [],
   // How many bits are watched at each address, and the addresses at which any are.
@@ -41,31 +42,31 @@ pub type Checkpoint {
   claim every address, bits in @watched_bits {
     bits == 0 or any listed in @watched_addresses { listed == address }
   }
-  claim @written.flags.size == @saved.cells.size and begins_with_registers(@written)
+  claim @dirty.flags.size == @saved.cells.size and begins_with_registers(@dirty)
   claim @loaded.capacity() >= @watched_bits.size
 
 // It matches nothing until it's placed.
 pub fn Checkpoint.new(state: State) -> Checkpoint {
   claim result.tracks(state.memory()) and not result.is_placed()
-  claim result.words_written() == 0
+  claim result.words_stored() == 0
 
-  var written = IndexSet.new(state.cells.size)
-  forget_stores(edit written)
+  var dirty = IndexSet.new(state.cells.size)
+  forget_stores(edit dirty)
   Checkpoint {
     saved: state,
-    written,
+    dirty,
     loaded: Loads.new(state.cells.size - register_count),
     watched_bits: List<Bits>.filled(state.cells.size - register_count, 0),
   }
 }
 
-fn forget_stores(edit written: IndexSet) {
-  require written.flags.size >= register_count
-  claim written.flags.size == old written.flags.size and written.members.size == register_count
-  claim begins_with_registers(written)
+fn forget_stores(edit dirty: IndexSet) {
+  require dirty.flags.size >= register_count
+  claim dirty.flags.size == old dirty.flags.size and dirty.members.size == register_count
+  claim begins_with_registers(dirty)
 
-  written.clear()
-  for register in 0..register_count { written.add(u32(register)) }
+  dirty.clear()
+  for register in 0..register_count { dirty.add(u32(register)) }
 }
 
 // Saves the state, and stops watching every cell. A cell that steered an earlier part of the job
@@ -73,14 +74,14 @@ fn forget_stores(edit written: IndexSet) {
 pub fn Checkpoint.place(edit self, state: State) {
   require state.cells.size == @saved.cells.size
   claim if (old self).tracks(state.memory()) { @tracks(state.memory()) and @saved == state }
-  claim @pc == state.pc and @words_written() == 0
-  claim copying_work() == copying_cost(old @written)
+  claim @pc == state.pc and @words_stored() == 0
+  claim copying_work() == copying_cost(old @dirty)
   claim every cell in 0..state.cells.size, bits: Bits { not @is_watching(cell, bits) }
   claim every cell: Int { not @counts_as_used(cell) }
 
-  copy_written(@written, state, edit @saved)
+  copy_dirty(@dirty, state, edit @saved)
   @pc = state.pc
-  forget_stores(edit @written)
+  forget_stores(edit @dirty)
   @loaded.clear()
   @watched_registers.clear()
   for address in @watched_addresses { @watched_bits[address] = 0 }
@@ -90,27 +91,27 @@ pub fn Checkpoint.place(edit self, state: State) {
   proof none_watched(@watched_bits, @saved.memory(), @watched_bits.size)
 }
 
-// Makes the second state like the first, if they only differ in the cells that were written.
-pub fn copy_written(written: IndexSet, from: State, edit to: State) {
-  require from.cells.size == to.cells.size == written.flags.size
-  require written.members.size >= register_count
+// Makes the second state like the first, if they only differ in the dirty cells.
+pub fn copy_dirty(dirty: IndexSet, from: State, edit to: State) {
+  require from.cells.size == to.cells.size == dirty.flags.size
+  require dirty.members.size >= register_count
   spec is_ready =
-    begins_with_registers(written) and match_outside(written.flags, from.cells, old to.cells)
+    begins_with_registers(dirty) and match_outside(dirty.flags, from.cells, old to.cells)
   claim to.cells.size == from.cells.size
   claim if is_ready { to == from }
   claim copy_registers.calls.size == 1
-  claim copy_word.calls.size == written.members.size - register_count
+  claim copy_word.calls.size == dirty.members.size - register_count
 
   to.pc = from.pc
   copy_registers(from.cells, edit to.cells)
-  for at in register_count..written.members.size {
+  for at in register_count..dirty.members.size {
     invariant copy_word.calls.size == at - register_count
     invariant if is_ready {
-      match_outside(written.flags, from.cells, to.cells)
-        and every cell in written.members[..at] { to.cells[cell] == from.cells[cell] }
+      match_outside(dirty.flags, from.cells, to.cells)
+        and every cell in dirty.members[..at] { to.cells[cell] == from.cells[cell] }
     }
 
-    copy_word(from.cells, edit to.cells, written.members[at])
+    copy_word(from.cells, edit to.cells, dirty.members[at])
   }
 }
 
@@ -128,7 +129,7 @@ fn copy_word(from: [u32], edit to: [u32], cell: u32) {
 }
 
 // What that costs, counted in steps of the machine: 1 for each word, and 1 for the registers.
-pub fn copying_cost(written: IndexSet) -> Int { written.members.size - register_count + 1 }
+pub fn copying_cost(dirty: IndexSet) -> Int { dirty.members.size - register_count + 1 }
 
 // Makes it match nothing until it's placed again.
 pub fn Checkpoint.lift(edit self) { @pc = nowhere }
@@ -137,7 +138,7 @@ pub fn Checkpoint.lift(edit self) { @pc = nowhere }
 // `state` is the machine's present one.
 pub fn Checkpoint.watch(edit self, cell: Size, bits: Bits, state: State) {
   claim if (old self).tracks(state.memory()) { @tracks(state.memory()) }
-  claim @saved == old @saved and @pc == old @pc and @written == old @written
+  claim @saved == old @saved and @pc == old @pc and @dirty == old @dirty
   claim every other in 0..@saved.cells.size, other_bits: Bits {
     @is_watching(other, other_bits)
       == ((other == cell and 1 <= other_bits <= bits) or (old self).is_watching(other, other_bits))
@@ -179,8 +180,8 @@ pub fn Checkpoint.bits_watched_in(self, cell: Size) -> Bits {
 
 pub inline fn Checkpoint.note_store(edit self, address: u32, before: u32, after: u32) {
   claim @watches_like(old self)
-  claim @written.flags == (old @written.flags).with_item_at(register_count + address, true)
-  claim (old self).words_written() <= @words_written() <= (old self).words_written() + 1
+  claim @dirty.flags == (old @dirty.flags).with_item_at(register_count + address, true)
+  claim (old self).words_stored() <= @words_stored() <= (old self).words_stored() + 1
   claim @adds_use(old self, register_count + address)
   claim every memory: List<u32> {
     if (old self).tracks(memory) and memory.get(address) == before {
@@ -191,7 +192,7 @@ pub inline fn Checkpoint.note_store(edit self, address: u32, before: u32, after:
     one_change(watched, memory, address, watched[address], after, memory.size)
   }
 
-  @written.add(register_count + address)
+  @dirty.add(register_count + address)
   bits = @watched_bits[address]
   if bits > 0 {
     @fingerprint ^= share(address, before, bits) ^ share(address, after, bits)
@@ -204,8 +205,7 @@ pub inline fn Checkpoint.note_load(edit self, address: u32) {
   @loaded.add(address)
 }
 
-// The caller has changed a word. The saved state gets the same value, so that the word doesn't have
-// to be copied or compared later.
+// The caller has changed a word. The saved state gets the same value, so the word isn't dirty.
 pub fn Checkpoint.note_write(edit self, address: u32, before: u32, after: u32) {
   require address < @watched_bits.size
   claim @is_after_write(old self, register_count + address, after)
@@ -230,7 +230,7 @@ pub fn Checkpoint.has_used(self, address: u32) -> Bool {
   require address < @watched_bits.size
   claim result == @counts_as_used(register_count + address)
 
-  @written.flags[register_count + address] or @loaded.has(address)
+  @dirty.flags[register_count + address] or @loaded.has(address)
 }
 
 // A match is only a suspicion, since fingerprints can collide and most cells aren't watched.
@@ -269,7 +269,7 @@ pub spec fn Checkpoint.is_watching(self, cell: Int, bits: Bits) -> Bool {
 // The cell is a word that it has noted a load or a store of.
 pub spec fn Checkpoint.counts_as_used(self, cell: Int) -> Bool {
   register_count <= cell < @saved.cells.size
-    and (@written.flags[cell] or @loaded.has(u32(cell - register_count)))
+    and (@dirty.flags[cell] or @loaded.has(u32(cell - register_count)))
 }
 
 pub spec fn Checkpoint.adds_use(self, earlier: Checkpoint, used: Int) -> Bool {
@@ -278,14 +278,14 @@ pub spec fn Checkpoint.adds_use(self, earlier: Checkpoint, used: Int) -> Bool {
   }
 }
 
-pub spec fn Checkpoint.words_written(self) -> Int { @written.members.size - register_count }
+pub spec fn Checkpoint.words_stored(self) -> Int { @dirty.members.size - register_count }
 
 // The copying that a call has done, counted as `copying_cost` counts it.
 pub spec fn copying_work() -> Int { copy_registers.calls.size + copy_word.calls.size }
 
-pub spec fn begins_with_registers(written: IndexSet) -> Bool {
-  written.members.size >= register_count
-    and every register in 0..register_count { written.members[register] == register }
+pub spec fn begins_with_registers(dirty: IndexSet) -> Bool {
+  dirty.members.size >= register_count
+    and every register in 0..register_count { dirty.members[register] == register }
 }
 
 // The two lists are the same, apart from the items that are flagged.
@@ -294,13 +294,13 @@ pub spec fn match_outside(flags: [Bool], a: [u32], b: [u32]) -> Bool {
 }
 
 // Its two fingerprints are those of this memory and of the saved one, which only differ in words
-// that it knows were written.
+// that it knows were stored to.
 pub spec fn Checkpoint.tracks(self, memory: [u32]) -> Bool {
   memory.size == @watched_bits.size == @saved.memory().size
     and @fingerprint == fingerprint_of(@watched_bits, memory, memory.size)
     and @saved_fingerprint == fingerprint_of(@watched_bits, @saved.memory(), memory.size)
     and every address, word in memory {
-      @written.flags[register_count + address] or word == @saved.cells[register_count + address]
+      @dirty.flags[register_count + address] or word == @saved.cells[register_count + address]
     }
 }
 
@@ -317,7 +317,7 @@ pub spec fn Checkpoint.watches_like(self, other: Checkpoint) -> Bool {
 pub spec fn Checkpoint.only_watches_more(self, before: Checkpoint) -> Bool {
   @saved == before.saved
     and @pc == before.pc
-    and @written == before.written
+    and @dirty == before.dirty
     and identical(@loaded, before.loaded)
     and every cell in 0..@saved.cells.size, bits: Bits {
       if before.is_watching(cell, bits) { @is_watching(cell, bits) }

@@ -2,14 +2,14 @@
 type Cell = Int where 14 <= it < 18
 type Value = u32 where it < 4
 type Watched = Bits where 1 <= it <= 2
-type Event = write(Cell, Value) | watch(Cell, Watched) | place | lift
+type Event = assign(Cell, Value) | watch(Cell, Watched) | place | lift
 
 test "a checkpoint matches exactly when each watched bit is as it was saved" (events: List<Event>) {
   var state = State.new([0, 0]), checkpoint = Checkpoint.new(state)
   var saved: List<u32>? = none, watched = List<(Cell, Watched)>()
   for event in [Event.place] + events {
     match event {
-      :write(cell, value) => {
+      :assign(cell, value) => {
         if cell >= 16 {
           checkpoint.note_store(u32(cell - 16), state.cells[cell], value)
         }
@@ -70,9 +70,9 @@ test "a checkpoint knows which words were stored to, until it's placed again" {
   state = State.new([0, 0, 0, 0])
   var checkpoint = Checkpoint.new(state)
   for address in [u32(3), 1, 3] { checkpoint.note_store(address, 0, 0) }
-  expect checkpoint.written.members[16..] == [19, 17] and copying_cost(checkpoint.written) == 3
+  expect checkpoint.dirty.members[16..] == [19, 17] and copying_cost(checkpoint.dirty) == 3
   checkpoint.place(state)
-  expect checkpoint.written.members[16..] == [] and copying_cost(checkpoint.written) == 1
+  expect checkpoint.dirty.members[16..] == [] and copying_cost(checkpoint.dirty) == 1
 }
 
 test "a checkpoint knows which words were loaded or stored, until it's placed again" {
@@ -83,7 +83,7 @@ test "a checkpoint knows which words were loaded or stored, until it's placed ag
   checkpoint.note_store(3, 0, 0)
   checkpoint.lift()
   expect addresses.filter(address => checkpoint.has_used(address)) == [1, 3]
-  expect copying_cost(checkpoint.written) == 2
+  expect copying_cost(checkpoint.dirty) == 2
   checkpoint.place(state)
   expect not addresses.any(address => checkpoint.has_used(address))
 }

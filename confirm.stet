@@ -10,14 +10,13 @@
 // whole. Otherwise the lap is replayed without those bits, to see whether it really needs them.
 //
 // A lap may be very long, so it's replayed a few steps at a time, on a spare machine. All of this
-// only handles the cells that the lap wrote, since it may take many replays, and most of a memory
-// may be unused.
+// only handles the dirty cells, since it may take many replays, and most of a memory may be unused.
 
 part survey, proofs/confirm, proofs/refute, proofs/survey, proofs/writes
 
 import ./bits { Bits, agreement, all_bits, common_bits, low_bits_are_masked, same_low_bits }
 import ./checkpoint {
-  Checkpoint, begins_with_registers, copy_written, copying_cost, copying_work, match_outside,
+  Checkpoint, begins_with_registers, copy_dirty, copying_cost, copying_work, match_outside,
 }
 import ./control { controls, counted_within, repeats_after }
 import ./index_set { IndexSet }
@@ -77,19 +76,19 @@ pub spec fn never_reads(program: [Instruction], state: State) -> Bool {
   every steps: Steps { not state.after(program, steps.count).is_reading(program) }
 }
 
-// The first machine comes to the second in that many steps, and writes no other cells than those.
+// The first machine comes to the second in that many steps, and stores to none but the dirty cells.
 pub spec fn is_lap(
   program: [Instruction],
   start: State,
   end: State,
   period: Int,
-  written: IndexSet,
+  dirty: IndexSet,
 ) -> Bool {
   end == start.after(program, period)
     and start.keeps_running(program, period)
-    and start.stores_within(program, period, written.flags)
-    and written.flags.size == start.cells.size
-    and begins_with_registers(written)
+    and start.stores_within(program, period, dirty.flags)
+    and dirty.flags.size == start.cells.size
+    and begins_with_registers(dirty)
 }
 
 pub spec fn has_changed(start: State, end: State, cell: Int) -> Bool {
@@ -131,7 +130,7 @@ pub spec fn Finding.is_true_of(
 // Works on one lap at a time, and keeps its place between calls.
 pub type Confirmer {
   pub readonly is_busy: Bool = false,
-  // Only the written cells are copied for a replay, so the others are kept as the job's are.
+  // Only the dirty cells are copied for a replay, so the others are kept as the job's are.
   pub readonly spare: State,
   marks: List<Mark>,
   progress: Progress = Progress {},
@@ -144,7 +143,7 @@ pub type Confirmer {
 type Progress {
   steps: Int = 0,
   seen: Seen = Seen {},
-  // The marks that the written cells began it with, and for the proofs, those of all the cells.
+  // The marks that the dirty cells began it with, and for the proofs, those of all the cells.
   aside: List<Mark> = [],
   first_marks: ProofOnly<List<Mark>> = proof_only([]),
 }
@@ -160,10 +159,10 @@ pub fn Confirmer.new(state: State) -> Confirmer {
   Confirmer { spare: state, marks: List.filled(state.cells.size, steady) }
 }
 
-// Makes the spare machine like the job's. That has to be done before the written cells are
+// Makes the spare machine like the job's. That has to be done before the dirty cells are
 // forgotten.
-pub fn Confirmer.catch_up(edit self, state: State, written: IndexSet) {
-  copy_written(written, state, edit @spare)
+pub fn Confirmer.catch_up(edit self, state: State, dirty: IndexSet) {
+  copy_dirty(dirty, state, edit @spare)
 }
 
 // The caller has changed a cell. If a lap is being worked on, it mustn't use that one.
@@ -175,32 +174,32 @@ pub fn Confirmer.note_write(edit self, cell: Size, value: u32) {
 }
 
 // Takes on the lap from `start` to `end`, in which the machine got no input.
-pub fn Confirmer.begin(edit self, start: State, end: State, written: IndexSet) {
+pub fn Confirmer.begin(edit self, start: State, end: State, dirty: IndexSet) {
   claim @is_busy and @spare == old @spare and @progress.steps == old @progress.steps
   claim every program: List<Instruction>, period: Int {
     if (old self).is_clear()
-        and (old self).is_confined_to(start, written)
+        and (old self).is_confined_to(start, dirty)
         and period >= 1
         and start.pc == end.pc
-        and is_lap(program, start, end, period, written) {
-      @is_confirming(program, start, period, written)
+        and is_lap(program, start, end, period, dirty) {
+      @is_confirming(program, start, period, dirty)
     }
   } by {
-    others_stay(program, start, period, written, old @marks, period)
+    others_stay(program, start, period, dirty, old @marks, period)
     changes_suit_twins(program, start, period, @marks)
   }
 
-  mark_changes(written, start, end, edit @marks)
+  mark_changes(dirty, start, end, edit @marks)
   @is_busy = true
 }
 
 // Drops the lap, whether or not there's been a finding.
-pub fn Confirmer.clear(edit self, written: IndexSet) {
-  require written.flags.size == @spare.cells.size
+pub fn Confirmer.clear(edit self, dirty: IndexSet) {
+  require dirty.flags.size == @spare.cells.size
   claim @spare == old @spare and not @is_busy and @progress.steps == 0 and @in_part is none
-  claim if is_steady_outside(written, old @marks) { is_blank(@marks) }
+  claim if is_steady_outside(dirty, old @marks) { is_blank(@marks) }
 
-  for cell in written.members { @marks[cell] = steady }
+  for cell in dirty.members { @marks[cell] = steady }
 
   @progress = Progress {}
   @in_part = none
@@ -216,41 +215,41 @@ pub fn Confirmer.resume(
   start: State,
   end: State,
   period: Int,
-  written: IndexSet,
+  dirty: IndexSet,
   limit: Int,
   edit allowance: Int,
 ) -> Finding? {
-  require 1 <= period <= max_period, limit >= 1, written.members.size >= register_count
-  require start.cells.size == @spare.cells.size == written.flags.size
-  spec is_ready = (old self).is_confirming(program, start, period, written)
-    and (old self).is_paid_from(old allowance, written)
+  require 1 <= period <= max_period, limit >= 1, dirty.members.size >= register_count
+  require start.cells.size == @spare.cells.size == dirty.flags.size
+  spec is_ready = (old self).is_confirming(program, start, period, dirty)
+    and (old self).is_paid_from(old allowance, dirty)
     and end == start.after(program, period)
   claim if is_ready { lap_differs never called }
-  claim if is_ready { @is_busy and @is_confined_to(start, written) }
+  claim if is_ready { @is_busy and @is_confined_to(start, dirty) }
   claim if is_ready and result is some(finding) { finding.is_true_of(program, start, end, period) }
 
   claim if is_ready and result is none {
-    @is_confirming(program, start, period, written)
-      and @is_paid_from(allowance, written)
+    @is_confirming(program, start, period, dirty)
+      and @is_paid_from(allowance, dirty)
       and allowance < old allowance
   }
 
   claim work() == old allowance - allowance
-  claim 0 <= old allowance - allowance <= copying_cost(written) + limit
+  claim 0 <= old allowance - allowance <= copying_cost(dirty) + limit
   claim if is_ready {
-    allowance == old allowance or allowance > -(copying_cost(written) + period)
+    allowance == old allowance or allowance > -(copying_cost(dirty) + period)
   }
 
   if @progress.steps == 0 {
     if allowance <= 0 { return :out_of_allowance }
-    @progress = Progress { aside: written.items_of(@marks), first_marks: proof_only(@marks) }
-    copy_written(written, start, edit @spare)
-    allowance -= copying_cost(written)
+    @progress = Progress { aside: dirty.items_of(@marks), first_marks: proof_only(@marks) }
+    copy_dirty(dirty, start, edit @spare)
+    allowance -= copying_cost(dirty)
   }
 
-  prove if is_ready { @is_replaying(program, start, period, written) }
+  prove if is_ready { @is_replaying(program, start, period, dirty) }
   done = @progress.steps
-  steerer = @replay_more(program, start, period, written, min(limit, period - done))
+  steerer = @replay_more(program, start, period, dirty, min(limit, period - done))
   allowance -= @progress.steps - done
   if steerer is some(mark) {
     if @in_part.take() is some(lap) { return :repeats(lap) }
@@ -259,7 +258,7 @@ pub fn Confirmer.resume(
   }
 
   if @progress.steps < period { return none }
-  @end_replay(program, start, period, written)
+  @end_replay(program, start, period, dirty)
 }
 
 // Replays that many steps, unless it comes to one that's steered. Then it returns that value's
@@ -269,16 +268,16 @@ fn Confirmer.replay_more(
   program: [Instruction],
   start: State,
   period: Int,
-  written: IndexSet,
+  dirty: IndexSet,
   steps: Int,
 ) -> Mark? {
   require 1 <= steps <= period, 0 <= @progress.steps <= period - steps
-  spec is_ready = (old self).is_replaying(program, start, period, written)
+  spec is_ready = (old self).is_replaying(program, start, period, dirty)
   spec done = (old @progress).steps
   claim never panics except [lap_differs]
   claim if is_ready { lap_differs never called }
-  claim if is_ready and result is none { @is_replaying(program, start, period, written) }
-  claim if is_ready { @is_confined_to(start, written) }
+  claim if is_ready and result is none { @is_replaying(program, start, period, dirty) }
+  claim if is_ready { @is_confined_to(start, dirty) }
   claim if is_ready and @in_part is none and result is some(mark) {
     mark.varies() and refutes(program, start, period, mark)
   }
@@ -297,7 +296,7 @@ fn Confirmer.replay_more(
   proof if is_ready {
     marks_add_up(program, start, first, done, taken)
     replays_add_up(program, start, first, done, taken)
-    others_stay(program, start, period, written, first, done + taken)
+    others_stay(program, start, period, dirty, first, done + taken)
   }
 
   match outcome {
@@ -322,28 +321,28 @@ fn Confirmer.end_replay(
   program: [Instruction],
   start: State,
   period: Int,
-  written: IndexSet,
+  dirty: IndexSet,
 ) -> Finding? {
   require @progress.steps == period >= 1
-  require @progress.aside.size == written.members.size, @marks.size == written.flags.size
-  spec is_ready = (old self).is_replaying(program, start, period, written)
-    and (old self).is_confined_to(start, written)
+  require @progress.aside.size == dirty.members.size, @marks.size == dirty.flags.size
+  spec is_ready = (old self).is_replaying(program, start, period, dirty)
+    and (old self).is_confined_to(start, dirty)
   claim @is_busy == old @is_busy and @progress.steps == 0
-  claim if is_ready { @is_confined_to(start, written) }
+  claim if is_ready { @is_confined_to(start, dirty) }
   claim if is_ready and result is some(finding) {
     finding.is_true_of(program, start, start.after(program, period), period)
   }
 
   claim if is_ready and result is none {
-    can_begin_replay(program, start, period, written, @marks, @in_part)
+    can_begin_replay(program, start, period, dirty, @marks, @in_part)
   }
 
   spec before = @progress.first_marks
   done = replace(edit @progress, Progress {})
   is_whole = @in_part is none and not done.seen.uses_kept_bits
-  if has_spread(written, done.aside, @marks, is_whole) {
+  if has_spread(dirty, done.aside, @marks, is_whole) {
     // A cell can depend on a counter and happen not to have changed yet, as its high bits do.
-    widen(written, done.aside, edit @marks)
+    widen(dirty, done.aside, edit @marks)
     proof if is_ready and @in_part is none {
       widened_origins_suit_twins(program, start, before, @marks, period)
     }
@@ -358,7 +357,7 @@ fn Confirmer.end_replay(
   }
 
   // This leaves out a cell that only held something stale when the lap began.
-  set_aside = cells_in(written, @marks, is_whole)
+  set_aside = cells_in(dirty, @marks, is_whole)
     .map(cell => Aside { cell, kept: kept_by(@marks[cell], is_whole) })
   lap = Lap { period, set_aside, reads_input: done.seen.reads_input }
   proof if is_ready {
@@ -373,18 +372,18 @@ fn Confirmer.end_replay(
   if lap.set_aside.all(aside => aside.kept == 0) { return :repeats(lap) }
 
   // The bits that were used may not be these cells' own, as when a shift has brought in zeros.
-  widen(written, done.aside, edit @marks)
+  widen(dirty, done.aside, edit @marks)
   keep_nothing(lap.set_aside, edit @marks)
   @in_part = lap
   none
 }
 
 // Makes each cell that changed its own origin.
-fn mark_changes(written: IndexSet, start: State, end: State, edit marks: List<Mark>) {
-  require start.cells.size == end.cells.size == written.flags.size == marks.size
+fn mark_changes(dirty: IndexSet, start: State, end: State, edit marks: List<Mark>) {
+  require start.cells.size == end.cells.size == dirty.flags.size == marks.size
   claim marks.size == old marks.size
   claim if is_blank(old marks) {
-    every cell, flag in written.flags {
+    every cell, flag in dirty.flags {
       marks[cell]
         == if flag {
           Mark.of_change(u32(cell), start.cells[cell], end.cells[cell])
@@ -394,12 +393,12 @@ fn mark_changes(written: IndexSet, start: State, end: State, edit marks: List<Ma
     }
   }
 
-  for at, cell in written.members {
-    invariant every done in written.members[..at] {
+  for at, cell in dirty.members {
+    invariant every done in dirty.members[..at] {
       marks[done] == Mark.of_change(done, start.cells[done], end.cells[done])
     }
 
-    invariant every other, flag in written.flags { flag or marks[other] == (old marks)[other] }
+    invariant every other, flag in dirty.flags { flag or marks[other] == (old marks)[other] }
 
     marks[cell] = Mark.of_change(cell, start.cells[cell], end.cells[cell])
   }
@@ -411,13 +410,13 @@ fn kept_by(mark: Mark, is_whole: Bool) -> Bits {
 }
 
 // Whether a replay left a cell keeping fewer bits. `aside` has the marks that it began with.
-fn has_spread(written: IndexSet, aside: [Mark], marks: [Mark], is_whole: Bool) -> Bool {
-  require aside.size == written.members.size, marks.size == written.flags.size
-  claim result or every at, cell in written.members {
+fn has_spread(dirty: IndexSet, aside: [Mark], marks: [Mark], is_whole: Bool) -> Bool {
+  require aside.size == dirty.members.size, marks.size == dirty.flags.size
+  claim result or every at, cell in dirty.members {
     kept_by(aside[at], is_whole) <= kept_by(marks[cell], is_whole)
   }
 
-  for at, cell in written.members {
+  for at, cell in dirty.members {
     if kept_by(marks[cell], is_whole) < kept_by(aside[at], is_whole) { return true }
   }
 
@@ -425,14 +424,14 @@ fn has_spread(written: IndexSet, aside: [Mark], marks: [Mark], is_whole: Bool) -
 }
 
 // Sets aside what was set aside before the replay, as well as what's been added.
-fn widen(written: IndexSet, aside: [Mark], edit marks: List<Mark>) {
-  require aside.size == written.members.size, marks.size == written.flags.size
+fn widen(dirty: IndexSet, aside: [Mark], edit marks: List<Mark>) {
+  require aside.size == dirty.members.size, marks.size == dirty.flags.size
   claim marks.size == old marks.size
-  claim every cell, flag in written.flags { flag or marks[cell] == (old marks)[cell] }
-  claim every at, cell in written.members { marks[cell] == lower(aside[at], (old marks)[cell]) }
+  claim every cell, flag in dirty.flags { flag or marks[cell] == (old marks)[cell] }
+  claim every at, cell in dirty.members { marks[cell] == lower(aside[at], (old marks)[cell]) }
 
-  for at, cell in written.members {
-    invariant every other, member in written.members {
+  for at, cell in dirty.members {
+    invariant every other, member in dirty.members {
       marks[member]
         == if other < at { lower(aside[other], (old marks)[member]) } else { (old marks)[member] }
     }
@@ -452,13 +451,13 @@ fn keep_nothing(set_aside: [Aside], edit marks: List<Mark>) {
   for aside in set_aside { marks[aside.cell] = Mark.keeping(0, aside.cell) }
 }
 
-fn cells_in(written: IndexSet, marks: [Mark], is_whole: Bool) -> List<u32> {
-  require marks.size == written.flags.size
+fn cells_in(dirty: IndexSet, marks: [Mark], is_whole: Bool) -> List<u32> {
+  require marks.size == dirty.flags.size
   claim every cell in result {
     cell < marks.size and kept_by(marks[cell], is_whole) < all_bits
   }
 
-  claim every cell in written.members {
+  claim every cell in dirty.members {
     kept_by(marks[cell], is_whole) == all_bits or result.has(cell)
   }
 
@@ -467,11 +466,11 @@ fn cells_in(written: IndexSet, marks: [Mark], is_whole: Bool) -> List<u32> {
   }
 
   var cells = List<u32>()
-  for at, cell in written.members {
+  for at, cell in dirty.members {
     invariant every found in cells {
       found < marks.size
         and kept_by(marks[found], is_whole) < all_bits
-        and every later in written.members[at..] { found != later }
+        and every later in dirty.members[at..] { found != later }
     }
 
     invariant every j in 0..cells.size {
@@ -526,7 +525,7 @@ fn replay(
 
     if not mark.is_steady() { seen.uses_kept_bits = true }
     if state.is_reading(program) { seen.reads_input = true }
-    if written_mark(state, instruction, marks) is some((cell, written)) { marks[cell] = written }
+    if target_mark(state, instruction, marks) is some((cell, passed_on)) { marks[cell] = passed_on }
 
     state.step(program, no_input)
   }
@@ -551,8 +550,8 @@ fn steering_mark(instruction: Instruction, marks: [Mark]) -> Mark {
   }
 }
 
-// The cell that an instruction writes, and the mark of the value that it puts there.
-inline fn written_mark(state: State, instruction: Instruction, marks: [Mark]) -> (Size, Mark)? {
+// The cell that an instruction sets, and the mark of the value that it puts there.
+inline fn target_mark(state: State, instruction: Instruction, marks: [Mark]) -> (Size, Mark)? {
   require marks.size == state.cells.size
   require if instruction is :load(_, address) { state.cell_at(address) < marks.size }
   claim never panics
@@ -574,9 +573,9 @@ fn mark_of(operand: Operand, marks: [Mark]) -> Mark {
 
 // The claims are written in terms of these definitions, which are never compiled.
 
-// Outside the written cells, the spare machine is like `start`, and every mark is steady.
-pub spec fn Confirmer.is_confined_to(self, start: State, written: IndexSet) -> Bool {
-  is_confined(written, start, @spare, @marks)
+// Outside the dirty cells, the spare machine is like `start`, and every mark is steady.
+pub spec fn Confirmer.is_confined_to(self, start: State, dirty: IndexSet) -> Bool {
+  is_confined(dirty, start, @spare, @marks)
 }
 
 // It's like the earlier one, but for that cell of its spare machine.
@@ -595,19 +594,19 @@ pub spec fn Confirmer.is_confirming(
   program: [Instruction],
   start: State,
   period: Int,
-  written: IndexSet,
+  dirty: IndexSet,
 ) -> Bool {
   @is_busy
-    and @is_confined_to(start, written)
+    and @is_confined_to(start, dirty)
     and 0 <= @progress.steps < period
     and if @progress.steps == 0 {
-      can_begin_replay(program, start, period, written, @marks, @in_part)
+      can_begin_replay(program, start, period, dirty, @marks, @in_part)
     } else {
-      @is_replaying(program, start, period, written)
+      @is_replaying(program, start, period, dirty)
     }
 }
 
 // A replay that's under way began while there was some allowance left.
-pub spec fn Confirmer.is_paid_from(self, allowance: Int, written: IndexSet) -> Bool {
-  @progress.steps == 0 or allowance + copying_cost(written) + @progress.steps > 0
+pub spec fn Confirmer.is_paid_from(self, allowance: Int, dirty: IndexSet) -> Bool {
+  @progress.steps == 0 or allowance + copying_cost(dirty) + @progress.steps > 0
 }

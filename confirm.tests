@@ -3,7 +3,7 @@ import ./assembly { assemble }
 data NoLap {}
 
 // Confirms the first lap of a program, which ends when it's back at its first instruction. The
-// machine has four words of memory, which are the cells from 16 on and all count as written.
+// machine has four words of memory, which are the cells from 16 on and all count as dirty.
 // Returns the finding, and what's left of the allowance.
 fn confirm_in_parts(source: Str, take allowance: Int, limit: Int) -> (Finding, Int) {
   program = assemble(source)
@@ -15,17 +15,17 @@ fn confirm_in_parts(source: Str, take allowance: Int, limit: Int) -> (Finding, I
     period += 1
   }
 
-  var written = IndexSet.new(start.cells.size)
-  for cell in 0..start.cells.size { written.add(u32(cell)) }
+  var dirty = IndexSet.new(start.cells.size)
+  for cell in 0..start.cells.size { dirty.add(u32(cell)) }
 
   var confirmer = Confirmer.new(start)
-  confirmer.begin(start, end, written)
+  confirmer.begin(start, end, dirty)
   loop {
     allowed = allowance
-    outcome = confirmer.resume(program, start, end, period, written, limit, edit allowance)
-    expect allowed - allowance <= copying_cost(written) + limit
+    outcome = confirmer.resume(program, start, end, period, dirty, limit, edit allowance)
+    expect allowed - allowance <= copying_cost(dirty) + limit
     finding = outcome else continue
-    confirmer.clear(written)
+    confirmer.clear(dirty)
     expect confirmer.marks == Confirmer.new(start).marks
     return (finding, allowance)
   }
@@ -176,7 +176,7 @@ fn surveyed(source: Str, bits: Bits = 32) -> (Int, List<Int>) {
   for address in 0..3 { checkpoint.note_store(u32(address), 0, 0) }
   checkpoint.note_load(3)
 
-  var survey = confirmer.begin_survey(start, start, checkpoint.written, bits, 20)
+  var survey = confirmer.begin_survey(start, start, checkpoint.dirty, bits, 20)
   while not survey.is_over() {
     expect confirmer.survey_more(edit survey, program, edit checkpoint, start, proof_only(1), 3)
       <= 3
@@ -185,7 +185,7 @@ fn surveyed(source: Str, bits: Bits = 32) -> (Int, List<Int>) {
   (survey.steps, List.filled_by(5, word => Int(checkpoint.bits_watched_in(16 + word))))
 }
 
-test "a survey watches the written words that reach a branch or an address" {
+test "a survey watches the dirty words that reach a branch or an address" {
   use = each("bne r1, 0, 99", "bne r0, r1, 99", "load r3, [r1]", "store r0, [r1]", "jump r1 + 3")
   expect surveyed("load r1, [1]\nload r2, [2]\n{use}\njump 0") == (20, [0, 32, 0, 0, 0])
 }

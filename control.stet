@@ -32,7 +32,7 @@ pub spec fn has_period(program: [Instruction], state: State, period: Int) -> Boo
 }
 
 // How many of the cell's low bits count within that many steps. A value can last by staying where
-// it is, or by going into the one that a step writes.
+// it is, or by going into the one that a step sets.
 pub spec fn counted_within(program: [Instruction], state: State, cell: Int, steps: Int) -> Bits {
   decreases max(steps, 0)
 
@@ -40,9 +40,9 @@ pub spec fn counted_within(program: [Instruction], state: State, cell: Int, step
   if steps <= 0 { return 0 }
 
   next = state.stepped(program, no_input)
-  written = written_cell(program, state)
-  staying = if written == cell { 0 } else { counted_within(program, next, cell, steps - 1) }
-  target = written else return staying
+  assigned = target_cell(program, state)
+  staying = if assigned == cell { 0 } else { counted_within(program, next, cell, steps - 1) }
+  target = assigned else return staying
   max(
     staying,
     counted_in_source(program, state, cell, counted_within(program, next, target, steps - 1)),
@@ -59,13 +59,13 @@ pub spec fn steers_now(program: [Instruction], state: State, cell: Int) -> Bool 
   }
 }
 
-pub spec fn written_cell(program: [Instruction], state: State) -> Int? {
+pub spec fn target_cell(program: [Instruction], state: State) -> Int? {
   if state.stop(program) is not none { return none }
-  (cell, _) = try state.write_of(program[state.pc], no_input)
+  (cell, _) = try state.effect_of(program[state.pc], no_input)
   cell
 }
 
-// How many of the cell's low bits count, if the low k bits do of what the next instruction writes.
+// How many of the cell's low bits count, if the low k bits do of what the next instruction sets.
 pub spec fn counted_in_source(program: [Instruction], state: State, cell: Int, k: Bits) -> Bits {
   if k == 0 { return 0 }
   match program.get(state.pc) {

@@ -128,9 +128,9 @@ pub spec fn has_noted(
   state: State,
   steps: Int,
 ) -> Bool {
-  checkpoint.written.includes(earlier.written)
-    and earlier.words_written() <= checkpoint.words_written() <= earlier.words_written() + steps
-    and state.stores_within(program, steps, checkpoint.written.flags)
+  checkpoint.dirty.includes(earlier.dirty)
+    and earlier.words_stored() <= checkpoint.words_stored() <= earlier.words_stored() + steps
+    and state.stores_within(program, steps, checkpoint.dirty.flags)
     and every cell: Int {
       checkpoint.counts_as_used(cell)
         == (earlier.counts_as_used(cell) or state.uses_within(program, steps, cell))
@@ -212,7 +212,7 @@ pub fn run(
     var end = first + min(steps_left, code.size - first)
     if first < checkpoint.pc < end { end = checkpoint.pc }
     spec now = if is_ready { start.after(program, limit - steps_left) } else { start }
-    spec noted = checkpoint.written
+    spec noted = checkpoint.dirty
     (steps, next) = run_straight(
       code[..end],
       first,
@@ -232,7 +232,7 @@ pub fn run(
         limit - steps_left,
         steps,
         noted.flags,
-        checkpoint.written.flags,
+        checkpoint.dirty.flags,
       )
     }
 

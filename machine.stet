@@ -28,7 +28,7 @@ pub type Instruction =
   | compute(Operation, Register, Register, Operand)
   // Sets the register to the word whose address is the operand.
   | load(Register, Operand)
-  // Writes the register to the word whose address is the operand.
+  // Stores the register in the word whose address is the operand.
   | store(Register, Operand)
   // Goes to the numbered instruction if the comparison of the register with the operand holds.
   | branch(Comparison, Register, Operand, u32)
@@ -81,7 +81,7 @@ pub inline fn State.step(edit self, program: [Instruction], input: u32) {
 
   instruction = program[@pc]
   next_pc = @pc_after(instruction)
-  if @write_of(instruction, input) is some((cell, value)) { @cells[cell] = value }
+  if @effect_of(instruction, input) is some((cell, value)) { @cells[cell] = value }
   @pc = next_pc
 }
 
@@ -93,8 +93,8 @@ pub fn State.pc_after(self, instruction: Instruction) -> u32 {
   }
 }
 
-// The cell that an instruction writes, and the value that it puts there.
-pub fn State.write_of(self, instruction: Instruction, input: u32) -> (Size, u32)? {
+// The cell that an instruction sets, and the value that it puts there.
+pub fn State.effect_of(self, instruction: Instruction, input: u32) -> (Size, u32)? {
   require if instruction is :load(_, address) { @cell_at(address) < @cells.size }
   claim never panics
 
@@ -154,7 +154,7 @@ pub spec fn State.stepped(self, program: [Instruction], input: u32) -> State {
   if @stop(program) is not none { return self }
   instruction = program[@pc]
   pc = @pc_after(instruction)
-  (cell, value) = @write_of(instruction, input) else return State { pc, cells: @cells }
+  (cell, value) = @effect_of(instruction, input) else return State { pc, cells: @cells }
   State { pc, cells: @cells.with_item_at(cell, value) }
 }
 

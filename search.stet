@@ -63,7 +63,7 @@ fn Search.begin_stretch(edit self) {
 }
 
 fn Search.drop_checkpoint(edit self) {
-  if @is_examining() { @confirmer.clear(@checkpoint.written) }
+  if @is_examining() { @confirmer.clear(@checkpoint.dirty) }
   @survey = none
   @checkpoint.lift()
 }
@@ -77,7 +77,7 @@ pub fn Search.prepare(edit self, state: State) -> Int {
   claim result >= 1
 
   if @is_checkpoint_due() {
-    @confirmer.catch_up(state, @checkpoint.written)
+    @confirmer.catch_up(state, @checkpoint.dirty)
     @checkpoint.place(state)
 
     // A window's allowance is paid for by the one before, which is usually half as long.
@@ -97,7 +97,7 @@ fn Search.is_checkpoint_due(self) -> Bool {
 
 // The work that `prepare` would do. It copies to both the checkpoint and the spare machine.
 pub fn Search.preparing_cost(self) -> Int {
-  if @is_checkpoint_due() { 2 * copying_cost(@checkpoint.written) } else { 0 }
+  if @is_checkpoint_due() { 2 * copying_cost(@checkpoint.dirty) } else { 0 }
 }
 
 // At a billion steps a second, a job would get here after decades.
@@ -159,7 +159,7 @@ pub fn Search.note_match(edit self, state: State) {
   }
 
   if @allowance > 0 { @matched_at = @elapsed }
-  @confirmer.begin(@checkpoint.saved, state, @checkpoint.written)
+  @confirmer.begin(@checkpoint.saved, state, @checkpoint.dirty)
 }
 
 pub fn Search.is_examining(self) -> Bool { @confirmer.is_busy }
@@ -182,7 +182,7 @@ pub fn Search.examine(edit self, program: [Instruction], state: State, limit: In
 
   claim if is_ready { result.0 + @credit() <= (old self).credit() }
   claim confirm.work() == result.0
-  claim 0 <= result.0 <= limit + 2 * copying_cost((old @checkpoint).written)
+  claim 0 <= result.0 <= limit + 2 * copying_cost((old @checkpoint).dirty)
   claim if is_ready { result.0 >= 1 or not @is_examining() }
 
   if @survey is not none { return (@survey_more(program, state, limit), none) }
@@ -193,7 +193,7 @@ pub fn Search.examine(edit self, program: [Instruction], state: State, limit: In
     @checkpoint.saved,
     state,
     @elapsed,
-    @checkpoint.written,
+    @checkpoint.dirty,
     limit,
     edit @allowance,
   )
@@ -205,7 +205,7 @@ pub fn Search.examine(edit self, program: [Instruction], state: State, limit: In
     return (work + @begin_survey(state, bits), none)
   }
 
-  @confirmer.clear(@checkpoint.written)
+  @confirmer.clear(@checkpoint.dirty)
   match finding {
     :repeats(lap) => {
       proof if is_ready {
@@ -234,16 +234,16 @@ pub fn Search.examine(edit self, program: [Instruction], state: State, limit: In
 fn Search.is_survey_due(self, refuted_by: Size) -> Bool {
   refuted_by >= register_count
     and @replayed > 2 * @elapsed
-    and @allowance > copying_cost(@checkpoint.written)
+    and @allowance > copying_cost(@checkpoint.dirty)
 }
 
 // A survey gets twice the work of the replays that led to it, so each reaches further than the
 // last. Returns the work of beginning it.
 fn Search.begin_survey(edit self, state: State, bits: Bits) -> Int {
-  work = copying_cost(@checkpoint.written)
+  work = copying_cost(@checkpoint.dirty)
   @allowance -= work
   length = if @replayed <= @allowance / 2 { 2 * @replayed } else { @allowance }
-  @survey = @confirmer.begin_survey(@checkpoint.saved, state, @checkpoint.written, bits, length)
+  @survey = @confirmer.begin_survey(@checkpoint.saved, state, @checkpoint.dirty, bits, length)
   @replayed = 0
   work
 }
@@ -262,7 +262,7 @@ fn Search.survey_more(edit self, program: [Instruction], state: State, limit: In
     limit,
   )
   @allowance -= steps
-  if survey.is_over() { @confirmer.clear(@checkpoint.written) } else { @survey = survey }
+  if survey.is_over() { @confirmer.clear(@checkpoint.dirty) } else { @survey = survey }
   steps
 }
 
@@ -274,7 +274,7 @@ pub spec fn Search.follows(self, program: [Instruction], state: State) -> Bool {
   Int(@cause != :end_of_stretch) <= @elapsed <= @windows.stretch
     and 0 <= @replayed <= 6 * max_period
     and @replayed + @allowance <= 4 * max_period
-    and @confirmer.is_confined_to(saved, @checkpoint.written)
+    and @confirmer.is_confined_to(saved, @checkpoint.dirty)
     and (if @is_examining() {
       @checkpoint.is_placed()
         and if @survey is some(survey) {
@@ -282,8 +282,8 @@ pub spec fn Search.follows(self, program: [Instruction], state: State) -> Bool {
             and survey.length - survey.steps <= @allowance
             and not @checkpoint.is_back_at(state)
         } else {
-          @confirmer.is_confirming(program, saved, @elapsed, @checkpoint.written)
-            and @confirmer.is_paid_from(@allowance, @checkpoint.written)
+          @confirmer.is_confirming(program, saved, @elapsed, @checkpoint.dirty)
+            and @confirmer.is_paid_from(@allowance, @checkpoint.dirty)
         }
     } else {
       @confirmer.is_clear() and @survey is none
@@ -293,8 +293,8 @@ pub spec fn Search.follows(self, program: [Instruction], state: State) -> Bool {
       @checkpoint.pc == saved.pc
         and state == saved.after(program, @elapsed)
         and saved.keeps_running(program, @elapsed)
-        and saved.stores_within(program, @elapsed, @checkpoint.written.flags)
-        and @checkpoint.words_written() <= @elapsed
+        and saved.stores_within(program, @elapsed, @checkpoint.dirty.flags)
+        and @checkpoint.words_stored() <= @elapsed
         and (every cell: Int {
           @checkpoint.counts_as_used(cell) == saved.uses_within(program, @elapsed, cell)
         })
@@ -327,7 +327,7 @@ pub spec fn Search.has_ruled_out(self, program: [Instruction], all_but: Int) -> 
 // pays 2 more for copying its word. Each also pays 1 toward the overdraft of this window's last
 // replay.
 pub spec fn Search.credit(self) -> Int {
-  words = @checkpoint.words_written()
+  words = @checkpoint.words_stored()
   8 * @windows.passed
     + 10 * @elapsed
     + 2 * words

@@ -1,7 +1,7 @@
 // Finds many of the cells that control the job in one run, where a refuted match only names one.
 //
 // A job that rotates a table may match at every tick, and each refutation may have to follow an
-// entry all the way round. A survey marks every written cell, runs the spare machine on from the
+// entry all the way round. A survey marks every dirty cell, runs the spare machine on from the
 // checkpoint, past the job if need be, and watches each cell whose mark gets to a branch or an
 // address. It decides nothing, and only spares the search some matches that would be refuted.
 
@@ -31,35 +31,35 @@ pub fn Confirmer.begin_survey(
   edit self,
   start: State,
   end: State,
-  written: IndexSet,
+  dirty: IndexSet,
   bits: Bits,
   length: Int,
 ) -> Survey {
-  require bits >= 1, length >= 1, written.members.size >= register_count
-  require start.cells.size == end.cells.size == written.flags.size == @spare.cells.size
+  require bits >= 1, length >= 1, dirty.members.size >= register_count
+  require start.cells.size == end.cells.size == dirty.flags.size == @spare.cells.size
   claim result.steps == 0 and result.length == length and @is_busy == old @is_busy
-  claim work() == copying_cost(written)
+  claim work() == copying_cost(dirty)
   claim every program: List<Instruction>, period: Int {
-    if (old self).is_confined_to(start, written) and is_lap(program, start, end, period, written) {
-      @is_confined_to(start, written) and @is_surveying(result.kept, 0, program, start, period)
+    if (old self).is_confined_to(start, dirty) and is_lap(program, start, end, period, dirty) {
+      @is_confined_to(start, dirty) and @is_surveying(result.kept, 0, program, start, period)
     }
   }
 
   survey = Survey { kept: bits - 1, length }
-  copy_written(written, start, edit @spare)
-  mark_all(survey.kept, written, start, end, edit @marks)
+  copy_dirty(dirty, start, edit @spare)
+  mark_all(survey.kept, dirty, start, end, edit @marks)
   survey
 }
 
-fn mark_all(kept: Bits, written: IndexSet, start: State, end: State, edit marks: List<Mark>) {
-  require start.cells.size == end.cells.size == written.flags.size == marks.size
+fn mark_all(kept: Bits, dirty: IndexSet, start: State, end: State, edit marks: List<Mark>) {
+  require start.cells.size == end.cells.size == dirty.flags.size == marks.size
   claim marks.size == old marks.size
-  claim every cell, flag in written.flags { flag or marks[cell] == (old marks)[cell] }
-  claim every cell in written.members {
+  claim every cell, flag in dirty.flags { flag or marks[cell] == (old marks)[cell] }
+  claim every cell in dirty.members {
     marks[cell] == Mark.keeping(kept_in(kept, start, end, cell), cell)
   }
 
-  for cell in written.members {
+  for cell in dirty.members {
     marks[cell] = Mark.keeping(kept_in(kept, start, end, cell), cell)
   }
 }
@@ -116,7 +116,7 @@ inline fn Confirmer.survey_step(
   claim if is_ready { lap_differs never called }
   claim if is_ready {
     watches_rightly(checkpoint, program, end, period)
-      and @is_confined_to(start, checkpoint.written)
+      and @is_confined_to(start, checkpoint.dirty)
       and @is_surveying(survey.kept, survey.steps + Int(result), program, start, period)
   }
 
@@ -142,7 +142,7 @@ inline fn Confirmer.survey_step(
     survey_stays_right(program, start, period, survey.kept, survey.steps, @marks)
   }
 
-  if written_mark(@spare, instruction, @marks) is some((cell, mark)) { @marks[cell] = mark }
+  if target_mark(@spare, instruction, @marks) is some((cell, mark)) { @marks[cell] = mark }
   prove @marks == next
   @spare.step(program, no_input)
   true
@@ -219,12 +219,12 @@ fn kept_by_origin(kept: Bits, mark: Mark, start: State, end: State) -> Bits {
   kept_in(kept, start, end, mark.origin)
 }
 
-// Only the written words of the spare machine are ever put back. And the caller may change a word
+// Only the dirty words of the spare machine are ever put back. And the caller may change a word
 // that the job hasn't used, so nothing that's learned may depend on one.
 inline fn stays_within(checkpoint: Checkpoint, state: State, instruction: Instruction) -> Bool {
   match instruction {
     :load(_, address) => checkpoint.has_used(state.value(address))
-    :store(_, address) => checkpoint.written.flags[state.cell_at(address)]
+    :store(_, address) => checkpoint.dirty.flags[state.cell_at(address)]
     else => true
   }
 }

@@ -208,8 +208,8 @@ pub fn Job.watch(edit self, max_steps: Int) -> Verdict {
   claim @standing_verdict() == if result is :endless(_) | :waiting(_) { some(result) } else { none }
 
   // However long the job has run, a call only goes over its budget to copy the registers and the
-  // written words twice. Each of its steps may add one to those words.
-  spec one_copy = copying_cost((old @search).checkpoint.written)
+  // stored words twice. Each of its steps may add one to those words.
+  spec one_copy = copying_cost((old @search).checkpoint.dirty)
   claim @work_since(old self) <= budget_per_step * max_steps + 2 * (one_copy + @steps - old @steps)
 
   // An undecided call only takes fewer steps than it may if it has used up its budget.
@@ -244,7 +244,7 @@ fn Job.is_decided(self) -> Bool {
 // Works until the job is decided, or the call's steps or its budget run out.
 fn Job.spend_budget(edit self, max_steps: Int) {
   require max_steps >= 0
-  spec one_copy = copying_cost((old @search).checkpoint.written)
+  spec one_copy = copying_cost((old @search).checkpoint.dirty)
   claim terminates
   claim never panics except [search.too_many_steps, confirm.lap_differs]
   claim confirm.lap_differs never called
@@ -273,7 +273,7 @@ fn Job.spend_budget(edit self, max_steps: Int) {
     invariant spent == @work_since(old self)
     invariant 0 <= spent <= budget_per_step * max_steps + 2 * (one_copy + @steps - old @steps)
     invariant spent + @credit() <= (old self).credit() + budget_per_step * (@steps - old @steps)
-    invariant @search.checkpoint.words_written() < one_copy + @steps - old @steps
+    invariant @search.checkpoint.words_stored() < one_copy + @steps - old @steps
     invariant if (old self).is_decided() { identical(self, old self) }
     decreases (max(budget_per_step * max_steps - spent, 0), Int(@search.is_examining()))
 
@@ -302,8 +302,8 @@ inline fn Job.advance(edit self, limit: Int) -> (Int, Int) {
   claim result.1 + @credit() <= (old self).credit() + budget_per_step * result.0
   claim confirm.work() + @credit() <= (old self).credit() + work_per_step * result.0
   claim result.1 == @work_since(old self)
-  claim result.1 <= limit + 2 * copying_cost((old @search).checkpoint.written)
-  claim @search.checkpoint.words_written() <= (old @search).checkpoint.words_written() + result.0
+  claim result.1 <= limit + 2 * copying_cost((old @search).checkpoint.dirty)
+  claim @search.checkpoint.words_stored() <= (old @search).checkpoint.words_stored() + result.0
   claim result.1 >= 1 or ((old @search).is_examining() and not @search.is_examining())
 
   if @search.is_examining() { return (0, @examine(limit)) }
@@ -334,7 +334,7 @@ inline fn Job.run(edit self, max_steps: Int) -> Int {
   claim (old @search).preparing_cost() + @credit() <= (old self).credit() + work_per_step * result
   claim confirm.work() + @credit() <= (old self).credit() + work_per_step * result
   claim @work_since(old self) == (old @search).preparing_cost()
-  claim @search.checkpoint.words_written() <= (old @search).checkpoint.words_written() + result
+  claim @search.checkpoint.words_stored() <= (old @search).checkpoint.words_stored() + result
 
   limit = min(max_steps, @search.prepare(@state))
   if @state.is_reading(@program) and @inbox.pop() is some(byte) {

@@ -97,7 +97,7 @@ const loads = [
     memory_words: 1 << 26,
     max_steps: 2 * billion,
   },
-  // A loop that writes every word of 64 MB, all of which are set aside.
+  // A loop that stores to every word of 64 MB, all of which are set aside.
   Load {
     name: "counters",
     source: counters(16_000_000),

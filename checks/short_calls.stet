@@ -2,7 +2,7 @@
 // long call.
 //
 // The claims on work only count steps and copied words, so they wouldn't notice some other work
-// that grows with a lap, or a pass over the written words that's made in every call.
+// that grows with a lap, or a pass over the stored words that's made in every call.
 
 import witness { Verdict }
 import /samples/jobs { counters, job_of, pages, parities }

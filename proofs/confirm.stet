@@ -31,7 +31,7 @@ spec fn next_marks(program: [Instruction], state: State, marks: [Mark]) -> [Mark
   claim result.size == marks.size
 
   if not is_steady_step(program, state, marks) { return marks }
-  (cell, mark) = written_mark(state, program[state.pc], marks) else return marks
+  (cell, mark) = target_mark(state, program[state.pc], marks) else return marks
   marks.with_item_at(cell, mark)
 }
 
@@ -100,14 +100,14 @@ spec fn is_closed(program: [Instruction], start: State, aside: [Mark], period: I
     and covers(aside, marks_after(program, start, aside, period))
 }
 
-spec fn is_steady_outside(written: IndexSet, marks: [Mark]) -> Bool {
-  marks.size == written.flags.size
-    and every cell, flag in written.flags { flag or marks[cell] == steady }
+spec fn is_steady_outside(dirty: IndexSet, marks: [Mark]) -> Bool {
+  marks.size == dirty.flags.size
+    and every cell, flag in dirty.flags { flag or marks[cell] == steady }
 }
 
-// A cell that the lap doesn't write is as it was at the start, and is steady.
-spec fn is_confined(written: IndexSet, start: State, state: State, marks: [Mark]) -> Bool {
-  match_outside(written.flags, start.cells, state.cells) and is_steady_outside(written, marks)
+// A cell that isn't dirty is as it was at the start, and is steady.
+spec fn is_confined(dirty: IndexSet, start: State, state: State, marks: [Mark]) -> Bool {
+  match_outside(dirty.flags, start.cells, state.cells) and is_steady_outside(dirty, marks)
 }
 
 // Every changed bit is set aside, and each origin is a changed cell that's to blame, however many
@@ -116,13 +116,13 @@ spec fn can_begin_replay(
   program: [Instruction],
   start: State,
   period: Int,
-  written: IndexSet,
+  dirty: IndexSet,
   aside: [Mark],
   in_part: Lap?,
 ) -> Bool {
   end = start.after(program, period)
-  is_lap(program, start, end, period, written)
-    and is_steady_outside(written, aside)
+  is_lap(program, start, end, period, dirty)
+    and is_steady_outside(dirty, aside)
     and agree(start, end, aside)
     and if in_part is some(lap) {
       Finding.repeats(lap).is_true_of(program, start, end, period)
@@ -140,12 +140,12 @@ spec fn Confirmer.is_replaying(
   program: [Instruction],
   start: State,
   period: Int,
-  written: IndexSet,
+  dirty: IndexSet,
 ) -> Bool {
   first = @progress.first_marks
-  can_begin_replay(program, start, period, written, first, @in_part)
-    and @progress.aside.size == written.members.size
-    and (every at, cell in written.members { first.get(cell) == @progress.aside[at] })
+  can_begin_replay(program, start, period, dirty, first, @in_part)
+    and @progress.aside.size == dirty.members.size
+    and (every at, cell in dirty.members { first.get(cell) == @progress.aside[at] })
     and is_unsteered(program, start, first, @progress.steps)
     and @spare == start.after(program, @progress.steps)
     and @marks == marks_after(program, start, first, @progress.steps)
@@ -207,22 +207,20 @@ proof fn others_stay(
   program: [Instruction],
   start: State,
   period: Int,
-  written: IndexSet,
+  dirty: IndexSet,
   aside: [Mark],
   steps: Int,
 ) {
-  require is_lap(program, start, start.after(program, period), period, written)
-  require is_steady_outside(written, aside), 0 <= steps <= period
+  require is_lap(program, start, start.after(program, period), period, dirty)
+  require is_steady_outside(dirty, aside), 0 <= steps <= period
   claim is_confined(
-    written,
+    dirty,
     start,
     start.after(program, steps),
     marks_after(program, start, aside, steps),
   )
 
-  if steps > 0 {
-    others_stay(program, start, period, written, aside, steps - 1)
-  }
+  if steps > 0 { others_stay(program, start, period, dirty, aside, steps - 1) }
 }
 
 // The bits that are kept after a step are made from bits that were kept before it.
@@ -231,10 +229,10 @@ proof fn kept_from_kept(program: [Instruction], state: State, marks: [Mark]) {
 
   spec next = next_marks(program, state, marks)
   claim every cell in 0..marks.size {
-    control.written_cell(program, state) == cell or next[cell] == marks[cell]
+    control.target_cell(program, state) == cell or next[cell] == marks[cell]
   }
 
-  claim if control.written_cell(program, state) is some(target) {
+  claim if control.target_cell(program, state) is some(target) {
     0 <= target < marks.size and every cell in 0..marks.size {
       control.counted_in_source(program, state, cell, next[target].kept()) <= marks[cell].kept()
     }
@@ -253,8 +251,8 @@ proof fn one_step(program: [Instruction], a: State, b: State, marks: [Mark]) {
     b.stepped(program, no_input),
     next_marks(program, a, marks),
   )
-  claim control.written_cell(program, a) == control.written_cell(program, b)
-  claim if control.written_cell(program, a) is some(target) {
+  claim control.target_cell(program, a) == control.target_cell(program, b)
+  claim if control.target_cell(program, a) is some(target) {
     0 <= target < marks.size and every cell in 0..marks.size {
       control.counted_in_source(program, b, cell, next_marks(program, a, marks)[target].kept())
         <= marks[cell].kept()
@@ -262,8 +260,8 @@ proof fn one_step(program: [Instruction], a: State, b: State, marks: [Mark]) {
   }
 
   kept_from_kept(program, a, marks)
-  if control.written_cell(program, a) is some(target) {
-    control.write_alike(program, a, b, next_marks(program, a, marks)[target].kept())
+  if control.target_cell(program, a) is some(target) {
+    control.effects_alike(program, a, b, next_marks(program, a, marks)[target].kept())
   }
 }
 
@@ -390,12 +388,12 @@ proof fn never_steers(
     one_step(program, start.after(program, done), now, marks)
     prove not (marks[cell].varies() and control.steers_now(program, now, cell))
     if steps > 0 {
-      written = control.written_cell(program, now)
-      if written != cell {
+      assigned = control.target_cell(program, now)
+      if assigned != cell {
         never_steers(program, start, other, aside, period, done + 1, cell, steps - 1)
       }
 
-      if written is some(target) {
+      if assigned is some(target) {
         never_steers(program, start, other, aside, period, done + 1, target, steps - 1)
         control.more_bits_need_more(
           program,

@@ -66,7 +66,7 @@ pub spec fn is_steered_alike(program: [Instruction], a: State, b: State) -> Bool
 }
 
 // If two machines agree on what the low k bits of a result are made from, they agree on those too.
-pub proof fn write_alike(program: [Instruction], a: State, b: State, k: Bits) {
+pub proof fn effects_alike(program: [Instruction], a: State, b: State, k: Bits) {
   require is_steered_alike(program, a, b)
   require every cell in 0..a.cells.size {
     same_low_bits(a.cells[cell], b.cells[cell], counted_in_source(program, a, cell, k))
@@ -76,7 +76,7 @@ pub proof fn write_alike(program: [Instruction], a: State, b: State, k: Bits) {
     counted_in_source(program, a, cell, k) == counted_in_source(program, b, cell, k)
   }
 
-  claim if written_cell(program, a) is some(cell) {
+  claim if target_cell(program, a) is some(cell) {
     same_low_bits(
       a.stepped(program, no_input).cells[cell],
       b.stepped(program, no_input).cells[cell],
@@ -92,7 +92,7 @@ pub proof fn write_alike(program: [Instruction], a: State, b: State, k: Bits) {
 
 // How many bits of one cell a step passes to the low k bits of another, or leaves there.
 pub spec fn passed_bits(program: [Instruction], state: State, from: Int, to: Int, k: Bits) -> Bits {
-  if written_cell(program, state) == to { return counted_in_source(program, state, from, k) }
+  if target_cell(program, state) == to { return counted_in_source(program, state, from, k) }
   if from == to { k } else { 0 }
 }
 
@@ -136,8 +136,8 @@ proof fn control_steers_alike(program: [Instruction], a: State, b: State) {
   }
 }
 
-proof fn controlling_write_alike(program: [Instruction], a: State, b: State, to: Int, k: Bits) {
-  require same_control(program, a, b), written_cell(program, a) == to
+proof fn controlling_effects_alike(program: [Instruction], a: State, b: State, to: Int, k: Bits) {
+  require same_control(program, a, b), target_cell(program, a) == to
   require controls(program, a.stepped(program, no_input), to, k)
   claim every cell: Int {
     counted_in_source(program, a, cell, k) == counted_in_source(program, b, cell, k)
@@ -156,13 +156,13 @@ proof fn controlling_write_alike(program: [Instruction], a: State, b: State, to:
     control_passes_back(program, a, from, to, k)
   }
 
-  write_alike(program, a, b, k)
+  effects_alike(program, a, b, k)
 }
 
 // Two machines with the same controlling state take the same step, and then still have the same.
 proof fn step_alike(program: [Instruction], a: State, b: State) {
   require same_control(program, a, b)
-  claim written_cell(program, a) == written_cell(program, b)
+  claim target_cell(program, a) == target_cell(program, b)
   claim a.next_address(program) == b.next_address(program)
   claim same_control(program, a.stepped(program, no_input), b.stepped(program, no_input))
 
@@ -173,8 +173,8 @@ proof fn step_alike(program: [Instruction], a: State, b: State) {
       same_low_bits(next.cells[cell], b.stepped(program, no_input).cells[cell], k)
     }
   } by {
-    if written_cell(program, a) == cell {
-      controlling_write_alike(program, a, b, cell, k)
+    if target_cell(program, a) == cell {
+      controlling_effects_alike(program, a, b, cell, k)
     } else {
       control_passes_back(program, a, cell, cell, k)
     }
@@ -208,10 +208,10 @@ pub proof fn steer_alike(program: [Instruction], a: State, b: State, cell: Int, 
     step_alike(program, a, b)
     (next_a, next_b) = (a.stepped(program, no_input), b.stepped(program, no_input))
     steer_alike(program, next_a, next_b, cell, steps - 1)
-    if written_cell(program, a) is some(target) {
+    if target_cell(program, a) is some(target) {
       steer_alike(program, next_a, next_b, target, steps - 1)
       k = counted_within(program, next_a, target, Steps { count: steps - 1 }.count)
-      controlling_write_alike(program, a, b, target, k)
+      controlling_effects_alike(program, a, b, target, k)
     }
   }
 }

@@ -54,7 +54,7 @@ spec fn origins_are_right(
 spec fn came_from(program: [Instruction], state: State, marks: [Mark], cell: Int) -> Int {
   require is_steady_step(program, state, marks)
 
-  if control.written_cell(program, state) != cell { return cell }
+  if control.target_cell(program, state) != cell { return cell }
   match program[state.pc] {
     :set(_, from) => from.register else cell
     :compute(operation, _, left, right) => if blames_right(

@@ -37,8 +37,7 @@ pub proof fn Search.follows_run(
     }
 
     machine.stores_add_up(
-      program, saved, before.elapsed, steps, before.checkpoint.written.flags,
-      @checkpoint.written.flags,
+      program, saved, before.elapsed, steps, before.checkpoint.dirty.flags, @checkpoint.dirty.flags,
     )
     prove every step in before.elapsed..@elapsed {
       saved.after(program, step).stop(program) is none
@@ -79,8 +78,6 @@ proof fn Search.follows_write(
   if @survey is some(survey) {
     @confirmer.survey_survives(before.confirmer, survey, program, saved, @elapsed, cell, value)
   } else if @is_examining() {
-    @confirmer.survives(
-      before.confirmer, program, saved, @elapsed, @checkpoint.written, cell, value,
-    )
+    @confirmer.survives(before.confirmer, program, saved, @elapsed, @checkpoint.dirty, cell, value)
   }
 }

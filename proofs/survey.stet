@@ -29,7 +29,7 @@ spec fn Confirmer.can_survey(
   period: Int,
 ) -> Bool {
   watches_rightly(checkpoint, program, end, period)
-    and @is_confined_to(checkpoint.saved, checkpoint.written)
+    and @is_confined_to(checkpoint.saved, checkpoint.dirty)
     and @is_surveying(survey.kept, survey.steps, program, checkpoint.saved, period)
 }
 

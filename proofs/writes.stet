@@ -185,17 +185,17 @@ proof fn beginning_survives(
   program: [Instruction],
   start: State,
   period: Int,
-  written: IndexSet,
+  dirty: IndexSet,
   aside: [Mark],
   in_part: Lap?,
   cell: Int,
   value: u32,
 ) {
   require register_count <= cell < start.cells.size, not start.uses_within(program, period, cell)
-  require period >= 1, can_begin_replay(program, start, period, written, aside, in_part)
+  require period >= 1, can_begin_replay(program, start, period, dirty, aside, in_part)
 
   spec changed = start.with_cell(cell, value)
-  claim can_begin_replay(program, changed, period, written, aside, in_part)
+  claim can_begin_replay(program, changed, period, dirty, aside, in_part)
 
   twins.steps_survive(program, start, cell, value, period)
   prove changed.after(program, period) == start.after(program, period).with_cell(cell, value)
@@ -213,19 +213,19 @@ pub proof fn Confirmer.survives(
   program: [Instruction],
   start: State,
   period: Int,
-  written: IndexSet,
+  dirty: IndexSet,
   cell: Int,
   value: u32,
 ) {
   require register_count <= cell < start.cells.size, not start.uses_within(program, period, cell)
-  require before.is_confirming(program, start, period, written)
+  require before.is_confirming(program, start, period, dirty)
   require @is_after_write(before, cell, value)
 
   spec changed = start.with_cell(cell, value)
-  claim @is_confirming(program, changed, period, written)
+  claim @is_confirming(program, changed, period, dirty)
 
   first = if @progress.steps == 0 { @marks } else { @progress.first_marks }
-  beginning_survives(program, start, period, written, first, @in_part, cell, value)
+  beginning_survives(program, start, period, dirty, first, @in_part, cell, value)
   if @progress.steps > 0 {
     twins.steps_survive(program, start, cell, value, period)
     twins_replay_alike(program, start, changed, period, first, @progress.steps)

@@ -20,7 +20,7 @@ test "counters don't hide a loop" {
     and found.addresses_set_aside == [5]
 }
 
-test "what's set aside is listed in order, whatever order it was written in" {
+test "what's set aside is listed in order, whatever order it changed in" {
   source = """
     top: add r15, r15, 1
          store r15, [7]
