@@ -30,10 +30,10 @@ import ./twins { controls_twins, is_twin }
 pub const max_period = 1 << 60
 
 // A cell that's set aside, apart from its low bits. If it keeps none, it's set aside whole.
-pub data Aside { cell: u32, kept: Bits } where kept < all_bits
+pub data SetAsideCell { cell: u32, kept: Bits } where kept < all_bits
 
 // Steps that the machine repeats for as long as it gets no input.
-pub data Lap { period: Int, set_aside: List<Aside>, reads_input: Bool }
+pub data Lap { period: Int, set_aside: List<SetAsideCell>, reads_input: Bool }
 
 // All that a confirmed lap says of a machine that gets no input.
 pub spec fn Lap.is_true_of(self, program: [Instruction], state: State) -> Bool {
@@ -46,7 +46,7 @@ pub spec fn Lap.is_true_of(self, program: [Instruction], state: State) -> Bool {
       differs_only_in(@set_aside, state, state.after(program, laps.count * @period))
     })
     and is_increasing(@set_aside)
-    and (every aside in @set_aside { not controls(program, state, aside.cell, aside.kept + 1) })
+    and (every listed in @set_aside { not controls(program, state, listed.cell, listed.kept + 1) })
     and if @reads_input {
       reads_within(program, state, @period)
     } else {
@@ -54,15 +54,15 @@ pub spec fn Lap.is_true_of(self, program: [Instruction], state: State) -> Bool {
     }
 }
 
-pub spec fn differs_only_in(set_aside: [Aside], a: State, b: State) -> Bool {
+pub spec fn differs_only_in(set_aside: [SetAsideCell], a: State, b: State) -> Bool {
   a.pc == b.pc and a.cells.size == b.cells.size and every cell in 0..a.cells.size {
-    a.cells[cell] == b.cells[cell] or any aside in set_aside {
-      aside.cell == cell and same_low_bits(a.cells[cell], b.cells[cell], aside.kept)
+    a.cells[cell] == b.cells[cell] or any listed in set_aside {
+      listed.cell == cell and same_low_bits(a.cells[cell], b.cells[cell], listed.kept)
     }
   }
 }
 
-pub spec fn is_increasing(set_aside: [Aside]) -> Bool {
+pub spec fn is_increasing(set_aside: [SetAsideCell]) -> Bool {
   every j in 0..set_aside.size {
     every i in 0..j { set_aside[i].cell < set_aside[j].cell }
   }
@@ -144,7 +144,7 @@ type Progress {
   steps: Int = 0,
   seen: Seen = Seen {},
   // The marks that the dirty cells began it with, and for the proofs, those of all the cells.
-  aside: List<Mark> = [],
+  first_dirty_marks: List<Mark> = [],
   first_marks: ProofOnly<List<Mark>> = proof_only([]),
 }
 
@@ -242,7 +242,11 @@ pub fn Confirmer.resume(
 
   if @progress.steps == 0 {
     if allowance <= 0 { return :out_of_allowance }
-    @progress = Progress { aside: dirty.items_of(@marks), first_marks: proof_only(@marks) }
+    @progress = Progress {
+      first_dirty_marks: dirty.items_of(@marks),
+      first_marks: proof_only(@marks),
+    }
+
     copy_dirty(dirty, start, edit @spare)
     allowance -= copying_cost(dirty)
   }
@@ -282,7 +286,8 @@ fn Confirmer.replay_more(
     mark.varies() and refutes(program, start, period, mark)
   }
 
-  claim @is_busy == old @is_busy and @progress.aside == (old @progress).aside
+  claim @is_busy == old @is_busy
+    and @progress.first_dirty_marks == (old @progress).first_dirty_marks
   claim @in_part == old @in_part
   claim work() == @progress.steps - done
   claim done <= @progress.steps <= done + steps
@@ -324,7 +329,7 @@ fn Confirmer.end_replay(
   dirty: IndexSet,
 ) -> Finding? {
   require @progress.steps == period >= 1
-  require @progress.aside.size == dirty.members.size, @marks.size == dirty.flags.size
+  require @progress.first_dirty_marks.size == dirty.members.size, @marks.size == dirty.flags.size
   spec is_ready = (old self).is_replaying(program, start, period, dirty)
     and (old self).is_confined_to(start, dirty)
   claim @is_busy == old @is_busy and @progress.steps == 0
@@ -340,9 +345,9 @@ fn Confirmer.end_replay(
   spec before = @progress.first_marks
   done = replace(edit @progress, Progress {})
   is_whole = @in_part is none and not done.seen.uses_kept_bits
-  if has_spread(dirty, done.aside, @marks, is_whole) {
+  if has_spread(dirty, done.first_dirty_marks, @marks, is_whole) {
     // A cell can depend on a counter and happen not to have changed yet, as its high bits do.
-    widen(dirty, done.aside, edit @marks)
+    widen(dirty, done.first_dirty_marks, edit @marks)
     proof if is_ready and @in_part is none {
       widened_origins_suit_twins(program, start, before, @marks, period)
     }
@@ -351,14 +356,18 @@ fn Confirmer.end_replay(
   }
 
   if @in_part.take() is some(lap) {
-    whole = Lap { ..lap, set_aside: lap.set_aside.map(aside => Aside { ..aside, kept: 0 }) }
+    whole = Lap {
+      ..lap,
+      set_aside: lap.set_aside.map(listed => SetAsideCell { ..listed, kept: 0 }),
+    }
+
     proof if is_ready { whole_lap_is_true(program, start, before, lap, whole) }
     return :repeats(whole)
   }
 
   // This leaves out a cell that only held something stale when the lap began.
   set_aside = cells_in(dirty, @marks, is_whole)
-    .map(cell => Aside { cell, kept: kept_by(@marks[cell], is_whole) })
+    .map(cell => SetAsideCell { cell, kept: kept_by(@marks[cell], is_whole) })
   lap = Lap { period, set_aside, reads_input: done.seen.reads_input }
   proof if is_ready {
     if is_whole {
@@ -369,10 +378,10 @@ fn Confirmer.end_replay(
     }
   }
 
-  if lap.set_aside.all(aside => aside.kept == 0) { return :repeats(lap) }
+  if lap.set_aside.all(listed => listed.kept == 0) { return :repeats(lap) }
 
   // The bits that were used may not be these cells' own, as when a shift has brought in zeros.
-  widen(dirty, done.aside, edit @marks)
+  widen(dirty, done.first_dirty_marks, edit @marks)
   keep_nothing(lap.set_aside, edit @marks)
   @in_part = lap
   none
@@ -409,46 +418,51 @@ fn kept_by(mark: Mark, is_whole: Bool) -> Bits {
   if is_whole and not mark.is_steady() { 0 } else { mark.kept() }
 }
 
-// Whether a replay left a cell keeping fewer bits. `aside` has the marks that it began with.
-fn has_spread(dirty: IndexSet, aside: [Mark], marks: [Mark], is_whole: Bool) -> Bool {
-  require aside.size == dirty.members.size, marks.size == dirty.flags.size
+// Whether a replay left a cell keeping fewer bits. `first_marks` are those of the dirty cells.
+fn has_spread(dirty: IndexSet, first_marks: [Mark], marks: [Mark], is_whole: Bool) -> Bool {
+  require first_marks.size == dirty.members.size, marks.size == dirty.flags.size
   claim result or every at, cell in dirty.members {
-    kept_by(aside[at], is_whole) <= kept_by(marks[cell], is_whole)
+    kept_by(first_marks[at], is_whole) <= kept_by(marks[cell], is_whole)
   }
 
   for at, cell in dirty.members {
-    if kept_by(marks[cell], is_whole) < kept_by(aside[at], is_whole) { return true }
+    if kept_by(marks[cell], is_whole) < kept_by(first_marks[at], is_whole) { return true }
   }
 
   false
 }
 
 // Sets aside what was set aside before the replay, as well as what's been added.
-fn widen(dirty: IndexSet, aside: [Mark], edit marks: List<Mark>) {
-  require aside.size == dirty.members.size, marks.size == dirty.flags.size
+fn widen(dirty: IndexSet, first_marks: [Mark], edit marks: List<Mark>) {
+  require first_marks.size == dirty.members.size, marks.size == dirty.flags.size
   claim marks.size == old marks.size
   claim every cell, flag in dirty.flags { flag or marks[cell] == (old marks)[cell] }
-  claim every at, cell in dirty.members { marks[cell] == lower(aside[at], (old marks)[cell]) }
+  claim every at, cell in dirty.members { marks[cell] == lower(first_marks[at], (old marks)[cell]) }
 
   for at, cell in dirty.members {
     invariant every other, member in dirty.members {
       marks[member]
-        == if other < at { lower(aside[other], (old marks)[member]) } else { (old marks)[member] }
+        == if other < at {
+          lower(first_marks[other], (old marks)[member])
+        } else {
+          (old marks)[member]
+        }
     }
 
-    marks[cell] = lower(aside[at], marks[cell])
+    marks[cell] = lower(first_marks[at], marks[cell])
   }
 }
 
-fn keep_nothing(set_aside: [Aside], edit marks: List<Mark>) {
-  require every aside in set_aside { aside.cell < marks.size }
-  claim marks.size == old marks.size and every aside in set_aside { marks[aside.cell].kept() == 0 }
+fn keep_nothing(set_aside: [SetAsideCell], edit marks: List<Mark>) {
+  require every listed in set_aside { listed.cell < marks.size }
+  claim marks.size == old marks.size
+    and every listed in set_aside { marks[listed.cell].kept() == 0 }
   claim every cell, mark in marks {
     mark == (old marks)[cell]
-      or (mark.kept() == 0 and any aside in set_aside { aside.cell == cell })
+      or (mark.kept() == 0 and any listed in set_aside { listed.cell == cell })
   }
 
-  for aside in set_aside { marks[aside.cell] = Mark.keeping(0, aside.cell) }
+  for listed in set_aside { marks[listed.cell] = Mark.keeping(0, listed.cell) }
 }
 
 fn cells_in(dirty: IndexSet, marks: [Mark], is_whole: Bool) -> List<u32> {

@@ -53,7 +53,7 @@ fn cost_of_first_lap(source: Str) -> Int {
   1000 - allowance
 }
 
-fn whole(cells: [u32]) -> List<Aside> { cells.map(cell => Aside { cell, kept: 0 }) }
+fn whole(cells: [u32]) -> List<SetAsideCell> { cells.map(cell => SetAsideCell { cell, kept: 0 }) }
 
 test "a lap that changes nothing repeats" {
   expect first_lap("jump 0") == :repeats(Lap { period: 1, set_aside: [], reads_input: false })
@@ -101,8 +101,11 @@ test "a counter is followed through cells that haven't changed yet" {
 }
 
 test "a counter keeps its low bits if only those reach a branch" {
-  expect first_lap("add r1, r1, 16\nand r2, r1, 15\nbeq r2, 0, 0")
-    == :repeats(Lap { period: 3, set_aside: [Aside { cell: 1, kept: 4 }], reads_input: false })
+  expect first_lap("add r1, r1, 16\nand r2, r1, 15\nbeq r2, 0, 0") == :repeats(Lap {
+    period: 3,
+    set_aside: [SetAsideCell { cell: 1, kept: 4 }],
+    reads_input: false,
+  })
 }
 
 test "a counter is set aside whole if the bits that reach a branch aren't its own" {
@@ -119,7 +122,7 @@ test "a counter is set aside whole if it only gives zeros to the bits of a cell 
 test "a cell that controls the job is set aside in part if it will change in a later lap" {
   source = "and r3, r2, 1\nadd r1, r1, 1\nand r2, r1, 0xff00\nbeq r3, 0, 0"
   expect first_lap(source) is :repeats(lap)
-    and lap.set_aside == [Aside { cell: 1, kept: 0 }, Aside { cell: 2, kept: 8 }]
+    and lap.set_aside == [SetAsideCell { cell: 1, kept: 0 }, SetAsideCell { cell: 2, kept: 8 }]
 }
 
 test "a counter whose kept bits reach no branch takes one replay, though each lap would lose one" {

@@ -278,7 +278,7 @@ pub spec fn Search.follows(self, program: [Instruction], state: State) -> Bool {
     and (if @is_examining() {
       @checkpoint.is_placed()
         and if @survey is some(survey) {
-          @confirmer.is_surveying(survey.kept, survey.steps, program, saved, @elapsed)
+          @confirmer.is_surveying(survey.threshold, survey.steps, program, saved, @elapsed)
             and survey.length - survey.steps <= @allowance
             and not @checkpoint.is_back_at(state)
         } else {

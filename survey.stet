@@ -9,20 +9,20 @@ part of confirm
 
 pub type Survey {
   // It asks which cells control the job with more than this many bits.
-  pub readonly kept: Bits,
+  pub readonly threshold: Bits,
   pub readonly steps: Int = 0,
   pub readonly length: Int,
 }
-  claim @kept < all_bits and 0 <= @steps <= @length
+  claim @threshold < all_bits and 0 <= @steps <= @length
 
 pub fn Survey.is_over(self) -> Bool { @steps == @length }
 
-// The bits that a cell's first mark keeps. If lower ones have changed, it asks about those too, and
-// so that cell's mark wins where two of them meet.
-fn kept_in(kept: Bits, start: State, end: State, cell: u32) -> Bits {
+// A survey marks each cell's bits from the threshold up. If lower ones have changed, it marks those
+// too, and so that cell's mark wins where two of them meet.
+fn lowest_marked_bit(threshold: Bits, start: State, end: State, cell: u32) -> Bits {
   require cell < start.cells.size == end.cells.size
 
-  min(kept, common_bits(start.cells[cell], end.cells[cell]))
+  min(threshold, common_bits(start.cells[cell], end.cells[cell]))
 }
 
 // Turns from the lap between `start` and `end`, which that many bits of some cell have refuted, to
@@ -41,26 +41,26 @@ pub fn Confirmer.begin_survey(
   claim work() == copying_cost(dirty)
   claim every program: List<Instruction>, period: Int {
     if (old self).is_confined_to(start, dirty) and is_lap(program, start, end, period, dirty) {
-      @is_confined_to(start, dirty) and @is_surveying(result.kept, 0, program, start, period)
+      @is_confined_to(start, dirty) and @is_surveying(result.threshold, 0, program, start, period)
     }
   }
 
-  survey = Survey { kept: bits - 1, length }
+  survey = Survey { threshold: bits - 1, length }
   copy_dirty(dirty, start, edit @spare)
-  mark_all(survey.kept, dirty, start, end, edit @marks)
+  mark_all(survey.threshold, dirty, start, end, edit @marks)
   survey
 }
 
-fn mark_all(kept: Bits, dirty: IndexSet, start: State, end: State, edit marks: List<Mark>) {
+fn mark_all(threshold: Bits, dirty: IndexSet, start: State, end: State, edit marks: List<Mark>) {
   require start.cells.size == end.cells.size == dirty.flags.size == marks.size
   claim marks.size == old marks.size
   claim every cell, flag in dirty.flags { flag or marks[cell] == (old marks)[cell] }
   claim every cell in dirty.members {
-    marks[cell] == Mark.keeping(kept_in(kept, start, end, cell), cell)
+    marks[cell] == Mark.keeping(lowest_marked_bit(threshold, start, end, cell), cell)
   }
 
   for cell in dirty.members {
-    marks[cell] = Mark.keeping(kept_in(kept, start, end, cell), cell)
+    marks[cell] = Mark.keeping(lowest_marked_bit(threshold, start, end, cell), cell)
   }
 }
 
@@ -117,7 +117,7 @@ inline fn Confirmer.survey_step(
   claim if is_ready {
     watches_rightly(checkpoint, program, end, period)
       and @is_confined_to(start, checkpoint.dirty)
-      and @is_surveying(survey.kept, survey.steps + Int(result), program, start, period)
+      and @is_surveying(survey.threshold, survey.steps + Int(result), program, start, period)
   }
 
   claim checkpoint.only_watches_more(old checkpoint) and @is_busy == old @is_busy
@@ -127,19 +127,19 @@ inline fn Confirmer.survey_step(
   instruction = program[@spare.pc]
   spec before = @marks
   proof if is_ready {
-    steering_origins_control(program, start, period, survey.kept, survey.steps, @marks)
+    steering_origins_control(program, start, period, survey.threshold, survey.steps, @marks)
   }
 
-  learn(survey.kept, instruction, edit @marks, edit checkpoint, end)
+  learn(survey.threshold, instruction, edit @marks, edit checkpoint, end)
   proof if is_ready {
-    forgetting_is_right(program, start, period, survey.kept, survey.steps, before, @marks)
+    forgetting_is_right(program, start, period, survey.threshold, survey.steps, before, @marks)
   }
 
   if not stays_within(checkpoint, @spare, instruction) { return false }
 
   spec next = next_marks(program, @spare, @marks)
   proof if is_ready {
-    survey_stays_right(program, start, period, survey.kept, survey.steps, @marks)
+    survey_stays_right(program, start, period, survey.threshold, survey.steps, @marks)
   }
 
   if target_mark(@spare, instruction, @marks) is some((cell, mark)) { @marks[cell] = mark }
@@ -150,7 +150,7 @@ inline fn Confirmer.survey_step(
 
 // Watches the origins of what steers an instruction, and drops marks that are no more use.
 inline fn learn(
-  kept: Bits,
+  threshold: Bits,
   instruction: Instruction,
   edit marks: List<Mark>,
   edit checkpoint: Checkpoint,
@@ -158,7 +158,7 @@ inline fn learn(
 ) {
   require marks.size == end.cells.size == checkpoint.saved.cells.size
   claim if every register in 0..register_count {
-    fits((old marks)[register], kept, (old checkpoint).saved, end)
+    fits((old marks)[register], threshold, (old checkpoint).saved, end)
   } {
     lap_differs never called
   }
@@ -170,26 +170,26 @@ inline fn learn(
     if checkpoint.is_watching(cell, bits) and not (old checkpoint).is_watching(cell, bits) {
       any register in 0..register_count {
         is_steered_by(instruction, register)
-          and blames((old marks)[register], kept, checkpoint.saved, end, cell, bits)
+          and blames((old marks)[register], threshold, checkpoint.saved, end, cell, bits)
       }
     }
   }
 
   match instruction {
     :load(_, x) | :store(_, x) | :jump(x) => if x.register is some(base) {
-      blame(kept, base, edit marks, edit checkpoint, end)
+      blame(threshold, base, edit marks, edit checkpoint, end)
     }
     :branch(_, left, x, _) => {
-      blame(kept, left, edit marks, edit checkpoint, end)
-      if x.register is some(right) { blame(kept, right, edit marks, edit checkpoint, end) }
+      blame(threshold, left, edit marks, edit checkpoint, end)
+      if x.register is some(right) { blame(threshold, right, edit marks, edit checkpoint, end) }
     }
     // A result has just one origin, which shouldn't be one that's been found already.
     :compute(_, _, left, x) => if x.register is some(right)
         and marks[left].varies()
         and marks[right].varies() {
-      if is_found(kept, marks[left], checkpoint, end) {
+      if is_found(threshold, marks[left], checkpoint, end) {
         marks[left] = steady
-      } else if is_found(kept, marks[right], checkpoint, end) {
+      } else if is_found(threshold, marks[right], checkpoint, end) {
         marks[right] = steady
       }
     }
@@ -198,7 +198,7 @@ inline fn learn(
 }
 
 inline fn blame(
-  kept: Bits,
+  threshold: Bits,
   register: Register,
   edit marks: List<Mark>,
   edit checkpoint: Checkpoint,
@@ -206,17 +206,20 @@ inline fn blame(
 ) {
   if not marks[register].varies() { return }
   mark = replace(edit marks[register], steady)
-  bits = Bits.of(kept_by_origin(kept, mark, checkpoint.saved, end) + mark.span) else lap_differs()
+  bits = Bits.of(lowest_blamed_bit(threshold, mark, checkpoint.saved, end) + mark.span)
+    else lap_differs()
   checkpoint.watch(mark.origin, bits, end)
 }
 
-fn is_found(kept: Bits, mark: Mark, checkpoint: Checkpoint, end: State) -> Bool {
-  kept_by_origin(kept, mark, checkpoint.saved, end) < checkpoint.bits_watched_in(mark.origin)
+fn is_found(threshold: Bits, mark: Mark, checkpoint: Checkpoint, end: State) -> Bool {
+  lowest_blamed_bit(threshold, mark, checkpoint.saved, end)
+    < checkpoint.bits_watched_in(mark.origin)
 }
 
-fn kept_by_origin(kept: Bits, mark: Mark, start: State, end: State) -> Bits {
+// The lowest bit that was marked in the cell which that mark came from.
+fn lowest_blamed_bit(threshold: Bits, mark: Mark, start: State, end: State) -> Bits {
   if mark.origin >= start.cells.size { lap_differs() }
-  kept_in(kept, start, end, mark.origin)
+  lowest_marked_bit(threshold, start, end, mark.origin)
 }
 
 // Only the dirty words of the spare machine are ever put back. And the caller may change a word
@@ -234,7 +237,7 @@ inline fn stays_within(checkpoint: Checkpoint, state: State, instruction: Instru
 // The spare machine has taken that many steps, in the lap's own words, and its marks are right.
 pub spec fn Confirmer.is_surveying(
   self,
-  kept: Bits,
+  threshold: Bits,
   steps: Int,
   program: [Instruction],
   start: State,
@@ -242,5 +245,5 @@ pub spec fn Confirmer.is_surveying(
 ) -> Bool {
   @spare == start.after(program, steps)
     and uses_no_more(program, start, period, steps)
-    and survey_is_right(program, start, period, kept, steps, @marks)
+    and survey_is_right(program, start, period, threshold, steps, @marks)
 }

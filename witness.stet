@@ -8,7 +8,7 @@ part proofs/witness
 import ./assembly
 import ./bits { Bits, same_low_bits }
 import ./checkpoint { copying_cost }
-import ./confirm { Aside, Lap, is_increasing, never_reads, reads_within }
+import ./confirm { SetAsideCell, Lap, is_increasing, never_reads, reads_within }
 import ./control { controls, has_period }
 import ./inbox { Inbox }
 import ./interpreter { Decoded }
@@ -377,10 +377,10 @@ fn describe(lap: Lap) -> Loop {
   claim if is_increasing(lap.set_aside) { result.is_in_order() }
 
   var found = Loop { period: lap.period, registers_set_aside: [], addresses_set_aside: [] }
-  for aside in lap.set_aside {
-    match place_of(aside.cell) {
-      place if aside.kept > 0 =>
-        found.set_aside_in_part.push(PartlySetAside { place, kept_bits: aside.kept })
+  for listed in lap.set_aside {
+    match place_of(listed.cell) {
+      place if listed.kept > 0 =>
+        found.set_aside_in_part.push(PartlySetAside { place, kept_bits: listed.kept })
       :register(register) => found.registers_set_aside.push(register)
       :address(address) => found.addresses_set_aside.push(address)
     }
@@ -483,7 +483,7 @@ spec fn Loop.covers_differences(self, a: State, b: State) -> Bool {
 spec fn Loop.lists(self, lap: Lap) -> Bool {
   every cell in 0..register_count + max_memory_words, kept: Bits {
     @sets_aside(cell, kept)
-      == any aside in lap.set_aside { aside.cell == cell and aside.kept == kept }
+      == any listed in lap.set_aside { listed.cell == cell and listed.kept == kept }
   }
 }
 

@@ -1,6 +1,6 @@
 test "a cell that keeps some bits goes in the third list, and in no other" {
   cells: List<(u32, Bits)> = [(1, 10), (2, 0), (15, 31), (16, 1), (17, 0)]
-  set_aside = cells.map(((cell, kept)) => Aside { cell, kept })
+  set_aside = cells.map(((cell, kept)) => SetAsideCell { cell, kept })
   expect describe(Lap { period: 5, set_aside, reads_input: false }) == Loop {
     period: 5,
     registers_set_aside: [2],

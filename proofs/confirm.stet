@@ -35,26 +35,45 @@ spec fn next_marks(program: [Instruction], state: State, marks: [Mark]) -> [Mark
   marks.with_item_at(cell, mark)
 }
 
-spec fn marks_after(program: [Instruction], start: State, aside: [Mark], steps: Int) -> [Mark] {
-  claim result.size == aside.size
+spec fn marks_after(
+  program: [Instruction],
+  start: State,
+  first_marks: [Mark],
+  steps: Int,
+) -> [Mark] {
+  claim result.size == first_marks.size
 
-  if steps <= 0 { return aside }
-  before = marks_after(program, start, aside, steps - 1)
+  if steps <= 0 { return first_marks }
+  before = marks_after(program, start, first_marks, steps - 1)
   next_marks(program, start.after(program, steps - 1), before)
 }
 
-spec fn is_unsteered(program: [Instruction], start: State, aside: [Mark], steps: Int) -> Bool {
+spec fn is_unsteered(
+  program: [Instruction],
+  start: State,
+  first_marks: [Mark],
+  steps: Int,
+) -> Bool {
   every step in 0..steps {
-    is_steady_step(program, start.after(program, step), marks_after(program, start, aside, step))
+    is_steady_step(
+      program,
+      start.after(program, step),
+      marks_after(program, start, first_marks, step),
+    )
   }
 }
 
 // Not even the kept bits of anything that changes have steered those steps.
-spec fn is_untouched(program: [Instruction], start: State, aside: [Mark], steps: Int) -> Bool {
+spec fn is_untouched(
+  program: [Instruction],
+  start: State,
+  first_marks: [Mark],
+  steps: Int,
+) -> Bool {
   every step in 0..steps {
     program.get(start.after(program, step).pc) is some(instruction)
-      and aside.size >= register_count
-      and steering_mark(instruction, marks_after(program, start, aside, step)).is_steady()
+      and first_marks.size >= register_count
+      and steering_mark(instruction, marks_after(program, start, first_marks, step)).is_steady()
   }
 }
 
@@ -62,42 +81,42 @@ spec fn Seen.is_true_of(
   self,
   program: [Instruction],
   start: State,
-  aside: [Mark],
+  first_marks: [Mark],
   steps: Int,
 ) -> Bool {
   @reads_input == reads_within(program, start, steps)
-    and (@uses_kept_bits or is_untouched(program, start, aside, steps))
+    and (@uses_kept_bits or is_untouched(program, start, first_marks, steps))
 }
 
 // That step is the first to be steered, and this is the mark of what steers it.
 spec fn is_first_steered(
   program: [Instruction],
   start: State,
-  aside: [Mark],
+  first_marks: [Mark],
   steps: Int,
   mark: Mark,
 ) -> Bool {
   steps >= 0
     and mark.varies()
-    and aside.size == start.cells.size
-    and is_unsteered(program, start, aside, steps)
+    and first_marks.size == start.cells.size
+    and is_unsteered(program, start, first_marks, steps)
     and program.get(start.after(program, steps).pc) is some(instruction)
-    and steering_mark(instruction, marks_after(program, start, aside, steps)) == mark
+    and steering_mark(instruction, marks_after(program, start, first_marks, steps)) == mark
 }
 
 // Each cell has its first mark, or the one that the replay left there if that's lower.
-spec fn is_widened(wider: [Mark], aside: [Mark], marks: [Mark]) -> Bool {
-  wider.size == aside.size
-    and marks.size == aside.size
-    and every cell in 0..aside.size { wider[cell] == lower(aside[cell], marks[cell]) }
+spec fn is_widened(wider: [Mark], first_marks: [Mark], marks: [Mark]) -> Bool {
+  wider.size == first_marks.size
+    and marks.size == first_marks.size
+    and every cell in 0..first_marks.size { wider[cell] == lower(first_marks[cell], marks[cell]) }
 }
 
 // What a Confirmer has found when it reports a repeat.
-spec fn is_closed(program: [Instruction], start: State, aside: [Mark], period: Int) -> Bool {
+spec fn is_closed(program: [Instruction], start: State, first_marks: [Mark], period: Int) -> Bool {
   period >= 1
-    and is_unsteered(program, start, aside, period)
-    and agree(start, start.after(program, period), aside)
-    and covers(aside, marks_after(program, start, aside, period))
+    and is_unsteered(program, start, first_marks, period)
+    and agree(start, start.after(program, period), first_marks)
+    and covers(first_marks, marks_after(program, start, first_marks, period))
 }
 
 spec fn is_steady_outside(dirty: IndexSet, marks: [Mark]) -> Bool {
@@ -117,20 +136,20 @@ spec fn can_begin_replay(
   start: State,
   period: Int,
   dirty: IndexSet,
-  aside: [Mark],
+  first_marks: [Mark],
   in_part: Lap?,
 ) -> Bool {
   end = start.after(program, period)
   is_lap(program, start, end, period, dirty)
-    and is_steady_outside(dirty, aside)
-    and agree(start, end, aside)
+    and is_steady_outside(dirty, first_marks)
+    and agree(start, end, first_marks)
     and if in_part is some(lap) {
       Finding.repeats(lap).is_true_of(program, start, end, period)
         and every listed in lap.set_aside {
-          listed.cell < aside.size and aside[listed.cell].kept() == 0
+          listed.cell < first_marks.size and first_marks[listed.cell].kept() == 0
         }
     } else {
-      origins_suit_twins(program, start, period, aside)
+      origins_suit_twins(program, start, period, first_marks)
     }
 }
 
@@ -144,8 +163,8 @@ spec fn Confirmer.is_replaying(
 ) -> Bool {
   first = @progress.first_marks
   can_begin_replay(program, start, period, dirty, first, @in_part)
-    and @progress.aside.size == dirty.members.size
-    and (every at, cell in dirty.members { first.get(cell) == @progress.aside[at] })
+    and @progress.first_dirty_marks.size == dirty.members.size
+    and (every at, cell in dirty.members { first.get(cell) == @progress.first_dirty_marks[at] })
     and is_unsteered(program, start, first, @progress.steps)
     and @spare == start.after(program, @progress.steps)
     and @marks == marks_after(program, start, first, @progress.steps)
@@ -159,46 +178,52 @@ spec fn phase(steps: Int, period: Int) -> Int {
   if steps < period or period < 1 { max(steps, 0) } else { phase(steps - period, period) }
 }
 
-proof fn marks_add_up(program: [Instruction], start: State, aside: [Mark], done: Int, steps: Int) {
+proof fn marks_add_up(
+  program: [Instruction],
+  start: State,
+  first_marks: [Mark],
+  done: Int,
+  steps: Int,
+) {
   require done >= 0, steps >= 0
 
   spec paused = start.after(program, done)
   claim paused.after(program, steps) == start.after(program, done + steps)
-  claim marks_after(program, paused, marks_after(program, start, aside, done), steps)
-    == marks_after(program, start, aside, done + steps)
+  claim marks_after(program, paused, marks_after(program, start, first_marks, done), steps)
+    == marks_after(program, start, first_marks, done + steps)
 
-  if steps > 0 { marks_add_up(program, start, aside, done, steps - 1) }
+  if steps > 0 { marks_add_up(program, start, first_marks, done, steps - 1) }
 }
 
 // A replay that pauses after `done` steps meets the same things as one that doesn't.
 proof fn replays_add_up(
   program: [Instruction],
   start: State,
-  aside: [Mark],
+  first_marks: [Mark],
   done: Int,
   steps: Int,
 ) {
-  require done >= 0, steps >= 0, is_unsteered(program, start, aside, done)
+  require done >= 0, steps >= 0, is_unsteered(program, start, first_marks, done)
 
   spec paused = start.after(program, done)
   claim if start.keeps_running(program, done + steps) { paused.keeps_running(program, steps) }
-  claim if is_unsteered(program, paused, marks_after(program, start, aside, done), steps) {
-    is_unsteered(program, start, aside, done + steps)
+  claim if is_unsteered(program, paused, marks_after(program, start, first_marks, done), steps) {
+    is_unsteered(program, start, first_marks, done + steps)
   }
 
-  claim if is_untouched(program, start, aside, done)
-      and is_untouched(program, paused, marks_after(program, start, aside, done), steps) {
-    is_untouched(program, start, aside, done + steps)
+  claim if is_untouched(program, start, first_marks, done)
+      and is_untouched(program, paused, marks_after(program, start, first_marks, done), steps) {
+    is_untouched(program, start, first_marks, done + steps)
   }
 
   claim reads_within(program, start, done + steps)
     == (reads_within(program, start, done) or reads_within(program, paused, steps))
 
-  marks = marks_after(program, start, aside, done)
+  marks = marks_after(program, start, first_marks, done)
 
   prove every step in done..done + steps {
     start.after(program, step) == paused.after(program, step - done)
-      and marks_after(program, start, aside, step)
+      and marks_after(program, start, first_marks, step)
         == marks_after(program, paused, marks, step - done)
   }
 }
@@ -208,19 +233,21 @@ proof fn others_stay(
   start: State,
   period: Int,
   dirty: IndexSet,
-  aside: [Mark],
+  first_marks: [Mark],
   steps: Int,
 ) {
   require is_lap(program, start, start.after(program, period), period, dirty)
-  require is_steady_outside(dirty, aside), 0 <= steps <= period
+  require is_steady_outside(dirty, first_marks), 0 <= steps <= period
   claim is_confined(
     dirty,
     start,
     start.after(program, steps),
-    marks_after(program, start, aside, steps),
+    marks_after(program, start, first_marks, steps),
   )
 
-  if steps > 0 { others_stay(program, start, period, dirty, aside, steps - 1) }
+  if steps > 0 {
+    others_stay(program, start, period, dirty, first_marks, steps - 1)
+  }
 }
 
 // The bits that are kept after a step are made from bits that were kept before it.
@@ -265,17 +292,23 @@ proof fn one_step(program: [Instruction], a: State, b: State, marks: [Mark]) {
   }
 }
 
-proof fn many_steps(program: [Instruction], start: State, other: State, aside: [Mark], steps: Int) {
-  require agree(start, other, aside), is_unsteered(program, start, aside, steps)
+proof fn many_steps(
+  program: [Instruction],
+  start: State,
+  other: State,
+  first_marks: [Mark],
+  steps: Int,
+) {
+  require agree(start, other, first_marks), is_unsteered(program, start, first_marks, steps)
   claim agree(
     start.after(program, steps),
     other.after(program, steps),
-    marks_after(program, start, aside, steps),
+    marks_after(program, start, first_marks, steps),
   )
 
   if steps > 0 {
-    many_steps(program, start, other, aside, steps - 1)
-    marks = marks_after(program, start, aside, steps - 1)
+    many_steps(program, start, other, first_marks, steps - 1)
+    marks = marks_after(program, start, first_marks, steps - 1)
     one_step(program, start.after(program, steps - 1), other.after(program, steps - 1), marks)
   }
 }
@@ -285,23 +318,23 @@ proof fn every_lap(
   program: [Instruction],
   start: State,
   other: State,
-  aside: [Mark],
+  first_marks: [Mark],
   period: Int,
   steps: Int,
 ) {
-  require is_closed(program, start, aside, period), agree(start, other, aside)
+  require is_closed(program, start, first_marks, period), agree(start, other, first_marks)
   claim in_step(program, start.after(program, phase(steps, period)), other.after(program, steps))
   decreases max(steps, 0)
 
   if steps < period {
     done = max(steps, 0)
-    many_steps(program, start, other, aside, done)
-    marks = marks_after(program, start, aside, done)
+    many_steps(program, start, other, first_marks, done)
+    marks = marks_after(program, start, first_marks, done)
     one_step(program, start.after(program, done), other.after(program, done), marks)
   } else {
     // One lap on, the other state agrees with the start again, so the argument repeats.
-    many_steps(program, start, other, aside, period)
-    every_lap(program, start, other.after(program, period), aside, period, steps - period)
+    many_steps(program, start, other, first_marks, period)
+    every_lap(program, start, other.after(program, period), first_marks, period, steps - period)
     machine.steps_add_up(program, other, period, steps - period)
   }
 }
@@ -309,19 +342,21 @@ proof fn every_lap(
 proof fn never_part(
   program: [Instruction],
   start: State,
-  aside: [Mark],
+  first_marks: [Mark],
   period: Int,
   a: State,
   b: State,
 ) {
-  require is_closed(program, start, aside, period), agree(start, a, aside), agree(start, b, aside)
+  require is_closed(program, start, first_marks, period),
+    agree(start, a, first_marks),
+    agree(start, b, first_marks)
   claim forever_in_step(program, a, b)
 
   prove every steps: Steps {
     in_step(program, a.after(program, steps.count), b.after(program, steps.count))
   } by {
-    every_lap(program, start, a, aside, period, steps.count)
-    every_lap(program, start, b, aside, period, steps.count)
+    every_lap(program, start, a, first_marks, period, steps.count)
+    every_lap(program, start, b, first_marks, period, steps.count)
   }
 }
 
@@ -329,10 +364,10 @@ proof fn reads_alike(
   program: [Instruction],
   start: State,
   other: State,
-  aside: [Mark],
+  first_marks: [Mark],
   period: Int,
 ) {
-  require is_closed(program, start, aside, period), agree(start, other, aside)
+  require is_closed(program, start, first_marks, period), agree(start, other, first_marks)
   claim if reads_within(program, start, period) {
     reads_within(program, other, period)
   } else {
@@ -342,21 +377,31 @@ proof fn reads_alike(
   prove every steps: Steps {
     other.after(program, steps.count).pc == start.after(program, phase(steps.count, period)).pc
   } by {
-    every_lap(program, start, other, aside, period, steps.count)
+    every_lap(program, start, other, first_marks, period, steps.count)
   }
 }
 
 // After any number of laps, it differs from the first lap's end only in bits that weren't kept
 // there.
-proof fn whole_laps(program: [Instruction], start: State, aside: [Mark], period: Int, laps: Int) {
-  require is_closed(program, start, aside, period)
+proof fn whole_laps(
+  program: [Instruction],
+  start: State,
+  first_marks: [Mark],
+  period: Int,
+  laps: Int,
+) {
+  require is_closed(program, start, first_marks, period)
 
   spec end = start.after(program, period)
-  claim agree(end, end.after(program, laps * period), marks_after(program, start, aside, period))
+  claim agree(
+    end,
+    end.after(program, laps * period),
+    marks_after(program, start, first_marks, period),
+  )
 
   if laps > 0 {
-    whole_laps(program, start, aside, period, laps - 1)
-    many_steps(program, start, end.after(program, (laps - 1) * period), aside, period)
+    whole_laps(program, start, first_marks, period, laps - 1)
+    many_steps(program, start, end.after(program, (laps - 1) * period), first_marks, period)
     machine.steps_add_up(program, end, (laps - 1) * period, period)
   }
 }
@@ -366,41 +411,41 @@ proof fn never_steers(
   program: [Instruction],
   start: State,
   other: State,
-  aside: [Mark],
+  first_marks: [Mark],
   period: Int,
   done: Int,
   cell: Int,
   steps: Int,
 ) {
-  require is_closed(program, start, aside, period), agree(start, other, aside)
-  require 0 <= done <= period, 0 <= cell < aside.size
+  require is_closed(program, start, first_marks, period), agree(start, other, first_marks)
+  require 0 <= done <= period, 0 <= cell < first_marks.size
   claim counted_within(program, other.after(program, done), cell, steps)
-    <= marks_after(program, start, aside, done)[cell].kept()
+    <= marks_after(program, start, first_marks, done)[cell].kept()
   decreases (max(steps, 0), done)
 
-  many_steps(program, start, other, aside, done)
+  many_steps(program, start, other, first_marks, done)
   now = other.after(program, done)
   if done == period {
-    never_steers(program, start, now, aside, period, 0, cell, steps)
+    never_steers(program, start, now, first_marks, period, 0, cell, steps)
   } else {
-    marks = marks_after(program, start, aside, done)
+    marks = marks_after(program, start, first_marks, done)
     kept_from_kept(program, start.after(program, done), marks)
     one_step(program, start.after(program, done), now, marks)
     prove not (marks[cell].varies() and control.steers_now(program, now, cell))
     if steps > 0 {
       assigned = control.target_cell(program, now)
       if assigned != cell {
-        never_steers(program, start, other, aside, period, done + 1, cell, steps - 1)
+        never_steers(program, start, other, first_marks, period, done + 1, cell, steps - 1)
       }
 
       if assigned is some(target) {
-        never_steers(program, start, other, aside, period, done + 1, target, steps - 1)
+        never_steers(program, start, other, first_marks, period, done + 1, target, steps - 1)
         control.more_bits_need_more(
           program,
           now,
           cell,
           counted_within(program, other.after(program, done + 1), target, steps - 1),
-          marks_after(program, start, aside, done + 1)[target].kept(),
+          marks_after(program, start, first_marks, done + 1)[target].kept(),
         )
       }
     }
@@ -411,26 +456,26 @@ proof fn never_controls(
   program: [Instruction],
   start: State,
   other: State,
-  aside: [Mark],
+  first_marks: [Mark],
   period: Int,
 ) {
-  require is_closed(program, start, aside, period), agree(start, other, aside)
-  claim every cell, mark in aside { not controls(program, other, cell, mark.kept() + 1) }
+  require is_closed(program, start, first_marks, period), agree(start, other, first_marks)
+  claim every cell, mark in first_marks { not controls(program, other, cell, mark.kept() + 1) }
 
-  prove every cell in 0..aside.size, steps: Steps {
-    counted_within(program, other, cell, steps.count) <= aside[cell].kept()
+  prove every cell in 0..first_marks.size, steps: Steps {
+    counted_within(program, other, cell, steps.count) <= first_marks[cell].kept()
   } by {
-    never_steers(program, start, other, aside, period, 0, cell, steps.count)
+    never_steers(program, start, other, first_marks, period, 0, cell, steps.count)
   }
 }
 
-proof fn closed_lap_is_true(program: [Instruction], start: State, aside: [Mark], lap: Lap) {
-  require is_closed(program, start, aside, lap.period)
+proof fn closed_lap_is_true(program: [Instruction], start: State, first_marks: [Mark], lap: Lap) {
+  require is_closed(program, start, first_marks, lap.period)
   require every listed in lap.set_aside {
-    listed.cell < aside.size and aside[listed.cell].kept() <= listed.kept
+    listed.cell < first_marks.size and first_marks[listed.cell].kept() <= listed.kept
   }
 
-  require every cell, mark in marks_after(program, start, aside, lap.period) {
+  require every cell, mark in marks_after(program, start, first_marks, lap.period) {
     not mark.varies()
       or any listed in lap.set_aside { listed.cell == cell and listed.kept <= mark.kept() }
   }
@@ -443,24 +488,24 @@ proof fn closed_lap_is_true(program: [Instruction], start: State, aside: [Mark],
   end = start.after(program, lap.period)
 
   // The next lap ends in a state that agrees with the start too.
-  many_steps(program, start, end, aside, lap.period)
+  many_steps(program, start, end, first_marks, lap.period)
 
   // So the job goes the same way from there as from here.
-  never_part(program, start, aside, lap.period, end, end.after(program, lap.period))
+  never_part(program, start, first_marks, lap.period, end, end.after(program, lap.period))
 
-  reads_alike(program, start, end, aside, lap.period)
-  never_controls(program, start, start, aside, lap.period)
-  never_controls(program, start, end, aside, lap.period)
+  reads_alike(program, start, end, first_marks, lap.period)
+  never_controls(program, start, start, first_marks, lap.period)
+  never_controls(program, start, end, first_marks, lap.period)
   prove every laps: Steps {
     differs_only_in(lap.set_aside, end, end.after(program, laps.count * lap.period))
   } by {
-    whole_laps(program, start, aside, lap.period, laps.count)
+    whole_laps(program, start, first_marks, lap.period, laps.count)
   }
 
   prove every other: State {
     if differs_only_in(lap.set_aside, end, other) { forever_in_step(program, end, other) }
   } by {
-    never_part(program, start, aside, lap.period, end, other)
+    never_part(program, start, first_marks, lap.period, end, other)
   }
 }
 
@@ -489,40 +534,46 @@ proof fn step_is_steady_alike(program: [Instruction], state: State, a: [Mark], b
 proof fn stays_untouched(
   program: [Instruction],
   start: State,
-  aside: [Mark],
+  first_marks: [Mark],
   other: [Mark],
   steps: Int,
 ) {
-  require is_steady_alike(aside, other), steps >= 0
-  require is_unsteered(program, start, aside, steps), is_untouched(program, start, aside, steps)
+  require is_steady_alike(first_marks, other), steps >= 0
+  require is_unsteered(program, start, first_marks, steps),
+    is_untouched(program, start, first_marks, steps)
   claim is_unsteered(program, start, other, steps)
   claim is_steady_alike(
-    marks_after(program, start, aside, steps),
+    marks_after(program, start, first_marks, steps),
     marks_after(program, start, other, steps),
   )
 
   if steps > 0 {
-    stays_untouched(program, start, aside, other, steps - 1)
+    stays_untouched(program, start, first_marks, other, steps - 1)
     step_is_steady_alike(
       program,
       start.after(program, steps - 1),
-      marks_after(program, start, aside, steps - 1),
+      marks_after(program, start, first_marks, steps - 1),
       marks_after(program, start, other, steps - 1),
     )
   }
 }
 
 // A replay that used no kept bits would have gone the same way if there had been none.
-proof fn untouched_lap_is_true(program: [Instruction], start: State, aside: [Mark], lap: Lap) {
+proof fn untouched_lap_is_true(
+  program: [Instruction],
+  start: State,
+  first_marks: [Mark],
+  lap: Lap,
+) {
   spec end = start.after(program, lap.period)
-  spec marks = marks_after(program, start, aside, lap.period)
+  spec marks = marks_after(program, start, first_marks, lap.period)
 
-  require lap.period >= 1, agree(start, end, aside)
-  require is_unsteered(program, start, aside, lap.period),
-    is_untouched(program, start, aside, lap.period)
-  require every cell, mark in marks { mark.is_steady() or not aside[cell].is_steady() }
+  require lap.period >= 1, agree(start, end, first_marks)
+  require is_unsteered(program, start, first_marks, lap.period),
+    is_untouched(program, start, first_marks, lap.period)
+  require every cell, mark in marks { mark.is_steady() or not first_marks[cell].is_steady() }
   require every listed in lap.set_aside {
-    listed.cell < aside.size and not aside[listed.cell].is_steady()
+    listed.cell < first_marks.size and not first_marks[listed.cell].is_steady()
   }
 
   require every cell, mark in marks {
@@ -533,23 +584,23 @@ proof fn untouched_lap_is_true(program: [Instruction], start: State, aside: [Mar
 
   claim lap.is_true_of(program, end) and repeats_after(program, start, lap.period)
 
-  stays_untouched(program, start, aside, made_whole(aside), lap.period)
-  closed_lap_is_true(program, start, made_whole(aside), lap)
+  stays_untouched(program, start, first_marks, made_whole(first_marks), lap.period)
+  closed_lap_is_true(program, start, made_whole(first_marks), lap)
 }
 
 // The first lap says which cells may change, and the marks show that none of their bits matter.
 proof fn whole_lap_is_true(
   program: [Instruction],
   start: State,
-  aside: [Mark],
+  first_marks: [Mark],
   lap: Lap,
   whole: Lap,
 ) {
   spec end = start.after(program, lap.period)
 
-  require is_closed(program, start, aside, lap.period), lap.is_true_of(program, end)
+  require is_closed(program, start, first_marks, lap.period), lap.is_true_of(program, end)
   require every listed in lap.set_aside {
-    listed.cell < aside.size and aside[listed.cell].kept() == 0
+    listed.cell < first_marks.size and first_marks[listed.cell].kept() == 0
   }
 
   require whole.period == lap.period, whole.reads_input == lap.reads_input
@@ -560,10 +611,10 @@ proof fn whole_lap_is_true(
 
   claim whole.is_true_of(program, end)
 
-  never_controls(program, start, end, aside, lap.period)
+  never_controls(program, start, end, first_marks, lap.period)
   prove every other: State {
     if differs_only_in(whole.set_aside, end, other) { forever_in_step(program, end, other) }
   } by {
-    never_part(program, start, aside, lap.period, end, other)
+    never_part(program, start, first_marks, lap.period, end, other)
   }
 }

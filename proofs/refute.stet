@@ -9,13 +9,15 @@ part of confirm
 spec fn always_controls(
   program: [Instruction],
   start: State,
-  aside: [Mark],
+  first_marks: [Mark],
   steps: Int,
   cell: Int,
   bits: Int,
 ) -> Bool {
   every other: State {
-    if agree(start, other, aside) { controls(program, other.after(program, steps), cell, bits) }
+    if agree(start, other, first_marks) {
+      controls(program, other.after(program, steps), cell, bits)
+    }
   }
 }
 
@@ -37,13 +39,14 @@ spec fn origins_are_right(
   program: [Instruction],
   start: State,
   end: State,
-  aside: [Mark],
+  first_marks: [Mark],
   steps: Int,
 ) -> Bool {
-  marks = marks_after(program, start, aside, steps)
+  marks = marks_after(program, start, first_marks, steps)
   every cell, mark in marks {
     every bits in 1..=mark.span {
-      if mark.varies() and always_controls(program, start, aside, steps, cell, mark.kept() + bits) {
+      if mark.varies()
+          and always_controls(program, start, first_marks, steps, cell, mark.kept() + bits) {
         is_to_blame(program, start, end, mark.origin, bits)
       }
     }
@@ -112,21 +115,21 @@ proof fn origins_stay_right(
   program: [Instruction],
   start: State,
   end: State,
-  aside: [Mark],
+  first_marks: [Mark],
   steps: Int,
 ) {
-  require agree(start, end, aside), origins_are_right(program, start, end, aside, 0)
-  require steps >= 0, is_unsteered(program, start, aside, steps)
-  claim origins_are_right(program, start, end, aside, steps)
+  require agree(start, end, first_marks), origins_are_right(program, start, end, first_marks, 0)
+  require steps >= 0, is_unsteered(program, start, first_marks, steps)
+  claim origins_are_right(program, start, end, first_marks, steps)
 
   if steps > 0 {
-    origins_stay_right(program, start, end, aside, steps - 1)
+    origins_stay_right(program, start, end, first_marks, steps - 1)
     now = start.after(program, steps - 1)
-    before = marks_after(program, start, aside, steps - 1)
-    prove every cell, mark in marks_after(program, start, aside, steps) {
+    before = marks_after(program, start, first_marks, steps - 1)
+    prove every cell, mark in marks_after(program, start, first_marks, steps) {
       every bits in 1..=mark.span {
         if mark.varies()
-            and always_controls(program, start, aside, steps, cell, mark.kept() + bits) {
+            and always_controls(program, start, first_marks, steps, cell, mark.kept() + bits) {
           is_to_blame(program, start, end, mark.origin, bits)
         }
       }
@@ -134,11 +137,11 @@ proof fn origins_stay_right(
       from = came_from(program, now, before, cell)
       origin_came_from(program, now, now, before, cell, bits)
       prove every other: State {
-        if agree(start, other, aside) {
+        if agree(start, other, first_marks) {
           controls(program, other.after(program, steps - 1), from, before[from].kept() + bits)
         }
       } by {
-        many_steps(program, start, other, aside, steps - 1)
+        many_steps(program, start, other, first_marks, steps - 1)
         origin_came_from(program, now, other.after(program, steps - 1), before, cell, bits)
       }
     }
@@ -149,32 +152,32 @@ proof fn origins_stay_right(
 proof fn widened_origins_are_right(
   program: [Instruction],
   start: State,
-  aside: [Mark],
+  first_marks: [Mark],
   wider: [Mark],
   period: Int,
 ) {
   spec end = start.after(program, period)
 
-  require agree(start, end, aside), origins_are_right(program, start, end, aside, 0)
-  require period >= 1, is_unsteered(program, start, aside, period)
-  require is_widened(wider, aside, marks_after(program, start, aside, period))
+  require agree(start, end, first_marks), origins_are_right(program, start, end, first_marks, 0)
+  require period >= 1, is_unsteered(program, start, first_marks, period)
+  require is_widened(wider, first_marks, marks_after(program, start, first_marks, period))
 
   claim origins_are_right(program, start, end, wider, 0)
 
-  origins_stay_right(program, start, end, aside, period)
+  origins_stay_right(program, start, end, first_marks, period)
   prove every cell in 0..wider.size, bits in 1..=32 {
     if always_controls(program, start, wider, 0, cell, bits) {
-      always_controls(program, start, aside, 0, cell, bits)
-        and always_controls(program, start, aside, period, cell, bits)
+      always_controls(program, start, first_marks, 0, cell, bits)
+        and always_controls(program, start, first_marks, period, cell, bits)
     }
   } by {
     prove every other: State {
-      if agree(start, other, aside) {
+      if agree(start, other, first_marks) {
         controls(program, other.after(program, 0), cell, bits)
           and controls(program, other.after(program, period), cell, bits)
       }
     } by {
-      many_steps(program, start, other, aside, period)
+      many_steps(program, start, other, first_marks, period)
       prove agree(start, other, wider) and agree(start, other.after(program, period), wider)
     }
   }
@@ -184,16 +187,16 @@ proof fn steering_origin_controls(
   program: [Instruction],
   start: State,
   end: State,
-  aside: [Mark],
+  first_marks: [Mark],
   steps: Int,
   mark: Mark,
 ) {
-  require agree(start, end, aside), origins_are_right(program, start, end, aside, 0)
-  require is_first_steered(program, start, aside, steps, mark)
+  require agree(start, end, first_marks), origins_are_right(program, start, end, first_marks, 0)
+  require is_first_steered(program, start, first_marks, steps, mark)
   claim is_to_blame(program, start, end, mark.origin, mark.span)
 
-  origins_stay_right(program, start, end, aside, steps)
-  marks = marks_after(program, start, aside, steps)
+  origins_stay_right(program, start, end, first_marks, steps)
+  marks = marks_after(program, start, first_marks, steps)
   cell = match program[start.after(program, steps).pc] {
     :load(_, operand) | :store(_, operand) | :jump(operand) => operand.register else 0
     :branch(_, left, right, _) => if marks[left] == mark { left } else { right.register else 0 }
@@ -201,11 +204,11 @@ proof fn steering_origin_controls(
   }
 
   prove every other: State {
-    if agree(start, other, aside) {
+    if agree(start, other, first_marks) {
       controls(program, other.after(program, steps), cell, mark.kept() + mark.span)
     }
   } by {
-    many_steps(program, start, other, aside, steps)
+    many_steps(program, start, other, first_marks, steps)
     control.steering_controls(program, other.after(program, steps), cell)
   }
 }

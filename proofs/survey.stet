@@ -30,7 +30,7 @@ spec fn Confirmer.can_survey(
 ) -> Bool {
   watches_rightly(checkpoint, program, end, period)
     and @is_confined_to(checkpoint.saved, checkpoint.dirty)
-    and @is_surveying(survey.kept, survey.steps, program, checkpoint.saved, period)
+    and @is_surveying(survey.threshold, survey.steps, program, checkpoint.saved, period)
 }
 
 spec fn uses_no_more(program: [Instruction], start: State, period: Int, steps: Int) -> Bool {
@@ -45,24 +45,32 @@ spec fn survey_is_right(
   program: [Instruction],
   start: State,
   period: Int,
-  kept: Bits,
+  threshold: Bits,
   steps: Int,
   marks: [Mark],
 ) -> Bool {
   end = start.after(program, period)
   every cell, mark in marks {
-    fits(mark, kept, start, end)
+    fits(mark, threshold, start, end)
       and if mark.varies() {
-        is_traced(program, start, period, steps, cell, mark, kept_in(kept, start, end, mark.origin))
+        is_traced(
+          program,
+          start,
+          period,
+          steps,
+          cell,
+          mark,
+          lowest_marked_bit(threshold, start, end, mark.origin),
+        )
       }
   }
 }
 
 // Its origin is a cell, and has that many more bits.
-spec fn fits(mark: Mark, kept: Bits, start: State, end: State) -> Bool {
+spec fn fits(mark: Mark, threshold: Bits, start: State, end: State) -> Bool {
   if mark.varies() {
     mark.origin < start.cells.size == end.cells.size
-      and kept_in(kept, start, end, mark.origin) + mark.span <= all_bits
+      and lowest_marked_bit(threshold, start, end, mark.origin) + mark.span <= all_bits
   }
 }
 
@@ -99,30 +107,37 @@ spec fn is_steered_by(instruction: Instruction, register: Int) -> Bool {
 }
 
 // If a value with that mark steers the survey, at least that many of the cell's bits are watched.
-spec fn blames(mark: Mark, kept: Bits, start: State, end: State, cell: Int, bits: Int) -> Bool {
+spec fn blames(
+  mark: Mark,
+  threshold: Bits,
+  start: State,
+  end: State,
+  cell: Int,
+  bits: Int,
+) -> Bool {
   mark.varies()
     and mark.origin == cell
     and cell < start.cells.size == end.cells.size
-    and bits <= kept_in(kept, start, end, mark.origin) + mark.span
+    and bits <= lowest_marked_bit(threshold, start, end, mark.origin) + mark.span
 }
 
 proof fn steering_origins_control(
   program: [Instruction],
   start: State,
   period: Int,
-  kept: Bits,
+  threshold: Bits,
   steps: Int,
   marks: [Mark],
 ) {
   spec now = start.after(program, steps)
 
-  require survey_is_right(program, start, period, kept, steps, marks)
+  require survey_is_right(program, start, period, threshold, steps, marks)
   require uses_no_more(program, start, period, steps)
   require marks.size == start.cells.size, now.pc < program.size
 
   claim every register in 0..register_count, cell in 0..marks.size, bits: Bits {
     if is_steered_by(program[now.pc], register)
-        and blames(marks[register], kept, start, start.after(program, period), cell, bits) {
+        and blames(marks[register], threshold, start, start.after(program, period), cell, bits) {
       controls_twins(program, start, period, cell, bits)
     }
   } by {
@@ -141,35 +156,36 @@ proof fn forgetting_is_right(
   program: [Instruction],
   start: State,
   period: Int,
-  kept: Bits,
+  threshold: Bits,
   steps: Int,
   before: [Mark],
   marks: [Mark],
 ) {
-  require survey_is_right(program, start, period, kept, steps, before), only_forgets(marks, before)
-  claim survey_is_right(program, start, period, kept, steps, marks)
+  require survey_is_right(program, start, period, threshold, steps, before),
+    only_forgets(marks, before)
+  claim survey_is_right(program, start, period, threshold, steps, marks)
 }
 
 proof fn survey_stays_right(
   program: [Instruction],
   start: State,
   period: Int,
-  kept: Bits,
+  threshold: Bits,
   steps: Int,
   marks: [Mark],
 ) {
   spec now = start.after(program, steps)
   spec next = next_marks(program, now, marks)
 
-  require survey_is_right(program, start, period, kept, steps, marks), steps >= 0
+  require survey_is_right(program, start, period, threshold, steps, marks), steps >= 0
   require uses_no_more(program, start, period, steps), is_steady_step(program, now, marks)
 
-  claim survey_is_right(program, start, period, kept, steps + 1, next)
+  claim survey_is_right(program, start, period, threshold, steps + 1, next)
 
   end = start.after(program, period)
   prove every cell, mark in next {
     if mark.varies() {
-      fits(mark, kept, start, end)
+      fits(mark, threshold, start, end)
         and is_traced(
           program,
           start,
@@ -177,7 +193,7 @@ proof fn survey_stays_right(
           steps + 1,
           cell,
           mark,
-          kept_in(kept, start, end, mark.origin),
+          lowest_marked_bit(threshold, start, end, mark.origin),
         )
     }
   } by {
@@ -189,7 +205,7 @@ proof fn survey_stays_right(
       steps,
       marks,
       cell,
-      kept_in(kept, start, end, mark.origin),
+      lowest_marked_bit(threshold, start, end, mark.origin),
     )
   }
 }
@@ -242,19 +258,19 @@ pub proof fn Confirmer.survey_survives(
   value: u32,
 ) {
   require register_count <= cell < start.cells.size, not start.uses_within(program, period, cell)
-  require before.is_surveying(survey.kept, survey.steps, program, start, period)
+  require before.is_surveying(survey.threshold, survey.steps, program, start, period)
   require @is_after_write(before, cell, value), period >= 0
 
   spec changed = start.with_cell(cell, value)
-  claim @is_surveying(survey.kept, survey.steps, program, changed, period)
+  claim @is_surveying(survey.threshold, survey.steps, program, changed, period)
 
   twins.steps_survive(program, start, cell, value, period)
   twins.steps_survive(program, start, cell, value, survey.steps)
   twins.twins_run_alike(program, start, changed, period, period)
   prove every origin: u32 {
     if origin < start.cells.size {
-      kept_in(survey.kept, changed, changed.after(program, period), origin)
-        == kept_in(survey.kept, start, start.after(program, period), origin)
+      lowest_marked_bit(survey.threshold, changed, changed.after(program, period), origin)
+        == lowest_marked_bit(survey.threshold, start, start.after(program, period), origin)
     }
   }
 }

@@ -10,13 +10,13 @@ spec fn origins_suit_twins(
   program: [Instruction],
   start: State,
   period: Int,
-  aside: [Mark],
+  first_marks: [Mark],
 ) -> Bool {
   opaque
 
   every twin: State {
     if is_twin(program, start, twin, period) {
-      origins_are_right(program, twin, twin.after(program, period), aside, 0)
+      origins_are_right(program, twin, twin.after(program, period), first_marks, 0)
     }
   }
 }
@@ -33,21 +33,22 @@ proof fn twins_replay_alike(
   start: State,
   twin: State,
   period: Int,
-  aside: [Mark],
+  first_marks: [Mark],
   steps: Int,
 ) {
   require is_twin(program, start, twin, period), 0 <= steps <= period
-  require is_unsteered(program, start, aside, steps)
-  claim is_unsteered(program, twin, aside, steps)
+  require is_unsteered(program, start, first_marks, steps)
+  claim is_unsteered(program, twin, first_marks, steps)
   claim every step in 0..=steps {
     twin.after(program, step).pc == start.after(program, step).pc
-      and marks_after(program, twin, aside, step) == marks_after(program, start, aside, step)
+      and marks_after(program, twin, first_marks, step)
+        == marks_after(program, start, first_marks, step)
   }
 
   twins.twins_run_alike(program, start, twin, period, steps)
   if steps > 0 {
-    twins_replay_alike(program, start, twin, period, aside, steps - 1)
-    marks = marks_after(program, start, aside, steps - 1)
+    twins_replay_alike(program, start, twin, period, first_marks, steps - 1)
+    marks = marks_after(program, start, first_marks, steps - 1)
     step_marks_alike(
       program,
       start.after(program, steps - 1),
@@ -57,19 +58,24 @@ proof fn twins_replay_alike(
   }
 }
 
-proof fn changes_suit_twins(program: [Instruction], start: State, period: Int, aside: [Mark]) {
+proof fn changes_suit_twins(
+  program: [Instruction],
+  start: State,
+  period: Int,
+  first_marks: [Mark],
+) {
   spec end = start.after(program, period)
 
-  require aside.size == start.cells.size
-  require every cell, mark in aside {
+  require first_marks.size == start.cells.size
+  require every cell, mark in first_marks {
     mark == steady or mark == Mark.of_change(u32(cell), start.cells[cell], end.cells[cell])
   }
 
-  claim origins_suit_twins(program, start, period, aside)
+  claim origins_suit_twins(program, start, period, first_marks)
 
   prove every twin: State {
     if is_twin(program, start, twin, period) {
-      origins_are_right(program, twin, twin.after(program, period), aside, 0)
+      origins_are_right(program, twin, twin.after(program, period), first_marks, 0)
     }
   } by {
     twins.twins_run_alike(program, start, twin, period, period)
@@ -79,14 +85,14 @@ proof fn changes_suit_twins(program: [Instruction], start: State, period: Int, a
 proof fn widened_origins_suit_twins(
   program: [Instruction],
   start: State,
-  aside: [Mark],
+  first_marks: [Mark],
   wider: [Mark],
   period: Int,
 ) {
-  require agree(start, start.after(program, period), aside)
-  require origins_suit_twins(program, start, period, aside)
-  require period >= 1, is_unsteered(program, start, aside, period)
-  require is_widened(wider, aside, marks_after(program, start, aside, period))
+  require agree(start, start.after(program, period), first_marks)
+  require origins_suit_twins(program, start, period, first_marks)
+  require period >= 1, is_unsteered(program, start, first_marks, period)
+  require is_widened(wider, first_marks, marks_after(program, start, first_marks, period))
   claim origins_suit_twins(program, start, period, wider)
 
   prove every twin: State {
@@ -95,8 +101,8 @@ proof fn widened_origins_suit_twins(
     }
   } by {
     twins.twins_run_alike(program, start, twin, period, period)
-    twins_replay_alike(program, start, twin, period, aside, period)
-    widened_origins_are_right(program, twin, aside, wider, period)
+    twins_replay_alike(program, start, twin, period, first_marks, period)
+    widened_origins_are_right(program, twin, first_marks, wider, period)
   }
 }
 
@@ -104,25 +110,25 @@ proof fn steering_origin_controls_twins(
   program: [Instruction],
   start: State,
   period: Int,
-  aside: [Mark],
+  first_marks: [Mark],
   steps: Int,
   mark: Mark,
 ) {
   spec end = start.after(program, period)
 
-  require agree(start, end, aside), origins_suit_twins(program, start, period, aside)
-  require steps <= period, is_first_steered(program, start, aside, steps, mark)
+  require agree(start, end, first_marks), origins_suit_twins(program, start, period, first_marks)
+  require steps <= period, is_first_steered(program, start, first_marks, steps, mark)
 
   claim refutes(program, start, period, mark)
 
-  steering_origin_controls(program, start, end, aside, steps, mark)
+  steering_origin_controls(program, start, end, first_marks, steps, mark)
   bits = agreement(start.cells[mark.origin], end.cells[mark.origin]) + mark.span
   prove every twin: State {
     if is_twin(program, start, twin, period) { controls(program, twin, mark.origin, bits) }
   } by {
     twins.twins_run_alike(program, start, twin, period, period)
-    twins_replay_alike(program, start, twin, period, aside, steps)
-    steering_origin_controls(program, twin, twin.after(program, period), aside, steps, mark)
+    twins_replay_alike(program, start, twin, period, first_marks, steps)
+    steering_origin_controls(program, twin, twin.after(program, period), first_marks, steps, mark)
   }
 }
 
@@ -170,10 +176,10 @@ pub proof fn Lap.survives(self, program: [Instruction], state: State, cell: Int,
       == state.after(program, steps.count).with_cell(cell, value)
   }
 
-  prove every aside in @set_aside, steps: Steps {
-    counted_within(program, changed, aside.cell, steps.count) <= aside.kept
+  prove every first_marks in @set_aside, steps: Steps {
+    counted_within(program, changed, first_marks.cell, steps.count) <= first_marks.kept
   } by {
-    control.steer_alike(program, state, changed, aside.cell, steps.count)
+    control.steer_alike(program, state, changed, first_marks.cell, steps.count)
   }
 
   prove every step in 0..@period {
@@ -186,16 +192,16 @@ proof fn beginning_survives(
   start: State,
   period: Int,
   dirty: IndexSet,
-  aside: [Mark],
+  first_marks: [Mark],
   in_part: Lap?,
   cell: Int,
   value: u32,
 ) {
   require register_count <= cell < start.cells.size, not start.uses_within(program, period, cell)
-  require period >= 1, can_begin_replay(program, start, period, dirty, aside, in_part)
+  require period >= 1, can_begin_replay(program, start, period, dirty, first_marks, in_part)
 
   spec changed = start.with_cell(cell, value)
-  claim can_begin_replay(program, changed, period, dirty, aside, in_part)
+  claim can_begin_replay(program, changed, period, dirty, first_marks, in_part)
 
   twins.steps_survive(program, start, cell, value, period)
   prove changed.after(program, period) == start.after(program, period).with_cell(cell, value)
