@@ -19,15 +19,13 @@ import ./checkpoint {
   Checkpoint, begins_with_registers, copy_dirty, copying_cost, copying_work, match_outside,
 }
 import ./control { controls, counted_within, repeats_after }
+import ./costs { max_period }
 import ./index_set { IndexSet }
 import ./machine {
   Instruction, Operand, Register, State, Steps, forever_in_step, in_step, no_input, register_count,
 }
 import ./mark { Mark, blame_is_fair, blames_right, keeps_no_more, lower, result_mark, steady }
 import ./twins { controls_twins, is_twin }
-
-// A few times this still fits in an Int, as an allowance has to.
-pub const max_period = 1 << 60
 
 // A cell that's set aside, apart from its low bits. If it keeps none, it's set aside whole.
 pub data SetAsideCell { cell: u32, kept: Bits } where kept < all_bits

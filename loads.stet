@@ -3,7 +3,7 @@
 // Unlike an IndexSet, it has no list of its members, which could be as large as the memory. It's
 // also cleared in one step, since a short call may not pass over the words that were only loaded.
 
-import ./search { too_many_steps }
+import ./costs { too_many_steps }
 
 const block_size = 64
 

@@ -15,17 +15,22 @@ part proofs/search
 
 import ./bits { Bits }
 import ./checkpoint { Checkpoint, copying_cost }
-import ./confirm { Confirmer, Lap, Survey, max_period }
+import ./confirm { Confirmer, Lap, Survey }
 import ./control { has_period, repeats_after }
+import ./costs {
+  allowance_price, copies_per_move, max_allowance, max_overdraft, overdraft_price, registers_price,
+  too_many_steps, word_price,
+}
 import ./interpreter
 import ./machine { Instruction, State, register_count }
 import ./twins { controls_twins }
 import ./windows { Cause, Windows }
 
-// The work of confirming matches is held to about this many times the window's own steps, so that
-// no program can keep the search busy for ever longer between one step and the next. If that isn't
-// enough, a later and longer window will have more.
-const allowance_per_step = 4
+// A survey is due once the replays since the last one have cost more than this many laps.
+const laps_before_survey = 2
+
+// It gets this many times the work of those replays, so each survey reaches further than the last.
+const survey_growth = 2
 
 pub type Search {
   pub checkpoint: Checkpoint,
@@ -80,10 +85,8 @@ pub fn Search.prepare(edit self, state: State) -> Int {
     @confirmer.catch_up(state, @checkpoint.dirty)
     @checkpoint.place(state)
 
-    // A window's allowance is paid for by the one before, which is usually half as long.
-    if @windows.advance(@elapsed, @cause) is some(steps) {
-      @allowance = allowance_per_step * 2 * steps
-    }
+    // A window's allowance is paid for by the steps of the one before.
+    if @windows.advance(@elapsed, @cause) is some(steps) { @allowance = allowance_price * steps }
 
     @begin_stretch()
   }
@@ -95,13 +98,10 @@ fn Search.is_checkpoint_due(self) -> Bool {
   @cause != :end_of_stretch or @elapsed >= @windows.stretch
 }
 
-// The work that `prepare` would do. It copies to both the checkpoint and the spare machine.
+// The work that `prepare` would do.
 pub fn Search.preparing_cost(self) -> Int {
-  if @is_checkpoint_due() { 2 * copying_cost(@checkpoint.dirty) } else { 0 }
+  if @is_checkpoint_due() { copies_per_move * copying_cost(@checkpoint.dirty) } else { 0 }
 }
-
-// At a billion steps a second, a job would get here after decades.
-pub fn too_many_steps() -> never { panic("the job has run for too many steps to count") }
 
 pub fn Search.note_steps(edit self, steps: Int) { @elapsed += steps }
 
@@ -233,16 +233,20 @@ pub fn Search.examine(edit self, program: [Instruction], state: State, limit: In
 // A few refutations cost less than a survey would, and only memory has room for many.
 fn Search.is_survey_due(self, refuted_by: Size) -> Bool {
   refuted_by >= register_count
-    and @replayed > 2 * @elapsed
+    and @replayed > laps_before_survey * @elapsed
     and @allowance > copying_cost(@checkpoint.dirty)
 }
 
-// A survey gets twice the work of the replays that led to it, so each reaches further than the
-// last. Returns the work of beginning it.
+// Returns the work of beginning it.
 fn Search.begin_survey(edit self, state: State, bits: Bits) -> Int {
   work = copying_cost(@checkpoint.dirty)
   @allowance -= work
-  length = if @replayed <= @allowance / 2 { 2 * @replayed } else { @allowance }
+  length = if @replayed <= @allowance / survey_growth {
+    survey_growth * @replayed
+  } else {
+    @allowance
+  }
+
   @survey = @confirmer.begin_survey(@checkpoint.saved, state, @checkpoint.dirty, bits, length)
   @replayed = 0
   work
@@ -272,8 +276,8 @@ fn Search.survey_more(edit self, program: [Instruction], state: State, limit: In
 pub spec fn Search.follows(self, program: [Instruction], state: State) -> Bool {
   saved = @checkpoint.saved
   Int(@cause != :end_of_stretch) <= @elapsed <= @windows.stretch
-    and 0 <= @replayed <= 6 * max_period
-    and @replayed + @allowance <= 4 * max_period
+    and 0 <= @replayed <= max_allowance + max_overdraft
+    and @replayed + @allowance <= max_allowance
     and @confirmer.is_confined_to(saved, @checkpoint.dirty)
     and (if @is_examining() {
       @checkpoint.is_placed()
@@ -322,15 +326,13 @@ pub spec fn Search.has_ruled_out(self, program: [Instruction], all_but: Int) -> 
   }
 }
 
-// The work that the job's steps have paid for, and that hasn't been done yet. A step pays 2 for
-// copying the registers when the checkpoint moves, and 8 for the next window's allowance. A store
-// pays 2 more for copying its word. Each also pays 1 toward the overdraft of this window's last
-// replay.
+// The work that the job's steps have paid for, and that hasn't been done yet.
 pub spec fn Search.credit(self) -> Int {
   words = @checkpoint.words_stored()
-  8 * @windows.passed
-    + 10 * @elapsed
-    + 2 * words
+  overdraft_left = max(overdraft_price * (@elapsed + words) + min(@allowance, 0), 0)
+  allowance_price * (@windows.passed + @elapsed)
+    + registers_price * @elapsed
+    + word_price * words
     + max(@allowance, 0)
-    + if @checkpoint.is_placed() { max(min(@allowance, 0) + @elapsed + words, 0) } else { 0 }
+    + if @checkpoint.is_placed() { overdraft_left } else { 0 }
 }

@@ -4,8 +4,7 @@
 // the caller changes a word that the job has used. Then several checkpoints share one window, which
 // ends once they've stood for that many steps in all.
 
-import ./confirm { max_period }
-import ./search { too_many_steps }
+import ./costs { max_period, too_many_steps, window_growth }
 
 type Length = Int where 1 <= it <= max_period
 
@@ -38,10 +37,10 @@ pub fn Windows.advance(edit self, steps: Int, cause: Cause) -> Int? {
   require 1 <= steps <= @stretch
   claim never panics except [too_many_steps]
   claim (result else 0) + @passed == old @passed + steps
-  claim if result is some(ended) { 1 <= ended <= max_period / 2 }
+  claim if result is some(ended) { 1 <= ended <= max_period / window_growth }
 
   passed = @passed + steps
-  doubled = length_of(2 * passed)
+  doubled = length_of(window_growth * passed)
   if cause == :write_at_match {
     // After a verdict the job is likely to stay in its loop, so two or three laps are enough.
     // The window has to end in any case, since a dropped replay may have left any allowance.

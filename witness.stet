@@ -10,6 +10,7 @@ import ./bits { Bits, same_low_bits }
 import ./checkpoint { copying_cost }
 import ./confirm { SetAsideCell, Lap, is_increasing, never_reads, reads_within }
 import ./control { controls, has_period }
+import ./costs { budget_per_step, too_many_steps, work_per_step }
 import ./inbox { Inbox }
 import ./interpreter { Decoded }
 import ./machine { Machine, State, Steps, forever_in_step, register_count }
@@ -69,13 +70,6 @@ pub data BadAddress { address: u32 }
 pub BadAddress is Shown {
   fn text(self) -> Text { "address {@address} is outside the job's memory" }
 }
-
-// Over a job's life, replaying laps and copying the machine cost at most this many times its steps.
-const work_per_step = 14
-
-// What a call may do for each of its `max_steps`. It's enough for the step and all that it can lead
-// to, so a job's first call is never cut short.
-const budget_per_step = 1 + work_per_step
 
 // A program running on its own machine.
 pub type Job {
@@ -186,7 +180,7 @@ pub fn Job.write(edit self, address: u32, value: u32) fails BadAddress {
 pub fn Job.watch(edit self, max_steps: Int) -> Verdict {
   require max_steps >= 0
   claim terminates
-  claim never panics except [search.too_many_steps, confirm.lap_differs]
+  claim never panics except [too_many_steps, confirm.lap_differs]
   claim confirm.lap_differs never called
   claim old @steps <= @steps <= old @steps + max_steps
   claim match result {
@@ -246,7 +240,7 @@ fn Job.spend_budget(edit self, max_steps: Int) {
   require max_steps >= 0
   spec one_copy = copying_cost((old @search).checkpoint.dirty)
   claim terminates
-  claim never panics except [search.too_many_steps, confirm.lap_differs]
+  claim never panics except [too_many_steps, confirm.lap_differs]
   claim confirm.lap_differs never called
   claim (old self).machine().runs_to(@machine(), @steps - old @steps)
   claim old @steps <= @steps <= old @steps + max_steps
@@ -287,14 +281,14 @@ fn Job.spend_budget(edit self, max_steps: Int) {
     (steps, work) = @advance(limit)
     proof machine.runs_join((old self).machine(), before, @machine(), max_steps - steps_left, steps)
     steps_left -= steps
-    spent = spent.checked_add(work) else search.too_many_steps()
+    spent = spent.checked_add(work) else too_many_steps()
   }
 }
 
 // Takes or replays up to `limit` steps. Returns how many the job took, and all the work it did.
 inline fn Job.advance(edit self, limit: Int) -> (Int, Int) {
   require limit >= 1, @lap is none, @state.stop(@program) is none
-  claim never panics except [search.too_many_steps, confirm.lap_differs]
+  claim never panics except [too_many_steps, confirm.lap_differs]
   claim 0 <= result.0 <= min(limit, result.1)
   claim if (old @search).is_examining() { result.0 == 0 }
   claim (old self).machine().runs_to(@machine(), result.0)
@@ -310,7 +304,7 @@ inline fn Job.advance(edit self, limit: Int) -> (Int, Int) {
 
   copying = @search.preparing_cost()
   steps = @run(limit)
-  @steps = @steps.checked_add(steps) else search.too_many_steps()
+  @steps = @steps.checked_add(steps) else too_many_steps()
   (steps, copying + steps)
 }
 
@@ -327,7 +321,7 @@ fn Job.examine(edit self, limit: Int) -> Int {
 // Runs the job until something needs attention, and returns how many steps it took.
 inline fn Job.run(edit self, max_steps: Int) -> Int {
   require max_steps >= 1, @lap is none, @state.stop(@program) is none, not @search.is_examining()
-  claim never panics except [search.too_many_steps]
+  claim never panics except [too_many_steps]
   claim 1 <= result <= max_steps
   claim (old self).machine().runs_to(@machine(), result)
   claim @steps == old @steps and @state.cells.size == (old @state).cells.size
