@@ -1,8 +1,11 @@
 // Decides when the search's checkpoint moves up to the job.
 //
-// A checkpoint stands for a window of steps, and the windows double. But it has to move sooner if
-// the caller changes a word that the job has used. Then several checkpoints share one window, which
-// ends once they've stood for that many steps in all.
+// A checkpoint stands for a window of steps, and the windows double. The caller upsets that by
+// changing a word that the job has used, in one of two ways:
+// - Most such writes make the checkpoint move early, and often again soon after. Then several
+//   checkpoints share one window, which ends once they've stood for that many steps in all.
+// - One at the step of a match ends the window, and begins one of two or three laps. So the window
+//   can shrink, and by a lot.
 
 import ./costs { max_period, too_many_steps, window_growth }
 
@@ -40,30 +43,31 @@ pub fn Windows.advance(edit self, steps: Int, cause: Cause) -> Int? {
   claim if result is some(ended) { 1 <= ended <= max_period / window_growth }
 
   passed = @passed + steps
-  doubled = length_of(window_growth * passed)
-  if cause == :write_at_match {
-    // After a verdict the job is likely to stay in its loop, so two or three laps are enough.
-    // The window has to end in any case, since a dropped replay may have left any allowance.
-    @begin(length_of(2 * steps + Int(@writes_at_matches) % steps))
-    @writes_at_matches +%= 1
-  } else if passed >= @length {
-    @begin(doubled)
-  } else {
-    @passed = passed
+  @pass(steps)
+  match cause {
+    :end_of_stretch => {}
+    :write => @allow_for_settling()
+    :write_at_match => @begin_again_with(steps)
   }
 
-  @stretch = @length
-  @since_write = @since_write.checked_add(steps) else too_many_steps()
-  if cause == :write { @allow_for_settling() }
-  if cause != :end_of_stretch { @since_write = 0 }
   if @passed == 0 { passed } else { none }
 }
 
-fn length_of(steps: Int) -> Length { Length.of(steps) else too_many_steps() }
+// Counts the steps, and begins a longer window if they fill this one.
+fn Windows.pass(edit self, steps: Length) {
+  passed = @passed + steps
+  longer = length_of(window_growth * passed)
+  if passed >= @length { @begin(longer) } else { @passed = passed }
+  @stretch = @length
+  @since_write = @since_write.checked_add(steps) else too_many_steps()
+}
 
-fn Windows.begin(edit self, length: Length) {
-  @passed = 0
-  @length = length
+// After a verdict the job is likely to stay in its loop, so two or three laps are enough. The
+// window has to end in any case, since a dropped replay may have left any allowance.
+fn Windows.begin_again_with(edit self, lap: Length) {
+  @begin(length_of(2 * lap + Int(@writes_at_matches) % lap))
+  @writes_at_matches +%= 1
+  @since_write = 0
 }
 
 // Just after a write, the job may still hold the word's old value, in a state that never comes
@@ -74,10 +78,18 @@ fn Windows.allow_for_settling(edit self) {
 
   // One gap may really be two, since a write isn't noticed if it comes before the word's first use.
   halfway = (min(@since_write, @last_gap) - 1) / 2
-  @last_gap = @since_write
+  @last_gap = replace(edit @since_write, 0)
 
   // A longer lap needs the whole gap. It gets the first, and one in three, in no regular order.
   is_left_whole = @writes == 0 or @writes.trailing_zeros() % 2 == 1
   if halfway >= 1 and not is_left_whole { @stretch = min(@stretch, halfway) }
   @writes +%= 1
 }
+
+fn Windows.begin(edit self, length: Length) {
+  @passed = 0
+  @length = length
+  @stretch = length
+}
+
+fn length_of(steps: Int) -> Length { Length.of(steps) else too_many_steps() }
