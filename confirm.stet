@@ -12,118 +12,28 @@
 // A lap may be very long, so it's replayed a few steps at a time, on a spare machine. All of this
 // only handles the dirty cells, since it may take many replays, and most of a memory may be unused.
 
-part survey, proofs/confirm, proofs/refute, proofs/survey, proofs/writes
+part survey, proofs/confirm, proofs/survey
 
-import ./bits { Bits, agreement, all_bits, common_bits, low_bits_are_masked, same_low_bits }
-import ./checkpoint {
-  Checkpoint, begins_with_registers, copy_dirty, copying_cost, copying_work, match_outside,
-}
-import ./control { controls, counted_within, repeats_after }
+import ./bits { Bits, all_bits, common_bits, same_low_bits }
+import ./checkpoint { Checkpoint, copy_dirty, copying_cost, copying_work }
+import ./control { controls, repeats_after }
 import ./costs { max_period }
 import ./index_set { IndexSet }
-import ./machine {
-  Instruction, Operand, Register, State, Steps, forever_in_step, in_step, no_input, register_count,
+import ./lap { Lap, SetAsideCell, is_lap }
+import ./machine { Instruction, Register, State, no_input, register_count }
+import ./mark { Mark, kept_by, lower, steady }
+import ./replay {
+  Seen, agree, came_from, covers, has_changed, is_confined, is_steady_outside, is_steady_step,
+  is_unsteered, lap_differs, marks_after, next_marks, origins_suit_twins, refutes, replay_steps,
+  steering_mark, target_mark,
 }
-import ./mark { Mark, blame_is_fair, blames_right, keeps_no_more, lower, result_mark, steady }
 import ./twins { controls_twins, is_twin }
-
-// A cell that's set aside, apart from its low bits. If it keeps none, it's set aside whole.
-pub data SetAsideCell { cell: u32, kept: Bits } where kept < all_bits
-
-// Steps that the machine repeats for as long as it gets no input.
-pub data Lap { period: Int, set_aside: List<SetAsideCell>, reads_input: Bool }
-
-// All that a confirmed lap says of a machine that gets no input.
-pub spec fn Lap.is_true_of(self, program: [Instruction], state: State) -> Bool {
-  @period >= 1
-    and forever_in_step(program, state, state.after(program, @period))
-    and (every other: State {
-      if differs_only_in(@set_aside, state, other) { forever_in_step(program, state, other) }
-    })
-    and (every laps: Steps {
-      differs_only_in(@set_aside, state, state.after(program, laps.count * @period))
-    })
-    and is_increasing(@set_aside)
-    and (every listed in @set_aside { not controls(program, state, listed.cell, listed.kept + 1) })
-    and if @reads_input {
-      reads_within(program, state, @period)
-    } else {
-      never_reads(program, state)
-    }
-}
-
-pub spec fn differs_only_in(set_aside: [SetAsideCell], a: State, b: State) -> Bool {
-  a.pc == b.pc and a.cells.size == b.cells.size and every cell in 0..a.cells.size {
-    a.cells[cell] == b.cells[cell] or any listed in set_aside {
-      listed.cell == cell and same_low_bits(a.cells[cell], b.cells[cell], listed.kept)
-    }
-  }
-}
-
-pub spec fn is_increasing(set_aside: [SetAsideCell]) -> Bool {
-  every j in 0..set_aside.size {
-    every i in 0..j { set_aside[i].cell < set_aside[j].cell }
-  }
-}
-
-pub spec fn reads_within(program: [Instruction], state: State, limit: Int) -> Bool {
-  any steps in 0..limit { state.after(program, steps).is_reading(program) }
-}
-
-pub spec fn never_reads(program: [Instruction], state: State) -> Bool {
-  every steps: Steps { not state.after(program, steps.count).is_reading(program) }
-}
-
-// The first machine comes to the second in that many steps, and stores to none but the dirty cells.
-pub spec fn is_lap(
-  program: [Instruction],
-  start: State,
-  end: State,
-  period: Int,
-  dirty: IndexSet,
-) -> Bool {
-  end == start.after(program, period)
-    and start.keeps_running(program, period)
-    and start.stores_within(program, period, dirty.flags)
-    and dirty.flags.size == start.cells.size
-    and begins_with_registers(dirty)
-}
-
-pub spec fn has_changed(start: State, end: State, cell: Int) -> Bool {
-  0 <= cell < start.cells.size and start.cells.get(cell) != end.cells.get(cell)
-}
 
 pub type Finding =
   | repeats(Lap)
   // That many of this cell's low bits control the job, and some of them changed during the lap.
   | steered_by(Size, Bits)
   | out_of_allowance
-
-spec fn is_blank(marks: [Mark]) -> Bool {
-  every mark in marks { mark == steady }
-}
-
-// The plain steps that a call has taken, and the copying that it has done.
-pub spec fn work() -> Int { State.step.calls.size + copying_work() }
-
-// The finding is true of a lap from `start` to `end`.
-pub spec fn Finding.is_true_of(
-  self,
-  program: [Instruction],
-  start: State,
-  end: State,
-  period: Int,
-) -> Bool {
-  match self {
-    :repeats(lap) => lap.is_true_of(program, end)
-      and lap.period == period
-      and repeats_after(program, start, period)
-    :steered_by(cell, bits) => has_changed(start, end, cell)
-      and not same_low_bits(start.cells[cell], end.cells[cell], bits)
-      and controls_twins(program, start, period, cell, bits)
-    :out_of_allowance => true
-  }
-}
 
 // Works on one lap at a time, and keeps its place between calls.
 pub type Confirmer {
@@ -144,13 +54,6 @@ type Progress {
   // The marks that the dirty cells began it with, and for the proofs, those of all the cells.
   first_dirty_marks: List<Mark> = [],
   first_marks: ProofOnly<List<Mark>> = proof_only([]),
-}
-
-// What a replay has met so far.
-data Seen {
-  reads_input: Bool = false,
-  // A branch or an address was made from the kept bits of something that changes.
-  uses_kept_bits: Bool = false,
 }
 
 pub fn Confirmer.new(state: State) -> Confirmer {
@@ -183,8 +86,8 @@ pub fn Confirmer.begin(edit self, start: State, end: State, dirty: IndexSet) {
       @is_confirming(program, start, period, dirty)
     }
   } by {
-    others_stay(program, start, period, dirty, old @marks, period)
-    changes_suit_twins(program, start, period, @marks)
+    replay.others_stay(program, start, period, dirty, old @marks, period)
+    replay.changes_suit_twins(program, start, period, @marks)
   }
 
   mark_changes(dirty, start, end, edit @marks)
@@ -292,20 +195,20 @@ fn Confirmer.replay_more(
   claim if result is none { @progress.steps == done + steps }
 
   spec first = @progress.first_marks
-  proof if is_ready { replays_add_up(program, start, first, done, steps) }
-  outcome = replay(program, edit @spare, steps, edit @marks)
+  proof if is_ready { replay.replays_add_up(program, start, first, done, steps) }
+  outcome = replay_steps(program, edit @spare, steps, edit @marks)
   taken = if outcome is :steered(_, before) { before } else { steps }
   @progress.steps += taken
   proof if is_ready {
-    marks_add_up(program, start, first, done, taken)
-    replays_add_up(program, start, first, done, taken)
-    others_stay(program, start, period, dirty, first, done + taken)
+    replay.marks_add_up(program, start, first, done, taken)
+    replay.replays_add_up(program, start, first, done, taken)
+    replay.others_stay(program, start, period, dirty, first, done + taken)
   }
 
   match outcome {
     :steered(mark, _) => {
       proof if is_ready and @in_part is none {
-        steering_origin_controls_twins(program, start, period, first, done + taken, mark)
+        replay.steering_origin_controls_twins(program, start, period, first, done + taken, mark)
       }
 
       mark
@@ -347,7 +250,7 @@ fn Confirmer.end_replay(
     // A cell can depend on a counter and happen not to have changed yet, as its high bits do.
     widen(dirty, done.first_dirty_marks, edit @marks)
     proof if is_ready and @in_part is none {
-      widened_origins_suit_twins(program, start, before, @marks, period)
+      replay.widened_origins_suit_twins(program, start, before, @marks, period)
     }
 
     return none
@@ -359,7 +262,7 @@ fn Confirmer.end_replay(
       set_aside: lap.set_aside.map(listed => SetAsideCell { ..listed, kept: 0 }),
     }
 
-    proof if is_ready { whole_lap_is_true(program, start, before, lap, whole) }
+    proof if is_ready { replay.whole_lap_is_true(program, start, before, lap, whole) }
     return :repeats(whole)
   }
 
@@ -369,10 +272,10 @@ fn Confirmer.end_replay(
   lap = Lap { period, set_aside, reads_input: done.seen.reads_input }
   proof if is_ready {
     if is_whole {
-      untouched_lap_is_true(program, start, before, lap)
+      replay.untouched_lap_is_true(program, start, before, lap)
     } else {
       prove covers(before, @marks)
-      closed_lap_is_true(program, start, before, lap)
+      replay.closed_lap_is_true(program, start, before, lap)
     }
   }
 
@@ -409,11 +312,6 @@ fn mark_changes(dirty: IndexSet, start: State, end: State, edit marks: List<Mark
 
     marks[cell] = Mark.of_change(cell, start.cells[cell], end.cells[cell])
   }
-}
-
-// How many bits a cell with that mark keeps, if cells are or aren't set aside whole.
-fn kept_by(mark: Mark, is_whole: Bool) -> Bits {
-  if is_whole and not mark.is_steady() { 0 } else { mark.kept() }
 }
 
 // Whether a replay left a cell keeping fewer bits. `first_marks` are those of the dirty cells.
@@ -496,94 +394,33 @@ fn cells_in(dirty: IndexSet, marks: [Mark], is_whole: Bool) -> List<u32> {
   cells
 }
 
-type Replay = completed(Seen) | steered(mark: Mark, steps: Int)
-
-fn replay(
-  program: [Instruction],
-  edit state: State,
-  period: Int,
-  edit marks: List<Mark>,
-) -> Replay {
-  require period >= 1, marks.size == state.cells.size
-
-  spec start = old state
-
-  claim if start.keeps_running(program, period) { lap_differs never called }
-  claim if result is :completed(seen) {
-    is_unsteered(program, start, old marks, period)
-      and seen.is_true_of(program, start, old marks, period)
-  }
-
-  claim if result is :steered(mark, steps) {
-    is_first_steered(program, start, old marks, steps, mark)
-  }
-
-  spec taken = if result is :steered(_, steps) { steps } else { period }
-  claim State.step.calls.size == taken and 0 <= taken <= period
-  claim state == start.after(program, taken)
-  claim marks == marks_after(program, start, old marks, taken)
-
-  var seen = Seen {}
-  for steps in 0..period {
-    invariant state == start.after(program, steps) and State.step.calls.size == steps
-
-    // The marks keep pace with the machine.
-    invariant marks == marks_after(program, start, old marks, steps)
-
-    if state.stop(program) is not none { lap_differs() }
-    instruction = program[state.pc]
-    mark = steering_mark(instruction, marks)
-    if mark.varies() { return :steered(mark, steps) }
-
-    if not mark.is_steady() { seen.uses_kept_bits = true }
-    if state.is_reading(program) { seen.reads_input = true }
-    if target_mark(state, instruction, marks) is some((cell, passed_on)) { marks[cell] = passed_on }
-
-    state.step(program, no_input)
-  }
-
-  :completed(seen)
-}
-
-// A replay or a survey has gone astray, which is proved never to happen.
-pub fn lap_differs() -> never {
-  panic("the replay of a lap didn't go the way that the job did")
-}
-
-// The mark of what decides an instruction's address, or where the machine goes next.
-fn steering_mark(instruction: Instruction, marks: [Mark]) -> Mark {
-  require marks.size >= register_count
-  claim never panics
-
-  match instruction {
-    :load(_, operand) | :store(_, operand) | :jump(operand) => mark_of(operand, marks)
-    :branch(_, left, right, _) => lower(marks[left], mark_of(right, marks))
-    :set(_, _) | :compute(_, _, _, _) | :read(_) | :halt => steady
-  }
-}
-
-// The cell that an instruction sets, and the mark of the value that it puts there.
-inline fn target_mark(state: State, instruction: Instruction, marks: [Mark]) -> (Size, Mark)? {
-  require marks.size == state.cells.size
-  require if instruction is :load(_, address) { state.cell_at(address) < marks.size }
-  claim never panics
-
-  match instruction {
-    :set(to, from) => (to, mark_of(from, marks))
-    :compute(operation, to, left, right) =>
-      (to, result_mark(operation, marks[left], mark_of(right, marks), state.value(right)))
-    :load(to, address) => (to, marks[state.cell_at(address)])
-    :store(from, address) => (state.cell_at(address), marks[from])
-    :read(to) => (to, steady)
-    :branch(_, _, _, _) | :jump(_) | :halt => none
-  }
-}
-
-fn mark_of(operand: Operand, marks: [Mark]) -> Mark {
-  if operand.register is some(base) { marks[base] } else { steady }
-}
-
 // The claims are written in terms of these definitions, which are never compiled.
+
+// The finding is true of a lap from `start` to `end`.
+pub spec fn Finding.is_true_of(
+  self,
+  program: [Instruction],
+  start: State,
+  end: State,
+  period: Int,
+) -> Bool {
+  match self {
+    :repeats(lap) => lap.is_true_of(program, end)
+      and lap.period == period
+      and repeats_after(program, start, period)
+    :steered_by(cell, bits) => has_changed(start, end, cell)
+      and not same_low_bits(start.cells[cell], end.cells[cell], bits)
+      and controls_twins(program, start, period, cell, bits)
+    :out_of_allowance => true
+  }
+}
+
+spec fn is_blank(marks: [Mark]) -> Bool {
+  every mark in marks { mark == steady }
+}
+
+// The plain steps that a call has taken, and the copying that it has done.
+pub spec fn work() -> Int { State.step.calls.size + copying_work() }
 
 // Outside the dirty cells, the spare machine is like `start`, and every mark is steady.
 pub spec fn Confirmer.is_confined_to(self, start: State, dirty: IndexSet) -> Bool {

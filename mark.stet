@@ -98,3 +98,8 @@ fn Mark.moved_to(self, first: Int, end: Int = all_bits) -> Mark {
   if not @varies() or first >= end { return masked }
   Mark { rank: u8(first), origin: @origin, span: u8(min(@span, end - first)) }
 }
+
+// How many bits a cell with that mark keeps, if cells are or aren't set aside whole.
+pub fn kept_by(mark: Mark, is_whole: Bool) -> Bits {
+  if is_whole and not mark.is_steady() { 0 } else { mark.kept() }
+}

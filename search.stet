@@ -15,14 +15,16 @@ part proofs/search
 
 import ./bits { Bits }
 import ./checkpoint { Checkpoint, copying_cost }
-import ./confirm { Confirmer, Lap, Survey }
-import ./control { has_period, repeats_after }
+import ./confirm { Confirmer, Survey }
+import ./control { has_period }
 import ./costs {
   allowance_price, copies_per_move, max_allowance, max_overdraft, overdraft_price, registers_price,
   too_many_steps, word_price,
 }
 import ./interpreter
+import ./lap { Lap }
 import ./machine { Instruction, State, register_count }
+import ./replay { lap_differs }
 import ./twins { controls_twins }
 import ./windows { Cause, Windows }
 
@@ -175,7 +177,7 @@ pub fn Search.examine(edit self, program: [Instruction], state: State, limit: In
       and @knows_uses(program, state)
   }
 
-  claim if is_ready { confirm.lap_differs never called }
+  claim if is_ready { lap_differs never called }
   claim if is_ready {
     @follows(program, state) and @has_ruled_out(program, Int(@is_examining()))
   }

@@ -8,12 +8,14 @@ part proofs/witness
 import ./assembly
 import ./bits { Bits, same_low_bits }
 import ./checkpoint { copying_cost }
-import ./confirm { SetAsideCell, Lap, is_increasing, never_reads, reads_within }
+import ./confirm
 import ./control { controls, has_period }
 import ./costs { budget_per_step, too_many_steps, work_per_step }
 import ./inbox { Inbox }
 import ./interpreter { Decoded }
+import ./lap { Lap, SetAsideCell, differs_only_in, is_increasing, never_reads, reads_within }
 import ./machine { Machine, State, Steps, forever_in_step, register_count }
+import ./replay { lap_differs }
 import ./search { Search }
 import ./twins
 
@@ -180,8 +182,8 @@ pub fn Job.write(edit self, address: u32, value: u32) fails BadAddress {
 pub fn Job.watch(edit self, max_steps: Int) -> Verdict {
   require max_steps >= 0
   claim terminates
-  claim never panics except [too_many_steps, confirm.lap_differs]
-  claim confirm.lap_differs never called
+  claim never panics except [too_many_steps, lap_differs]
+  claim lap_differs never called
   claim old @steps <= @steps <= old @steps + max_steps
   claim match result {
     :endless(found) => @never_stops() and @never_reads() and @is_in(found)
@@ -240,8 +242,8 @@ fn Job.spend_budget(edit self, max_steps: Int) {
   require max_steps >= 0
   spec one_copy = copying_cost((old @search).checkpoint.dirty)
   claim terminates
-  claim never panics except [too_many_steps, confirm.lap_differs]
-  claim confirm.lap_differs never called
+  claim never panics except [too_many_steps, lap_differs]
+  claim lap_differs never called
   claim (old self).machine().runs_to(@machine(), @steps - old @steps)
   claim old @steps <= @steps <= old @steps + max_steps
   claim confirm.work() + @credit() <= (old self).credit() + work_per_step * (@steps - old @steps)
@@ -288,7 +290,7 @@ fn Job.spend_budget(edit self, max_steps: Int) {
 // Takes or replays up to `limit` steps. Returns how many the job took, and all the work it did.
 inline fn Job.advance(edit self, limit: Int) -> (Int, Int) {
   require limit >= 1, @lap is none, @state.stop(@program) is none
-  claim never panics except [too_many_steps, confirm.lap_differs]
+  claim never panics except [too_many_steps, lap_differs]
   claim 0 <= result.0 <= min(limit, result.1)
   claim if (old @search).is_examining() { result.0 == 0 }
   claim (old self).machine().runs_to(@machine(), result.0)
@@ -311,7 +313,7 @@ inline fn Job.advance(edit self, limit: Int) -> (Int, Int) {
 // Replays up to `limit` steps of the lap that's suspected, and returns the work that it did.
 fn Job.examine(edit self, limit: Int) -> Int {
   require limit >= 1, @search.is_examining()
-  claim never panics except [confirm.lap_differs]
+  claim never panics except [lap_differs]
 
   (work, lap) = @search.examine(@program, @state, limit)
   @lap = lap

@@ -3,7 +3,7 @@
 // A replay follows values for one lap, but a mark may have come from an earlier replay. So these
 // facts are about every lap that could begin, whatever the bits that are set aside then hold.
 
-part of confirm
+part of replay
 
 // That many of the cell's bits control the machine, that many steps into any such lap.
 spec fn always_controls(
@@ -19,6 +19,10 @@ spec fn always_controls(
       controls(program, other.after(program, steps), cell, bits)
     }
   }
+}
+
+pub spec fn has_changed(start: State, end: State, cell: Int) -> Bool {
+  0 <= cell < start.cells.size and start.cells.get(cell) != end.cells.get(cell)
 }
 
 // The cell changed, and that many of its bits control the job, from the lowest that changed.
@@ -54,7 +58,7 @@ spec fn origins_are_right(
 }
 
 // The cell whose origin a step leaves in this one.
-spec fn came_from(program: [Instruction], state: State, marks: [Mark], cell: Int) -> Int {
+pub spec fn came_from(program: [Instruction], state: State, marks: [Mark], cell: Int) -> Int {
   require is_steady_step(program, state, marks)
 
   if control.target_cell(program, state) != cell { return cell }
@@ -76,7 +80,7 @@ spec fn came_from(program: [Instruction], state: State, marks: [Mark], cell: Int
   }
 }
 
-proof fn origin_came_from(
+pub proof fn origin_came_from(
   program: [Instruction],
   a: State,
   b: State,

@@ -197,7 +197,7 @@ proof fn survey_stays_right(
         )
     }
   } by {
-    origin_came_from(program, now, now, marks, cell, mark.span)
+    replay.origin_came_from(program, now, now, marks, cell, mark.span)
     step_is_traced(
       program,
       start,
@@ -241,8 +241,8 @@ proof fn step_is_traced(
   } by {
     other = twin.after(program, steps)
     twins.twins_run_alike(program, start, twin, steps, steps)
-    step_marks_alike(program, now, other, marks)
-    origin_came_from(program, other, other, marks, cell, bits)
+    replay.step_marks_alike(program, now, other, marks)
+    replay.origin_came_from(program, other, other, marks, cell, bits)
   }
 }
 

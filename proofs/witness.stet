@@ -24,7 +24,7 @@ proof fn lap_gives_verdict(job: Job, lap: Lap) {
 
 proof fn lists_cover_alike(found: Loop, lap: Lap, a: State, b: State) {
   require found.lists(lap)
-  claim found.covers_differences(a, b) == confirm.differs_only_in(lap.set_aside, a, b)
+  claim found.covers_differences(a, b) == differs_only_in(lap.set_aside, a, b)
 }
 
 proof fn lap_gives_loop(job: Job, lap: Lap, found: Loop) {

@@ -3,10 +3,10 @@
 // Whether a bit controls the job may depend on such a word, which a later lap might use. But a
 // replay only blames bits for what it saw, and it would have seen the same in each twin.
 
-part of confirm
+part of replay
 
 // The origins are right for each machine that such writes could make of this one.
-spec fn origins_suit_twins(
+pub spec fn origins_suit_twins(
   program: [Instruction],
   start: State,
   period: Int,
@@ -21,14 +21,14 @@ spec fn origins_suit_twins(
   }
 }
 
-proof fn step_marks_alike(program: [Instruction], a: State, b: State, marks: [Mark]) {
+pub proof fn step_marks_alike(program: [Instruction], a: State, b: State, marks: [Mark]) {
   require a.pc == b.pc, a.cells.size == b.cells.size
   require every register in 0..register_count { a.cells[register] == b.cells[register] }
   claim is_steady_step(program, a, marks) == is_steady_step(program, b, marks)
   claim next_marks(program, a, marks) == next_marks(program, b, marks)
 }
 
-proof fn twins_replay_alike(
+pub proof fn twins_replay_alike(
   program: [Instruction],
   start: State,
   twin: State,
@@ -58,7 +58,7 @@ proof fn twins_replay_alike(
   }
 }
 
-proof fn changes_suit_twins(
+pub proof fn changes_suit_twins(
   program: [Instruction],
   start: State,
   period: Int,
@@ -82,7 +82,7 @@ proof fn changes_suit_twins(
   }
 }
 
-proof fn widened_origins_suit_twins(
+pub proof fn widened_origins_suit_twins(
   program: [Instruction],
   start: State,
   first_marks: [Mark],
@@ -106,7 +106,7 @@ proof fn widened_origins_suit_twins(
   }
 }
 
-proof fn steering_origin_controls_twins(
+pub proof fn steering_origin_controls_twins(
   program: [Instruction],
   start: State,
   period: Int,
@@ -133,107 +133,9 @@ proof fn steering_origin_controls_twins(
 }
 
 // The mark's origin changed in the lap, and as many bits as its span control each twin.
-spec fn refutes(program: [Instruction], start: State, period: Int, mark: Mark) -> Bool {
+pub spec fn refutes(program: [Instruction], start: State, period: Int, mark: Mark) -> Bool {
   end = start.after(program, period)
   if not has_changed(start, end, mark.origin) { return false }
   bits = agreement(start.cells[mark.origin], end.cells[mark.origin]) + mark.span
   controls_twins(program, start, period, mark.origin, bits)
-}
-
-// Two machines that never part ways still don't, whatever each has in a word that they never use.
-proof fn stay_in_step(program: [Instruction], a: State, b: State, cell: Int, in_a: u32, in_b: u32) {
-  require register_count <= cell < a.cells.size, a.cells.size == b.cells.size
-  require forever_in_step(program, a, b), not a.ever_uses(program, cell)
-  claim forever_in_step(program, a.with_cell(cell, in_a), b.with_cell(cell, in_b))
-
-  twins.future_survives(program, a, cell, in_a)
-  twins.future_survives(program, b, cell, in_b)
-}
-
-pub proof fn Lap.survives(self, program: [Instruction], state: State, cell: Int, value: u32) {
-  require register_count <= cell < state.cells.size, not state.ever_uses(program, cell)
-  require @is_true_of(program, state)
-
-  spec changed = state.with_cell(cell, value)
-  claim @is_true_of(program, changed)
-
-  twins.future_survives(program, state, cell, value)
-  end = state.after(program, Steps { count: @period }.count)
-  stay_in_step(program, state, end, cell, value, value)
-  prove forever_in_step(program, changed, changed.after(program, @period))
-  prove every other: State {
-    if differs_only_in(@set_aside, changed, other) { forever_in_step(program, changed, other) }
-  } by {
-    undone = other.with_cell(cell, state.cells[cell])
-    stay_in_step(program, state, undone, cell, value, other.cells[cell])
-  }
-
-  prove every laps: Steps {
-    differs_only_in(@set_aside, changed, changed.after(program, laps.count * @period))
-  } by {
-    steps = Steps { count: laps.count * @period }
-    prove changed.after(program, steps.count)
-      == state.after(program, steps.count).with_cell(cell, value)
-  }
-
-  prove every first_marks in @set_aside, steps: Steps {
-    counted_within(program, changed, first_marks.cell, steps.count) <= first_marks.kept
-  } by {
-    control.steer_alike(program, state, changed, first_marks.cell, steps.count)
-  }
-
-  prove every step in 0..@period {
-    changed.after(program, Steps { count: step }.count).pc == state.after(program, step).pc
-  }
-}
-
-proof fn beginning_survives(
-  program: [Instruction],
-  start: State,
-  period: Int,
-  dirty: IndexSet,
-  first_marks: [Mark],
-  in_part: Lap?,
-  cell: Int,
-  value: u32,
-) {
-  require register_count <= cell < start.cells.size, not start.uses_within(program, period, cell)
-  require period >= 1, can_begin_replay(program, start, period, dirty, first_marks, in_part)
-
-  spec changed = start.with_cell(cell, value)
-  claim can_begin_replay(program, changed, period, dirty, first_marks, in_part)
-
-  twins.steps_survive(program, start, cell, value, period)
-  prove changed.after(program, period) == start.after(program, period).with_cell(cell, value)
-  if in_part is some(lap) {
-    twins.laps_use_alike(program, start, period, cell)
-    twins.future_survives(program, start, cell, value)
-    control.repeat_alike(program, start, changed, period)
-    lap.survives(program, start.after(program, period), cell, value)
-  }
-}
-
-pub proof fn Confirmer.survives(
-  self,
-  before: Confirmer,
-  program: [Instruction],
-  start: State,
-  period: Int,
-  dirty: IndexSet,
-  cell: Int,
-  value: u32,
-) {
-  require register_count <= cell < start.cells.size, not start.uses_within(program, period, cell)
-  require before.is_confirming(program, start, period, dirty)
-  require @is_after_write(before, cell, value)
-
-  spec changed = start.with_cell(cell, value)
-  claim @is_confirming(program, changed, period, dirty)
-
-  first = if @progress.steps == 0 { @marks } else { @progress.first_marks }
-  beginning_survives(program, start, period, dirty, first, @in_part, cell, value)
-  if @progress.steps > 0 {
-    twins.steps_survive(program, start, cell, value, period)
-    twins_replay_alike(program, start, changed, period, first, @progress.steps)
-  }
 }
