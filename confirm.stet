@@ -9,25 +9,26 @@
 // If no branch or address is made from the kept bits of those cells either, they're set aside
 // whole. Otherwise the lap is replayed without those bits, to see whether it really needs them.
 //
-// A lap may be very long, so it's replayed a few steps at a time, on a spare machine. All of this
-// only handles the dirty cells, since it may take many replays, and most of a memory may be unused.
+// A lap may be very long, so it's replayed a few steps at a time, on the spare machine. All of
+// this only handles the dirty cells, since it may take many replays, and most of a memory may be
+// unused.
 
-part survey, proofs/confirm, proofs/survey
+part proofs/confirm
 
 import ./bits { Bits, all_bits, common_bits, same_low_bits }
-import ./checkpoint { Checkpoint, copy_dirty, copying_cost, copying_work }
-import ./control { controls, repeats_after }
+import ./checkpoint { copying_cost }
+import ./control { repeats_after }
 import ./costs { max_period }
 import ./index_set { IndexSet }
 import ./lap { Lap, SetAsideCell, is_lap }
-import ./machine { Instruction, Register, State, no_input, register_count }
+import ./machine { Instruction, State, register_count }
 import ./mark { Mark, kept_by, lower, steady }
 import ./replay {
-  Seen, agree, came_from, covers, has_changed, is_confined, is_steady_outside, is_steady_step,
-  is_unsteered, lap_differs, marks_after, next_marks, origins_suit_twins, refutes, replay_steps,
-  steering_mark, target_mark,
+  Seen, agree, covers, has_changed, is_steady_outside, is_unsteered, lap_differs, marks_after,
+  origins_suit_twins, refutes, replay_steps,
 }
-import ./twins { controls_twins, is_twin }
+import ./spare { Spare, is_blank, work_done }
+import ./twins { controls_twins }
 
 pub type Finding =
   | repeats(Lap)
@@ -35,17 +36,12 @@ pub type Finding =
   | steered_by(Size, Bits)
   | out_of_allowance
 
-// Works on one lap at a time, and keeps its place between calls.
+// Works on one suspected lap, and keeps its place between calls.
 pub type Confirmer {
-  pub readonly is_busy: Bool = false,
-  // Only the dirty cells are copied for a replay, so the others are kept as the job's are.
-  pub readonly spare: State,
-  marks: List<Mark>,
   progress: Progress = Progress {},
   // The lap, once it's known to repeat, while it's tried with its cells set aside whole.
   in_part: Lap? = none,
 }
-  claim @marks.size == @spare.cells.size
 
 // How far a replay has got. It has no steps if the next replay is still to begin.
 type Progress {
@@ -56,55 +52,24 @@ type Progress {
   first_marks: ProofOnly<List<Mark>> = proof_only([]),
 }
 
-pub fn Confirmer.new(state: State) -> Confirmer {
-  Confirmer { spare: state, marks: List.filled(state.cells.size, steady) }
-}
-
-// Makes the spare machine like the job's. That has to be done before the dirty cells are
-// forgotten.
-pub fn Confirmer.catch_up(edit self, state: State, dirty: IndexSet) {
-  copy_dirty(dirty, state, edit @spare)
-}
-
-// The caller has changed a cell. If a lap is being worked on, it mustn't use that one.
-pub fn Confirmer.note_write(edit self, cell: Size, value: u32) {
-  require cell < @spare.cells.size
-  claim @is_after_write(old self, cell, value)
-
-  @spare.cells[cell] = value
-}
-
 // Takes on the lap from `start` to `end`, in which the machine got no input.
-pub fn Confirmer.begin(edit self, start: State, end: State, dirty: IndexSet) {
-  claim @is_busy and @spare == old @spare and @progress.steps == old @progress.steps
+pub fn Confirmer.begin(edit spare: Spare, start: State, end: State, dirty: IndexSet) -> Confirmer {
+  claim spare.state == old spare.state and result.progress.steps == 0
   claim every program: List<Instruction>, period: Int {
-    if (old self).is_clear()
-        and (old self).is_confined_to(start, dirty)
+    if is_blank(old spare.marks)
+        and (old spare).is_confined_to(start, dirty)
         and period >= 1
         and start.pc == end.pc
         and is_lap(program, start, end, period, dirty) {
-      @is_confirming(program, start, period, dirty)
+      result.is_confirming(spare, program, start, period, dirty)
     }
   } by {
-    replay.others_stay(program, start, period, dirty, old @marks, period)
-    replay.changes_suit_twins(program, start, period, @marks)
+    replay.others_stay(program, start, period, dirty, old spare.marks, period)
+    replay.changes_suit_twins(program, start, period, spare.marks)
   }
 
-  mark_changes(dirty, start, end, edit @marks)
-  @is_busy = true
-}
-
-// Drops the lap, whether or not there's been a finding.
-pub fn Confirmer.clear(edit self, dirty: IndexSet) {
-  require dirty.flags.size == @spare.cells.size
-  claim @spare == old @spare and not @is_busy and @progress.steps == 0 and @in_part is none
-  claim if is_steady_outside(dirty, old @marks) { is_blank(@marks) }
-
-  for cell in dirty.members { @marks[cell] = steady }
-
-  @progress = Progress {}
-  @in_part = none
-  @is_busy = false
+  mark_changes(dirty, start, end, edit spare.marks)
+  Confirmer {}
 }
 
 // Replays up to `limit` more steps, and returns none if there's no finding yet. The lap is replayed
@@ -112,6 +77,7 @@ pub fn Confirmer.clear(edit self, dirty: IndexSet) {
 // taken off the allowance, and no replay is begun once that's used up.
 pub fn Confirmer.resume(
   edit self,
+  edit spare: Spare,
   program: [Instruction],
   start: State,
   end: State,
@@ -121,21 +87,21 @@ pub fn Confirmer.resume(
   edit allowance: Int,
 ) -> Finding? {
   require 1 <= period <= max_period, limit >= 1, dirty.members.size >= register_count
-  require start.cells.size == @spare.cells.size == dirty.flags.size
-  spec is_ready = (old self).is_confirming(program, start, period, dirty)
+  require start.cells.size == spare.state.cells.size == dirty.flags.size
+  spec is_ready = (old self).is_confirming(old spare, program, start, period, dirty)
     and (old self).is_paid_from(old allowance, dirty)
     and end == start.after(program, period)
   claim if is_ready { lap_differs never called }
-  claim if is_ready { @is_busy and @is_confined_to(start, dirty) }
+  claim if is_ready { spare.is_confined_to(start, dirty) }
   claim if is_ready and result is some(finding) { finding.is_true_of(program, start, end, period) }
 
   claim if is_ready and result is none {
-    @is_confirming(program, start, period, dirty)
+    @is_confirming(spare, program, start, period, dirty)
       and @is_paid_from(allowance, dirty)
       and allowance < old allowance
   }
 
-  claim work() == old allowance - allowance
+  claim work_done() == old allowance - allowance
   claim 0 <= old allowance - allowance <= copying_cost(dirty) + limit
   claim if is_ready {
     allowance == old allowance or allowance > -(copying_cost(dirty) + period)
@@ -144,17 +110,17 @@ pub fn Confirmer.resume(
   if @progress.steps == 0 {
     if allowance <= 0 { return :out_of_allowance }
     @progress = Progress {
-      first_dirty_marks: dirty.items_of(@marks),
-      first_marks: proof_only(@marks),
+      first_dirty_marks: dirty.items_of(spare.marks),
+      first_marks: proof_only(spare.marks),
     }
 
-    copy_dirty(dirty, start, edit @spare)
+    spare.go_to(start, dirty)
     allowance -= copying_cost(dirty)
   }
 
-  prove if is_ready { @is_replaying(program, start, period, dirty) }
+  prove if is_ready { @is_replaying(spare, program, start, period, dirty) }
   done = @progress.steps
-  steerer = @replay_more(program, start, period, dirty, min(limit, period - done))
+  steerer = @replay_more(edit spare, program, start, period, dirty, min(limit, period - done))
   allowance -= @progress.steps - done
   if steerer is some(mark) {
     if @in_part.take() is some(lap) { return :repeats(lap) }
@@ -163,13 +129,14 @@ pub fn Confirmer.resume(
   }
 
   if @progress.steps < period { return none }
-  @end_replay(program, start, period, dirty)
+  @end_replay(edit spare, program, start, period, dirty)
 }
 
 // Replays that many steps, unless it comes to one that's steered. Then it returns that value's
 // mark.
 fn Confirmer.replay_more(
   edit self,
+  edit spare: Spare,
   program: [Instruction],
   start: State,
   period: Int,
@@ -177,26 +144,25 @@ fn Confirmer.replay_more(
   steps: Int,
 ) -> Mark? {
   require 1 <= steps <= period, 0 <= @progress.steps <= period - steps
-  spec is_ready = (old self).is_replaying(program, start, period, dirty)
+  spec is_ready = (old self).is_replaying(old spare, program, start, period, dirty)
   spec done = (old @progress).steps
   claim never panics except [lap_differs]
   claim if is_ready { lap_differs never called }
-  claim if is_ready and result is none { @is_replaying(program, start, period, dirty) }
-  claim if is_ready { @is_confined_to(start, dirty) }
+  claim if is_ready and result is none { @is_replaying(spare, program, start, period, dirty) }
+  claim if is_ready { spare.is_confined_to(start, dirty) }
   claim if is_ready and @in_part is none and result is some(mark) {
     mark.varies() and refutes(program, start, period, mark)
   }
 
-  claim @is_busy == old @is_busy
-    and @progress.first_dirty_marks == (old @progress).first_dirty_marks
+  claim @progress.first_dirty_marks == (old @progress).first_dirty_marks
   claim @in_part == old @in_part
-  claim work() == @progress.steps - done
+  claim work_done() == @progress.steps - done
   claim done <= @progress.steps <= done + steps
   claim if result is none { @progress.steps == done + steps }
 
   spec first = @progress.first_marks
   proof if is_ready { replay.replays_add_up(program, start, first, done, steps) }
-  outcome = replay_steps(program, edit @spare, steps, edit @marks)
+  outcome = replay_steps(program, edit spare.state, steps, edit spare.marks)
   taken = if outcome is :steered(_, before) { before } else { steps }
   @progress.steps += taken
   proof if is_ready {
@@ -224,33 +190,35 @@ fn Confirmer.replay_more(
 // Returns none if the lap has to be replayed again.
 fn Confirmer.end_replay(
   edit self,
+  edit spare: Spare,
   program: [Instruction],
   start: State,
   period: Int,
   dirty: IndexSet,
 ) -> Finding? {
   require @progress.steps == period >= 1
-  require @progress.first_dirty_marks.size == dirty.members.size, @marks.size == dirty.flags.size
-  spec is_ready = (old self).is_replaying(program, start, period, dirty)
-    and (old self).is_confined_to(start, dirty)
-  claim @is_busy == old @is_busy and @progress.steps == 0
-  claim if is_ready { @is_confined_to(start, dirty) }
+  require @progress.first_dirty_marks.size == dirty.members.size,
+    spare.marks.size == dirty.flags.size
+  spec is_ready = (old self).is_replaying(old spare, program, start, period, dirty)
+    and (old spare).is_confined_to(start, dirty)
+  claim @progress.steps == 0
+  claim if is_ready { spare.is_confined_to(start, dirty) }
   claim if is_ready and result is some(finding) {
     finding.is_true_of(program, start, start.after(program, period), period)
   }
 
   claim if is_ready and result is none {
-    can_begin_replay(program, start, period, dirty, @marks, @in_part)
+    can_begin_replay(program, start, period, dirty, spare.marks, @in_part)
   }
 
   spec before = @progress.first_marks
   done = replace(edit @progress, Progress {})
   is_whole = @in_part is none and not done.seen.uses_kept_bits
-  if has_spread(dirty, done.first_dirty_marks, @marks, is_whole) {
+  if has_spread(dirty, done.first_dirty_marks, spare.marks, is_whole) {
     // A cell can depend on a counter and happen not to have changed yet, as its high bits do.
-    widen(dirty, done.first_dirty_marks, edit @marks)
+    widen(dirty, done.first_dirty_marks, edit spare.marks)
     proof if is_ready and @in_part is none {
-      replay.widened_origins_suit_twins(program, start, before, @marks, period)
+      replay.widened_origins_suit_twins(program, start, before, spare.marks, period)
     }
 
     return none
@@ -267,14 +235,14 @@ fn Confirmer.end_replay(
   }
 
   // This leaves out a cell that only held something stale when the lap began.
-  set_aside = cells_in(dirty, @marks, is_whole)
-    .map(cell => SetAsideCell { cell, kept: kept_by(@marks[cell], is_whole) })
+  set_aside = cells_in(dirty, spare.marks, is_whole)
+    .map(cell => SetAsideCell { cell, kept: kept_by(spare.marks[cell], is_whole) })
   lap = Lap { period, set_aside, reads_input: done.seen.reads_input }
   proof if is_ready {
     if is_whole {
       replay.untouched_lap_is_true(program, start, before, lap)
     } else {
-      prove covers(before, @marks)
+      prove covers(before, spare.marks)
       replay.closed_lap_is_true(program, start, before, lap)
     }
   }
@@ -282,8 +250,8 @@ fn Confirmer.end_replay(
   if lap.set_aside.all(listed => listed.kept == 0) { return :repeats(lap) }
 
   // The bits that were used may not be these cells' own, as when a shift has brought in zeros.
-  widen(dirty, done.first_dirty_marks, edit @marks)
-  keep_nothing(lap.set_aside, edit @marks)
+  widen(dirty, done.first_dirty_marks, edit spare.marks)
+  keep_nothing(lap.set_aside, edit spare.marks)
   @in_part = lap
   none
 }
@@ -415,43 +383,21 @@ pub spec fn Finding.is_true_of(
   }
 }
 
-spec fn is_blank(marks: [Mark]) -> Bool {
-  every mark in marks { mark == steady }
-}
-
-// The plain steps that a call has taken, and the copying that it has done.
-pub spec fn work() -> Int { State.step.calls.size + copying_work() }
-
-// Outside the dirty cells, the spare machine is like `start`, and every mark is steady.
-pub spec fn Confirmer.is_confined_to(self, start: State, dirty: IndexSet) -> Bool {
-  is_confined(dirty, start, @spare, @marks)
-}
-
-// It's like the earlier one, but for that cell of its spare machine.
-pub spec fn Confirmer.is_after_write(self, before: Confirmer, cell: Int, value: u32) -> Bool {
-  0 <= cell < before.spare.cells.size
-    and identical(self, Confirmer { ..before, spare: before.spare.with_cell(cell, value) })
-}
-
-pub spec fn Confirmer.is_clear(self) -> Bool {
-  is_blank(@marks) and @progress.steps == 0 and @in_part is none
-}
-
 // It's working on that lap, and is either between replays or partway through one.
 pub spec fn Confirmer.is_confirming(
   self,
+  spare: Spare,
   program: [Instruction],
   start: State,
   period: Int,
   dirty: IndexSet,
 ) -> Bool {
-  @is_busy
-    and @is_confined_to(start, dirty)
+  spare.is_confined_to(start, dirty)
     and 0 <= @progress.steps < period
     and if @progress.steps == 0 {
-      can_begin_replay(program, start, period, dirty, @marks, @in_part)
+      can_begin_replay(program, start, period, dirty, spare.marks, @in_part)
     } else {
-      @is_replaying(program, start, period, dirty)
+      @is_replaying(spare, program, start, period, dirty)
     }
 }
 

@@ -15,8 +15,8 @@ part proofs/search
 
 import ./bits { Bits }
 import ./checkpoint { Checkpoint, copying_cost }
-import ./confirm { Confirmer, Survey }
-import ./control { has_period }
+import ./confirm { Confirmer, Finding }
+import ./control { has_period, repeats_after }
 import ./costs {
   allowance_price, copies_per_move, max_allowance, max_overdraft, overdraft_price, registers_price,
   too_many_steps, word_price,
@@ -25,6 +25,8 @@ import ./interpreter
 import ./lap { Lap }
 import ./machine { Instruction, State, register_count }
 import ./replay { lap_differs }
+import ./spare { Spare, is_blank, work_done }
+import ./survey { Survey, is_surveying }
 import ./twins { controls_twins }
 import ./windows { Cause, Windows }
 
@@ -34,9 +36,14 @@ const laps_before_survey = 2
 // It gets this many times the work of those replays, so each survey reaches further than the last.
 const survey_growth = 2
 
+// The job only takes steps while the search is running. A match makes it replay the lap, and a
+// refutation may then lead to a survey.
+type Phase = running | replaying(Confirmer) | surveying(Survey)
+
 pub type Search {
   pub checkpoint: Checkpoint,
-  confirmer: Confirmer,
+  spare: Spare,
+  phase: Phase = :running,
   windows: Windows = Windows.new(),
   // The steps since the checkpoint, and why it will next move.
   elapsed: Int = 0,
@@ -47,11 +54,10 @@ pub type Search {
   allowance: Int = 0,
   // The work of the replays since the checkpoint, or since its last survey.
   replayed: Int = 0,
-  survey: Survey? = none,
 }
 
 pub fn Search.new(state: State) -> Search {
-  Search { checkpoint: Checkpoint.new(state), confirmer: Confirmer.new(state) }
+  Search { checkpoint: Checkpoint.new(state), spare: Spare.new(state) }
 }
 
 // Goes back to the shortest window. That one has no checkpoint, and its step pays for the first.
@@ -70,21 +76,26 @@ fn Search.begin_stretch(edit self) {
 }
 
 fn Search.drop_checkpoint(edit self) {
-  if @is_examining() { @confirmer.clear(@checkpoint.dirty) }
-  @survey = none
+  if @is_examining() { @stop_examining() }
   @checkpoint.lift()
+}
+
+fn Search.stop_examining(edit self) {
+  @spare.clear_marks(@checkpoint.dirty)
+  @phase = :running
 }
 
 // Returns how many steps the job may take before it has to call this again.
 pub fn Search.prepare(edit self, state: State) -> Int {
   require Int(@cause != :end_of_stretch) <= @elapsed <= @windows.stretch,
-    state.cells.size == @checkpoint.saved.cells.size == @confirmer.spare.cells.size
+    state.cells.size == @checkpoint.saved.cells.size == @spare.state.cells.size
   claim never panics except [too_many_steps]
-  claim confirm.work() == (old self).preparing_cost()
+  claim work_done() == (old self).preparing_cost()
   claim result >= 1
 
   if @is_checkpoint_due() {
-    @confirmer.catch_up(state, @checkpoint.dirty)
+    // The spare machine has to catch up before the dirty cells are forgotten.
+    @spare.go_to(state, @checkpoint.dirty)
     @checkpoint.place(state)
 
     // A window's allowance is paid for by the steps of the one before.
@@ -116,7 +127,7 @@ pub fn Search.note_input(edit self, was_last: Bool) {
 // The caller has changed a word of the job's memory.
 pub fn Search.note_write(edit self, address: u32, before: u32, after: u32) {
   require register_count + address < @checkpoint.saved.cells.size
-  require @checkpoint.saved.cells.size == @confirmer.spare.cells.size
+  require @checkpoint.saved.cells.size == @spare.state.cells.size
   spec cell = register_count + address
   claim every program: List<Instruction>, state: State {
     if (old self).follows(program, state)
@@ -145,7 +156,7 @@ pub fn Search.note_write(edit self, address: u32, before: u32, after: u32) {
   }
 
   @checkpoint.note_write(address, before, after)
-  @confirmer.note_write(register_count + address, after)
+  @spare.note_write(register_count + address, after)
 }
 
 // The job mustn't take another step until `examine` has finished with the match.
@@ -161,13 +172,13 @@ pub fn Search.note_match(edit self, state: State) {
   }
 
   if @allowance > 0 { @matched_at = @elapsed }
-  @confirmer.begin(@checkpoint.saved, state, @checkpoint.dirty)
+  @phase = :replaying(Confirmer.begin(edit @spare, @checkpoint.saved, state, @checkpoint.dirty))
 }
 
-pub fn Search.is_examining(self) -> Bool { @confirmer.is_busy }
+pub fn Search.is_examining(self) -> Bool { @phase is not :running }
 
-// Looks further into a match, by replaying up to `limit` steps. Returns the work that it did, and
-// the lap if it has found that it really does repeat.
+// Looks further into a match, by up to `limit` steps of its replay or its survey. Returns the work
+// that it did, and the lap if it has found that it really does repeat.
 pub fn Search.examine(edit self, program: [Instruction], state: State, limit: Int) -> (Int, Lap?) {
   require @is_examining(), limit >= 1
   spec is_ready = (old self).follows(program, state) and (old self).has_ruled_out(program, 1)
@@ -183,14 +194,44 @@ pub fn Search.examine(edit self, program: [Instruction], state: State, limit: In
   }
 
   claim if is_ready { result.0 + @credit() <= (old self).credit() }
-  claim confirm.work() == result.0
+  claim work_done() == result.0
   claim 0 <= result.0 <= limit + 2 * copying_cost((old @checkpoint).dirty)
   claim if is_ready { result.0 >= 1 or not @is_examining() }
 
-  if @survey is not none { return (@survey_more(program, state, limit), none) }
+  if @phase is :surveying(_) { return (@survey_more(program, state, limit), none) }
 
+  (work, finding) = @replay_more(program, state, limit)
+  match finding {
+    none => (work, none)
+    some(:repeats(lap)) => {
+      proof if is_ready { (old self).first_repeat_is_period(program, state) }
+
+      // A waiting job runs on when it's fed, and a later match would be a multiple of the period.
+      @drop_checkpoint()
+      (work, lap)
+    }
+    some(:steered_by(cell, bits)) => (work + @note_refutation(cell, bits, state), none)
+    some(:out_of_allowance) => {
+      // Skipping only this match could make a later one report a multiple of the period.
+      @drop_checkpoint()
+      (work, none)
+    }
+  }
+}
+
+// Replays up to `limit` steps, and returns the work that it did and any finding.
+fn Search.replay_more(
+  edit self,
+  program: [Instruction],
+  state: State,
+  limit: Int,
+) -> (Int, Finding?) {
+  require @phase is :replaying(_)
+
+  :replaying(confirmer) = edit @phase else never
   allowed = @allowance
-  outcome = @confirmer.resume(
+  finding = confirmer.resume(
+    edit @spare,
     program,
     @checkpoint.saved,
     state,
@@ -201,35 +242,15 @@ pub fn Search.examine(edit self, program: [Instruction], state: State, limit: In
   )
   work = allowed - @allowance
   @replayed += work
-  finding = outcome else return (work, none)
-  if finding is :steered_by(cell, bits) and @is_survey_due(cell) {
-    @checkpoint.watch(cell, bits, state)
-    return (work + @begin_survey(state, bits), none)
-  }
+  (work, finding)
+}
 
-  @confirmer.clear(@checkpoint.dirty)
-  match finding {
-    :repeats(lap) => {
-      proof if is_ready {
-        prove has_period(program, @checkpoint.saved, @elapsed)
-        control.period_carries_over(program, @checkpoint.saved, state, @elapsed)
-        prove every cell: Int {
-          @checkpoint.counts_as_used(cell) == state.ever_uses(program, cell)
-        } by {
-          twins.laps_use_alike(program, @checkpoint.saved, @elapsed, cell)
-        }
-      }
-
-      // A waiting job runs on when it's fed, and a later match would be a multiple of the period.
-      @checkpoint.lift()
-      return (work, lap)
-    }
-    :steered_by(cell, bits) => @checkpoint.watch(cell, bits, state)
-    // Skipping only this match could make a later one report a multiple of the period.
-    :out_of_allowance => @checkpoint.lift()
-  }
-
-  (work, none)
+// Watches the bits that refuted the match, and returns the work of beginning any survey.
+fn Search.note_refutation(edit self, cell: Size, bits: Bits, state: State) -> Int {
+  @checkpoint.watch(cell, bits, state)
+  if @is_survey_due(cell) { return @begin_survey(state, bits) }
+  @stop_examining()
+  0
 }
 
 // A few refutations cost less than a survey would, and only memory has room for many.
@@ -249,26 +270,20 @@ fn Search.begin_survey(edit self, state: State, bits: Bits) -> Int {
     @allowance
   }
 
-  @survey = @confirmer.begin_survey(@checkpoint.saved, state, @checkpoint.dirty, bits, length)
+  survey = Survey.begin(edit @spare, @checkpoint.saved, state, @checkpoint.dirty, bits, length)
+  @phase = :surveying(survey)
   @replayed = 0
   work
 }
 
 // Takes up to `limit` of the survey's steps, and returns how many.
 fn Search.survey_more(edit self, program: [Instruction], state: State, limit: Int) -> Int {
-  require @survey is not none
+  require @phase is :surveying(_)
 
-  var survey = @survey.take() else never
-  steps = @confirmer.survey_more(
-    edit survey,
-    program,
-    edit @checkpoint,
-    state,
-    proof_only(@elapsed),
-    limit,
-  )
+  :surveying(survey) = edit @phase else never
+  steps = survey.resume(edit @spare, program, edit @checkpoint, state, proof_only(@elapsed), limit)
   @allowance -= steps
-  if survey.is_over() { @confirmer.clear(@checkpoint.dirty) } else { @survey = survey }
+  if survey.is_over() { @stop_examining() }
   steps
 }
 
@@ -280,19 +295,16 @@ pub spec fn Search.follows(self, program: [Instruction], state: State) -> Bool {
   Int(@cause != :end_of_stretch) <= @elapsed <= @windows.stretch
     and 0 <= @replayed <= max_allowance + max_overdraft
     and @replayed + @allowance <= max_allowance
-    and @confirmer.is_confined_to(saved, @checkpoint.dirty)
-    and (if @is_examining() {
-      @checkpoint.is_placed()
-        and if @survey is some(survey) {
-          @confirmer.is_surveying(survey.threshold, survey.steps, program, saved, @elapsed)
-            and survey.length - survey.steps <= @allowance
-            and not @checkpoint.is_back_at(state)
-        } else {
-          @confirmer.is_confirming(program, saved, @elapsed, @checkpoint.dirty)
-            and @confirmer.is_paid_from(@allowance, @checkpoint.dirty)
-        }
-    } else {
-      @confirmer.is_clear() and @survey is none
+    and @spare.is_confined_to(saved, @checkpoint.dirty)
+    and (match @phase {
+      :running => is_blank(@spare.marks)
+      :replaying(confirmer) => @checkpoint.is_placed()
+        and confirmer.is_confirming(@spare, program, saved, @elapsed, @checkpoint.dirty)
+        and confirmer.is_paid_from(@allowance, @checkpoint.dirty)
+      :surveying(survey) => @checkpoint.is_placed()
+        and is_surveying(@spare, survey.threshold, survey.steps, program, saved, @elapsed)
+        and survey.length - survey.steps <= @allowance
+        and not @checkpoint.is_back_at(state)
     })
     and @checkpoint.tracks(state.memory())
     and if @checkpoint.is_placed() {

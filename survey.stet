@@ -5,7 +5,18 @@
 // checkpoint, past the job if need be, and watches each cell whose mark gets to a branch or an
 // address. It decides nothing, and only spares the search some matches that would be refuted.
 
-part of confirm
+part proofs/survey
+
+import ./bits { Bits, all_bits, common_bits }
+import ./checkpoint { Checkpoint, copying_cost }
+import ./control { controls }
+import ./index_set { IndexSet }
+import ./lap { is_lap }
+import ./machine { Instruction, Register, State, no_input, register_count }
+import ./mark { Mark, steady }
+import ./replay { came_from, is_steady_step, lap_differs, next_marks, steering_mark, target_mark }
+import ./spare { Spare, work_done }
+import ./twins { controls_twins, is_twin }
 
 pub type Survey {
   // It asks which cells control the job with more than this many bits.
@@ -27,8 +38,8 @@ fn lowest_marked_bit(threshold: Bits, start: State, end: State, cell: u32) -> Bi
 
 // Turns from the lap between `start` and `end`, which that many bits of some cell have refuted, to
 // a survey of up to `length` steps. A table's other entries are likely to be tested alike.
-pub fn Confirmer.begin_survey(
-  edit self,
+pub fn Survey.begin(
+  edit spare: Spare,
   start: State,
   end: State,
   dirty: IndexSet,
@@ -36,18 +47,19 @@ pub fn Confirmer.begin_survey(
   length: Int,
 ) -> Survey {
   require bits >= 1, length >= 1, dirty.members.size >= register_count
-  require start.cells.size == end.cells.size == dirty.flags.size == @spare.cells.size
-  claim result.steps == 0 and result.length == length and @is_busy == old @is_busy
-  claim work() == copying_cost(dirty)
+  require start.cells.size == end.cells.size == dirty.flags.size == spare.state.cells.size
+  claim result.steps == 0 and result.length == length
+  claim work_done() == copying_cost(dirty)
   claim every program: List<Instruction>, period: Int {
-    if (old self).is_confined_to(start, dirty) and is_lap(program, start, end, period, dirty) {
-      @is_confined_to(start, dirty) and @is_surveying(result.threshold, 0, program, start, period)
+    if (old spare).is_confined_to(start, dirty) and is_lap(program, start, end, period, dirty) {
+      spare.is_confined_to(start, dirty)
+        and is_surveying(spare, result.threshold, 0, program, start, period)
     }
   }
 
   survey = Survey { threshold: bits - 1, length }
-  copy_dirty(dirty, start, edit @spare)
-  mark_all(survey.threshold, dirty, start, end, edit @marks)
+  spare.go_to(start, dirty)
+  mark_all(survey.threshold, dirty, start, end, edit spare.marks)
   survey
 }
 
@@ -65,34 +77,34 @@ fn mark_all(threshold: Bits, dirty: IndexSet, start: State, end: State, edit mar
 }
 
 // Takes up to `limit` more of the survey's steps, and returns how many. The job is at `end`.
-pub fn Confirmer.survey_more(
+pub fn Survey.resume(
   edit self,
-  edit survey: Survey,
+  edit spare: Spare,
   program: [Instruction],
   edit checkpoint: Checkpoint,
   end: State,
   period: ProofOnly<Int>,
   limit: Int,
 ) -> Int {
-  require limit >= 1, @spare.cells.size == end.cells.size == checkpoint.saved.cells.size
-  spec is_ready = (old self).can_survey(old survey, program, old checkpoint, end, period)
+  require limit >= 1, spare.state.cells.size == end.cells.size == checkpoint.saved.cells.size
+  spec is_ready = (old self).can_go_on(old spare, program, old checkpoint, end, period)
   claim never panics except [lap_differs]
   claim if is_ready { lap_differs never called }
-  claim if is_ready { @can_survey(survey, program, checkpoint, end, period) }
-  claim checkpoint.only_watches_more(old checkpoint) and @is_busy == old @is_busy
-  claim work() == result == survey.steps - old survey.steps and survey.length <= old survey.length
-  claim 0 <= result <= limit and (result >= 1 or survey.is_over())
+  claim if is_ready { @can_go_on(spare, program, checkpoint, end, period) }
+  claim checkpoint.only_watches_more(old checkpoint)
+  claim work_done() == result == @steps - old @steps and @length <= old @length
+  claim 0 <= result <= limit and (result >= 1 or @is_over())
 
   var taken = 0
-  while taken < limit and not survey.is_over() {
-    invariant if is_ready { @can_survey(survey, program, checkpoint, end, period) }
+  while taken < limit and not @is_over() {
+    invariant if is_ready { @can_go_on(spare, program, checkpoint, end, period) }
     decreases limit - taken
 
-    if @survey_step(survey, program, edit checkpoint, end, period) {
-      survey.steps += 1
+    if @take_step(edit spare, program, edit checkpoint, end, period) {
+      @steps += 1
       taken += 1
     } else {
-      survey.length = survey.steps
+      @length = @steps
       break
     }
   }
@@ -101,50 +113,53 @@ pub fn Confirmer.survey_more(
 }
 
 // Returns false if the survey can't take another step.
-inline fn Confirmer.survey_step(
-  edit self,
-  survey: Survey,
+inline fn Survey.take_step(
+  self,
+  edit spare: Spare,
   program: [Instruction],
   edit checkpoint: Checkpoint,
   end: State,
   period: ProofOnly<Int>,
 ) -> Bool {
-  require @spare.cells.size == end.cells.size == checkpoint.saved.cells.size
+  require spare.state.cells.size == end.cells.size == checkpoint.saved.cells.size
   spec start = (old checkpoint).saved
-  spec is_ready = (old self).can_survey(survey, program, old checkpoint, end, period)
+  spec is_ready = @can_go_on(old spare, program, old checkpoint, end, period)
   claim never panics except [lap_differs]
   claim if is_ready { lap_differs never called }
   claim if is_ready {
     watches_rightly(checkpoint, program, end, period)
-      and @is_confined_to(start, checkpoint.dirty)
-      and @is_surveying(survey.threshold, survey.steps + Int(result), program, start, period)
+      and spare.is_confined_to(start, checkpoint.dirty)
+      and is_surveying(spare, @threshold, @steps + Int(result), program, start, period)
   }
 
-  claim checkpoint.only_watches_more(old checkpoint) and @is_busy == old @is_busy
-  claim work() == Int(result) and @spare.cells.size == end.cells.size
+  claim checkpoint.only_watches_more(old checkpoint)
+  claim work_done() == Int(result) and spare.state.cells.size == end.cells.size
 
-  if @spare.stop(program) is not none { return false }
-  instruction = program[@spare.pc]
-  spec before = @marks
+  if spare.state.stop(program) is not none { return false }
+  instruction = program[spare.state.pc]
+  spec before = spare.marks
   proof if is_ready {
-    steering_origins_control(program, start, period, survey.threshold, survey.steps, @marks)
+    steering_origins_control(program, start, period, @threshold, @steps, spare.marks)
   }
 
-  learn(survey.threshold, instruction, edit @marks, edit checkpoint, end)
+  learn(@threshold, instruction, edit spare.marks, edit checkpoint, end)
   proof if is_ready {
-    forgetting_is_right(program, start, period, survey.threshold, survey.steps, before, @marks)
+    forgetting_is_right(program, start, period, @threshold, @steps, before, spare.marks)
   }
 
-  if not stays_within(checkpoint, @spare, instruction) { return false }
+  if not stays_within(checkpoint, spare.state, instruction) { return false }
 
-  spec next = next_marks(program, @spare, @marks)
+  spec next = next_marks(program, spare.state, spare.marks)
   proof if is_ready {
-    survey_stays_right(program, start, period, survey.threshold, survey.steps, @marks)
+    survey_stays_right(program, start, period, @threshold, @steps, spare.marks)
   }
 
-  if target_mark(@spare, instruction, @marks) is some((cell, mark)) { @marks[cell] = mark }
-  prove @marks == next
-  @spare.step(program, no_input)
+  if target_mark(spare.state, instruction, spare.marks) is some((cell, mark)) {
+    spare.marks[cell] = mark
+  }
+
+  prove spare.marks == next
+  spare.state.step(program, no_input)
   true
 }
 
@@ -235,15 +250,15 @@ inline fn stays_within(checkpoint: Checkpoint, state: State, instruction: Instru
 // The claims are written in terms of this definition, which is never compiled.
 
 // The spare machine has taken that many steps, in the lap's own words, and its marks are right.
-pub spec fn Confirmer.is_surveying(
-  self,
+pub spec fn is_surveying(
+  spare: Spare,
   threshold: Bits,
   steps: Int,
   program: [Instruction],
   start: State,
   period: Int,
 ) -> Bool {
-  @spare == start.after(program, steps)
+  spare.state == start.after(program, steps)
     and uses_no_more(program, start, period, steps)
-    and survey_is_right(program, start, period, threshold, steps, @marks)
+    and survey_is_right(program, start, period, threshold, steps, spare.marks)
 }

@@ -8,7 +8,6 @@ part proofs/witness
 import ./assembly
 import ./bits { Bits, same_low_bits }
 import ./checkpoint { copying_cost }
-import ./confirm
 import ./control { controls, has_period }
 import ./costs { budget_per_step, too_many_steps, work_per_step }
 import ./inbox { Inbox }
@@ -17,6 +16,7 @@ import ./lap { Lap, SetAsideCell, differs_only_in, is_increasing, never_reads, r
 import ./machine { Machine, State, Steps, forever_in_step, register_count }
 import ./replay { lap_differs }
 import ./search { Search }
+import ./spare { work_done }
 import ./twins
 
 pub type Instruction = machine.Instruction
@@ -108,11 +108,10 @@ pub type Job {
   // The search begins with no credit, earns it by the job's steps, and never does unpaid work.
   claim @search.credit() >= 0
   claim every pub method {
-    confirm.work() + @search.credit()
-      <= (old @search).credit() + work_per_step * (@steps - old @steps)
+    work_done() + @search.credit() <= (old @search).credit() + work_per_step * (@steps - old @steps)
   }
   // Only `watch` runs, replays or copies the machine.
-  claim every pub method except [watch] { confirm.work() == 0 and @steps == old @steps }
+  claim every pub method except [watch] { work_done() == 0 and @steps == old @steps }
 
 // The machine starts at the first instruction, with zero in every register and a copy of `memory`.
 pub fn Job.new(program: [Instruction], memory: [u32]) -> Job {
@@ -246,7 +245,7 @@ fn Job.spend_budget(edit self, max_steps: Int) {
   claim lap_differs never called
   claim (old self).machine().runs_to(@machine(), @steps - old @steps)
   claim old @steps <= @steps <= old @steps + max_steps
-  claim confirm.work() + @credit() <= (old self).credit() + work_per_step * (@steps - old @steps)
+  claim work_done() + @credit() <= (old self).credit() + work_per_step * (@steps - old @steps)
   claim @work_since(old self) <= budget_per_step * max_steps + 2 * (one_copy + @steps - old @steps)
   claim if (old self).is_decided() { identical(self, old self) }
   claim if not @is_decided() {
@@ -264,8 +263,7 @@ fn Job.spend_budget(edit self, max_steps: Int) {
     // The passes so far add up to one run of the plain machine.
     invariant (old self).machine().runs_to(@machine(), @steps - old @steps)
     invariant @steps == old @steps + max_steps - steps_left and 0 <= steps_left <= max_steps
-    invariant confirm.work() + @credit()
-      <= (old self).credit() + work_per_step * (@steps - old @steps)
+    invariant work_done() + @credit() <= (old self).credit() + work_per_step * (@steps - old @steps)
     invariant spent == @work_since(old self)
     invariant 0 <= spent <= budget_per_step * max_steps + 2 * (one_copy + @steps - old @steps)
     invariant spent + @credit() <= (old self).credit() + budget_per_step * (@steps - old @steps)
@@ -296,7 +294,7 @@ inline fn Job.advance(edit self, limit: Int) -> (Int, Int) {
   claim (old self).machine().runs_to(@machine(), result.0)
   claim @steps == old @steps + result.0 and @state.cells.size == (old @state).cells.size
   claim result.1 + @credit() <= (old self).credit() + budget_per_step * result.0
-  claim confirm.work() + @credit() <= (old self).credit() + work_per_step * result.0
+  claim work_done() + @credit() <= (old self).credit() + work_per_step * result.0
   claim result.1 == @work_since(old self)
   claim result.1 <= limit + 2 * copying_cost((old @search).checkpoint.dirty)
   claim @search.checkpoint.words_stored() <= (old @search).checkpoint.words_stored() + result.0
@@ -328,7 +326,7 @@ inline fn Job.run(edit self, max_steps: Int) -> Int {
   claim (old self).machine().runs_to(@machine(), result)
   claim @steps == old @steps and @state.cells.size == (old @state).cells.size
   claim (old @search).preparing_cost() + @credit() <= (old self).credit() + work_per_step * result
-  claim confirm.work() + @credit() <= (old self).credit() + work_per_step * result
+  claim work_done() + @credit() <= (old self).credit() + work_per_step * result
   claim @work_since(old self) == (old @search).preparing_cost()
   claim @search.checkpoint.words_stored() <= (old @search).checkpoint.words_stored() + result
 
@@ -400,7 +398,7 @@ internal spec fn Job.credit(self) -> Int { @search.credit() }
 // The steps that a call has taken or replayed, and the copying that it has done. A step that uses
 // up a byte is a plain one, so `confirm.work` has it already.
 spec fn Job.work_since(self, before: Job) -> Int {
-  confirm.work() + (@steps - before.steps) - (before.inbox.items().size - @inbox.items().size)
+  work_done() + (@steps - before.steps) - (before.inbox.items().size - @inbox.items().size)
 }
 
 // The verdict of endless or waiting that has been given, unless input may since have released it.

@@ -30,6 +30,7 @@ spec fn can_begin_replay(
 // The spare machine and its marks are as they'd be if the replay had never paused.
 spec fn Confirmer.is_replaying(
   self,
+  spare: Spare,
   program: [Instruction],
   start: State,
   period: Int,
@@ -40,8 +41,8 @@ spec fn Confirmer.is_replaying(
     and @progress.first_dirty_marks.size == dirty.members.size
     and (every at, cell in dirty.members { first.get(cell) == @progress.first_dirty_marks[at] })
     and is_unsteered(program, start, first, @progress.steps)
-    and @spare == start.after(program, @progress.steps)
-    and @marks == marks_after(program, start, first, @progress.steps)
+    and spare.state == start.after(program, @progress.steps)
+    and spare.marks == marks_after(program, start, first, @progress.steps)
     and @progress.seen.is_true_of(program, start, first, @progress.steps)
 }
 
@@ -73,7 +74,8 @@ proof fn beginning_survives(
 
 pub proof fn Confirmer.survives(
   self,
-  before: Confirmer,
+  before: Spare,
+  spare: Spare,
   program: [Instruction],
   start: State,
   period: Int,
@@ -82,13 +84,13 @@ pub proof fn Confirmer.survives(
   value: u32,
 ) {
   require register_count <= cell < start.cells.size, not start.uses_within(program, period, cell)
-  require before.is_confirming(program, start, period, dirty)
-  require @is_after_write(before, cell, value)
+  require @is_confirming(before, program, start, period, dirty)
+  require spare.is_after_write(before, cell, value)
 
   spec changed = start.with_cell(cell, value)
-  claim @is_confirming(program, changed, period, dirty)
+  claim @is_confirming(spare, program, changed, period, dirty)
 
-  first = if @progress.steps == 0 { @marks } else { @progress.first_marks }
+  first = if @progress.steps == 0 { spare.marks } else { @progress.first_marks }
   beginning_survives(program, start, period, dirty, first, @in_part, cell, value)
   if @progress.steps > 0 {
     twins.steps_survive(program, start, cell, value, period)

@@ -66,8 +66,8 @@ proof fn Search.follows_write(
 
   require before.follows(program, state), before.has_ruled_out(program, Int(before.is_examining()))
   require register_count <= cell < saved.cells.size, not before.checkpoint.counts_as_used(cell)
-  require identical(self, Search { ..before, checkpoint: @checkpoint, confirmer: @confirmer })
-  require @confirmer.is_after_write(before.confirmer, cell, value)
+  require identical(self, Search { ..before, checkpoint: @checkpoint, spare: @spare })
+  require @spare.is_after_write(before.spare, cell, value)
   require @checkpoint.is_after_write(before.checkpoint, cell, value), @checkpoint.is_placed()
   require @checkpoint.tracks(state.with_cell(cell, value).memory())
 
@@ -75,9 +75,28 @@ proof fn Search.follows_write(
   claim @has_ruled_out(program, Int(@is_examining()))
 
   twins.steps_survive(program, saved, cell, value, @elapsed)
-  if @survey is some(survey) {
-    @confirmer.survey_survives(before.confirmer, survey, program, saved, @elapsed, cell, value)
-  } else if @is_examining() {
-    @confirmer.survives(before.confirmer, program, saved, @elapsed, @checkpoint.dirty, cell, value)
+  match @phase {
+    :running => {}
+    :replaying(confirmer) => confirmer.survives(
+      before.spare, @spare, program, saved, @elapsed, @checkpoint.dirty, cell, value,
+    )
+    :surveying(survey) =>
+      survey.survives(before.spare, @spare, program, saved, @elapsed, cell, value)
+  }
+}
+
+// The match that's being examined has been confirmed, and no earlier one was missed.
+proof fn Search.first_repeat_is_period(self, program: [Instruction], state: State) {
+  require @follows(program, state), @has_ruled_out(program, 1), @is_examining()
+  require @elapsed >= 1, repeats_after(program, @checkpoint.saved, @elapsed)
+  claim has_period(program, state, @elapsed) and @knows_uses(program, state)
+
+  prove has_period(program, @checkpoint.saved, @elapsed)
+
+  control.period_carries_over(program, @checkpoint.saved, state, @elapsed)
+  prove every cell: Int {
+    @checkpoint.counts_as_used(cell) == state.ever_uses(program, cell)
+  } by {
+    twins.laps_use_alike(program, @checkpoint.saved, @elapsed, cell)
   }
 }

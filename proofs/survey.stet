@@ -1,6 +1,6 @@
 // Why the bits that a survey watches really do control the job.
 
-part of confirm
+part of survey
 
 // The job has run from the checkpoint to `end`, and each watched bit controls it.
 spec fn watches_rightly(
@@ -20,17 +20,17 @@ spec fn watches_rightly(
     }
 }
 
-spec fn Confirmer.can_survey(
+spec fn Survey.can_go_on(
   self,
-  survey: Survey,
+  spare: Spare,
   program: [Instruction],
   checkpoint: Checkpoint,
   end: State,
   period: Int,
 ) -> Bool {
   watches_rightly(checkpoint, program, end, period)
-    and @is_confined_to(checkpoint.saved, checkpoint.dirty)
-    and @is_surveying(survey.threshold, survey.steps, program, checkpoint.saved, period)
+    and spare.is_confined_to(checkpoint.saved, checkpoint.dirty)
+    and is_surveying(spare, @threshold, @steps, program, checkpoint.saved, period)
 }
 
 spec fn uses_no_more(program: [Instruction], start: State, period: Int, steps: Int) -> Bool {
@@ -247,10 +247,10 @@ proof fn step_is_traced(
 }
 
 // A survey is still right after a write to a word that its lap doesn't use.
-pub proof fn Confirmer.survey_survives(
+pub proof fn Survey.survives(
   self,
-  before: Confirmer,
-  survey: Survey,
+  before: Spare,
+  spare: Spare,
   program: [Instruction],
   start: State,
   period: Int,
@@ -258,19 +258,19 @@ pub proof fn Confirmer.survey_survives(
   value: u32,
 ) {
   require register_count <= cell < start.cells.size, not start.uses_within(program, period, cell)
-  require before.is_surveying(survey.threshold, survey.steps, program, start, period)
-  require @is_after_write(before, cell, value), period >= 0
+  require is_surveying(before, @threshold, @steps, program, start, period)
+  require spare.is_after_write(before, cell, value), period >= 0
 
   spec changed = start.with_cell(cell, value)
-  claim @is_surveying(survey.threshold, survey.steps, program, changed, period)
+  claim is_surveying(spare, @threshold, @steps, program, changed, period)
 
   twins.steps_survive(program, start, cell, value, period)
-  twins.steps_survive(program, start, cell, value, survey.steps)
+  twins.steps_survive(program, start, cell, value, @steps)
   twins.twins_run_alike(program, start, changed, period, period)
   prove every origin: u32 {
     if origin < start.cells.size {
-      lowest_marked_bit(survey.threshold, changed, changed.after(program, period), origin)
-        == lowest_marked_bit(survey.threshold, start, start.after(program, period), origin)
+      lowest_marked_bit(@threshold, changed, changed.after(program, period), origin)
+        == lowest_marked_bit(@threshold, start, start.after(program, period), origin)
     }
   }
 }
