@@ -22,7 +22,7 @@ import ./costs { max_period }
 import ./index_set { IndexSet }
 import ./lap { Lap, SetAsideCell, is_lap }
 import ./machine { Instruction, State, register_count }
-import ./mark { Mark, kept_by, lower, steady }
+import ./mark { Grain, Mark, lower, steady }
 import ./replay {
   Seen, agree, covers, has_changed, is_steady_outside, is_unsteered, lap_differs, marks_after,
   origins_suit_twins, refutes, replay_steps,
@@ -37,11 +37,14 @@ pub type Finding =
   | out_of_allowance
 
 // Works on one suspected lap, and keeps its place between calls.
-pub type Confirmer {
-  progress: Progress = Progress {},
-  // The lap, once it's known to repeat, while it's tried with its cells set aside whole.
-  in_part: Lap? = none,
-}
+pub type Confirmer { stage: Stage = :testing, progress: Progress = Progress {} }
+
+// Each stage may take several replays.
+type Stage =
+  // It's finding out whether the lap repeats.
+  | testing
+  // This lap does, with some cells set aside in part. A trial will show if they could be whole.
+  | trying_whole(Lap)
 
 // How far a replay has got. It has no steps if the next replay is still to begin.
 type Progress {
@@ -123,13 +126,17 @@ pub fn Confirmer.resume(
   steerer = @replay_more(edit spare, program, start, period, dirty, min(limit, period - done))
   allowance -= @progress.steps - done
   if steerer is some(mark) {
-    if @in_part.take() is some(lap) { return :repeats(lap) }
+    // A trial that fails only shows that the lap needs its kept bits.
+    if @stage is :trying_whole(_) { return :repeats(@end_trial()) }
     unchanged = common_bits(start.cells[mark.origin], end.cells[mark.origin])
     return :steered_by(mark.origin, unchanged + mark.span)
   }
 
   if @progress.steps < period { return none }
-  @end_replay(edit spare, program, start, period, dirty)
+  match @stage {
+    :testing => @end_test_replay(edit spare, program, start, period, dirty)
+    :trying_whole(_) => @end_trial_replay(edit spare, program, start, period, dirty)
+  }
 }
 
 // Replays that many steps, unless it comes to one that's steered. Then it returns that value's
@@ -150,12 +157,12 @@ fn Confirmer.replay_more(
   claim if is_ready { lap_differs never called }
   claim if is_ready and result is none { @is_replaying(spare, program, start, period, dirty) }
   claim if is_ready { spare.is_confined_to(start, dirty) }
-  claim if is_ready and @in_part is none and result is some(mark) {
+  claim if is_ready and @stage is :testing and result is some(mark) {
     mark.varies() and refutes(program, start, period, mark)
   }
 
   claim @progress.first_dirty_marks == (old @progress).first_dirty_marks
-  claim @in_part == old @in_part
+  claim @stage == old @stage
   claim work_done() == @progress.steps - done
   claim done <= @progress.steps <= done + steps
   claim if result is none { @progress.steps == done + steps }
@@ -173,7 +180,7 @@ fn Confirmer.replay_more(
 
   match outcome {
     :steered(mark, _) => {
-      proof if is_ready and @in_part is none {
+      proof if is_ready and @stage is :testing {
         replay.steering_origin_controls_twins(program, start, period, first, done + taken, mark)
       }
 
@@ -187,8 +194,8 @@ fn Confirmer.replay_more(
   }
 }
 
-// Returns none if the lap has to be replayed again.
-fn Confirmer.end_replay(
+// Nothing steered a replay that was testing the lap. Returns none if it has to be replayed again.
+fn Confirmer.end_test_replay(
   edit self,
   edit spare: Spare,
   program: [Instruction],
@@ -196,64 +203,89 @@ fn Confirmer.end_replay(
   period: Int,
   dirty: IndexSet,
 ) -> Finding? {
-  require @progress.steps == period >= 1
+  require @stage is :testing, @progress.steps == period >= 1
   require @progress.first_dirty_marks.size == dirty.members.size,
     spare.marks.size == dirty.flags.size
   spec is_ready = (old self).is_replaying(old spare, program, start, period, dirty)
     and (old spare).is_confined_to(start, dirty)
   claim @progress.steps == 0
-  claim if is_ready { spare.is_confined_to(start, dirty) }
-  claim if is_ready and result is some(finding) {
-    finding.is_true_of(program, start, start.after(program, period), period)
-  }
+  claim if is_ready { @may_report(result, spare, program, start, period, dirty) }
 
-  claim if is_ready and result is none {
-    can_begin_replay(program, start, period, dirty, spare.marks, @in_part)
-  }
-
-  spec before = @progress.first_marks
   done = replace(edit @progress, Progress {})
-  is_whole = @in_part is none and not done.seen.uses_kept_bits
-  if has_spread(dirty, done.first_dirty_marks, spare.marks, is_whole) {
-    // A cell can depend on a counter and happen not to have changed yet, as its high bits do.
-    widen(dirty, done.first_dirty_marks, edit spare.marks)
-    proof if is_ready and @in_part is none {
-      replay.widened_origins_suit_twins(program, start, before, spare.marks, period)
+  grain = if done.seen.uses_kept_bits { Grain.by_bit } else { :by_cell }
+  if widen_if_spread(dirty, done.first_dirty_marks, edit spare.marks, grain) {
+    proof if is_ready {
+      replay.widened_origins_suit_twins(program, start, done.first_marks, spare.marks, period)
     }
 
     return none
   }
 
-  if @in_part.take() is some(lap) {
-    whole = Lap {
-      ..lap,
-      set_aside: lap.set_aside.map(listed => SetAsideCell { ..listed, kept: 0 }),
-    }
-
-    proof if is_ready { replay.whole_lap_is_true(program, start, before, lap, whole) }
-    return :repeats(whole)
-  }
-
-  // This leaves out a cell that only held something stale when the lap began.
-  set_aside = cells_in(dirty, spare.marks, is_whole)
-    .map(cell => SetAsideCell { cell, kept: kept_by(spare.marks[cell], is_whole) })
+  set_aside = cells_to_set_aside(dirty, spare.marks, grain)
   lap = Lap { period, set_aside, reads_input: done.seen.reads_input }
   proof if is_ready {
-    if is_whole {
-      replay.untouched_lap_is_true(program, start, before, lap)
+    if grain == :by_cell {
+      replay.untouched_lap_is_true(program, start, done.first_marks, lap)
     } else {
-      prove covers(before, spare.marks)
-      replay.closed_lap_is_true(program, start, before, lap)
+      prove covers(done.first_marks, spare.marks)
+      replay.closed_lap_is_true(program, start, done.first_marks, lap)
     }
   }
 
-  if lap.set_aside.all(listed => listed.kept == 0) { return :repeats(lap) }
-
-  // The bits that were used may not be these cells' own, as when a shift has brought in zeros.
-  widen(dirty, done.first_dirty_marks, edit spare.marks)
-  keep_nothing(lap.set_aside, edit spare.marks)
-  @in_part = lap
+  if not lap.sets_any_aside_in_part() { return :repeats(lap) }
+  @begin_trial(lap, dirty, done.first_dirty_marks, edit spare.marks)
   none
+}
+
+// The kept bits that a lap uses may not be its cells' own, as when a shift has brought in zeros. So
+// it's replayed without them.
+fn Confirmer.begin_trial(
+  edit self,
+  take lap: Lap,
+  dirty: IndexSet,
+  first_dirty_marks: [Mark],
+  edit marks: List<Mark>,
+) {
+  widen(dirty, first_dirty_marks, edit marks)
+  keep_nothing(lap.set_aside, edit marks)
+  @stage = :trying_whole(lap)
+}
+
+// Nothing steered a replay of the trial. Returns none if the lap has to be replayed again.
+fn Confirmer.end_trial_replay(
+  edit self,
+  edit spare: Spare,
+  program: [Instruction],
+  start: State,
+  period: Int,
+  dirty: IndexSet,
+) -> Finding? {
+  require @stage is :trying_whole(_), @progress.steps == period >= 1
+  require @progress.first_dirty_marks.size == dirty.members.size,
+    spare.marks.size == dirty.flags.size
+  spec is_ready = (old self).is_replaying(old spare, program, start, period, dirty)
+    and (old spare).is_confined_to(start, dirty)
+  claim @progress.steps == 0
+  claim if is_ready { @may_report(result, spare, program, start, period, dirty) }
+
+  done = replace(edit @progress, Progress {})
+  if widen_if_spread(dirty, done.first_dirty_marks, edit spare.marks, :by_bit) { return none }
+
+  lap = @end_trial()
+  whole = lap.with_cells_whole()
+  proof if is_ready {
+    replay.whole_lap_is_true(program, start, done.first_marks, lap, whole)
+  }
+
+  :repeats(whole)
+}
+
+// Returns the lap as it was before the trial.
+fn Confirmer.end_trial(edit self) -> Lap {
+  require @stage is :trying_whole(_)
+
+  :trying_whole(lap) = replace(edit @stage, :testing) else never
+  lap
 }
 
 // Makes each cell that changed its own origin.
@@ -282,38 +314,53 @@ fn mark_changes(dirty: IndexSet, start: State, end: State, edit marks: List<Mark
   }
 }
 
-// Whether a replay left a cell keeping fewer bits. `first_marks` are those of the dirty cells.
-fn has_spread(dirty: IndexSet, first_marks: [Mark], marks: [Mark], is_whole: Bool) -> Bool {
-  require first_marks.size == dirty.members.size, marks.size == dirty.flags.size
+// A cell can depend on a counter and happen not to have changed yet, as its high bits do. If a
+// replay has found one, this sets it aside for the next, and returns true.
+fn widen_if_spread(
+  dirty: IndexSet,
+  first_dirty_marks: [Mark],
+  edit marks: List<Mark>,
+  grain: Grain,
+) -> Bool {
+  if not has_spread(dirty, first_dirty_marks, marks, grain) { return false }
+  widen(dirty, first_dirty_marks, edit marks)
+  true
+}
+
+// Whether a replay left a cell keeping fewer bits.
+fn has_spread(dirty: IndexSet, first_dirty_marks: [Mark], marks: [Mark], grain: Grain) -> Bool {
+  require first_dirty_marks.size == dirty.members.size, marks.size == dirty.flags.size
   claim result or every at, cell in dirty.members {
-    kept_by(first_marks[at], is_whole) <= kept_by(marks[cell], is_whole)
+    grain.bits_to_keep(first_dirty_marks[at]) <= grain.bits_to_keep(marks[cell])
   }
 
   for at, cell in dirty.members {
-    if kept_by(marks[cell], is_whole) < kept_by(first_marks[at], is_whole) { return true }
+    if grain.bits_to_keep(marks[cell]) < grain.bits_to_keep(first_dirty_marks[at]) { return true }
   }
 
   false
 }
 
 // Sets aside what was set aside before the replay, as well as what's been added.
-fn widen(dirty: IndexSet, first_marks: [Mark], edit marks: List<Mark>) {
-  require first_marks.size == dirty.members.size, marks.size == dirty.flags.size
+fn widen(dirty: IndexSet, first_dirty_marks: [Mark], edit marks: List<Mark>) {
+  require first_dirty_marks.size == dirty.members.size, marks.size == dirty.flags.size
   claim marks.size == old marks.size
   claim every cell, flag in dirty.flags { flag or marks[cell] == (old marks)[cell] }
-  claim every at, cell in dirty.members { marks[cell] == lower(first_marks[at], (old marks)[cell]) }
+  claim every at, cell in dirty.members {
+    marks[cell] == lower(first_dirty_marks[at], (old marks)[cell])
+  }
 
   for at, cell in dirty.members {
     invariant every other, member in dirty.members {
       marks[member]
         == if other < at {
-          lower(first_marks[other], (old marks)[member])
+          lower(first_dirty_marks[other], (old marks)[member])
         } else {
           (old marks)[member]
         }
     }
 
-    marks[cell] = lower(first_marks[at], marks[cell])
+    marks[cell] = lower(first_dirty_marks[at], marks[cell])
   }
 }
 
@@ -329,14 +376,21 @@ fn keep_nothing(set_aside: [SetAsideCell], edit marks: List<Mark>) {
   for listed in set_aside { marks[listed.cell] = Mark.keeping(0, listed.cell) }
 }
 
-fn cells_in(dirty: IndexSet, marks: [Mark], is_whole: Bool) -> List<u32> {
+// This goes by the marks at the end of the lap, and so leaves out a cell that only held something
+// stale when it began.
+fn cells_to_set_aside(dirty: IndexSet, marks: [Mark], grain: Grain) -> List<SetAsideCell> {
+  varying_cells(dirty, marks, grain)
+    .map(cell => SetAsideCell { cell, kept: grain.bits_to_keep(marks[cell]) })
+}
+
+fn varying_cells(dirty: IndexSet, marks: [Mark], grain: Grain) -> List<u32> {
   require marks.size == dirty.flags.size
   claim every cell in result {
-    cell < marks.size and kept_by(marks[cell], is_whole) < all_bits
+    cell < marks.size and grain.bits_to_keep(marks[cell]) < all_bits
   }
 
   claim every cell in dirty.members {
-    kept_by(marks[cell], is_whole) == all_bits or result.has(cell)
+    grain.bits_to_keep(marks[cell]) == all_bits or result.has(cell)
   }
 
   claim every j in 0..result.size {
@@ -347,7 +401,7 @@ fn cells_in(dirty: IndexSet, marks: [Mark], is_whole: Bool) -> List<u32> {
   for at, cell in dirty.members {
     invariant every found in cells {
       found < marks.size
-        and kept_by(marks[found], is_whole) < all_bits
+        and grain.bits_to_keep(marks[found]) < all_bits
         and every later in dirty.members[at..] { found != later }
     }
 
@@ -355,7 +409,7 @@ fn cells_in(dirty: IndexSet, marks: [Mark], is_whole: Bool) -> List<u32> {
       every i in 0..j { cells[i] != cells[j] }
     }
 
-    if kept_by(marks[cell], is_whole) < all_bits { cells.push(cell) }
+    if grain.bits_to_keep(marks[cell]) < all_bits { cells.push(cell) }
   }
 
   cells.sort()
@@ -395,7 +449,7 @@ pub spec fn Confirmer.is_confirming(
   spare.is_confined_to(start, dirty)
     and 0 <= @progress.steps < period
     and if @progress.steps == 0 {
-      can_begin_replay(program, start, period, dirty, spare.marks, @in_part)
+      can_begin_replay(program, start, period, dirty, spare.marks, @stage)
     } else {
       @is_replaying(spare, program, start, period, dirty)
     }

@@ -15,6 +15,12 @@ pub data SetAsideCell { cell: u32, kept: Bits } where kept < all_bits
 // Steps that the machine repeats for as long as it gets no input.
 pub data Lap { period: Int, set_aside: List<SetAsideCell>, reads_input: Bool }
 
+pub fn Lap.sets_any_aside_in_part(self) -> Bool { @set_aside.any(listed => listed.kept > 0) }
+
+pub fn Lap.with_cells_whole(self) -> Lap {
+  Lap { ..self, set_aside: @set_aside.map(listed => SetAsideCell { ..listed, kept: 0 }) }
+}
+
 // The claims are written in terms of these definitions, which are never compiled.
 
 // All that a confirmed lap says of a machine that gets no input.

@@ -99,7 +99,10 @@ fn Mark.moved_to(self, first: Int, end: Int = all_bits) -> Mark {
   Mark { rank: u8(first), origin: @origin, span: u8(min(@span, end - first)) }
 }
 
-// How many bits a cell with that mark keeps, if cells are or aren't set aside whole.
-pub fn kept_by(mark: Mark, is_whole: Bool) -> Bits {
-  if is_whole and not mark.is_steady() { 0 } else { mark.kept() }
+// How finely a replay's marks are read: bit by bit, or with any cell that isn't steady set aside
+// whole.
+pub type Grain = by_bit | by_cell
+
+pub fn Grain.bits_to_keep(self, mark: Mark) -> Bits {
+  if self == :by_cell and not mark.is_steady() { 0 } else { mark.kept() }
 }

@@ -12,7 +12,7 @@ import ./machine {
   Instruction, Operand, State, Steps, forever_in_step, in_step, no_input, register_count,
 }
 import ./mark {
-  Mark, blame_is_fair, blames_right, keeps_no_more, kept_by, lower, result_mark, steady,
+  Grain, Mark, blame_is_fair, blames_right, keeps_no_more, lower, result_mark, steady,
 }
 import ./twins { controls_twins, is_twin }
 

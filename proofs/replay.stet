@@ -476,7 +476,8 @@ pub proof fn closed_lap_is_true(
 spec fn made_whole(marks: [Mark]) -> [Mark] {
   claim result.size == marks.size
   claim every cell, mark in marks {
-    result[cell].kept() == kept_by(mark, true) and result[cell].is_steady() == mark.is_steady()
+    result[cell].kept() == Grain.by_cell.bits_to_keep(mark)
+      and result[cell].is_steady() == mark.is_steady()
   }
 
   marks.map(mark => if mark.is_steady() { mark } else { Mark.keeping(0, mark.origin) })
