@@ -4,10 +4,15 @@
 
 const block_size = 1 << 16
 
-// The block that's being read is kept apart, since a job may read a byte every few steps.
-pub type Inbox { front: Deque<u8> = Deque(), later: Deque<Deque<u8>> = Deque() }
-  claim every block in @later.items() { not block.is_empty() }
-  claim @later.is_empty() or not @front.is_empty()
+pub type Inbox {
+  // The block that's being read is kept apart, since a job may read a byte every few steps.
+  front: List<u8> = [],
+  position: Size = 0,
+  later: Deque<List<u8>> = Deque(),
+}
+  claim @position < @front.size or (@position == 0 and @front.is_empty() and @later.is_empty())
+  claim @front.size <= block_size
+  claim every block in @later.items() { 1 <= block.size <= block_size }
 
 pub fn Inbox.new() -> Inbox {
   claim result.items().is_empty()
@@ -21,16 +26,30 @@ pub fn Inbox.is_empty(self) -> Bool {
   @front.is_empty()
 }
 
-pub inline fn Inbox.push(edit self, byte: u8) {
-  claim @items() == (old self).items() + [byte]
+pub fn Inbox.extend(edit self, bytes: [u8]) {
+  claim @items() == (old self).items() + bytes
 
-  if @later.is_empty() and @front.size < block_size {
-    @front.push_back(byte)
-  } else if edit @later.last() is some(block) and block.size < block_size {
-    block.push_back(byte)
-  } else {
-    @later.push_back(Deque.of([byte]))
+  var done = @fill_last_block(bytes)
+  while done < bytes.size {
+    invariant 0 <= done <= bytes.size and (done == bytes.size or not @front.is_empty())
+    invariant @items() == (old self).items() + bytes[..done]
+    decreases bytes.size - done
+
+    block = bytes[done..].first_items(block_size)
+    @later.push_back(copy block)
+    done += block.size
   }
+}
+
+// Returns how many of the bytes it had room for.
+fn Inbox.fill_last_block(edit self, bytes: [u8]) -> Size {
+  claim result <= bytes.size and (result == bytes.size or not @front.is_empty())
+  claim @items() == (old self).items() + bytes[..result]
+
+  edit block = @later.last() else @front
+  taken = bytes.first_items(block_size - block.size)
+  block.extend(taken)
+  taken.size
 }
 
 // Takes out the byte that has been there longest.
@@ -39,27 +58,32 @@ pub inline fn Inbox.pop(edit self) -> u8? {
   claim result == (old self).items().first()
   claim @items() == (old self).items()[Int(result is not none)..]
 
-  byte = @front.pop_front()
-  if @front.is_empty() { move_up(edit @front, edit @later) }
+  byte = try @front.get(@position)
+  @position += 1
+  if @position == @front.size {
+    move_up(edit @front, edit @later)
+    @position = 0
+  }
+
   byte
 }
 
-fn move_up(edit front: Deque<u8>, edit later: Deque<Deque<u8>>) {
+fn move_up(edit front: List<u8>, edit later: Deque<List<u8>>) {
   proof first_comes_first(later.items())
-  if later.pop_front() is some(next) { front = next }
+  if later.pop_front() is some(next) { front = next } else { front.clear() }
 }
 
 // The claims are written in terms of these definitions, which are never compiled.
 
-pub spec fn Inbox.items(self) -> [u8] { @front.items() + joined(@later.items()) }
+pub spec fn Inbox.items(self) -> [u8] { @front[@position..] + joined(@later.items()) }
 
-spec fn joined(blocks: [Deque<u8>]) -> [u8] {
+spec fn joined(blocks: [List<u8>]) -> [u8] {
   last = blocks.last() else return []
-  joined(blocks[..blocks.size - 1]) + last.items()
+  joined(blocks[..blocks.size - 1]) + last
 }
 
-proof fn first_comes_first(blocks: [Deque<u8>]) {
-  claim if blocks.first() is some(first) { joined(blocks) == first.items() + joined(blocks[1..]) }
+proof fn first_comes_first(blocks: [List<u8>]) {
+  claim if blocks.first() is some(first) { joined(blocks) == first + joined(blocks[1..]) }
 
   if blocks.size > 1 { first_comes_first(blocks[..blocks.size - 1]) }
 }

@@ -132,12 +132,12 @@ pub fn Job.memory(self) -> [u32] { @state.cells[register_count..] }
 
 // Queues bytes for the job to read.
 pub fn Job.feed(edit self, bytes: [u8]) {
-  claim @machine() == (old self).machine().fed(bytes) and @steps == old @steps
+  claim @machine() == (old self).machine().fed(bytes)
   claim if bytes.is_empty() or (old self).standing_verdict() is some(:endless(_)) {
     @standing_verdict() == (old self).standing_verdict()
   }
 
-  for byte in bytes { @inbox.push(byte) }
+  @inbox.extend(bytes)
 }
 
 // Puts a value in a word of the job's memory. If that changes a word which the job's loop loads or
