@@ -43,5 +43,7 @@ pub const max_allowance = allowance_per_step * max_period
 // A replay puts back no more words than it has steps, give or take the registers.
 pub const max_overdraft = 2 * max_period
 
+pub fn add_steps(count: Int, more: Int) -> Int { count.checked_add(more) else too_many_steps() }
+
 // At a billion steps a second, a job would get here after decades.
 pub fn too_many_steps() -> never { panic("the job has run for too many steps to count") }

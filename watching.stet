@@ -1,4 +1,8 @@
 // What a call of `Job.watch` does.
+//
+// `spend_budget` is its loop. Each pass either runs the job or examines a match, and `watch` then
+// makes a verdict of what they left. The claims on `Job` about every call don't cover private
+// functions, so `run` claims what one pass does, and `spend_budget` what the passes add up to.
 
 part of witness
 
@@ -24,11 +28,12 @@ fn Job.spend_budget(edit self, max_steps: Int) {
 
   // A budget that's too large to count can't be used up.
   budget = max_steps.checked_mul(budget_per_step)
-  var steps_left = max_steps, spent = 0
+  first_step = @steps
+  var spent = 0
   while not @is_decided() {
     // The passes so far add up to one run of the plain machine.
     invariant (old self).machine().runs_to(@machine(), @steps - old @steps)
-    invariant @steps == old @steps + max_steps - steps_left and 0 <= steps_left <= max_steps
+    invariant old @steps <= @steps <= old @steps + max_steps
     invariant work_done() + @credit() <= (old self).credit() + work_per_step * (@steps - old @steps)
     invariant spent == @work_since(old self)
     invariant 0 <= spent <= budget_per_step * max_steps + 2 * (one_copy + @steps - old @steps)
@@ -40,14 +45,20 @@ fn Job.spend_budget(edit self, max_steps: Int) {
     @lap = none
 
     // A match on the job's last step is still examined, for as long as the budget lasts.
-    var limit = if @search.is_examining() { max_steps } else { steps_left }
+    taken = @steps - first_step
+    var limit = if @search.is_examining() { max_steps } else { max_steps - taken }
     if budget is some(most) { limit = min(limit, most - spent) }
     if limit <= 0 { return }
     spec before = @machine()
-    (steps, work) = @advance(limit)
-    proof machine.runs_join((old self).machine(), before, @machine(), max_steps - steps_left, steps)
-    steps_left -= steps
-    spent = spent.checked_add(work) else too_many_steps()
+    work = if @search.is_examining() { @examine(limit) } else { @run(limit) }
+    proof machine.runs_join(
+      (old self).machine(),
+      before,
+      @machine(),
+      taken,
+      @steps - first_step - taken,
+    )
+    spent = add_steps(spent, work)
   }
 }
 
@@ -57,30 +68,7 @@ fn Job.is_decided(self) -> Bool {
     or (@lap is some(lap) and (not lap.reads_input or @inbox.is_empty()))
 }
 
-// Takes or replays up to `limit` steps. Returns how many the job took, and all the work it did.
-inline fn Job.advance(edit self, limit: Int) -> (Int, Int) {
-  require limit >= 1, @lap is none, @state.stop(@program) is none
-  claim never panics except [too_many_steps, lap_differs]
-  claim 0 <= result.0 <= min(limit, result.1)
-  claim if (old @search).is_examining() { result.0 == 0 }
-  claim (old self).machine().runs_to(@machine(), result.0)
-  claim @steps == old @steps + result.0 and @state.cells.size == (old @state).cells.size
-  claim result.1 + @credit() <= (old self).credit() + budget_per_step * result.0
-  claim work_done() + @credit() <= (old self).credit() + work_per_step * result.0
-  claim result.1 == @work_since(old self)
-  claim result.1 <= limit + 2 * copying_cost((old @search).checkpoint.dirty)
-  claim @search.checkpoint.words_stored() <= (old @search).checkpoint.words_stored() + result.0
-  claim result.1 >= 1 or ((old @search).is_examining() and not @search.is_examining())
-
-  if @search.is_examining() { return (0, @examine(limit)) }
-
-  copying = @search.preparing_cost()
-  steps = @run(limit)
-  @steps = @steps.checked_add(steps) else too_many_steps()
-  (steps, copying + steps)
-}
-
-// Replays up to `limit` steps of the lap that's suspected, and returns the work that it did.
+// Takes up to `limit` steps of a replay or a survey, and returns the work that it did.
 fn Job.examine(edit self, limit: Int) -> Int {
   require limit >= 1, @search.is_examining()
   claim never panics except [lap_differs]
@@ -90,24 +78,27 @@ fn Job.examine(edit self, limit: Int) -> Int {
   work
 }
 
-// Runs the job until something needs attention, and returns how many steps it took.
-inline fn Job.run(edit self, max_steps: Int) -> Int {
-  require max_steps >= 1, @lap is none, @state.stop(@program) is none, not @search.is_examining()
+// Runs the job for up to `limit` steps, and returns their work and that of moving the checkpoint.
+inline fn Job.run(edit self, limit: Int) -> Int {
+  require limit >= 1, @lap is none, @state.stop(@program) is none, not @search.is_examining()
   claim never panics except [too_many_steps]
-  claim 1 <= result <= max_steps
-  claim (old self).machine().runs_to(@machine(), result)
-  claim @steps == old @steps and @state.cells.size == (old @state).cells.size
-  claim (old @search).preparing_cost() + @credit() <= (old self).credit() + work_per_step * result
-  claim work_done() + @credit() <= (old self).credit() + work_per_step * result
-  claim @work_since(old self) == (old @search).preparing_cost()
-  claim @search.checkpoint.words_stored() <= (old @search).checkpoint.words_stored() + result
+  claim 1 <= @steps - old @steps <= limit
+  claim (old self).machine().runs_to(@machine(), @steps - old @steps)
+  claim @state.cells.size == (old @state).cells.size
+  claim result == @work_since(old self) == (old @search).preparing_cost() + @steps - old @steps
+  claim result + @credit() <= (old self).credit() + budget_per_step * (@steps - old @steps)
+  claim work_done() + @credit() <= (old self).credit() + work_per_step * (@steps - old @steps)
+  claim @search.checkpoint.words_stored()
+    <= (old @search).checkpoint.words_stored() + @steps - old @steps
 
-  limit = min(max_steps, @search.prepare(@state))
+  copying = @search.preparing_cost()
+  most = min(limit, @search.prepare(@state))
   if @state.is_reading(@program) and @inbox.pop() is some(byte) {
     @state.step(@program, byte)
+    @steps = add_steps(@steps, 1)
     @search.note_steps(1)
     @search.note_input(@inbox.is_empty())
-    return 1
+    return copying + 1
   }
 
   spec prepared = @search
@@ -116,11 +107,12 @@ inline fn Job.run(edit self, max_steps: Int) -> Int {
     @code,
     edit @state,
     edit @search.checkpoint,
-    limit,
+    most,
     has_input,
     proof_only(@program),
   )
   proof common_steps_are_plain((old self).machine(), steps)
+  @steps = add_steps(@steps, steps)
   @search.note_steps(steps)
   proof @search.follows_run(
     prepared,
@@ -130,7 +122,7 @@ inline fn Job.run(edit self, max_steps: Int) -> Int {
     if pause == :matched_checkpoint { steps - 1 } else { steps },
   )
   if pause == :matched_checkpoint { @search.note_match(@state) }
-  steps
+  copying + steps
 }
 
 fn describe(lap: Lap) -> Loop {

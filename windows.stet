@@ -7,7 +7,7 @@
 // - One at the step of a match ends the window, and begins one of two or three laps. So the window
 //   can shrink, and by a lot.
 
-import ./costs { max_period, too_many_steps, window_growth }
+import ./costs { add_steps, max_period, too_many_steps, window_growth }
 
 type Length = Int where 1 <= it <= max_period
 
@@ -59,7 +59,7 @@ fn Windows.pass(edit self, steps: Length) {
   longer = length_of(window_growth * passed)
   if passed >= @length { @begin(longer) } else { @passed = passed }
   @stretch = @length
-  @since_write = @since_write.checked_add(steps) else too_many_steps()
+  @since_write = add_steps(@since_write, steps)
 }
 
 // After a verdict the job is likely to stay in its loop, so two or three laps are enough. The

@@ -12,7 +12,7 @@ import ./assembly
 import ./bits { Bits, same_low_bits }
 import ./checkpoint { copying_cost }
 import ./control { controls, has_period }
-import ./costs { budget_per_step, too_many_steps, work_per_step }
+import ./costs { add_steps, budget_per_step, too_many_steps, work_per_step }
 import ./inbox { Inbox }
 import ./interpreter { Decoded }
 import ./lap { Lap, SetAsideCell, differs_only_in, is_increasing, never_reads, reads_within }
@@ -109,9 +109,9 @@ pub type Job {
     }
   }
   // The search begins with no credit, earns it by the job's steps, and never does unpaid work.
-  claim @search.credit() >= 0
+  claim @credit() >= 0
   claim every pub method {
-    work_done() + @search.credit() <= (old @search).credit() + work_per_step * (@steps - old @steps)
+    work_done() + @credit() <= (old self).credit() + work_per_step * (@steps - old @steps)
   }
   // Only `watch` runs, replays or copies the machine.
   claim every pub method except [watch] { work_done() == 0 and @steps == old @steps }
@@ -120,7 +120,7 @@ pub type Job {
 pub fn Job.new(program: [Instruction], memory: [u32]) -> Job {
   require program.size <= u32.max_value(), memory.size <= max_memory_words
   claim result.machine() == Machine.new(program, memory) and result.steps == 0
-  claim result.search.credit() == 0
+  claim result.credit() == 0
 
   state = State.new(memory)
   code = program.map(interpreter.decode)
