@@ -239,7 +239,7 @@ fn Confirmer.end_test_replay(
 
 // The kept bits that a lap uses may not be its cells' own, as when a shift has brought in zeros. So
 // it's replayed without them.
-fn Confirmer.begin_trial(
+inline fn Confirmer.begin_trial(
   edit self,
   take lap: Lap,
   dirty: IndexSet,

@@ -72,6 +72,7 @@ fn Job.is_decided(self) -> Bool {
 fn Job.examine(edit self, limit: Int) -> Int {
   require limit >= 1, @search.is_examining()
   claim never panics except [lap_differs]
+  claim result >= 1 or (result == 0 and not @search.is_examining())
 
   (work, lap) = @search.examine(@program, @state, limit)
   @lap = lap
@@ -82,7 +83,7 @@ fn Job.examine(edit self, limit: Int) -> Int {
 inline fn Job.run(edit self, limit: Int) -> Int {
   require limit >= 1, @lap is none, @state.stop(@program) is none, not @search.is_examining()
   claim never panics except [too_many_steps]
-  claim 1 <= @steps - old @steps <= limit
+  claim 1 <= @steps - old @steps <= min(limit, result)
   claim (old self).machine().runs_to(@machine(), @steps - old @steps)
   claim @state.cells.size == (old @state).cells.size
   claim result == @work_since(old self) == (old @search).preparing_cost() + @steps - old @steps
