@@ -28,12 +28,11 @@ fn Job.spend_budget(edit self, max_steps: Int) {
 
   // A budget that's too large to count can't be used up.
   budget = max_steps.checked_mul(budget_per_step)
-  first_step = @steps
-  var spent = 0
+  var steps_left = max_steps, spent = 0
   while not @is_decided() {
     // The passes so far add up to one run of the plain machine.
     invariant (old self).machine().runs_to(@machine(), @steps - old @steps)
-    invariant old @steps <= @steps <= old @steps + max_steps
+    invariant @steps == old @steps + max_steps - steps_left and 0 <= steps_left <= max_steps
     invariant work_done() + @credit() <= (old self).credit() + work_per_step * (@steps - old @steps)
     invariant spent == @work_since(old self)
     invariant 0 <= spent <= budget_per_step * max_steps + 2 * (one_copy + @steps - old @steps)
@@ -44,21 +43,24 @@ fn Job.spend_budget(edit self, max_steps: Int) {
 
     @lap = none
 
+    budget_left = if budget is some(most) { most - spent } else { max_steps }
+    if budget_left <= 0 { return }
+
     // A match on the job's last step is still examined, for as long as the budget lasts.
-    taken = @steps - first_step
-    var limit = if @search.is_examining() { max_steps } else { max_steps - taken }
-    if budget is some(most) { limit = min(limit, most - spent) }
-    if limit <= 0 { return }
+    if @search.is_examining() {
+      spent = add_steps(spent, @examine(min(max_steps, budget_left)))
+      continue
+    }
+
+    if steps_left == 0 { return }
     spec before = @machine()
-    work = if @search.is_examining() { @examine(limit) } else { @run(limit) }
-    proof machine.runs_join(
-      (old self).machine(),
-      before,
-      @machine(),
-      taken,
-      @steps - first_step - taken,
-    )
+    (steps, work) = @run(min(steps_left, budget_left))
+    proof machine.runs_join((old self).machine(), before, @machine(), max_steps - steps_left, steps)
+    steps_left -= steps
     spent = add_steps(spent, work)
+
+    // The next pass would return too, but that's a good part of a short call's time.
+    if steps_left == 0 and not @search.is_examining() { return }
   }
 }
 
@@ -79,18 +81,17 @@ fn Job.examine(edit self, limit: Int) -> Int {
   work
 }
 
-// Runs the job for up to `limit` steps, and returns their work and that of moving the checkpoint.
-inline fn Job.run(edit self, limit: Int) -> Int {
+// Runs the job for up to `limit` steps, and returns how many it took, and all the work that it did.
+inline fn Job.run(edit self, limit: Int) -> (Int, Int) {
   require limit >= 1, @lap is none, @state.stop(@program) is none, not @search.is_examining()
   claim never panics except [too_many_steps]
-  claim 1 <= @steps - old @steps <= min(limit, result)
-  claim (old self).machine().runs_to(@machine(), @steps - old @steps)
+  claim 1 <= result.0 <= min(limit, result.1) and @steps == old @steps + result.0
+  claim (old self).machine().runs_to(@machine(), result.0)
   claim @state.cells.size == (old @state).cells.size
-  claim result == @work_since(old self) == (old @search).preparing_cost() + @steps - old @steps
-  claim result + @credit() <= (old self).credit() + budget_per_step * (@steps - old @steps)
-  claim work_done() + @credit() <= (old self).credit() + work_per_step * (@steps - old @steps)
-  claim @search.checkpoint.words_stored()
-    <= (old @search).checkpoint.words_stored() + @steps - old @steps
+  claim result.1 == @work_since(old self) == (old @search).preparing_cost() + result.0
+  claim result.1 + @credit() <= (old self).credit() + budget_per_step * result.0
+  claim work_done() + @credit() <= (old self).credit() + work_per_step * result.0
+  claim @search.checkpoint.words_stored() <= (old @search).checkpoint.words_stored() + result.0
 
   copying = @search.preparing_cost()
   most = min(limit, @search.prepare(@state))
@@ -99,7 +100,7 @@ inline fn Job.run(edit self, limit: Int) -> Int {
     @steps = add_steps(@steps, 1)
     @search.note_steps(1)
     @search.note_input(@inbox.is_empty())
-    return copying + 1
+    return (1, copying + 1)
   }
 
   spec prepared = @search
@@ -123,7 +124,7 @@ inline fn Job.run(edit self, limit: Int) -> Int {
     if pause == :matched_checkpoint { steps - 1 } else { steps },
   )
   if pause == :matched_checkpoint { @search.note_match(@state) }
-  copying + steps
+  (steps, copying + steps)
 }
 
 fn describe(lap: Lap) -> Loop {
