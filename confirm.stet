@@ -7,7 +7,7 @@
 // so on forever.
 //
 // If no branch or address is made from the kept bits of those cells either, they're set aside
-// whole. Otherwise the lap is replayed without those bits, to see whether it really needs them.
+// whole. Otherwise a trial replays the lap without those bits, to see if it really needs them.
 //
 // A lap may be very long, so it's replayed a few steps at a time, on the spare machine. All of
 // this only handles the dirty cells, since it may take many replays, and most of a memory may be

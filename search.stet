@@ -100,7 +100,6 @@ pub fn Search.prepare(edit self, state: State) -> Int {
 
     // A window's allowance is paid for by the steps of the one before.
     if @windows.advance(@elapsed, @cause) is some(steps) { @allowance = allowance_price * steps }
-
     @begin_stretch()
   }
 
@@ -260,7 +259,7 @@ fn Search.is_survey_due(self, refuted_by: Size) -> Bool {
     and @allowance > copying_cost(@checkpoint.dirty)
 }
 
-// Returns the work of beginning it.
+// Turns from a refuted match to a survey, and returns the work of beginning it.
 fn Search.begin_survey(edit self, state: State, bits: Bits) -> Int {
   work = copying_cost(@checkpoint.dirty)
   @allowance -= work

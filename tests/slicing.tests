@@ -1,4 +1,5 @@
-// How the calls are sliced changes neither a job's verdict nor the step at which it comes.
+// How the calls are sliced changes neither a job's verdict nor the step at which it comes. The
+// examples in low_bits.tests go through `ending_however_sliced` too.
 
 import random { Rng }
 import witness { Job, Verdict }

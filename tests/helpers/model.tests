@@ -93,7 +93,7 @@ pub fn Model.set_cell(edit self, index: Int, value: u32) {
 
 pub fn Model.is_reading(self) -> Bool { @program[@pc] is :read(_) }
 
-// The cells that a step reads to choose its way or its address, reads to make a value, and writes.
+// The cells that a step reads to choose its way or its address, reads to make a value, and sets.
 // A calculation's sources are those of its x, and its other operand is kept apart.
 data Flow {
   steering: List<Int> = [],
