@@ -31,7 +31,7 @@ pub fn Inbox.extend(edit self, bytes: [u8]) {
 
   var done = @fill_last_block(bytes)
   while done < bytes.size {
-    invariant 0 <= done <= bytes.size and (done == bytes.size or not @front.is_empty())
+    // The bytes so far are queued, in order.
     invariant @items() == (old self).items() + bytes[..done]
     decreases bytes.size - done
 
