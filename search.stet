@@ -209,7 +209,18 @@ pub fn Search.examine(edit self, program: [Instruction], state: State, limit: In
       @drop_checkpoint()
       (work, lap)
     }
-    some(:steered_by(cell, bits)) => (work + @note_refutation(cell, bits, state), none)
+    some(:steered_by(cell, bits)) => {
+      @checkpoint.watch(cell, bits, state)
+
+      // Those bits do control the job.
+      prove if is_ready {
+        @leads_to(program, state) and not @checkpoint.is_back_at(state)
+      }
+
+      if @is_survey_due(cell) { return (work + @begin_survey(state, bits), none) }
+      @stop_examining()
+      (work, none)
+    }
     some(:out_of_allowance) => {
       // Skipping only this match could make a later one report a multiple of the period.
       @drop_checkpoint()
@@ -226,6 +237,7 @@ fn Search.replay_more(
   limit: Int,
 ) -> (Int, Finding?) {
   require @phase is :replaying(_)
+  claim if (old self).follows(program, state) { @leads_to(program, state) }
 
   :replaying(confirmer) = edit @phase else never
   allowed = @allowance
@@ -242,14 +254,6 @@ fn Search.replay_more(
   work = allowed - @allowance
   @replayed += work
   (work, finding)
-}
-
-// Watches the bits that refuted the match, and returns the work of beginning any survey.
-fn Search.note_refutation(edit self, cell: Size, bits: Bits, state: State) -> Int {
-  @checkpoint.watch(cell, bits, state)
-  if @is_survey_due(cell) { return @begin_survey(state, bits) }
-  @stop_examining()
-  0
 }
 
 // A few refutations cost less than a survey would, and only memory has room for many.
@@ -288,23 +292,28 @@ fn Search.survey_more(edit self, program: [Instruction], state: State, limit: In
 
 // The claims are written in terms of these definitions, which are never compiled.
 
-// The machine has run from the checkpoint to this state, and each watched bit controls it there.
+// It's in step with a job in this state, and so is any replay or survey.
 pub spec fn Search.follows(self, program: [Instruction], state: State) -> Bool {
+  saved = @checkpoint.saved
+  @leads_to(program, state) and match @phase {
+    :running => is_blank(@spare.marks)
+    :replaying(confirmer) => @checkpoint.is_placed()
+      and confirmer.is_confirming(@spare, program, saved, @elapsed, @checkpoint.dirty)
+      and confirmer.is_paid_from(@allowance, @checkpoint.dirty)
+    :surveying(survey) => @checkpoint.is_placed()
+      and is_surveying(@spare, survey.threshold, survey.steps, program, saved, @elapsed)
+      and survey.length - survey.steps <= @allowance
+      and not @checkpoint.is_back_at(state)
+  }
+}
+
+// The machine has run from the checkpoint to this state, and each watched bit controls it there.
+spec fn Search.leads_to(self, program: [Instruction], state: State) -> Bool {
   saved = @checkpoint.saved
   Int(@cause != :end_of_stretch) <= @elapsed <= @windows.stretch
     and 0 <= @replayed <= max_allowance + max_overdraft
     and @replayed + @allowance <= max_allowance
     and @spare.is_confined_to(saved, @checkpoint.dirty)
-    and (match @phase {
-      :running => is_blank(@spare.marks)
-      :replaying(confirmer) => @checkpoint.is_placed()
-        and confirmer.is_confirming(@spare, program, saved, @elapsed, @checkpoint.dirty)
-        and confirmer.is_paid_from(@allowance, @checkpoint.dirty)
-      :surveying(survey) => @checkpoint.is_placed()
-        and is_surveying(@spare, survey.threshold, survey.steps, program, saved, @elapsed)
-        and survey.length - survey.steps <= @allowance
-        and not @checkpoint.is_back_at(state)
-    })
     and @checkpoint.tracks(state.memory())
     and if @checkpoint.is_placed() {
       @checkpoint.pc == saved.pc
